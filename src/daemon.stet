@@ -1,0 +1,44 @@
+// Starts the intake, and runs it until SIGTERM.
+import error
+import file_details
+import io
+import net
+import tasks
+import server/listener
+import server/saved_state
+import ./heartbeat
+import ./session
+import ./state { database }
+
+const options = listener.Options { shutdown_timeout: 10s }
+
+pub fn serve(socket: Path, data: Path) {
+  // The store locks its folder, so a second intake stops here.
+  with saved_state.Store = database.open_in("{data}/store") {
+    database.upkeep().run(() => listen(socket))
+  }
+}
+
+fn listen(socket: Path) {
+  run = heartbeat.begin_run()
+  has_listened = listener.serve(
+    net.socket_at(socket),
+    0,
+    options,
+    _ => open_to_all(socket),
+    connection => session.handle(edit connection),
+    (_, _) => {},
+    background: () => heartbeat.keep_beating(run),
+  )
+  if not has_listened { fail error.other("can't listen at {socket.display()}") }
+}
+
+// Any local user may connect, unless the socket's folder keeps them out.
+fn open_to_all(socket: Path) {
+  file_details.chmod(socket, 0o666) catch e {
+    // Heartbeats mustn't vouch for an intake that no filer can reach.
+    tasks.quit(io.report(1, "intake: {e}"))
+  }
+
+  Log.line("listening at {socket.display()}")
+}

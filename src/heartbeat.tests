@@ -1,0 +1,63 @@
+import server/scenarios { main_host, move_clock, set_disk_fault, wait }
+import ./scene { crash_for, intake, restart_after, with_intake }
+
+with scenarios
+
+// The lines that follow the first start, without their times.
+fn outages() -> List<Text> {
+  intake("outages").stdout.lines()[1..].map(line => copy line[29..])
+}
+
+test "an intake that keeps running has no outages" {
+  with_intake(() => {
+    wait(20s)
+    expect intake("outages").stdout.ends_with(" UTC  the intake first started\n")
+    expect outages().is_empty()
+  })
+}
+
+test "a crash is bounded by the heartbeats on each side, and is remembered" {
+  with_intake(() => {
+    crash_for(60s)
+    main_host().power_loss()
+    restart_after(20s)
+    expect outages() == [
+      "the intake restarted, and was down for 57.5 s to 60.5 s",
+      "the intake restarted, and was down for 17.5 s to 20.5 s",
+    ]
+  })
+}
+
+test "a frozen intake may have been down" {
+  with_intake(() => {
+    main_host().pause(30s)
+    wait(32s)
+    expect outages() == ["the intake stalled, and was down for 0.0 s to 30.5 s"]
+  })
+}
+
+test "an intake that can't save may have been down" {
+  with_intake(() => {
+    set_disk_fault(:full)
+    wait(30s)
+    set_disk_fault(:ok)
+    wait(10s)
+    expect outages() is [line]
+      and line.starts_with("the intake stalled, and was down for 0.0 s to 3")
+  })
+}
+
+test "a change of the clock is noticed" {
+  with_intake(() => {
+    move_clock(-1h)
+    wait(2s)
+    expect outages() == ["the clock was set back by 3600.0 s"]
+  })
+}
+
+test "a second intake refuses to share the data" {
+  with_intake(() => {
+    expect intake("serve --data data").exit_code == 3
+    expect intake("outages").exit_code == 0
+  })
+}

@@ -1,0 +1,22 @@
+// Serves one connection.
+import json
+import server/listener
+import ./protocol { Reply, Request }
+import ./state { database }
+
+pub fn handle(edit connection: listener.Connection) {
+  line = connection.read_line(protocol.max_request_bytes)
+  request = json.decode<Request>(line) catch _ {
+    return send(edit connection, :refused(:bad_request))
+  }
+
+  reply: Reply = match request {
+    :outages => :outages(database.state().uptime_record())
+  }
+
+  send(edit connection, reply)
+}
+
+fn send(edit connection: listener.Connection, reply: Reply) {
+  connection.send("{json.encode(reply)}\n")
+}
