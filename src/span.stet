@@ -2,3 +2,11 @@
 pub data Span { start: Moment, end: Moment }
 
 pub fn Span.length(self) -> Duration { max(@end - @start, 0s) }
+
+pub fn Span.overlap(self, other: Span) -> Span {
+  Span { start: max(@start, other.start), end: min(@end, other.end) }
+}
+
+pub fn Span.covers(self, other: Span) -> Bool {
+  other.end <= other.start or (@start <= other.start and other.end <= @end)
+}

@@ -1,0 +1,120 @@
+// The rule for whether a filing was on time, and what to do when the facts are in doubt.
+import ./span { Span }
+
+// A cutoff is excused if the intake was down for `threshold` in all, in the `window` before it.
+pub data OutageRule { window: Duration, threshold: Duration }
+
+// A deadline is its own cutoff, and then the cutoff of each later court day that an outage could
+// move it to. It can leave out the ones after the arrival that it judges.
+pub type Deadline = List<Moment>
+
+// A part that replaces a defective one keeps the original's time, if it meets this deadline.
+pub data Correction { original_arrived: Moment, deadline: Deadline }
+
+pub data Part { arrived: Moment, deadline: Deadline, correction: Correction? = none }
+
+// One exact account of what happened.
+pub data History { parts: List<Part>, outages: List<Span> }
+
+pub table Mark | text: Str {
+  timely       | "timely"
+  late         | "late"
+  needs_clerk  | "needs a clerk's decision"
+}
+
+pub table Ground | mark: Mark   | text: Str {
+  in_time        | :timely      | "every part arrived by its deadline"
+  corrected      | :timely      | "a defect was corrected within the correction period"
+  extended       | :timely      | "an outage moved the deadline"
+  missed         | :late        | "a part arrived after its deadline"
+  unsure_outage  | :needs_clerk | "it depends on how long the intake was down"
+  unsure_arrival | :needs_clerk | "it depends on when a part would have arrived, but for a fault"
+}
+
+// ## The court's rule
+
+pub fn is_timely(history: History, rule: OutageRule) -> Bool {
+  history.parts.all(part => is_part_timely(part, history.outages, rule))
+}
+
+fn is_part_timely(part: Part, outages: [Span], rule: OutageRule) -> Bool {
+  if meets(part.arrived, part.deadline, outages, rule) { return true }
+  correction = part.correction else return false
+  meets(correction.original_arrived, part.deadline, outages, rule)
+    and meets(part.arrived, correction.deadline, outages, rule)
+}
+
+fn meets(arrived: Moment, deadline: Deadline, outages: [Span], rule: OutageRule) -> Bool {
+  deadline.all(cutoff => arrived <= cutoff or is_excused(cutoff, outages, rule))
+}
+
+fn is_excused(cutoff: Moment, outages: [Span], rule: OutageRule) -> Bool {
+  window = Span { start: cutoff - rule.window, end: cutoff }
+  outages.sum(outage => i128(outage.overlap(window).length().micros())) >= rule.threshold.micros()
+}
+
+// ## Doubt
+
+// Judges a filing whose true history is somewhere between the best and the worst for the filer.
+pub fn judge(best: History, worst: History, rule: OutageRule) -> Ground {
+  claim (result.mark is :timely) == is_timely(worst, rule)
+  claim (result.mark is :needs_clerk) == (is_timely(best, rule) and not is_timely(worst, rule))
+
+  if is_timely(worst, rule) {
+    if worst.parts.all(part => meets(part.arrived, part.deadline, [], rule)) { return :in_time }
+    return if is_timely(History { ..worst, outages: [] }, rule) { :corrected } else { :extended }
+  }
+
+  if not is_timely(best, rule) { return :missed }
+  with_longest_outages = History { ..worst, outages: best.outages }
+  if is_timely(with_longest_outages, rule) { :unsure_outage } else { :unsure_arrival }
+}
+
+// The deadlines are the same in both, but in `a` no part came later and no outage was shorter.
+pub fn is_no_worse(a: History, b: History) -> Bool {
+  a.parts.size == b.parts.size
+    and every i in 0..a.parts.size { is_no_later(a.parts[i], b.parts[i]) }
+    and covers(a.outages, b.outages)
+}
+
+fn is_no_later(a: Part, b: Part) -> Bool {
+  if a.deadline != b.deadline or a.arrived > b.arrived { return false }
+  theirs = b.correction else return true
+  a.correction is some(ours)
+    and ours.deadline == theirs.deadline
+    and ours.original_arrived <= theirs.original_arrived
+}
+
+fn covers(longer: [Span], shorter: [Span]) -> Bool {
+  longer.size == shorter.size and every i in 0..longer.size { longer[i].covers(shorter[i]) }
+}
+
+// A filing is only marked timely or late if that's true whatever really happened.
+pub proof fn doubt_goes_to_a_clerk(
+  best: History,
+  truth: History,
+  worst: History,
+  rule: OutageRule,
+) {
+  require is_no_worse(best, truth) and is_no_worse(truth, worst)
+  claim if judge(best, worst, rule).mark is :timely { is_timely(truth, rule) }
+  claim if judge(best, worst, rule).mark is :late { not is_timely(truth, rule) }
+
+  better_stays_timely(best, truth, rule)
+  better_stays_timely(truth, worst, rule)
+}
+
+// Nobody is hurt by arriving earlier, or by a longer outage.
+pub proof fn better_stays_timely(better: History, worse: History, rule: OutageRule) {
+  require is_no_worse(better, worse)
+  claim if is_timely(worse, rule) { is_timely(better, rule) }
+}
+
+// Whoever gets every part in by its cutoff is timely, whatever else happened.
+pub proof fn punctual_is_timely(history: History, rule: OutageRule) {
+  require every part in history.parts {
+    every cutoff in part.deadline { part.arrived <= cutoff }
+  }
+
+  claim is_timely(history, rule)
+}
