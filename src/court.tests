@@ -1,0 +1,55 @@
+const example: [u8] = embed "../examples/court.json"
+
+fn example_with(was: Str, now: Str) -> Court { parse(example.replace(was, now)) }
+fn date(text: Str) -> Date { Date.parse(text) else panic("that's a date") }
+fn moment(text: Str) -> Moment { time.parse(text) else panic("that's a time") }
+
+test "a deadline on a Saturday moves past the weekend and the holiday that follows it" {
+  court = parse(example)
+  expect court.last_day_for_main("26-cv-0417/answer") == date("2027-01-19")
+  expect court.last_day_for_exhibits("26-cv-0417/answer") == date("2027-01-19")
+  expect court.last_day_for_main("26-cv-0417/appeal") is none
+}
+
+test "extra days for exhibits are court days" {
+  court = example_with(`"exhibit_days": 0`, `"exhibit_days": 4`)
+  expect court.last_day_for_exhibits("26-cv-0417/answer") == date("2027-01-25")
+}
+
+test "a correction period starts from the court's date, and not the one in UTC" {
+  thursday_night = moment("2027-01-15T04:59:00Z")
+  expect parse(example).last_day_to_correct(thursday_night) == date("2027-01-19")
+  expect parse(example).last_day_to_correct(thursday_night + 1m) == date("2027-01-20")
+
+  no_period = example_with(`"correction_days": 2`, `"correction_days": 0`)
+  expect no_period.last_day_to_correct(thursday_night) is none
+}
+
+test "cutoffs follow the court's clocks when they change" {
+  expect parse(example).deadline(date("2027-03-12"), moment("2027-03-15T12:00:00Z"))
+    == [moment("2027-03-13T05:00:00Z"), moment("2027-03-16T04:00:00Z")]
+}
+
+test "a closing time that comes twice or never is read in the filer's favor" {
+  (closing, day, expected) = each(
+    ("17:00", "2027-03-12", "2027-03-12T22:00:00Z"),
+    ("01:30", "2027-11-07", "2027-11-07T06:30:00Z"),
+    ("02:30", "2027-03-14", "2027-03-14T07:30:00Z"),
+  )
+  court = example_with(`"clerks"`, "\"closing_time\": \"{closing}\", \"clerks\"")
+  expect court.cutoff(date(day)) == moment(expected)
+}
+
+test "rules with a slip in them are refused" {
+  (was, now, reason) = each(
+    ("New_York", "Gotham", "no time zone"),
+    (`"holidays"`, `"holydays"`, "holydays"),
+    ("2027-01-16", "0027-01-16", "2000 to 2999"),
+    ("2027-02-15", "2027-02-30", "holidays"),
+    ("600", "7201", "more than"),
+    (`"clerks"`, `"closing_time": "00:00", "clerks"`, "midnight"),
+    ("26-cv-0417/reply", "26-cv-0417/answer", "deadlines"),
+    (`"sunday"`, `"sunday", "monday", "tuesday", "wednesday", "thursday", "friday"`, "every day"),
+  )
+  expect example_with(was, now) fails e and "{e.reason}".contains(reason)
+}
