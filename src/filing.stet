@@ -1,0 +1,104 @@
+// One filing: the parts that it lists, and the evidence of what arrived when.
+import json { Json }
+import ./refusal { Refusal }
+
+pub const max_parts = 100
+pub const max_uploads = 1000
+
+// A name that's safe to print for a clerk.
+pub type Label = Text
+  where 1 <= it.size <= 255 and not it.chars.any(char => char.is_unsafe_to_print()),
+    "must have 1 to 255 bytes, and no control characters"
+
+// The filer's own name for a filing.
+pub type Reference = Label where not it.contains("/"), "can't contain a slash"
+
+// `filer` is the Linux user that the kernel says is calling.
+pub data FilingId { filer: u32, reference: Reference }
+
+// What a filing is for, and what it's made of. The first part is the main document.
+pub data Cover { deadline: Label, parts: List<Label> }
+  where 1 <= parts.size <= max_parts, "a filing has 1 to 100 parts",
+    Set.of(parts).size == parts.size, "two parts have the same name"
+
+// A document's SHA-256, in hex.
+pub type Digest = Text
+
+// `at` is when the last byte was read. The digest says which bytes those were, so the time holds
+// even if they're lost and have to be sent again.
+pub data Arrival { at: Moment, size: Size, sha256: Digest }
+
+// An upload stays under way for good if the intake fails before it has saved the ending.
+pub type Progress = under_way | broke_off(at: Moment, size: Size) | arrived(Arrival)
+
+pub data Upload { part: Label, began: Moment, progress: Progress }
+
+// How far a part has got. Each case has the first arrival of the document that it's about.
+pub type Standing = missing | not_stored(Arrival) | stored(Arrival)
+
+pub type Filing {
+  pub readonly cover: Cover,
+  pub readonly uploads: Map<Text, Upload> = Map(),
+  stored: Set<Digest> = Set(),  // The documents that are durable.
+}
+  // A saved arrival is never changed or removed.
+  claim every method { keeps_evidence(old self, self) }
+
+pub FilingId is Json, Ordered
+pub Cover is Json
+pub Upload is Json
+pub Arrival is Json
+
+pub fn keeps_evidence(before: Filing, after: Filing) -> Bool {
+  after.cover == before.cover and every id, upload in before.uploads {
+    upload.progress is :under_way or after.uploads.get(id) == upload
+  }
+}
+
+pub fn Filing.new(take cover: Cover) -> Filing { Filing { cover } }
+
+// ## Recording
+
+// It's safe to repeat this, as after a save whose outcome isn't known.
+pub fn Filing.record(edit self, id: Str, upload: Upload) {
+  claim if succeeds and not (old self).has_ended(id) { @uploads.get(id) == upload }
+
+  if not @cover.parts.has(upload.part) { fail Refusal.unlisted_part }
+  if @has_ended(id) { return }
+  if @uploads.size >= max_uploads and not @uploads.has(id) { fail Refusal.too_many_uploads }
+  @uploads[id] = upload
+}
+
+pub fn Filing.note_stored(edit self, sha256: Digest) { @stored.add(sha256) }
+
+fn Filing.has_ended(self, id: Str) -> Bool {
+  @uploads.get(id) is some(upload) and upload.progress is not :under_way
+}
+
+// ## Reading
+
+// The earliest document that's stored counts as the part, so a later upload can't displace it.
+pub fn Filing.standing(self, part: Label) -> Standing {
+  arrivals = @arrivals(part)
+  if arrivals.first_where(arrival => @stored.has(arrival.sha256)) is some(arrival) {
+    return :stored(arrival)
+  }
+
+  latest = arrivals.last() else return :missing
+  :not_stored(first_of_same(arrivals, latest))
+}
+
+// Returns the part's arrivals, earliest first.
+fn Filing.arrivals(self, part: Label) -> List<Arrival> {
+  var arrivals = List<Arrival>()
+  for _, upload in @uploads {
+    if upload.part == part and upload.progress is :arrived(arrival) { arrivals.push(arrival) }
+  }
+
+  arrivals.sort_by(arrival => arrival.at)
+  arrivals
+}
+
+fn first_of_same(arrivals: [Arrival], one: Arrival) -> Arrival {
+  arrivals.first_where(arrival => arrival.sha256 == one.sha256) else panic("it's one of them")
+}

@@ -1,0 +1,60 @@
+import ./samples { add_upload, arrival, arrive, brief_with_exhibit, deliver }
+
+fn at(seconds: Int) -> Moment { Moment.from_seconds(seconds) }
+
+test "a part is missing until all of it has arrived" {
+  var filing = brief_with_exhibit()
+  add_upload(edit filing, Upload { part: "brief", began: at(1), progress: :under_way })
+  add_upload(edit filing, Upload { part: "brief", began: at(2), progress: :broke_off(at(3), 7) })
+  deliver(edit filing, "exhibit", "a photo", at(4))
+  expect filing.standing("brief") == :missing
+}
+
+test "a document that was lost keeps its time when the same bytes come again" {
+  var filing = brief_with_exhibit()
+  arrive(edit filing, "brief", "draft", at(10))
+  arrive(edit filing, "brief", "draft", at(20))
+  expect filing.standing("brief") == :not_stored(arrival("draft", at(10)))
+  deliver(edit filing, "brief", "draft", at(30))
+  expect filing.standing("brief") == :stored(arrival("draft", at(10)))
+}
+
+test "other bytes don't inherit a lost document's time" {
+  var filing = brief_with_exhibit()
+  arrive(edit filing, "brief", "draft", at(10))
+  deliver(edit filing, "brief", "better", at(30))
+  expect filing.standing("brief") == :stored(arrival("better", at(30)))
+}
+
+test "the earliest document counts, in whatever order they were saved" {
+  var filing = brief_with_exhibit()
+  deliver(edit filing, "brief", "second", at(20))
+  deliver(edit filing, "brief", "first", at(10))
+  deliver(edit filing, "brief", "third", at(30))
+  expect filing.standing("brief") == :stored(arrival("first", at(10)))
+}
+
+test "a record that's saved late doesn't undo an arrival" {
+  var filing = brief_with_exhibit()
+  began = Upload { part: "brief", began: at(1), progress: :under_way }
+  filing.record("a", Upload { ..began, progress: :arrived(arrival("draft", at(2))) })
+  filing.record("a", began)
+  expect filing.standing("brief") == :not_stored(arrival("draft", at(2)))
+}
+
+test "an upload that's under way can end even when no more may begin" {
+  var filing = brief_with_exhibit()
+  began = Upload { part: "brief", began: at(1), progress: :under_way }
+  for _ in 0..max_uploads { add_upload(edit filing, began) }
+  expect add_upload(edit filing, began) fails :too_many_uploads
+  filing.record("upload 0", Upload { ..began, progress: :arrived(arrival("draft", at(2))) })
+}
+
+test "a part has to be listed, and only once" {
+  var filing = brief_with_exhibit()
+  expect arrive(edit filing, "appendix", "a table", at(1)) fails :unlisted_part
+  expect json.try_decode<Cover>(`{"deadline":"d","parts":["a","b"]}`) is not none
+  for parts in [`["a","a"]`, `[]`, `[""]`, `["a\nb"]`] {
+    expect json.try_decode<Cover>("\{\"deadline\":\"d\",\"parts\":{parts}}") is none
+  }
+}

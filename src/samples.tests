@@ -1,0 +1,24 @@
+// Helpers that build filings for tests. A document's contents stand in for its digest.
+import ./filing { Arrival, Cover, Filing, Upload }
+
+pub fn brief_with_exhibit() -> Filing {
+  Filing.new(Cover { deadline: "26-cv-0417/answer", parts: ["brief", "exhibit"] })
+}
+
+pub fn arrival(contents: Str, at: Moment) -> Arrival {
+  Arrival { at, size: contents.size, sha256: contents }
+}
+
+pub fn add_upload(edit filing: Filing, upload: Upload) {
+  filing.record("upload {filing.uploads.size}", upload)
+}
+
+// The upload takes ten seconds, and the intake fails before it has stored the document.
+pub fn arrive(edit filing: Filing, part: Str, contents: Str, at: Moment) {
+  add_upload(edit filing, Upload { part, began: at - 10s, progress: :arrived(arrival(contents, at)) })
+}
+
+pub fn deliver(edit filing: Filing, part: Str, contents: Str, at: Moment) {
+  arrive(edit filing, part, contents, at)
+  filing.note_stored(contents)
+}
