@@ -4,12 +4,11 @@ import json
 import net
 import streams
 import system
-import ./protocol { Reply, Request }
-import ./uptime
+import ./protocol { Outages, Reply, Request }
 
-pub fn outages(socket: Path) -> uptime.Record {
-  :outages(record) = ask(socket, :outages) else fail unexpected_reply()
-  record
+pub fn outages(socket: Path) -> Outages {
+  :outages(found) = ask(socket, :outages) else fail unexpected_reply()
+  found
 }
 
 fn ask(socket: Path, request: Request) -> Reply { read_reply(send(socket, request)) }

@@ -7,19 +7,22 @@ import tasks
 import server/listener
 import server/saved_state
 import ./heartbeat
+import ./rulebook { Rulebook }
 import ./session
 import ./state { database }
 
 const options = listener.Options { shutdown_timeout: 10s }
 
-pub fn serve(socket: Path, data: Path) {
-  // The store locks its folder, so a second intake stops here.
-  with saved_state.Store = database.open_in("{data}/store") {
-    database.upkeep().run(() => listen(socket))
+pub fn serve(socket: Path, data: Path, rules: Path) {
+  with Rulebook = rulebook.open(rules) {
+    // The store locks its folder, so a second intake stops here.
+    with saved_state.Store = database.open_in("{data}/store") {
+      database.upkeep().run(() => listen(socket, rules))
+    }
   }
 }
 
-fn listen(socket: Path) {
+fn listen(socket: Path, rules: Path) {
   run = heartbeat.begin_run()
   has_listened = listener.serve(
     net.socket_at(socket),
@@ -28,7 +31,9 @@ fn listen(socket: Path) {
     _ => open_to_all(socket),
     connection => session.handle(edit connection),
     (_, _) => {},
-    background: () => heartbeat.keep_beating(run),
+    background: () => {
+      _ = tasks.all(() => heartbeat.keep_beating(run), () => rulebook.keep_current(rules))
+    },
   )
   if not has_listened { fail error.other("can't listen at {socket.display()}") }
 }

@@ -1,11 +1,14 @@
 // Words the intake's replies for people.
+import tzdata
 import zone { Zone }
+import ./protocol { Outages }
 import ./uptime { Gap }
 
-pub fn outages(record: uptime.Record, clock: Zone) -> Text {
+pub fn outages(found: Outages) -> Text {
+  clock = court_clock(found.time_zone)
   var text = ""
-  for gap in record.gaps { text.add("{gap_line(gap, clock)}\n") }
-  for step in record.clock_steps {
+  for gap in found.record.gaps { text.add("{gap_line(gap, clock)}\n") }
+  for step in found.record.clock_steps {
     direction = if step.size() < 0s { "back" } else { "forward" }
     text.add(
       "{when(step.after, clock)}  the clock was set {direction} by {seconds(step.size().abs())}\n"
@@ -21,6 +24,9 @@ fn gap_line(gap: Gap, clock: Zone) -> Text {
   "{when(gap.possibly.start, clock)}  {gap.cause.text}, and was down for {seconds(at_least)} to "
     + "{seconds(gap.possibly.length())}"
 }
+
+// Each time is printed with its zone, so UTC will do if this build doesn't know the court's.
+fn court_clock(time_zone: Str) -> Zone { tzdata.load(time_zone) else Zone.new_utc() }
 
 fn when(moment: Moment, clock: Zone) -> Text {
   local = clock.to_local(moment)

@@ -11,7 +11,7 @@ fn outages() -> List<Text> {
 test "an intake that keeps running has no outages" {
   with_intake(() => {
     wait(20s)
-    expect intake("outages").stdout.ends_with(" UTC  the intake first started\n")
+    expect intake("outages").stdout.ends_with(" GMT  the intake first started\n")
     expect outages().is_empty()
   })
 }
@@ -57,7 +57,7 @@ test "a change of the clock is noticed" {
 
 test "a second intake refuses to share the data" {
   with_intake(() => {
-    expect intake("serve --data data").exit_code == 3
+    expect intake("serve --data data --rules court.json").exit_code == 3
     expect intake("outages").exit_code == 0
   })
 }

@@ -2,7 +2,6 @@
 import cli
 import io
 import system
-import zone { Zone }
 import ./client
 import ./daemon
 import ./display
@@ -18,16 +17,17 @@ type Command =
   | outages       // list the intake's downtime, as its heartbeats bound it
 
 data Serve {
-  data: cli.File,  // the folder for the records and the documents
+  data: cli.File,   // the folder for the records and the documents
+  rules: cli.File,  // the court's rules, as JSON
 }
 
 Options is cli.Cli { socket as "-s --socket PATH", command as "COMMAND" }
-Serve is cli.Cli { data as "--data FOLDER" }
+Serve is cli.Cli { data as "--data FOLDER", rules as "--rules FILE" }
 
 fn run(socket: Path, command: Command) {
   match command {
-    :serve(serve) => daemon.serve(socket, serve.data.path())
-    :outages => io.write_stdout(display.outages(client.outages(socket), Zone.new_utc()))
+    :serve(serve) => daemon.serve(socket, serve.data.path(), serve.rules.path())
+    :outages => io.write_stdout(display.outages(client.outages(socket)))
   }
 }
 

@@ -8,7 +8,9 @@ pub const max_request_bytes = 128 << 10
 
 pub type Request = outages
 
-pub type Reply = outages(uptime.Record) | refused(Refusal)
+pub type Reply = outages(Outages) | refused(Refusal)
+
+pub data Outages { time_zone: Text, record: uptime.Record }
 
 pub Request is Json
 pub Reply is Json

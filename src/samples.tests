@@ -15,7 +15,11 @@ pub fn add_upload(edit filing: Filing, upload: Upload) {
 
 // The upload takes ten seconds, and the intake fails before it has stored the document.
 pub fn arrive(edit filing: Filing, part: Str, contents: Str, at: Moment) {
-  add_upload(edit filing, Upload { part, began: at - 10s, progress: :arrived(arrival(contents, at)) })
+  add_upload(edit filing, Upload {
+    part,
+    began: at - 10s,
+    progress: :arrived(arrival(contents, at)),
+  })
 }
 
 pub fn deliver(edit filing: Filing, part: Str, contents: Str, at: Moment) {

@@ -4,10 +4,26 @@ import ./main
 
 const boot_id = "/proc/sys/kernel/random/boot_id"
 
-// Runs a scene beside an intake, which starts on Monday 2027-03-01 at 09:00 UTC.
+// A scene begins on Monday 2027-03-01 at 09:00 UTC, and this court closes two minutes later.
+pub const rules: Str = """
+  \{
+    "time_zone": "Europe/London",
+    "closing_time": "09:02",
+    "closed_weekdays": ["saturday", "sunday"],
+    "holidays": ["2027-03-02"],
+    "correction_days": 2,
+    "exhibit_days": 0,
+    "outage": \{ "down_seconds": 30, "within_last_seconds": 100 },
+    "clerks": [],
+    "deadlines": \{ "answer": "2027-03-01" }
+  }
+  """
+
+// Runs a scene beside an intake that has just started.
 pub fn with_intake(scene: fn()) {
-  scenarios.run(main.main, autostart: false, files: [(boot_id, "first boot\n")], () => {
-    main_host().start_service("-s socket serve --data data")
+  files: [(Str, [u8])] = [(boot_id, "first boot\n"), ("court.json", rules)]
+  scenarios.run(main.main, autostart: false, files: files, () => {
+    main_host().start_service("-s socket serve --data data --rules court.json")
     wait(500ms)
     scene()
   })

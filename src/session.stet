@@ -1,7 +1,8 @@
 // Serves one connection.
 import json
 import server/listener
-import ./protocol { Reply, Request }
+import ./protocol { Outages, Reply, Request }
+import ./rulebook { Rulebook }
 import ./state { database }
 
 pub fn handle(edit connection: listener.Connection) {
@@ -11,10 +12,14 @@ pub fn handle(edit connection: listener.Connection) {
   }
 
   reply: Reply = match request {
-    :outages => :outages(database.state().uptime_record())
+    :outages => :outages(outages())
   }
 
   send(edit connection, reply)
+}
+
+fn outages() -> Outages {
+  Outages { time_zone: Rulebook.court().time_zone(), record: database.state().uptime_record() }
 }
 
 fn send(edit connection: listener.Connection, reply: Reply) {
