@@ -6,30 +6,31 @@ import net
 import tasks
 import server/listener
 import server/saved_state
+import ./documents { Folder }
 import ./heartbeat
 import ./rulebook { Rulebook }
 import ./session
 import ./state { database }
 
-const options = listener.Options { shutdown_timeout: 10s }
+const options = listener.Options { shutdown_timeout: 10s, memory_per_connection: 256 << 10 }
 
 pub fn serve(socket: Path, data: Path, rules: Path) {
   with Rulebook = rulebook.open(rules) {
     // The store locks its folder, so a second intake stops here.
     with saved_state.Store = database.open_in("{data}/store") {
-      database.upkeep().run(() => listen(socket, rules))
+      database.upkeep().run(() => listen(socket, documents.open(data), rules))
     }
   }
 }
 
-fn listen(socket: Path, rules: Path) {
+fn listen(socket: Path, folder: Folder, rules: Path) {
   run = heartbeat.begin_run()
   has_listened = listener.serve(
     net.socket_at(socket),
     0,
     options,
     _ => open_to_all(socket),
-    connection => session.handle(edit connection),
+    connection => session.handle(edit connection, folder),
     (_, _) => {},
     background: () => {
       _ = tasks.all(() => heartbeat.keep_beating(run), () => rulebook.keep_current(rules))

@@ -1,5 +1,6 @@
 // One filing: the parts that it lists, and the evidence of what arrived when.
 import json { Json }
+import server/store
 import ./refusal { Refusal }
 
 pub const max_parts = 100
@@ -13,8 +14,8 @@ pub type Label = Text
 // The filer's own name for a filing.
 pub type Reference = Label where not it.contains("/"), "can't contain a slash"
 
-// `filer` is the Linux user that the kernel says is calling.
-pub data FilingId { filer: u32, reference: Reference }
+// The filer, who is a Linux user, and their reference.
+pub type FilingId = (u32, Reference)
 
 // What a filing is for, and what it's made of. The first part is the main document.
 pub data Cover { deadline: Label, parts: List<Label> }
@@ -44,7 +45,7 @@ pub type Filing {
   // A saved arrival is never changed or removed.
   claim every method { keeps_evidence(old self, self) }
 
-pub FilingId is Json, Ordered
+pub Filing is store.Row
 pub Cover is Json
 pub Upload is Json
 pub Arrival is Json

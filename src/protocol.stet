@@ -1,14 +1,33 @@
 // What a client and the intake say to each other. A connection carries one request and its reply,
-// each as a line of JSON.
+// each as a line of JSON. The bytes of a part follow its request.
 import json { Json }
+import ./filing { Arrival, Cover, FilingId, Label, Reference, Standing, Upload }
 import ./refusal { Refusal }
 import ./uptime
 
 pub const max_request_bytes = 128 << 10
 
-pub type Request = outages
+pub type PartSize = Int where 0 <= it <= 1 << 30
 
-pub type Reply = outages(Outages) | refused(Refusal)
+pub type Request = send(PartHeader) | show(FilingName) | outages
+
+// Each part carries the cover, so that it needn't wait for the filing to be opened.
+pub data PartHeader { reference: Reference, cover: Cover, part: Label, size: PartSize }
+
+// With no filer, it names one of the caller's own filings.
+pub data FilingName { filer: u32? = none, reference: Reference }
+
+pub type Reply = stored(Arrival) | status(Status) | outages(Outages) | refused(Refusal)
+
+pub data Status {
+  id: FilingId,
+  time_zone: Text,
+  deadline: Label,
+  parts: List<PartStatus>,
+  uploads: List<Upload>,
+}
+
+pub data PartStatus { name: Label, standing: Standing }
 
 pub data Outages { time_zone: Text, record: uptime.Record }
 

@@ -1,6 +1,10 @@
 // Helpers for the tests that run the real main on a simulated machine.
+import json
+import net
 import server/scenarios { CommandResult, main_host, run_command, wait, write_file }
+import ./filing { Cover, Label }
 import ./main
+import ./protocol { PartHeader, Reply, Request, Status }
 
 const boot_id = "/proc/sys/kernel/random/boot_id"
 
@@ -41,3 +45,32 @@ pub fn restart_after(time: Duration) {
   main_host().start()
   wait(500ms)
 }
+
+// Opens a connection of the test's own, and sends a part's header and the start of its bytes.
+pub fn begin_upload(part: Str, size: Int, start: Str, parts: [Label] = ["brief"]) -> net.Conn {
+  cover = Cover { deadline: "answer", parts }
+  request = Request.send(PartHeader { reference: "mine", cover, part, size })
+  connect_and_send("{json.encode(request)}\n{start}")
+}
+
+pub fn connect_and_send(text: Str) -> net.Conn {
+  main_host().run_function(() => {
+    connection = net.connect_at("socket") catch e { panic("the intake is up: {e}") }
+    connection.add(text) catch e { panic("the intake is reading: {e}") }
+    connection
+  })
+}
+
+pub fn reply_on(connection: net.Conn) -> Reply {
+  // allow(mass-assignment): it's only compared.
+  json.decode<Reply>(connection.next() else [])
+}
+
+pub fn status() -> Status {
+  reply = reply_on(connect_and_send(`{"show":{"reference":"mine"}}` + "\n"))
+  :status(found) = reply else panic("the filing exists")
+  found
+}
+
+// A time on the scene's first day, in seconds after 09:00.
+pub fn second(moment: Moment) -> Int { moment.seconds() - 1_803_891_600 }

@@ -1,27 +1,53 @@
 // Serves one connection.
 import json
+import sockets { Sockets }
 import server/listener
-import ./protocol { Outages, Reply, Request }
+import ./documents { Folder }
+import ./filing { FilingId }
+import ./protocol { FilingName, Outages, PartStatus, Reply, Request, Status }
+import ./receiving
+import ./refusal { Refusal }
 import ./rulebook { Rulebook }
 import ./state { database }
 
-pub fn handle(edit connection: listener.Connection) {
-  line = connection.read_line(protocol.max_request_bytes)
-  request = json.decode<Request>(line) catch _ {
-    return send(edit connection, :refused(:bad_request))
-  }
+pub fn handle(edit connection: listener.Connection, folder: Folder) {
+  // The kernel says who is calling, so there are no passwords.
+  :known(peer) = Sockets.peer_credentials(connection.socket) else return
+  caller = u32.of(peer.user) else panic("Linux's user ids have 32 bits")
 
-  reply: Reply = match request {
+  line = connection.read_line(protocol.max_request_bytes)
+  reply = answer(edit connection, folder, caller, line) catch refusal { Reply.refused(refusal) }
+  connection.send("{json.encode(reply)}\n")
+}
+
+fn answer(edit connection: listener.Connection, folder: Folder, caller: u32, line: [u8]) -> Reply {
+  // allow(mass-assignment): the filer chooses all of a cover.
+  request = json.decode<Request>(line) catch _ { fail Refusal.bad_request }
+  match request {
+    :send(header) => :stored(receiving.receive(edit connection, folder, caller, header))
+    :show(name) => :status(status(visible_id(caller, name)))
     :outages => :outages(outages())
   }
+}
 
-  send(edit connection, reply)
+// Someone else's filing gets the same answer as one that doesn't exist.
+fn visible_id(caller: u32, name: FilingName) -> FilingId {
+  filer = name.filer else caller
+  if filer != caller { fail Refusal.no_such_filing }
+  (filer, name.reference)
+}
+
+fn status(id: FilingId) -> Status {
+  filing = database.state().filing(id)
+  Status {
+    id,
+    time_zone: Rulebook.court().time_zone(),
+    deadline: filing.cover.deadline,
+    parts: filing.cover.parts.map(name => PartStatus { name, standing: filing.standing(name) }),
+    uploads: filing.uploads.values(),
+  }
 }
 
 fn outages() -> Outages {
   Outages { time_zone: Rulebook.court().time_zone(), record: database.state().uptime_record() }
-}
-
-fn send(edit connection: listener.Connection, reply: Reply) {
-  connection.send("{json.encode(reply)}\n")
 }

@@ -1,9 +1,14 @@
 // All that the intake saves apart from the documents, and the rules for changing it.
 import server/saved_state
 import server/store
+import ./filing { Cover, Filing, FilingId, Upload }
+import ./refusal { Refusal }
 import ./uptime { ClockStep, Gap, Heartbeat }
 
+const max_filings_per_filer = 100_000
+
 pub type State {
+  filings: store.Table<FilingId, Filing> = store.Table(),
   last_heartbeat: Heartbeat? = none,
   gaps: store.Table<Int, Gap> = store.Table(),
   clock_steps: store.Table<Int, ClockStep> = store.Table(),
@@ -15,10 +20,41 @@ pub const database = saved_state.Database<State>.new()
 
 pub State is saved_state.Stored {
   fn rules(before: State, after: State, edit tx: saved_state.Tx) {
+    evidence_is_kept = after.filings.all_changes(before.filings, (_, was, now) => {
+      earlier = was else return true
+      now is some(later) and filing.keeps_evidence(earlier, later)
+    })
+
+    tx.guard_rule("a filing's evidence is never changed or removed", evidence_is_kept)
+
     history_is_fixed = after.gaps.all_old_rows(before.gaps, _ => false)
       and after.clock_steps.all_old_rows(before.clock_steps, _ => false)
     tx.guard_rule("a gap or a clock step is never changed or removed", history_is_fixed)
   }
+}
+
+// ## Filings
+
+pub fn State.filing(self, id: FilingId) -> Filing {
+  @filings.get(id) else fail Refusal.no_such_filing
+}
+
+pub fn State.edit_filing(edit self, id: FilingId, change: fn(edit Filing) fails Refusal) {
+  if not @filings.update(id, change) { fail Refusal.no_such_filing }
+}
+
+// The first upload opens the filing, and fixes its cover.
+pub fn State.record_upload(edit self, id: FilingId, cover: Cover, upload_id: Str, upload: Upload) {
+  if not @filings.has(id) {
+    (filer, _) = id
+    if @filings.count_under(filer) >= max_filings_per_filer { fail Refusal.too_many_filings }
+    @filings.insert(id, Filing.new(cover))
+  }
+
+  @edit_filing(id, (edit opened) => {
+    if opened.cover != cover { fail Refusal.other_cover }
+    opened.record(upload_id, upload)
+  })
 }
 
 // ## Uptime

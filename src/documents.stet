@@ -1,0 +1,65 @@
+// The documents on disk. An upload is written to incoming/, and then moved to documents/, where
+// its name is its digest.
+import codec
+import io
+import sha256 { Sha256 }
+import ./filing { Digest }
+
+pub type Folder { data: Path }
+
+// Call this while no upload is under way.
+pub fn open(data: Path) -> Folder {
+  io.remove_tree("{data}/incoming")
+  io.make_folders("{data}/incoming")
+  io.make_folders("{data}/documents")
+  Folder { data }
+}
+
+fn Folder.path_of(self, digest: Digest) -> Path { "{@data}/documents/{digest}" }
+
+// A document that's being received. If the disk fails, it goes on counting and hashing, since the
+// evidence of its arrival can be saved without it.
+pub unique type Incoming {
+  path: Path,
+  spool: Spool,
+  hash: Sha256 = Sha256.new(),
+  pub readonly size: Size = 0,
+} cleanup discard(path)
+
+type Spool = writing(io.File) | failed(io.Error)
+
+pub fn Folder.begin(self, upload_id: Str) -> Incoming {
+  path: Path = "{@data}/incoming/{upload_id}"
+  spool = Spool.writing(io.create_new(path, none)) catch e { Spool.failed(e) }
+  Incoming { path, spool }
+}
+
+pub fn Incoming.add(edit self, chunk: [u8]) {
+  @hash.add(chunk)
+  @size += chunk.size
+  :writing(file) = @spool else return
+  file.add(chunk) catch e {
+    @spool = :failed(e)
+    discard(@path)  // On a full disk, the evidence needs the room.
+  }
+}
+
+pub fn Incoming.digest(self) -> Digest { codec.hex(@hash.digest()) }
+
+// Makes the document's bytes and its name durable, and returns its digest.
+pub fn Folder.keep(self, incoming: Incoming) -> Digest {
+  claim if succeeds { io.File.sync returned _ and io.rename(_, _, true) returned _ }
+
+  match incoming.spool {
+    :writing(file) => file.sync()
+    :failed(e) => fail e
+  }
+
+  digest = incoming.digest()
+  io.rename(incoming.path, @path_of(digest))
+  digest
+}
+
+fn discard(path: Path) {
+  io.remove(path, durable: false) catch e { Log.line("left for the next start to remove: {e}") }
+}
