@@ -4,5 +4,5 @@ stet 55 sha384:26ddffcae810c9e652173bd82c143449b901fbec22662ef3d37be99e9c436ea6b
 limits src/main.stet
   may connect to $--socket
   may listen on $--socket
-  may read $BACKUP_SENT, /proc/sys/kernel/random/boot_id, $--rules
+  may read args, $BACKUP_SENT, /proc/sys/kernel/random/boot_id
   may edit $--data, $--socket

@@ -1,10 +1,30 @@
 // Asks the intake over its socket.
 import error
+import io
 import json
 import net
 import streams
 import system
-import ./protocol { Outages, Reply, Request }
+import ./filing { Arrival }
+import ./protocol { FilingName, Outages, PartHeader, Reply, Request, Status }
+
+pub fn send_part(socket: Path, header: PartHeader, file: io.File) -> Arrival {
+  connection = send(socket, :send(header))
+  var sent = 0
+  file.read_with(max_bytes: header.size, chunk => {
+    connection.add(chunk)
+    sent += chunk.size
+  })
+
+  if sent < header.size { fail file.error(:changed) }
+  :stored(arrival) = read_reply(connection) else fail unexpected_reply()
+  arrival
+}
+
+pub fn show(socket: Path, name: FilingName) -> Status {
+  :status(status) = ask(socket, :show(name)) else fail unexpected_reply()
+  status
+}
 
 pub fn outages(socket: Path) -> Outages {
   :outages(found) = ask(socket, :outages) else fail unexpected_reply()
@@ -25,7 +45,7 @@ fn read_reply(connection: net.Conn) -> Reply {
 
   // allow(mass-assignment): the client only prints what it reads.
   reply = json.decode<Reply>(lines.line()) catch _ { fail unexpected_reply() }
-  if reply is :refused(refusal) { fail error.other(refusal.message) }
+  if reply is :refused(refusal) { fail refusal }
   reply
 }
 

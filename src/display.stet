@@ -1,8 +1,48 @@
 // Words the intake's replies for people.
 import tzdata
 import zone { Zone }
-import ./protocol { Outages }
+import ./filing { Arrival, Upload }
+import ./protocol { Outages, PartStatus, Status }
 import ./uptime { Gap }
+
+pub fn status(found: Status) -> Text {
+  clock = court_clock(found.time_zone)
+  (filer, reference) = found.id
+  var lines: List<Text> = ["Filing {filer}/{reference}, for {found.deadline}"]
+  for part in found.parts {
+    lines.append(part_lines(part, clock))
+    for upload in found.uploads {
+      if upload.part == part.name and unfinished_line(upload, clock) is some(line) {
+        lines.push(line)
+      }
+    }
+  }
+
+  lines.join("\n") + "\n"
+}
+
+fn part_lines(part: PartStatus, clock: Zone) -> List<Text> {
+  (state, arrival): (Text, Arrival) = match part.standing {
+    :missing => return ["  {part.name}: missing"]
+    :not_stored(arrival) => ("not stored, so send the same file again", arrival)
+    :stored(arrival) => ("stored", arrival)
+  }
+
+  [
+    "  {part.name}: {state}",
+    "    arrived {when(arrival.at, clock)}, {arrival.size.with_noun("byte", "bytes")}",
+    "    sha256 {arrival.sha256}",
+  ]
+}
+
+fn unfinished_line(upload: Upload, clock: Zone) -> Text? {
+  began = "    an upload began {when(upload.began, clock)}"
+  match upload.progress {
+    :under_way => "{began}, and has no saved ending"
+    :broke_off(_, size) => "{began}, and broke off after {size.with_noun("byte", "bytes")}"
+    :arrived(_) => none
+  }
+}
 
 pub fn outages(found: Outages) -> Text {
   clock = court_clock(found.time_zone)

@@ -5,6 +5,9 @@ import system
 import ./client
 import ./daemon
 import ./display
+import ./filing { Label, Reference }
+import ./protocol { FilingName }
+import ./submit
 
 // Takes a court's filings, and keeps the evidence of when they arrived.
 data Options {
@@ -14,26 +17,46 @@ data Options {
 
 type Command =
   | serve(Serve)  // run the intake
-  | outages       // list the intake's downtime, as its heartbeats bound it
+  | file(reference: Reference, files: Files, File)  // send a main document and its exhibits
+  | show(filing: FilingName)  // print a filing, as REFERENCE or USER/REFERENCE
+  | outages  // list the downtime that the heartbeats show
 
 data Serve {
   data: cli.File,   // the folder for the records and the documents
   rules: cli.File,  // the court's rules, as JSON
 }
 
+data File {
+  deadline: Label,  // the court's name for the deadline that the filing answers
+}
+
+type Files = List<cli.File> where 1 <= it.size <= filing.max_parts, "must be 1 to 100 files"
+
 Options is cli.Cli { socket as "-s --socket PATH", command as "COMMAND" }
 Serve is cli.Cli { data as "--data FOLDER", rules as "--rules FILE" }
+File is cli.Cli { deadline as "--deadline NAME" }
 
-fn run(socket: Path, command: Command) {
+fn run(socket: Path, command: Command) -> u8 {
   match command {
     :serve(serve) => daemon.serve(socket, serve.data.path(), serve.rules.path())
+    :file(reference, files, options) => {
+      return report(submit.submit(socket, reference, options.deadline, files))
+    }
+    :show(name) => io.write_stdout(display.status(client.show(socket, name)))
     :outages => io.write_stdout(display.outages(client.outages(socket)))
   }
+
+  0
+}
+
+fn report(outcome: submit.Outcome) -> u8 {
+  if outcome.status is some(status) { io.write_stdout(display.status(status)) }
+  for problem in outcome.problems { io.print_error("error: {problem}") }
+  if outcome.problems.is_empty() { 0 } else { 1 }
 }
 
 fn main() -> u8 {
   system.private_file_modes()
   options = cli.read<Options>("intake") catch e { return cli.report(e) }
   run(options.socket.path(), options.command)
-  0
 }

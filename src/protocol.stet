@@ -17,6 +17,24 @@ pub data PartHeader { reference: Reference, cover: Cover, part: Label, size: Par
 // With no filer, it names one of the caller's own filings.
 pub data FilingName { filer: u32? = none, reference: Reference }
 
+pub FilingName is Shown {
+  fn text(self) -> Text {
+    if @filer is some(filer) { "{filer}/{@reference}" } else { @reference }
+  }
+}
+
+pub FilingName is FromText {
+  fn read(text: Str) -> FilingName? {
+    (user, some(reference)) = text.cut('/')
+      else return FilingName { reference: try Reference.of(text) }
+
+    FilingName {
+      filer: try u32.of(try user.parse_digits(10)),
+      reference: try Reference.of(reference),
+    }
+  }
+}
+
 pub type Reply = stored(Arrival) | status(Status) | outages(Outages) | refused(Refusal)
 
 pub data Status {
@@ -25,6 +43,10 @@ pub data Status {
   deadline: Label,
   parts: List<PartStatus>,
   uploads: List<Upload>,
+}
+
+pub fn Status.cover(self) -> Cover {
+  Cover { deadline: @deadline, parts: @parts.map(part => part.name) }
 }
 
 pub data PartStatus { name: Label, standing: Standing }

@@ -1,3 +1,5 @@
+import json { Json }
+
 // Why the intake turned a request down.
 pub table Refusal  | message: LogLine {
   bad_request      | "the intake didn't understand the request"
@@ -9,4 +11,10 @@ pub table Refusal  | message: LogLine {
   cut_short        | "the upload broke off"
   not_saved        | "the intake couldn't save anything, so send it again"
   not_stored       | "its arrival time is saved, but it wasn't stored, so send the same file again"
+}
+
+pub Refusal is Json
+
+pub Refusal is Shown {
+  fn text(self) -> LogLine { @message }
 }

@@ -67,7 +67,7 @@ pub fn reply_on(connection: net.Conn) -> Reply {
 }
 
 pub fn status() -> Status {
-  reply = reply_on(connect_and_send(`{"show":{"reference":"mine"}}` + "\n"))
+  reply = reply_on(connect_and_send(`{"show":"mine"}` + "\n"))
   :status(found) = reply else panic("the filing exists")
   found
 }

@@ -1,0 +1,54 @@
+import server/scenarios { CommandResult, main_host, wait, write_file }
+import ./scene { intake, second, status, with_intake }
+
+with scenarios
+
+const file_both: Str = "file mine --deadline answer drafts/brief photo"
+
+test "a package is sent a part at a time, as the files become ready" {
+  with_intake(() => {
+    write_file("drafts/brief", "hello")
+    first = intake(file_both)
+    expect first.exit_code == 1
+    expect first.stderr == "error: photo: \"photo\": no such file or folder\n"
+    expect first.stdout.contains("  brief: stored\n")
+      and first.stdout.contains("  photo: missing\n")
+
+    wait(10s)
+    write_file("photo", "a photo")
+    expect intake(file_both).exit_code == 0
+    expect status().uploads.map(upload => (upload.part, second(upload.began)))
+      == [("brief", 0), ("photo", 10)]
+  })
+}
+
+test "a part that's stored isn't replaced, and a reference isn't reused" {
+  with_intake(() => {
+    write_file("brief", "hello")
+    expect intake("file mine --deadline answer brief").exit_code == 0
+    write_file("brief", "goodbye")
+    expect intake("file mine --deadline answer brief").stderr.contains("already has another file")
+    expect intake("file mine --deadline reply brief").stderr.contains("that reference is in use")
+    expect status().uploads.size == 1
+  })
+}
+
+test "mistakes on the command line are refused" {
+  with_intake(() => {
+    expect intake("file a/b --deadline answer brief").exit_code == 2
+    expect intake("file mine --deadline answer").exit_code == 2
+    expect intake("file mine --deadline answer a/brief b/brief")
+      == CommandResult { exit_code: 1, stderr: "error: two parts are named brief\n" }
+    expect intake("show mine")
+      == CommandResult { exit_code: 1, stderr: "error: there's no such filing\n" }
+  })
+}
+
+test "a filing can be named with its filer" {
+  with_intake(() => {
+    write_file("brief", "hello")
+    filed = intake("file mine --deadline answer brief")
+    expect intake("show mine") == filed and intake("show 0/mine") == filed
+    expect intake("show 1/mine").exit_code == 1
+  })
+}
