@@ -6,6 +6,7 @@ import net
 import tasks
 import server/listener
 import server/saved_state
+import ./checker
 import ./documents { Folder }
 import ./heartbeat
 import ./rulebook { Rulebook }
@@ -33,7 +34,11 @@ fn listen(socket: Path, folder: Folder, rules: Path) {
     connection => session.handle(edit connection, folder),
     (_, _) => {},
     background: () => {
-      _ = tasks.all(() => heartbeat.keep_beating(run), () => rulebook.keep_current(rules))
+      _ = tasks.all(
+        () => heartbeat.keep_beating(run),
+        () => checker.keep_checking(folder),
+        () => rulebook.keep_current(rules),
+      )
     },
   )
   if not has_listened { fail error.other("can't listen at {socket.display()}") }

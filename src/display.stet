@@ -25,7 +25,9 @@ fn part_lines(part: PartStatus, clock: Zone) -> List<Text> {
   (state, arrival): (Text, Arrival) = match part.standing {
     :missing => return ["  {part.name}: missing"]
     :not_stored(arrival) => ("not stored, so send the same file again", arrival)
-    :stored(arrival) => ("stored", arrival)
+    :checking(arrival) => ("being checked", arrival)
+    :defective(arrival, defect) => ("defective, since {defect.text}", arrival)
+    :accepted(arrival) => ("accepted", arrival)
   }
 
   [

@@ -3,7 +3,9 @@
 import codec
 import io
 import sha256 { Sha256 }
-import ./filing { Digest }
+import tasks
+import ./defects { Defect }
+import ./filing { Digest, Label }
 
 pub type Folder { data: Path }
 
@@ -58,6 +60,32 @@ pub fn Folder.keep(self, incoming: Incoming) -> Digest {
   digest = incoming.digest()
   io.rename(incoming.path, @path_of(digest))
   digest
+}
+
+// Damage is the intake's fault, and a defect is the filer's.
+pub type Inspection = damaged | intact(Defect?)
+
+// Reads a stored document back.
+pub fn Folder.inspect(self, part: Label, digest: Digest) -> Inspection {
+  file = io.open(@path_of(digest)) catch io.Error { reason: :missing, .. } { return :damaged }
+  if digest_of(file) != digest { return :damaged }
+
+  size = file.size()
+  end_size = min(size, defects.end_bytes)
+  head = file.read_exact(0, end_size) else return :damaged
+  tail = file.read_exact(size - end_size, end_size) else return :damaged
+  :intact(defects.find(part, head, tail))
+}
+
+// Uploads go on meanwhile.
+pub fn digest_of(file: io.File) -> Digest {
+  var hash = Sha256.new()
+  file.read_with(chunk => {
+    hash.add(chunk)
+    if not tasks.yield_now() { fail file.error(:canceled) }
+  })
+
+  codec.hex(hash.digest())
 }
 
 fn discard(path: Path) {

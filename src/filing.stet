@@ -1,6 +1,7 @@
 // One filing: the parts that it lists, and the evidence of what arrived when.
 import json { Json }
 import server/store
+import ./defects { Defect }
 import ./refusal { Refusal }
 
 pub const max_parts = 100
@@ -34,13 +35,22 @@ pub type Progress = under_way | broke_off(at: Moment, size: Size) | arrived(Arri
 
 pub data Upload { part: Label, began: Moment, progress: Progress }
 
+// What the checks made of a document, and when.
+pub data Finding { at: Moment, defect: Defect? }
+
 // How far a part has got. Each case has the first arrival of the document that it's about.
-pub type Standing = missing | not_stored(Arrival) | stored(Arrival)
+pub type Standing =
+  | missing
+  | not_stored(Arrival)
+  | checking(Arrival)
+  | defective(Arrival, Defect)
+  | accepted(Arrival)
 
 pub type Filing {
   pub readonly cover: Cover,
   pub readonly uploads: Map<Text, Upload> = Map(),
   stored: Set<Digest> = Set(),  // The documents that are durable.
+  findings: Map<(Label, Digest), Finding> = Map(),
 }
   // A saved arrival is never changed or removed.
   claim every method { keeps_evidence(old self, self) }
@@ -72,21 +82,43 @@ pub fn Filing.record(edit self, id: Str, upload: Upload) {
 
 pub fn Filing.note_stored(edit self, sha256: Digest) { @stored.add(sha256) }
 
+pub fn Filing.note_lost(edit self, sha256: Digest) { @stored.swap_remove(sha256) }
+
+// The first finding stands, since a correction period runs from it.
+pub fn Filing.note_finding(edit self, part: Label, sha256: Digest, finding: Finding) {
+  if not @findings.has((part, sha256)) { @findings[(part, sha256)] = finding }
+}
+
 fn Filing.has_ended(self, id: Str) -> Bool {
   @uploads.get(id) is some(upload) and upload.progress is not :under_way
 }
 
 // ## Reading
 
-// The earliest document that's stored counts as the part, so a later upload can't displace it.
+// The earliest stored document with no known defect counts as the part. So a later upload can
+// correct it but can't displace it, however long the checks take.
 pub fn Filing.standing(self, part: Label) -> Standing {
+  claim if result is :accepted(arrival) { @is_sound(part, arrival.sha256) }
+
   arrivals = @arrivals(part)
-  if arrivals.first_where(arrival => @stored.has(arrival.sha256)) is some(arrival) {
-    return :stored(arrival)
+  for arrival in arrivals {
+    if @is_sound(part, arrival.sha256) { return :accepted(arrival) }
+    if @stored.has(arrival.sha256) and @finding(part, arrival) is none { return :checking(arrival) }
   }
 
-  latest = arrivals.last() else return :missing
-  :not_stored(first_of_same(arrivals, latest))
+  latest = first_of_same(arrivals, arrivals.last() else return :missing)
+  defect = @finding(part, latest)?.defect else return :not_stored(latest)
+  :defective(latest, defect)
+}
+
+pub fn Filing.finding(self, part: Label, arrival: Arrival) -> Finding? {
+  @findings.get((part, arrival.sha256))
+}
+
+pub fn Filing.has_work(self) -> Bool { @cover.parts.any(part => @standing(part) is :checking(_)) }
+
+fn Filing.is_sound(self, part: Label, sha256: Digest) -> Bool {
+  @stored.has(sha256) and @findings.get((part, sha256)) is some(finding) and finding.defect is none
 }
 
 // Returns the part's arrivals, earliest first.

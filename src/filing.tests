@@ -1,4 +1,6 @@
-import ./samples { add_upload, arrival, arrive, brief_with_exhibit, deliver }
+import ./samples {
+  add_upload, fail_checks, pass_checks, arrival, arrive, brief_with_exhibit, deliver,
+}
 
 fn at(seconds: Int) -> Moment { Moment.from_seconds(seconds) }
 
@@ -16,14 +18,14 @@ test "a document that was lost keeps its time when the same bytes come again" {
   arrive(edit filing, "brief", "draft", at(20))
   expect filing.standing("brief") == :not_stored(arrival("draft", at(10)))
   deliver(edit filing, "brief", "draft", at(30))
-  expect filing.standing("brief") == :stored(arrival("draft", at(10)))
+  expect filing.standing("brief") == :checking(arrival("draft", at(10)))
 }
 
 test "other bytes don't inherit a lost document's time" {
   var filing = brief_with_exhibit()
   arrive(edit filing, "brief", "draft", at(10))
   deliver(edit filing, "brief", "better", at(30))
-  expect filing.standing("brief") == :stored(arrival("better", at(30)))
+  expect filing.standing("brief") == :checking(arrival("better", at(30)))
 }
 
 test "the earliest document counts, in whatever order they were saved" {
@@ -31,7 +33,7 @@ test "the earliest document counts, in whatever order they were saved" {
   deliver(edit filing, "brief", "second", at(20))
   deliver(edit filing, "brief", "first", at(10))
   deliver(edit filing, "brief", "third", at(30))
-  expect filing.standing("brief") == :stored(arrival("first", at(10)))
+  expect filing.standing("brief") == :checking(arrival("first", at(10)))
 }
 
 test "a record that's saved late doesn't undo an arrival" {
@@ -57,4 +59,24 @@ test "a part has to be listed, and only once" {
   for parts in [`["a","a"]`, `[]`, `[""]`, `["a\nb"]`] {
     expect json.try_decode<Cover>("\{\"deadline\":\"d\",\"parts\":{parts}}") is none
   }
+}
+
+test "a correction that's sent before the defect is found waits its turn, and keeps its time" {
+  var filing = brief_with_exhibit()
+  deliver(edit filing, "brief", "broken", at(10))
+  deliver(edit filing, "brief", "mended", at(20))
+  fail_checks(edit filing, "brief", "broken", at(500))
+  expect filing.standing("brief") == :checking(arrival("mended", at(20)))
+  pass_checks(edit filing, "brief", "mended", at(900))
+  expect filing.standing("brief") == :accepted(arrival("mended", at(20)))
+  expect not filing.has_work()
+}
+
+test "the same bytes are checked under each name, and lost under both" {
+  var filing = brief_with_exhibit()
+  for part in ["brief", "exhibit"] { deliver(edit filing, part, "same", at(10)) }
+  pass_checks(edit filing, "brief", "same", at(11))
+  expect filing.standing("exhibit") is :checking(_)
+  filing.note_lost("same")
+  expect filing.standing("brief") == :not_stored(arrival("same", at(10)))
 }

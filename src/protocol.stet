@@ -49,6 +49,9 @@ pub fn Status.cover(self) -> Cover {
   Cover { deadline: @deadline, parts: @parts.map(part => part.name) }
 }
 
+// Whether the intake has work left to do on the filing.
+pub fn Status.is_in_progress(self) -> Bool { @parts.any(part => part.standing is :checking(_)) }
+
 pub data PartStatus { name: Label, standing: Standing }
 
 pub data Outages { time_zone: Text, record: uptime.Record }

@@ -5,6 +5,7 @@ import error
 import tasks
 import server/listener
 import server/rules
+import ./checker
 import ./documents { Folder, Incoming }
 import ./filing { Arrival, Cover, Digest, FilingId, Progress, Upload }
 import ./protocol { PartHeader }
@@ -57,6 +58,7 @@ pub fn receive(
   }
 
   save_stored(id, digest)
+  checker.wake()
   arrival
 }
 

@@ -23,7 +23,7 @@ test "a part arrives with its last byte, and outlasts a power cut" {
 
     main_host().power_loss()
     restart_after(1m)
-    expect status().parts[0].standing == :stored(arrival)
+    expect status().parts[0].standing == :accepted(arrival)
     expect read_file("data/documents/{hello_digest}") == "hello"
   })
 }
@@ -70,7 +70,8 @@ test "a part that arrives on a full disk keeps its time when it's sent again" {
 
     crash_for(1h)
     expect send_hello() is :stored(_)
-    expect status().parts[0].standing == :stored(first)
+    wait(1s)
+    expect status().parts[0].standing == :accepted(first)
   })
 }
 

@@ -1,5 +1,5 @@
 // Helpers that build filings for tests. A document's contents stand in for its digest.
-import ./filing { Arrival, Cover, Filing, Upload }
+import ./filing { Arrival, Cover, Filing, Finding, Upload }
 
 pub fn brief_with_exhibit() -> Filing {
   Filing.new(Cover { deadline: "26-cv-0417/answer", parts: ["brief", "exhibit"] })
@@ -25,4 +25,12 @@ pub fn arrive(edit filing: Filing, part: Str, contents: Str, at: Moment) {
 pub fn deliver(edit filing: Filing, part: Str, contents: Str, at: Moment) {
   arrive(edit filing, part, contents, at)
   filing.note_stored(contents)
+}
+
+pub fn pass_checks(edit filing: Filing, part: Str, contents: Str, at: Moment) {
+  filing.note_finding(part, contents, Finding { at, defect: none })
+}
+
+pub fn fail_checks(edit filing: Filing, part: Str, contents: Str, at: Moment) {
+  filing.note_finding(part, contents, Finding { at, defect: :not_pdf })
 }

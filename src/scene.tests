@@ -74,3 +74,6 @@ pub fn status() -> Status {
 
 // A time on the scene's first day, in seconds after 09:00.
 pub fn second(moment: Moment) -> Int { moment.seconds() - 1_803_891_600 }
+
+pub const pdf: Str = "%PDF-1.7\nThe defendant denies it.\n%%EOF\n"
+pub const truncated_pdf: Str = "%PDF-1.7\nThe defendant den"

@@ -7,8 +7,16 @@ import ./uptime { ClockStep, Gap, Heartbeat }
 
 const max_filings_per_filer = 100_000
 
+data FilingIndexes { has_work: store.Index<Int> }
+
+FilingIndexes is store.Indexes<FilingId, Filing> {
+  fn add_keys(edit self, _id: FilingId, row: Filing) {
+    if row.has_work() { @has_work.add(0) }
+  }
+}
+
 pub type State {
-  filings: store.Table<FilingId, Filing> = store.Table(),
+  filings: store.Table<FilingId, Filing, store.InMemory, FilingIndexes> = store.Table(),
   last_heartbeat: Heartbeat? = none,
   gaps: store.Table<Int, Gap> = store.Table(),
   clock_steps: store.Table<Int, ClockStep> = store.Table(),
@@ -38,6 +46,8 @@ pub State is saved_state.Stored {
 pub fn State.filing(self, id: FilingId) -> Filing {
   @filings.get(id) else fail Refusal.no_such_filing
 }
+
+pub fn State.filings_with_work(self) -> List<FilingId> { @filings.all_by(it => it.has_work).keys() }
 
 pub fn State.edit_filing(edit self, id: FilingId, change: fn(edit Filing) fails Refusal) {
   if not @filings.update(id, change) { fail Refusal.no_such_filing }

@@ -1,17 +1,18 @@
 // The filer's side: sends whichever parts the intake doesn't have yet.
 import cli
-import codec
 import error
 import io
-import sha256 { Sha256 }
 import tasks
 import ./client
+import ./documents
 import ./filing { Cover, Digest, Label, Reference, Standing }
 import ./protocol { FilingName, PartHeader, PartSize, Status }
 import ./refusal { Refusal }
 
 // `problems` says why the intake doesn't hold some of the files as they are now.
 pub data Outcome { status: Status?, problems: List<Text> }
+
+type Offer = taken(Digest) | failed(Text)
 
 // It's safe to run this again after any failure.
 pub fn submit(socket: Path, reference: Reference, deadline: Label, files: [cli.File]) -> Outcome {
@@ -21,17 +22,35 @@ pub fn submit(socket: Path, reference: Reference, deadline: Label, files: [cli.F
   if earlier is some(status) and status.cover() != cover { fail Refusal.other_cover }
 
   // The parts go side by side, so that none waits for the intake to store another.
-  results = tasks.map_index(files.size, i => {
-    part = cover.parts[i]
+  offers = tasks.map_index(files.size, i => {
     standing = earlier?.parts[i].standing else Standing.missing
-    send_if_needed(socket, reference, cover, part, files[i].path(), standing) catch e {
-      return some(Text("{part}: {e}"))
+    Offer.taken(
+      offer(socket, reference, cover, cover.parts[i], files[i].path(), standing)
+    ) catch e {
+      Offer.failed("{e}")
     }
-
-    none
   })
 
-  Outcome { status: find(socket, name), problems: results.filter_map(problem => problem) }
+  status = wait_for_checks(socket, name)
+  var problems = List<Text>()
+  for i, part in cover.parts {
+    match offers[i] {
+      :failed(reason) => problems.push("{part}: {reason}")
+      :taken(digest) => if status?.parts[i].standing is some(:accepted(kept))
+          and kept.sha256 != digest {
+        problems.push("{part}: an earlier file was accepted for this part, and can't be replaced")
+      }
+    }
+  }
+
+  Outcome { status, problems }
+}
+
+fn wait_for_checks(socket: Path, name: FilingName) -> Status? {
+  loop {
+    status = try find(socket, name)
+    if not status.is_in_progress() or tasks.sleep(100ms) is not :woke { return status }
+  }
 }
 
 // A part is named after its file.
@@ -51,31 +70,22 @@ fn find(socket: Path, name: FilingName) -> Status? {
   some(client.show(socket, name)) catch Refusal.no_such_filing { none }
 }
 
-fn send_if_needed(
+// Sends the file unless that would change nothing, and returns its digest.
+fn offer(
   socket: Path,
   reference: Reference,
   cover: Cover,
   part: Label,
   path: Path,
   standing: Standing,
-) {
+) -> Digest {
   file = io.open(path)
   if file.stat().kind is not :file { fail file.error(:not_file) }
-  if standing is :stored(arrival) {
-    if digest_of(file) == arrival.sha256 { return }
-    fail error.other("the intake already has another file for this part")
+  if standing is :checking(arrival) | :defective(arrival, _) | :accepted(arrival) {
+    digest = documents.digest_of(file)
+    if digest == arrival.sha256 or standing is :accepted(_) { return digest }
   }
 
   size = PartSize.of(file.size()) else fail error.other("a part can be at most 1 GiB")
-  _ = client.send_part(socket, PartHeader { reference, cover, part, size }, file)
-}
-
-fn digest_of(file: io.File) -> Digest {
-  var hash = Sha256.new()
-  file.read_with(chunk => {
-    hash.add(chunk)
-    _ = tasks.yield_now()  // Other parts may be on their way.
-  })
-
-  codec.hex(hash.digest())
+  client.send_part(socket, PartHeader { reference, cover, part, size }, file).sha256
 }

@@ -11,7 +11,7 @@ test "a package is sent a part at a time, as the files become ready" {
     first = intake(file_both)
     expect first.exit_code == 1
     expect first.stderr == "error: photo: \"photo\": no such file or folder\n"
-    expect first.stdout.contains("  brief: stored\n")
+    expect first.stdout.contains("  brief: accepted\n")
       and first.stdout.contains("  photo: missing\n")
 
     wait(10s)
@@ -22,12 +22,12 @@ test "a package is sent a part at a time, as the files become ready" {
   })
 }
 
-test "a part that's stored isn't replaced, and a reference isn't reused" {
+test "a part that's accepted isn't replaced, and a reference isn't reused" {
   with_intake(() => {
     write_file("brief", "hello")
     expect intake("file mine --deadline answer brief").exit_code == 0
     write_file("brief", "goodbye")
-    expect intake("file mine --deadline answer brief").stderr.contains("already has another file")
+    expect intake("file mine --deadline answer brief").stderr.contains("can't be replaced")
     expect intake("file mine --deadline reply brief").stderr.contains("that reference is in use")
     expect status().uploads.size == 1
   })

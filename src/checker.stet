@@ -1,0 +1,49 @@
+// The slow work, which runs behind the uploads. What's left to do is read from the saved filings,
+// so a restart carries on where the last run stopped.
+import tasks
+import server/listener
+import server/rules
+import ./documents { Folder }
+import ./filing { Arrival, FilingId, Finding, Label }
+import ./state { database }
+
+const document_stored = tasks.Notify.new()
+
+pub fn wake() { document_stored.wake_all() }
+
+pub fn keep_checking(folder: Folder) {
+  while not listener.is_stopping() and not tasks.is_canceled() {
+    var has_failed = false
+    for id in database.state().filings_with_work() {
+      // One filing's trouble doesn't hold up the others.
+      tasks.isolated(() => process(folder, id)) catch e {
+        Log.line("a filing's checks will be tried again: {e}")
+        has_failed = true
+      }
+    }
+
+    if has_failed { _ = tasks.sleep(1s) }
+    _ = document_stored.wait_until(1s, () => not database.state().filings_with_work().is_empty())
+  }
+}
+
+fn process(folder: Folder, id: FilingId) {
+  filing = database.state().filing(id)
+  for part in filing.cover.parts {
+    if filing.standing(part) is :checking(arrival) { check(folder, id, part, arrival) }
+  }
+}
+
+fn check(folder: Folder, id: FilingId, part: Label, arrival: Arrival) {
+  inspection = folder.inspect(part, arrival.sha256)
+  now = Clock.now()
+  database.change(rules.no_caller(), (state, tx) => state.edit_filing(id, (edit filing) => {
+    match inspection {
+      :intact(defect) => filing.note_finding(part, arrival.sha256, Finding { at: now, defect })
+      :damaged => {
+        tx.log_after_commit("the disk has lost or damaged the document {arrival.sha256}")
+        filing.note_lost(arrival.sha256)
+      }
+    }
+  }))
+}
