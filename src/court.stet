@@ -65,8 +65,8 @@ pub fn Court.last_day_for_main(self, deadline: Str) -> Date? {
   @first_court_day_from(try @rules.deadlines.get(deadline))
 }
 
-pub fn Court.last_day_for_exhibits(self, deadline: Str) -> Date? {
-  @court_days_after(try @last_day_for_main(deadline), @rules.exhibit_days)
+pub fn Court.last_day_for_exhibits(self, last_day_for_main: Date) -> Date {
+  @court_days_after(last_day_for_main, @rules.exhibit_days)
 }
 
 // The period runs from when the defect was found, so a slow check takes none of it from the filer.

@@ -7,13 +7,13 @@ fn moment(text: Str) -> Moment { time.parse(text) else panic("that's a time") }
 test "a deadline on a Saturday moves past the weekend and the holiday that follows it" {
   court = parse(example)
   expect court.last_day_for_main("26-cv-0417/answer") == date("2027-01-19")
-  expect court.last_day_for_exhibits("26-cv-0417/answer") == date("2027-01-19")
+  expect court.last_day_for_exhibits(date("2027-01-19")) == date("2027-01-19")
   expect court.last_day_for_main("26-cv-0417/appeal") is none
 }
 
 test "extra days for exhibits are court days" {
   court = example_with(`"exhibit_days": 0`, `"exhibit_days": 4`)
-  expect court.last_day_for_exhibits("26-cv-0417/answer") == date("2027-01-25")
+  expect court.last_day_for_exhibits(date("2027-01-19")) == date("2027-01-25")
 }
 
 test "a correction period starts from the court's date, and not the one in UTC" {

@@ -46,6 +46,14 @@ pub type Standing =
   | defective(Arrival, Defect)
   | accepted(Arrival)
 
+// Returns the arrival of a document that has no known defect.
+pub fn Standing.usable_arrival(self) -> Arrival? {
+  match self {
+    :not_stored(arrival) | :checking(arrival) | :accepted(arrival) => arrival
+    :missing | :defective(_, _) => none
+  }
+}
+
 pub type Filing {
   pub readonly cover: Cover,
   pub readonly uploads: Map<Text, Upload> = Map(),
@@ -111,7 +119,22 @@ pub fn Filing.standing(self, part: Label) -> Standing {
   :defective(latest, defect)
 }
 
-pub fn Filing.finding(self, part: Label, arrival: Arrival) -> Finding? {
+// Returns when the part's first defective document arrived, and when its defect was found.
+pub fn Filing.first_defective(self, part: Label) -> (Moment, Moment)? {
+  for arrival in @arrivals(part) {
+    if @finding(part, arrival) is some(finding) and finding.defect is not none {
+      return (arrival.at, finding.at)
+    }
+  }
+
+  none
+}
+
+pub fn Filing.is_defective(self, upload: Upload) -> Bool {
+  upload.progress is :arrived(arrival) and @finding(upload.part, arrival)?.defect is not none
+}
+
+fn Filing.finding(self, part: Label, arrival: Arrival) -> Finding? {
   @findings.get((part, arrival.sha256))
 }
 

@@ -10,3 +10,8 @@ pub fn Span.overlap(self, other: Span) -> Span {
 pub fn Span.covers(self, other: Span) -> Bool {
   other.end <= other.start or (@start <= other.start and other.end <= @end)
 }
+
+// A negative margin narrows it.
+pub fn Span.widened(self, margin: Duration) -> Span {
+  Span { start: @start - margin, end: @end + margin }
+}

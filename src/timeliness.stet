@@ -22,13 +22,14 @@ pub table Mark | text: Str {
   needs_clerk  | "needs a clerk's decision"
 }
 
-pub table Ground | mark: Mark   | text: Str {
-  in_time        | :timely      | "every part arrived by its deadline"
-  corrected      | :timely      | "a defect was corrected within the correction period"
-  extended       | :timely      | "an outage moved the deadline"
-  missed         | :late        | "a part arrived after its deadline"
-  unsure_outage  | :needs_clerk | "it depends on how long the intake was down"
-  unsure_arrival | :needs_clerk | "it depends on when a part would have arrived, but for a fault"
+pub table Ground    | mark: Mark   | text: Str {
+  in_time           | :timely      | "every part arrived by its deadline"
+  corrected         | :timely      | "a defect was corrected within the correction period"
+  extended          | :timely      | "an outage moved the deadline"
+  missed            | :late        | "a part arrived after its deadline"
+  unsure_outage     | :needs_clerk | "it depends on how long the intake was down"
+  unsure_arrival    | :needs_clerk | "it depends on when a part would have arrived, but for a fault"
+  unlisted_deadline | :needs_clerk | "the court's rules don't list this deadline"
 }
 
 // ## The court's rule

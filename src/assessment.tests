@@ -1,0 +1,154 @@
+import ./samples { add_upload, arrive, brief_with_exhibit, deliver, fail_checks, pass_checks }
+import ./uptime { ClockStep, Record }
+
+const example: [u8] = embed "../examples/court.json"
+
+// The samples are due at midnight on Tuesday 2027-01-19, in New York. Ten minutes of downtime in
+// the last two hours move that by a day, and there are two days for corrections.
+fn due() -> Moment { Moment.from_seconds(1_800_421_200) }
+
+fn ground(filing: Filing, record: Record = Record {}, rules: [u8] = example) -> Ground {
+  assess(filing, court.parse(rules), record, due() + 1000h).ground
+}
+
+fn accept(edit filing: Filing, part: Str, after_due: Duration) {
+  deliver(edit filing, part, "sound {part}", due() + after_due)
+  pass_checks(edit filing, part, "sound {part}", due() + 900h)
+}
+
+// The exhibit is in good time.
+fn with_brief_at(after_due: Duration) -> Filing {
+  var filing = brief_with_exhibit()
+  accept(edit filing, "exhibit", -48h)
+  accept(edit filing, "brief", after_due)
+  filing
+}
+
+fn around_due(start: Duration, end: Duration) -> Span {
+  Span { start: due() + start, end: due() + end }
+}
+
+fn crash(start: Duration, end: Duration) -> Record {
+  surely = around_due(start + 3s, end)
+  Record { gaps: [Gap { cause: :restart, possibly: around_due(start, end), surely }] }
+}
+
+fn stall(start: Duration, end: Duration) -> Record {
+  Record { gaps: [Gap { cause: :stall, possibly: around_due(start, end), surely: none }] }
+}
+
+test "it's the arrival that counts, and not the check" {
+  expect assess(with_brief_at(0s), court.parse(example), Record {}, due() + 1000h)
+    == Assessment { due: due(), ground: :in_time }
+  expect ground(with_brief_at(1us)) == :missed
+}
+
+test "a deadline that the court hasn't listed goes to a clerk" {
+  expect ground(with_brief_at(-1h), rules: example.replace("answer", "motion"))
+    == :unlisted_deadline
+}
+
+test "an exhibit has only the extra days that the court gives it" {
+  one_more_day = example.replace(`"exhibit_days": 0`, `"exhibit_days": 1`)
+  var filing = brief_with_exhibit()
+  accept(edit filing, "brief", -1m)
+  expect ground(filing, rules: one_more_day) == :missed
+  accept(edit filing, "exhibit", 24h)
+  expect ground(filing) == :missed and ground(filing, rules: one_more_day) == :in_time
+  expect ground(with_brief_at(1m), rules: one_more_day) == :missed
+}
+
+test "the correction period runs from the first defect's finding, and only once" {
+  (found, corrected, expected) =
+    each((-1s, 48h, Ground.corrected), (-1s, 49h, Ground.missed), (1m, 72h, Ground.corrected))
+  var filing = with_brief_at(corrected)
+  deliver(edit filing, "brief", "broken", due() - 1m)
+  fail_checks(edit filing, "brief", "broken", due() + found)
+  deliver(edit filing, "brief", "still broken", due() + 40h)
+  fail_checks(edit filing, "brief", "still broken", due() + 40h)
+  expect ground(filing) == expected
+  expect send_by(filing, "brief", court.parse(example))
+    == due() + if found < 0s { 48h } else { 72h }
+  expect ground(filing, rules: example.replace(`"correction_days": 2`, `"correction_days": 0`))
+    == :missed
+}
+
+test "a crash near the court's threshold goes to a clerk" {
+  expect ground(with_brief_at(9h), crash(-599s, 8h)) == :missed
+  expect ground(with_brief_at(9h), crash(-601s, 8h)) == :unsure_outage
+  expect ground(with_brief_at(9h), crash(-603s, 8h)) == :extended
+  expect ground(with_brief_at(9h), stall(-1h, 8h)) == :unsure_outage
+}
+
+test "an upload that the intake lost before the deadline goes to a clerk" {
+  var dropped = with_brief_at(1m), interrupted = with_brief_at(1m), lost = with_brief_at(1m)
+  begun = Upload { part: "brief", began: due() - 5s, progress: :under_way }
+  add_upload(edit dropped, Upload { ..begun, progress: :broke_off(due() - 4s, 100) })
+  add_upload(edit interrupted, begun)
+  arrive(edit lost, "brief", "another draft", due() - 1s)
+  expect ground(dropped) == :missed and ground(dropped, stall(-9s, 9s)) == :unsure_arrival
+  expect ground(interrupted) == :unsure_arrival and ground(lost) == :unsure_arrival
+}
+
+test "bytes that may have waited out a stall go to a clerk" {
+  expect ground(with_brief_at(30s), stall(-2s, 20s)) == :unsure_arrival
+  expect ground(with_brief_at(40s), stall(-2s, 20s)) == :missed
+  expect ground(with_brief_at(30s), stall(1s, 20s)) == :missed
+}
+
+test "a clock that was set puts only the close cases in doubt" {
+  step = ClockStep { before: due() - 2h, after: due() - 2h + each(-5m, 5m) }
+  record = Record { clock_steps: [step] }
+  expect ground(with_brief_at(-5m), record) == :in_time
+  expect ground(with_brief_at(each(-4m, 4m)), record) == :unsure_arrival
+  expect ground(with_brief_at(6m), record) == :missed
+
+  last_week = ClockStep { before: step.before - 168h, after: step.after - 168h }
+  expect ground(with_brief_at(-4m), Record { clock_steps: [last_week] }) == :in_time
+}
+
+type Minutes = Int where -3000 <= it <= 6000
+
+type Event =
+  | accepted(is_brief: Bool, at: Minutes)
+  | defective(is_brief: Bool, at: Minutes)
+  | interrupted(is_brief: Bool, at: Minutes)
+  | crashed(at: Minutes, length: u8)
+  | stalled(at: Minutes, length: u8)
+  | clock_set(at: Minutes, size: i8)
+
+fn name(is_brief: Bool) -> Str {
+  if is_brief { "brief" } else { "exhibit" }
+}
+
+test "the best history is never worse than the worst" (events: List<Event>) {
+  var filing = brief_with_exhibit(), record = Record {}
+  for event in events {
+    match event {
+      :accepted(is_brief, at) => accept(edit filing, name(is_brief), at * 1m)
+      :defective(is_brief, at) => {
+        deliver(edit filing, name(is_brief), "broken {at}", due() + at * 1m)
+        fail_checks(edit filing, name(is_brief), "broken {at}", due() + at * 1m)
+      }
+      :interrupted(is_brief, at) => {
+        add_upload(edit filing, Upload {
+          part: name(is_brief),
+          began: due() + at * 1m,
+          progress: :under_way,
+        })
+      }
+      :crashed(at, length) => record.gaps.append(crash(at * 1m, (at + length) * 1m).gaps)
+      :stalled(at, length) => record.gaps.append(stall(at * 1m, (at + length) * 1m).gaps)
+      :clock_set(at, size) => {
+        record.clock_steps.push(ClockStep {
+          before: due() + at * 1m,
+          after: due() + (at + size) * 1m,
+        })
+      }
+    }
+  }
+
+  tuesday = Date { year: 2027, month: 1, day: 19 }
+  Bounds { best, worst } = bounds(filing, court.parse(example), tuesday, record, due() + 200h)
+  expect timeliness.is_no_worse(best, worst)
+}
