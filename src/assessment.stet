@@ -3,15 +3,12 @@ import time { Date }
 import ./court { Court }
 import ./filing { Filing, Label, Upload }
 import ./span { Span }
-import ./timeliness { Correction, Ground, History, Part }
+import ./timeliness { Assessment, Correction, History, Part }
 import ./uptime { Gap }
 
 // A clock that had to be set may have been wrong before, or be wrong after. So a step puts in doubt
 // every filing that was still open, or that began or fell due within this time.
 const clock_doubt_lasts = 24h
-
-// `due` is the main document's cutoff, before any outage has moved it.
-pub data Assessment { due: Moment?, ground: Ground }
 
 data Bounds { best: History, worst: History }
 

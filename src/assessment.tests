@@ -1,4 +1,5 @@
 import ./samples { add_upload, arrive, brief_with_exhibit, deliver, fail_checks, pass_checks }
+import ./timeliness { Ground }
 import ./uptime { ClockStep, Record }
 
 const example: [u8] = embed "../examples/court.json"

@@ -25,7 +25,7 @@ test "a defective part is reported, and can be corrected" {
     for _ in 0..2 {
       result = intake(file_brief)
       expect result.exit_code == 1
-      expect result.stdout.contains("brief.pdf: defective, since the PDF's end is missing")
+      expect result.stdout.contains("brief.pdf: defective (the PDF's end is missing)")
     }
 
     write_file("brief.pdf", pdf)

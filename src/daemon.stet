@@ -36,7 +36,7 @@ fn listen(socket: Path, folder: Folder, rules: Path) {
     background: () => {
       _ = tasks.all(
         () => heartbeat.keep_beating(run),
-        () => checker.keep_checking(folder),
+        () => checker.keep_checking(folder, run),
         () => rulebook.keep_current(rules),
       )
     },

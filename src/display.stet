@@ -1,44 +1,73 @@
 // Words the intake's replies for people.
 import tzdata
 import zone { Zone }
-import ./filing { Arrival, Upload }
+import ./filing { Arrival, Receipt, Upload }
 import ./protocol { Outages, PartStatus, Status }
+import ./timeliness { Assessment }
 import ./uptime { Gap }
 
 pub fn status(found: Status) -> Text {
   clock = court_clock(found.time_zone)
   (filer, reference) = found.id
   var lines: List<Text> = ["Filing {filer}/{reference}, for {found.deadline}"]
-  for part in found.parts {
-    lines.append(part_lines(part, clock))
-    for upload in found.uploads {
-      if upload.part == part.name and unfinished_line(upload, clock) is some(line) {
-        lines.push(line)
-      }
+  match found.stage {
+    :receipted(receipt) => lines.append(receipt_lines(receipt, clock))
+    :processing =>
+      lines.append(["No receipt yet: the checks are under way"] + progress_lines(found, clock))
+    :incomplete(outlook) => {
+      lines.push("No receipt yet: the package is incomplete")
+      lines.append(progress_lines(found, clock))
+      lines.append(assessment_lines("If completed now", outlook, clock))
     }
   }
 
+  lines.append(found.uploads.filter_map(upload => unfinished_line(upload, clock)))
   lines.join("\n") + "\n"
 }
 
+fn receipt_lines(receipt: Receipt, clock: Zone) -> List<Text> {
+  var lines: List<Text> = ["Receipt {receipt.number}, issued {when(receipt.issued, clock)}"]
+  for line in receipt.lines {
+    lines.append(["  {line.part}"] + arrival_lines(line.arrival, clock))
+    if line.original_arrived is some(original) {
+      lines.push("    corrects a file that arrived {when(original, clock)}")
+    }
+  }
+
+  lines + assessment_lines("Marked", receipt.assessment, clock)
+}
+
+fn assessment_lines(label: Str, assessment: Assessment, clock: Zone) -> List<Text> {
+  mark: Text = "{label}: {assessment.ground.mark.text} ({assessment.ground.text})"
+  if assessment.due is some(due) { ["Due: {when(due, clock)}", mark] } else { [mark] }
+}
+
+fn progress_lines(found: Status, clock: Zone) -> List<Text> {
+  found.parts.flat_map(part => part_lines(part, clock))
+}
+
 fn part_lines(part: PartStatus, clock: Zone) -> List<Text> {
+  due: Text = if part.send_by is some(moment) { ", due {when(moment, clock)}" } else { "" }
   (state, arrival): (Text, Arrival) = match part.standing {
-    :missing => return ["  {part.name}: missing"]
+    :missing => return ["  {part.name}: missing{due}"]
     :not_stored(arrival) => ("not stored, so send the same file again", arrival)
     :checking(arrival) => ("being checked", arrival)
-    :defective(arrival, defect) => ("defective, since {defect.text}", arrival)
+    :defective(arrival, defect) => ("defective ({defect.text}){due}", arrival)
     :accepted(arrival) => ("accepted", arrival)
   }
 
+  ["  {part.name}: {state}"] + arrival_lines(arrival, clock)
+}
+
+fn arrival_lines(arrival: Arrival, clock: Zone) -> List<Text> {
   [
-    "  {part.name}: {state}",
     "    arrived {when(arrival.at, clock)}, {arrival.size.with_noun("byte", "bytes")}",
     "    sha256 {arrival.sha256}",
   ]
 }
 
 fn unfinished_line(upload: Upload, clock: Zone) -> Text? {
-  began = "    an upload began {when(upload.began, clock)}"
+  began = "Note: an upload of {upload.part} began {when(upload.began, clock)}"
   match upload.progress {
     :under_way => "{began}, and has no saved ending"
     :broke_off(_, size) => "{began}, and broke off after {size.with_noun("byte", "bytes")}"

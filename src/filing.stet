@@ -3,6 +3,7 @@ import json { Json }
 import server/store
 import ./defects { Defect }
 import ./refusal { Refusal }
+import ./timeliness { Assessment }
 
 pub const max_parts = 100
 pub const max_uploads = 1000
@@ -54,24 +55,42 @@ pub fn Standing.usable_arrival(self) -> Arrival? {
   }
 }
 
+// `original_arrived` is when a defective document first came, if this one corrects it.
+pub data ReceiptLine { part: Label, arrival: Arrival, original_arrived: Moment? }
+
+pub data Receipt { number: Int, issued: Moment, lines: List<ReceiptLine>, assessment: Assessment }
+
 pub type Filing {
   pub readonly cover: Cover,
   pub readonly uploads: Map<Text, Upload> = Map(),
   stored: Set<Digest> = Set(),  // The documents that are durable.
   findings: Map<(Label, Digest), Finding> = Map(),
+  pub readonly receipt: Receipt? = none,
 }
-  // A saved arrival is never changed or removed.
+  // There's no receipt unless every listed part is stored and has passed its checks.
+  claim if @receipt is some(issued) {
+    issued.lines.size == @cover.parts.size and every i in 0..issued.lines.size {
+      issued.lines[i].part == @cover.parts[i]
+        and @stored.has(issued.lines[i].arrival.sha256)
+        and @findings.get((@cover.parts[i], issued.lines[i].arrival.sha256)) is some(finding)
+        and finding.defect is none
+    }
+  }
+  // A saved arrival or a receipt is never changed or removed.
   claim every method { keeps_evidence(old self, self) }
 
 pub Filing is store.Row
 pub Cover is Json
 pub Upload is Json
 pub Arrival is Json
+pub Receipt is Json
 
 pub fn keeps_evidence(before: Filing, after: Filing) -> Bool {
-  after.cover == before.cover and every id, upload in before.uploads {
-    upload.progress is :under_way or after.uploads.get(id) == upload
-  }
+  after.cover == before.cover
+    and (before.receipt is none or after.receipt == before.receipt)
+    and every id, upload in before.uploads {
+      upload.progress is :under_way or after.uploads.get(id) == upload
+    }
 }
 
 pub fn Filing.new(take cover: Cover) -> Filing { Filing { cover } }
@@ -84,17 +103,37 @@ pub fn Filing.record(edit self, id: Str, upload: Upload) {
 
   if not @cover.parts.has(upload.part) { fail Refusal.unlisted_part }
   if @has_ended(id) { return }
+  if @receipt is not none { fail Refusal.has_receipt }
   if @uploads.size >= max_uploads and not @uploads.has(id) { fail Refusal.too_many_uploads }
   @uploads[id] = upload
 }
 
 pub fn Filing.note_stored(edit self, sha256: Digest) { @stored.add(sha256) }
 
-pub fn Filing.note_lost(edit self, sha256: Digest) { @stored.swap_remove(sha256) }
+// Only the checks call this, and they're over once there's a receipt.
+pub fn Filing.note_lost(edit self, sha256: Digest) {
+  require @receipt is none
+
+  @stored.swap_remove(sha256)
+}
 
 // The first finding stands, since a correction period runs from it.
 pub fn Filing.note_finding(edit self, part: Label, sha256: Digest, finding: Finding) {
   if not @findings.has((part, sha256)) { @findings[(part, sha256)] = finding }
+}
+
+// Returns false if a part hasn't been accepted, or there's already a receipt.
+pub fn Filing.issue_receipt(edit self, number: Int, now: Moment, assessment: Assessment) -> Bool {
+  if @receipt is not none { return false }
+
+  var lines = List<ReceiptLine>()
+  for part in @cover.parts {
+    :accepted(arrival) = @standing(part) else return false
+    lines.push(ReceiptLine { part, arrival, original_arrived: @first_defective(part)?.0 })
+  }
+
+  @receipt = Receipt { number, issued: now, lines, assessment }
+  true
 }
 
 fn Filing.has_ended(self, id: Str) -> Bool {
@@ -138,7 +177,13 @@ fn Filing.finding(self, part: Label, arrival: Arrival) -> Finding? {
   @findings.get((part, arrival.sha256))
 }
 
-pub fn Filing.has_work(self) -> Bool { @cover.parts.any(part => @standing(part) is :checking(_)) }
+pub fn Filing.awaits_receipt(self) -> Bool {
+  @receipt is none and @cover.parts.all(part => @standing(part) is :accepted(_))
+}
+
+pub fn Filing.has_work(self) -> Bool {
+  @awaits_receipt() or @cover.parts.any(part => @standing(part) is :checking(_))
+}
 
 fn Filing.is_sound(self, part: Label, sha256: Digest) -> Bool {
   @stored.has(sha256) and @findings.get((part, sha256)) is some(finding) and finding.defect is none

@@ -80,3 +80,18 @@ test "the same bytes are checked under each name, and lost under both" {
   filing.note_lost("same")
   expect filing.standing("brief") == :not_stored(arrival("same", at(10)))
 }
+
+test "a receipt needs every part, and then closes the filing" {
+  timely = Assessment { due: at(100), ground: :in_time }
+  var filing = brief_with_exhibit()
+  deliver(edit filing, "brief", "draft", at(10))
+  pass_checks(edit filing, "brief", "draft", at(11))
+  arrive(edit filing, "exhibit", "a photo", at(12))
+  pass_checks(edit filing, "exhibit", "a photo", at(13))
+  expect not filing.issue_receipt(1, at(14), timely)
+
+  filing.note_stored("a photo")
+  expect filing.has_work() and filing.issue_receipt(1, at(15), timely)
+  expect not filing.has_work() and not filing.issue_receipt(2, at(16), timely)
+  expect arrive(edit filing, "brief", "second thoughts", at(17)) fails :has_receipt
+}

@@ -52,8 +52,7 @@ fn run(socket: Path, command: Command) -> u8 {
 fn report(outcome: submit.Outcome) -> u8 {
   if outcome.status is some(status) { io.write_stdout(display.status(status)) }
   for problem in outcome.problems { io.print_error("error: {problem}") }
-  is_whole = outcome.status?.parts.all(part => part.standing is :accepted(_)) else false
-  if is_whole and outcome.problems.is_empty() { 0 } else { 1 }
+  if outcome.status?.stage is some(:receipted(_)) and outcome.problems.is_empty() { 0 } else { 1 }
 }
 
 fn main() -> u8 {

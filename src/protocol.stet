@@ -1,8 +1,9 @@
 // What a client and the intake say to each other. A connection carries one request and its reply,
 // each as a line of JSON. The bytes of a part follow its request.
 import json { Json }
-import ./filing { Arrival, Cover, FilingId, Label, Reference, Standing, Upload }
+import ./filing { Arrival, Cover, FilingId, Label, Receipt, Reference, Standing, Upload }
 import ./refusal { Refusal }
+import ./timeliness { Assessment }
 import ./uptime
 
 pub const max_request_bytes = 128 << 10
@@ -43,16 +44,17 @@ pub data Status {
   deadline: Label,
   parts: List<PartStatus>,
   uploads: List<Upload>,
+  stage: Stage,
 }
+
+// An incomplete filing is assessed as if whatever it lacks had just arrived.
+pub type Stage = incomplete(Assessment) | processing | receipted(Receipt)
 
 pub fn Status.cover(self) -> Cover {
   Cover { deadline: @deadline, parts: @parts.map(part => part.name) }
 }
 
-// Whether the intake has work left to do on the filing.
-pub fn Status.is_in_progress(self) -> Bool { @parts.any(part => part.standing is :checking(_)) }
-
-pub data PartStatus { name: Label, standing: Standing }
+pub data PartStatus { name: Label, standing: Standing, send_by: Moment? }
 
 pub data Outages { time_zone: Text, record: uptime.Record }
 

@@ -5,6 +5,7 @@ pub table Refusal  | message: LogLine {
   bad_request      | "the intake didn't understand the request"
   no_such_filing   | "there's no such filing"
   other_cover      | "that reference is in use for another deadline or another list of parts"
+  has_receipt      | "the filing already has its receipt"
   unlisted_part    | "the filing doesn't list that part"
   too_many_filings | "a filer can have only 100,000 filings"
   too_many_uploads | "the filing has had 1,000 uploads, so start another"

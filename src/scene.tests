@@ -2,7 +2,7 @@
 import json
 import net
 import server/scenarios { CommandResult, main_host, run_command, wait, write_file }
-import ./filing { Cover, Label }
+import ./filing { Cover, Label, Receipt }
 import ./main
 import ./protocol { PartHeader, Reply, Request, Status }
 
@@ -70,6 +70,11 @@ pub fn status() -> Status {
   reply = reply_on(connect_and_send(`{"show":"mine"}` + "\n"))
   :status(found) = reply else panic("the filing exists")
   found
+}
+
+pub fn receipt() -> Receipt {
+  :receipted(issued) = status().stage else panic("the filing has a receipt")
+  issued
 }
 
 // A time on the scene's first day, in seconds after 09:00.

@@ -2,9 +2,10 @@
 import json
 import sockets { Sockets }
 import server/listener
+import ./assessment
 import ./documents { Folder }
 import ./filing { FilingId }
-import ./protocol { FilingName, Outages, PartStatus, Reply, Request, Status }
+import ./protocol { FilingName, Outages, PartStatus, Reply, Request, Stage, Status }
 import ./receiving
 import ./refusal { Refusal }
 import ./rulebook { Rulebook }
@@ -38,13 +39,30 @@ fn visible_id(caller: u32, name: FilingName) -> FilingId {
 }
 
 fn status(id: FilingId) -> Status {
-  filing = database.state().filing(id)
+  state = database.state()
+  court = Rulebook.court()
+  filing = state.filing(id)
+  stage: Stage = if filing.receipt is some(receipt) {
+    :receipted(receipt)
+  } else if filing.has_work() {
+    :processing
+  } else {
+    :incomplete(assessment.assess(filing, court, state.uptime_record(), Clock.now()))
+  }
+
+  parts = filing.cover.parts.map(name => PartStatus {
+    name,
+    standing: filing.standing(name),
+    send_by: assessment.send_by(filing, name, court),
+  })
+
   Status {
     id,
-    time_zone: Rulebook.court().time_zone(),
+    time_zone: court.time_zone(),
     deadline: filing.cover.deadline,
-    parts: filing.cover.parts.map(name => PartStatus { name, standing: filing.standing(name) }),
+    parts,
     uploads: filing.uploads.values(),
+    stage,
   }
 }
 

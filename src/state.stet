@@ -1,6 +1,8 @@
 // All that the intake saves apart from the documents, and the rules for changing it.
 import server/saved_state
 import server/store
+import ./assessment
+import ./court { Court }
 import ./filing { Cover, Filing, FilingId, Upload }
 import ./refusal { Refusal }
 import ./uptime { ClockStep, Gap, Heartbeat }
@@ -17,6 +19,7 @@ FilingIndexes is store.Indexes<FilingId, Filing> {
 
 pub type State {
   filings: store.Table<FilingId, Filing, store.InMemory, FilingIndexes> = store.Table(),
+  receipts_issued: Int = 0,
   last_heartbeat: Heartbeat? = none,
   gaps: store.Table<Int, Gap> = store.Table(),
   clock_steps: store.Table<Int, ClockStep> = store.Table(),
@@ -65,6 +68,16 @@ pub fn State.record_upload(edit self, id: FilingId, cover: Cover, upload_id: Str
     if opened.cover != cover { fail Refusal.other_cover }
     opened.record(upload_id, upload)
   })
+}
+
+// Does nothing unless the filing is ready for its receipt.
+pub fn State.issue_receipt(edit self, id: FilingId, court: Court, now: Moment) {
+  var ready = @filing(id)
+  verdict = assessment.assess(ready, court, @uptime_record(), now)
+  if ready.issue_receipt(@receipts_issued + 1, now, verdict) {
+    @receipts_issued += 1
+    @filings.put(id, ready)
+  }
 }
 
 // ## Uptime

@@ -49,7 +49,7 @@ pub fn submit(socket: Path, reference: Reference, deadline: Label, files: [cli.F
 fn wait_for_checks(socket: Path, name: FilingName) -> Status? {
   loop {
     status = try find(socket, name)
-    if not status.is_in_progress() or tasks.sleep(100ms) is not :woke { return status }
+    if status.stage is not :processing or tasks.sleep(100ms) is not :woke { return status }
   }
 }
 
@@ -87,5 +87,11 @@ fn offer(
   }
 
   size = PartSize.of(file.size()) else fail error.other("a part can be at most 1 GiB")
-  client.send_part(socket, PartHeader { reference, cover, part, size }, file).sha256
+  client.send_part(
+    socket,
+    PartHeader { reference, cover, part, size },
+    file,
+  ).sha256 catch Refusal.has_receipt {
+    documents.digest_of(file)  // Another run got there first, perhaps with the same file.
+  }
 }

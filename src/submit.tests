@@ -12,7 +12,7 @@ test "a package is sent a part at a time, as the files become ready" {
     expect first.exit_code == 1
     expect first.stderr == "error: photo: \"photo\": no such file or folder\n"
     expect first.stdout.contains("  brief: accepted\n")
-      and first.stdout.contains("  photo: missing\n")
+      and first.stdout.contains("  photo: missing, due ")
 
     wait(10s)
     write_file("photo", "a photo")

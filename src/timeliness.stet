@@ -1,4 +1,5 @@
 // The rule for whether a filing was on time, and what to do when the facts are in doubt.
+import json { Json }
 import ./span { Span }
 
 // A cutoff is excused if the intake was down for `threshold` in all, in the `window` before it.
@@ -31,6 +32,11 @@ pub table Ground    | mark: Mark   | text: Str {
   unsure_arrival    | :needs_clerk | "it depends on when a part would have arrived, but for a fault"
   unlisted_deadline | :needs_clerk | "the court's rules don't list this deadline"
 }
+
+// `due` is the main document's cutoff, before any outage has moved it.
+pub data Assessment { due: Moment?, ground: Ground }
+
+pub Assessment is Json
 
 // ## The court's rule
 
@@ -67,8 +73,8 @@ pub fn judge(best: History, worst: History, rule: OutageRule) -> Ground {
   }
 
   if not is_timely(best, rule) { return :missed }
-  with_longest_outages = History { ..worst, outages: best.outages }
-  if is_timely(with_longest_outages, rule) { :unsure_outage } else { :unsure_arrival }
+  with_earliest_arrivals = History { ..worst, parts: best.parts }
+  if is_timely(with_earliest_arrivals, rule) { :unsure_arrival } else { :unsure_outage }
 }
 
 // The deadlines are the same in both, but in `a` no part came later and no outage was shorter.

@@ -1,0 +1,121 @@
+// Whole stories, from the first upload to the mark.
+import server/scenarios { main_host, move_clock, wait, write_file }
+import ./scene {
+  begin_upload, crash_for, intake, pdf, receipt, restart_after, second, truncated_pdf, with_intake,
+}
+import ./timeliness { Ground }
+
+with scenarios
+
+const file_both: Str = "file mine --deadline answer brief.pdf photo"
+
+fn file_now() -> Ground {
+  write_file("brief.pdf", pdf)
+  write_file("photo", "hello")
+  expect intake(file_both).exit_code == 0
+  receipt().assessment.ground
+}
+
+// The times' fractions depend on the simulation.
+fn without_milliseconds(text: Str) -> Text {
+  text.split_text(" GMT").map(piece => piece.cut_last('.').0).join(" GMT")
+}
+
+test "a package that's filed in time gets its receipt, and the same one ever after" {
+  with_intake(() => {
+    expect file_now() == :in_time
+    first = intake("show mine").stdout
+    expect without_milliseconds(first) == """
+      Filing 0/mine, for answer
+      Receipt 1, issued 2027-03-01 09:00:00 GMT
+        brief.pdf
+          arrived 2027-03-01 09:00:00 GMT, 40 bytes
+          sha256 3a69f1cf5495e62f7d9db039e5781d67d19c6cab1f2443db57d57717b0faac91
+        photo
+          arrived 2027-03-01 09:00:00 GMT, 5 bytes
+          sha256 2cf24dba5fb0a30e26e83b2ac5b9e29e1b161e5c1fa7425e73043362938b9824
+      Due: 2027-03-01 09:02:00 GMT
+      Marked: timely (every part arrived by its deadline)
+
+      """
+
+    main_host().power_loss()
+    write_file("court.json", scene.rules.replace("2027-03-01", "2027-02-01"))
+    restart_after(100h)
+    expect intake(file_both).stdout == first
+  })
+}
+
+test "a package is late if an exhibit is" {
+  with_intake(() => {
+    write_file("brief.pdf", pdf)
+    expect intake(file_both).stdout.contains("If completed now: timely")
+    wait(2m)
+    expect intake("show mine").stdout.contains("If completed now: late")
+    expect file_now() == :missed
+  })
+}
+
+test "a correction keeps the original's time for two court days, which skip the holiday" {
+  (delay, expected) = each((71h, Ground.corrected), (73h, Ground.missed))
+  with_intake(() => {
+    write_file("brief.pdf", truncated_pdf)
+    write_file("photo", "hello")
+    expect intake(file_both).stdout.contains("is missing), due 2027-03-04 09:02:00.000 GMT")
+
+    // The intake is down in the meantime, but it's back before the last day's cutoff.
+    crash_for(71h)
+    if delay > 72h {
+      crash_for(1h - 30s)
+      wait(3m)
+    }
+
+    expect file_now() == expected
+    expect receipt().lines[0].original_arrived is some(original) and second(original) == 0
+  })
+}
+
+// The filer comes back at 09:02:30, and the court excuses 30 s of downtime.
+test "whenever the crash came, the mark agrees with how long the intake was really down" {
+  tenths = each(0, 250, 285, 295, 299, 301, 305, 315, 325, 340, 800)
+  down = tenths * 100ms
+  with_intake(() => {
+    wait(30s + each(0ms, 450ms))
+    crash_for(down)
+    wait(2m - down)
+    match file_now() {
+      :extended => expect down >= 30s
+      :missed => expect down < 30s
+      else => expect receipt().assessment.ground == :unsure_outage and 28s < down < 34s
+    }
+  })
+}
+
+test "an upload that a short crash interrupts goes to a clerk" {
+  with_intake(() => {
+    wait(115s)
+    _connection = begin_upload("brief.pdf", pdf.size, "%PDF", ["brief.pdf", "photo"])
+    write_file("photo", "hello")
+    _ = intake(file_both)
+    crash_for(10s)
+    expect file_now() == :unsure_arrival
+    expect intake("show mine").stdout
+      .contains("Note: an upload of brief.pdf began 2027-03-01 09:01:55")
+  })
+}
+
+test "a clock that's set back doesn't make a late filing timely" {
+  with_intake(() => {
+    wait(150s)
+    move_clock(-1m)
+    expect file_now() == :unsure_arrival
+  })
+}
+
+test "a deadline from before the first heartbeat goes to a clerk" {
+  with_intake(() => {
+    write_file("court.json", scene.rules.replace("2027-03-01", "2027-02-26"))
+    wait(10s)
+    expect file_now() == :unsure_outage
+  })
+}
