@@ -6,7 +6,7 @@ import net
 import streams
 import system
 import ./filing { Arrival }
-import ./protocol { FilingName, Outages, PartHeader, Reply, Request, Status }
+import ./protocol { FilingName, Order, Outages, PartHeader, Query, Reply, Request, Status, Summary }
 
 pub fn send_part(socket: Path, header: PartHeader, file: io.File) -> Arrival {
   connection = send(socket, :send(header))
@@ -24,6 +24,20 @@ pub fn send_part(socket: Path, header: PartHeader, file: io.File) -> Arrival {
 pub fn show(socket: Path, name: FilingName) -> Status {
   :status(status) = ask(socket, :show(name)) else fail unexpected_reply()
   status
+}
+
+pub fn decide(socket: Path, order: Order) -> Status {
+  :status(status) = ask(socket, :decide(order)) else fail unexpected_reply()
+  status
+}
+
+pub fn list(socket: Path, only_undecided: Bool) -> List<Summary> {
+  var query = Query { only_undecided }, filings = List<Summary>()
+  loop {
+    :listing(page) = ask(socket, :list(query)) else fail unexpected_reply()
+    filings.extend(page.filings)
+    query.after = page.next else return filings
+  }
 }
 
 pub fn outages(socket: Path) -> Outages {

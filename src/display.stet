@@ -1,8 +1,8 @@
 // Words the intake's replies for people.
 import tzdata
 import zone { Zone }
-import ./filing { Arrival, Receipt, Upload }
-import ./protocol { Outages, PartStatus, Status }
+import ./filing { Arrival, Decision, Receipt, Upload }
+import ./protocol { Outages, PartStatus, Status, Summary }
 import ./timeliness { Assessment }
 import ./uptime { Gap }
 
@@ -21,6 +21,7 @@ pub fn status(found: Status) -> Text {
     }
   }
 
+  lines.append(found.decisions.map(decision => decision_line(decision, clock)))
   lines.append(found.uploads.filter_map(upload => unfinished_line(upload, clock)))
   lines.join("\n") + "\n"
 }
@@ -40,6 +41,10 @@ fn receipt_lines(receipt: Receipt, clock: Zone) -> List<Text> {
 fn assessment_lines(label: Str, assessment: Assessment, clock: Zone) -> List<Text> {
   mark: Text = "{label}: {assessment.ground.mark.text} ({assessment.ground.text})"
   if assessment.due is some(due) { ["Due: {when(due, clock)}", mark] } else { [mark] }
+}
+
+fn decision_line(decision: Decision, clock: Zone) -> Text {
+  "Decided: {decision.ruling.name}, by user {decision.clerk} on {when(decision.at, clock)} ({decision.reason})"
 }
 
 fn progress_lines(found: Status, clock: Zone) -> List<Text> {
@@ -73,6 +78,15 @@ fn unfinished_line(upload: Upload, clock: Zone) -> Text? {
     :broke_off(_, size) => "{began}, and broke off after {size.with_noun("byte", "bytes")}"
     :arrived(_) => none
   }
+}
+
+pub fn list(filings: [Summary]) -> Text {
+  var text = ""
+  for Summary { id: (filer, reference), deadline, mark } in filings {
+    text.add("{filer}/{reference}\t{deadline}\t{mark?.text else "no receipt yet"}\n")
+  }
+
+  text
 }
 
 pub fn outages(found: Outages) -> Text {

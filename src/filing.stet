@@ -3,7 +3,7 @@ import json { Json }
 import server/store
 import ./defects { Defect }
 import ./refusal { Refusal }
-import ./timeliness { Assessment }
+import ./timeliness { Assessment, Mark }
 
 pub const max_parts = 100
 pub const max_uploads = 1000
@@ -60,12 +60,17 @@ pub data ReceiptLine { part: Label, arrival: Arrival, original_arrived: Moment? 
 
 pub data Receipt { number: Int, issued: Moment, lines: List<ReceiptLine>, assessment: Assessment }
 
+pub type Ruling = timely | late
+
+pub data Decision { clerk: u32, at: Moment, ruling: Ruling, reason: Label }
+
 pub type Filing {
   pub readonly cover: Cover,
   pub readonly uploads: Map<Text, Upload> = Map(),
   stored: Set<Digest> = Set(),  // The documents that are durable.
   findings: Map<(Label, Digest), Finding> = Map(),
   pub readonly receipt: Receipt? = none,
+  pub readonly decisions: List<Decision> = [],
 }
   // There's no receipt unless every listed part is stored and has passed its checks.
   claim if @receipt is some(issued) {
@@ -76,7 +81,7 @@ pub type Filing {
         and finding.defect is none
     }
   }
-  // A saved arrival or a receipt is never changed or removed.
+  // A saved arrival, a receipt or a decision is never changed or removed.
   claim every method { keeps_evidence(old self, self) }
 
 pub Filing is store.Row
@@ -84,9 +89,11 @@ pub Cover is Json
 pub Upload is Json
 pub Arrival is Json
 pub Receipt is Json
+pub Decision is Json
 
 pub fn keeps_evidence(before: Filing, after: Filing) -> Bool {
   after.cover == before.cover
+    and after.decisions.first_items(before.decisions.size) == before.decisions
     and (before.receipt is none or after.receipt == before.receipt)
     and every id, upload in before.uploads {
       upload.progress is :under_way or after.uploads.get(id) == upload
@@ -136,6 +143,11 @@ pub fn Filing.issue_receipt(edit self, number: Int, now: Moment, assessment: Ass
   true
 }
 
+pub fn Filing.decide(edit self, decision: Decision) {
+  if @receipt is none { fail Refusal.no_receipt }
+  @decisions.push(decision)
+}
+
 fn Filing.has_ended(self, id: Str) -> Bool {
   @uploads.get(id) is some(upload) and upload.progress is not :under_way
 }
@@ -175,6 +187,15 @@ pub fn Filing.is_defective(self, upload: Upload) -> Bool {
 
 fn Filing.finding(self, part: Label, arrival: Arrival) -> Finding? {
   @findings.get((part, arrival.sha256))
+}
+
+// The latest decision stands. Returns none until there's a receipt.
+pub fn Filing.mark(self) -> Mark? {
+  match @decisions.last()?.ruling {
+    some(:timely) => :timely
+    some(:late) => :late
+    none => @receipt?.assessment.ground.mark
+  }
 }
 
 pub fn Filing.awaits_receipt(self) -> Bool {

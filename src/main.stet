@@ -5,8 +5,8 @@ import system
 import ./client
 import ./daemon
 import ./display
-import ./filing { Label, Reference }
-import ./protocol { FilingName }
+import ./filing { Label, Reference, Ruling }
+import ./protocol { FilingName, Order }
 import ./submit
 
 // Takes a court's filings, and keeps the evidence of when they arrived.
@@ -19,6 +19,8 @@ type Command =
   | serve(Serve)  // run the intake
   | file(reference: Reference, files: Files, File)  // send a main document and its exhibits
   | show(filing: FilingName)  // print a filing, as REFERENCE or USER/REFERENCE
+  | list(Filter)  // list your filings, or for a clerk, everyone's
+  | decide(filing: FilingName, Decide)  // as a clerk, rule on a filing
   | outages  // list the downtime that the heartbeats show
 
 data Serve {
@@ -30,11 +32,22 @@ data File {
   deadline: Label,  // the court's name for the deadline that the filing answers
 }
 
+data Filter {
+  undecided: Bool,  // only those that need a clerk's decision
+}
+
+data Decide {
+  ruling: Ruling,  // the filing's mark from now on
+  reason: Label,   // why, for the record
+}
+
 type Files = List<cli.File> where 1 <= it.size <= filing.max_parts, "must be 1 to 100 files"
 
 Options is cli.Cli { socket as "-s --socket PATH", command as "COMMAND" }
 Serve is cli.Cli { data as "--data FOLDER", rules as "--rules FILE" }
 File is cli.Cli { deadline as "--deadline NAME" }
+Filter is cli.Cli
+Decide is cli.Cli { ruling as "--mark", reason as "--reason TEXT" }
 
 fn run(socket: Path, command: Command) -> u8 {
   match command {
@@ -43,6 +56,10 @@ fn run(socket: Path, command: Command) -> u8 {
       return report(submit.submit(socket, reference, options.deadline, files))
     }
     :show(name) => io.write_stdout(display.status(client.show(socket, name)))
+    :list(filter) => io.write_stdout(display.list(client.list(socket, filter.undecided)))
+    :decide(name, Decide { ruling, reason }) => {
+      io.write_stdout(display.status(client.decide(socket, Order { filing: name, ruling, reason })))
+    }
     :outages => io.write_stdout(display.outages(client.outages(socket)))
   }
 

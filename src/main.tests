@@ -119,3 +119,29 @@ test "a deadline from before the first heartbeat goes to a clerk" {
     expect file_now() == :unsure_outage
   })
 }
+
+test "a clerk, and nobody else, settles a doubtful filing" {
+  with_intake(() => {
+    write_file("brief.pdf", pdf)
+    expect intake("file mine --deadline motion brief.pdf").exit_code == 0
+    expect intake("file sure --deadline answer brief.pdf").exit_code == 0
+    expect intake("file unfinished --deadline answer brief.pdf photo").exit_code == 1
+    expect intake("list --undecided").stdout == "0/mine\tmotion\tneeds a clerk's decision\n"
+    expect intake("decide mine --mark timely --reason please").stderr.contains("only a clerk")
+
+    write_file("court.json", scene.rules.replace(`"clerks": []`, `"clerks": [0]`))
+    wait(10s)
+    issued = receipt()
+    expect intake("decide unfinished --mark late --reason no").stderr
+      .contains("until it has its receipt")
+    expect intake("decide 0/mine --mark late --reason untimely").exit_code == 0
+    expect intake("decide 0/mine --mark timely --reason reconsidered").exit_code == 0
+
+    main_host().power_loss()
+    restart_after(1m)
+    expect intake("list --undecided").stdout == ""
+    expect intake("list").stdout
+      == "0/mine\tmotion\ttimely\n0/sure\tanswer\ttimely\n0/unfinished\tanswer\tno receipt yet\n"
+    expect intake("show mine").stdout.count("Decided: ") == 2 and receipt() == issued
+  })
+}

@@ -1,16 +1,18 @@
 // What a client and the intake say to each other. A connection carries one request and its reply,
 // each as a line of JSON. The bytes of a part follow its request.
 import json { Json }
-import ./filing { Arrival, Cover, FilingId, Label, Receipt, Reference, Standing, Upload }
+import ./filing {
+  Arrival, Cover, Decision, FilingId, Label, Receipt, Reference, Ruling, Standing, Upload,
+}
 import ./refusal { Refusal }
-import ./timeliness { Assessment }
+import ./timeliness { Assessment, Mark }
 import ./uptime
 
 pub const max_request_bytes = 128 << 10
 
 pub type PartSize = Int where 0 <= it <= 1 << 30
 
-pub type Request = send(PartHeader) | show(FilingName) | outages
+pub type Request = send(PartHeader) | show(FilingName) | list(Query) | decide(Order) | outages
 
 // Each part carries the cover, so that it needn't wait for the filing to be opened.
 pub data PartHeader { reference: Reference, cover: Cover, part: Label, size: PartSize }
@@ -36,7 +38,17 @@ pub FilingName is FromText {
   }
 }
 
-pub type Reply = stored(Arrival) | status(Status) | outages(Outages) | refused(Refusal)
+// `after` is the previous page's `next`.
+pub data Query { only_undecided: Bool = false, after: FilingId? = none }
+
+pub data Order { filing: FilingName, ruling: Ruling, reason: Label }
+
+pub type Reply =
+  | stored(Arrival)
+  | status(Status)
+  | listing(Listing)
+  | outages(Outages)
+  | refused(Refusal)
 
 pub data Status {
   id: FilingId,
@@ -45,6 +57,7 @@ pub data Status {
   parts: List<PartStatus>,
   uploads: List<Upload>,
   stage: Stage,
+  decisions: List<Decision>,
 }
 
 // An incomplete filing is assessed as if whatever it lacks had just arrived.
@@ -55,6 +68,11 @@ pub fn Status.cover(self) -> Cover {
 }
 
 pub data PartStatus { name: Label, standing: Standing, send_by: Moment? }
+
+pub data Listing { filings: List<Summary>, next: FilingId? }
+
+// A filing has no mark until it has its receipt.
+pub data Summary { id: FilingId, deadline: Label, mark: Mark? }
 
 pub data Outages { time_zone: Text, record: uptime.Record }
 

@@ -5,12 +5,14 @@ pub table Refusal  | message: LogLine {
   bad_request      | "the intake didn't understand the request"
   no_such_filing   | "there's no such filing"
   other_cover      | "that reference is in use for another deadline or another list of parts"
+  not_a_clerk      | "only a clerk can decide"
+  no_receipt       | "a filing can't be decided until it has its receipt"
   has_receipt      | "the filing already has its receipt"
   unlisted_part    | "the filing doesn't list that part"
   too_many_filings | "a filer can have only 100,000 filings"
   too_many_uploads | "the filing has had 1,000 uploads, so start another"
   cut_short        | "the upload broke off"
-  not_saved        | "the intake couldn't save anything, so send it again"
+  not_saved        | "the intake couldn't confirm that it was saved, so send it again"
   not_stored       | "its arrival time is saved, but it wasn't stored, so send the same file again"
 }
 

@@ -1,11 +1,14 @@
 // Serves one connection.
+import error
 import json
 import sockets { Sockets }
 import server/listener
+import server/rules
+import ./access
 import ./assessment
 import ./documents { Folder }
-import ./filing { FilingId }
-import ./protocol { FilingName, Outages, PartStatus, Reply, Request, Stage, Status }
+import ./filing { Decision, FilingId }
+import ./protocol { Order, Outages, PartStatus, Reply, Request, Stage, Status }
 import ./receiving
 import ./refusal { Refusal }
 import ./rulebook { Rulebook }
@@ -26,16 +29,27 @@ fn answer(edit connection: listener.Connection, folder: Folder, caller: u32, lin
   request = json.decode<Request>(line) catch _ { fail Refusal.bad_request }
   match request {
     :send(header) => :stored(receiving.receive(edit connection, folder, caller, header))
-    :show(name) => :status(status(visible_id(caller, name)))
+    :show(name) => :status(status(access.visible_id(Rulebook.court(), caller, name)))
+    :list(query) =>
+      :listing(database.state().list(access.listed_filer(Rulebook.court(), caller), query))
+    :decide(order) => :status(decide(caller, order))
     :outages => :outages(outages())
   }
 }
 
-// Someone else's filing gets the same answer as one that doesn't exist.
-fn visible_id(caller: u32, name: FilingName) -> FilingId {
-  filer = name.filer else caller
-  if filer != caller { fail Refusal.no_such_filing }
-  (filer, name.reference)
+fn decide(caller: u32, order: Order) -> Status {
+  court = Rulebook.court()
+  id: FilingId = (order.filing.filer else caller, order.filing.reference)
+  decision = Decision { clerk: caller, at: Clock.now(), ruling: order.ruling, reason: order.reason }
+  database.change(
+    rules.no_caller(),
+    (state, _) => state.decide(id, court, decision),
+  ) catch error.Error(e) {
+    Log.line("a decision may not have been saved: {e}")
+    fail Refusal.not_saved
+  }
+
+  status(id)
 }
 
 fn status(id: FilingId) -> Status {
@@ -63,6 +77,7 @@ fn status(id: FilingId) -> Status {
     parts,
     uploads: filing.uploads.values(),
     stage,
+    decisions: filing.decisions,
   }
 }
 

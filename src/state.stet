@@ -3,11 +3,13 @@ import server/saved_state
 import server/store
 import ./assessment
 import ./court { Court }
-import ./filing { Cover, Filing, FilingId, Upload }
+import ./filing { Cover, Decision, Filing, FilingId, Upload }
+import ./protocol { Listing, Query, Summary }
 import ./refusal { Refusal }
 import ./uptime { ClockStep, Gap, Heartbeat }
 
 const max_filings_per_filer = 100_000
+const page_size = 500
 
 data FilingIndexes { has_work: store.Index<Int> }
 
@@ -77,6 +79,28 @@ pub fn State.issue_receipt(edit self, id: FilingId, court: Court, now: Moment) {
   if ready.issue_receipt(@receipts_issued + 1, now, verdict) {
     @receipts_issued += 1
     @filings.put(id, ready)
+  }
+}
+
+pub fn State.decide(edit self, id: FilingId, court: Court, decision: Decision) {
+  claim if succeeds { court.is_clerk(decision.clerk) }
+
+  if not court.is_clerk(decision.clerk) { fail Refusal.not_a_clerk }
+  @edit_filing(id, (edit decided) => decided.decide(decision))
+}
+
+// Looks through one page of a filer's filings, or of everyone's.
+pub fn State.list(self, filer: u32?, query: Query) -> Listing {
+  rows = if filer is some(user) {
+    @filings.all().under(user).after(query.after).limit(page_size).to_list()
+  } else {
+    @filings.all().after(query.after).limit(page_size).to_list()
+  }
+
+  filings = rows.map(((id, row)) => Summary { id, deadline: row.cover.deadline, mark: row.mark() })
+  Listing {
+    filings: filings.filter(each => not query.only_undecided or each.mark is some(:needs_clerk)),
+    next: if rows.size == page_size { rows[page_size - 1].0 } else { none },
   }
 }
 

@@ -37,6 +37,7 @@ pub table Ground    | mark: Mark   | text: Str {
 pub data Assessment { due: Moment?, ground: Ground }
 
 pub Assessment is Json
+pub Mark is Json
 
 // ## The court's rule
 
