@@ -63,3 +63,18 @@ test "a document that the disk damages is asked for again, and keeps its time" {
     expect status().parts[0].standing is :accepted(arrival) and second(arrival.at) == 0
   })
 }
+
+test "a filer isn't kept waiting for checks that are stuck" {
+  with_intake(() => {
+    crash_during_checks()
+    main_host().edit_disk(disk => { disk.denied = [stored_path()] })
+    restart_after(1s)
+    write_file("brief.pdf", pdf)
+    result = intake(file_brief)
+    expect result.exit_code == 1 and result.stdout.contains("the checks are under way")
+
+    main_host().edit_disk(disk => { disk.denied = [] })
+    wait(2s)
+    expect intake(file_brief).exit_code == 0
+  })
+}

@@ -9,6 +9,9 @@ import ./filing { Cover, Digest, Label, Reference, Standing }
 import ./protocol { FilingName, PartHeader, PartSize, Status }
 import ./refusal { Refusal }
 
+// How long to wait for the checks. They go on without the filer, and can't change an arrival time.
+const patience = 1m
+
 // `problems` says why the intake doesn't hold some of the files as they are now.
 pub data Outcome { status: Status?, problems: List<Text> }
 
@@ -47,9 +50,11 @@ pub fn submit(socket: Path, reference: Reference, deadline: Label, files: [cli.F
 }
 
 fn wait_for_checks(socket: Path, name: FilingName) -> Status? {
+  start = Clock.monotonic()
   loop {
     status = try find(socket, name)
-    if status.stage is not :processing or tasks.sleep(100ms) is not :woke { return status }
+    if status.stage is not :processing or Clock.monotonic() - start > patience { return status }
+    if tasks.sleep(200ms) is not :woke { return status }
   }
 }
 

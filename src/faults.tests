@@ -1,0 +1,102 @@
+// These tests run many times, with a crash, a power cut or a disk error at each step in turn, and
+// with the intake's tasks in different orders.
+import tasks
+import server/scenarios { main_host, read_file, wait, write_file }
+import ./filing { Arrival, Upload }
+import ./scene { intake, pdf, receipt, restart_after, status, truncated_pdf, with_intake }
+
+with scenarios
+
+const file_both: Str = "file mine --deadline answer brief.pdf photo"
+
+fn write_package() {
+  write_file("brief.pdf", pdf)
+  write_file("photo", "hello")
+}
+
+fn cut_power() {
+  main_host().power_loss()
+  restart_after(1s)
+  wait(2s)
+}
+
+fn saved_arrivals() -> List<Upload> {
+  if intake("show mine").exit_code != 0 { return [] }
+  status().uploads.filter(upload => upload.progress is :arrived(_))
+}
+
+fn expect_documents_on_disk() {
+  contents = receipt().lines.map(line => read_file("data/documents/{line.arrival.sha256}") else "")
+  expect contents == [pdf, "hello"]
+}
+
+fn first_arrival(uploads: [Upload], sha256: Str) -> Arrival? {
+  uploads
+    .filter_map(upload => if upload.progress is :arrived(arrival) { some(arrival) } else { none })
+    .filter(arrival => arrival.sha256 == sha256)
+    .min_by(arrival => arrival.at)
+}
+
+test "whatever fails, a receipt is backed by its documents, and arrivals keep their times" {
+  set_time_limit(120s)
+  with_intake(() => {
+    write_package()
+    told = simulate(() => intake(file_both))
+    wait(2s)
+    arrivals = saved_arrivals()
+    cut_power()
+
+    // What the filer was told still holds.
+    expect saved_arrivals() == arrivals
+    shown = intake("show mine").stdout
+    if told.exit_code == 0 { expect shown == told.stdout }
+    for line in told.stdout.lines() {
+      if line.starts_with("    arrived") { expect shown.contains(line) }
+    }
+
+    if shown.contains("\nReceipt") { expect_documents_on_disk() }
+
+    // The same command finishes the job.
+    expect intake(file_both).exit_code == 0
+    cut_power()
+    expect_documents_on_disk()
+    for line in receipt().lines {
+      if first_arrival(arrivals, line.arrival.sha256) is some(first) {
+        expect line.arrival == first
+      }
+    }
+  })
+}
+
+test "whatever fails during a correction, the original's time is kept" {
+  set_time_limit(120s)
+  with_intake(() => {
+    write_package()
+    write_file("brief.pdf", truncated_pdf)
+    expect intake(file_both).exit_code == 1
+    :defective(original, _) = status().parts[0].standing else panic("the brief is cut short")
+
+    scene.crash_for(10m)
+    write_package()
+    _ = simulate(() => intake(file_both))
+    cut_power()
+    expect intake(file_both).exit_code == 0
+    expect receipt().lines[0].original_arrived == original.at
+    expect receipt().assessment.ground.mark is not :late
+    expect_documents_on_disk()
+  })
+}
+
+test "filers who act at once get one receipt for each filing, each with its own number" {
+  set_time_limit(120s)
+  with_intake(() => {
+    write_package()
+    commands = [file_both, file_both, "file other --deadline answer photo"]
+    results = simulate(only: [], () => tasks.map(commands, command => intake(command)))
+    expect results.all(result => result.exit_code == 0)
+    receipts = results.map(result => result.stdout.lines()[1])
+    expect receipts[0] == receipts[1]
+    expect receipts[1..].map(line => line.cut(',').0).sorted() == ["Receipt 1", "Receipt 2"]
+    expect_documents_on_disk()
+  })
+}
