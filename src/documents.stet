@@ -51,6 +51,7 @@ pub fn Incoming.digest(self) -> Digest { codec.hex(@hash.digest()) }
 // Makes the document's bytes and its name durable, and returns its digest.
 pub fn Folder.keep(self, incoming: Incoming) -> Digest {
   claim if succeeds { io.File.sync returned _ and io.rename(_, _, true) returned _ }
+  claim before io.rename(_, _, _) { io.File.sync returned _ }
 
   match incoming.spool {
     :writing(file) => file.sync()

@@ -7,7 +7,14 @@ import ./daemon
 import ./display
 import ./filing { Label, Reference, Ruling }
 import ./protocol { FilingName, Order }
+import ./receiving
+import ./state
 import ./submit
+
+// There's no way around the claims in these functions.
+claim never uses filing.Filing.note_stored except [receiving.save_stored]
+claim never uses receiving.save_stored except [receiving.receive]
+claim never uses filing.Filing.decide except [state.State.decide]
 
 // Takes a court's filings, and keeps the evidence of when they arrived.
 data Options {

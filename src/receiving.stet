@@ -7,7 +7,7 @@ import server/listener
 import server/rules
 import ./checker
 import ./documents { Folder, Incoming }
-import ./filing { Arrival, Cover, Digest, FilingId, Progress, Upload }
+import ./filing { Arrival, Cover, Digest, Filing, FilingId, Progress, Upload }
 import ./protocol { PartHeader }
 import ./refusal { Refusal }
 import ./state { State, database }
@@ -27,6 +27,9 @@ pub fn receive(
   claim before Folder.keep(_, _) {
     any save_upload(_, _, _, upload) returned _ { upload.progress is :arrived(_) }
   }
+
+  // A document only counts as stored once it's durable.
+  claim before save_stored(_, noted) { last Folder.keep(_, _) returned kept and kept == noted }
 
   id: FilingId = (filer, header.reference)
   upload_id = codec.hex(Random.bytes(16))
@@ -95,6 +98,8 @@ fn save_upload(id: FilingId, cover: Cover, upload_id: Str, upload: Upload) {
 }
 
 fn save_stored(id: FilingId, digest: Digest) {
+  claim before Filing.note_stored(_, noted) { noted == digest }
+
   database.change(rules.no_caller(), (state, tx) => {
     tx.allow_when_full()
     state.edit_filing(id, (edit filing) => filing.note_stored(digest))

@@ -83,7 +83,7 @@ pub fn State.issue_receipt(edit self, id: FilingId, court: Court, now: Moment) {
 }
 
 pub fn State.decide(edit self, id: FilingId, court: Court, decision: Decision) {
-  claim if succeeds { court.is_clerk(decision.clerk) }
+  claim before Filing.decide(_, made) { court.is_clerk(made.clerk) }
 
   if not court.is_clerk(decision.clerk) { fail Refusal.not_a_clerk }
   @edit_filing(id, (edit decided) => decided.decide(decision))
