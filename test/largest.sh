@@ -1,0 +1,42 @@
+#!/bin/sh
+# Sends the built program, $PROGRAM, the largest part, the longest list of parts, and a rush of filers.
+set -eu
+
+intake() { "$PROGRAM" -s socket "$@"; }
+
+cat > court.json <<END
+{
+  "time_zone": "UTC", "closed_weekdays": [], "holidays": [], "correction_days": 1, "exhibit_days": 0,
+  "outage": { "down_seconds": 600, "within_last_seconds": 7200 },
+  "clerks": [], "deadlines": { "answer": "2999-01-01" }
+}
+END
+timeout 300 "$PROGRAM" -s socket serve --data data --rules court.json 2> log &
+daemon=$!
+trap 'kill $daemon; wait; rm -rf data video' EXIT
+for _ in $(seq 200); do
+  if intake outages > /dev/null 2>&1; then break; fi
+  sleep 0.1
+done
+
+truncate -s 1G video
+intake file video --deadline answer video | grep -q ' 1,\?073,\?741,\?824 bytes'
+truncate -s +1 video
+if intake file longer --deadline answer video 2> err; then exit 1; fi
+grep -q 'at most 1 GiB' err
+
+# Each name has 255 bytes, and most of them double in JSON.
+mkdir parts
+quotes=$(printf '"%.0s' $(seq 252))
+for i in $(seq 100 199); do head -c 100000 /dev/urandom > "parts/$quotes$i"; done
+intake file many --deadline answer parts/* > out
+test "$(grep -c '^    sha256 ' out)" = 100
+
+filers=
+for i in $(seq 200); do
+  intake file "rush-$i" --deadline answer parts/*10[012] > /dev/null &
+  filers="$filers $!"
+done
+for filer in $filers; do wait "$filer"; done
+test "$(intake list | grep -c 'timely$')" = 202
+test -z "$(ls data/incoming)"
