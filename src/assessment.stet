@@ -101,15 +101,15 @@ fn chance(upload: Upload, gaps: [Gap]) -> Moment? {
     :arrived(arrival) => (arrival.at, arrival.at)
   }
 
-  // The kernel goes on taking connections and bytes for a stalled intake, which only reads them
-  // afterward, and perhaps just after its next heartbeat.
-  stall = gaps.first_where(gap => {
-    gap.cause is :stall
-      and gap.possibly.start <= ended
-      and upload.began <= gap.possibly.end + uptime.heartbeat_interval
-  }) else return arrived
+  gap = gaps.first_where(gap => may_have_held_up(gap, upload.began, ended)) else return arrived
+  min(upload.began, gap.possibly.start)
+}
 
-  min(upload.began, stall.possibly.start)
+// The kernel goes on taking connections and bytes for a stalled intake, which reads them when it
+// wakes. That may be just after its next heartbeat, or it may exit without saving one.
+fn may_have_held_up(gap: Gap, began: Moment, ended: Moment) -> Bool {
+  backlog = if gap.cause is :stall { uptime.heartbeat_interval } else { 0s }
+  gap.possibly.start <= ended and began <= gap.possibly.end + backlog
 }
 
 // ## Doubt about outages and the clock

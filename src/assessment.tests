@@ -97,6 +97,11 @@ test "bytes that may have waited out a stall go to a clerk" {
   expect ground(with_brief_at(30s), stall(1s, 20s)) == :missed
 }
 
+test "so do bytes that were read after a run's last heartbeat" {
+  expect ground(with_brief_at(30s), crash(-2s, 1m)) == :unsure_arrival
+  expect ground(with_brief_at(71s), crash(-2s, 1m)) == :missed
+}
+
 test "a clock that was set puts only the close cases in doubt" {
   step = ClockStep { before: due() - 2h, after: due() - 2h + each(-5m, 5m) }
   record = Record { clock_steps: [step] }
