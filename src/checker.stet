@@ -5,21 +5,20 @@ import server/listener
 import server/rules
 import ./documents { Folder }
 import ./filing { Arrival, FilingId, Finding, Label }
-import ./heartbeat
+import ./heartbeat { Heart }
 import ./rulebook { Rulebook }
 import ./state { State, database }
-import ./uptime { Run }
 
 const document_stored = tasks.Notify.new()
 
 pub fn wake() { document_stored.wake_all() }
 
-pub fn keep_checking(folder: Folder, run: Run) {
+pub fn keep_checking(folder: Folder, heart: Heart) {
   while not listener.is_stopping() and not tasks.is_canceled() {
     var has_failed = false
     for id in database.state().filings_with_work() {
       // One filing's trouble doesn't hold up the others.
-      tasks.isolated(() => process(folder, run, id)) catch e {
+      tasks.isolated(() => process(folder, heart, id)) catch e {
         Log.line("a filing's checks will be tried again: {e}")
         has_failed = true
       }
@@ -30,14 +29,14 @@ pub fn keep_checking(folder: Folder, run: Run) {
   }
 }
 
-fn process(folder: Folder, run: Run, id: FilingId) {
+fn process(folder: Folder, heart: Heart, id: FilingId) {
   filing = database.state().filing(id)
   for part in filing.cover.parts {
     if filing.standing(part) is :checking(arrival) { check(folder, id, part, arrival) }
   }
 
   if database.state().filing(id).awaits_receipt() and not listener.is_stopping() {
-    issue_receipt(run, id)
+    issue_receipt(heart, id)
   }
 }
 
@@ -55,11 +54,11 @@ fn check(folder: Folder, id: FilingId, part: Label, arrival: Arrival) {
   }))
 }
 
-fn issue_receipt(run: Run, id: FilingId) {
+fn issue_receipt(heart: Heart, id: FilingId) {
   // A gap is only on record once a heartbeat has ended it, and the mark depends on all of them.
-  claim before State.issue_receipt(_, _, _, _) { heartbeat.save returned _ }
+  claim before State.issue_receipt(_, _, _, _) { Heart.beat returned _ }
 
-  heartbeat.save(run)
+  heart.beat()
   court = Rulebook.court()
   now = Clock.now()
   database.change(rules.no_caller(), (state, _) => state.issue_receipt(id, court, now))

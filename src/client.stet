@@ -45,10 +45,17 @@ pub fn outages(socket: Path) -> Outages {
   found
 }
 
+pub fn ping(socket: Path) {
+  if ask(socket, :ping) is not :pong { fail unexpected_reply() }
+}
+
 fn ask(socket: Path, request: Request) -> Reply { read_reply(send(socket, request)) }
 
 fn send(socket: Path, request: Request) -> net.Conn {
-  connection = net.connect_at(socket)
+  connection = net.connect_at(socket) catch e {
+    fail error.with_context(e, "the intake can't be reached")
+  }
+
   connection.add("{json.encode(request)}\n")
   connection
 }

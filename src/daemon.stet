@@ -25,7 +25,7 @@ pub fn serve(socket: Path, data: Path, rules: Path) {
 }
 
 fn listen(socket: Path, folder: Folder, rules: Path) {
-  run = heartbeat.begin_run()
+  heart = heartbeat.start(socket)
   has_listened = listener.serve(
     net.socket_at(socket),
     0,
@@ -35,8 +35,8 @@ fn listen(socket: Path, folder: Folder, rules: Path) {
     (_, _) => {},
     background: () => {
       _ = tasks.all(
-        () => heartbeat.keep_beating(run),
-        () => checker.keep_checking(folder, run),
+        () => heart.keep_beating(),
+        () => checker.keep_checking(folder, heart),
         () => rulebook.keep_current(rules),
       )
     },

@@ -1,27 +1,33 @@
-// Reads the system's clocks, and saves heartbeats.
+// Saves the heartbeats that show when the intake was working.
 import codec
 import io
 import tasks
 import unix { Process }
 import server/listener
 import server/rules
+import ./client
 import ./state { database }
 import ./uptime { Heartbeat, Run }
 
+pub type Heart { run: Run, socket: Path }
+
 // Call this just before listening.
-pub fn begin_run() -> Run {
+pub fn start(socket: Path) -> Heart {
   boot_id = io.read_text("/proc/sys/kernel/random/boot_id")
-  Run { id: codec.hex(Random.bytes(16)), boot_id: boot_id.trim(), opened: Clock.now() }
+  run = Run { id: codec.hex(Random.bytes(16)), boot_id: boot_id.trim(), opened: Clock.now() }
+  Heart { run, socket }
 }
 
-// The heartbeats share the filings' store, so they stop whenever filings can't be saved.
-pub fn save(run: Run) {
+// A heartbeat takes a filer's own path, through the socket and into the store. So it's missed
+// whenever a filer would be turned away, even by a process that's still running.
+pub fn Heart.beat(self) {
   beat = Heartbeat {
-    run,
+    run: @run,
     wall: Clock.now(),
     since_boot_micros: Process.read_clock(:since_boot) / 1000,
   }
 
+  tasks.limit_waits(uptime.longest_silence, () => client.ping(@socket))
   database.change(rules.no_caller(), (state, tx) => {
     tx.allow_when_full()
     state.add_heartbeat(beat)
@@ -29,9 +35,9 @@ pub fn save(run: Run) {
 }
 
 // An intake that's shutting down takes no new filers, so it doesn't count as up.
-pub fn keep_beating(run: Run) {
+pub fn Heart.keep_beating(self) {
   while not listener.is_stopping() {
-    save(run) catch e { Log.line("a heartbeat wasn't saved: {e}") }
+    @beat() catch e { Log.line("a heartbeat wasn't saved: {e}") }
     if tasks.sleep(uptime.heartbeat_interval) is not :woke { return }
   }
 }

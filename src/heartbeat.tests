@@ -1,3 +1,4 @@
+import io
 import server/scenarios { main_host, move_clock, set_disk_fault, wait }
 import ./scene { crash_for, intake, restart_after, with_intake }
 
@@ -44,6 +45,16 @@ test "an intake that can't save may have been down" {
     wait(10s)
     expect outages() is [line]
       and line.starts_with("the intake stalled, and was down for 0.0 s to 3")
+  })
+}
+
+test "an intake whose socket has been removed is down, though it's still running" {
+  with_intake(() => {
+    main_host().run_function(() => io.remove("socket") catch e { panic("it exists: {e}") })
+    wait(60s)
+    expect intake("outages").stderr.contains("the intake can't be reached")
+    crash_for(0s)
+    expect outages() == ["the intake restarted, and was down for 57.5 s to 60.5 s"]
   })
 }
 

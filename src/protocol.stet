@@ -12,7 +12,13 @@ pub const max_request_bytes = 128 << 10
 
 pub type PartSize = Int where 0 <= it <= 1 << 30
 
-pub type Request = send(PartHeader) | show(FilingName) | list(Query) | decide(Order) | outages
+pub type Request =
+  | send(PartHeader)
+  | show(FilingName)
+  | list(Query)
+  | decide(Order)
+  | outages
+  | ping
 
 // Each part carries the cover, so that it needn't wait for the filing to be opened.
 pub data PartHeader { reference: Reference, cover: Cover, part: Label, size: PartSize }
@@ -48,6 +54,7 @@ pub type Reply =
   | status(Status)
   | listing(Listing)
   | outages(Outages)
+  | pong
   | refused(Refusal)
 
 pub data Status {

@@ -34,6 +34,7 @@ fn answer(edit connection: listener.Connection, folder: Folder, caller: u32, lin
       :listing(database.state().list(access.listed_filer(Rulebook.court(), caller), query))
     :decide(order) => :status(decide(caller, order))
     :outages => :outages(outages())
+    :ping => :pong
   }
 }
 
