@@ -11,6 +11,11 @@ SPEC.md is a short brief. These are the guesses that a court should confirm.
    the deadline moves to the next court day, and again if that day has such an outage too.
 4. **Can any defective file hold a filing's place?** Yes, even an empty one, if the court grants a
    correction period. The receipt shows that the part was corrected.
+5. **What about a short crash right at the deadline?** It's judged by the court's threshold like any
+   other, so a filer who couldn't connect may be late. One whose upload is on record as having begun
+   in time goes to a clerk. A court that excuses any downtime can set `down_seconds` to 1.
+6. **May a clerk overrule a sure mark?** Yes, as for a closure that's declared afterward, and even on
+   their own filing. The receipt and every decision stay on record, and the latest decision stands.
 
 ## Rules that must always hold
 
@@ -21,5 +26,35 @@ SPEC.md is a short brief. These are the guesses that a court should confirm.
 3. Whatever the intake has told me it has, it still has after a crash or a power cut.
 4. If doubt about an outage could change whether I was on time, a clerk decides. I'm marked timely
    or late only if that's so however the doubt is resolved.
-5. An outage never makes me later than I'd have been without it.
+5. More downtime on record never turns my timely filing into a late one.
 6. Only I and the clerks can see my filing, only I can add to it, and only a clerk can decide it.
+
+## Other rules
+
+- A filing's deadline and list of parts are fixed by its first upload. A part is named after its file.
+- A listed file that can't be read is reported, and the others are still sent.
+- An upload that breaks off doesn't count, and has to be sent from its start. It's noted on the filing.
+- If the intake saved a part's arrival but lost its bytes, the same bytes keep that time whenever
+  they're sent again. Other bytes don't, but they go to a clerk if the difference matters.
+- The earliest stored file with no defect is the part. A later one can't replace it.
+- A part is defective if it's empty, or if it's named .pdf and lacks a PDF's marker in its first or
+  last 1,024 bytes.
+- A part has one correction period, which runs from when its first defective file was found to be so.
+  Outages extend it as they do a deadline.
+- A filing is as late as its latest part. An arrival exactly at a cutoff is in time. A closing time
+  that a change of the clocks repeats or skips is read as the later moment.
+- The mark is made with the receipt, under the rules in force then. An incomplete filing stays open
+  and unmarked, and `show` gives the mark that it would get if it were completed now.
+- A heartbeat is saved each second, if the intake can reach its own socket and save. Up to 3 s without
+  one isn't downtime, unless the intake restarted.
+- After a crash or a shutdown, the intake was surely down from 3 s after its last heartbeat until it
+  listened again. The rest of that gap is in doubt. So is all of a stall, such as a freeze or a full
+  disk, and all the time before the very first heartbeat.
+- An upload with no saved ending, or one that overlaps a gap, may have arrived as early as it began,
+  or as the gap did. That can send a late filing to a clerk, and never makes it timely.
+- If the clock is set by more than 1 s, times may be off by that much either way. That applies to a
+  filing with no receipt yet, unless it both began and fell due more than a day after the change.
+- `file` waits up to a minute for the checks, which go on without it.
+- A part may have 1 GiB, a filing 100 parts and 1,000 uploads, and a filer 100,000 filings. A name or a
+  reason may have 255 bytes. Nothing is ever deleted, and there's no quota on a filer's total bytes.
+- Any local user may connect. To narrow that, put the socket in a folder that only filers can enter.
