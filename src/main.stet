@@ -2,6 +2,7 @@
 import cli
 import io
 import system
+import ./checker
 import ./client
 import ./daemon
 import ./display
@@ -14,6 +15,8 @@ import ./submit
 // There's no way around the claims in these functions.
 claim never uses filing.Filing.note_stored except [receiving.save_stored]
 claim never uses receiving.save_stored except [receiving.receive]
+claim never uses filing.Filing.issue_receipt except [state.State.issue_receipt]
+claim never uses state.State.issue_receipt except [checker.issue_receipt]
 claim never uses filing.Filing.decide except [state.State.decide]
 
 // Takes a court's filings, and keeps the evidence of when they arrived.

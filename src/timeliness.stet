@@ -108,8 +108,8 @@ pub proof fn doubt_goes_to_a_clerk(
   claim if judge(best, worst, rule).mark is :timely { is_timely(truth, rule) }
   claim if judge(best, worst, rule).mark is :late { not is_timely(truth, rule) }
 
-  better_stays_timely(best, truth, rule)
-  better_stays_timely(truth, worst, rule)
+  better_stays_timely(truth, worst, rule)  // If the worst is timely, so is the truth.
+  better_stays_timely(best, truth, rule)   // If the best is late, so is the truth.
 }
 
 // Nobody is hurt by arriving earlier, or by a longer outage.

@@ -68,6 +68,13 @@ intake outages > out
 expect_text out "the intake restarted"
 expect_text out "the intake stalled"
 
+# SIGHUP reloads the rules, and doesn't end the intake.
+sed -i 's/"answer":/"motion": "2999-01-01", "answer":/' court.json
+kill -HUP "$(cat pid)"
+sleep 1
+intake file listed --deadline motion brief.pdf > out
+expect_text out "Marked: timely"
+
 intake decide "$(id -u)/unlisted" --mark late --reason "The motion was withdrawn" > out
 expect_text out "Decided: late"
 
