@@ -24,9 +24,12 @@ pub const rules: Str = """
   """
 
 // Runs a scene beside an intake that has just started.
-pub fn with_intake(scene: fn()) {
+pub fn with_intake(scene: fn()) { with_program(main.main, scene) }
+
+// The same, for a test that wraps main.
+pub fn with_program(program: concurrent fn() -> u8, scene: fn()) {
   files: [(Str, [u8])] = [(boot_id, "first boot\n"), ("court.json", rules)]
-  scenarios.run(main.main, autostart: false, files: files, () => {
+  scenarios.run(program, autostart: false, files: files, () => {
     main_host().start_service("-s socket serve --data data --rules court.json")
     wait(500ms)
     scene()

@@ -1,0 +1,139 @@
+// The rules between users, through the socket. A scene has only one user, so these tests stand in
+// for the kernel, and name each caller themselves.
+import net
+import sockets { Credentials, Sockets }
+import server/scenarios { CommandResult, wait, write_file }
+import ./main
+import ./scene { begin_upload, intake, receipt, reply_on }
+
+shared port Login = Seat { user, switch_to }
+
+type Seat { current: u32? = 0 }
+
+fn Seat.user(self) -> u32? { @current }
+fn Seat.switch_to(edit self, user: u32?) { @current = user }
+
+type Kernel {}
+
+Kernel is Sockets {
+  fn peer_credentials(self, _c: net.Conn) -> Sockets.peer_credentials {
+    user = Login.user() else return :unknown
+    :known(Credentials { process: 1, user, group: 100 })
+  }
+
+  forward open, pair, set_option, get_option, bind, listen, connect, peer_address, local_address
+  forward original_destination, peer_namespaces, set_permissions, send_descriptors
+  forward receive_descriptors, inherited, inherited_input, interfaces
+}
+
+with scenarios
+with Login = Seat {}
+
+const ann: u32 = 1000
+const bo: u32 = 1001
+const clerk: u32 = 7
+const root: u32 = 0
+
+fn with_users(story: fn()) {
+  scene.with_program(
+    () => with Sockets = Kernel {} { main.main() },
+    () => {
+      appoint("[{clerk}]")
+      write_file("brief", "hello")
+      story()
+    },
+  )
+}
+
+fn appoint(clerks: Str) {
+  write_file("court.json", scene.rules.replace(`"clerks": []`, "\"clerks\": {clerks}"))
+  wait(10s)
+}
+
+fn run_as(user: u32?, arguments: Str) -> CommandResult {
+  Login.switch_to(user)
+  intake(arguments)
+}
+
+// The court hasn't listed this deadline, so the filing needs a decision.
+const file_motion: Str = "file mine --deadline motion brief"
+const undecided: Str = "mine\tmotion\tneeds a clerk's decision\n"
+
+test "a filing is shown and listed to its filer and to a clerk" {
+  with_users(() => {
+    filed = run_as(ann, file_motion)
+    expect filed.stdout.starts_with("Filing 1000/mine,") and run_as(bo, file_motion).exit_code == 0
+    expect run_as(ann, "show mine") == filed and run_as(ann, "show 1000/mine") == filed
+    expect run_as(clerk, "show 1000/mine") == filed
+    for command in ["list", "list --undecided"] {
+      expect run_as(ann, command).stdout == "1000/{undecided}"
+      expect run_as(bo, command).stdout == "1001/{undecided}"
+      expect run_as(clerk, command).stdout == "1000/{undecided}1001/{undecided}"
+    }
+  })
+}
+
+test "nobody else can tell that a filing exists, or decide it" {
+  outsider = each(bo, root)
+  probes = [
+    "show mine",
+    "show 1000/mine",
+    "list",
+    "list --undecided",
+    "decide mine --mark late --reason spite",
+    "decide 1000/mine --mark late --reason spite",
+  ]
+  with_users(() => {
+    without_filing = probes.map(probe => run_as(outsider, probe))
+    filed = run_as(ann, file_motion)
+    expect filed.exit_code == 0
+    expect probes.map(probe => run_as(outsider, probe)) == without_filing
+    expect run_as(ann, "show mine") == filed
+  })
+}
+
+test "a decision is in the name of the clerk who made it, for as long as they are one" {
+  decide = "decide 1000/mine --mark timely --reason fine"
+  with_users(() => {
+    expect run_as(ann, file_motion).exit_code == 0
+    expect run_as(ann, decide).stderr == "error: only a clerk can decide\n"
+    expect run_as(clerk, decide).stdout.contains("Decided: timely, by user 7 ")
+
+    appoint("[]")
+    expect run_as(clerk, decide).stderr == "error: only a clerk can decide\n"
+    expect run_as(clerk, "show 1000/mine").stderr == "error: there's no such filing\n"
+    expect run_as(clerk, "list") == CommandResult { exit_code: 0 }
+    expect run_as(ann, "show mine").stdout.count("Decided: ") == 1
+  })
+}
+
+test "users who upload at once under one reference each add only to their own filing" {
+  users = [ann, bo, clerk]
+  with_users(() => {
+    connections = users.map(user => {
+      Login.switch_to(user)
+      connection = begin_upload("brief", user, "")
+      wait(10ms)
+      connection
+    })
+
+    // Each sends as many bytes as their user id.
+    for i, connection in connections { connection.add("x".repeat(users[i])) }
+    for connection in connections { expect reply_on(connection) is :stored(_) }
+    wait(2s)
+    for user in users {
+      Login.switch_to(user)
+      expect scene.status().id == (user, "mine") and scene.status().uploads.size == 1
+      expect receipt().lines[0].arrival.size == user
+    }
+  })
+}
+
+test "a caller whom the kernel can't name gets no answer" {
+  with_users(() => {
+    appoint("[{root}]")
+    expect run_as(ann, file_motion).exit_code == 0
+    result = run_as(none, "list")
+    expect result.exit_code == 1 and result.stdout == ""
+  })
+}
