@@ -9,6 +9,7 @@ import ./display
 import ./filing { Label, Reference, Ruling }
 import ./protocol { FilingName, Order }
 import ./receiving
+import ./session
 import ./state
 import ./submit
 
@@ -18,6 +19,12 @@ claim never uses receiving.save_stored except [receiving.receive]
 claim never uses filing.Filing.issue_receipt except [state.State.issue_receipt]
 claim never uses state.State.issue_receipt except [checker.issue_receipt]
 claim never uses filing.Filing.decide except [state.State.decide]
+claim never uses filing.Filing.record except [state.State.record_upload]
+claim never uses state.State.record_upload except [receiving.receive]
+claim never uses receiving.receive except [session.answer]
+claim never uses state.State.decide except [session.answer]
+claim never uses state.State.list except [session.answer]
+claim never uses session.answer except [session.handle]
 
 // Takes a court's filings, and keeps the evidence of when they arrived.
 data Options {

@@ -6,40 +6,67 @@ import server/listener
 import server/rules
 import ./access
 import ./assessment
+import ./court { Court }
 import ./documents { Folder }
-import ./filing { Decision, FilingId }
+import ./filing { Decision, Filing, FilingId }
 import ./protocol { Order, Outages, PartStatus, Reply, Request, Stage, Status }
 import ./receiving
 import ./refusal { Refusal }
 import ./rulebook { Rulebook }
-import ./state { database }
+import ./state { State, database }
 
 pub fn handle(edit connection: listener.Connection, folder: Folder) {
+  // A request is answered for the user that the kernel names, under the court's current rules.
+  claim before answer(_, _, court, caller, _) {
+    last Sockets.peer_credentials returned :known(peer)
+      and peer.user == caller
+      and last Rulebook.court returned current
+      and identical(current.value, court)
+  }
+
   // The kernel says who is calling, so there are no passwords.
   :known(peer) = Sockets.peer_credentials(connection.socket) else return
   caller = u32.of(peer.user) else panic("Linux's user ids have 32 bits")
 
   line = connection.read_line(protocol.max_request_bytes)
-  reply = answer(edit connection, folder, caller, line) catch refusal { Reply.refused(refusal) }
+  reply = answer(edit connection, folder, Rulebook.court(), caller, line) catch refusal {
+    Reply.refused(refusal)
+  }
+
   connection.send("{json.encode(reply)}\n")
 }
 
-fn answer(edit connection: listener.Connection, folder: Folder, caller: u32, line: [u8]) -> Reply {
+fn answer(
+  edit connection: listener.Connection,
+  folder: Folder,
+  court: Court,
+  caller: u32,
+  line: [u8],
+) -> Reply {
+  // Only its filer and the clerks can see a filing.
+  claim if succeeds { access.may_be_told(court, caller, result) }
+  claim before State.filing(_, id) { access.may_see(court, caller, id) }
+
+  // Only its filer can add to it.
+  claim before State.record_upload(_, id, _, _, _) { id.0 == caller }
+  claim before receiving.save_stored(id, _) { id.0 == caller }
+
+  // Only a clerk can decide it, and only in their own name.
+  claim before Filing.decide(_, made) { court.is_clerk(caller) and made.clerk == caller }
+
   // allow(mass-assignment): the filer chooses all of a cover.
   request = json.decode<Request>(line) catch _ { fail Refusal.bad_request }
   match request {
     :send(header) => :stored(receiving.receive(edit connection, folder, caller, header))
-    :show(name) => :status(status(access.visible_id(Rulebook.court(), caller, name)))
-    :list(query) =>
-      :listing(database.state().list(access.listed_filer(Rulebook.court(), caller), query))
-    :decide(order) => :status(decide(caller, order))
-    :outages => :outages(outages())
+    :show(name) => :status(status(court, access.visible_id(court, caller, name)))
+    :list(query) => :listing(database.state().list(access.listed_filer(court, caller), query))
+    :decide(order) => :status(decide(court, caller, order))
+    :outages => :outages(outages(court))
     :ping => :pong
   }
 }
 
-fn decide(caller: u32, order: Order) -> Status {
-  court = Rulebook.court()
+fn decide(court: Court, caller: u32, order: Order) -> Status {
   id: FilingId = (order.filing.filer else caller, order.filing.reference)
   decision = Decision { clerk: caller, at: Clock.now(), ruling: order.ruling, reason: order.reason }
   database.change(
@@ -50,12 +77,11 @@ fn decide(caller: u32, order: Order) -> Status {
     fail Refusal.not_saved
   }
 
-  status(id)
+  status(court, id)
 }
 
-fn status(id: FilingId) -> Status {
+fn status(court: Court, id: FilingId) -> Status {
   state = database.state()
-  court = Rulebook.court()
   filing = state.filing(id)
   stage: Stage = if filing.receipt is some(receipt) {
     :receipted(receipt)
@@ -82,6 +108,6 @@ fn status(id: FilingId) -> Status {
   }
 }
 
-fn outages() -> Outages {
-  Outages { time_zone: Rulebook.court().time_zone(), record: database.state().uptime_record() }
+fn outages(court: Court) -> Outages {
+  Outages { time_zone: court.time_zone(), record: database.state().uptime_record() }
 }

@@ -84,6 +84,7 @@ pub fn State.issue_receipt(edit self, id: FilingId, court: Court, now: Moment) {
 
 pub fn State.decide(edit self, id: FilingId, court: Court, decision: Decision) {
   claim before Filing.decide(_, made) { court.is_clerk(made.clerk) }
+  claim if succeeds { court.is_clerk(decision.clerk) }
 
   if not court.is_clerk(decision.clerk) { fail Refusal.not_a_clerk }
   @edit_filing(id, (edit decided) => decided.decide(decision))
@@ -91,6 +92,11 @@ pub fn State.decide(edit self, id: FilingId, court: Court, decision: Decision) {
 
 // Looks through one page of a filer's filings, or of everyone's.
 pub fn State.list(self, filer: u32?, query: Query) -> Listing {
+  claim if filer is some(user) {
+    every summary in result.filings { summary.id.0 == user }
+      and (result.next is none or result.next?.0 == user)
+  }
+
   rows = if filer is some(user) {
     @filings.all().under(user).after(query.after).limit(page_size).to_list()
   } else {
