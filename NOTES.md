@@ -50,8 +50,9 @@ SPEC.md is a short brief. These are the guesses that a court should confirm.
 - After a crash or a shutdown, the intake was surely down from 3 s after its last heartbeat until it
   listened again. The rest of that gap is in doubt. So is all of a stall, such as a freeze or a full
   disk, and all the time before the very first heartbeat.
-- An upload with no saved ending, or one that overlaps a gap, may have arrived as early as it began,
-  or as the gap did. That can send a late filing to a clerk, and never makes it timely.
+- An upload with no saved ending may have arrived as early as it began. So may any upload that
+  overlaps a gap, or that began within 1 s after a stall, and also as early as any such gap began.
+  That can send a late filing to a clerk, and never makes it timely.
 - If the clock is set by more than 1 s, times may be off by that much either way. That applies to a
   filing with no receipt yet, unless it both began and fell due more than a day after the change.
 - `file` waits up to a minute for the checks, which go on without it.

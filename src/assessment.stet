@@ -95,14 +95,19 @@ fn earliest_chance(
 
 // Returns none if the filer dropped the upload while the intake was working.
 fn chance(upload: Upload, gaps: [Gap]) -> Moment? {
-  (ended, arrived): (Moment, Moment?) = match upload.progress {
-    :under_way => return upload.began
+  var (ended, earliest): (Moment, Moment?) = match upload.progress {
+    :under_way => (upload.began, upload.began)
     :broke_off(at, _) => (at, none)
     :arrived(arrival) => (arrival.at, arrival.at)
   }
 
-  gap = gaps.first_where(gap => may_have_held_up(gap, upload.began, ended)) else return arrived
-  min(upload.began, gap.possibly.start)
+  for gap in gaps {
+    if may_have_held_up(gap, upload.began, ended) {
+      earliest = min(earliest else ended, min(upload.began, gap.possibly.start))
+    }
+  }
+
+  earliest
 }
 
 // The kernel goes on taking connections and bytes for a stalled intake, which reads them when it

@@ -102,6 +102,19 @@ test "so do bytes that were read after a run's last heartbeat" {
   expect ground(with_brief_at(71s), crash(-2s, 1m)) == :missed
 }
 
+test "so does an upload that may have waited out a stall, and then was lost" {
+  (began, expected) = each((21s, Ground.unsure_arrival), (22s, Ground.missed))
+  var filing = with_brief_at(5m)
+  add_upload(edit filing, Upload { part: "brief", began: due() + began, progress: :under_way })
+  expect ground(filing, stall(-2s, 20s)) == expected
+}
+
+// Gaps are in the order that they were saved, so they can overlap once the clock has been set.
+test "an upload may have arrived when the earliest of its gaps began" {
+  expect ground(with_brief_at(25s), Record { gaps: stall(10s, 20s).gaps + crash(-2s, 30s).gaps })
+    == :unsure_arrival
+}
+
 test "a clock that was set puts only the close cases in doubt" {
   step = ClockStep { before: due() - 2h, after: due() - 2h + each(-5m, 5m) }
   record = Record { clock_steps: [step] }

@@ -104,6 +104,19 @@ test "an upload that a short crash interrupts goes to a clerk" {
   })
 }
 
+test "an upload that waits out a freeze, and is then lost in a crash, goes to a clerk" {
+  with_intake(() => {
+    write_file("photo", "hello")
+    _ = intake(file_both)
+    wait(110s)
+    main_host().pause(20s)
+    _connection = begin_upload("brief.pdf", pdf.size, "%PDF", ["brief.pdf", "photo"])
+    wait(25s)
+    crash_for(10s)
+    expect file_now() == :unsure_arrival
+  })
+}
+
 test "a clock that's set back doesn't make a late filing timely" {
   with_intake(() => {
     wait(150s)
