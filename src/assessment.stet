@@ -57,10 +57,16 @@ fn bounds(
     var at_worst = Part { arrived: latest, deadline }
 
     if filing.first_defective(name) is some((original, found))
-        and court.last_day_to_correct(found) is some(last_day) {
+        and court.last_day_to_correct(found - doubt) is some(last_day)
+        and court.last_day_to_correct(found + doubt) is some(last_day_at_best) {
       period = court.deadline(last_day, latest)
+      ends_at_best = court.cutoff(last_day_at_best)
       first_chance = earliest_chance(filing, name, record.gaps, original, of_defective: true)
-      at_best.correction = Correction { original_arrived: first_chance - doubt, deadline: period }
+      at_best.correction = Correction {
+        original_arrived: first_chance - doubt,
+        deadline: period.filter(cutoff => cutoff >= ends_at_best),
+      }
+
       at_worst.correction = Correction { original_arrived: original + doubt, deadline: period }
     }
 

@@ -38,6 +38,10 @@ fn stall(start: Duration, end: Duration) -> Record {
   Record { gaps: [Gap { cause: :stall, possibly: around_due(start, end), surely: none }] }
 }
 
+fn clock_set_by(size: Duration) -> Record {
+  Record { clock_steps: [ClockStep { before: due() - 2h, after: due() - 2h + size }] }
+}
+
 test "it's the arrival that counts, and not the check" {
   expect assess(with_brief_at(0s), court.parse(example), Record {}, due() + 1000h)
     == Assessment { due: due(), ground: :in_time }
@@ -124,6 +128,21 @@ test "a clock that was set puts only the close cases in doubt" {
 
   last_week = ClockStep { before: step.before - 168h, after: step.after - 168h }
   expect ground(with_brief_at(-4m), Record { clock_steps: [last_week] }) == :in_time
+}
+
+test "a clock that was set can put in doubt which day a defect was found on" {
+  (found, corrected, expected) = each(
+    (-6m, 60h, Ground.missed),
+    (-4m, 60h, Ground.unsure_arrival),
+    (5m - 1us, 60h, Ground.unsure_arrival),
+    (5m, 60h, Ground.corrected),
+    (-4m, 40h, Ground.corrected),
+    (4m, 80h, Ground.missed),
+  )
+  var filing = with_brief_at(corrected)
+  deliver(edit filing, "brief", "broken", due() - 1h)
+  fail_checks(edit filing, "brief", "broken", due() + found)
+  expect ground(filing, clock_set_by(5m)) == expected
 }
 
 type Minutes = Int where -3000 <= it <= 6000

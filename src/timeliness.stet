@@ -78,7 +78,8 @@ pub fn judge(best: History, worst: History, rule: OutageRule) -> Ground {
   if is_timely(with_earliest_arrivals, rule) { :unsure_arrival } else { :unsure_outage }
 }
 
-// The deadlines are the same in both, but in `a` no part came later and no outage was shorter.
+// The parts are due at the same times in both. But in `a` no part came later, no correction period
+// ended sooner and no outage was shorter.
 pub fn is_no_worse(a: History, b: History) -> Bool {
   a.parts.size == b.parts.size
     and every i in 0..a.parts.size { is_no_later(a.parts[i], b.parts[i]) }
@@ -89,7 +90,7 @@ fn is_no_later(a: Part, b: Part) -> Bool {
   if a.deadline != b.deadline or a.arrived > b.arrived { return false }
   theirs = b.correction else return true
   a.correction is some(ours)
-    and ours.deadline == theirs.deadline
+    and ours.deadline.all(cutoff => theirs.deadline.has(cutoff))
     and ours.original_arrived <= theirs.original_arrived
 }
 
