@@ -130,6 +130,41 @@ test "a clock that was set puts only the close cases in doubt" {
   expect ground(with_brief_at(-4m), Record { clock_steps: [last_week] }) == :in_time
 }
 
+// The threshold is ten minutes, and each end of the crash may be off by one.
+test "a clock that was set puts in doubt how long a crash lasted" {
+  (length, expected) = each(
+    (8m - 1us, Ground.missed),
+    (8m, Ground.unsure_outage),
+    (12m + 3s - 1us, Ground.unsure_outage),
+    (12m + 3s, Ground.extended),
+  )
+  record = Record { ..clock_set_by(each(-1m, 1m)), gaps: crash(-1h, -1h + length).gaps }
+  expect ground(with_brief_at(9h), record) == expected
+}
+
+// The defect is found in the morning, and corrected in the afternoon.
+fn with_original_at(after_due: Duration) -> Filing {
+  var filing = with_brief_at(15h)
+  deliver(edit filing, "brief", "broken", due() + after_due)
+  fail_checks(edit filing, "brief", "broken", due() + 9h)
+  filing
+}
+
+test "a clock that was set puts a defective original's time in doubt" {
+  (arrived, expected) = each(
+    (-5m, Ground.corrected),
+    (-5m + 1us, Ground.unsure_arrival),
+    (5m, Ground.unsure_arrival),
+    (5m + 1us, Ground.missed),
+  )
+  expect ground(with_original_at(arrived), clock_set_by(each(-5m, 5m))) == expected
+}
+
+test "a defective original that may have waited out a stall goes to a clerk" {
+  expect ground(with_original_at(30s), stall(-2s, 20s)) == :unsure_arrival
+  expect ground(with_original_at(40s), stall(-2s, 20s)) == :missed
+}
+
 test "a clock that was set can put in doubt which day a defect was found on" {
   (found, corrected, expected) = each(
     (-6m, 60h, Ground.missed),

@@ -1,0 +1,164 @@
+// Makes up what really happened, leaves the intake only the evidence that it would have, and
+// compares its mark with a plain model of the court's rules. Times are in minutes after the
+// deadline.
+import random { Rng }
+import ./assessment
+import ./court
+import ./filing { Filing, Upload }
+import ./samples { add_upload, arrive, brief_with_exhibit, deliver, fail_checks, pass_checks }
+import ./span { Span }
+import ./timeliness { Mark }
+import ./uptime { ClockStep, Gap, Record }
+
+// Every day is a court day, and ends at midnight.
+const rules: Str = """
+  \{
+    "time_zone": "UTC", "closed_weekdays": [], "holidays": [], "clerks": [],
+    "correction_days": 1, "exhibit_days": 1,
+    "outage": \{ "down_seconds": 600, "within_last_seconds": 1800 },
+    "deadlines": \{ "26-cv-0417/answer": "2027-01-19" }
+  }
+  """
+
+const day = 24 * 60
+
+fn moment(minute: Int) -> Moment { Moment.from_seconds(1_800_403_200) + minute * 1m }
+fn between(start: Int, end: Int) -> Span { Span { start: moment(start), end: moment(end) } }
+
+// ## What happened
+
+// `sent` is when a working intake would have had the sound document.
+data TruePart { due: Int, sent: Int, original: Original? }
+data Original { sent: Int, found: Int }
+data Truth { parts: List<TruePart> = [], down_minutes: Set<Int> = Set() }
+
+fn Truth.extended(self, cutoff: Int) -> Int {
+  var end = cutoff
+  while @down_minutes.keys().count(minute => end - 30 <= minute < end) >= 10 { end += day }
+  end
+}
+
+fn Truth.mark(self) -> Mark {
+  for part in @parts {
+    if part.sent <= @extended(part.due) { continue }
+    original = part.original else return :late
+    end_of_next_day = (original.found.floor_div(day) + 2) * day
+    if original.sent > @extended(part.due) or part.sent > @extended(end_of_next_day) {
+      return :late
+    }
+  }
+
+  :timely
+}
+
+// ## What the intake saw
+
+// With no faults, the evidence is exact.
+type World {
+  rng: Rng,
+  has_faults: Bool,
+  clock_error: Int = 0,
+  truth: Truth = Truth {},
+  filing: Filing = brief_with_exhibit(),
+  record: Record = Record {},
+}
+
+fn World.pick(edit self, low: Int, high: Int) -> Int { low + @rng.below(high - low + 1) }
+fn World.near(edit self, cutoff: Int) -> Int { cutoff + @pick(-8, 8) }
+fn World.misread(edit self, minute: Int) -> Int { minute + @pick(-1, 1) * @clock_error }
+
+fn World.set_clock(edit self) {
+  size = @pick(-3, 3)
+  @record.clock_steps.push(ClockStep { before: moment(-60), after: moment(-60 + size) })
+  @clock_error += size.abs()
+}
+
+fn World.crash_before(edit self, cutoff: Int) {
+  start = cutoff - @pick(10, 35)
+  end = start + @pick(5, 20)
+  @truth.down_minutes.extend(List.filled_by(end - start, i => start + i))
+  seen_start = @misread(start)
+  seen_end = @misread(end)
+  slack = if @has_faults { @pick(0, 1) } else { 0 }
+  @record.gaps.push(Gap {
+    cause: :restart,
+    possibly: between(seen_start - slack, seen_end + slack),
+    surely: between(seen_start + slack, seen_end - slack),
+  })
+}
+
+// A fault may make the document come later than it would have.
+fn World.send(edit self, part: Str, contents: Str, sent: Int) {
+  seen = @misread(sent)
+  fault = if @has_faults { @pick(0, 7) } else { 0 }
+  delay = if 1 <= fault <= 4 { @pick(1, 9) } else { 0 }
+  if fault is 1 | 2 {
+    @record.gaps.push(Gap { cause: :stall, possibly: between(seen, seen + delay), surely: none })
+  }
+
+  match fault {
+    2 => add_upload(edit @filing, Upload {
+      part,
+      began: moment(seen + delay),
+      progress: :under_way,
+    })
+    3 => add_upload(edit @filing, Upload { part, began: moment(seen), progress: :under_way })
+    4 => arrive(edit @filing, part, "a lost draft", moment(seen))
+    else => {}
+  }
+
+  deliver(edit @filing, part, contents, moment(seen + delay + if fault == 2 { 5 } else { 0 }))
+}
+
+fn World.add_part(edit self, part: Str, due: Int) {
+  var original: Original? = none
+  var sent = @near(due + @pick(-1, 1) * day)
+  if @pick(0, 1) == 0 {
+    defective = Original { sent: @near(due), found: @near(due + day) }
+    @send(part, "broken {part}", defective.sent)
+    fail_checks(edit @filing, part, "broken {part}", moment(@misread(defective.found)))
+    original = defective
+    sent = @near(due + @pick(1, 3) * day)
+  }
+
+  @send(part, "sound {part}", sent)
+  pass_checks(edit @filing, part, "sound {part}", moment(10 * day))
+  @truth.parts.push(TruePart { due, sent, original })
+}
+
+fn make_world(seed: Int, has_faults: Bool) -> World {
+  var world = World { rng: random.new(seed), has_faults }
+  for _ in 0..2 {
+    if has_faults and world.pick(0, 1) == 0 { world.set_clock() }
+  }
+
+  for cutoff in 0..=3 * day by day {
+    if world.pick(0, 1) == 0 { world.crash_before(cutoff) }
+  }
+
+  world.add_part("brief", 0)
+  world.add_part("exhibit", day)
+  world
+}
+
+// Returns the true mark and the intake's, in each of many worlds.
+fn marks(has_faults: Bool) -> List<(Mark, Mark)> {
+  rulebook = court.parse(rules)
+  List.filled_by(4000, seed => {
+    world = make_world(seed, has_faults)
+    found = assessment.assess(world.filing, rulebook, world.record, moment(10 * day))
+    (world.truth.mark(), found.ground.mark)
+  })
+}
+
+test "exact evidence gets the true mark, and never needs a clerk" {
+  found = marks(has_faults: false)
+  expect found.find_where(((truth, mark)) => mark != truth) is none
+  for kind in [Mark.timely, :late] { expect found.count(((_, mark)) => mark == kind) > 400 }
+}
+
+test "whatever was hidden from the intake, a sure mark is the true one" {
+  found = marks(has_faults: true)
+  expect found.find_where(((truth, mark)) => mark != truth and mark != :needs_clerk) is none
+  for kind in Mark.all { expect found.count(((_, mark)) => mark == kind) > 400 }
+}
