@@ -1,10 +1,11 @@
 // Turns a filing's evidence into the best and the worst history that it allows, and judges them.
 import time { Date }
 import ./court { Court }
+import ./evidence
 import ./filing { Filing, Label, Upload }
 import ./span { Span }
 import ./timeliness { Assessment, Correction, History, Part }
-import ./uptime { Gap }
+import ./uptime { ClockStep, Gap }
 
 // A clock that had to be set may have been wrong before, or be wrong after. So a step puts in doubt
 // every filing that was still open, or that began or fell due within this time.
@@ -14,9 +15,23 @@ data Bounds { best: History, worst: History }
 
 // A part that isn't there yet is taken to arrive `now`.
 pub fn assess(filing: Filing, court: Court, record: uptime.Record, now: Moment) -> Assessment {
+  claim evidence.bears_out(result.ground.mark, filing, court, record, now)
+
   last_day = court.last_day_for_main(filing.cover.deadline)
     else return Assessment { due: none, ground: :unlisted_deadline }
   Bounds { best, worst } = bounds(filing, court, last_day, record, now)
+  prove every truth: History {
+    if evidence.could_have_happened(truth, filing, court, last_day, record, now) {
+      (not timeliness.is_timely(worst, court.outage_rule())
+          or timeliness.is_timely(truth, court.outage_rule()))
+        and (not timeliness.is_timely(truth, court.outage_rule())
+          or timeliness.is_timely(best, court.outage_rule()))
+    }
+  } by {
+    timeliness.better_stays_timely(best, truth, court.outage_rule())
+    timeliness.better_stays_timely(truth, worst, court.outage_rule())
+  }
+
   Assessment {
     due: court.cutoff(last_day),
     ground: timeliness.judge(best, worst, court.outage_rule()),
@@ -42,39 +57,102 @@ fn bounds(
   record: uptime.Record,
   now: Moment,
 ) -> Bounds {
-  var start = court.cutoff(main_day)
-  for _, upload in filing.uploads { start = min(start, upload.began) }
-  doubt = clock_doubt(record, start - clock_doubt_lasts)
+  claim every truth: History {
+    if evidence.could_have_happened(truth, filing, court, main_day, record, now) {
+      timeliness.is_no_worse(result.best, truth) and timeliness.is_no_worse(truth, result.worst)
+    }
+  }
 
+  claim if every gap in record.gaps { evidence.is_coherent(gap) } {
+    evidence.could_have_happened(result.best, filing, court, main_day, record, now)
+      and evidence.could_have_happened(result.worst, filing, court, main_day, record, now)
+  }
+
+  doubt = clock_doubt(filing, court.cutoff(main_day), record.clock_steps)
   var best = History { parts: [], outages: record.gaps.map(gap => longest(gap, doubt)) }
   var worst = History { parts: [], outages: record.gaps.map(gap => shortest(gap, doubt)) }
-  for name in filing.cover.parts {
-    arrived = filing.standing(name).usable_arrival()?.at else now
-    latest = arrived + doubt
-    deadline = court.deadline(last_day_for(filing, name, court, main_day), latest)
-    earliest = earliest_chance(filing, name, record.gaps, arrived, of_defective: false) - doubt
-    var at_best = Part { arrived: earliest, deadline }
-    var at_worst = Part { arrived: latest, deadline }
-
-    if filing.first_defective(name) is some((original, found))
-        and court.last_day_to_correct(found - doubt) is some(last_day)
-        and court.last_day_to_correct(found + doubt) is some(last_day_at_best) {
-      period = court.deadline(last_day, latest)
-      ends_at_best = court.cutoff(last_day_at_best)
-      first_chance = earliest_chance(filing, name, record.gaps, original, of_defective: true)
-      at_best.correction = Correction {
-        original_arrived: first_chance - doubt,
-        deadline: period.filter(cutoff => cutoff >= ends_at_best),
-      }
-
-      at_worst.correction = Correction { original_arrived: original + doubt, deadline: period }
+  for i, name in filing.cover.parts {
+    invariant best.parts.size == i and worst.parts.size == i
+    invariant every j in 0..i {
+      day = if j == 0 { main_day } else { court.last_day_for_exhibits(main_day) }
+      are_extremes(
+        best.parts[j],
+        worst.parts[j],
+        filing,
+        filing.cover.parts[j],
+        court,
+        day,
+        record.gaps,
+        doubt,
+        now,
+      )
     }
 
+    last_day = last_day_for(filing, name, court, main_day)
+    (at_best, at_worst) = part_bounds(filing, name, court, last_day, record.gaps, doubt, now)
     best.parts.push(at_best)
     worst.parts.push(at_worst)
   }
 
   Bounds { best, worst }
+}
+
+// Returns one part at its best, and at its worst.
+fn part_bounds(
+  filing: Filing,
+  name: Label,
+  court: Court,
+  last_day: Date,
+  gaps: [Gap],
+  doubt: Duration,
+  now: Moment,
+) -> (Part, Part) {
+  proved require doubt >= 0s
+  claim are_extremes(result.0, result.1, filing, name, court, last_day, gaps, doubt, now)
+
+  arrived = filing.standing(name).usable_arrival()?.at else now
+  latest = arrived + doubt
+  deadline = court.deadline(last_day, latest)
+  earliest = earliest_chance(filing, name, gaps, arrived, of_defective: false) - doubt
+  var at_best = Part { arrived: earliest, deadline }
+  var at_worst = Part { arrived: latest, deadline }
+
+  if filing.first_defective(name) is some((original, found))
+      and court.last_day_to_correct(found - doubt) is some(last_day_at_worst)
+      and court.last_day_to_correct(found + doubt) is some(last_day_at_best) {
+    period = court.deadline(last_day_at_worst, latest)
+    ends_at_best = court.cutoff(last_day_at_best)
+    first_chance = earliest_chance(filing, name, gaps, original, of_defective: true)
+    at_best.correction = Correction {
+      original_arrived: first_chance - doubt,
+      deadline: period.filter(cutoff => cutoff >= ends_at_best),
+    }
+
+    at_worst.correction = Correction { original_arrived: original + doubt, deadline: period }
+  }
+
+  (at_best, at_worst)
+}
+
+// The evidence allows both, and nothing outside them.
+spec fn are_extremes(
+  best: Part,
+  worst: Part,
+  filing: Filing,
+  name: Label,
+  court: Court,
+  last_day: Date,
+  gaps: [Gap],
+  doubt: Duration,
+  now: Moment,
+) -> Bool {
+  evidence.could_be_part(best, filing, name, court, last_day, gaps, doubt, now)
+    and evidence.could_be_part(worst, filing, name, court, last_day, gaps, doubt, now)
+    and every part: Part {
+      if evidence.could_be_part(part, filing, name, court, last_day, gaps, doubt, now) {
+        timeliness.is_no_later(best, part) and timeliness.is_no_later(part, worst)
+      }
+    }
 }
 
 // ## Doubt about arrivals
@@ -89,6 +167,14 @@ fn earliest_chance(
   of_defective: Bool,
 ) -> Moment {
   claim result <= arrived
+  claim every moment: Moment {
+    (result <= moment)
+      == (arrived <= moment or any _, upload in filing.uploads {
+        upload.part == part
+          and filing.is_defective(upload) == of_defective
+          and evidence.could_have_come_by(moment, upload, gaps)
+      })
+  }
 
   var earliest = arrived
   for _, upload in filing.uploads {
@@ -101,6 +187,11 @@ fn earliest_chance(
 
 // Returns none if the filer dropped the upload while the intake was working.
 fn chance(upload: Upload, gaps: [Gap]) -> Moment? {
+  claim every moment: Moment {
+    (result is some(earliest) and earliest <= moment)
+      == evidence.could_have_come_by(moment, upload, gaps)
+  }
+
   var (ended, earliest): (Moment, Moment?) = match upload.progress {
     :under_way => (upload.began, upload.began)
     :broke_off(at, _) => (at, none)
@@ -125,11 +216,33 @@ fn may_have_held_up(gap: Gap, began: Moment, ended: Moment) -> Bool {
 
 // ## Doubt about outages and the clock
 
-// Returns how far off any time after `since` may be.
-fn clock_doubt(record: uptime.Record, since: Moment) -> Duration {
+// Returns how far off any time that bears on the filing may be.
+fn clock_doubt(filing: Filing, due: Moment, steps: [ClockStep]) -> Duration {
+  claim result == evidence.clock_error(filing, due, steps) and result >= 0s
+
+  var start = due
+  for _, upload in filing.uploads { start = min(start, upload.began) }
+  prove every moment: Moment {
+    (start <= moment)
+      == (due <= moment or any _, upload in filing.uploads { upload.began <= moment })
+  }
+
   var doubt = 0s
-  for step in record.clock_steps {
-    if max(step.before, step.after) >= since { doubt += step.size().abs() }
+  for i, step in steps {
+    invariant doubt.micros()
+      == min(steps[..i].sum(each => evidence.error_from(each, filing, due)), 1 << 60)
+
+    prove evidence.error_from(step, filing, due)
+      == if max(step.before, step.after) + clock_doubt_lasts >= start {
+        step.size().abs().micros()
+      } else {
+        0
+      }
+
+    prove steps[..i + 1].sum(each => evidence.error_from(each, filing, due))
+      == steps[..i].sum(each => evidence.error_from(each, filing, due))
+        + evidence.error_from(step, filing, due)
+    if max(step.before, step.after) + clock_doubt_lasts >= start { doubt += step.size().abs() }
   }
 
   doubt

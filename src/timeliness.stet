@@ -86,7 +86,7 @@ pub fn is_no_worse(a: History, b: History) -> Bool {
     and covers(a.outages, b.outages)
 }
 
-fn is_no_later(a: Part, b: Part) -> Bool {
+pub fn is_no_later(a: Part, b: Part) -> Bool {
   if a.deadline != b.deadline or a.arrived > b.arrived { return false }
   theirs = b.correction else return true
   a.correction is some(ours)
