@@ -68,6 +68,27 @@ fn bounds(
       and evidence.could_have_happened(result.worst, filing, court, main_day, record, now)
   }
 
+  // Gaps only add outages, and make the best arrivals earlier.
+  spec error = evidence.clock_error(filing, court.cutoff(main_day), record.clock_steps)
+  claim result.best.outages == record.gaps.map(gap => longest(gap, error))
+  claim result.worst.outages == record.gaps.map(gap => shortest(gap, error))
+  claim result.best.parts.size == filing.cover.parts.size
+    and result.worst.parts.size == filing.cover.parts.size
+  claim every j in 0..filing.cover.parts.size {
+    day = if j == 0 { main_day } else { court.last_day_for_exhibits(main_day) }
+    are_extremes(
+      result.best.parts[j],
+      result.worst.parts[j],
+      filing,
+      filing.cover.parts[j],
+      court,
+      day,
+      record.gaps,
+      error,
+      now,
+    )
+  }
+
   doubt = clock_doubt(filing, court.cutoff(main_day), record.clock_steps)
   var best = History { parts: [], outages: record.gaps.map(gap => longest(gap, doubt)) }
   var worst = History { parts: [], outages: record.gaps.map(gap => shortest(gap, doubt)) }
@@ -148,6 +169,7 @@ spec fn are_extremes(
 ) -> Bool {
   evidence.could_be_part(best, filing, name, court, last_day, gaps, doubt, now)
     and evidence.could_be_part(worst, filing, name, court, last_day, gaps, doubt, now)
+    and evidence.could_be_part(worst, filing, name, court, last_day, [], doubt, now)
     and every part: Part {
       if evidence.could_be_part(part, filing, name, court, last_day, gaps, doubt, now) {
         timeliness.is_no_later(best, part) and timeliness.is_no_later(part, worst)
@@ -252,4 +274,81 @@ fn longest(gap: Gap, doubt: Duration) -> Span { gap.possibly.widened(doubt) }
 
 fn shortest(gap: Gap, doubt: Duration) -> Span {
   gap.surely?.widened(-doubt) else Span { start: gap.possibly.end, end: gap.possibly.end }
+}
+
+// ## More downtime
+
+// New gaps never take away a timely mark, and never bring about a late one.
+pub proof fn more_gaps_never_hurt(
+  filing: Filing,
+  court: Court,
+  record: uptime.Record,
+  more: uptime.Record,
+  now: Moment,
+) {
+  require record.gaps.is_prefix_of(more.gaps), more.clock_steps == record.clock_steps
+  claim if assess(filing, court, record, now) returns before
+      and assess(filing, court, more, now) returns after {
+    (before.ground.mark is not :timely or after.ground.mark is :timely)
+      and (after.ground.mark is not :late or before.ground.mark is :late)
+  }
+
+  if court.last_day_for_main(filing.cover.deadline) returns some(day)
+      and bounds(filing, court, day, record, now) returns was
+      and bounds(filing, court, day, more, now) returns wider {
+    more_gaps_widen_bounds(filing, court, day, record, more, now)
+    timeliness.more_downtime_stays_timely(wider.worst, was.worst, court.outage_rule())
+    timeliness.more_downtime_stays_timely(wider.best, was.best, court.outage_rule())
+  }
+}
+
+proof fn more_gaps_widen_bounds(
+  filing: Filing,
+  court: Court,
+  day: Date,
+  record: uptime.Record,
+  more: uptime.Record,
+  now: Moment,
+) {
+  require record.gaps.is_prefix_of(more.gaps), more.clock_steps == record.clock_steps
+  claim if bounds(filing, court, day, record, now) returns was
+      and bounds(filing, court, day, more, now) returns wider {
+    timeliness.has_more_downtime(wider.worst, was.worst)
+      and timeliness.has_more_downtime(wider.best, was.best)
+  }
+
+  if bounds(filing, court, day, record, now) returns was
+      and bounds(filing, court, day, more, now) returns wider {
+    error = evidence.clock_error(filing, court.cutoff(day), record.clock_steps)
+    prove was.worst.outages.is_prefix_of(wider.worst.outages)
+    prove was.best.outages.is_prefix_of(wider.best.outages)
+    prove every j in 0..filing.cover.parts.size {
+      timeliness.is_no_later(wider.worst.parts[j], was.worst.parts[j])
+        and timeliness.is_no_later(wider.best.parts[j], was.best.parts[j])
+    } by {
+      last_day = if j == 0 { day } else { court.last_day_for_exhibits(day) }
+      evidence.more_gaps_allow_more(
+        wider.worst.parts[j],
+        filing,
+        filing.cover.parts[j],
+        court,
+        last_day,
+        [],
+        record.gaps,
+        error,
+        now,
+      )
+      evidence.more_gaps_allow_more(
+        was.best.parts[j],
+        filing,
+        filing.cover.parts[j],
+        court,
+        last_day,
+        record.gaps,
+        more.gaps,
+        error,
+        now,
+      )
+    }
+  }
 }

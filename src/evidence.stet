@@ -167,3 +167,23 @@ pub spec fn overlaps(upload: Upload, gap: Gap) -> Bool {
 
   not ended_before and upload.began <= gap.possibly.end + if gap.cause is :stall { 1s } else { 0s }
 }
+
+// A new gap rules out no arrival that was possible without it.
+pub proof fn more_gaps_allow_more(
+  part: Part,
+  filing: Filing,
+  name: Label,
+  court: Court,
+  last_day: Date,
+  gaps: [Gap],
+  more: [Gap],
+  error: Duration,
+  now: Moment,
+) {
+  require gaps.is_prefix_of(more)
+  claim if could_be_part(part, filing, name, court, last_day, gaps, error, now) {
+    could_be_part(part, filing, name, court, last_day, more, error, now)
+  }
+
+  prove every gap in gaps { more.has(gap) }
+}

@@ -119,6 +119,21 @@ pub proof fn better_stays_timely(better: History, worse: History, rule: OutageRu
   claim if is_timely(worse, rule) { is_timely(better, rule) }
 }
 
+// In `a` no part came later, and `b`'s outages were followed by others.
+pub spec fn has_more_downtime(a: History, b: History) -> Bool {
+  a.parts.size == b.parts.size
+    and every i in 0..a.parts.size { is_no_later(a.parts[i], b.parts[i]) }
+    and b.outages.is_prefix_of(a.outages)
+}
+
+// Nobody is hurt by further outages either.
+pub proof fn more_downtime_stays_timely(more: History, less: History, rule: OutageRule) {
+  require has_more_downtime(more, less)
+  claim if is_timely(less, rule) { is_timely(more, rule) }
+
+  better_stays_timely(History { ..more, outages: less.outages }, less, rule)
+}
+
 // Whoever gets every part in by its cutoff is timely, whatever else happened.
 pub proof fn punctual_is_timely(history: History, rule: OutageRule) {
   require every part in history.parts {

@@ -141,13 +141,16 @@ fn make_world(seed: Int, has_faults: Bool) -> World {
   world
 }
 
+fn World.mark(self, rulebook: court.Court) -> Mark {
+  assessment.assess(@filing, rulebook, @record, moment(10 * day)).ground.mark
+}
+
 // Returns the true mark and the intake's, in each of many worlds.
 fn marks(has_faults: Bool) -> List<(Mark, Mark)> {
   rulebook = court.parse(rules)
   List.filled_by(4000, seed => {
     world = make_world(seed, has_faults)
-    found = assessment.assess(world.filing, rulebook, world.record, moment(10 * day))
-    (world.truth.mark(), found.ground.mark)
+    (world.truth.mark(), world.mark(rulebook))
   })
 }
 
@@ -161,4 +164,16 @@ test "whatever was hidden from the intake, a sure mark is the true one" {
   found = marks(has_faults: true)
   expect found.find_where(((truth, mark)) => mark != truth and mark != :needs_clerk) is none
   for kind in Mark.all { expect found.count(((_, mark)) => mark == kind) > 400 }
+}
+
+// The proof of this leaves out a gap that comes with a change of the clock.
+test "a restart during which the clock was set never makes a filing late" {
+  rulebook = court.parse(rules)
+  for seed in 0..2000 {
+    var world = make_world(seed, has_faults: true)
+    before = world.mark(rulebook)
+    world.crash_before(world.pick(0, 3) * day)
+    world.set_clock()
+    expect world.mark(rulebook) != :late or before == :late
+  }
 }
