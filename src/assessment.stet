@@ -1,7 +1,7 @@
 // Turns a filing's evidence into the best and the worst history that it allows, and judges them.
 import time { Date }
 import ./court { Court }
-import ./evidence
+import ./evidence { Evidence }
 import ./filing { Filing, Label, Upload }
 import ./span { Span }
 import ./timeliness { Assessment, Correction, History, Part }
@@ -20,22 +20,18 @@ pub fn assess(filing: Filing, court: Court, record: uptime.Record, now: Moment) 
   last_day = court.last_day_for_main(filing.cover.deadline)
     else return Assessment { due: none, ground: :unlisted_deadline }
   Bounds { best, worst } = bounds(filing, court, last_day, record, now)
+  rule = court.outage_rule()
   prove every truth: History {
-    if evidence.could_have_happened(truth, filing, court, last_day, record, now) {
-      (not timeliness.is_timely(worst, court.outage_rule())
-          or timeliness.is_timely(truth, court.outage_rule()))
-        and (not timeliness.is_timely(truth, court.outage_rule())
-          or timeliness.is_timely(best, court.outage_rule()))
+    if evidence.of(filing, court, last_day, record, now).allows(truth) {
+      (not timeliness.is_timely(worst, rule) or timeliness.is_timely(truth, rule))
+        and (not timeliness.is_timely(truth, rule) or timeliness.is_timely(best, rule))
     }
   } by {
-    timeliness.better_stays_timely(best, truth, court.outage_rule())
-    timeliness.better_stays_timely(truth, worst, court.outage_rule())
+    timeliness.better_stays_timely(best, truth, rule)
+    timeliness.better_stays_timely(truth, worst, rule)
   }
 
-  Assessment {
-    due: court.cutoff(last_day),
-    ground: timeliness.judge(best, worst, court.outage_rule()),
-  }
+  Assessment { due: court.cutoff(last_day), ground: timeliness.judge(best, worst, rule) }
 }
 
 // Returns when a part is due, or when its correction period ends if that's later.
@@ -57,60 +53,30 @@ fn bounds(
   record: uptime.Record,
   now: Moment,
 ) -> Bounds {
+  spec known = evidence.of(filing, court, main_day, record, now)
+  spec names = filing.cover.parts
+
+  // The truth lies between the two, and may be either of them.
   claim every truth: History {
-    if evidence.could_have_happened(truth, filing, court, main_day, record, now) {
+    if known.allows(truth) {
       timeliness.is_no_worse(result.best, truth) and timeliness.is_no_worse(truth, result.worst)
     }
   }
 
-  claim if every gap in record.gaps { evidence.is_coherent(gap) } {
-    evidence.could_have_happened(result.best, filing, court, main_day, record, now)
-      and evidence.could_have_happened(result.worst, filing, court, main_day, record, now)
-  }
+  claim if known.is_coherent() { known.allows(result.best) and known.allows(result.worst) }
 
-  // Gaps only add outages, and make the best arrivals earlier.
-  spec error = evidence.clock_error(filing, court.cutoff(main_day), record.clock_steps)
-  claim result.best.outages == record.gaps.map(gap => longest(gap, error))
-  claim result.worst.outages == record.gaps.map(gap => shortest(gap, error))
-  claim result.best.parts.size == filing.cover.parts.size
-    and result.worst.parts.size == filing.cover.parts.size
-  claim every j in 0..filing.cover.parts.size {
-    day = if j == 0 { main_day } else { court.last_day_for_exhibits(main_day) }
-    are_extremes(
-      result.best.parts[j],
-      result.worst.parts[j],
-      filing,
-      filing.cover.parts[j],
-      court,
-      day,
-      record.gaps,
-      error,
-      now,
-    )
-  }
+  // These let a proof compare two records.
+  claim result.best.outages == record.gaps.map(gap => longest(gap, known.error))
+  claim result.worst.outages == record.gaps.map(gap => shortest(gap, known.error))
+  claim are_extremes(known, names, result.best.parts, result.worst.parts)
 
   doubt = clock_doubt(filing, court.cutoff(main_day), record.clock_steps)
   var best = History { parts: [], outages: record.gaps.map(gap => longest(gap, doubt)) }
   var worst = History { parts: [], outages: record.gaps.map(gap => shortest(gap, doubt)) }
   for i, name in filing.cover.parts {
-    invariant best.parts.size == i and worst.parts.size == i
-    invariant every j in 0..i {
-      day = if j == 0 { main_day } else { court.last_day_for_exhibits(main_day) }
-      are_extremes(
-        best.parts[j],
-        worst.parts[j],
-        filing,
-        filing.cover.parts[j],
-        court,
-        day,
-        record.gaps,
-        doubt,
-        now,
-      )
-    }
+    invariant are_extremes(known, names[..i], best.parts, worst.parts)
 
-    last_day = last_day_for(filing, name, court, main_day)
-    (at_best, at_worst) = part_bounds(filing, name, court, last_day, record.gaps, doubt, now)
+    (at_best, at_worst) = part_bounds(filing, name, court, main_day, record.gaps, doubt, now)
     best.parts.push(at_best)
     worst.parts.push(at_worst)
   }
@@ -123,17 +89,18 @@ fn part_bounds(
   filing: Filing,
   name: Label,
   court: Court,
-  last_day: Date,
+  main_day: Date,
   gaps: [Gap],
   doubt: Duration,
   now: Moment,
 ) -> (Part, Part) {
   proved require doubt >= 0s
-  claim are_extremes(result.0, result.1, filing, name, court, last_day, gaps, doubt, now)
+  spec known = Evidence { filing, court, main_day, gaps, error: doubt, now }
+  claim is_range(known, name, result.0, result.1)
 
   arrived = filing.standing(name).usable_arrival()?.at else now
   latest = arrived + doubt
-  deadline = court.deadline(last_day, latest)
+  deadline = court.deadline(last_day_for(filing, name, court, main_day), latest)
   earliest = earliest_chance(filing, name, gaps, arrived, of_defective: false) - doubt
   var at_best = Part { arrived: earliest, deadline }
   var at_worst = Part { arrived: latest, deadline }
@@ -155,26 +122,22 @@ fn part_bounds(
   (at_best, at_worst)
 }
 
-// The evidence allows both, and nothing outside them.
-spec fn are_extremes(
-  best: Part,
-  worst: Part,
-  filing: Filing,
-  name: Label,
-  court: Court,
-  last_day: Date,
-  gaps: [Gap],
-  doubt: Duration,
-  now: Moment,
-) -> Bool {
-  evidence.could_be_part(best, filing, name, court, last_day, gaps, doubt, now)
-    and evidence.could_be_part(worst, filing, name, court, last_day, gaps, doubt, now)
-    and evidence.could_be_part(worst, filing, name, court, last_day, [], doubt, now)
+// The evidence allows both, and nothing outside them. The worst doesn't depend on any gap.
+spec fn is_range(known: Evidence, name: Label, best: Part, worst: Part) -> Bool {
+  known.allows_part(name, best)
+    and known.allows_part(name, worst)
+    and Evidence { ..known, gaps: [] }.allows_part(name, worst)
     and every part: Part {
-      if evidence.could_be_part(part, filing, name, court, last_day, gaps, doubt, now) {
+      if known.allows_part(name, part) {
         timeliness.is_no_later(best, part) and timeliness.is_no_later(part, worst)
       }
     }
+}
+
+spec fn are_extremes(known: Evidence, names: [Label], best: [Part], worst: [Part]) -> Bool {
+  best.size == names.size
+    and worst.size == names.size
+    and every i in 0..names.size { is_range(known, names[i], best[i], worst[i]) }
 }
 
 // ## Doubt about arrivals
@@ -191,11 +154,7 @@ fn earliest_chance(
   claim result <= arrived
   claim every moment: Moment {
     (result <= moment)
-      == (arrived <= moment or any _, upload in filing.uploads {
-        upload.part == part
-          and filing.is_defective(upload) == of_defective
-          and evidence.could_have_come_by(moment, upload, gaps)
-      })
+      == (arrived <= moment or evidence.had_chance(filing, part, of_defective, gaps, moment))
   }
 
   var earliest = arrived
@@ -319,36 +278,20 @@ proof fn more_gaps_widen_bounds(
 
   if bounds(filing, court, day, record, now) returns was
       and bounds(filing, court, day, more, now) returns wider {
-    error = evidence.clock_error(filing, court.cutoff(day), record.clock_steps)
+    known = evidence.of(filing, court, day, record, now)
     prove was.worst.outages.is_prefix_of(wider.worst.outages)
     prove was.best.outages.is_prefix_of(wider.best.outages)
-    prove every j in 0..filing.cover.parts.size {
-      timeliness.is_no_later(wider.worst.parts[j], was.worst.parts[j])
-        and timeliness.is_no_later(wider.best.parts[j], was.best.parts[j])
+    prove every i, name in filing.cover.parts {
+      timeliness.is_no_later(wider.worst.parts[i], was.worst.parts[i])
+        and timeliness.is_no_later(wider.best.parts[i], was.best.parts[i])
     } by {
-      last_day = if j == 0 { day } else { court.last_day_for_exhibits(day) }
       evidence.more_gaps_allow_more(
-        wider.worst.parts[j],
-        filing,
-        filing.cover.parts[j],
-        court,
-        last_day,
-        [],
+        Evidence { ..known, gaps: [] },
         record.gaps,
-        error,
-        now,
+        name,
+        wider.worst.parts[i],
       )
-      evidence.more_gaps_allow_more(
-        was.best.parts[j],
-        filing,
-        filing.cover.parts[j],
-        court,
-        last_day,
-        record.gaps,
-        more.gaps,
-        error,
-        now,
-      )
+      evidence.more_gaps_allow_more(known, more.gaps, name, was.best.parts[i])
     }
   }
 }

@@ -5,58 +5,63 @@ import ./court { Court }
 import ./filing { Filing, Label, Upload }
 import ./span { Span }
 import ./timeliness { Correction, History, Mark, Part }
-import ./uptime { ClockStep, Gap }
+import ./uptime { ClockStep, Gap, Record }
 
 // A sure mark is right whatever really happened, and a clerk is asked only if that could matter.
 pub spec fn bears_out(
   mark: Mark,
   filing: Filing,
   court: Court,
-  record: uptime.Record,
+  record: Record,
   now: Moment,
 ) -> Bool {
   main_day = court.last_day_for_main(filing.cover.deadline) else return mark is :needs_clerk
-  could_be_timely = any truth: History {
-    could_have_happened(truth, filing, court, main_day, record, now)
-      and timeliness.is_timely(truth, court.outage_rule())
-  }
-
+  known = of(filing, court, main_day, record, now)
+  rule = court.outage_rule()
+  could_be_timely = any truth: History { known.allows(truth) and timeliness.is_timely(truth, rule) }
   could_be_late = any truth: History {
-    could_have_happened(truth, filing, court, main_day, record, now)
-      and not timeliness.is_timely(truth, court.outage_rule())
+    known.allows(truth) and not timeliness.is_timely(truth, rule)
   }
 
   match mark {
     :timely => not could_be_late
     :late => not could_be_timely
-    :needs_clerk =>
-      (could_be_timely and could_be_late) or not record.gaps.all(gap => is_coherent(gap))
+    :needs_clerk => (could_be_timely and could_be_late) or not known.is_coherent()
   }
 }
 
-// Whether `truth` fits the evidence. It has one outage for each gap, which may be empty.
-pub spec fn could_have_happened(
-  truth: History,
+// Any time may be off by `error` either way. A part that isn't there yet is taken to arrive `now`.
+pub spec data Evidence {
   filing: Filing,
   court: Court,
   main_day: Date,
-  record: uptime.Record,
+  gaps: List<Gap>,
+  error: Duration,
   now: Moment,
-) -> Bool {
+}
+
+pub spec fn of(
+  filing: Filing,
+  court: Court,
+  main_day: Date,
+  record: Record,
+  now: Moment,
+) -> Evidence {
   error = clock_error(filing, court.cutoff(main_day), record.clock_steps)
-  truth.outages.size == record.gaps.size
-    and every i in 0..record.gaps.size { could_be_outage(truth.outages[i], record.gaps[i], error) }
-    and truth.parts.size == filing.cover.parts.size
-    and every i in 0..truth.parts.size {
-      name = filing.cover.parts[i]
-      last_day = if i == 0 { main_day } else { court.last_day_for_exhibits(main_day) }
-      could_be_part(truth.parts[i], filing, name, court, last_day, record.gaps, error, now)
-    }
+  Evidence { filing, court, main_day, gaps: record.gaps, error, now }
+}
+
+// A history has one outage for each gap, which may be empty.
+pub spec fn Evidence.allows(self, truth: History) -> Bool {
+  names = @filing.cover.parts
+  truth.outages.size == @gaps.size
+    and every i in 0..@gaps.size { @allows_outage(@gaps[i], truth.outages[i]) }
+    and truth.parts.size == names.size
+    and every i in 0..names.size { @allows_part(names[i], truth.parts[i]) }
 }
 
 // ## The clock
 
-// Any time may be off by this much either way.
 pub spec fn clock_error(filing: Filing, due: Moment, steps: [ClockStep]) -> Duration {
   min(steps.sum(step => error_from(step, filing, due)), 1 << 60) * 1us  // The longest Duration.
 }
@@ -71,16 +76,18 @@ pub spec fn error_from(step: ClockStep, filing: Filing, due: Moment) -> Int {
 // ## Outages
 
 // The intake was down for all of the gap's sure part, and at no time outside the gap.
-pub spec fn could_be_outage(down: Span, gap: Gap, error: Duration) -> Bool {
-  is_inside(down.start, down.end, gap.possibly.start - error, gap.possibly.end + error)
+spec fn Evidence.allows_outage(self, gap: Gap, down: Span) -> Bool {
+  is_inside(down.start, down.end, gap.possibly.start - @error, gap.possibly.end + @error)
     and (gap.surely is not some(sure)
-      or is_inside(sure.start + error, sure.end - error, down.start, down.end))
+      or is_inside(sure.start + @error, sure.end - @error, down.start, down.end))
 }
 
 // No outage fits a gap whose sure part is outside it.
-pub spec fn is_coherent(gap: Gap) -> Bool {
-  gap.surely is not some(sure)
-    or (gap.possibly.start <= sure.start and sure.end <= gap.possibly.end)
+pub spec fn Evidence.is_coherent(self) -> Bool {
+  every gap in @gaps {
+    gap.surely is not some(sure)
+      or (gap.possibly.start <= sure.start and sure.end <= gap.possibly.end)
+  }
 }
 
 spec fn is_inside(start: Moment, end: Moment, outer_start: Moment, outer_end: Moment) -> Bool {
@@ -89,59 +96,59 @@ spec fn is_inside(start: Moment, end: Moment, outer_start: Moment, outer_end: Mo
 
 // ## Arrivals
 
-pub spec fn could_be_part(
-  part: Part,
-  filing: Filing,
-  name: Label,
-  court: Court,
-  last_day: Date,
-  gaps: [Gap],
-  error: Duration,
-  now: Moment,
-) -> Bool {
-  saved = filing.standing(name).usable_arrival()?.at else now
-  part.deadline == court.deadline(last_day, saved + error)
-    and could_be_arrival(part.arrived, saved, filing, name, false, gaps, error)
-    and could_be_correction(part.correction, filing, name, court, gaps, error, saved + error)
+pub spec fn Evidence.allows_part(self, name: Label, part: Part) -> Bool {
+  saved = @filing.standing(name).usable_arrival()?.at else @now
+  is_main = name == @filing.cover.parts[0]
+  last_day = if is_main { @main_day } else { @court.last_day_for_exhibits(@main_day) }
+  part.deadline == @court.deadline(last_day, saved + @error)
+    and @allows_arrival(name, saved, part.arrived, is_defective: false)
+    and @allows_correction(name, part.correction, saved + @error)
 }
 
-// The period ends when it would for some time at which the defect may have been found.
-pub spec fn could_be_correction(
-  correction: Correction?,
-  filing: Filing,
+// The period ends no sooner and no later than the clock's error could make it.
+spec fn Evidence.allows_correction(
+  self,
   name: Label,
-  court: Court,
-  gaps: [Gap],
-  error: Duration,
+  correction: Correction?,
   latest: Moment,
 ) -> Bool {
-  (original, found) = filing.first_defective(name) else return correction is none
-  first_day = court.last_day_to_correct(found - error) else return correction is none
-  last_day = court.last_day_to_correct(found + error) else return correction is none
+  (original, found) = @filing.first_defective(name) else return correction is none
+  first_day = @court.last_day_to_correct(found - @error) else return correction is none
+  last_day = @court.last_day_to_correct(found + @error) else return correction is none
   made = correction else return false
-  cutoffs = court.deadline(first_day, latest)
-  could_be_arrival(made.original_arrived, original, filing, name, true, gaps, error)
+  cutoffs = @court.deadline(first_day, latest)
+  @allows_arrival(name, original, made.original_arrived, is_defective: true)
     and every cutoff in made.deadline { cutoffs.has(cutoff) }
-    and every cutoff in cutoffs { cutoff < court.cutoff(last_day) or made.deadline.has(cutoff) }
+    and every cutoff in cutoffs {
+      cutoff < @court.cutoff(last_day) or made.deadline.has(cutoff)
+    }
 }
 
-// It came no later than its saved time, and no earlier than that or another upload's chance.
-pub spec fn could_be_arrival(
-  arrived: Moment,
+// A document came no later than its saved time, and no earlier than that or an upload's chance.
+spec fn Evidence.allows_arrival(
+  self,
+  name: Label,
   saved: Moment,
+  arrived: Moment,
+  is_defective: Bool,
+) -> Bool {
+  arrived <= saved + @error and any chance: Moment {
+    chance - @error <= arrived
+      and (saved <= chance or had_chance(@filing, name, is_defective, @gaps, chance))
+  }
+}
+
+pub spec fn had_chance(
   filing: Filing,
   name: Label,
   is_defective: Bool,
   gaps: [Gap],
-  error: Duration,
+  moment: Moment,
 ) -> Bool {
-  arrived <= saved + error and any chance: Moment {
-    chance - error <= arrived
-      and (saved <= chance or any _, upload in filing.uploads {
-        upload.part == name
-          and filing.is_defective(upload) == is_defective
-          and could_have_come_by(chance, upload, gaps)
-      })
+  any _, upload in filing.uploads {
+    upload.part == name
+      and filing.is_defective(upload) == is_defective
+      and could_have_come_by(moment, upload, gaps)
   }
 }
 
@@ -158,7 +165,7 @@ pub spec fn could_have_come_by(moment: Moment, upload: Upload, gaps: [Gap]) -> B
 }
 
 // An upload with no saved ending may have lasted for any time.
-pub spec fn overlaps(upload: Upload, gap: Gap) -> Bool {
+spec fn overlaps(upload: Upload, gap: Gap) -> Bool {
   ended_before = match upload.progress {
     :under_way => false
     :broke_off(at, _) => at < gap.possibly.start
@@ -169,21 +176,9 @@ pub spec fn overlaps(upload: Upload, gap: Gap) -> Bool {
 }
 
 // A new gap rules out no arrival that was possible without it.
-pub proof fn more_gaps_allow_more(
-  part: Part,
-  filing: Filing,
-  name: Label,
-  court: Court,
-  last_day: Date,
-  gaps: [Gap],
-  more: [Gap],
-  error: Duration,
-  now: Moment,
-) {
-  require gaps.is_prefix_of(more)
-  claim if could_be_part(part, filing, name, court, last_day, gaps, error, now) {
-    could_be_part(part, filing, name, court, last_day, more, error, now)
-  }
+pub proof fn more_gaps_allow_more(known: Evidence, gaps: List<Gap>, name: Label, part: Part) {
+  require known.gaps.is_prefix_of(gaps)
+  claim if known.allows_part(name, part) { Evidence { ..known, gaps }.allows_part(name, part) }
 
-  prove every gap in gaps { more.has(gap) }
+  prove every gap in known.gaps { gaps.has(gap) }
 }
