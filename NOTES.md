@@ -36,7 +36,8 @@ SPEC.md is a short brief. These are the guesses that a court should confirm.
 - An upload that breaks off doesn't count, and has to be sent from its start. It's noted on the filing.
 - If the intake saved a part's arrival but lost its bytes, the same bytes keep that time whenever
   they're sent again. Other bytes don't, but they go to a clerk if the difference matters.
-- The earliest stored file with no defect is the part. A later one can't replace it.
+- The earliest stored file with no defect is the part. A later one can't replace it, and nor
+  can any file once there's a receipt.
 - A part is defective if it's empty, or if it's named .pdf and lacks a PDF's marker in its first or
   last 1,024 bytes.
 - A part has one correction period, which runs from when its first defective file was found to be so.

@@ -159,6 +159,12 @@ fn Filing.has_ended(self, id: Str) -> Bool {
 pub fn Filing.standing(self, part: Label) -> Standing {
   claim if result is :accepted(arrival) { @is_sound(part, arrival.sha256) }
 
+  // An earlier document may still be stored after the receipt, and that's too late for it.
+  if @receipt is some(issued)
+      and issued.lines.first_where(line => line.part == part) is some(line) {
+    return :accepted(line.arrival)
+  }
+
   arrivals = @arrivals(part)
   for arrival in arrivals {
     if @is_sound(part, arrival.sha256) { return :accepted(arrival) }

@@ -95,3 +95,17 @@ test "a receipt needs every part, and then closes the filing" {
   expect not filing.has_work() and not filing.issue_receipt(2, at(16), timely)
   expect arrive(edit filing, "brief", "second thoughts", at(17)) fails :has_receipt
 }
+
+test "a document that's stored after the receipt doesn't displace the one on it" {
+  var filing = brief_with_exhibit()
+  arrive(edit filing, "brief", "slow", at(10))
+  for part in ["brief", "exhibit"] {
+    deliver(edit filing, part, "quick", at(20))
+    pass_checks(edit filing, part, "quick", at(21))
+  }
+
+  expect filing.issue_receipt(1, at(22), Assessment { due: at(100), ground: :in_time })
+  filing.note_stored("slow")
+  expect filing.standing("brief") == :accepted(arrival("quick", at(20)))
+  expect not filing.has_work()
+}

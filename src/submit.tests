@@ -52,3 +52,23 @@ test "a filing can be named with its filer" {
     expect intake("show 1/mine").exit_code == 1
   })
 }
+
+// The lost draft has the earlier time, and at some delays it's stored just after the receipt.
+test "of two drafts that are sent at once, only the one on the receipt is reported as filed" {
+  delay = each(0..12) * 4ms
+  with_intake(() => {
+    write_file("lost/brief", "hello")
+    write_file("other/brief", "goodbye")
+    main_host().edit_disk(disk => { disk.denied = ["data/incoming"] })
+    expect intake("file mine --deadline answer lost/brief").stderr.contains("it wasn't stored")
+    main_host().edit_disk(disk => { disk.denied = [] })
+
+    other = scenarios.start_command("-s socket file mine --deadline answer other/brief")
+    wait(delay)
+    lost = intake("file mine --deadline answer lost/brief")
+    other_exit_code = other.wait_for_exit(1m)
+    kept = scene.receipt().lines[0].arrival
+    expect (lost.exit_code, other_exit_code else 2) == if kept.size == 5 { (0, 1) } else { (1, 0) }
+    expect status().parts[0].standing == :accepted(kept)
+  })
+}
