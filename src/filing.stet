@@ -81,6 +81,10 @@ pub type Filing {
         and finding.defect is none
     }
   }
+  // Each of its times is the first saved arrival of those bytes for that part.
+  claim if @receipt is some(issued) {
+    every line in issued.lines { is_first_arrival(@uploads, line.part, line.arrival) }
+  }
   // A saved arrival, a receipt or a decision is never changed or removed.
   claim every method { keeps_evidence(old self, self) }
 
@@ -98,6 +102,18 @@ pub fn keeps_evidence(before: Filing, after: Filing) -> Bool {
     and every id, upload in before.uploads {
       upload.progress is :under_way or after.uploads.get(id) == upload
     }
+}
+
+pub spec fn is_first_arrival(uploads: Map<Text, Upload>, part: Label, arrival: Arrival) -> Bool {
+  any _, upload in uploads { arrival_of(upload, part) == arrival } and every _, upload in uploads {
+    arrival_of(upload, part) is not some(other)
+      or other.sha256 != arrival.sha256
+      or arrival.at <= other.at
+  }
+}
+
+spec fn arrival_of(upload: Upload, part: Label) -> Arrival? {
+  if upload.part == part and upload.progress is :arrived(arrival) { arrival } else { none }
 }
 
 pub fn Filing.new(take cover: Cover) -> Filing { Filing { cover } }
@@ -131,6 +147,13 @@ pub fn Filing.note_finding(edit self, part: Label, sha256: Digest, finding: Find
 
 // Returns false if a part hasn't been accepted, or there's already a receipt.
 pub fn Filing.issue_receipt(edit self, number: Int, now: Moment, assessment: Assessment) -> Bool {
+  claim result == (old self).awaits_receipt()
+  claim if result {
+    @receipt is some(issued) and issued.assessment == assessment and (old self).is_stated_by(issued)
+  } else {
+    identical(self, old self)
+  }
+
   if @receipt is not none { return false }
 
   var lines = List<ReceiptLine>()
@@ -148,6 +171,15 @@ pub fn Filing.decide(edit self, decision: Decision) {
   @decisions.push(decision)
 }
 
+// The receipt has the same times that a mark is made from.
+pub spec fn Filing.is_stated_by(self, receipt: Receipt) -> Bool {
+  receipt.lines.size == @cover.parts.size and every i, line in receipt.lines {
+    line.part == @cover.parts[i]
+      and @standing(line.part) == :accepted(line.arrival)
+      and line.original_arrived == @first_defective(line.part)?.0
+  }
+}
+
 fn Filing.has_ended(self, id: Str) -> Bool {
   @uploads.get(id) is some(upload) and upload.progress is not :under_way
 }
@@ -158,6 +190,22 @@ fn Filing.has_ended(self, id: Str) -> Bool {
 // correct it but can't displace it, however long the checks take.
 pub fn Filing.standing(self, part: Label) -> Standing {
   claim if result is :accepted(arrival) { @is_sound(part, arrival.sha256) }
+  claim if result is :not_stored(arrival)
+      | :checking(arrival)
+      | :defective(arrival, _)
+      | :accepted(arrival) {
+    is_first_arrival(@uploads, part, arrival)
+  }
+
+  claim if @receipt is none {
+    every _, upload in @uploads {
+      if arrival_of(upload, part) is some(other)
+          and @stored.has(other.sha256)
+          and not @is_defective(upload) {
+        result is :checking(arrival) | :accepted(arrival) and arrival.at <= other.at
+      }
+    }
+  }
 
   // An earlier document may still be stored after the receipt, and that's too late for it.
   if @receipt is some(issued)
@@ -178,6 +226,21 @@ pub fn Filing.standing(self, part: Label) -> Standing {
 
 // Returns when the part's first defective document arrived, and when its defect was found.
 pub fn Filing.first_defective(self, part: Label) -> (Moment, Moment)? {
+  claim every _, upload in @uploads {
+    if arrival_of(upload, part) is some(other) and @is_defective(upload) {
+      result is some((original, _)) and original <= other.at
+    }
+  }
+
+  claim if result is some((original, found)) {
+    any _, upload in @uploads {
+      arrival_of(upload, part) is some(arrival)
+        and arrival.at == original
+        and @is_defective(upload)
+        and @finding(part, arrival)?.at == found
+    }
+  }
+
   for arrival in @arrivals(part) {
     if @finding(part, arrival) is some(finding) and finding.defect is not none {
       return (arrival.at, finding.at)
@@ -218,6 +281,18 @@ fn Filing.is_sound(self, part: Label, sha256: Digest) -> Bool {
 
 // Returns the part's arrivals, earliest first.
 fn Filing.arrivals(self, part: Label) -> List<Arrival> {
+  claim every arrival in result {
+    any _, upload in @uploads { arrival_of(upload, part) == arrival }
+  }
+
+  claim every _, upload in @uploads {
+    if arrival_of(upload, part) is some(arrival) { result.has(arrival) }
+  }
+
+  claim every i in 0..result.size {
+    every j in i..result.size { result[i].at <= result[j].at }
+  }
+
   var arrivals = List<Arrival>()
   for _, upload in @uploads {
     if upload.part == part and upload.progress is :arrived(arrival) { arrivals.push(arrival) }

@@ -74,6 +74,15 @@ pub fn State.record_upload(edit self, id: FilingId, cover: Cover, upload_id: Str
 
 // Does nothing unless the filing is ready for its receipt.
 pub fn State.issue_receipt(edit self, id: FilingId, court: Court, now: Moment) {
+  claim if (old @filings).row(id) is some(ready) and ready.awaits_receipt() {
+    succeeds
+      and @filings.row(id)?.receipt is some(receipt)
+      and ready.is_stated_by(receipt)
+      and receipt.assessment == assessment.assess(ready, court, (old self).uptime_record(), now)
+  } else {
+    @filings.row(id) == (old @filings).row(id)
+  }
+
   var ready = @filing(id)
   verdict = assessment.assess(ready, court, @uptime_record(), now)
   if ready.issue_receipt(@receipts_issued + 1, now, verdict) {
