@@ -17,6 +17,12 @@ data Bounds { best: History, worst: History }
 pub fn assess(filing: Filing, court: Court, record: uptime.Record, now: Moment) -> Assessment {
   claim evidence.bears_out(result.ground.mark, filing, court, record, now)
 
+  // Whoever beat every cutoff is told so, and nobody else is.
+  claim if court.last_day_for_main(filing.cover.deadline) is some(main_day) {
+    known = evidence.of(filing, court, main_day, record, now)
+    (result.ground is :in_time) == every name in filing.cover.parts { known.is_punctual(name) }
+  }
+
   last_day = court.last_day_for_main(filing.cover.deadline)
     else return Assessment { due: none, ground: :unlisted_deadline }
   Bounds { best, worst } = bounds(filing, court, last_day, record, now)
@@ -126,6 +132,7 @@ fn part_bounds(
 spec fn is_range(known: Evidence, name: Label, best: Part, worst: Part) -> Bool {
   known.allows_part(name, best)
     and known.allows_part(name, worst)
+    and timeliness.beats_every_cutoff(worst) == known.is_punctual(name)
     and Evidence { ..known, gaps: [] }.allows_part(name, worst)
     and every part: Part {
       if known.allows_part(name, part) {

@@ -89,6 +89,7 @@ pub fn Court.cutoff(self, day: Date) -> Moment {
 // Lists the cutoffs of `last_day` and the court days after it, up to the first that `latest` meets.
 pub fn Court.deadline(self, last_day: Date, latest: Moment) -> Deadline {
   claim result.size > 0 and latest <= result[result.size - 1]
+  claim result[0] == @cutoff(last_day) and (result.size == 1) == (latest <= result[0])
 
   var day = last_day, cutoffs = List<Moment>()
   loop {

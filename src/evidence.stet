@@ -96,11 +96,22 @@ spec fn is_inside(start: Moment, end: Moment, outer_start: Moment, outer_end: Mo
 
 // ## Arrivals
 
+// This is the time that a receipt gives the part.
+spec fn Evidence.saved_time(self, name: Label) -> Moment {
+  @filing.standing(name).usable_arrival()?.at else @now
+}
+
+spec fn Evidence.last_day(self, name: Label) -> Date {
+  if name == @filing.cover.parts[0] { @main_day } else { @court.last_day_for_exhibits(@main_day) }
+}
+
+pub spec fn Evidence.is_punctual(self, name: Label) -> Bool {
+  @saved_time(name) + @error <= @court.cutoff(@last_day(name))
+}
+
 pub spec fn Evidence.allows_part(self, name: Label, part: Part) -> Bool {
-  saved = @filing.standing(name).usable_arrival()?.at else @now
-  is_main = name == @filing.cover.parts[0]
-  last_day = if is_main { @main_day } else { @court.last_day_for_exhibits(@main_day) }
-  part.deadline == @court.deadline(last_day, saved + @error)
+  saved = @saved_time(name)
+  part.deadline == @court.deadline(@last_day(name), saved + @error)
     and @allows_arrival(name, saved, part.arrived, is_defective: false)
     and @allows_correction(name, part.correction, saved + @error)
 }

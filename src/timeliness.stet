@@ -67,6 +67,9 @@ fn is_excused(cutoff: Moment, outages: [Span], rule: OutageRule) -> Bool {
 pub fn judge(best: History, worst: History, rule: OutageRule) -> Ground {
   claim (result.mark is :timely) == is_timely(worst, rule)
   claim (result.mark is :needs_clerk) == (is_timely(best, rule) and not is_timely(worst, rule))
+  claim if rule.threshold > 0s {
+    (result is :in_time) == every part in worst.parts { beats_every_cutoff(part) }
+  }
 
   if is_timely(worst, rule) {
     if worst.parts.all(part => meets(part.arrived, part.deadline, [], rule)) { return :in_time }
@@ -76,6 +79,10 @@ pub fn judge(best: History, worst: History, rule: OutageRule) -> Ground {
   if not is_timely(best, rule) { return :missed }
   with_earliest_arrivals = History { ..worst, parts: best.parts }
   if is_timely(with_earliest_arrivals, rule) { :unsure_arrival } else { :unsure_outage }
+}
+
+pub spec fn beats_every_cutoff(part: Part) -> Bool {
+  every cutoff in part.deadline { part.arrived <= cutoff }
 }
 
 // The parts are due at the same times in both. But in `a` no part came later, no correction period
@@ -136,9 +143,6 @@ pub proof fn more_downtime_stays_timely(more: History, less: History, rule: Outa
 
 // Whoever gets every part in by its cutoff is timely, whatever else happened.
 pub proof fn punctual_is_timely(history: History, rule: OutageRule) {
-  require every part in history.parts {
-    every cutoff in part.deadline { part.arrived <= cutoff }
-  }
-
+  require every part in history.parts { beats_every_cutoff(part) }
   claim is_timely(history, rule)
 }
