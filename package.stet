@@ -6,3 +6,4 @@ limits src/main.stet
   may listen on $--socket
   may read args, $BACKUP_SENT, /proc/sys/kernel/random/boot_id
   may edit $--data, $--socket
+  nobody may use saved_state.Tx.skip_proof

@@ -85,7 +85,8 @@ pub type Filing {
   claim if @receipt is some(issued) {
     every line in issued.lines { is_first_arrival(@uploads, line.part, line.arrival) }
   }
-  // A saved arrival, a receipt or a decision is never changed or removed.
+  // The beginning of an upload, an arrival, a finding, a receipt or a decision is never changed or
+  // removed.
   claim every method { keeps_evidence(old self, self) }
 
 pub Filing is store.Row
@@ -99,9 +100,15 @@ pub fn keeps_evidence(before: Filing, after: Filing) -> Bool {
   after.cover == before.cover
     and after.decisions.first_items(before.decisions.size) == before.decisions
     and (before.receipt is none or after.receipt == before.receipt)
+    and every key, finding in before.findings { after.findings.get(key) == finding }
     and every id, upload in before.uploads {
-      upload.progress is :under_way or after.uploads.get(id) == upload
+      after.uploads.get(id) is some(later) and (later == upload or continues(upload, later))
     }
+}
+
+// An upload that's under way can only gain its ending.
+fn continues(begun: Upload, later: Upload) -> Bool {
+  begun.progress is :under_way and later.part == begun.part and later.began == begun.began
 }
 
 pub spec fn is_first_arrival(uploads: Map<Text, Upload>, part: Label, arrival: Arrival) -> Bool {
@@ -122,6 +129,7 @@ pub fn Filing.new(take cover: Cover) -> Filing { Filing { cover } }
 
 // It's safe to repeat this, as after a save whose outcome isn't known.
 pub fn Filing.record(edit self, id: Str, upload: Upload) {
+  require @uploads.get(id) is not some(begun) or @has_ended(id) or continues(begun, upload)
   claim if succeeds and not (old self).has_ended(id) { @uploads.get(id) == upload }
 
   if not @cover.parts.has(upload.part) { fail Refusal.unlisted_part }

@@ -38,11 +38,15 @@ pub State is saved_state.Stored {
       now is some(later) and filing.keeps_evidence(earlier, later)
     })
 
-    tx.guard_rule("a filing's evidence is never changed or removed", evidence_is_kept)
+    kept_evidence =
+      tx.keeps_rule("a filing's evidence is never changed or removed", evidence_is_kept)
+    proved require kept_evidence
 
     history_is_fixed = after.gaps.all_old_rows(before.gaps, _ => false)
       and after.clock_steps.all_old_rows(before.clock_steps, _ => false)
-    tx.guard_rule("a gap or a clock step is never changed or removed", history_is_fixed)
+    kept_history =
+      tx.keeps_rule("a gap or a clock step is never changed or removed", history_is_fixed)
+    proved require kept_history
   }
 }
 

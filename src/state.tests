@@ -1,5 +1,8 @@
 import ./access
 import ./court
+import ./samples
+import ./timeliness { Assessment }
+import ./uptime { Run }
 
 const example: [u8] = embed "../examples/court.json"
 
@@ -48,4 +51,60 @@ test "a filer can't find out by deciding whether another's filing exists" {
     court.parse(example),
     decision,
   ) fails :not_a_clerk
+}
+
+fn breaks_a_rule(before: State, change: fn(edit State)) -> Bool {
+  var after = copy before, tx = saved_state.fake_tx("", Moment.epoch())
+  change(edit after)
+  saved_state.run_rules(before, after, edit tx)
+  tx.broken_rule is not none
+}
+
+fn at(seconds: Int) -> Moment { Moment.from_seconds(seconds) }
+
+// Each argument is the time of one piece of evidence.
+fn filing_with(began: Int = 1, found: Int = 3, issued: Int = 4, decided: Int = 5) -> Filing {
+  var made = Filing.new(Cover { deadline: "answer", parts: ["brief"] })
+  samples.add_upload(edit made, Upload { part: "brief", began: at(began), progress: :under_way })
+  samples.deliver(edit made, "brief", "draft", at(2))
+  samples.pass_checks(edit made, "brief", "draft", at(found))
+  _ = made.issue_receipt(1, at(issued), Assessment { due: none, ground: :unlisted_deadline })
+  made.decide(Decision { clerk, at: at(decided), ruling: :timely, reason: "fine" })
+  made
+}
+
+test "a change that alters or drops a filing's evidence isn't saved" {
+  id: FilingId = (ann, "mine")
+  var state = State {}
+  state.filings.put(id, filing_with())
+  altered = each(
+    filing_with(began: 0),
+    filing_with(found: 0),
+    filing_with(issued: 0),
+    filing_with(decided: 0),
+  )
+  expect breaks_a_rule(state, (edit after) => after.filings.put(id, altered))
+  expect breaks_a_rule(state, (edit after) => { _ = after.filings.remove(id) })
+  expect not breaks_a_rule(state, (edit after) => after.filings.put((bo, "mine"), altered))
+}
+
+test "nor is one that alters an arrival before there's a receipt" {
+  id: FilingId = (ann, "mine")
+  var state = State {}, first = samples.brief_with_exhibit(), moved = samples.brief_with_exhibit()
+  begun = Upload { part: "brief", began: at(1), progress: :under_way }
+  first.record("a", Upload { ..begun, progress: :arrived(samples.arrival("draft", at(2))) })
+  moved.record("a", Upload { ..begun, progress: :arrived(samples.arrival("draft", at(3))) })
+  state.filings.put(id, first)
+  expect breaks_a_rule(state, (edit after) => after.filings.put(id, moved))
+}
+
+test "nor is one that drops a gap or a clock step" {
+  var state = State {}
+  run = Run { id: "run", boot_id: "boot", opened: at(0) }
+  for wall in [0, 60] {
+    state.add_heartbeat(Heartbeat { run, wall: at(wall), since_boot_micros: 0 })
+  }
+
+  expect breaks_a_rule(state, (edit after) => { _ = after.gaps.remove(0) })
+  expect breaks_a_rule(state, (edit after) => { _ = after.clock_steps.remove(0) })
 }
