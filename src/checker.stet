@@ -4,7 +4,7 @@ import tasks
 import server/listener
 import server/rules
 import ./documents { Folder }
-import ./filing { Arrival, FilingId, Finding, Label }
+import ./filing { Arrival, Filing, FilingId, Finding, Label }
 import ./heartbeat { Heart }
 import ./rulebook { Rulebook }
 import ./state { State, database }
@@ -41,6 +41,13 @@ fn process(folder: Folder, heart: Heart, id: FilingId) {
 }
 
 fn check(folder: Folder, id: FilingId, part: Label, arrival: Arrival) {
+  // A finding is what the checks made of those bytes, as they were read back from the disk.
+  claim before Filing.note_finding(_, name, digest, finding) {
+    any Folder.inspect(_, inspected, read) returned :intact(defect) {
+      inspected == name and read == digest and finding.defect == defect
+    }
+  }
+
   inspection = folder.inspect(part, arrival.sha256)
   now = Clock.now()
   database.change(rules.no_caller(), (state, tx) => state.edit_filing(id, (edit filing) => {

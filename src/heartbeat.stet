@@ -5,8 +5,9 @@ import tasks
 import unix { Process }
 import server/listener
 import server/rules
+import server/saved_state { Database }
 import ./client
-import ./state { database }
+import ./state { State, database }
 import ./uptime { Heartbeat, Run }
 
 pub type Heart { run: Run, socket: Path }
@@ -21,6 +22,11 @@ pub fn start(socket: Path) -> Heart {
 // A heartbeat takes a filer's own path, through the socket and into the store. So it's missed
 // whenever a filer would be turned away, even by a process that's still running.
 pub fn Heart.beat(self) {
+  claim before State.add_heartbeat(_, saved) { saved.run == @run and client.ping returned _ }
+  claim if succeeds {
+    Database.change returned _ and State.add_heartbeat returned _
+  }
+
   beat = Heartbeat {
     run: @run,
     wall: Clock.now(),

@@ -7,6 +7,7 @@ import ./client
 import ./daemon
 import ./display
 import ./filing { Label, Reference, Ruling }
+import ./heartbeat
 import ./protocol { FilingName, Order }
 import ./receiving
 import ./session
@@ -16,6 +17,8 @@ import ./submit
 // There's no way around the claims in these functions.
 claim never uses filing.Filing.note_stored except [receiving.save_stored]
 claim never uses receiving.save_stored except [receiving.receive]
+claim never uses filing.Filing.note_finding except [checker.check]
+claim never uses state.State.add_heartbeat except [heartbeat.Heart.beat]
 claim never uses filing.Filing.issue_receipt except [state.State.issue_receipt]
 claim never uses state.State.issue_receipt except [checker.issue_receipt]
 claim never uses filing.Filing.decide except [state.State.decide]

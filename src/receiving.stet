@@ -5,6 +5,7 @@ import error
 import tasks
 import server/listener
 import server/rules
+import server/saved_state { Database }
 import ./checker
 import ./documents { Folder, Incoming }
 import ./filing { Arrival, Cover, Digest, Filing, FilingId, Progress, Upload }
@@ -30,6 +31,12 @@ pub fn receive(
 
   // A document only counts as stored once it's durable.
   claim before save_stored(_, noted) { last Folder.keep(_, _) returned kept and kept == noted }
+
+  // The filer is only told of an arrival that's saved, for a document that's stored.
+  claim if succeeds {
+    save_stored returned _
+      and any save_upload(_, _, _, upload) returned _ { upload.progress == :arrived(result) }
+  }
 
   id: FilingId = (filer, header.reference)
   upload_id = codec.hex(Random.bytes(16))
@@ -86,6 +93,14 @@ fn read_body(
 
 // Tries until the task is canceled or runs out of time.
 fn save_upload(id: FilingId, cover: Cover, upload_id: Str, upload: Upload) {
+  claim before State.record_upload(_, filed, _, key, saved) {
+    filed == id and key == upload_id and saved == upload
+  }
+
+  claim if succeeds {
+    Database.change returned _ and State.record_upload returned _
+  }
+
   loop {
     return database.change(rules.no_caller(), (state, tx) => {
       tx.allow_when_full()
@@ -99,6 +114,7 @@ fn save_upload(id: FilingId, cover: Cover, upload_id: Str, upload: Upload) {
 
 fn save_stored(id: FilingId, digest: Digest) {
   claim before Filing.note_stored(_, noted) { noted == digest }
+  claim if succeeds { Database.change returned _ and Filing.note_stored returned _ }
 
   database.change(rules.no_caller(), (state, tx) => {
     tx.allow_when_full()

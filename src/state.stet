@@ -64,6 +64,15 @@ pub fn State.edit_filing(edit self, id: FilingId, change: fn(edit Filing) fails 
 
 // The first upload opens the filing, and fixes its cover.
 pub fn State.record_upload(edit self, id: FilingId, cover: Cover, upload_id: Str, upload: Upload) {
+  // An upload that has already ended keeps its first ending.
+  spec earlier = (old @filings).row(id)?.uploads.get(upload_id)
+  claim if succeeds {
+    @filings.row(id) is some(opened)
+      and opened.cover == cover
+      and opened.uploads.get(upload_id)
+        == if earlier?.progress is none | some(:under_way) { upload } else { earlier }
+  }
+
   if not @filings.has(id) {
     (filer, _) = id
     if @filings.count_under(filer) >= max_filings_per_filer { fail Refusal.too_many_filings }
@@ -127,6 +136,20 @@ pub fn State.list(self, filer: u32?, query: Query) -> Listing {
 
 // A gap is saved in the same change as the heartbeat that ends it, so a crash can't lose it.
 pub fn State.add_heartbeat(edit self, next: Heartbeat) {
+  spec was = old self
+  claim if was.last_heartbeat is some(last) {
+    if next.is_older_than(last) {
+      @last_heartbeat == last
+    } else {
+      @last_heartbeat == next
+        and (uptime.gap_between(last, next) is not some(gap) or @gaps.row(was.gaps.size()) == gap)
+        and (uptime.clock_step_between(last, next) is not some(step)
+          or @clock_steps.row(was.clock_steps.size()) == step)
+    }
+  } else {
+    @last_heartbeat == next and @gaps.row(was.gaps.size()) == uptime.gap_before(next)
+  }
+
   if @last_heartbeat is some(last) {
     if next.is_older_than(last) { return }
     if uptime.gap_between(last, next) is some(gap) { @gaps.insert(@gaps.size(), gap) }
@@ -141,5 +164,8 @@ pub fn State.add_heartbeat(edit self, next: Heartbeat) {
 }
 
 pub fn State.uptime_record(self) -> uptime.Record {
+  claim result.gaps == @gaps.entries().map(((_, gap)) => gap)
+  claim result.clock_steps == @clock_steps.entries().map(((_, step)) => step)
+
   uptime.Record { gaps: @gaps.all().values(), clock_steps: @clock_steps.all().values() }
 }
