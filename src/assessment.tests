@@ -95,6 +95,13 @@ test "an upload that the intake lost before the deadline goes to a clerk" {
   expect ground(interrupted) == :unsure_arrival and ground(lost) == :unsure_arrival
 }
 
+test "a document that only has to be sent again is still in time" {
+  var filing = brief_with_exhibit()
+  accept(edit filing, "exhibit", -48h)
+  arrive(edit filing, "brief", "draft", due())
+  expect ground(filing) == :in_time
+}
+
 test "bytes that may have waited out a stall go to a clerk" {
   expect ground(with_brief_at(30s), stall(-2s, 20s)) == :unsure_arrival
   expect ground(with_brief_at(40s), stall(-2s, 20s)) == :missed

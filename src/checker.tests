@@ -12,9 +12,9 @@ const file_brief: Str = "file mine --deadline answer brief.pdf"
 fn stored_path() -> Text { "data/documents/{codec.hex(sha256.sha256(pdf))}" }
 
 // Leaves the brief stored, with the intake killed partway through its checks.
-fn crash_during_checks() {
+fn crash_during_checks(brief: Str = pdf) {
   set_disk_fault(:slow(1s))
-  expect reply_on(begin_upload("brief.pdf", pdf.size, pdf, ["brief.pdf"])) is :stored(_)
+  expect reply_on(begin_upload("brief.pdf", brief.size, brief, ["brief.pdf"])) is :stored(_)
   main_host().power_loss()
   set_disk_fault(:ok)
 }
@@ -48,6 +48,15 @@ test "checks that a crash interrupts are finished after it" {
     crash_during_checks()
     restart_after(1h)
     expect status().parts[0].standing is :accepted(arrival) and second(arrival.at) == 0
+  })
+}
+
+// Found on Monday, it would be due on Thursday. Found on Wednesday, it's due on Friday.
+test "checks that are held up take no time from a correction period" {
+  with_intake(() => {
+    crash_during_checks(truncated_pdf)
+    restart_after(48h)
+    expect intake("show mine").stdout.contains("is missing), due 2027-03-05 09:02:00.000 GMT")
   })
 }
 

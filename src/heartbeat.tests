@@ -1,5 +1,5 @@
 import io
-import server/scenarios { main_host, move_clock, set_disk_fault, wait }
+import server/scenarios { main_host, move_clock, set_disk_fault, wait, write_file }
 import ./scene { crash_for, intake, restart_after, with_intake }
 
 with scenarios
@@ -26,6 +26,15 @@ test "a crash is bounded by the heartbeats on each side, and is remembered" {
       "the intake restarted, and was down for 57.5 s to 60.5 s",
       "the intake restarted, and was down for 17.5 s to 20.5 s",
     ]
+  })
+}
+
+test "a reboot is told from a restart by the kernel's boot id" {
+  with_intake(() => {
+    main_host().power_loss()
+    write_file(scene.boot_id, "second boot\n")
+    restart_after(20s)
+    expect outages() is [line, ..] and line.starts_with("the machine restarted, ")
   })
 }
 

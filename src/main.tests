@@ -117,6 +117,20 @@ test "an upload that waits out a freeze, and is then lost in a crash, goes to a 
   })
 }
 
+test "an upload that the filer gives up on during a freeze goes to a clerk" {
+  with_intake(() => {
+    write_file("photo", "hello")
+    _ = intake(file_both)
+    wait(105s)
+    connection = begin_upload("brief.pdf", pdf.size, "%PDF", ["brief.pdf", "photo"])
+    wait(5s)
+    main_host().pause(20s)
+    _ = take connection
+    wait(1m)
+    expect file_now() == :unsure_arrival
+  })
+}
+
 test "a clock that's set back doesn't make a late filing timely" {
   with_intake(() => {
     wait(150s)
@@ -148,6 +162,7 @@ test "a clerk, and nobody else, settles a doubtful filing" {
     expect intake("decide unfinished --mark late --reason no").stderr
       .contains("until it has its receipt")
     expect intake("decide 0/mine --mark late --reason untimely").exit_code == 0
+    expect intake("list").stdout.starts_with("0/mine\tmotion\tlate\n")
     expect intake("decide 0/mine --mark timely --reason reconsidered").exit_code == 0
 
     main_host().power_loss()

@@ -6,7 +6,7 @@ import ./filing { Cover, Label, Receipt }
 import ./main
 import ./protocol { PartHeader, Reply, Request, Status }
 
-const boot_id = "/proc/sys/kernel/random/boot_id"
+pub const boot_id = "/proc/sys/kernel/random/boot_id"
 
 // A scene begins on Monday 2027-03-01 at 09:00 UTC, and this court closes two minutes later.
 pub const rules: Str = """

@@ -137,3 +137,15 @@ test "a caller whom the kernel can't name gets no answer" {
     expect result.exit_code == 1 and result.stdout == ""
   })
 }
+
+test "a clerk's list goes on past its first page" {
+  with_users(() => {
+    for user in 1..=501 {
+      Login.switch_to(u32(user))
+      expect reply_on(begin_upload("brief", 0, "")) is :stored(_)
+    }
+
+    expect run_as(clerk, "list").stdout.lines().map(line => line.cut('/').0.to_int() else 0)
+      == List.filled_by(501, i => i + 1)
+  })
+}

@@ -100,11 +100,23 @@ test "nor is one that alters an arrival before there's a receipt" {
 
 test "nor is one that drops a gap or a clock step" {
   var state = State {}
-  run = Run { id: "run", boot_id: "boot", opened: at(0) }
-  for wall in [0, 60] {
-    state.add_heartbeat(Heartbeat { run, wall: at(wall), since_boot_micros: 0 })
-  }
-
+  for wall in [0, 60] { state.add_heartbeat(beat("run", wall, 0)) }
   expect breaks_a_rule(state, (edit after) => { _ = after.gaps.remove(0) })
   expect breaks_a_rule(state, (edit after) => { _ = after.clock_steps.remove(0) })
+}
+
+fn beat(run: Str, wall: Int, since_boot: Int) -> Heartbeat {
+  Heartbeat {
+    run: Run { id: run, boot_id: run, opened: at(wall) },
+    wall: at(wall),
+    since_boot_micros: since_boot * 1_000_000,
+  }
+}
+
+test "a heartbeat that was overtaken makes no gap, and one from after a reboot does" {
+  var state = State {}
+  for second in [100, 103, 102, 106] { state.add_heartbeat(beat("first", second, second)) }
+  state.add_heartbeat(beat("second", 200, 5))
+  expect state.uptime_record().gaps.map(gap => (gap.cause, gap.possibly.start))
+    == [(:first_start, at(0)), (:reboot, at(106))]
 }

@@ -45,11 +45,17 @@ pub data Record { gaps: List<Gap> = [], clock_steps: List<ClockStep> = [] }
 
 // Two tasks that save heartbeats may overtake each other.
 pub fn Heartbeat.is_older_than(self, other: Heartbeat) -> Bool {
+  // A new run's heartbeat is never set aside, though a reboot makes it look older.
+  claim if @run.id != other.run.id { not result }
+
   @run.id == other.run.id and @since_boot_micros < other.since_boot_micros
 }
 
 // Nothing is known of the time before the first heartbeat.
 pub fn gap_before(first: Heartbeat) -> Gap {
+  claim result.possibly.covers(Span { start: Moment.epoch(), end: first.wall })
+    and result.surely is none
+
   Gap {
     cause: :first_start,
     possibly: Span { start: Moment.epoch(), end: first.wall },

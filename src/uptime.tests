@@ -52,3 +52,11 @@ test "a restart during which the clock was set has no sure part" {
   expect gap_between(last_beat(), beat("run 2", "boot 1", 500, 600))
     == Gap { cause: :restart, possibly: between(400, 1100), surely: none }
 }
+
+test "the clocks may disagree by a second, and no more" {
+  sign = each(-1, 1)
+  next = beat("run 1", "boot 1", 1001 + sign, 501)
+  expect clock_step_between(last_beat(), next) is none
+  expect clock_step_between(last_beat(), Heartbeat { ..next, wall: next.wall + sign * 1us })?.size()
+    == sign * (1s + 1us)
+}
