@@ -220,16 +220,6 @@ fn clock_doubt(filing: Filing, due: Moment, steps: [ClockStep]) -> Duration {
     invariant doubt.micros()
       == min(steps[..i].sum(each => evidence.error_from(each, filing, due)), 1 << 60)
 
-    prove evidence.error_from(step, filing, due)
-      == if max(step.before, step.after) + clock_doubt_lasts >= start {
-        step.size().abs().micros()
-      } else {
-        0
-      }
-
-    prove steps[..i + 1].sum(each => evidence.error_from(each, filing, due))
-      == steps[..i].sum(each => evidence.error_from(each, filing, due))
-        + evidence.error_from(step, filing, due)
     if max(step.before, step.after) + clock_doubt_lasts >= start { doubt += step.size().abs() }
   }
 
@@ -286,6 +276,8 @@ proof fn more_gaps_widen_bounds(
   if bounds(filing, court, day, record, now) returns was
       and bounds(filing, court, day, more, now) returns wider {
     known = evidence.of(filing, court, day, record, now)
+
+    // The old outages are still there, and no part came later.
     prove was.worst.outages.is_prefix_of(wider.worst.outages)
     prove was.best.outages.is_prefix_of(wider.best.outages)
     prove every i, name in filing.cover.parts {

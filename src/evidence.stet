@@ -190,6 +190,4 @@ spec fn overlaps(upload: Upload, gap: Gap) -> Bool {
 pub proof fn more_gaps_allow_more(known: Evidence, gaps: List<Gap>, name: Label, part: Part) {
   require known.gaps.is_prefix_of(gaps)
   claim if known.allows_part(name, part) { Evidence { ..known, gaps }.allows_part(name, part) }
-
-  prove every gap in known.gaps { gaps.has(gap) }
 }
