@@ -60,4 +60,5 @@ SPEC.md is a short brief. These are the guesses that a court should confirm.
 - `file` waits up to a minute for the checks, which go on without it.
 - A part may have 1 GiB, a filing 100 parts and 1,000 uploads, and a filer 100,000 filings. A name or a
   reason may have 255 bytes. Nothing is ever deleted, and there's no quota on a filer's total bytes.
+- Receipts are numbered in one series, so a filer can tell how many were issued before theirs.
 - Any local user may connect. To narrow that, put the socket in a folder that only filers can enter.
