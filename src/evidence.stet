@@ -175,7 +175,8 @@ pub spec fn could_have_come_by(moment: Moment, upload: Upload, gaps: [Gap]) -> B
   }
 }
 
-// An upload with no saved ending may have lasted for any time.
+// An upload with no saved ending may have lasted for any time. One that began within a minute after
+// a stall may have waited it out.
 spec fn overlaps(upload: Upload, gap: Gap) -> Bool {
   ended_before = match upload.progress {
     :under_way => false
@@ -183,7 +184,7 @@ spec fn overlaps(upload: Upload, gap: Gap) -> Bool {
     :arrived(arrival) => arrival.at < gap.possibly.start
   }
 
-  not ended_before and upload.began <= gap.possibly.end + if gap.cause is :stall { 1s } else { 0s }
+  not ended_before and upload.began <= gap.possibly.end + if gap.cause is :stall { 1m } else { 0s }
 }
 
 // A new gap rules out no arrival that was possible without it.

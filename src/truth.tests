@@ -93,7 +93,10 @@ fn World.send(edit self, part: Str, contents: Str, sent: Int) {
   fault = if @has_faults { @pick(0, 7) } else { 0 }
   delay = if 1 <= fault <= 4 { @pick(1, 9) } else { 0 }
   if fault is 1 | 2 {
-    @record.gaps.push(Gap { cause: :stall, possibly: between(seen, seen + delay), surely: none })
+    // The intake may have a crowd to get through before it comes to this upload.
+    woke = moment(seen + delay) - @pick(0, 60) * 1s
+    possibly = Span { start: moment(seen), end: woke }
+    @record.gaps.push(Gap { cause: :stall, possibly, surely: none })
   }
 
   match fault {
