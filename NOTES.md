@@ -52,8 +52,8 @@ SPEC.md is a short brief. These are the guesses that a court should confirm.
   listened again. The rest of that gap is in doubt. So is all of a stall, such as a freeze or a full
   disk, and all the time before the very first heartbeat.
 - An upload with no saved ending may have arrived as early as it began. So may any upload that
-  overlaps a gap, or that began within 1 s after a stall, and also as early as any such gap began.
-  That can send a late filing to a clerk, and never makes it timely.
+  overlaps a gap, or that began within a minute after a stall, and also as early as any such gap
+  began. That can send a late filing to a clerk, and never makes it timely.
 - If the clock is set by more than 1 s, times may be off by that much either way. That applies to a
   filing with no receipt yet, unless it both began and fell due more than a day after the change.
   It includes when a defect was found, so the last day of a correction period can be in doubt too.

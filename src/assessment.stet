@@ -11,6 +11,9 @@ import ./uptime { ClockStep, Gap }
 // every filing that was still open, or that began or fell due within this time.
 const clock_doubt_lasts = 24h
 
+// How long the intake may take to get to all the filers who waited out a stall.
+const longest_backlog = 1m
+
 data Bounds { best: History, worst: History }
 
 // A part that isn't there yet is taken to arrive `now`.
@@ -196,9 +199,9 @@ fn chance(upload: Upload, gaps: [Gap]) -> Moment? {
 }
 
 // The kernel goes on taking connections and bytes for a stalled intake, which reads them when it
-// wakes. That may be just after its next heartbeat, or it may exit without saving one.
+// wakes. That may be well after its next heartbeat, or it may exit without saving one.
 fn may_have_held_up(gap: Gap, began: Moment, ended: Moment) -> Bool {
-  backlog = if gap.cause is :stall { uptime.heartbeat_interval } else { 0s }
+  backlog = if gap.cause is :stall { longest_backlog } else { 0s }
   gap.possibly.start <= ended and began <= gap.possibly.end + backlog
 }
 

@@ -103,8 +103,8 @@ test "a document that only has to be sent again is still in time" {
 }
 
 test "bytes that may have waited out a stall go to a clerk" {
-  expect ground(with_brief_at(30s), stall(-2s, 20s)) == :unsure_arrival
-  expect ground(with_brief_at(40s), stall(-2s, 20s)) == :missed
+  expect ground(with_brief_at(each(30s, 90s)), stall(-2s, 20s)) == :unsure_arrival
+  expect ground(with_brief_at(91s), stall(-2s, 20s)) == :missed
   expect ground(with_brief_at(30s), stall(1s, 20s)) == :missed
 }
 
@@ -114,7 +114,7 @@ test "so do bytes that were read after a run's last heartbeat" {
 }
 
 test "so does an upload that may have waited out a stall, and then was lost" {
-  (began, expected) = each((21s, Ground.unsure_arrival), (22s, Ground.missed))
+  (began, expected) = each((80s, Ground.unsure_arrival), (81s, Ground.missed))
   var filing = with_brief_at(5m)
   add_upload(edit filing, Upload { part: "brief", began: due() + began, progress: :under_way })
   expect ground(filing, stall(-2s, 20s)) == expected
@@ -168,8 +168,8 @@ test "a clock that was set puts a defective original's time in doubt" {
 }
 
 test "a defective original that may have waited out a stall goes to a clerk" {
-  expect ground(with_original_at(30s), stall(-2s, 20s)) == :unsure_arrival
-  expect ground(with_original_at(40s), stall(-2s, 20s)) == :missed
+  expect ground(with_original_at(each(30s, 90s)), stall(-2s, 20s)) == :unsure_arrival
+  expect ground(with_original_at(91s), stall(-2s, 20s)) == :missed
 }
 
 test "a clock that was set can put in doubt which day a defect was found on" {
