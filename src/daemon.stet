@@ -13,18 +13,17 @@ import ./rulebook { Rulebook }
 import ./session
 import ./state { database }
 
-const options = listener.Options { shutdown_timeout: 10s, memory_per_connection: 256 << 10 }
-
-pub fn serve(socket: Path, data: Path, rules: Path) {
+pub fn serve(socket: Path, data: Path, rules: Path, max_connections: Int?) {
+  options = listener.Options { max_connections, shutdown_timeout: 10s, memory_per_connection: 256 << 10 }
   with Rulebook = rulebook.open(rules) {
     // The store locks its folder, so a second intake stops here.
     with saved_state.Store = database.open_in("{data}/store") {
-      database.upkeep().run(() => listen(socket, documents.open(data), rules))
+      database.upkeep().run(() => listen(socket, options, documents.open(data), rules))
     }
   }
 }
 
-fn listen(socket: Path, folder: Folder, rules: Path) {
+fn listen(socket: Path, options: listener.Options, folder: Folder, rules: Path) {
   heart = heartbeat.start(socket)
   has_listened = listener.serve(
     net.socket_at(socket),

@@ -46,6 +46,7 @@ type Command =
 data Serve {
   data: cli.File,   // the folder for the records and the documents
   rules: cli.File,  // the court's rules, as JSON
+  max_connections: Connections?,  // serve at most N at once, and not as many as fit
 }
 
 data File {
@@ -61,17 +62,20 @@ data Decide {
   reason: Label,   // why, for the record
 }
 
+type Connections = Int where it >= 8, "must be at least 8"
 type Files = List<cli.File> where 1 <= it.size <= filing.max_parts, "must be 1 to 100 files"
 
 Options is cli.Cli { socket as "-s --socket PATH", command as "COMMAND" }
-Serve is cli.Cli { data as "--data FOLDER", rules as "--rules FILE" }
+Serve is cli.Cli { data as "--data FOLDER", rules as "--rules FILE", max_connections as "--max-connections N" }
 File is cli.Cli { deadline as "--deadline NAME" }
 Filter is cli.Cli
 Decide is cli.Cli { ruling as "--mark", reason as "--reason TEXT" }
 
 fn run(socket: Path, command: Command) -> u8 {
   match command {
-    :serve(serve) => daemon.serve(socket, serve.data.path(), serve.rules.path())
+    :serve(serve) => {
+      daemon.serve(socket, serve.data.path(), serve.rules.path(), serve.max_connections)
+    }
     :file(reference, files, options) => {
       return report(submit.submit(socket, reference, options.deadline, files))
     }

@@ -24,13 +24,13 @@ pub const rules: Str = """
   """
 
 // Runs a scene beside an intake that has just started.
-pub fn with_intake(scene: fn()) { with_program(main.main, scene) }
+pub fn with_intake(scene: fn()) { with_program(main.main, "", scene) }
 
-// The same, for a test that wraps main.
-pub fn with_program(program: concurrent fn() -> u8, scene: fn()) {
+// The same, for a test that wraps main or gives `serve` more flags.
+pub fn with_program(program: concurrent fn() -> u8, flags: Str, scene: fn()) {
   files: [(Str, [u8])] = [(boot_id, "first boot\n"), ("court.json", rules)]
   scenarios.run(program, autostart: false, files: files, () => {
-    main_host().start_service("-s socket serve --data data --rules court.json")
+    main_host().start_service("-s socket serve --data data --rules court.json {flags}")
     wait(500ms)
     scene()
   })

@@ -34,9 +34,12 @@ const bo: u32 = 1001
 const clerk: u32 = 7
 const root: u32 = 0
 
+const max_connections = 16
+
 fn with_users(story: fn()) {
   scene.with_program(
     () => with Sockets = Kernel {} { main.main() },
+    "--max-connections {max_connections}",
     () => {
       appoint("[{clerk}]")
       write_file("brief", "hello")
@@ -147,5 +150,18 @@ test "a clerk's list goes on past its first page" {
 
     expect run_as(clerk, "list").stdout.lines().map(line => line.cut('/').0.to_int() else 0)
       == List.filled_by(501, i => i + 1)
+  })
+}
+
+// Writes a package with this many parts, and returns the command that files it.
+fn package_of(parts: Int) -> Text {
+  names: List<Text> = List.filled_by(parts, i => "part-{i}")
+  for name in names { write_file(name, name) }
+  "file mine --deadline answer {names.join(" ")}"
+}
+
+test "a package with more parts than the intake has connections is filed in time" {
+  with_users(() => {
+    expect run_as(ann, package_of(40)).stdout.contains("Marked: timely (every part arrived")
   })
 }
