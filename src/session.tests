@@ -2,6 +2,7 @@
 // for the kernel, and name each caller themselves.
 import net
 import sockets { Credentials, Sockets }
+import tasks
 import server/scenarios { CommandResult, wait, write_file }
 import ./main
 import ./scene { begin_upload, intake, receipt, reply_on }
@@ -163,5 +164,17 @@ fn package_of(parts: Int) -> Text {
 test "a package with more parts than the intake has connections is filed in time" {
   with_users(() => {
     expect run_as(ann, package_of(40)).stdout.contains("Marked: timely (every part arrived")
+  })
+}
+
+type PartCount = Int where 1 <= it <= 30
+
+test "however large a rush is, everyone in it is filed in time" (sizes: [PartCount; 4]) {
+  set_time_limit(120s)
+  with_users(() => {
+    commands = List.filled_by(4, i => package_of(sizes[i]).replace("mine", "filing-{i}"))
+    for result in tasks.map(commands, command => intake(command)) {
+      expect result.exit_code == 0 and result.stdout.contains("Marked: timely (every part arrived")
+    }
   })
 }
