@@ -1,4 +1,5 @@
 // Asks the intake over its socket.
+import backoff
 import error
 import io
 import json
@@ -7,8 +8,16 @@ import streams
 import system
 import ./filing { Arrival }
 import ./protocol { FilingName, Order, Outages, PartHeader, Query, Reply, Request, Status, Summary }
+import ./refusal { Refusal }
+
+// With up to a second between them, these take about a minute.
+const max_attempts = 80
 
 pub fn send_part(socket: Path, header: PartHeader, file: io.File) -> Arrival {
+  until_let_in(() => send_part_once(socket, header, file))
+}
+
+fn send_part_once(socket: Path, header: PartHeader, file: io.File) -> Arrival {
   connection = send(socket, :send(header))
   var sent = 0
   file.read_with(max_bytes: header.size, chunk => {
@@ -22,7 +31,7 @@ pub fn send_part(socket: Path, header: PartHeader, file: io.File) -> Arrival {
 }
 
 pub fn show(socket: Path, name: FilingName) -> Status {
-  :status(status) = ask(socket, :show(name)) else fail unexpected_reply()
+  :status(status) = until_let_in(() => ask(socket, :show(name))) else fail unexpected_reply()
   status
 }
 
@@ -49,6 +58,18 @@ pub fn ping(socket: Path) {
   if ask(socket, :ping) is not :pong { fail unexpected_reply() }
 }
 
+// An intake with no room hangs up. It may also hang up after it has acted, so `attempt` has to be
+// safe to repeat.
+fn until_let_in<T>(attempt: fn() -> T fails error.Error | io.Error | Refusal) -> T {
+  var retries = backoff.Backoff.new(max_attempts, max_delay: 1s)
+  loop {
+    return attempt() catch error.Error(e) {
+      if e.cause is :gone and retries.wait() { continue }
+      fail e
+    }
+  }
+}
+
 fn ask(socket: Path, request: Request) -> Reply { read_reply(send(socket, request)) }
 
 fn send(socket: Path, request: Request) -> net.Conn {
@@ -62,7 +83,9 @@ fn send(socket: Path, request: Request) -> net.Conn {
 
 fn read_reply(connection: net.Conn) -> Reply {
   var lines = streams.LineReader.new(system.no_limit)
-  if not connection.next_line(edit lines) { fail error.other("the intake hung up") }
+  if not connection.next_line(edit lines) {
+    fail error.outcome_unknown("the intake hung up", :gone, :peer)
+  }
 
   // allow(mass-assignment): the client only prints what it reads.
   reply = json.decode<Reply>(lines.line()) catch _ { fail unexpected_reply() }

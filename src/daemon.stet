@@ -14,7 +14,12 @@ import ./session
 import ./state { database }
 
 pub fn serve(socket: Path, data: Path, rules: Path, max_connections: Int?) {
-  options = listener.Options { max_connections, shutdown_timeout: 10s, memory_per_connection: 256 << 10 }
+  options = listener.Options {
+    max_connections,
+    shutdown_timeout: 10s,
+    memory_per_connection: 256 << 10,
+  }
+
   with Rulebook = rulebook.open(rules) {
     // The store locks its folder, so a second intake stops here.
     with saved_state.Store = database.open_in("{data}/store") {

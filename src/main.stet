@@ -44,8 +44,8 @@ type Command =
   | outages  // list the downtime that the heartbeats show
 
 data Serve {
-  data: cli.File,   // the folder for the records and the documents
-  rules: cli.File,  // the court's rules, as JSON
+  data: cli.File,                 // the folder for the records and the documents
+  rules: cli.File,                // the court's rules, as JSON
   max_connections: Connections?,  // serve at most N at once, and not as many as fit
 }
 
@@ -66,7 +66,11 @@ type Connections = Int where it >= 8, "must be at least 8"
 type Files = List<cli.File> where 1 <= it.size <= filing.max_parts, "must be 1 to 100 files"
 
 Options is cli.Cli { socket as "-s --socket PATH", command as "COMMAND" }
-Serve is cli.Cli { data as "--data FOLDER", rules as "--rules FILE", max_connections as "--max-connections N" }
+
+Serve is cli.Cli {
+  data as "--data FOLDER", rules as "--rules FILE", max_connections as "--max-connections N"
+}
+
 File is cli.Cli { deadline as "--deadline NAME" }
 Filter is cli.Cli
 Decide is cli.Cli { ruling as "--mark", reason as "--reason TEXT" }
