@@ -178,3 +178,14 @@ test "however large a rush is, everyone in it is filed in time" (sizes: [PartCou
     }
   })
 }
+
+test "a user who holds every connection that they can get doesn't make another late" {
+  with_users(() => {
+    wait(90s)
+    Login.switch_to(bo)
+    _held = List.filled_by(max_connections, _ => begin_upload("brief", 5, "h"))
+    wait(1s)
+    expect run_as(ann, "file mine --deadline answer brief").exit_code == 0
+    expect receipt().assessment.ground == :in_time
+  })
+}
