@@ -189,3 +189,29 @@ test "a user who holds every connection that they can get doesn't make another l
     expect receipt().assessment.ground == :in_time
   })
 }
+
+// A connection that's stuck at each point where the intake waits for a caller.
+fn hold_connection(stage: Int) -> net.Conn {
+  match stage {
+    0 => scene.connect_and_send("")
+    1 => scene.connect_and_send(`{"show"`)
+    2 => begin_upload("brief", 5, "")
+    else => begin_upload("brief", 5, "h")
+  }
+}
+
+test "whatever three users do with their connections, another is served at once" {
+  (hogs, stage, tries) = (each(1..=3), each(0..4), each(1, 3) * max_connections)
+  with_users(() => {
+    var held = List<net.Conn>()
+    for hog in 0..hogs {
+      Login.switch_to(u32(2000 + hog))
+      for _ in 0..tries { held.push(hold_connection(stage)) }
+      wait(100ms)
+    }
+
+    start = Clock.now()
+    expect run_as(ann, "file mine --deadline answer brief").exit_code == 0
+    expect receipt().lines[0].arrival.at - start < 100ms
+  })
+}
