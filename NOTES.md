@@ -57,7 +57,8 @@ SPEC.md is a short brief. These are the guesses that a court should confirm.
 - If the clock is set by more than 1 s, times may be off by that much either way. That applies to a
   filing with no receipt yet, unless it both began and fell due more than a day after the change.
   It includes when a defect was found, so the last day of a correction period can be in doubt too.
-- An intake with no room hangs up, and `file` and `show` then try again for about a minute. That wait
+- One user may have a quarter of the intake's connections. An intake with no room for a caller hangs up,
+  and `file` and `show` then try again for about a minute. That wait
   isn't downtime unless a heartbeat is turned away too.
 - `file` waits up to a minute for the checks, which go on without it.
 - A part may have 1 GiB, a filing 100 parts and 1,000 uploads, and a filer 100,000 filings. A name or a

@@ -2,7 +2,7 @@
 import error
 import file_details
 import io
-import net
+import net { Net }
 import tasks
 import server/listener
 import server/saved_state
@@ -17,6 +17,7 @@ pub fn serve(socket: Path, data: Path, rules: Path, max_connections: Int?) {
   options = listener.Options {
     max_connections,
     shutdown_timeout: 10s,
+    close_wait: 0s,
     memory_per_connection: 256 << 10,
   }
 
@@ -29,14 +30,17 @@ pub fn serve(socket: Path, data: Path, rules: Path, max_connections: Int?) {
 }
 
 fn listen(socket: Path, options: listener.Options, folder: Folder, rules: Path) {
+  // The listener can't tell users apart, so one could take all of its connections. Each is closed
+  // as soon as its session ends, or a user could keep more than their share by going on sending.
+  share = options.effective_max_connections().ceil_div(4)
   heart = heartbeat.start(socket)
   has_listened = listener.serve(
     net.socket_at(socket),
     0,
     options,
     _ => open_to_all(socket),
-    connection => session.handle(edit connection, folder),
-    (_, _) => {},
+    connection => session.handle(edit connection, folder, share),
+    (connection, _) => Net.close(connection),
     background: () => {
       _ = tasks.all(
         () => heart.keep_beating(),

@@ -4,6 +4,7 @@ import json
 import sockets { Sockets }
 import server/listener
 import server/rules
+import server/slots
 import ./access
 import ./assessment
 import ./court { Court }
@@ -15,7 +16,8 @@ import ./refusal { Refusal }
 import ./rulebook { Rulebook }
 import ./state { State, database }
 
-pub fn handle(edit connection: listener.Connection, folder: Folder) {
+// `share` is how many connections one user may have at once.
+pub fn handle(edit connection: listener.Connection, folder: Folder, share: Int) {
   // A request is answered for the user that the kernel names, under the court's current rules.
   claim before answer(_, _, court, caller, _) {
     last Sockets.peer_credentials returned :known(peer)
@@ -28,12 +30,16 @@ pub fn handle(edit connection: listener.Connection, folder: Folder) {
   :known(peer) = Sockets.peer_credentials(connection.socket) else return
   caller = u32.of(peer.user) else panic("Linux's user ids have 32 bits")
 
-  line = connection.read_line(protocol.max_request_bytes)
-  reply = answer(edit connection, folder, Rulebook.court(), caller, line) catch refusal {
-    Reply.refused(refusal)
-  }
+  // A caller who already has their share is hung up on.
+  _ = slots.try_run(slots.Limit { name: "users", max_per_key: share }, "{caller}", () => {
+    line = connection.read_line(protocol.max_request_bytes)
+    reply = answer(edit connection, folder, Rulebook.court(), caller, line) catch refusal {
+      Reply.refused(refusal)
+    }
 
-  connection.send("{json.encode(reply)}\n")
+    connection.send("{json.encode(reply)}\n")
+    connection.flush()
+  })
 }
 
 fn answer(

@@ -195,13 +195,14 @@ fn hold_connection(stage: Int) -> net.Conn {
   match stage {
     0 => scene.connect_and_send("")
     1 => scene.connect_and_send(`{"show"`)
-    2 => begin_upload("brief", 5, "")
+    2 => scene.connect_and_send(`"ping"` + "\nand more")
+    3 => begin_upload("brief", 5, "")
     else => begin_upload("brief", 5, "h")
   }
 }
 
 test "whatever three users do with their connections, another is served at once" {
-  (hogs, stage, tries) = (each(1..=3), each(0..4), each(1, 3) * max_connections)
+  (hogs, stage, tries) = (each(1..=3), each(0..5), each(1, 3) * max_connections)
   with_users(() => {
     var held = List<net.Conn>()
     for hog in 0..hogs {
