@@ -131,6 +131,20 @@ test "an upload that the filer gives up on during a freeze goes to a clerk" {
   })
 }
 
+test "an upload that the filer keeps open over the deadline doesn't excuse a late one" {
+  with_intake(() => {
+    wait(115s)
+    placeholder = begin_upload("brief", 5, "")
+    wait(10s)
+    expect scene.reply_on(begin_upload("brief", 5, "hello")) is :stored(_)
+    wait(10s)
+    _ = take placeholder
+    wait(2s)
+    expect receipt().assessment.ground == :missed
+    expect scene.status().uploads[0].progress is :broke_off(_, 0)
+  })
+}
+
 test "a clock that's set back doesn't make a late filing timely" {
   with_intake(() => {
     wait(150s)
