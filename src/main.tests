@@ -1,4 +1,5 @@
 // Whole stories, from the first upload to the mark.
+import tasks
 import server/scenarios { main_host, move_clock, wait, write_file }
 import ./scene {
   begin_upload, crash_for, intake, pdf, receipt, restart_after, second, truncated_pdf, with_intake,
@@ -142,6 +143,28 @@ test "an upload that the filer keeps open over the deadline doesn't excuse a lat
     wait(2s)
     expect receipt().assessment.ground == :missed
     expect scene.status().uploads[0].progress is :broke_off(_, 0)
+  })
+}
+
+// In seconds. An attempt starts this long after 09:01:50, and the cutoff is at 09:02.
+type Seconds = Int where 0 <= it <= 20
+data Attempt { start: Seconds, length: Seconds, is_finished: Bool }
+
+test "with no fault, nothing that a filer does brings in a clerk" (drawn: [Attempt; 3]) {
+  set_time_limit(120s)
+  attempts = drawn[..] + [Attempt { start: 15, length: 0, is_finished: true }]
+  with_intake(() => {
+    wait(110s)
+    _ = tasks.map(attempts, attempt => {
+      _ = tasks.sleep(attempt.start * 1s)
+      connection = begin_upload("brief", 5, "hell")
+      _ = tasks.sleep(attempt.length * 1s)
+      if attempt.is_finished { connection.add("o") }
+    })
+
+    wait(2s)
+    is_timely = attempts.any(attempt => attempt.is_finished and attempt.start + attempt.length < 10)
+    expect receipt().assessment.ground == if is_timely { :in_time } else { :missed }
   })
 }
 
