@@ -44,6 +44,8 @@ SPEC.md is a short brief. These are the guesses that a court should confirm.
   Outages extend it as they do a deadline.
 - A filing is as late as its latest part. An arrival exactly at a cutoff is in time. A closing time
   that a change of the clocks repeats or skips is read as the later moment.
+- A receipt waits for any upload to its filing that's still running. One that's silent for a minute
+  has broken off.
 - The mark is made with the receipt, under the rules in force then. An incomplete filing stays open
   and unmarked, and `show` gives the mark that it would get if it were completed now.
 - A heartbeat is saved each second, if the intake can reach its own socket and save. Up to 3 s without

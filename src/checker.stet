@@ -7,6 +7,7 @@ import ./documents { Folder }
 import ./filing { Arrival, Filing, FilingId, Finding, Label }
 import ./heartbeat { Heart }
 import ./rulebook { Rulebook }
+import ./running { Running }
 import ./state { State, database }
 
 const document_stored = tasks.Notify.new()
@@ -16,7 +17,7 @@ pub fn wake() { document_stored.wake_all() }
 pub fn keep_checking(folder: Folder, heart: Heart) {
   while not listener.is_stopping() and not tasks.is_canceled() {
     var has_failed = false
-    for id in database.state().filings_with_work() {
+    for id in ready_filings() {
       // One filing's trouble doesn't hold up the others.
       tasks.isolated(() => process(folder, heart, id)) catch e {
         Log.line("a filing's checks will be tried again: {e}")
@@ -25,19 +26,28 @@ pub fn keep_checking(folder: Folder, heart: Heart) {
     }
 
     if has_failed { _ = tasks.sleep(1s) }
-    _ = document_stored.wait_until(1s, () => not database.state().filings_with_work().is_empty())
+    _ = document_stored.wait_until(1s, () => not ready_filings().is_empty())
   }
 }
 
+// Leaves out a filing that's only waiting for an upload to end.
+fn ready_filings() -> List<FilingId> {
+  state = database.state()
+  state.filings_with_work()
+    .filter(id => { not (Running.has_upload_to(id) and state.awaits_receipt(id)) })
+}
+
 fn process(folder: Folder, heart: Heart, id: FilingId) {
+  // An upload that's still running would be taken for one that the intake lost.
+  claim before issue_receipt(_, _) { last Running.has_upload_to(id) returned false }
+
   filing = database.state().filing(id)
   for part in filing.cover.parts {
     if filing.standing(part) is :checking(arrival) { check(folder, id, part, arrival) }
   }
 
-  if database.state().filing(id).awaits_receipt() and not listener.is_stopping() {
-    issue_receipt(heart, id)
-  }
+  if Running.has_upload_to(id) or listener.is_stopping() { return }
+  if database.state().awaits_receipt(id) { issue_receipt(heart, id) }
 }
 
 fn check(folder: Folder, id: FilingId, part: Label, arrival: Arrival) {

@@ -10,6 +10,7 @@ import ./checker
 import ./documents { Folder }
 import ./heartbeat
 import ./rulebook { Rulebook }
+import ./running { Running }
 import ./session
 import ./state { database }
 
@@ -21,7 +22,7 @@ pub fn serve(socket: Path, data: Path, rules: Path, max_connections: Int?) {
     memory_per_connection: 256 << 10,
   }
 
-  with Rulebook = rulebook.open(rules) {
+  with Rulebook = rulebook.open(rules), Running = running.none_yet() {
     // The store locks its folder, so a second intake stops here.
     with saved_state.Store = database.open_in("{data}/store") {
       database.upkeep().run(() => listen(socket, options, documents.open(data), rules))

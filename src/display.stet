@@ -12,8 +12,9 @@ pub fn status(found: Status) -> Text {
   var lines: List<Text> = ["Filing {filer}/{reference}, for {found.deadline}"]
   match found.stage {
     :receipted(receipt) => lines.append(receipt_lines(receipt, clock))
-    :processing =>
-      lines.append(["No receipt yet: the checks are under way"] + progress_lines(found, clock))
+    :processing => lines.append(
+      ["No receipt yet: the checks are under way, or an upload is"] + progress_lines(found, clock)
+    )
     :incomplete(outlook) => {
       lines.push("No receipt yet: the package is incomplete")
       lines.append(progress_lines(found, clock))

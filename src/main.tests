@@ -146,6 +146,17 @@ test "an upload that the filer keeps open over the deadline doesn't excuse a lat
   })
 }
 
+test "an upload that has gone silent holds up the receipt for a minute, and not the checks" {
+  with_intake(() => {
+    _silent = begin_upload("brief", 5, "he")
+    expect scene.reply_on(begin_upload("brief", 5, "hello")) is :stored(_)
+    wait(59s)
+    expect scene.status().stage is :processing and scene.status().parts[0].standing is :accepted(_)
+    wait(3s)
+    expect receipt().assessment.ground == :in_time
+  })
+}
+
 // In seconds. An attempt starts this long after 09:01:50, and the cutoff is at 09:02.
 type Seconds = Int where 0 <= it <= 20
 data Attempt { start: Seconds, length: Seconds, is_finished: Bool }

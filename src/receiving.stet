@@ -11,6 +11,7 @@ import ./documents { Folder, Incoming }
 import ./filing { Arrival, Cover, Digest, Filing, FilingId, Progress, Upload }
 import ./protocol { PartHeader }
 import ./refusal { Refusal }
+import ./running { Running }
 import ./state { State, database }
 
 const chunk_bytes = 64 << 10
@@ -40,6 +41,7 @@ pub fn receive(
 
   id: FilingId = (filer, header.reference)
   upload_id = codec.hex(Random.bytes(16))
+  _running = Running.add(id, upload_id)
   begun = Upload { part: header.part, began: Clock.now(), progress: :under_way }
   var incoming = folder.begin(upload_id)
 

@@ -58,6 +58,10 @@ pub fn State.filing(self, id: FilingId) -> Filing {
 
 pub fn State.filings_with_work(self) -> List<FilingId> { @filings.all_by(it => it.has_work).keys() }
 
+pub fn State.awaits_receipt(self, id: FilingId) -> Bool {
+  @filings.get(id) is some(found) and found.awaits_receipt()
+}
+
 pub fn State.edit_filing(edit self, id: FilingId, change: fn(edit Filing) fails Refusal) {
   if not @filings.update(id, change) { fail Refusal.no_such_filing }
 }
