@@ -52,6 +52,17 @@ test "an upload that's under way can end even when no more may begin" {
   filing.record("upload 0", Upload { ..began, progress: :arrived(arrival("draft", at(2))) })
 }
 
+test "a document that the intake kept failing to store can still be sent again" {
+  var filing = brief_with_exhibit()
+  for i in 0..max_uploads { arrive(edit filing, "brief", "draft", at(10 + i)) }
+  expect arrive(edit filing, "brief", "other", at(5000)) fails :too_many_uploads
+  expect arrive(edit filing, "exhibit", "draft", at(5000)) fails :too_many_uploads
+
+  deliver(edit filing, "brief", "draft", at(5000))
+  expect filing.standing("brief") == :checking(arrival("draft", at(10)))
+  expect arrive(edit filing, "brief", "draft", at(6000)) fails :too_many_uploads
+}
+
 test "a part has to be listed, and only once" {
   var filing = brief_with_exhibit()
   expect arrive(edit filing, "appendix", "a table", at(1)) fails :unlisted_part
