@@ -132,6 +132,18 @@ pub fn Filing.record(edit self, id: Str, upload: Upload) {
   require @uploads.get(id) is not some(begun) or @has_ended(id) or continues(begun, upload)
   claim if succeeds and not (old self).has_ended(id) { @uploads.get(id) == upload }
 
+  // Until there's a receipt, bytes that the intake has lost can always be sent again.
+  spec was = old self
+  claim if was.receipt is none
+      and was.cover.parts.has(upload.part)
+      and upload.progress is :arrived(again)
+      and not was.stored.has(again.sha256)
+      and any _, earlier in was.uploads {
+        arrival_of(earlier, upload.part)?.sha256 == again.sha256
+      } {
+    succeeds
+  }
+
   if not @cover.parts.has(upload.part) { fail Refusal.unlisted_part }
   if @has_ended(id) { return }
   if @receipt is not none { fail Refusal.has_receipt }
