@@ -35,7 +35,8 @@ SPEC.md is a short brief. These are the guesses that a court should confirm.
 - A listed file that can't be read is reported, and the others are still sent.
 - An upload that breaks off doesn't count, and has to be sent from its start. It's noted on the filing.
 - If the intake saved a part's arrival but lost its bytes, the same bytes keep that time whenever
-  they're sent again. Other bytes don't, but they go to a clerk if the difference matters.
+  they're sent again, even past the limit on uploads. Other bytes don't, but they go to a clerk if the
+  difference matters.
 - The earliest stored file with no defect is the part. A later one can't replace it, and nor
   can any file once there's a receipt.
 - A part is defective if it's empty, or if it's named .pdf and lacks a PDF's marker in its first or

@@ -147,7 +147,10 @@ pub fn Filing.record(edit self, id: Str, upload: Upload) {
   if not @cover.parts.has(upload.part) { fail Refusal.unlisted_part }
   if @has_ended(id) { return }
   if @receipt is not none { fail Refusal.has_receipt }
-  if @uploads.size >= max_uploads and not @uploads.has(id) { fail Refusal.too_many_uploads }
+  if @uploads.size >= max_uploads and not @uploads.has(id) and not @makes_good_a_loss(upload) {
+    fail Refusal.too_many_uploads
+  }
+
   @uploads[id] = upload
 }
 
@@ -198,6 +201,13 @@ pub spec fn Filing.is_stated_by(self, receipt: Receipt) -> Bool {
       and @standing(line.part) == :accepted(line.arrival)
       and line.original_arrived == @first_defective(line.part)?.0
   }
+}
+
+// The same bytes have arrived for this part before, and the intake doesn't have them.
+fn Filing.makes_good_a_loss(self, upload: Upload) -> Bool {
+  upload.progress is :arrived(again)
+    and not @stored.has(again.sha256)
+    and @arrivals(upload.part).any(earlier => earlier.sha256 == again.sha256)
 }
 
 fn Filing.has_ended(self, id: Str) -> Bool {
