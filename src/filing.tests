@@ -120,3 +120,18 @@ test "a document that's stored after the receipt doesn't displace the one on it"
   expect filing.standing("brief") == :accepted(arrival("quick", at(20)))
   expect not filing.has_work()
 }
+
+test "a receipt doesn't say that a document corrects one that came after it" {
+  var filing = brief_with_exhibit()
+  arrive(edit filing, "brief", "draft", at(10))
+  for part in ["brief", "exhibit"] {
+    deliver(edit filing, part, "broken", at(20))
+    fail_checks(edit filing, part, "broken", at(21))
+    deliver(edit filing, part, "draft", at(30))
+    pass_checks(edit filing, part, "draft", at(31))
+  }
+
+  expect filing.issue_receipt(1, at(32), Assessment { due: at(100), ground: :in_time })
+  expect (filing.receipt?.lines else []).map(line => (line.arrival.at, line.original_arrived))
+    == [(at(10), none), (at(30), some(at(20)))]
+}
