@@ -177,6 +177,13 @@ pub fn Filing.issue_receipt(edit self, number: Int, now: Moment, assessment: Ass
     identical(self, old self)
   }
 
+  // Nothing is said to correct a document that came after it.
+  claim if result and @receipt is some(issued) {
+    every line in issued.lines {
+      line.original_arrived is not some(original) or original <= line.arrival.at
+    }
+  }
+
   if @receipt is not none { return false }
 
   var lines = List<ReceiptLine>()
