@@ -189,7 +189,7 @@ pub fn Filing.issue_receipt(edit self, number: Int, now: Moment, assessment: Ass
   var lines = List<ReceiptLine>()
   for part in @cover.parts {
     :accepted(arrival) = @standing(part) else return false
-    lines.push(ReceiptLine { part, arrival, original_arrived: @first_defective(part)?.0 })
+    lines.push(ReceiptLine { part, arrival, original_arrived: @original_of(part, arrival) })
   }
 
   @receipt = Receipt { number, issued: now, lines, assessment }
@@ -206,8 +206,15 @@ pub spec fn Filing.is_stated_by(self, receipt: Receipt) -> Bool {
   receipt.lines.size == @cover.parts.size and every i, line in receipt.lines {
     line.part == @cover.parts[i]
       and @standing(line.part) == :accepted(line.arrival)
-      and line.original_arrived == @first_defective(line.part)?.0
+      and line.original_arrived == @original_of(line.part, line.arrival)
   }
+}
+
+// Returns when the defective document that this one corrects arrived. One that came later, while
+// this one was lost, needed no correcting.
+fn Filing.original_of(self, part: Label, arrival: Arrival) -> Moment? {
+  (original, _) = try @first_defective(part)
+  if original <= arrival.at { original } else { none }
 }
 
 // The same bytes have arrived for this part before, and the intake doesn't have them.
