@@ -216,3 +216,19 @@ test "whatever three users do with their connections, another is served at once"
     expect receipt().lines[0].arrival.at - start < 100ms
   })
 }
+
+// The heartbeats are turned away from 09:00:30, as an overloaded intake's can be, but not the
+// filer.
+test "an intake that was taking filings wasn't surely down, though it then crashed" {
+  with_users(() => {
+    wait(20s)
+    Login.switch_to(none)
+    wait(50s)
+    Login.switch_to(bo)
+    expect reply_on(begin_upload("brief", 5, "hello")) is :stored(_)
+    scene.crash_for(1s)
+    wait(1m)
+    expect run_as(ann, "file mine --deadline answer brief").exit_code == 0
+    expect receipt().assessment.ground == :unsure_outage
+  })
+}
