@@ -6,6 +6,7 @@ import ./court { Court }
 import ./filing { Cover, Decision, Filing, FilingId, Upload }
 import ./protocol { Listing, Query, Summary }
 import ./refusal { Refusal }
+import ./span { Span }
 import ./uptime { ClockStep, Gap, Heartbeat }
 
 const max_filings_per_filer = 100_000
@@ -154,6 +155,11 @@ pub fn State.add_heartbeat(edit self, next: Heartbeat) {
     @last_heartbeat == next and @gaps.row(was.gaps.size()) == uptime.gap_before(next)
   }
 
+  // The intake is never said to have been surely down at a time when it took an upload.
+  claim if @gaps.size() > was.gaps.size() and @gaps.row(was.gaps.size())?.surely is some(down) {
+    not was.has_upload_from(down)
+  }
+
   if @last_heartbeat is some(last) {
     if next.is_older_than(last) { return }
     if uptime.gap_between(last, next) is some(gap) { @gaps.insert(@gaps.size(), gap) }
@@ -165,6 +171,12 @@ pub fn State.add_heartbeat(edit self, next: Heartbeat) {
   }
 
   @last_heartbeat = next
+}
+
+spec fn State.has_upload_from(self, span: Span) -> Bool {
+  any (_, row) in @filings.entries() {
+    any _, upload in row.uploads { span.start < upload.began < span.end }
+  }
 }
 
 pub fn State.uptime_record(self) -> uptime.Record {
