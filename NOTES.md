@@ -53,7 +53,8 @@ SPEC.md is a short brief. These are the guesses that a court should confirm.
   one isn't downtime, unless the intake restarted.
 - After a crash or a shutdown, the intake was surely down from 3 s after its last heartbeat until it
   listened again. The rest of that gap is in doubt. So is all of a stall, such as a freeze or a full
-  disk, and all the time before the very first heartbeat.
+  disk, all of a gap in whose sure part an upload began, and all the time before the very first
+  heartbeat.
 - An upload with no saved ending may have arrived as early as it began. So may any upload that
   overlaps a gap, or that began within a minute after a stall, and also as early as any such gap
   began. That can send a late filing to a clerk, and never makes it timely.

@@ -3,6 +3,7 @@ import json { Json }
 import server/store
 import ./defects { Defect }
 import ./refusal { Refusal }
+import ./span { Span }
 import ./timeliness { Assessment, Mark }
 
 pub const max_parts = 100
@@ -292,6 +293,11 @@ pub fn Filing.first_defective(self, part: Label) -> (Moment, Moment)? {
   }
 
   none
+}
+
+// Whether one began strictly inside the span.
+pub fn Filing.has_upload_from(self, span: Span) -> Bool {
+  any _, upload in @uploads { span.start < upload.began < span.end }
 }
 
 pub fn Filing.is_defective(self, upload: Upload) -> Bool {

@@ -147,7 +147,11 @@ pub fn State.add_heartbeat(edit self, next: Heartbeat) {
       @last_heartbeat == last
     } else {
       @last_heartbeat == next
-        and (uptime.gap_between(last, next) is not some(gap) or @gaps.row(was.gaps.size()) == gap)
+        and (uptime.gap_between(last, next) is not some(gap)
+          or @gaps.row(was.gaps.size()) == gap
+          or (gap.surely is some(down)
+            and was.has_upload_from(down)
+            and @gaps.row(was.gaps.size()) == Gap { ..gap, surely: none }))
         and (uptime.clock_step_between(last, next) is not some(step)
           or @clock_steps.row(was.clock_steps.size()) == step)
     }
@@ -162,7 +166,10 @@ pub fn State.add_heartbeat(edit self, next: Heartbeat) {
 
   if @last_heartbeat is some(last) {
     if next.is_older_than(last) { return }
-    if uptime.gap_between(last, next) is some(gap) { @gaps.insert(@gaps.size(), gap) }
+    if uptime.gap_between(last, next) is some(gap) {
+      @gaps.insert(@gaps.size(), @doubt_if_busy(gap))
+    }
+
     if uptime.clock_step_between(last, next) is some(step) {
       @clock_steps.insert(@clock_steps.size(), step)
     }
@@ -173,10 +180,21 @@ pub fn State.add_heartbeat(edit self, next: Heartbeat) {
   @last_heartbeat = next
 }
 
-spec fn State.has_upload_from(self, span: Span) -> Bool {
-  any (_, row) in @filings.entries() {
-    any _, upload in row.uploads { span.start < upload.began < span.end }
+// An intake that took an upload after its heartbeats had stopped was only stalled, and nobody knows
+// when it went down.
+fn State.doubt_if_busy(self, gap: Gap) -> Gap {
+  if gap.surely is some(down) and @has_upload_from(down) {
+    Gap { ..gap, surely: none }
+  } else {
+    gap
   }
+}
+
+// This reads every filing, so it's only for a start.
+fn State.has_upload_from(self, span: Span) -> Bool {
+  claim result == any (_, row) in @filings.entries() { row.has_upload_from(span) }
+
+  @filings.all().keys().any(id => @filings.get(id) is some(row) and row.has_upload_from(span))
 }
 
 pub fn State.uptime_record(self) -> uptime.Record {

@@ -120,3 +120,12 @@ test "a heartbeat that was overtaken makes no gap, and one from after a reboot d
   expect state.uptime_record().gaps.map(gap => (gap.cause, gap.possibly.start))
     == [(:first_start, at(0)), (:reboot, at(106))]
 }
+
+test "a gap stays sure unless an upload began in its sure part" {
+  (began, is_sure) = each((103, true), (104, false), (199, false), (200, true))
+  var state = State {}
+  state.add_heartbeat(beat("first", 100, 100))
+  state.filings.put((ann, "mine"), filing_with(began: began))
+  state.add_heartbeat(beat("second", 200, 5))
+  expect (state.uptime_record().gaps[1].surely is not none) == is_sure
+}
