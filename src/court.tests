@@ -53,3 +53,39 @@ test "rules with a slip in them are refused" {
   )
   expect example_with(was, now) fails e and "{e.reason}".contains(reason)
 }
+
+type Offset = Int where 0 <= it <= 30
+type Days = Int where 0 <= it <= 6
+
+// One weekday is always open. The offsets count from Monday 2028-02-14, so they cross a leap day.
+test "every last day is the one that a count along the calendar gives" (
+  closed: [Bool; 7],
+  open_weekday: Days,
+  holidays: List<Offset>,
+  due: Offset,
+  extra_days: Days,
+) {
+  days = List.filled_by(400, i => date("2028-02-14").plus_days(i) else panic("it's in 2029"))
+  closed_weekdays = List.filled_by(7, i => i).filter(i => closed[i] and i != open_weekday)
+  court = parse("""
+    \{
+      "time_zone": "UTC", "clerks": [], "outage": \{ "down_seconds": 1, "within_last_seconds": 1 },
+      "closed_weekdays": {json.encode(closed_weekdays.map(i => copy Weekday.all[i].name))},
+      "holidays": {json.encode(holidays.map(i => days[i]))},
+      "correction_days": {extra_days}, "exhibit_days": {extra_days},
+      "deadlines": \{ "answer": "{days[due]}" }
+    }
+    """)
+
+  open = List
+    .filled_by(400, i => i)
+    .filter(i => not closed_weekdays.has(i % 7) and not holidays.any(holiday => holiday == i))
+  from_due = open.filter(i => i >= due).map(i => days[i])
+  after_due = open.filter(i => i > due).map(i => days[i])
+  expect court.last_day_for_main("answer") == from_due[0]
+  expect court.last_day_for_exhibits(from_due[0]) == from_due[extra_days]
+  expect court.last_day_to_correct(moment("{days[due]}T23:59:59Z"))
+    == if extra_days == 0 { none } else { some(after_due[extra_days - 1]) }
+  expect court.deadline(from_due[0], moment("{from_due[2]}T12:00:00Z"))
+    == from_due[..3].map(day => moment("{day}T00:00:00Z") + 24h)
+}

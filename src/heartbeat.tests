@@ -1,6 +1,6 @@
 import io
 import server/scenarios { main_host, move_clock, set_disk_fault, wait, write_file }
-import ./scene { crash_for, intake, restart_after, with_intake }
+import ./scene { begin_upload, crash_for, intake, restart_after, with_intake }
 
 with scenarios
 
@@ -64,6 +64,15 @@ test "an intake whose socket has been removed is down, though it's still running
     expect intake("outages").stderr.contains("the intake can't be reached")
     crash_for(0s)
     expect outages() == ["the intake restarted, and was down for 57.5 s to 60.5 s"]
+  })
+}
+
+test "an intake that's shutting down is down, though it waits for an upload" {
+  with_intake(() => {
+    _connection = begin_upload("brief", 5, "he")
+    main_host().send_sigterm()  // This returns when the intake exits, 9.4 s later.
+    restart_after(20s)
+    expect outages() == ["the intake restarted, and was down for 26.9 s to 29.9 s"]
   })
 }
 
