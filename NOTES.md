@@ -6,16 +6,32 @@ SPEC.md is a short brief. These are the guesses that a court should confirm.
 
 1. **Who says when a filing is due?** The court does, in its rules file. A filer only names the
    deadline. One that the court hasn't listed goes to a clerk, and the filing is still taken.
-2. **When has a part arrived?** When its last byte has, and not its first.
+2. **When has a part arrived?** When the intake has read its last byte. So the intake's own slowness
+   counts against the filer, unless it amounts to a stall: a rush of 3 GB took it over 20 s. The
+   alternative is a clerk for every upload that began in time and ended late.
 3. **What does an outage earn?** If the intake was down for long enough shortly before a deadline,
-   the deadline moves to the next court day, and again if that day has such an outage too.
+   the deadline moves to the next court day, and again if that day has such an outage too. Extra
+   days for exhibits count from the original day, and could instead count from the new one.
 4. **Can any defective file hold a filing's place?** Yes, even an empty one, if the court grants a
    correction period. The receipt shows that the part was corrected.
 5. **What about a short crash right at the deadline?** It's judged by the court's threshold like any
    other, so a filer who couldn't connect may be late. One whose upload is on record as having begun
-   in time goes to a clerk. A court that excuses any downtime can set `down_seconds` to 1.
+   in time goes to a clerk. A court that excuses any downtime can set `down_seconds` to 1. The
+   same goes for a filer whose upload the intake couldn't put on record for 30 s, as on a full disk.
 6. **May a clerk overrule a sure mark?** Yes, as for a closure that's declared afterward, and even on
    their own filing. The receipt and every decision stay on record, and the latest decision stands.
+7. **What may one filer use?** Connections are shared out, but disk, memory and processor time aren't.
+   One user can fill the disk, or memory with filings of 32 KB each, or stall the intake by asking
+   for a large filing hundreds of times at once. Four users together can take every connection.
+   Quotas would stop that, but the court would have to choose them.
+8. **Should a fault after the deadline bring in a clerk?** It does for an upload that began in time
+   and was still running. So a filer who keeps one open until the next stall or restart gets a clerk,
+   and not a late mark. The alternative is to doubt an upload only from when the fault began.
+9. **Who ends the doubt about a clock?** Nobody can. If it's set a year ahead by mistake and put right
+   at once, nearly every filing for a year goes to a clerk, since the record can't tell which readings
+   were wrong. The alternative is to let a clerk vouch for the clock.
+10. **May a filer learn how many receipts came before theirs?** They can, since there's one series of
+    numbers. The alternative is a series for each filer.
 
 ## Rules that must always hold
 
@@ -59,13 +75,15 @@ SPEC.md is a short brief. These are the guesses that a court should confirm.
   overlaps a gap, or that began within a minute after a stall, and also as early as any such gap
   began. That can send a late filing to a clerk, and never makes it timely.
 - If the clock is set by more than 1 s, times may be off by that much either way. That applies to a
-  filing with no receipt yet, unless it both began and fell due more than a day after the change.
-  It includes when a defect was found, so the last day of a correction period can be in doubt too.
-- One user may have a quarter of the intake's connections. An intake with no room for a caller hangs up,
-  and `file` and `show` then try again for about a minute. That wait
-  isn't downtime unless a heartbeat is turned away too.
+  filing with no receipt yet, unless it both began and fell due more than a day after the later of
+  the clock's two readings. It includes when a defect was found, so the last day of a correction
+  period can be in doubt too. A clock that jumps forward across a reboot is believed.
+- Time zones come from the data that the program was built with, and not from the machine's.
+- One user may have a quarter of the intake's connections. An intake with no room for a caller hangs
+  up, and `file` and `show` then try again for about a minute. That wait isn't downtime unless
+  heartbeats are turned away too.
 - `file` waits up to a minute for the checks, which go on without it.
 - A part may have 1 GiB, a filing 100 parts and 1,000 uploads, and a filer 100,000 filings. A name or a
   reason may have 255 bytes. Nothing is ever deleted, and there's no quota on a filer's total bytes.
-- Receipts are numbered in one series, so a filer can tell how many were issued before theirs.
 - Any local user may connect. To narrow that, put the socket in a folder that only filers can enter.
+  Heartbeats connect as the intake's own user, so they don't notice a mode that keeps filers out.

@@ -34,7 +34,7 @@ pub fn keep_checking(folder: Folder, heart: Heart) {
 fn ready_filings() -> List<FilingId> {
   state = database.state()
   state.filings_with_work()
-    .filter(id => { not (Running.has_upload_to(id) and state.awaits_receipt(id)) })
+    .filter(id => not (Running.has_upload_to(id) and state.awaits_receipt(id)))
 }
 
 fn process(folder: Folder, heart: Heart, id: FilingId) {

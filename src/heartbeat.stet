@@ -20,7 +20,7 @@ pub fn start(socket: Path) -> Heart {
 }
 
 // A heartbeat takes a filer's own path, through the socket and into the store. So it's missed
-// whenever a filer would be turned away, even by a process that's still running.
+// when the intake takes no callers or can't save, even if the process is still running.
 pub fn Heart.beat(self) {
   claim before State.add_heartbeat(_, saved) { saved.run == @run and client.ping returned _ }
   claim if succeeds {
