@@ -9,6 +9,7 @@ import ./timeliness { Deadline, OutageRule }
 type RuleDate = Date where 2000 <= it.year <= 2999, "must be in the years 2000 to 2999"
 type CourtDays = Int where 0 <= it <= 365
 type SecondsOfDay = Int where 1 <= it <= 86_400
+type BusySeconds = Int where 0 <= it <= 3600
 
 type ClosingTime = TimeOfDay where it.ms_since_midnight() > 0, "must be left out for midnight"
 
@@ -26,6 +27,7 @@ data Rules {
   correction_days: CourtDays,
   exhibit_days: CourtDays,
   outage: OutageSetting,
+  busy_seconds: BusySeconds = 60,
   clerks: List<u32>,
   deadlines: Map<Text, RuleDate>,
 }
@@ -57,6 +59,9 @@ pub fn Court.outage_rule(self) -> OutageRule {
     threshold: @rules.outage.down_seconds * 1s,
   }
 }
+
+// How long a busy intake may have kept a filer waiting, with nothing on record to show it.
+pub fn Court.longest_wait(self) -> Duration { @rules.busy_seconds * 1s }
 
 // ## The last day for each thing
 

@@ -54,6 +54,20 @@ test "rules with a slip in them are refused" {
   expect example_with(was, now) fails e and "{e.reason}".contains(reason)
 }
 
+fn with_busy_seconds(value: Str) -> Court {
+  example_with(`"clerks"`, "\"busy_seconds\": {value}, \"clerks\"")
+}
+
+test "busy_seconds is a whole number up to an hour, and a minute if it's left out" {
+  expect parse(example).longest_wait() == 1m
+  for seconds in [0, 300, 3600] {
+    expect with_busy_seconds("{seconds}").longest_wait() == seconds * 1s
+  }
+
+  expect with_busy_seconds(each("-1", "3601", "1.5", `"60"`, "null", "true", "[]")) fails e
+    and "{e.reason}".contains("busy_seconds")
+}
+
 type Offset = Int where 0 <= it <= 30
 type Days = Int where 0 <= it <= 6
 
