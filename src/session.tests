@@ -3,7 +3,7 @@
 import net
 import sockets { Credentials, Sockets }
 import tasks
-import server/scenarios { CommandResult, wait, write_file }
+import server/scenarios { CommandResult, start_command, wait, write_file }
 import ./main
 import ./scene { begin_upload, intake, receipt, reply_on }
 
@@ -176,6 +176,28 @@ test "however large a rush is, everyone in it is filed in time" (sizes: [PartCou
     for result in tasks.map(commands, command => intake(command)) {
       expect result.exit_code == 0 and result.stdout.contains("Marked: timely (every part arrived")
     }
+  })
+}
+
+test "a filer who starts in time, and is kept waiting past the cutoff, isn't marked late" {
+  with_users(() => {
+    wait(108500ms)
+
+    // A crowd fills the intake from a second before the cutoff, too briefly for a stall.
+    crowd = List.filled_by(max_connections, i => {
+      Login.switch_to(u32(2000 + i))
+      connection = begin_upload("brief", 5, "h")
+      wait(1ms)
+      connection
+    })
+
+    Login.switch_to(ann)
+    filer = start_command("-s socket file mine --deadline answer brief")
+    wait(1500ms)
+    _ = take crowd
+    expect filer.wait_for_exit(1m) == 0
+    expect not intake("outages").stdout.contains("stalled")
+    expect receipt().assessment.ground.mark == :needs_clerk
   })
 }
 
