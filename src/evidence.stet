@@ -17,12 +17,8 @@ pub spec fn bears_out(
 ) -> Bool {
   main_day = court.last_day_for_main(filing.cover.deadline) else return mark is :needs_clerk
   known = of(filing, court, main_day, record, now)
-  rule = court.outage_rule()
-  could_be_timely = any truth: History { known.allows(truth) and timeliness.is_timely(truth, rule) }
-  could_be_late = any truth: History {
-    known.allows(truth) and not timeliness.is_timely(truth, rule)
-  }
-
+  could_be_timely = known.could_be(true, court.longest_wait())
+  could_be_late = known.could_be(false, court.longest_wait())
   match mark {
     :timely => not could_be_late
     :late => not could_be_timely
@@ -58,6 +54,36 @@ pub spec fn Evidence.allows(self, truth: History) -> Bool {
     and every i in 0..@gaps.size { @allows_outage(@gaps[i], truth.outages[i]) }
     and truth.parts.size == names.size
     and every i in 0..names.size { @allows_part(names[i], truth.parts[i]) }
+}
+
+// Whether the filing could have been timely, or else late, if the intake may have kept the filer
+// waiting for up to `wait`.
+pub spec fn Evidence.could_be(self, timely: Bool, wait: Duration) -> Bool {
+  any seen: History {
+    @allows(seen) and any truth: History {
+      is_before_wait(truth, seen, wait) and timeliness.is_timely(truth, @court.outage_rule()) == timely
+    }
+  }
+}
+
+// ## Waiting
+
+// The two are the same, except that in `truth` each file may have come up to `wait` earlier.
+pub spec fn is_before_wait(truth: History, seen: History, wait: Duration) -> Bool {
+  truth.outages == seen.outages
+    and truth.parts.size == seen.parts.size
+    and every i in 0..seen.parts.size { is_part_before_wait(truth.parts[i], seen.parts[i], wait) }
+}
+
+spec fn is_part_before_wait(truth: Part, seen: Part, wait: Duration) -> Bool {
+  truth.deadline == seen.deadline
+    and seen.arrived - wait <= truth.arrived <= seen.arrived
+    and match (truth.correction, seen.correction) {
+      (some(made), some(noted)) => made.deadline == noted.deadline
+        and noted.original_arrived - wait <= made.original_arrived <= noted.original_arrived
+      (none, none) => true
+      else => false
+    }
 }
 
 // ## The clock

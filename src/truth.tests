@@ -11,14 +11,16 @@ import ./timeliness { Mark }
 import ./uptime { ClockStep, Gap, Record }
 
 // Every day is a court day, and ends at midnight.
-const rules: Str = """
-  \{
-    "time_zone": "UTC", "closed_weekdays": [], "holidays": [], "clerks": [],
-    "correction_days": 1, "exhibit_days": 1,
-    "outage": \{ "down_seconds": 600, "within_last_seconds": 1800 },
-    "deadlines": \{ "26-cv-0417/answer": "2027-01-19" }
-  }
-  """
+fn court_allowing(longest_wait: Int) -> court.Court {
+  court.parse("""
+    \{
+      "time_zone": "UTC", "closed_weekdays": [], "holidays": [], "clerks": [],
+      "correction_days": 1, "exhibit_days": 1, "busy_seconds": {longest_wait * 60},
+      "outage": \{ "down_seconds": 600, "within_last_seconds": 1800 },
+      "deadlines": \{ "26-cv-0417/answer": "2027-01-19" }
+    }
+    """)
+}
 
 const day = 24 * 60
 
@@ -53,10 +55,11 @@ fn Truth.mark(self) -> Mark {
 
 // ## What the intake saw
 
-// With no faults, the evidence is exact.
+// With no faults and no waits, the evidence is exact.
 type World {
   rng: Rng,
   has_faults: Bool,
+  longest_wait: Int,
   clock_error: Int = 0,
   truth: Truth = Truth {},
   filing: Filing = brief_with_exhibit(),
@@ -87,9 +90,9 @@ fn World.crash_before(edit self, cutoff: Int) {
   })
 }
 
-// A fault may make the document come later than it would have.
+// A busy intake or a fault may make the document come later than it would have.
 fn World.send(edit self, part: Str, contents: Str, sent: Int) {
-  seen = @misread(sent)
+  seen = @misread(sent) + @pick(0, @longest_wait)
   fault = if @has_faults { @pick(0, 7) } else { 0 }
   delay = if 1 <= fault <= 4 { @pick(1, 9) } else { 0 }
   if fault is 1 | 2 {
@@ -129,8 +132,8 @@ fn World.add_part(edit self, part: Str, due: Int) {
   @truth.parts.push(TruePart { due, sent, original })
 }
 
-fn make_world(seed: Int, has_faults: Bool) -> World {
-  var world = World { rng: random.new(seed), has_faults }
+fn make_world(seed: Int, has_faults: Bool, longest_wait: Int) -> World {
+  var world = World { rng: random.new(seed), has_faults, longest_wait }
   for _ in 0..2 {
     if has_faults and world.pick(0, 1) == 0 { world.set_clock() }
   }
@@ -149,31 +152,33 @@ fn World.mark(self, rulebook: court.Court) -> Mark {
 }
 
 // Returns the true mark and the intake's, in each of many worlds.
-fn marks(has_faults: Bool) -> List<(Mark, Mark)> {
-  rulebook = court.parse(rules)
+fn marks(has_faults: Bool, longest_wait: Int) -> List<(Mark, Mark)> {
+  rulebook = court_allowing(longest_wait)
   List.filled_by(4000, seed => {
-    world = make_world(seed, has_faults)
+    world = make_world(seed, has_faults, longest_wait)
     (world.truth.mark(), world.mark(rulebook))
   })
 }
 
 test "exact evidence gets the true mark, and never needs a clerk" {
-  found = marks(has_faults: false)
+  found = marks(has_faults: false, longest_wait: 0)
   expect found.find_where(((truth, mark)) => mark != truth) is none
   for kind in [Mark.timely, :late] { expect found.count(((_, mark)) => mark == kind) > 400 }
 }
 
 test "whatever was hidden from the intake, a sure mark is the true one" {
-  found = marks(has_faults: true)
+  (has_faults, longest_wait) = each((true, 0), (false, 3), (true, 3))
+  found = marks(has_faults, longest_wait)
   expect found.find_where(((truth, mark)) => mark != truth and mark != :needs_clerk) is none
   for kind in Mark.all { expect found.count(((_, mark)) => mark == kind) > 400 }
 }
 
 // The proof of this leaves out a gap that comes with a change of the clock.
 test "a restart during which the clock was set never makes a filing late" {
-  rulebook = court.parse(rules)
+  longest_wait = each(0, 3)
+  rulebook = court_allowing(longest_wait)
   for seed in 0..2000 {
-    var world = make_world(seed, has_faults: true)
+    var world = make_world(seed, has_faults: true, longest_wait: longest_wait)
     before = world.mark(rulebook)
     world.crash_before(world.pick(0, 3) * day)
     world.set_clock()
