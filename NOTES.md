@@ -6,9 +6,7 @@ SPEC.md is a short brief. These are the guesses that a court should confirm.
 
 1. **Who says when a filing is due?** The court does, in its rules file. A filer only names the
    deadline. One that the court hasn't listed goes to a clerk, and the filing is still taken.
-2. **When has a part arrived?** When the intake has read its last byte. So the intake's own slowness
-   counts against the filer, unless it amounts to a stall: a rush of 3 GB took it over 20 s. The
-   alternative is a clerk for every upload that began in time and ended late.
+2. **When has a part arrived?** Settled: see the rules on `busy_seconds` below.
 3. **What does an outage earn?** If the intake was down for long enough shortly before a deadline,
    the deadline moves to the next court day, and again if that day has such an outage too. Extra
    days for exhibits count from the original day, and could instead count from the new one.
@@ -44,10 +42,17 @@ SPEC.md is a short brief. These are the guesses that a court should confirm.
    or late only if that's so however the doubt is resolved.
 5. More downtime on record never turns my timely filing into a late one.
 6. Only I and the clerks can see my filing, only I can add to it, and only a clerk can decide it.
+7. A wait of up to `busy_seconds` never gets me marked late, and that allowance never makes a filing
+   timely without a clerk.
 
 ## Other rules
 
 - A filing's deadline and list of parts are fixed by its first upload. A part is named after its file.
+- A part has arrived when the intake has read its last byte.
+- Each time at which a file arrived, or might have but for a fault, may really have been up to
+  `busy_seconds` earlier, on top of any doubt about the clock. That goes for exhibits, defective files,
+  corrections and `show`'s "If completed now". It's only given as the reason for a filing that would
+  otherwise be late, and it changes no saved time.
 - A listed file that can't be read is reported, and the others are still sent.
 - An upload that breaks off doesn't count, and has to be sent from its start. It's noted on the filing.
 - If the intake saved a part's arrival but lost its bytes, the same bytes keep that time whenever

@@ -4,7 +4,7 @@ import ./court { Court }
 import ./evidence { Evidence }
 import ./filing { Filing, Label, Upload }
 import ./span { Span }
-import ./timeliness { Assessment, Correction, History, Part }
+import ./timeliness { Assessment, Correction, Ground, History, Part }
 import ./uptime { ClockStep, Gap }
 
 // A clock that had to be set may have been wrong before, or be wrong after. So a step puts in doubt
@@ -20,6 +20,14 @@ data Bounds { best: History, worst: History }
 pub fn assess(filing: Filing, court: Court, record: uptime.Record, now: Moment) -> Assessment {
   claim evidence.bears_out(result.ground.mark, filing, court, record, now)
 
+  // A wait is the reason just when the filing is surely late without one, and not with one.
+  claim if court.last_day_for_main(filing.cover.deadline) is some(main_day) {
+    known = evidence.of(filing, court, main_day, record, now)
+    not known.is_coherent()
+      or (result.ground is :unsure_wait)
+        == (known.could_be(true, court.longest_wait()) and not known.could_be(true, 0s))
+  }
+
   // Whoever beat every cutoff is told so, and nobody else is.
   claim if court.last_day_for_main(filing.cover.deadline) is some(main_day) {
     known = evidence.of(filing, court, main_day, record, now)
@@ -29,18 +37,26 @@ pub fn assess(filing: Filing, court: Court, record: uptime.Record, now: Moment) 
   last_day = court.last_day_for_main(filing.cover.deadline)
     else return Assessment { due: none, ground: :unlisted_deadline }
   Bounds { best, worst } = bounds(filing, court, last_day, record, now)
-  rule = court.outage_rule()
-  prove every truth: History {
-    if evidence.of(filing, court, last_day, record, now).allows(truth) {
-      (not timeliness.is_timely(worst, rule) or timeliness.is_timely(truth, rule))
-        and (not timeliness.is_timely(truth, rule) or timeliness.is_timely(best, rule))
+  ground = timeliness.judge(best, worst, court.outage_rule(), court.longest_wait())
+  prove evidence.bears_out(ground.mark, filing, court, record, now) by {
+    if court.last_day_for_main(filing.cover.deadline) is some(day) {
+      prove identical(day, last_day)
+      prove every seen: History {
+        evidence.of(filing, court, day, record, now).allows(seen)
+          == evidence.of(filing, court, last_day, record, now).allows(seen)
+      }
+
+      judgment_is_borne_out(
+        evidence.of(filing, court, day, record, now),
+        best,
+        worst,
+        court.longest_wait(),
+        ground,
+      )
     }
-  } by {
-    timeliness.better_stays_timely(best, truth, rule)
-    timeliness.better_stays_timely(truth, worst, rule)
   }
 
-  Assessment { due: court.cutoff(last_day), ground: timeliness.judge(best, worst, rule) }
+  Assessment { due: court.cutoff(last_day), ground }
 }
 
 // Returns when a part is due, or when its correction period ends if that's later.
@@ -235,6 +251,82 @@ fn shortest(gap: Gap, doubt: Duration) -> Span {
   gap.surely?.widened(-doubt) else Span { start: gap.possibly.end, end: gap.possibly.end }
 }
 
+// ## Why two histories are enough
+
+proof fn judgment_is_borne_out(
+  known: Evidence,
+  best: History,
+  worst: History,
+  wait: Duration,
+  ground: Ground,
+) {
+  spec rule = known.court.outage_rule()
+
+  require wait >= 0s
+  require every seen: History {
+    if known.allows(seen) {
+      timeliness.is_no_worse(best, seen) and timeliness.is_no_worse(seen, worst)
+    }
+  }
+
+  require if known.is_coherent() { known.allows(best) and known.allows(worst) }
+  require ground == timeliness.judge(best, worst, rule, wait)
+
+  claim if ground.mark is :timely { not known.could_be(false, wait) }
+  claim if ground.mark is :late { not known.could_be(true, wait) }
+  claim if ground.mark is :needs_clerk and known.is_coherent() {
+    known.could_be(true, wait) and known.could_be(false, wait)
+  }
+
+  claim if known.is_coherent() {
+    (ground is :unsure_wait) == (known.could_be(true, wait) and not known.could_be(true, 0s))
+  }
+
+  extremes_decide(known, best, worst, wait)
+  extremes_decide(known, best, worst, 0s)
+  timeliness.earlier_stays_timely(best, rule, wait)
+  timeliness.earlier_stays_timely(best, rule, 0s)
+  if known.is_coherent() { timeliness.better_stays_timely(best, worst, rule) }
+}
+
+// To learn what a filing could have been, it's enough to judge its best and its worst history.
+proof fn extremes_decide(known: Evidence, best: History, worst: History, wait: Duration) {
+  spec rule = known.court.outage_rule()
+
+  require wait >= 0s
+  require every seen: History {
+    if known.allows(seen) {
+      timeliness.is_no_worse(best, seen) and timeliness.is_no_worse(seen, worst)
+    }
+  }
+
+  claim if known.could_be(true, wait) { timeliness.is_timely(best.earlier_by(wait), rule) }
+  claim if known.could_be(false, wait) { not timeliness.is_timely(worst, rule) }
+  claim if known.allows(best) and timeliness.is_timely(best.earlier_by(wait), rule) {
+    known.could_be(true, wait)
+  }
+
+  claim if known.allows(worst) and not timeliness.is_timely(worst, rule) {
+    known.could_be(false, wait)
+  }
+
+  prove every seen: History {
+    every truth: History {
+      if known.allows(seen) and evidence.is_before_wait(truth, seen, wait) {
+        (not timeliness.is_timely(worst, rule) or timeliness.is_timely(truth, rule))
+          and (not timeliness.is_timely(truth, rule)
+            or timeliness.is_timely(best.earlier_by(wait), rule))
+      }
+    }
+  } by {
+    timeliness.better_stays_timely(best.earlier_by(wait), truth, rule)
+    timeliness.better_stays_timely(truth, worst, rule)
+  }
+
+  prove evidence.is_before_wait(best.earlier_by(wait), best, wait)
+  prove evidence.is_before_wait(worst, worst, wait)
+}
+
 // ## More downtime
 
 // New gaps never take away a timely mark, and never bring about a late one.
@@ -258,6 +350,11 @@ pub proof fn more_gaps_never_hurt(
     more_gaps_widen_bounds(filing, court, day, record, more, now)
     timeliness.more_downtime_stays_timely(wider.worst, was.worst, court.outage_rule())
     timeliness.more_downtime_stays_timely(wider.best, was.best, court.outage_rule())
+    timeliness.more_downtime_stays_timely(
+      wider.best.earlier_by(court.longest_wait()),
+      was.best.earlier_by(court.longest_wait()),
+      court.outage_rule(),
+    )
   }
 }
 

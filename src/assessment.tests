@@ -1,14 +1,18 @@
 import ./samples { add_upload, arrive, brief_with_exhibit, deliver, fail_checks, pass_checks }
-import ./timeliness { Ground }
 import ./uptime { ClockStep, Record }
 
 const example: [u8] = embed "../examples/court.json"
+const never_busy: List<u8> = with_busy_seconds(0)
+
+fn with_busy_seconds(seconds: Int) -> List<u8> {
+  example.replace(`"clerks"`, "\"busy_seconds\": {seconds}, \"clerks\"")
+}
 
 // The samples are due at midnight on Tuesday 2027-01-19, in New York. Ten minutes of downtime in
 // the last two hours move that by a day, and there are two days for corrections.
 fn due() -> Moment { Moment.from_seconds(1_800_421_200) }
 
-fn ground(filing: Filing, record: Record = Record {}, rules: [u8] = example) -> Ground {
+fn ground(filing: Filing, record: Record = Record {}, rules: [u8] = never_busy) -> Ground {
   assess(filing, court.parse(rules), record, due() + 1000h).ground
 }
 
@@ -54,7 +58,7 @@ test "a deadline that the court hasn't listed goes to a clerk" {
 }
 
 test "an exhibit has only the extra days that the court gives it" {
-  one_more_day = example.replace(`"exhibit_days": 0`, `"exhibit_days": 1`)
+  one_more_day = never_busy.replace(`"exhibit_days": 0`, `"exhibit_days": 1`)
   var filing = brief_with_exhibit()
   accept(edit filing, "brief", -1m)
   expect ground(filing, rules: one_more_day) == :missed
@@ -186,6 +190,75 @@ test "a clock that was set can put in doubt which day a defect was found on" {
   fail_checks(edit filing, "brief", "broken", due() + found)
   expect ground(filing, clock_set_by(5m)) == expected
 }
+
+// ## A busy intake
+
+test "a filing that's late by no more than a minute goes to a clerk" {
+  (arrived, expected) = each(
+    (0s, Ground.in_time),
+    (1s, Ground.unsure_wait),
+    (60s, Ground.unsure_wait),
+    (60s + 1us, Ground.missed),
+    (61s, Ground.missed),
+  )
+  expect ground(with_brief_at(arrived), rules: example) == expected
+}
+
+test "an exhibit may have waited too, and no longer than the main document" {
+  (arrived, expected) = each((60s, Ground.unsure_wait), (120s, Ground.missed))
+  var filing = brief_with_exhibit()
+  accept(edit filing, "brief", 30s)
+  accept(edit filing, "exhibit", arrived)
+  expect ground(filing, rules: example) == expected
+}
+
+test "the court says how long a wait may have been" {
+  (seconds, arrived, expected) =
+    each((0, 1s, Ground.missed), (300, 300s, Ground.unsure_wait), (300, 301s, Ground.missed))
+  expect ground(with_brief_at(arrived), rules: with_busy_seconds(seconds)) == expected
+}
+
+test "a defective file may have waited, and so may its correction" {
+  (original, corrected, expected) = each(
+    (30s, 12h, Ground.unsure_wait),
+    (61s, 12h, Ground.missed),
+    (-12h, 48h + 30s, Ground.unsure_wait),
+    (-12h, 48h + 61s, Ground.missed),
+    (60s, 72h + 60s, Ground.unsure_wait),
+  )
+  var filing = with_brief_at(corrected)
+  deliver(edit filing, "brief", "broken", due() + original)
+  fail_checks(edit filing, "brief", "broken", due() + original)
+  expect ground(filing, rules: example) == expected
+}
+
+test "a wait is allowed for at a deadline that an outage has moved" {
+  outage = crash(-1h, -1h + 703s)
+  expect ground(with_brief_at(30s), outage, example) == :extended
+  expect ground(with_brief_at(24h + 30s), outage, example) == :unsure_wait
+}
+
+test "a wait adds to the doubt about the clock, and keeps its reason" {
+  (arrived, expected) = each(
+    (-5m, Ground.in_time),
+    (5m, Ground.unsure_arrival),
+    (6m, Ground.unsure_wait),
+    (6m + 1us, Ground.missed),
+  )
+  expect ground(with_brief_at(arrived), clock_set_by(each(-5m, 5m)), example) == expected
+}
+
+test "an upload that a fault cut short may have waited, and one that the filer dropped doesn't count" {
+  (began, expected) = each((60s, Ground.unsure_wait), (61s, Ground.missed))
+  var interrupted = with_brief_at(1h), dropped = with_brief_at(1h)
+  begun = Upload { part: "brief", began: due() + began, progress: :under_way }
+  add_upload(edit interrupted, begun)
+  add_upload(edit dropped, Upload { ..begun, progress: :broke_off(begun.began, 100) })
+  expect ground(interrupted, rules: example) == expected
+  expect ground(dropped, rules: example) == :missed
+}
+
+// ## Any evidence
 
 type Minutes = Int where -3000 <= it <= 6000
 

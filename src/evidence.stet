@@ -59,9 +59,11 @@ pub spec fn Evidence.allows(self, truth: History) -> Bool {
 // Whether the filing could have been timely, or else late, if the intake may have kept the filer
 // waiting for up to `wait`.
 pub spec fn Evidence.could_be(self, timely: Bool, wait: Duration) -> Bool {
+  opaque
   any seen: History {
     @allows(seen) and any truth: History {
-      is_before_wait(truth, seen, wait) and timeliness.is_timely(truth, @court.outage_rule()) == timely
+      is_before_wait(truth, seen, wait)
+        and timeliness.is_timely(truth, @court.outage_rule()) == timely
     }
   }
 }

@@ -17,6 +17,14 @@ fn file_now() -> Ground {
   receipt().assessment.ground
 }
 
+// Runs a scene in which the court allows for no wait, from a few seconds after the start.
+fn with_no_allowance(story: fn()) {
+  with_intake(() => {
+    write_file("court.json", scene.with_busy_seconds(0))
+    story()
+  })
+}
+
 // The times' fractions depend on the simulation.
 fn without_milliseconds(text: Str) -> Text {
   text.split_text(" GMT").map(piece => piece.cut_last('.').0).join(" GMT")
@@ -48,7 +56,7 @@ test "a package that's filed in time gets its receipt, and the same one ever aft
 }
 
 test "a package is late if an exhibit is" {
-  with_intake(() => {
+  with_no_allowance(() => {
     write_file("brief.pdf", pdf)
     expect intake(file_both).stdout.contains("If completed now: timely")
     wait(2m)
@@ -57,9 +65,39 @@ test "a package is late if an exhibit is" {
   })
 }
 
+test "a package that may have waited for a busy intake goes to a clerk" {
+  mark = "needs a clerk's decision (it depends on how long a busy intake kept the filer waiting)"
+  with_intake(() => {
+    write_file("brief.pdf", pdf)
+    expect intake(file_both).exit_code == 1
+    wait(179s)
+    expect intake("show mine").stdout.contains("If completed now: {mark}\n")
+    expect file_now() == :unsure_wait and second(receipt().lines[1].arrival.at) == 179
+    expect intake("show mine").stdout.contains("Marked: {mark}\n")
+    expect intake("list --undecided").stdout == "0/mine\tanswer\tneeds a clerk's decision\n"
+  })
+}
+
+test "a new busy_seconds leaves a receipt as it is, and a mistaken one is ignored" {
+  with_no_allowance(() => {
+    wait(121s)
+    expect file_now() == :missed
+    late = intake("show mine")
+
+    write_file("court.json", scene.with_busy_seconds(300))
+    wait(10s)
+    write_file("court.json", scene.with_busy_seconds(each(-1, 3601)))
+    wait(287s)
+    expect intake("file second --deadline answer photo").stdout.contains("a busy intake")
+    wait(2s)
+    expect intake("file third --deadline answer photo").stdout.contains("Marked: late")
+    expect intake("show mine") == late
+  })
+}
+
 test "a correction keeps the original's time for two court days, which skip the holiday" {
   (delay, expected) = each((71h, Ground.corrected), (73h, Ground.missed))
-  with_intake(() => {
+  with_no_allowance(() => {
     write_file("brief.pdf", truncated_pdf)
     write_file("photo", "hello")
     expect intake(file_both).stdout.contains("is missing), due 2027-03-04 09:02:00.000 GMT")
@@ -80,7 +118,7 @@ test "a correction keeps the original's time for two court days, which skip the 
 test "whenever the crash came, the mark agrees with how long the intake was really down" {
   tenths = each(0, 250, 285, 295, 299, 301, 305, 315, 325, 340, 800)
   down = tenths * 100ms
-  with_intake(() => {
+  with_no_allowance(() => {
     wait(30s + each(0ms, 450ms))
     crash_for(down)
     wait(2m - down)
@@ -133,7 +171,7 @@ test "an upload that the filer gives up on during a freeze goes to a clerk" {
 }
 
 test "an upload that the filer keeps open over the deadline doesn't excuse a late one" {
-  with_intake(() => {
+  with_no_allowance(() => {
     wait(115s)
     placeholder = begin_upload("brief", 5, "")
     wait(10s)
@@ -164,7 +202,7 @@ data Attempt { start: Seconds, length: Seconds, is_finished: Bool }
 test "with no fault, nothing that a filer does brings in a clerk" (drawn: [Attempt; 3]) {
   set_time_limit(120s)
   attempts = drawn[..] + [Attempt { start: 15, length: 0, is_finished: true }]
-  with_intake(() => {
+  with_no_allowance(() => {
     wait(110s)
     _ = tasks.map(attempts, attempt => {
       _ = tasks.sleep(attempt.start * 1s)

@@ -14,10 +14,15 @@ test "new rules take effect with no outage, and broken ones don't" {
 }
 
 test "the intake doesn't start with broken rules" {
+  (broken, reason): (Text, Str) = each(
+    (rules.replace("London", "Londres"), "there's no time zone named Europe/Londres"),
+    (scene.with_busy_seconds(-1), "busy_seconds"),
+    (scene.with_busy_seconds(3601), "busy_seconds"),
+  )
   with_intake(() => {
-    write_file("bad.json", rules.replace("London", "Londres"))
+    write_file("bad.json", broken)
     result = intake("serve --data other --rules bad.json")
     expect result.exit_code == 1
-    expect result.stderr.contains("there's no time zone named Europe/Londres")
+    expect result.stderr.contains(reason)
   })
 }

@@ -23,6 +23,10 @@ pub const rules: Str = """
   }
   """
 
+pub fn with_busy_seconds(seconds: Int) -> Text {
+  rules.replace(`"clerks"`, "\"busy_seconds\": {seconds}, \"clerks\"")
+}
+
 // Runs a scene beside an intake that has just started.
 pub fn with_intake(scene: fn()) { with_program(main.main, "", scene) }
 

@@ -30,6 +30,7 @@ pub table Ground    | mark: Mark   | text: Str {
   missed            | :late        | "a part arrived after its deadline"
   unsure_outage     | :needs_clerk | "it depends on how long the intake was down"
   unsure_arrival    | :needs_clerk | "it depends on when a part would have arrived, but for a fault"
+  unsure_wait       | :needs_clerk | "it depends on how long a busy intake kept the filer waiting"
   unlisted_deadline | :needs_clerk | "the court's rules don't list this deadline"
 }
 
@@ -63,10 +64,17 @@ fn is_excused(cutoff: Moment, outages: [Span], rule: OutageRule) -> Bool {
 
 // ## Doubt
 
-// Judges a filing whose true history is somewhere between the best and the worst for the filer.
-pub fn judge(best: History, worst: History, rule: OutageRule) -> Ground {
+// Judges a filing whose history is somewhere between the best and the worst for the filer, apart
+// from up to `wait` for which a busy intake may have held up each file.
+pub fn judge(best: History, worst: History, rule: OutageRule, wait: Duration) -> Ground {
   claim (result.mark is :timely) == is_timely(worst, rule)
-  claim (result.mark is :needs_clerk) == (is_timely(best, rule) and not is_timely(worst, rule))
+  claim (result is :unsure_arrival | :unsure_outage)
+    == (is_timely(best, rule) and not is_timely(worst, rule))
+  claim (result is :missed | :unsure_wait) == not (is_timely(best, rule) or is_timely(worst, rule))
+  claim if result is :missed | :unsure_wait {
+    (result is :unsure_wait) == is_timely(best.earlier_by(wait), rule)
+  }
+
   claim if rule.threshold > 0s {
     (result is :in_time) == every part in worst.parts { beats_every_cutoff(part) }
   }
@@ -76,9 +84,22 @@ pub fn judge(best: History, worst: History, rule: OutageRule) -> Ground {
     return if is_timely(History { ..worst, outages: [] }, rule) { :corrected } else { :extended }
   }
 
-  if not is_timely(best, rule) { return :missed }
+  if not is_timely(best, rule) {
+    return if is_timely(best.earlier_by(wait), rule) { :unsure_wait } else { :missed }
+  }
+
   with_earliest_arrivals = History { ..worst, parts: best.parts }
   if is_timely(with_earliest_arrivals, rule) { :unsure_arrival } else { :unsure_outage }
+}
+
+pub fn History.earlier_by(self, wait: Duration) -> History {
+  History { parts: @parts.map(part => part.earlier_by(wait)), outages: @outages }
+}
+
+fn Part.earlier_by(self, wait: Duration) -> Part {
+  correction =
+    @correction.map(made => Correction { ..made, original_arrived: made.original_arrived - wait })
+  Part { arrived: @arrived - wait, deadline: @deadline, correction }
 }
 
 pub spec fn beats_every_cutoff(part: Part) -> Bool {
@@ -111,19 +132,45 @@ pub proof fn doubt_goes_to_a_clerk(
   truth: History,
   worst: History,
   rule: OutageRule,
+  wait: Duration,
 ) {
-  require is_no_worse(best, truth) and is_no_worse(truth, worst)
-  claim if judge(best, worst, rule).mark is :timely { is_timely(truth, rule) }
-  claim if judge(best, worst, rule).mark is :late { not is_timely(truth, rule) }
+  require is_no_worse(best.earlier_by(wait), truth) and is_no_worse(truth, worst)
+  claim if judge(best, worst, rule, wait).mark is :timely { is_timely(truth, rule) }
+  claim if judge(best, worst, rule, wait).mark is :late { not is_timely(truth, rule) }
 
   better_stays_timely(truth, worst, rule)  // If the worst is timely, so is the truth.
-  better_stays_timely(best, truth, rule)   // If the best is late, so is the truth.
+  better_stays_timely(best.earlier_by(wait), truth, rule)  // If the best is late, so is the truth.
+}
+
+// Allowing for a wait only ever turns a late mark into a question for a clerk.
+pub proof fn wait_changes_only_late(
+  best: History,
+  worst: History,
+  rule: OutageRule,
+  wait: Duration,
+) {
+  claim if judge(best, worst, rule, 0s) returns plain
+      and judge(best, worst, rule, wait) returns allowing {
+    plain is not :unsure_wait
+      and (allowing == plain or (plain is :missed and allowing is :unsure_wait))
+  }
 }
 
 // Nobody is hurt by arriving earlier, or by a longer outage.
 pub proof fn better_stays_timely(better: History, worse: History, rule: OutageRule) {
   require is_no_worse(better, worse)
   claim if is_timely(worse, rule) { is_timely(better, rule) }
+}
+
+// Nobody is hurt by allowing for a wait, and a wait of nothing changes nothing.
+pub proof fn earlier_stays_timely(history: History, rule: OutageRule, wait: Duration) {
+  require wait >= 0s
+  claim if is_timely(history, rule) { is_timely(history.earlier_by(wait), rule) }
+  claim if wait == 0s {
+    is_timely(history, rule) == is_timely(history.earlier_by(wait), rule)
+  }
+
+  better_stays_timely(history.earlier_by(wait), history, rule)
 }
 
 // In `a` no part came later, and `b`'s outages were followed by others.

@@ -16,7 +16,7 @@ fn correcting(original: Int, seconds: Int) -> Part {
 
 fn judge_exactly(parts: List<Part>, outages: List<Span> = []) -> Ground {
   history = History { parts, outages }
-  judge(history, history, rule)
+  judge(history, history, rule, 0s)
 }
 
 test "a filing is as late as its latest part, and a tie goes to the filer" {
@@ -54,10 +54,10 @@ test "doubt about an outage needs a clerk only if it matters" {
   )
   best = History { parts: [arriving(seconds)], outages: [down(950, 950 + longest)] }
   worst = History { ..best, outages: [down(950, 950 + shortest)] }
-  expect judge(best, worst, rule) == expected
+  expect judge(best, worst, rule, 0s) == expected
 }
 
 test "doubt about an arrival needs a clerk" {
   best = History { parts: [arriving(999)], outages: [] }
-  expect judge(best, History { ..best, parts: [arriving(1001)] }, rule) == :unsure_arrival
+  expect judge(best, History { ..best, parts: [arriving(1001)] }, rule, 0s) == :unsure_arrival
 }

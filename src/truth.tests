@@ -167,7 +167,7 @@ test "exact evidence gets the true mark, and never needs a clerk" {
 }
 
 test "whatever was hidden from the intake, a sure mark is the true one" {
-  (has_faults, longest_wait) = each((true, 0), (false, 3), (true, 3))
+  (has_faults, longest_wait) = each((true, 0), (false, 4), (true, 4))
   found = marks(has_faults, longest_wait)
   expect found.find_where(((truth, mark)) => mark != truth and mark != :needs_clerk) is none
   for kind in Mark.all { expect found.count(((_, mark)) => mark == kind) > 400 }
@@ -175,7 +175,7 @@ test "whatever was hidden from the intake, a sure mark is the true one" {
 
 // The proof of this leaves out a gap that comes with a change of the clock.
 test "a restart during which the clock was set never makes a filing late" {
-  longest_wait = each(0, 3)
+  longest_wait = each(0, 4)
   rulebook = court_allowing(longest_wait)
   for seed in 0..2000 {
     var world = make_world(seed, has_faults: true, longest_wait: longest_wait)
