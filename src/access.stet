@@ -14,7 +14,7 @@ pub spec fn may_be_told(court: Court, caller: u32, reply: Reply) -> Bool {
     :status(status) => may_see(court, caller, status.id)
     :listing(page) => every summary in page.filings { may_see(court, caller, summary.id) }
       and (if page.next is some(id) { may_see(court, caller, id) } else { true })
-    :stored(_) | :outages(_) | :pong | :refused(_) => true
+    :stored(_) | :vouched(_) | :outages(_) | :pong | :refused(_) => true
   }
 }
 

@@ -6,8 +6,10 @@ import json
 import net
 import streams
 import system
-import ./filing { Arrival }
-import ./protocol { FilingName, Order, Outages, PartHeader, Query, Reply, Request, Status, Summary }
+import ./filing { Arrival, Label }
+import ./protocol {
+  FilingName, Order, Outages, PartHeader, Query, Reply, Request, Status, Summary, Vouched,
+}
 import ./refusal { Refusal }
 
 // With up to a second between them, these take about a minute.
@@ -38,6 +40,11 @@ pub fn show(socket: Path, name: FilingName) -> Status {
 pub fn decide(socket: Path, order: Order) -> Status {
   :status(status) = ask(socket, :decide(order)) else fail unexpected_reply()
   status
+}
+
+pub fn vouch(socket: Path, reason: Label) -> Vouched {
+  :vouched(saved) = ask(socket, :vouch(reason)) else fail unexpected_reply()
+  saved
 }
 
 pub fn list(socket: Path, only_undecided: Bool) -> List<Summary> {

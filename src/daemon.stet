@@ -40,7 +40,7 @@ fn listen(socket: Path, options: listener.Options, folder: Folder, rules: Path) 
     0,
     options,
     _ => open_to_all(socket),
-    connection => session.handle(edit connection, folder, share),
+    connection => session.handle(edit connection, folder, heart, share),
     (connection, _) => Net.close(connection),
     background: () => {
       _ = tasks.all(

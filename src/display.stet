@@ -2,9 +2,9 @@
 import tzdata
 import zone { Zone }
 import ./filing { Arrival, Decision, Receipt, Upload }
-import ./protocol { Outages, PartStatus, Status, Summary }
+import ./protocol { Outages, PartStatus, Status, Summary, Vouched }
 import ./timeliness { Assessment }
-import ./uptime { Gap }
+import ./uptime { Gap, Vouch }
 
 pub fn status(found: Status) -> Text {
   clock = court_clock(found.time_zone)
@@ -101,7 +101,16 @@ pub fn outages(found: Outages) -> Text {
     )
   }
 
+  for vouch in found.record.vouches { text.add("{vouch_line(vouch, clock)}\n") }
   text
+}
+
+pub fn vouched(saved: Vouched) -> Text {
+  "{vouch_line(saved.vouch, court_clock(saved.time_zone))}\n"
+}
+
+fn vouch_line(vouch: Vouch, clock: Zone) -> Text {
+  "{when(vouch.at, clock)}  user {vouch.clerk} vouched for the clock ({vouch.reason})"
 }
 
 fn gap_line(gap: Gap, clock: Zone) -> Text {

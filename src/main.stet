@@ -26,6 +26,8 @@ claim never uses filing.Filing.record except [state.State.record_upload]
 claim never uses state.State.record_upload except [receiving.receive]
 claim never uses receiving.receive except [session.answer]
 claim never uses state.State.decide except [session.answer]
+claim never uses state.State.add_vouch except [session.vouch]
+claim never uses session.vouch except [session.answer]
 claim never uses state.State.list except [session.answer]
 claim never uses session.answer except [session.handle]
 
@@ -41,6 +43,7 @@ type Command =
   | show(filing: FilingName)  // print a filing, as REFERENCE or USER/REFERENCE
   | list(Filter)  // list your filings, or for a clerk, everyone's
   | decide(filing: FilingName, Decide)  // as a clerk, rule on a filing
+  | vouch(Vouch)  // as a clerk, record that the clock is right now
   | outages  // list the downtime that the heartbeats show
 
 data Serve {
@@ -62,6 +65,10 @@ data Decide {
   reason: Label,   // why, for the record
 }
 
+data Vouch {
+  reason: Label,  // how you know, for the record
+}
+
 type Connections = Int where it >= 8, "must be at least 8"
 type Files = List<cli.File> where 1 <= it.size <= filing.max_parts, "must be 1 to 100 files"
 
@@ -74,6 +81,7 @@ Serve is cli.Cli {
 File is cli.Cli { deadline as "--deadline NAME" }
 Filter is cli.Cli
 Decide is cli.Cli { ruling as "--mark", reason as "--reason TEXT" }
+Vouch is cli.Cli { reason as "--reason TEXT" }
 
 fn run(socket: Path, command: Command) -> u8 {
   match command {
@@ -88,6 +96,7 @@ fn run(socket: Path, command: Command) -> u8 {
     :decide(name, Decide { ruling, reason }) => {
       io.write_stdout(display.status(client.decide(socket, Order { filing: name, ruling, reason })))
     }
+    :vouch(vouch) => io.write_stdout(display.vouched(client.vouch(socket, vouch.reason)))
     :outages => io.write_stdout(display.outages(client.outages(socket)))
   }
 

@@ -17,6 +17,7 @@ pub type Request =
   | show(FilingName)
   | list(Query)
   | decide(Order)
+  | vouch(reason: Label)
   | outages
   | ping
 
@@ -53,6 +54,7 @@ pub type Reply =
   | stored(Arrival)
   | status(Status)
   | listing(Listing)
+  | vouched(Vouched)
   | outages(Outages)
   | pong
   | refused(Refusal)
@@ -80,6 +82,8 @@ pub data Listing { filings: List<Summary>, next: FilingId? }
 
 // A filing has no mark until it has its receipt.
 pub data Summary { id: FilingId, deadline: Label, mark: Mark? }
+
+pub data Vouched { time_zone: Text, vouch: uptime.Vouch }
 
 pub data Outages { time_zone: Text, record: uptime.Record }
 

@@ -6,6 +6,7 @@ pub table Refusal  | message: LogLine {
   no_such_filing   | "there's no such filing"
   other_cover      | "that reference is in use for another deadline or another list of parts"
   not_a_clerk      | "only a clerk can decide"
+  may_not_vouch    | "only a clerk can vouch for the clock"
   no_receipt       | "a filing can't be decided until it has its receipt"
   has_receipt      | "the filing already has its receipt"
   unlisted_part    | "the filing doesn't list that part"

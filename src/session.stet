@@ -4,22 +4,24 @@ import json
 import sockets { Sockets }
 import server/listener
 import server/rules
+import server/saved_state { Database }
 import server/slots
 import ./access
 import ./assessment
 import ./court { Court }
 import ./documents { Folder }
-import ./filing { Decision, Filing, FilingId }
-import ./protocol { Order, Outages, PartStatus, Reply, Request, Stage, Status }
+import ./filing { Decision, Filing, FilingId, Label }
+import ./heartbeat { Heart }
+import ./protocol { Order, Outages, PartStatus, Reply, Request, Stage, Status, Vouched }
 import ./receiving
 import ./refusal { Refusal }
 import ./rulebook { Rulebook }
 import ./state { State, database }
 
 // `share` is how many connections one user may have at once.
-pub fn handle(edit connection: listener.Connection, folder: Folder, share: Int) {
+pub fn handle(edit connection: listener.Connection, folder: Folder, heart: Heart, share: Int) {
   // A request is answered for the user that the kernel names, under the court's current rules.
-  claim before answer(_, _, court, caller, _) {
+  claim before answer(_, _, _, court, caller, _) {
     last Sockets.peer_credentials returned :known(peer)
       and peer.user == caller
       and last Rulebook.court returned current
@@ -33,7 +35,7 @@ pub fn handle(edit connection: listener.Connection, folder: Folder, share: Int) 
   // A caller who already has their share is hung up on.
   _ = slots.try_run(slots.Limit { name: "users", max_per_key: share }, "{caller}", () => {
     line = connection.read_line(protocol.max_request_bytes)
-    reply = answer(edit connection, folder, Rulebook.court(), caller, line) catch refusal {
+    reply = answer(edit connection, folder, heart, Rulebook.court(), caller, line) catch refusal {
       Reply.refused(refusal)
     }
 
@@ -45,6 +47,7 @@ pub fn handle(edit connection: listener.Connection, folder: Folder, share: Int) 
 fn answer(
   edit connection: listener.Connection,
   folder: Folder,
+  heart: Heart,
   court: Court,
   caller: u32,
   line: [u8],
@@ -60,6 +63,9 @@ fn answer(
   // Only a clerk can decide it, and only in their own name.
   claim before Filing.decide(_, made) { court.is_clerk(caller) and made.clerk == caller }
 
+  // The same goes for a vouch.
+  claim before State.add_vouch(_, clerk, _) { court.is_clerk(caller) and clerk == caller }
+
   // allow(mass-assignment): the filer chooses all of a cover.
   request = json.decode<Request>(line) catch _ { fail Refusal.bad_request }
   match request {
@@ -67,6 +73,7 @@ fn answer(
     :show(name) => :status(status(court, access.visible_id(court, caller, name)))
     :list(query) => :listing(database.state().list(access.listed_filer(court, caller), query))
     :decide(order) => :status(decide(court, caller, order))
+    :vouch(reason) => :vouched(vouch(heart, court, caller, reason))
     :outages => :outages(outages(court))
     :ping => :pong
   }
@@ -84,6 +91,27 @@ fn decide(court: Court, caller: u32, order: Order) -> Status {
   }
 
   status(court, id)
+}
+
+fn vouch(heart: Heart, court: Court, caller: u32, reason: Label) -> Vouched {
+  // A change of the clock is only on record once a heartbeat has noticed it.
+  claim before State.add_vouch(_, _, _) { Heart.beat returned _ }
+
+  // The clerk is only told of a vouch that's saved.
+  claim if succeeds {
+    last Database.change returned _ and State.add_vouch returned _
+  }
+
+  if not court.is_clerk(caller) { fail Refusal.may_not_vouch }
+  saved = {
+    heart.beat()
+    database.change(rules.no_caller(), (state, _) => state.add_vouch(caller, reason))
+  } catch e {
+    Log.line("a vouch may not have been saved: {e}")
+    fail Refusal.not_saved
+  }
+
+  Vouched { time_zone: court.time_zone(), vouch: saved }
 }
 
 fn status(court: Court, id: FilingId) -> Status {

@@ -111,6 +111,24 @@ test "a decision is in the name of the clerk who made it, for as long as they ar
   })
 }
 
+test "only a clerk can vouch for the clock, and everyone sees who did" {
+  with_users(() => {
+    before = run_as(ann, "outages").stdout
+    for outsider in [ann, root] {
+      expect run_as(outsider, "vouch --reason fine")
+        == CommandResult { exit_code: 1, stderr: "error: only a clerk can vouch for the clock\n" }
+    }
+
+    expect run_as(ann, "outages").stdout == before
+    line = run_as(clerk, "vouch --reason fine").stdout
+    expect line.ends_with(" GMT  user 7 vouched for the clock (fine)\n")
+
+    appoint("[]")
+    expect run_as(clerk, "vouch --reason again").exit_code == 1
+    expect run_as(ann, "outages").stdout == before + line
+  })
+}
+
 test "users who upload at once under one reference each add only to their own filing" {
   users = [ann, bo, clerk]
   with_users(() => {

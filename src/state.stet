@@ -3,11 +3,11 @@ import server/saved_state
 import server/store
 import ./assessment
 import ./court { Court }
-import ./filing { Cover, Decision, Filing, FilingId, Upload }
+import ./filing { Cover, Decision, Filing, FilingId, Label, Upload }
 import ./protocol { Listing, Query, Summary }
 import ./refusal { Refusal }
 import ./span { Span }
-import ./uptime { ClockStep, Gap, Heartbeat }
+import ./uptime { ClockStep, Gap, Heartbeat, Vouch }
 
 const max_filings_per_filer = 100_000
 const page_size = 500
@@ -26,6 +26,7 @@ pub type State {
   last_heartbeat: Heartbeat? = none,
   gaps: store.Table<Int, Gap> = store.Table(),
   clock_steps: store.Table<Int, ClockStep> = store.Table(),
+  vouches: store.Table<Int, Vouch> = store.Table(),
 }
 
 pub State is store.Tables
@@ -45,8 +46,9 @@ pub State is saved_state.Stored {
 
     history_is_fixed = after.gaps.all_old_rows(before.gaps, _ => false)
       and after.clock_steps.all_old_rows(before.clock_steps, _ => false)
+      and after.vouches.all_old_rows(before.vouches, _ => false)
     kept_history =
-      tx.keeps_rule("a gap or a clock step is never changed or removed", history_is_fixed)
+      tx.keeps_rule("a gap, a clock step or a vouch is never changed or removed", history_is_fixed)
     proved require kept_history
   }
 }
@@ -197,9 +199,36 @@ fn State.has_upload_from(self, span: Span) -> Bool {
   @filings.all().keys().any(id => @filings.get(id) is some(row) and row.has_upload_from(span))
 }
 
+// A vouch is for the clock as the latest heartbeat read it. So it follows just the gaps and the
+// steps that are on record.
+pub fn State.add_vouch(edit self, clerk: u32, reason: Label) -> Vouch {
+  spec was = old self
+  claim @vouches.row(was.vouches.size()) == result
+  claim result.clerk == clerk and result.reason == reason and result.at == was.last_heartbeat?.wall
+  claim result.gaps_before == was.gaps.size()
+    and result.clock_steps_before == was.clock_steps.size()
+
+  latest = @last_heartbeat else panic("a vouch follows a heartbeat")
+  vouch = Vouch {
+    clerk,
+    at: latest.wall,
+    reason,
+    gaps_before: @gaps.size(),
+    clock_steps_before: @clock_steps.size(),
+  }
+
+  @vouches.insert(@vouches.size(), vouch)
+  vouch
+}
+
 pub fn State.uptime_record(self) -> uptime.Record {
   claim result.gaps == @gaps.entries().map(((_, gap)) => gap)
   claim result.clock_steps == @clock_steps.entries().map(((_, step)) => step)
+  claim result.vouches == @vouches.entries().map(((_, vouch)) => vouch)
 
-  uptime.Record { gaps: @gaps.all().values(), clock_steps: @clock_steps.all().values() }
+  uptime.Record {
+    gaps: @gaps.all().values(),
+    clock_steps: @clock_steps.all().values(),
+    vouches: @vouches.all().values(),
+  }
 }

@@ -98,11 +98,15 @@ test "nor is one that alters an arrival before there's a receipt" {
   expect breaks_a_rule(state, (edit after) => after.filings.put(id, moved))
 }
 
-test "nor is one that drops a gap or a clock step" {
+test "nor is one that drops a gap or a clock step, or drops or alters a vouch" {
   var state = State {}
   for wall in [0, 60] { state.add_heartbeat(beat("run", wall, 0)) }
   expect breaks_a_rule(state, (edit after) => { _ = after.gaps.remove(0) })
   expect breaks_a_rule(state, (edit after) => { _ = after.clock_steps.remove(0) })
+
+  vouch = state.add_vouch(clerk, "checked")
+  expect breaks_a_rule(state, (edit after) => { _ = after.vouches.remove(0) })
+  expect breaks_a_rule(state, (edit after) => after.vouches.put(0, Vouch { ..vouch, clerk: ann }))
 }
 
 fn beat(run: Str, wall: Int, since_boot: Int) -> Heartbeat {

@@ -1,5 +1,6 @@
 // Works out from two saved heartbeats what can have happened between them.
 import json { Json }
+import ./filing { Label }
 import ./span { Span }
 
 pub const heartbeat_interval = 1s
@@ -33,15 +34,30 @@ pub data Gap { cause: Cause, possibly: Span, surely: Span? }
 // The wall clock was set, so that it read `after` when it would have read `before`.
 pub data ClockStep { before: Moment, after: Moment }
 
+// A clerk's word that the clock was right. The counts give its place in the record, since times
+// from a clock that has been set can't.
+pub data Vouch {
+  clerk: u32,
+  at: Moment,
+  reason: Label,
+  gaps_before: Size,
+  clock_steps_before: Size,
+}
+
 // Anyone may see these.
 pub Gap is Json
 pub ClockStep is Json
+pub Vouch is Json
 
 // This is negative if the clock went back.
 pub fn ClockStep.size(self) -> Duration { @after - @before }
 
-// All that the heartbeats have shown, oldest first.
-pub data Record { gaps: List<Gap> = [], clock_steps: List<ClockStep> = [] }
+// All that the heartbeats have shown, and that clerks have said of the clock, oldest first.
+pub data Record {
+  gaps: List<Gap> = [],
+  clock_steps: List<ClockStep> = [],
+  vouches: List<Vouch> = [],
+}
 
 // Two tasks that save heartbeats may overtake each other.
 pub fn Heartbeat.is_older_than(self, other: Heartbeat) -> Bool {
