@@ -35,7 +35,8 @@ pub data Arrival { at: Moment, size: Size, sha256: Digest }
 // An upload stays under way for good if the intake fails before it has saved the ending.
 pub type Progress = under_way | broke_off(at: Moment, size: Size) | arrived(Arrival)
 
-pub data Upload { part: Label, began: Moment, progress: Progress }
+// `vouches_before` is how many vouches for the clock had been saved when it began.
+pub data Upload { part: Label, began: Moment, progress: Progress, vouches_before: Size = 0 }
 
 // What the checks made of a document, and when.
 pub data Finding { at: Moment, defect: Defect? }
@@ -109,7 +110,7 @@ pub fn keeps_evidence(before: Filing, after: Filing) -> Bool {
 
 // An upload that's under way can only gain its ending.
 fn continues(begun: Upload, later: Upload) -> Bool {
-  begun.progress is :under_way and later.part == begun.part and later.began == begun.began
+  begun.progress is :under_way and later == Upload { ..begun, progress: later.progress }
 }
 
 pub spec fn is_first_arrival(uploads: Map<Text, Upload>, part: Label, arrival: Arrival) -> Bool {

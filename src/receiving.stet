@@ -42,7 +42,13 @@ pub fn receive(
   id: FilingId = (filer, header.reference)
   upload_id = codec.hex(Random.bytes(16))
   _running = Running.add(id, upload_id)
-  begun = Upload { part: header.part, began: Clock.now(), progress: :under_way }
+  begun = Upload {
+    part: header.part,
+    began: Clock.now(),
+    progress: :under_way,
+    vouches_before: database.state().vouch_count(),
+  }
+
   var incoming = folder.begin(upload_id)
 
   // The beginning is saved on the side, so that a slow disk doesn't hold up the last byte.

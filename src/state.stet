@@ -221,6 +221,8 @@ pub fn State.add_vouch(edit self, clerk: u32, reason: Label) -> Vouch {
   vouch
 }
 
+pub fn State.vouch_count(self) -> Size { @vouches.size() }
+
 pub fn State.uptime_record(self) -> uptime.Record {
   claim result.gaps == @gaps.entries().map(((_, gap)) => gap)
   claim result.clock_steps == @clock_steps.entries().map(((_, step)) => step)

@@ -98,6 +98,16 @@ test "nor is one that alters an arrival before there's a receipt" {
   expect breaks_a_rule(state, (edit after) => after.filings.put(id, moved))
 }
 
+test "nor is one that moves an upload's beginning to after a vouch" {
+  id: FilingId = (ann, "mine")
+  var state = State {}, first = samples.brief_with_exhibit(), moved = samples.brief_with_exhibit()
+  begun = Upload { part: "brief", began: at(1), progress: :under_way }
+  first.record("a", begun)
+  moved.record("a", Upload { ..begun, progress: :broke_off(at(2), 0), vouches_before: 1 })
+  state.filings.put(id, first)
+  expect breaks_a_rule(state, (edit after) => after.filings.put(id, moved))
+}
+
 test "nor is one that drops a gap or a clock step, or drops or alters a vouch" {
   var state = State {}
   for wall in [0, 60] { state.add_heartbeat(beat("run", wall, 0)) }

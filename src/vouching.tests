@@ -1,7 +1,7 @@
 // Stories in which a clerk vouches for the clock.
 import tasks
 import server/scenarios { main_host, move_clock, set_disk_fault, wait, write_file }
-import ./scene { intake, restart_after, with_intake }
+import ./scene { begin_upload, intake, restart_after, with_intake }
 
 with scenarios
 
@@ -90,5 +90,17 @@ test "vouches that are made at once are all kept" {
     lines = simulate(only: [], () => tasks.map(["a", "b", "c"], reason => vouch(reason)))
     listed = intake("outages").stdout
     expect listed.count("vouched") == 3 and lines.all(line => listed.contains(line))
+  })
+}
+
+test "an upload notes the vouches that came before it began, and not before it ended" {
+  with_clerk(() => {
+    earlier = begin_upload("brief", 5, "he", ["brief", "photo"])
+    _ = vouch()
+    move_clock(-1h)
+    expect scene.reply_on(begin_upload("photo", 1, "x", ["brief", "photo"])) is :stored(_)
+    earlier.add("llo")
+    expect scene.reply_on(earlier) is :stored(_)
+    expect scene.status().uploads.map(upload => upload.vouches_before) == [0, 1]
   })
 }
