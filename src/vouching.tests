@@ -1,7 +1,8 @@
 // Stories in which a clerk vouches for the clock.
 import tasks
+import time
 import server/scenarios { main_host, move_clock, set_disk_fault, wait, write_file }
-import ./scene { begin_upload, intake, restart_after, with_intake }
+import ./scene { begin_upload, crash_for, intake, restart_after, with_intake }
 
 with scenarios
 
@@ -102,5 +103,132 @@ test "an upload notes the vouches that came before it began, and not before it e
     earlier.add("llo")
     expect scene.reply_on(earlier) is :stored(_)
     expect scene.status().uploads.map(upload => upload.vouches_before) == [0, 1]
+  })
+}
+
+// ## What a vouch does to the marks
+
+const year = 365 * 24h
+const timely: Str = "timely (every part arrived by its deadline)"
+
+const doubtful: Str =
+  "needs a clerk's decision (it depends on when a part would have arrived, but for a fault)"
+
+const late: Str = "late (a part arrived after its deadline)"
+
+// Files a package whole, and returns its mark.
+fn file(reference: Str, deadline: Str = "answer", parts: Str = "brief") -> Text {
+  for name in parts.words() { write_file(name, name) }
+  result = intake("file {reference} --deadline {deadline} {parts}")
+  result.stdout.cut_text("Marked: ").1?.trim() else panic("it has a receipt")
+}
+
+fn slip_and_mend_the_clock() {
+  move_clock(year)
+  wait(3s)
+  move_clock(-year)
+}
+
+fn time_until(day_and_time: Str) -> Duration {
+  (time.parse("2027-{day_and_time}:00Z") else panic("that's a time")) - Clock.now()
+}
+
+// Days of heartbeats take too long, so the intake is only up around the cutoff.
+fn stay_down_until(day_and_time: Str) { crash_for(time_until(day_and_time)) }
+
+fn stay_up_until(day_and_time: Str) {
+  while time_until(day_and_time) > 0s { wait(min(time_until(day_and_time), 10m)) }
+}
+
+fn skip_to_noon_after_the_deadline() {
+  stay_down_until("03-10T21:55")
+  stay_up_until("03-11T00:05")
+  stay_down_until("03-11T12:00")
+}
+
+test "a vouch ends the doubt about the clock, for filings that begin after it" {
+  set_time_limit(120s)
+  with_clerk(() => {
+    move_clock(year)
+    write_file("brief", "brief")
+    expect intake("file a --deadline answer brief photo").exit_code == 1
+    wait(3s)
+    move_clock(-year)
+    expect file("b") == doubtful
+    receipt_of_b = intake("show b")
+
+    _ = vouch()
+    crash_for(1s)
+    expect outages()[1..] == [
+      "the clock was set forward by 31536000.0 s",
+      "the clock was set back by 31536000.0 s",
+      "user 0 vouched for the clock (checked)",
+    ]
+    expect file("c") == timely
+    expect file("a", parts: "brief photo") == doubtful
+
+    skip_to_noon_after_the_deadline()
+    expect file("d") == late
+    expect intake("show b") == receipt_of_b
+  })
+}
+
+test "a vouch doesn't cover that day's deadline, or a later change of the clock" {
+  set_time_limit(120s)
+  with_clerk(() => {
+    slip_and_mend_the_clock()
+    stay_down_until("03-01T12:00")
+    _ = vouch()
+    expect file("today", deadline: "today") == doubtful
+
+    stay_down_until("03-10T12:00")
+    move_clock(-5m)
+    wait(2s)
+    stay_down_until("03-10T21:45")
+    stay_up_until("03-10T23:54")
+    expect file("sooner") == timely
+    stay_up_until("03-10T23:56")
+    expect file("later") == doubtful
+  })
+}
+
+test "a vouch sets aside the year of downtime that a reboot with a wrong clock showed" {
+  set_time_limit(120s)
+  with_clerk(() => {
+    main_host().power_loss()
+    write_file(scene.boot_id, "second boot\n")
+    move_clock(year)
+    restart_after(1m)
+    expect outages()[0].starts_with("the machine restarted, and was down for 315360")
+    move_clock(-year)
+    _ = vouch()
+
+    skip_to_noon_after_the_deadline()
+    expect file("mine") == late
+  })
+}
+
+test "a vouch takes in a change of the clock just before it, and not one just after it" {
+  with_clerk(() => {
+    slip_and_mend_the_clock()
+    _ = vouch()
+    expect file("covered") == timely
+    _ = vouch()
+    move_clock(-year)
+    wait(3s)
+    move_clock(year)
+    expect file("not-covered") == doubtful
+  })
+}
+
+test "a vouch doesn't cover a filing whose first upload was still running" {
+  with_clerk(() => {
+    slip_and_mend_the_clock()
+    connection = begin_upload("brief", 5, "he")
+    _ = vouch()
+    expect scene.reply_on(begin_upload("brief", 5, "hello")) is :stored(_)
+    _ = take connection
+    wait(2s)
+    expect scene.receipt().assessment.ground == :unsure_arrival
   })
 }
