@@ -5,7 +5,7 @@ import ./court { Court }
 import ./filing { Filing, Label, Upload }
 import ./span { Span }
 import ./timeliness { Correction, History, Mark, Part }
-import ./uptime { ClockStep, Gap, Record }
+import ./uptime { ClockStep, Gap, Record, Vouch }
 
 // A sure mark is right whatever really happened, and a clerk is asked only if that could matter.
 pub spec fn bears_out(
@@ -43,8 +43,10 @@ pub spec fn of(
   record: Record,
   now: Moment,
 ) -> Evidence {
-  error = clock_error(filing, court.cutoff(main_day), record.clock_steps)
-  Evidence { filing, court, main_day, gaps: record.gaps, error, now }
+  due = court.cutoff(main_day)
+  vouch = latest_to_cover(filing, due, record.vouches)
+  error = clock_error(filing, due, without_first(record.clock_steps, vouch?.clock_steps_before else 0))
+  Evidence { filing, court, main_day, gaps: without_first(record.gaps, vouch?.gaps_before else 0), error, now }
 }
 
 // A history has one outage for each gap, which may be empty.
@@ -87,6 +89,18 @@ spec fn is_part_before_wait(truth: Part, seen: Part, wait: Duration) -> Bool {
       else => false
     }
 }
+
+// ## Vouches
+
+// What came before this vouch counts for nothing, and that takes in what came before earlier ones.
+pub spec fn latest_to_cover(filing: Filing, due: Moment, vouches: [Vouch]) -> Vouch? {
+  latest = try vouches.last()
+  began_after = every _, upload in filing.uploads { upload.vouches_before >= vouches.size }
+  if began_after and due - latest.at > 24h { return latest }
+  latest_to_cover(filing, due, vouches[..vouches.size - 1])
+}
+
+spec fn without_first<T: Exact>(items: [T], count: Size) -> [T] { items[min(count, items.size)..] }
 
 // ## The clock
 

@@ -14,16 +14,17 @@ pub fn add_upload(edit filing: Filing, upload: Upload) {
 }
 
 // The upload takes ten seconds, and the intake fails before it has stored the document.
-pub fn arrive(edit filing: Filing, part: Str, contents: Str, at: Moment) {
+pub fn arrive(edit filing: Filing, part: Str, contents: Str, at: Moment, vouches_before: Size = 0) {
   add_upload(edit filing, Upload {
     part,
     began: at - 10s,
     progress: :arrived(arrival(contents, at)),
+    vouches_before,
   })
 }
 
-pub fn deliver(edit filing: Filing, part: Str, contents: Str, at: Moment) {
-  arrive(edit filing, part, contents, at)
+pub fn deliver(edit filing: Filing, part: Str, contents: Str, at: Moment, vouches_before: Size = 0) {
+  arrive(edit filing, part, contents, at, vouches_before)
   filing.note_stored(contents)
 }
 

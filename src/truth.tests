@@ -8,7 +8,7 @@ import ./filing { Filing, Upload }
 import ./samples { add_upload, arrive, brief_with_exhibit, deliver, fail_checks, pass_checks }
 import ./span { Span }
 import ./timeliness { Mark }
-import ./uptime { ClockStep, Gap, Record }
+import ./uptime { ClockStep, Gap, Record, Vouch }
 
 // Every day is a court day, and ends at midnight.
 fn court_allowing(longest_wait: Int) -> court.Court {
@@ -102,18 +102,17 @@ fn World.send(edit self, part: Str, contents: Str, sent: Int) {
     @record.gaps.push(Gap { cause: :stall, possibly, surely: none })
   }
 
+  vouches_before = @record.vouches.size
+  lost = Upload { part, began: moment(seen), progress: :under_way, vouches_before }
   match fault {
-    2 => add_upload(edit @filing, Upload {
-      part,
-      began: moment(seen + delay),
-      progress: :under_way,
-    })
-    3 => add_upload(edit @filing, Upload { part, began: moment(seen), progress: :under_way })
-    4 => arrive(edit @filing, part, "a lost draft", moment(seen))
+    2 => add_upload(edit @filing, Upload { ..lost, began: moment(seen + delay) })
+    3 => add_upload(edit @filing, lost)
+    4 => arrive(edit @filing, part, "a lost draft", moment(seen), vouches_before)
     else => {}
   }
 
-  deliver(edit @filing, part, contents, moment(seen + delay + if fault == 2 { 5 } else { 0 }))
+  arrived = moment(seen + delay + if fault == 2 { 5 } else { 0 })
+  deliver(edit @filing, part, contents, arrived, vouches_before)
 }
 
 fn World.add_part(edit self, part: Str, due: Int) {
@@ -132,8 +131,32 @@ fn World.add_part(edit self, part: Str, due: Int) {
   @truth.parts.push(TruePart { due, sent, original })
 }
 
+// Days before the deadline, the clock slipped, and may have shown downtime that never happened.
+fn World.slip_then_vouch(edit self) {
+  slip = @pick(-400, 400) * day
+  @record.clock_steps.push(ClockStep { before: moment(-5 * day), after: moment(-5 * day + slip) })
+  @record.clock_steps.push(ClockStep { before: moment(-5 * day + slip), after: moment(-5 * day) })
+  shown = between(-5 * day, -5 * day + slip)
+  if slip > 0 {
+    @record.gaps.push(Gap { cause: :reboot, possibly: shown, surely: shown })
+  }
+
+  @vouch(-day - @pick(1, 2000))
+}
+
+fn World.vouch(edit self, minute: Int) {
+  @record.vouches.push(Vouch {
+    clerk: 0,
+    at: moment(minute),
+    reason: "checked",
+    gaps_before: @record.gaps.size,
+    clock_steps_before: @record.clock_steps.size,
+  })
+}
+
 fn make_world(seed: Int, has_faults: Bool, longest_wait: Int) -> World {
   var world = World { rng: random.new(seed), has_faults, longest_wait }
+  for _ in 0..world.pick(0, 2) { world.slip_then_vouch() }
   for _ in 0..2 {
     if has_faults and world.pick(0, 1) == 0 { world.set_clock() }
   }
@@ -142,7 +165,11 @@ fn make_world(seed: Int, has_faults: Bool, longest_wait: Int) -> World {
     if world.pick(0, 1) == 0 { world.crash_before(cutoff) }
   }
 
+  // Neither of these covers the filing. One is too near its deadline, and one came after it began,
+  // whatever the clock read.
+  if world.pick(0, 1) == 0 { world.vouch(-day + world.pick(0, 1)) }
   world.add_part("brief", 0)
+  if world.pick(0, 1) == 0 { world.vouch(-3 * day) }
   world.add_part("exhibit", day)
   world
 }
