@@ -25,9 +25,7 @@ SPEC.md is a short brief. These are the guesses that a court should confirm.
 8. **Should a fault after the deadline bring in a clerk?** It does for an upload that began in time
    and was still running. So a filer who keeps one open until the next stall or restart gets a clerk,
    and not a late mark. The alternative is to doubt an upload only from when the fault began.
-9. **Who ends the doubt about a clock?** Nobody can. If it's set a year ahead by mistake and put right
-   at once, nearly every filing for a year goes to a clerk, since the record can't tell which readings
-   were wrong. The alternative is to let a clerk vouch for the clock.
+9. **Who ends the doubt about a clock?** Settled: see the rules on vouches below.
 10. **May a filer learn how many receipts came before theirs?** They can, since there's one series of
     numbers. The alternative is a series for each filer.
 
@@ -44,6 +42,10 @@ SPEC.md is a short brief. These are the guesses that a court should confirm.
 6. Only I and the clerks can see my filing, only I can add to it, and only a clerk can decide it.
 7. A wait of up to `busy_seconds` never gets me marked late, and that allowance never makes a filing
    timely without a clerk.
+8. Only a clerk can vouch for the clock. A vouch is never lost or altered, and never affects a filing
+   that began before it.
+9. Stores and rules files that an earlier version wrote still open, and every receipt in them reads
+   as it did.
 
 ## Other rules
 
@@ -83,6 +85,12 @@ SPEC.md is a short brief. These are the guesses that a court should confirm.
   filing with no receipt yet, unless it both began and fell due more than a day after the later of
   the clock's two readings. It includes when a defect was found, so the last day of a correction
   period can be in doubt too. A clock that jumps forward across a reboot is believed.
+- A vouch covers a filing whose first upload began after the vouch was saved, whatever the clock read,
+  and whose main document falls due more than 24 hours after the vouch's time. For that filing, the
+  gaps and the changes of the clock from before the vouch count for nothing. Later ones count as usual,
+  and so does a vouch by someone who has since stopped being a clerk.
+- A vouch saves a heartbeat first, and has the latest heartbeat's time. So it fails while heartbeats
+  do. `vouch` doesn't try again by itself, and running it twice records two.
 - Time zones come from the data that the program was built with, and not from the machine's.
 - One user may have a quarter of the intake's connections. An intake with no room for a caller hangs
   up, and `file` and `show` then try again for about a minute. That wait isn't downtime unless

@@ -5,7 +5,7 @@ import ./evidence { Evidence }
 import ./filing { Filing, Label, Upload }
 import ./span { Span }
 import ./timeliness { Assessment, Correction, Ground, History, Part }
-import ./uptime { ClockStep, Gap }
+import ./uptime { ClockStep, Gap, Vouch }
 
 // A clock that had to be set may have been wrong before, or be wrong after. So a step puts in doubt
 // every filing that was still open, or that began or fell due within this time.
@@ -13,6 +13,9 @@ const clock_doubt_lasts = 24h
 
 // How long the intake may take to get to all the filers who waited out a stall.
 const longest_backlog = 1m
+
+// A vouch only covers a filing that falls due more than this long after it.
+const vouch_margin = 24h
 
 data Bounds { best: History, worst: History }
 
@@ -36,14 +39,16 @@ pub fn assess(filing: Filing, court: Court, record: uptime.Record, now: Moment) 
 
   last_day = court.last_day_for_main(filing.cover.deadline)
     else return Assessment { due: none, ground: :unlisted_deadline }
-  Bounds { best, worst } = bounds(filing, court, last_day, record, now)
+  due = court.cutoff(last_day)
+  counted = what_counts(filing, due, record)
+  Bounds { best, worst } = bounds(filing, court, last_day, counted, now)
   ground = timeliness.judge(best, worst, court.outage_rule(), court.longest_wait())
   prove evidence.bears_out(ground.mark, filing, court, record, now) by {
     if court.last_day_for_main(filing.cover.deadline) is some(day) {
       prove identical(day, last_day)
       prove every seen: History {
         evidence.of(filing, court, day, record, now).allows(seen)
-          == evidence.of(filing, court, last_day, record, now).allows(seen)
+          == evidence.of(filing, court, last_day, counted, now).allows(seen)
       }
 
       judgment_is_borne_out(
@@ -56,7 +61,7 @@ pub fn assess(filing: Filing, court: Court, record: uptime.Record, now: Moment) 
     }
   }
 
-  Assessment { due: court.cutoff(last_day), ground }
+  Assessment { due, ground }
 }
 
 // Returns when a part is due, or when its correction period ends if that's later.
@@ -80,6 +85,7 @@ fn bounds(
 ) -> Bounds {
   spec known = evidence.of(filing, court, main_day, record, now)
   spec names = filing.cover.parts
+  proved require record.vouches.is_empty()
 
   // The truth lies between the two, and may be either of them.
   claim every truth: History {
@@ -223,6 +229,42 @@ fn may_have_held_up(gap: Gap, began: Moment, ended: Moment) -> Bool {
 
 // ## Doubt about outages and the clock
 
+// Returns the gaps and the steps that bear on a filing, which are those since the latest vouch that
+// covers it.
+fn what_counts(filing: Filing, due: Moment, record: uptime.Record) -> uptime.Record {
+  vouch = covering_vouch(filing, due, record.vouches)
+  uptime.Record {
+    gaps: record.gaps[(vouch?.gaps_before else 0)..],
+    clock_steps: record.clock_steps[(vouch?.clock_steps_before else 0)..],
+  }
+}
+
+fn covering_vouch(filing: Filing, due: Moment, vouches: [Vouch]) -> Vouch? {
+  claim result == evidence.latest_to_cover(filing, due, vouches)
+
+  var before_filing = vouches.size
+  for _, upload in filing.uploads { before_filing = min(before_filing, upload.vouches_before) }
+  prove before_filing == vouches.size
+    or any _, upload in filing.uploads { upload.vouches_before == before_filing }
+
+  for i, vouch in reverse vouches {
+    invariant evidence.latest_to_cover(filing, due, vouches)
+      == evidence.latest_to_cover(filing, due, vouches[..i])
+
+    if i < before_filing and vouch.at + vouch_margin < due {
+      prove due - vouch.at > 24h
+      prove every _, upload in filing.uploads { upload.vouches_before > i }
+      prove evidence.latest_to_cover(filing, due, vouches[..i + 1]) == vouch by {
+        unfold evidence.latest_to_cover(filing, due, vouches[..i + 1])
+      }
+
+      return vouch
+    }
+  }
+
+  none
+}
+
 // Returns how far off any time that bears on the filing may be.
 fn clock_doubt(filing: Filing, due: Moment, steps: [ClockStep]) -> Duration {
   claim result == evidence.clock_error(filing, due, steps) and result >= 0s
@@ -327,6 +369,30 @@ proof fn extremes_decide(known: Evidence, best: History, worst: History, wait: D
   prove evidence.is_before_wait(worst, worst, wait)
 }
 
+// ## More vouches
+
+// A vouch never affects a filing that began before it.
+pub proof fn later_vouches_change_nothing(
+  filing: Filing,
+  court: Court,
+  record: uptime.Record,
+  more: uptime.Record,
+  now: Moment,
+) {
+  require any _, upload in filing.uploads { upload.vouches_before <= record.vouches.size }
+  require record.vouches.is_prefix_of(more.vouches)
+  require more.gaps == record.gaps, more.clock_steps == record.clock_steps
+  claim if assess(filing, court, record, now) returns before
+      and assess(filing, court, more, now) returns after {
+    after == before
+  }
+
+  if court.last_day_for_main(filing.cover.deadline) returns some(day)
+      and court.cutoff(day) returns due {
+    evidence.later_vouches_never_cover(filing, due, record.vouches, more.vouches)
+  }
+}
+
 // ## More downtime
 
 // New gaps never take away a timely mark, and never bring about a late one.
@@ -338,6 +404,7 @@ pub proof fn more_gaps_never_hurt(
   now: Moment,
 ) {
   require record.gaps.is_prefix_of(more.gaps), more.clock_steps == record.clock_steps
+  require more.vouches == record.vouches
   claim if assess(filing, court, record, now) returns before
       and assess(filing, court, more, now) returns after {
     (before.ground.mark is not :timely or after.ground.mark is :timely)
@@ -345,9 +412,12 @@ pub proof fn more_gaps_never_hurt(
   }
 
   if court.last_day_for_main(filing.cover.deadline) returns some(day)
-      and bounds(filing, court, day, record, now) returns was
-      and bounds(filing, court, day, more, now) returns wider {
-    more_gaps_widen_bounds(filing, court, day, record, more, now)
+      and court.cutoff(day) returns due
+      and what_counts(filing, due, record) returns counted
+      and what_counts(filing, due, more) returns more_counted
+      and bounds(filing, court, day, counted, now) returns was
+      and bounds(filing, court, day, more_counted, now) returns wider {
+    more_gaps_widen_bounds(filing, court, day, counted, more_counted, now)
     timeliness.more_downtime_stays_timely(wider.worst, was.worst, court.outage_rule())
     timeliness.more_downtime_stays_timely(wider.best, was.best, court.outage_rule())
     timeliness.more_downtime_stays_timely(
@@ -367,6 +437,7 @@ proof fn more_gaps_widen_bounds(
   now: Moment,
 ) {
   require record.gaps.is_prefix_of(more.gaps), more.clock_steps == record.clock_steps
+  require record.vouches.is_empty(), more.vouches.is_empty()
   claim if bounds(filing, court, day, record, now) returns was
       and bounds(filing, court, day, more, now) returns wider {
     timeliness.has_more_downtime(wider.worst, was.worst)

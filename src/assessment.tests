@@ -1,5 +1,5 @@
 import ./samples { add_upload, arrive, brief_with_exhibit, deliver, fail_checks, pass_checks }
-import ./uptime { ClockStep, Record }
+import ./uptime { Record }
 
 const example: [u8] = embed "../examples/court.json"
 const never_busy: List<u8> = with_busy_seconds(0)
@@ -256,6 +256,44 @@ test "an upload that a fault cut short may have waited, and one that the filer d
   add_upload(edit dropped, Upload { ..begun, progress: :broke_off(begun.began, 100) })
   expect ground(interrupted, rules: example) == expected
   expect ground(dropped, rules: example) == :missed
+}
+
+// ## Vouches
+
+// The clock has slipped by a year, and each vouch is for all that's on record.
+fn vouched_at(after_due: [Duration]) -> Record {
+  vouches = after_due.map(offset => Vouch {
+    clerk: 0,
+    at: due() + offset,
+    reason: "checked",
+    gaps_before: 0,
+    clock_steps_before: 1,
+  })
+
+  Record { ..clock_set_by(8760h), vouches }
+}
+
+fn begun_after(vouches_before_brief: Size, vouches_before_exhibit: Size) -> Filing {
+  var filing = brief_with_exhibit()
+  deliver(edit filing, "brief", "sound", due() - 1h, vouches_before_brief)
+  deliver(edit filing, "exhibit", "sound", due() - 1m, vouches_before_exhibit)
+  filing
+}
+
+test "a vouch covers only a filing that falls due more than a day after it" {
+  expect ground(begun_after(1, 1), vouched_at([-24h - 1us])) == :in_time
+  expect ground(begun_after(1, 1), vouched_at([each(-24h, 0s, 8760h)])) == :unsure_arrival
+}
+
+test "a vouch covers only a filing whose every upload began after it, whatever the clock read" {
+  (brief, exhibit) = each((0, 0), (0, 1), (1, 0))
+  expect ground(begun_after(brief, exhibit), vouched_at([-100h])) == :unsure_arrival
+}
+
+test "one vouch that covers a filing is enough, among others that don't" {
+  expect ground(begun_after(2, 2), vouched_at([-100h, -2h])) == :in_time
+  expect ground(begun_after(2, 2), vouched_at([8760h, -100h])) == :in_time
+  expect ground(begun_after(1, 2), vouched_at([-100h, -50h])) == :in_time
 }
 
 // ## Any evidence

@@ -45,8 +45,16 @@ pub spec fn of(
 ) -> Evidence {
   due = court.cutoff(main_day)
   vouch = latest_to_cover(filing, due, record.vouches)
-  error = clock_error(filing, due, without_first(record.clock_steps, vouch?.clock_steps_before else 0))
-  Evidence { filing, court, main_day, gaps: without_first(record.gaps, vouch?.gaps_before else 0), error, now }
+  error =
+    clock_error(filing, due, without_first(record.clock_steps, vouch?.clock_steps_before else 0))
+  Evidence {
+    filing,
+    court,
+    main_day,
+    gaps: without_first(record.gaps, vouch?.gaps_before else 0),
+    error,
+    now,
+  }
 }
 
 // A history has one outage for each gap, which may be empty.
@@ -98,6 +106,21 @@ pub spec fn latest_to_cover(filing: Filing, due: Moment, vouches: [Vouch]) -> Vo
   began_after = every _, upload in filing.uploads { upload.vouches_before >= vouches.size }
   if began_after and due - latest.at > 24h { return latest }
   latest_to_cover(filing, due, vouches[..vouches.size - 1])
+}
+
+pub proof fn later_vouches_never_cover(
+  filing: Filing,
+  due: Moment,
+  earlier: [Vouch],
+  all: [Vouch],
+) {
+  require any _, upload in filing.uploads { upload.vouches_before <= earlier.size }
+  require earlier.is_prefix_of(all)
+  claim latest_to_cover(filing, due, all) == latest_to_cover(filing, due, earlier)
+
+  if all.size > earlier.size {
+    later_vouches_never_cover(filing, due, earlier, all[..all.size - 1])
+  }
 }
 
 spec fn without_first<T: Exact>(items: [T], count: Size) -> [T] { items[min(count, items.size)..] }

@@ -23,7 +23,13 @@ pub fn arrive(edit filing: Filing, part: Str, contents: Str, at: Moment, vouches
   })
 }
 
-pub fn deliver(edit filing: Filing, part: Str, contents: Str, at: Moment, vouches_before: Size = 0) {
+pub fn deliver(
+  edit filing: Filing,
+  part: Str,
+  contents: Str,
+  at: Moment,
+  vouches_before: Size = 0,
+) {
   arrive(edit filing, part, contents, at, vouches_before)
   filing.note_stored(contents)
 }

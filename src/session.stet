@@ -94,13 +94,13 @@ fn decide(court: Court, caller: u32, order: Order) -> Status {
 }
 
 fn vouch(heart: Heart, court: Court, caller: u32, reason: Label) -> Vouched {
+  claim before State.add_vouch(_, clerk, _) { court.is_clerk(caller) and clerk == caller }
+
   // A change of the clock is only on record once a heartbeat has noticed it.
   claim before State.add_vouch(_, _, _) { Heart.beat returned _ }
 
   // The clerk is only told of a vouch that's saved.
-  claim if succeeds {
-    last Database.change returned _ and State.add_vouch returned _
-  }
+  claim if succeeds { Database.change returned _ and State.add_vouch returned _ }
 
   if not court.is_clerk(caller) { fail Refusal.may_not_vouch }
   saved = {

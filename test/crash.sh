@@ -78,5 +78,12 @@ expect_text out "Marked: timely"
 intake decide "$(id -u)/unlisted" --mark late --reason "The motion was withdrawn" > out
 expect_text out "Decided: late"
 
+intake vouch --reason "It agrees with the radio" > vouch
+expect_text vouch "user $(id -u) vouched for the clock (It agrees with the radio)"
+kill -KILL "$(cat pid)"
+wait || true
+start
+intake outages | tail -1 | diff vouch -
+
 kill -TERM "$(cat pid)"
 wait $!
