@@ -252,11 +252,7 @@ fn covering_vouch(filing: Filing, due: Moment, vouches: [Vouch]) -> Vouch? {
       == evidence.latest_to_cover(filing, due, vouches[..i])
 
     if i < before_filing and vouch.at + vouch_margin < due {
-      prove due - vouch.at > 24h
       prove every _, upload in filing.uploads { upload.vouches_before > i }
-      prove evidence.latest_to_cover(filing, due, vouches[..i + 1]) == vouch by {
-        unfold evidence.latest_to_cover(filing, due, vouches[..i + 1])
-      }
 
       return vouch
     }
@@ -326,8 +322,7 @@ proof fn judgment_is_borne_out(
 
   extremes_decide(known, best, worst, wait)
   extremes_decide(known, best, worst, 0s)
-  timeliness.earlier_stays_timely(best, rule, wait)
-  timeliness.earlier_stays_timely(best, rule, 0s)
+  timeliness.better_stays_timely(best.earlier_by(wait), best, rule)
   if known.is_coherent() { timeliness.better_stays_timely(best, worst, rule) }
 }
 

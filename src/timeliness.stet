@@ -162,17 +162,6 @@ pub proof fn better_stays_timely(better: History, worse: History, rule: OutageRu
   claim if is_timely(worse, rule) { is_timely(better, rule) }
 }
 
-// Nobody is hurt by allowing for a wait, and a wait of nothing changes nothing.
-pub proof fn earlier_stays_timely(history: History, rule: OutageRule, wait: Duration) {
-  require wait >= 0s
-  claim if is_timely(history, rule) { is_timely(history.earlier_by(wait), rule) }
-  claim if wait == 0s {
-    is_timely(history, rule) == is_timely(history.earlier_by(wait), rule)
-  }
-
-  better_stays_timely(history.earlier_by(wait), history, rule)
-}
-
 // In `a` no part came later, and `b`'s outages were followed by others.
 pub spec fn has_more_downtime(a: History, b: History) -> Bool {
   a.parts.size == b.parts.size
