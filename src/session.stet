@@ -4,7 +4,6 @@ import json
 import sockets { Sockets }
 import server/listener
 import server/rules
-import server/saved_state { Database }
 import server/slots
 import ./access
 import ./assessment
@@ -99,8 +98,10 @@ fn vouch(heart: Heart, court: Court, caller: u32, reason: Label) -> Vouched {
   // A change of the clock is only on record once a heartbeat has noticed it.
   claim before State.add_vouch(_, _, _) { Heart.beat returned _ }
 
-  // The clerk is only told of a vouch that's saved.
-  claim if succeeds { Database.change returned _ and State.add_vouch returned _ }
+  // The clerk is told of the very vouch that was added.
+  claim if succeeds {
+    any State.add_vouch(_, _, _) returned added { added == result.vouch }
+  }
 
   if not court.is_clerk(caller) { fail Refusal.may_not_vouch }
   saved = {
