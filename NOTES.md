@@ -1,34 +1,5 @@
 # Notes
 
-## Open questions
-
-SPEC.md is a short brief. These are the guesses that a court should confirm.
-
-1. **Who says when a filing is due?** The court does, in its rules file. A filer only names the
-   deadline. One that the court hasn't listed goes to a clerk, and the filing is still taken.
-2. **When has a part arrived?** Settled: see the rules on `busy_seconds` below.
-3. **What does an outage earn?** If the intake was down for long enough shortly before a deadline,
-   the deadline moves to the next court day, and again if that day has such an outage too. Extra
-   days for exhibits count from the original day, and could instead count from the new one.
-4. **Can any defective file hold a filing's place?** Yes, even an empty one, if the court grants a
-   correction period. The receipt shows that the part was corrected.
-5. **What about a short crash right at the deadline?** It's judged by the court's threshold like any
-   other, so a filer who couldn't connect may be late. One whose upload is on record as having begun
-   in time goes to a clerk. A court that excuses any downtime can set `down_seconds` to 1. The
-   same goes for a filer whose upload the intake couldn't put on record for 30 s, as on a full disk.
-6. **May a clerk overrule a sure mark?** Yes, as for a closure that's declared afterward, and even on
-   their own filing. The receipt and every decision stay on record, and the latest decision stands.
-7. **What may one filer use?** Connections are shared out, but disk, memory and processor time aren't.
-   One user can fill the disk, or memory with filings of 32 KB each, or stall the intake by asking
-   for a large filing hundreds of times at once. Four users together can take every connection.
-   Quotas would stop that, but the court would have to choose them.
-8. **Should a fault after the deadline bring in a clerk?** It does for an upload that began in time
-   and was still running. So a filer who keeps one open until the next stall or restart gets a clerk,
-   and not a late mark. The alternative is to doubt an upload only from when the fault began.
-9. **Who ends the doubt about a clock?** Settled: see the rules on vouches below.
-10. **May a filer learn how many receipts came before theirs?** They can, since there's one series of
-    numbers. The alternative is a series for each filer.
-
 ## Rules that must always hold
 
 1. Once my part's arrival time is saved, nothing changes it: not a slow check, a restart, a second
@@ -49,6 +20,8 @@ SPEC.md is a short brief. These are the guesses that a court should confirm.
 
 ## Other rules
 
+- The court says when a filing is due, and a filer only names the deadline. One that the court hasn't
+  listed goes to a clerk, and the filing is still taken.
 - A filing's deadline and list of parts are fixed by its first upload. A part is named after its file.
 - A part has arrived when the intake has read its last byte.
 - Each time at which a file arrived, or might have but for a fault, may really have been up to
@@ -64,14 +37,28 @@ SPEC.md is a short brief. These are the guesses that a court should confirm.
   can any file once there's a receipt.
 - A part is defective if it's empty, or if it's named .pdf and lacks a PDF's marker in its first or
   last 1,024 bytes.
+- Any defective file, even an empty one, holds a part's place if the court grants a correction period.
+  The receipt shows that the part was corrected.
 - A part has one correction period, which runs from when its first defective file was found to be so.
   Outages extend it as they do a deadline.
 - A filing is as late as its latest part. An arrival exactly at a cutoff is in time. A closing time
   that a change of the clocks repeats or skips is read as the later moment.
+- A deadline that an outage has moved moves again if the new day has such an outage too. Extra days
+  for exhibits count from the original day.
+- A short crash right at the deadline is judged by the court's threshold like any other, so a filer who
+  couldn't connect may be late. So may one whose upload the intake couldn't put on record for 30 s, as
+  on a full disk. A court that excuses any downtime can set `down_seconds` to 1.
+- A fault brings in a clerk for an upload that's on record as begun in time and was still running, even
+  if the fault came after the deadline. So a filer who keeps one open until the next stall or restart
+  gets a clerk, and not a late mark.
 - A receipt waits for any upload to its filing that's still running. One that's silent for a minute
   has broken off.
 - The mark is made with the receipt, under the rules in force then. An incomplete filing stays open
   and unmarked, and `show` gives the mark that it would get if it were completed now.
+- Receipts have one series of numbers, so a filer can tell how many came before theirs.
+- A clerk may overrule a sure mark, as for a closure that's declared afterward. Clerks file for people
+  at the counter, so they may decide their own filings. The receipt and every decision stay on record,
+  and the latest decision stands.
 - A heartbeat is saved each second, if the intake can reach its own socket and save. Up to 3 s without
   one isn't downtime, unless the intake restarted.
 - After a crash or a shutdown, the intake was surely down from 3 s after its last heartbeat until it
@@ -94,9 +81,10 @@ SPEC.md is a short brief. These are the guesses that a court should confirm.
 - Time zones come from the data that the program was built with, and not from the machine's.
 - One user may have a quarter of the intake's connections. An intake with no room for a caller hangs
   up, and `file` and `show` then try again for about a minute. That wait isn't downtime unless
-  heartbeats are turned away too.
+  heartbeats are turned away too. Four users together can take every connection.
 - `file` waits up to a minute for the checks, which go on without it.
 - A part may have 1 GiB, a filing 100 parts and 1,000 uploads, and a filer 100,000 filings. A name or a
-  reason may have 255 bytes. Nothing is ever deleted, and there's no quota on a filer's total bytes.
+  reason may have 255 bytes. Nothing is ever deleted, and there are no quotas on disk, memory or
+  processor time.
 - Any local user may connect. To narrow that, put the socket in a folder that only filers can enter.
   Heartbeats connect as the intake's own user, so they don't notice a mode that keeps filers out.
