@@ -1,5 +1,12 @@
 # Notes
 
+## Open questions
+
+- Should a return give a filing more uploads? Replacements count toward its 1,000, so a filing that
+  has used them all can't be corrected, and only a decision closes its returns.
+- Should a filer be able to restore a document that the disk damaged after its receipt? `fetch`
+  reports it, but a returned file is never taken again, so the replacement has to differ from it.
+
 ## Rules that must always hold
 
 1. Once my part's arrival time is saved, nothing changes it: not a slow check, a restart, a second
@@ -10,13 +17,18 @@
 4. If doubt about an outage could change whether I was on time, a clerk decides. I'm marked timely
    or late only if that's so however the doubt is resolved.
 5. More downtime on record never turns my timely filing into a late one.
-6. Only I and the clerks can see my filing, only I can add to it, and only a clerk can decide it.
+6. Only I and the clerks can see or fetch my filing, only I can add to it, and only a clerk can
+   decide it or return a part of it.
 7. A wait of up to `busy_seconds` never gets me marked late, and that allowance never makes a filing
    timely without a clerk.
 8. Only a clerk can vouch for the clock. A vouch is never lost or altered, and never affects a filing
    that began before it.
 9. Stores and rules files that an earlier version wrote still open, and every receipt in them reads
    as it did.
+10. If my filing was timely, and I replace each returned part within its period, I'm never marked
+    late under the same rules.
+11. A return never alters an earlier receipt or arrival time, and is never lost.
+12. What I fetch is exactly what the receipt names, and nothing is written outside the folder.
 
 ## Other rules
 
@@ -34,13 +46,13 @@
   they're sent again, even past the limit on uploads. Other bytes don't, but they go to a clerk if the
   difference matters.
 - The earliest stored file with no defect is the part. A later one can't replace it, and nor
-  can any file once there's a receipt.
+  can any file once there's a receipt, unless a clerk returns the part.
 - A part is defective if it's empty, or if it's named .pdf and lacks a PDF's marker in its first or
   last 1,024 bytes.
 - Any defective file, even an empty one, holds a part's place if the court grants a correction period.
   The receipt shows that the part was corrected.
-- A part has one correction period, which runs from when its first defective file was found to be so.
-  Outages extend it as they do a deadline.
+- A part has one correction period for its defects, which runs from when its first defective file was
+  found to be so. Outages extend it as they do a deadline.
 - A filing is as late as its latest part. An arrival exactly at a cutoff is in time. A closing time
   that a change of the clocks repeats or skips is read as the later moment.
 - A deadline that an outage has moved moves again if the new day has such an outage too. Extra days
@@ -58,7 +70,7 @@
 - Receipts have one series of numbers, so a filer can tell how many came before theirs.
 - A clerk may overrule a sure mark, as for a closure that's declared afterward. Clerks file for people
   at the counter, so they may decide their own filings. The receipt and every decision stay on record,
-  and the latest decision stands.
+  and the latest decision stands until a part is returned.
 - A heartbeat is saved each second, if the intake can reach its own socket and save. Up to 3 s without
   one isn't downtime, unless the intake restarted.
 - After a crash or a shutdown, the intake was surely down from 3 s after its last heartbeat until it
@@ -68,10 +80,11 @@
 - An upload with no saved ending may have arrived as early as it began. So may any upload that
   overlaps a gap, or that began within a minute after a stall, and also as early as any such gap
   began. That can send a late filing to a clerk, and never makes it timely.
-- If the clock is set by more than 1 s, times may be off by that much either way. That applies to a
-  filing with no receipt yet, unless it both began and fell due more than a day after the later of
-  the clock's two readings. It includes when a defect was found, so the last day of a correction
-  period can be in doubt too. A clock that jumps forward across a reboot is believed.
+- If the clock is set by more than 1 s, times may be off by that much either way. That applies to
+  each receipt that's still to come, unless its filing both began and fell due more than a day after
+  the later of the clock's two readings. It includes when a defect was found or a part was returned,
+  so the last day of a correction period can be in doubt too. A clock that jumps forward across a
+  reboot is believed.
 - A vouch covers a filing whose first upload began after the vouch was saved, whatever the clock read,
   and whose main document falls due more than 24 hours after the vouch's time. For that filing, the
   gaps and the changes of the clock from before the vouch count for nothing. Later ones count as usual,
@@ -88,3 +101,30 @@
   processor time.
 - Any local user may connect. To narrow that, put the socket in a folder that only filers can enter.
   Heartbeats connect as the intake's own user, so they don't notice a mode that keeps filers out.
+
+### Returns
+
+- A returned part is out until the next receipt or decision, even once its replacement is accepted.
+  Until then it can't be returned again.
+- A file is sent after a return if its upload began after the return was saved, whatever the clock
+  read. It answers only that return, and is checked afresh. Bytes that came before can be sent again,
+  and then have their new time.
+- A file that was ever returned for a part counts for nothing if it's sent for that part again, even
+  if a decision ended that return. It doesn't hold the part's place as a defective one does.
+- Each return opens its own period, of `correction_days` court days. A replacement is in time if the
+  returned file was and it arrived within that period. It's also in time if the files sent since the
+  return would be, had they been the part's only ones. So a defective one doesn't lengthen the period.
+- A returned part is shown as due at the latest of its deadline, the end of the return's period, and
+  the end of the period for a defective file that came since and by the deadline. Once a file has
+  come since the return, the part's line is about that file, as in an incomplete filing.
+- A new receipt's mark is made afresh for every part, under the rules and the record at that time.
+- Once a clerk has decided a filing, each later receipt needs a decision, and "If completed now" says
+  so. A decision ends the returns that are out, and drops any replacement that isn't on a receipt.
+- `return` doesn't try again by itself. `list --returned --undecided` lists nothing.
+
+### Fetching
+
+- `fetch` makes only FOLDER itself, so the folder above has to exist. Only its user can read it.
+- A name can't be a file's if it has a slash, or is `.` or `..`. On a receipt that has such a name,
+  neither can the SHA-256 of one of its documents, so that no file takes another's place.
+- A document that can't be fetched or written for any other reason is reported and left out too.
