@@ -5,5 +5,5 @@ limits src/main.stet
   may connect to $--socket
   may listen on $--socket
   may read args, $BACKUP_SENT, /proc/sys/kernel/random/boot_id
-  may edit $--data, $--socket
+  may edit $--data, $--socket, $--to
   nobody may use saved_state.Tx.skip_proof

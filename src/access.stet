@@ -8,13 +8,14 @@ pub spec fn may_see(court: Court, caller: u32, id: FilingId) -> Bool {
   id.0 == caller or court.is_clerk(caller)
 }
 
-// A reply names only filings that the caller may see. An arrival is of what the caller just sent.
+// A reply names only filings that the caller may see. An arrival is of what the caller just sent,
+// and `session.answer` has its own claim about a document.
 pub spec fn may_be_told(court: Court, caller: u32, reply: Reply) -> Bool {
   match reply {
     :status(status) => may_see(court, caller, status.id)
     :listing(page) => every summary in page.filings { may_see(court, caller, summary.id) }
       and (if page.next is some(id) { may_see(court, caller, id) } else { true })
-    :stored(_) | :vouched(_) | :outages(_) | :pong | :refused(_) => true
+    :stored(_) | :document(_) | :vouched(_) | :outages(_) | :pong | :refused(_) => true
   }
 }
 

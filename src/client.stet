@@ -4,11 +4,10 @@ import error
 import io
 import json
 import net
-import streams
-import system
 import ./filing { Arrival, Label }
 import ./protocol {
-  FilingName, Order, Outages, PartHeader, Query, Reply, Request, Status, Summary, Vouched,
+  DocumentName, FilingName, Order, Outages, PartHeader, Query, Reply, Request, Status, Summary,
+  Vouched,
 }
 import ./refusal { Refusal }
 
@@ -28,13 +27,31 @@ fn send_part_once(socket: Path, header: PartHeader, file: io.File) -> Arrival {
   })
 
   if sent < header.size { fail file.error(:changed) }
-  :stored(arrival) = read_reply(connection) else fail unexpected_reply()
+  (:stored(arrival), _) = read_reply(connection) else fail unexpected_reply()
   arrival
 }
 
 pub fn show(socket: Path, name: FilingName) -> Status {
   :status(status) = until_let_in(() => ask(socket, :show(name))) else fail unexpected_reply()
   status
+}
+
+// Passes the document's bytes to `add` as they come, and doesn't check them.
+pub fn fetch(socket: Path, name: DocumentName, add: fn([u8]) fails io.Error) {
+  (connection, (reply, start)) = until_let_in(() => {
+    opened = send(socket, :fetch(name))
+    answer = read_reply(opened)
+    (opened, answer)
+  })
+
+  :document(document) = reply else fail unexpected_reply()
+  add(start)
+  var received = start.size
+  while received < document.size {
+    chunk = connection.next() else fail error.other("the intake hung up partway through it")
+    add(chunk)
+    received += chunk.size
+  }
 }
 
 pub fn decide(socket: Path, order: Order) -> Status {
@@ -77,7 +94,7 @@ fn until_let_in<T>(attempt: fn() -> T fails error.Error | io.Error | Refusal) ->
   }
 }
 
-fn ask(socket: Path, request: Request) -> Reply { read_reply(send(socket, request)) }
+fn ask(socket: Path, request: Request) -> Reply { read_reply(send(socket, request)).0 }
 
 fn send(socket: Path, request: Request) -> net.Conn {
   connection = net.connect_at(socket) catch e {
@@ -88,14 +105,20 @@ fn send(socket: Path, request: Request) -> net.Conn {
   connection
 }
 
-fn read_reply(connection: net.Conn) -> Reply {
-  var lines = streams.LineReader.new(system.no_limit)
-  if not connection.next_line(edit lines) {
-    fail error.outcome_unknown("the intake hung up", :gone, :peer)
+// Also returns any bytes that were read after the reply's line.
+fn read_reply(connection: net.Conn) -> (Reply, List<u8>) {
+  var line = List<u8>()
+  loop {
+    chunk = connection.next() else fail error.outcome_unknown("the intake hung up", :gone, :peer)
+    (piece, after) = chunk.cut('\n')
+    line.extend(piece)
+    if after is some(rest) { return (parse_reply(line), copy rest) }
   }
+}
 
-  // allow(mass-assignment): the client only prints what it reads.
-  reply = json.decode<Reply>(lines.line()) catch _ { fail unexpected_reply() }
+fn parse_reply(line: [u8]) -> Reply {
+  // allow(mass-assignment): the client only passes on what it reads.
+  reply = json.decode<Reply>(line) catch _ { fail unexpected_reply() }
   if reply is :refused(refusal) { fail refusal }
   reply
 }

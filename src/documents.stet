@@ -5,7 +5,7 @@ import io
 import sha256 { Sha256 }
 import tasks
 import ./defects { Defect }
-import ./filing { Digest, Label }
+import ./filing { Arrival, Digest, Label }
 
 pub type Folder { data: Path }
 
@@ -78,15 +78,27 @@ pub fn Folder.inspect(self, part: Label, digest: Digest) -> Inspection {
   :intact(defects.find(part, head, tail))
 }
 
-// Uploads go on meanwhile.
+// Whether there's a file of this document's size. Its bytes aren't read.
+pub fn Folder.has(self, document: Arrival) -> Bool {
+  io.stat(@path_of(document.sha256))?.size == document.size
+}
+
+pub fn Folder.read<E>(self, digest: Digest, add: fn([u8]) fails E | io.Error) {
+  read_in_turns(io.open(@path_of(digest)), add)
+}
+
 pub fn digest_of(file: io.File) -> Digest {
   var hash = Sha256.new()
+  read_in_turns(file, chunk => hash.add(chunk))
+  codec.hex(hash.digest())
+}
+
+// Uploads and heartbeats go on meanwhile.
+fn read_in_turns<E>(file: io.File, add: fn([u8]) fails E | io.Error) {
   file.read_with(chunk => {
-    hash.add(chunk)
+    add(chunk)
     if not tasks.yield_now() { fail file.error(:canceled) }
   })
-
-  codec.hex(hash.digest())
 }
 
 fn discard(path: Path) {

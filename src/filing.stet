@@ -309,6 +309,11 @@ fn Filing.finding(self, part: Label, arrival: Arrival) -> Finding? {
   @findings.get((part, arrival.sha256))
 }
 
+// Returns none unless a receipt names this document.
+pub fn Filing.receipted_document(self, sha256: Digest) -> Arrival? {
+  (try @receipt).lines.first_where(line => line.arrival.sha256 == sha256)?.arrival
+}
+
 // The latest decision stands. Returns none until there's a receipt.
 pub fn Filing.mark(self) -> Mark? {
   match @decisions.last()?.ruling {

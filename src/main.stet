@@ -6,6 +6,7 @@ import ./checker
 import ./client
 import ./daemon
 import ./display
+import ./fetch
 import ./filing { Label, Reference, Ruling }
 import ./heartbeat
 import ./protocol { FilingName, Order }
@@ -41,6 +42,7 @@ type Command =
   | serve(Serve)  // run the intake
   | file(reference: Reference, files: Files, File)  // send a main document and its exhibits
   | show(filing: FilingName)  // print a filing, as REFERENCE or USER/REFERENCE
+  | fetch(filing: FilingName, Fetch)  // write a receipt's documents to a new folder
   | list(Filter)  // list your filings, or for a clerk, everyone's
   | decide(filing: FilingName, Decide)  // as a clerk, rule on a filing
   | vouch(Vouch)  // as a clerk, record that the clock is right now
@@ -54,6 +56,11 @@ data Serve {
 
 data File {
   deadline: Label,  // the court's name for the deadline that the filing answers
+}
+
+data Fetch {
+  to: cli.File,   // the folder to make
+  receipt: Int?,  // the receipt's number, if it isn't the latest
 }
 
 data Filter {
@@ -79,6 +86,7 @@ Serve is cli.Cli {
 }
 
 File is cli.Cli { deadline as "--deadline NAME" }
+Fetch is cli.Cli { to as "--to FOLDER", receipt as "--receipt N" }
 Filter is cli.Cli
 Decide is cli.Cli { ruling as "--mark", reason as "--reason TEXT" }
 Vouch is cli.Cli { reason as "--reason TEXT" }
@@ -92,6 +100,9 @@ fn run(socket: Path, command: Command) -> u8 {
       return report(submit.submit(socket, reference, options.deadline, files))
     }
     :show(name) => io.write_stdout(display.status(client.show(socket, name)))
+    :fetch(name, options) => {
+      return report_fetched(fetch.fetch(socket, name, options.receipt, options.to.path()))
+    }
     :list(filter) => io.write_stdout(display.list(client.list(socket, filter.undecided)))
     :decide(name, Decide { ruling, reason }) => {
       io.write_stdout(display.status(client.decide(socket, Order { filing: name, ruling, reason })))
@@ -107,6 +118,12 @@ fn report(outcome: submit.Outcome) -> u8 {
   if outcome.status is some(status) { io.write_stdout(display.status(status)) }
   for problem in outcome.problems { io.print_error("error: {problem}") }
   if outcome.status?.stage is some(:receipted(_)) and outcome.problems.is_empty() { 0 } else { 1 }
+}
+
+fn report_fetched(outcome: fetch.Outcome) -> u8 {
+  for name in outcome.written { io.write_stdout("{name}\n") }
+  for problem in outcome.problems { io.print_error("error: {problem}") }
+  if outcome.problems.is_empty() { 0 } else { 1 }
 }
 
 fn main() -> u8 {

@@ -1,8 +1,9 @@
 // What a client and the intake say to each other. A connection carries one request and its reply,
-// each as a line of JSON. The bytes of a part follow its request.
+// each as a line of JSON. The bytes of a part follow its request, and those of a fetched document
+// follow its reply.
 import json { Json }
 import ./filing {
-  Arrival, Cover, Decision, FilingId, Label, Receipt, Reference, Ruling, Standing, Upload,
+  Arrival, Cover, Decision, Digest, FilingId, Label, Receipt, Reference, Ruling, Standing, Upload,
 }
 import ./refusal { Refusal }
 import ./timeliness { Assessment, Mark }
@@ -15,6 +16,7 @@ pub type PartSize = Int where 0 <= it <= 1 << 30
 pub type Request =
   | send(PartHeader)
   | show(FilingName)
+  | fetch(DocumentName)
   | list(Query)
   | decide(Order)
   | vouch(reason: Label)
@@ -45,6 +47,10 @@ pub FilingName is FromText {
   }
 }
 
+// A document on one of the filing's receipts. It's sent as the disk has it, so the client has to
+// compare it with its SHA-256.
+pub data DocumentName { filing: FilingName, sha256: Digest }
+
 // `after` is the previous page's `next`.
 pub data Query { only_undecided: Bool = false, after: FilingId? = none }
 
@@ -53,6 +59,7 @@ pub data Order { filing: FilingName, ruling: Ruling, reason: Label }
 pub type Reply =
   | stored(Arrival)
   | status(Status)
+  | document(Arrival)
   | listing(Listing)
   | vouched(Vouched)
   | outages(Outages)

@@ -9,6 +9,9 @@ pub table Refusal  | message: LogLine {
   may_not_vouch    | "only a clerk can vouch for the clock"
   no_receipt       | "a filing can't be decided until it has its receipt"
   has_receipt      | "the filing already has its receipt"
+  no_such_receipt  | "the filing has no such receipt"
+  no_such_document | "none of the filing's receipts names that document"
+  document_lost    | "the intake's copy is missing or damaged"
   unlisted_part    | "the filing doesn't list that part"
   too_many_filings | "a filer can have only 100,000 filings"
   too_many_uploads | "the filing has had 1,000 uploads, so start another"

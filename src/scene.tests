@@ -1,6 +1,8 @@
 // Helpers for the tests that run the real main on a simulated machine.
+import codec
 import json
 import net
+import sha256
 import server/scenarios { CommandResult, main_host, run_command, wait, write_file }
 import ./filing { Cover, Label, Receipt }
 import ./main
@@ -82,6 +84,17 @@ pub fn status() -> Status {
 pub fn receipt() -> Receipt {
   :receipted(issued) = status().stage else panic("the filing has a receipt")
   issued
+}
+
+pub fn digest(contents: Str) -> Text { codec.hex(sha256.sha256(contents)) }
+
+// Returns the name and the contents of each file in a folder, in the order of their names.
+pub fn files_in(folder: Str) -> List<(Text, Text)> {
+  paths = main_host().edit_disk(disk => disk.files.keys().sorted())
+  paths.filter_map(path => {
+    name = try path.strip_prefix("{folder}/")
+    some((copy name, try scenarios.read_file(path)))
+  })
 }
 
 // A time on the scene's first day, in seconds after 09:00.

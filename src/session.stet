@@ -1,5 +1,6 @@
 // Serves one connection.
 import error
+import io
 import json
 import sockets { Sockets }
 import server/listener
@@ -9,9 +10,11 @@ import ./access
 import ./assessment
 import ./court { Court }
 import ./documents { Folder }
-import ./filing { Decision, Filing, FilingId, Label }
+import ./filing { Arrival, Decision, Filing, FilingId, Label }
 import ./heartbeat { Heart }
-import ./protocol { Order, Outages, PartStatus, Reply, Request, Stage, Status, Vouched }
+import ./protocol {
+  DocumentName, Order, Outages, PartStatus, Reply, Request, Stage, Status, Vouched,
+}
 import ./receiving
 import ./refusal { Refusal }
 import ./rulebook { Rulebook }
@@ -39,6 +42,7 @@ pub fn handle(edit connection: listener.Connection, folder: Folder, heart: Heart
     }
 
     connection.send("{json.encode(reply)}\n")
+    if reply is :document(document) { send_document(edit connection, folder, document) }
     connection.flush()
   })
 }
@@ -70,11 +74,31 @@ fn answer(
   match request {
     :send(header) => :stored(receiving.receive(edit connection, folder, caller, header))
     :show(name) => :status(status(court, access.visible_id(court, caller, name)))
+    :fetch(name) => :document(find_document(folder, court, caller, name))
     :list(query) => :listing(database.state().list(access.listed_filer(court, caller), query))
     :decide(order) => :status(decide(court, caller, order))
     :vouch(reason) => :vouched(vouch(heart, court, caller, reason))
     :outages => :outages(outages(court))
     :ping => :pong
+  }
+}
+
+fn find_document(folder: Folder, court: Court, caller: u32, name: DocumentName) -> Arrival {
+  filing = database.state().filing(access.visible_id(court, caller, name.filing))
+  document = filing.receipted_document(name.sha256) else fail Refusal.no_such_document
+  is_there = folder.has(document) catch e {
+    Log.line("a document can't be read: {e}")
+    false
+  }
+
+  if not is_there { fail Refusal.document_lost }
+  document
+}
+
+// If the disk fails, the client finds that the bytes end early.
+fn send_document(edit connection: listener.Connection, folder: Folder, document: Arrival) {
+  folder.read(document.sha256, chunk => connection.send(chunk)) catch io.Error(e) {
+    Log.line("a document wasn't sent: {e}")
   }
 }
 

@@ -82,6 +82,8 @@ test "nobody else can tell that a filing exists, or decide it" {
   probes = [
     "show mine",
     "show 1000/mine",
+    "fetch mine --to out",
+    "fetch 1000/mine --to out",
     "list",
     "list --undecided",
     "decide mine --mark late --reason spite",
@@ -93,6 +95,36 @@ test "nobody else can tell that a filing exists, or decide it" {
     expect filed.exit_code == 0
     expect probes.map(probe => run_as(outsider, probe)) == without_filing
     expect run_as(ann, "show mine") == filed
+  })
+}
+
+test "a filing is fetched by its filer and by a clerk, and by nobody else" {
+  with_users(() => {
+    expect run_as(ann, file_motion).exit_code == 0
+    expect run_as(each(bo, root), "fetch 1000/mine --to out")
+      == CommandResult { exit_code: 1, stderr: "error: there's no such filing\n" }
+    expect run_as(each(ann, clerk), "fetch 1000/mine --to out")
+      == CommandResult { stdout: "brief\n" }
+    expect scene.files_in("out") == [("brief", "hello")]
+  })
+}
+
+fn ask_for_document(user: u32, filing: Str, sha256: Str) -> Reply {
+  Login.switch_to(user)
+  reply_on(
+    scene.connect_and_send("\{\"fetch\":\{\"filing\":\"{filing}\",\"sha256\":\"{sha256}\"}}\n")
+  )
+}
+
+test "knowing a document's SHA-256 doesn't get it, even through a filing of one's own" {
+  secret = scene.digest("hello")
+  with_users(() => {
+    expect run_as(ann, file_motion).exit_code == 0
+    write_file("brief", "goodbye")
+    expect run_as(bo, file_motion).exit_code == 0
+    expect ask_for_document(bo, "1000/mine", secret) == :refused(:no_such_filing)
+    expect ask_for_document(bo, "mine", secret) == :refused(:no_such_document)
+    expect ask_for_document(bo, "mine", "../store/state.0") == :refused(:no_such_document)
   })
 }
 

@@ -1,0 +1,109 @@
+import server/scenarios { CommandResult, main_host, remove_file, wait, write_file }
+import ./filing { Label }
+import ./scene { begin_upload, digest, files_in, intake, pdf, reply_on, with_intake }
+
+with scenarios
+
+fn file_package(photo: Str = "hello") {
+  write_file("brief.pdf", pdf)
+  write_file("photo", photo)
+  expect intake("file mine --deadline answer brief.pdf photo").exit_code == 0
+}
+
+// Files as another client would, whose parts needn't be named after files.
+fn file_parts(parts: [(Label, Text)]) {
+  for (name, contents) in parts {
+    connection = begin_upload(name, contents.size, contents, parts.map(part => part.0))
+    expect reply_on(connection) is :stored(_)
+  }
+
+  wait(2s)
+}
+
+fn exists(path: Path) -> Bool {
+  main_host().run_function(() => io.exists(path) catch _ { true })
+}
+
+fn all_paths() -> List<Text> { main_host().edit_disk(disk => disk.files.keys()) }
+
+test "a fetch writes the bytes that were sent, and prints each name" {
+  photo = each("\n", "a line\n".repeat(40_000))
+  with_intake(() => {
+    file_package(photo)
+    expect intake("fetch mine --to out {each("", "--receipt 1")}")
+      == CommandResult { stdout: "brief.pdf\nphoto\n" }
+    expect files_in("out") == [("brief.pdf", pdf), ("photo", photo)]
+  })
+}
+
+test "a fetch that's refused makes no folder, and changes none" {
+  no_receipt = CommandResult { exit_code: 1, stderr: "error: the filing has no such receipt\n" }
+  with_intake(() => {
+    file_package()
+    expect intake("file other --deadline answer photo").stdout.contains("\nReceipt 2,")
+    expect intake("file open --deadline answer photo map").exit_code == 1
+    expect intake("fetch open --to out") == no_receipt
+    expect intake("fetch mine --to out --receipt 2") == no_receipt
+    expect intake("fetch mine --to out --receipt 0") == no_receipt
+    expect intake("fetch unknown --to out").stderr == "error: there's no such filing\n"
+    expect intake("fetch mine --to out/below").exit_code == 1
+    expect not exists("out")
+
+    write_file("taken/photo", "my own")
+    main_host().run_function(() => io.make_folders("empty"))
+    for to in ["taken", "taken/photo", "empty"] {
+      result = intake("fetch mine --to {to}")
+      expect result.exit_code == 1 and result.stdout == "" and result.stderr.contains("exists")
+    }
+
+    expect files_in("taken") == [("photo", "my own")] and files_in("empty").is_empty()
+  })
+}
+
+test "a part whose name can't be a file's is written inside the folder, under its SHA-256" {
+  name: Label = each("../x", "/x", "a/b", "x/", ".", "..")
+  with_intake(() => {
+    file_parts([(name, "hello"), ("photo", "a photo")])
+    before = all_paths()
+    expect intake("fetch mine --to out") == CommandResult { stdout: "{digest("hello")}\nphoto\n" }
+    expect files_in("out") == [(digest("hello"), "hello"), ("photo", "a photo")]
+    expect all_paths().size == before.size + 2
+  })
+}
+
+test "no fetched file takes another's place" {
+  with_intake(() => {
+    file_parts([("../x", "one"), (digest("one"), "two"), (digest("two"), "three"), ("/", "one")])
+    contents: List<Text> = ["one", "two", "three"]
+    expect intake("fetch mine --to out")
+      == CommandResult { stdout: contents.map(text => "{digest(text)}\n").join("") }
+    expect files_in("out") == contents.map(text => (digest(text), copy text)).sorted()
+  })
+}
+
+test "a document that's missing or damaged is reported and left out, and the others are written" {
+  damage: Text? = each(none, some(""), some(pdf + "x"), some(pdf.replace("denies", "admits")))
+  with_intake(() => {
+    file_package()
+    path = "data/documents/{digest(pdf)}"
+    if damage is some(contents) { write_file(path, contents) } else { remove_file(path) }
+    result = intake("fetch mine --to out")
+    expect result.exit_code == 1 and result.stdout == "photo\n"
+    expect result.stderr.starts_with("error: brief.pdf: the intake's copy is ")
+    expect files_in("out") == [("photo", "hello")]
+  })
+}
+
+test "whatever fails, a fetched file is whole, and the exit code says whether all of them came" {
+  set_time_limit(120s)
+  with_intake(() => {
+    file_package()
+    result = simulate(() => intake("fetch mine --to out"))
+    whole: List<(Text, Text)> = [("brief.pdf", pdf), ("photo", "hello")]
+
+    // A fetch that's killed may leave a hidden draft.
+    found = files_in("out").filter(((name, _)) => not name.starts_with("."))
+    expect found.all(file => whole.has(file))
+    if result.exit_code == 0 { expect files_in("out") == whole }
+  })
+}
