@@ -1,7 +1,7 @@
 // Words the intake's replies for people.
 import tzdata
 import zone { Zone }
-import ./filing { Arrival, Decision, Receipt, Upload }
+import ./filing { Arrival, Decision, Entry, Receipt, Upload }
 import ./protocol { Outages, PartStatus, Status, Summary, Vouched }
 import ./timeliness { Assessment }
 import ./uptime { Gap, Vouch }
@@ -10,8 +10,9 @@ pub fn status(found: Status) -> Text {
   clock = court_clock(found.time_zone)
   (filer, reference) = found.id
   var lines: List<Text> = ["Filing {filer}/{reference}, for {found.deadline}"]
+  lines.append(docket_lines(found.docket, clock))
   match found.stage {
-    :receipted(receipt) => lines.append(receipt_lines(receipt, clock))
+    :receipted(_) => {}
     :processing => lines.append(
       ["No receipt yet: the checks are under way, or an upload is"] + progress_lines(found, clock)
     )
@@ -22,9 +23,20 @@ pub fn status(found: Status) -> Text {
     }
   }
 
-  lines.append(found.decisions.map(decision => decision_line(decision, clock)))
   lines.append(found.uploads.filter_map(upload => unfinished_line(upload, clock)))
   lines.join("\n") + "\n"
+}
+
+fn docket_lines(docket: [Entry], clock: Zone) -> List<Text> {
+  var lines = List<Text>()
+  for entry in docket {
+    match entry {
+      :issued(receipt) => lines.append(receipt_lines(receipt, clock))
+      :decided(decision) => lines.push(decision_line(decision, clock))
+    }
+  }
+
+  lines
 }
 
 fn receipt_lines(receipt: Receipt, clock: Zone) -> List<Text> {

@@ -34,8 +34,11 @@ pub fn fetch(socket: Path, filing: FilingName, number: Int?, to: Path) -> Outcom
 }
 
 fn find_receipt(status: Status, number: Int?) -> Receipt? {
-  :receipted(receipt) = status.stage else return none
-  if number is none or number == receipt.number { receipt } else { none }
+  for entry in reverse status.docket {
+    if entry is :issued(receipt) and (number is none or number == receipt.number) { return receipt }
+  }
+
+  none
 }
 
 // Once any file has to be named for its digest, a part that's named like one gives way too.

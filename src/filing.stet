@@ -66,42 +66,52 @@ pub type Ruling = timely | late
 
 pub data Decision { clerk: u32, at: Moment, ruling: Ruling, reason: Label }
 
+pub type Entry = issued(Receipt) | decided(Decision)
+
 pub type Filing {
   pub readonly cover: Cover,
   pub readonly uploads: Map<Text, Upload> = Map(),
   stored: Set<Digest> = Set(),  // The documents that are durable.
   findings: Map<(Label, Digest), Finding> = Map(),
-  pub readonly receipt: Receipt? = none,
-  pub readonly decisions: List<Decision> = [],
+  pub readonly docket: List<Entry> = [],  // In the order that they were saved.
 }
   // There's no receipt unless every listed part is stored and has passed its checks.
-  claim if @receipt is some(issued) {
-    issued.lines.size == @cover.parts.size and every i in 0..issued.lines.size {
-      issued.lines[i].part == @cover.parts[i]
-        and @stored.has(issued.lines[i].arrival.sha256)
-        and @findings.get((@cover.parts[i], issued.lines[i].arrival.sha256)) is some(finding)
-        and finding.defect is none
+  claim every entry in @docket {
+    if entry is :issued(issued) {
+      issued.lines.size == @cover.parts.size and every i in 0..issued.lines.size {
+        issued.lines[i].part == @cover.parts[i]
+          and @stored.has(issued.lines[i].arrival.sha256)
+          and @findings.get((@cover.parts[i], issued.lines[i].arrival.sha256)) is some(finding)
+          and finding.defect is none
+      }
     }
   }
   // Each of its times is the first saved arrival of those bytes for that part.
-  claim if @receipt is some(issued) {
-    every line in issued.lines { is_first_arrival(@uploads, line.part, line.arrival) }
+  // allow(slow-guard): it's read once at each start, and a filing's parts and uploads are limited.
+  claim every entry in @docket {
+    if entry is :issued(issued) {
+      every line in issued.lines { is_first_arrival(@uploads, line.part, line.arrival) }
+    }
   }
   // The beginning of an upload, an arrival, a finding, a receipt or a decision is never changed or
   // removed.
   claim every method { keeps_evidence(old self, self) }
 
-pub Filing is store.Row
+pub Filing is store.Row {
+  version = 2
+  fn upgrade(take old: FilingV1) -> Filing { with_docket(old) }
+}
+
 pub Cover is Json
 pub Upload is Json
 pub Arrival is Json
 pub Receipt is Json
 pub Decision is Json
+pub Entry is Json
 
 pub fn keeps_evidence(before: Filing, after: Filing) -> Bool {
   after.cover == before.cover
-    and after.decisions.first_items(before.decisions.size) == before.decisions
-    and (before.receipt is none or after.receipt == before.receipt)
+    and after.docket.first_items(before.docket.size) == before.docket
     and every key, finding in before.findings { after.findings.get(key) == finding }
     and every id, upload in before.uploads {
       after.uploads.get(id) is some(later) and (later == upload or continues(upload, later))
@@ -136,7 +146,7 @@ pub fn Filing.record(edit self, id: Str, upload: Upload) {
 
   // Until there's a receipt, bytes that the intake has lost can always be sent again.
   spec was = old self
-  claim if was.receipt is none
+  claim if was.docket.is_empty()
       and was.cover.parts.has(upload.part)
       and upload.progress is :arrived(again)
       and not was.stored.has(again.sha256)
@@ -148,7 +158,7 @@ pub fn Filing.record(edit self, id: Str, upload: Upload) {
 
   if not @cover.parts.has(upload.part) { fail Refusal.unlisted_part }
   if @has_ended(id) { return }
-  if @receipt is not none { fail Refusal.has_receipt }
+  if not @docket.is_empty() { fail Refusal.has_receipt }
   if @uploads.size >= max_uploads and not @uploads.has(id) and not @makes_good_a_loss(upload) {
     fail Refusal.too_many_uploads
   }
@@ -160,7 +170,7 @@ pub fn Filing.note_stored(edit self, sha256: Digest) { @stored.add(sha256) }
 
 // Only the checks call this, and they're over once there's a receipt.
 pub fn Filing.note_lost(edit self, sha256: Digest) {
-  require @receipt is none
+  require @docket.is_empty()
 
   @stored.swap_remove(sha256)
 }
@@ -174,19 +184,21 @@ pub fn Filing.note_finding(edit self, part: Label, sha256: Digest, finding: Find
 pub fn Filing.issue_receipt(edit self, number: Int, now: Moment, assessment: Assessment) -> Bool {
   claim result == (old self).awaits_receipt()
   claim if result {
-    @receipt is some(issued) and issued.assessment == assessment and (old self).is_stated_by(issued)
+    @receipt() is some(issued)
+      and issued.assessment == assessment
+      and (old self).is_stated_by(issued)
   } else {
     identical(self, old self)
   }
 
   // Nothing is said to correct a document that came after it.
-  claim if result and @receipt is some(issued) {
+  claim if result and @receipt() is some(issued) {
     every line in issued.lines {
       line.original_arrived is not some(original) or original <= line.arrival.at
     }
   }
 
-  if @receipt is not none { return false }
+  if not @docket.is_empty() { return false }
 
   var lines = List<ReceiptLine>()
   for part in @cover.parts {
@@ -194,13 +206,13 @@ pub fn Filing.issue_receipt(edit self, number: Int, now: Moment, assessment: Ass
     lines.push(ReceiptLine { part, arrival, original_arrived: @original_of(part, arrival) })
   }
 
-  @receipt = Receipt { number, issued: now, lines, assessment }
+  @docket.push(:issued(Receipt { number, issued: now, lines, assessment }))
   true
 }
 
 pub fn Filing.decide(edit self, decision: Decision) {
-  if @receipt is none { fail Refusal.no_receipt }
-  @decisions.push(decision)
+  if @docket.is_empty() { fail Refusal.no_receipt }
+  @docket.push(:decided(decision))
 }
 
 // The receipt has the same times that a mark is made from.
@@ -243,7 +255,7 @@ pub fn Filing.standing(self, part: Label) -> Standing {
     is_first_arrival(@uploads, part, arrival)
   }
 
-  claim if @receipt is none {
+  claim if @docket.is_empty() {
     every _, upload in @uploads {
       if arrival_of(upload, part) is some(other)
           and @stored.has(other.sha256)
@@ -254,7 +266,7 @@ pub fn Filing.standing(self, part: Label) -> Standing {
   }
 
   // An earlier document may still be stored after the receipt, and that's too late for it.
-  if @receipt is some(issued)
+  if @receipt() is some(issued)
       and issued.lines.first_where(line => line.part == part) is some(line) {
     return :accepted(line.arrival)
   }
@@ -309,22 +321,41 @@ fn Filing.finding(self, part: Label, arrival: Arrival) -> Finding? {
   @findings.get((part, arrival.sha256))
 }
 
+// Returns the latest receipt.
+pub fn Filing.receipt(self) -> read Receipt? {
+  for entry in reverse @docket {
+    if entry is :issued(receipt) { return receipt }
+  }
+
+  none
+}
+
+pub fn Filing.decisions(self) -> List<Decision> {
+  @docket.filter_map(entry => if entry is :decided(made) { some(made) } else { none })
+}
+
 // Returns none unless a receipt names this document.
 pub fn Filing.receipted_document(self, sha256: Digest) -> Arrival? {
-  (try @receipt).lines.first_where(line => line.arrival.sha256 == sha256)?.arrival
+  for entry in @docket {
+    :issued(receipt) = entry else continue
+    if receipt.lines.first_where(line => line.arrival.sha256 == sha256) is some(line) {
+      return line.arrival
+    }
+  }
+
+  none
 }
 
 // The latest decision stands. Returns none until there's a receipt.
 pub fn Filing.mark(self) -> Mark? {
-  match @decisions.last()?.ruling {
-    some(:timely) => :timely
-    some(:late) => :late
-    none => @receipt?.assessment.ground.mark
+  match try @docket.last() {
+    :issued(receipt) => receipt.assessment.ground.mark
+    :decided(decision) => if decision.ruling is :timely { :timely } else { :late }
   }
 }
 
 pub fn Filing.awaits_receipt(self) -> Bool {
-  @receipt is none and @cover.parts.all(part => @standing(part) is :accepted(_))
+  @docket.is_empty() and @cover.parts.all(part => @standing(part) is :accepted(_))
 }
 
 pub fn Filing.has_work(self) -> Bool {
@@ -360,4 +391,39 @@ fn Filing.arrivals(self, part: Label) -> List<Arrival> {
 
 fn first_of_same(arrivals: [Arrival], one: Arrival) -> Arrival {
   arrivals.first_where(arrival => arrival.sha256 == one.sha256) else panic("it's one of them")
+}
+
+// ## Filings that were saved before there was a docket
+
+type FilingV1 {
+  cover: Cover,
+  uploads: Map<Text, Upload> = Map(),
+  stored: Set<Digest> = Set(),
+  findings: Map<(Label, Digest), Finding> = Map(),
+  receipt: Receipt? = none,
+  decisions: List<Decision> = [],
+}
+  claim if @receipt is some(issued) {
+    issued.lines.size == @cover.parts.size and every i in 0..issued.lines.size {
+      issued.lines[i].part == @cover.parts[i]
+        and @stored.has(issued.lines[i].arrival.sha256)
+        and @findings.get((@cover.parts[i], issued.lines[i].arrival.sha256)) is some(finding)
+        and finding.defect is none
+    }
+  }
+  claim if @receipt is some(issued) {
+    every line in issued.lines { is_first_arrival(@uploads, line.part, line.arrival) }
+  }
+
+pub FilingV1 is store.Row
+
+fn with_docket(saved: FilingV1) -> Filing {
+  receipts: List<Entry> = if saved.receipt is some(receipt) { [:issued(receipt)] } else { [] }
+  Filing {
+    cover: saved.cover,
+    uploads: saved.uploads,
+    stored: saved.stored,
+    findings: saved.findings,
+    docket: receipts + saved.decisions.map(decision => Entry.decided(decision)),
+  }
 }

@@ -132,6 +132,6 @@ test "a receipt doesn't say that a document corrects one that came after it" {
   }
 
   expect filing.issue_receipt(1, at(32), Assessment { due: at(100), ground: :in_time })
-  expect (filing.receipt?.lines else []).map(line => (line.arrival.at, line.original_arrived))
+  expect (filing.receipt()?.lines else []).map(line => (line.arrival.at, line.original_arrived))
     == [(at(10), none), (at(30), some(at(20)))]
 }

@@ -3,7 +3,8 @@
 // follow its reply.
 import json { Json }
 import ./filing {
-  Arrival, Cover, Decision, Digest, FilingId, Label, Receipt, Reference, Ruling, Standing, Upload,
+  Arrival, Cover, Decision, Digest, Entry, FilingId, Label, Receipt, Reference, Ruling, Standing,
+  Upload,
 }
 import ./refusal { Refusal }
 import ./timeliness { Assessment, Mark }
@@ -73,7 +74,8 @@ pub data Status {
   parts: List<PartStatus>,
   uploads: List<Upload>,
   stage: Stage,
-  decisions: List<Decision>,
+  decisions: List<Decision>,  // These are on the docket too.
+  docket: List<Entry>,
 }
 
 // An incomplete filing is assessed as if whatever it lacks had just arrived.

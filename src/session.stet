@@ -142,7 +142,7 @@ fn vouch(heart: Heart, court: Court, caller: u32, reason: Label) -> Vouched {
 fn status(court: Court, id: FilingId) -> Status {
   state = database.state()
   filing = state.filing(id)
-  stage: Stage = if filing.receipt is some(receipt) {
+  stage: Stage = if filing.receipt() is some(receipt) {
     :receipted(receipt)
   } else if filing.has_work() {
     :processing
@@ -163,7 +163,8 @@ fn status(court: Court, id: FilingId) -> Status {
     parts,
     uploads: filing.uploads.values(),
     stage,
-    decisions: filing.decisions,
+    decisions: filing.decisions(),
+    docket: filing.docket,
   }
 }
 

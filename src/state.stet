@@ -96,7 +96,7 @@ pub fn State.record_upload(edit self, id: FilingId, cover: Cover, upload_id: Str
 pub fn State.issue_receipt(edit self, id: FilingId, court: Court, now: Moment) {
   claim if (old @filings).row(id) is some(ready) and ready.awaits_receipt() {
     succeeds
-      and @filings.row(id)?.receipt is some(receipt)
+      and @filings.row(id)?.receipt() is some(receipt)
       and ready.is_stated_by(receipt)
       and receipt.assessment == assessment.assess(ready, court, (old self).uptime_record(), now)
   } else {
