@@ -2,7 +2,7 @@
 import time { Date }
 import ./court { Court }
 import ./evidence { Evidence }
-import ./filing { Filing, Label, Upload }
+import ./filing { Filing, Label, Slot, Upload }
 import ./span { Span }
 import ./timeliness { Assessment, Correction, Ground, History, Part }
 import ./uptime { ClockStep, Gap, Vouch }
@@ -68,7 +68,7 @@ pub fn assess(filing: Filing, court: Court, record: uptime.Record, now: Moment) 
 pub fn send_by(filing: Filing, part: Label, court: Court) -> Moment? {
   main_day = try court.last_day_for_main(filing.cover.deadline)
   due = court.cutoff(last_day_for(filing, part, court, main_day))
-  (_, found) = filing.first_defective(part) else return due
+  (_, found) = filing.first_defective(Slot { part }) else return due
   max(due, court.cutoff(court.last_day_to_correct(found) else return due))
 }
 
@@ -136,7 +136,7 @@ fn part_bounds(
   var at_best = Part { arrived: earliest, deadline }
   var at_worst = Part { arrived: latest, deadline }
 
-  if filing.first_defective(name) is some((original, found))
+  if filing.first_defective(Slot { part: name }) is some((original, found))
       and court.last_day_to_correct(found - doubt) is some(last_day_at_worst)
       and court.last_day_to_correct(found + doubt) is some(last_day_at_best) {
     period = court.deadline(last_day_at_worst, latest)

@@ -4,7 +4,7 @@ import tasks
 import server/listener
 import server/rules
 import ./documents { Folder }
-import ./filing { Arrival, Filing, FilingId, Finding, Label }
+import ./filing { Arrival, Filing, FilingId, Finding, Slot }
 import ./heartbeat { Heart }
 import ./rulebook { Rulebook }
 import ./running { Running }
@@ -43,29 +43,30 @@ fn process(folder: Folder, heart: Heart, id: FilingId) {
 
   filing = database.state().filing(id)
   for part in filing.cover.parts {
-    if filing.standing(part) is :checking(arrival) { check(folder, id, part, arrival) }
+    slot = filing.current_slot(part)
+    if filing.standing_in(slot) is :checking(arrival) { check(folder, id, slot, arrival) }
   }
 
   if Running.has_upload_to(id) or listener.is_stopping() { return }
   if database.state().awaits_receipt(id) { issue_receipt(heart, id) }
 }
 
-fn check(folder: Folder, id: FilingId, part: Label, arrival: Arrival) {
+fn check(folder: Folder, id: FilingId, slot: Slot, arrival: Arrival) {
   // A finding is what the checks made of those bytes, as they were read back from the disk.
-  claim before Filing.note_finding(_, name, digest, finding) {
+  claim before Filing.note_finding(_, noted, digest, finding) {
     any Folder.inspect(_, inspected, read) returned :intact(defect) {
-      inspected == name and read == digest and finding.defect == defect
+      inspected == noted.part and read == digest and finding.defect == defect
     }
   }
 
-  inspection = folder.inspect(part, arrival.sha256)
+  inspection = folder.inspect(slot.part, arrival.sha256)
   now = Clock.now()
   database.change(rules.no_caller(), (state, tx) => state.edit_filing(id, (edit filing) => {
     match inspection {
-      :intact(defect) => filing.note_finding(part, arrival.sha256, Finding { at: now, defect })
+      :intact(defect) => filing.note_finding(slot, arrival.sha256, Finding { at: now, defect })
       :damaged => {
         tx.log_after_commit("the disk has lost or damaged the document {arrival.sha256}")
-        filing.note_lost(arrival.sha256)
+        filing.note_lost(arrival.sha256, slot.round)
       }
     }
   }))

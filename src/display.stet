@@ -1,7 +1,7 @@
 // Words the intake's replies for people.
 import tzdata
 import zone { Zone }
-import ./filing { Arrival, Decision, Entry, Receipt, Upload }
+import ./filing { Arrival, Decision, Entry, Receipt, Return, Upload }
 import ./protocol { Outages, PartStatus, Status, Summary, Vouched }
 import ./timeliness { Assessment }
 import ./uptime { Gap, Vouch }
@@ -33,6 +33,7 @@ fn docket_lines(docket: [Entry], clock: Zone) -> List<Text> {
     match entry {
       :issued(receipt) => lines.append(receipt_lines(receipt, clock))
       :decided(decision) => lines.push(decision_line(decision, clock))
+      :returned(returned) => lines.push(return_line(returned, clock))
     }
   }
 
@@ -60,6 +61,11 @@ fn decision_line(decision: Decision, clock: Zone) -> Text {
   "Decided: {decision.ruling.name}, by user {decision.clerk} on {when(decision.at, clock)} ({decision.reason})"
 }
 
+fn return_line(returned: Return, clock: Zone) -> Text {
+  Return { line, clerk, at, reason } = returned
+  "Returned: {line.part}, by user {clerk} on {when(at, clock)} ({reason})"
+}
+
 fn progress_lines(found: Status, clock: Zone) -> List<Text> {
   found.parts.flat_map(part => part_lines(part, clock))
 }
@@ -68,6 +74,7 @@ fn part_lines(part: PartStatus, clock: Zone) -> List<Text> {
   due: Text = if part.send_by is some(moment) { ", due {when(moment, clock)}" } else { "" }
   (state, arrival): (Text, Arrival) = match part.standing {
     :missing => return ["  {part.name}: missing{due}"]
+    :returned(arrival) => ("returned{due}", arrival)
     :not_stored(arrival) => ("not stored, so send the same file again", arrival)
     :checking(arrival) => ("being checked", arrival)
     :defective(arrival, defect) => ("defective ({defect.text}){due}", arrival)

@@ -2,7 +2,7 @@
 // code in assessment.stet, so it shares none of it.
 import time { Date }
 import ./court { Court }
-import ./filing { Filing, Label, Upload }
+import ./filing { Filing, Label, Slot, Upload }
 import ./span { Span }
 import ./timeliness { Correction, History, Mark, Part }
 import ./uptime { ClockStep, Gap, Record, Vouch }
@@ -188,7 +188,7 @@ spec fn Evidence.allows_correction(
   correction: Correction?,
   latest: Moment,
 ) -> Bool {
-  (original, found) = @filing.first_defective(name) else return correction is none
+  (original, found) = @filing.first_defective(Slot { part: name }) else return correction is none
   first_day = @court.last_day_to_correct(found - @error) else return correction is none
   last_day = @court.last_day_to_correct(found + @error) else return correction is none
   made = correction else return false

@@ -35,8 +35,24 @@ pub data Arrival { at: Moment, size: Size, sha256: Digest }
 // An upload stays under way for good if the intake fails before it has saved the ending.
 pub type Progress = under_way | broke_off(at: Moment, size: Size) | arrived(Arrival)
 
-// `vouches_before` is how many vouches for the clock had been saved when it began.
-pub data Upload { part: Label, began: Moment, progress: Progress, vouches_before: Size = 0 }
+// The package is first sent in round 0. Each return opens another for its part, whose number is the
+// return's place on the docket. That orders uploads and returns, which a clock that's set can't.
+pub type Round = Size
+
+// One part in one round. Its files are stored, checked and timed as if they were its only ones.
+pub data Slot { part: Label, round: Round = 0 }
+
+// `vouches_before` is how many vouches for the clock had been saved when it began, and `round` is
+// the one that was open for its part then.
+pub data Upload {
+  part: Label,
+  began: Moment,
+  progress: Progress,
+  vouches_before: Size = 0,
+  round: Round = 0,
+}
+
+pub fn Upload.slot(self) -> Slot { Slot { part: @part, round: @round } }
 
 // What the checks made of a document, and when.
 pub data Finding { at: Moment, defect: Defect? }
@@ -44,6 +60,7 @@ pub data Finding { at: Moment, defect: Defect? }
 // How far a part has got. Each case has the first arrival of the document that it's about.
 pub type Standing =
   | missing
+  | returned(Arrival)
   | not_stored(Arrival)
   | checking(Arrival)
   | defective(Arrival, Defect)
@@ -53,12 +70,14 @@ pub type Standing =
 pub fn Standing.usable_arrival(self) -> Arrival? {
   match self {
     :not_stored(arrival) | :checking(arrival) | :accepted(arrival) => arrival
-    :missing | :defective(_, _) => none
+    :missing | :returned(_) | :defective(_, _) => none
   }
 }
 
-// `original_arrived` is when a defective document first came, if this one corrects it.
-pub data ReceiptLine { part: Label, arrival: Arrival, original_arrived: Moment? }
+// `original_arrived` is when a defective or returned document first came, if this one corrects it.
+pub data ReceiptLine { part: Label, arrival: Arrival, original_arrived: Moment?, round: Round = 0 }
+
+pub fn ReceiptLine.slot(self) -> Slot { Slot { part: @part, round: @round } }
 
 pub data Receipt { number: Int, issued: Moment, lines: List<ReceiptLine>, assessment: Assessment }
 
@@ -66,35 +85,45 @@ pub type Ruling = timely | late
 
 pub data Decision { clerk: u32, at: Moment, ruling: Ruling, reason: Label }
 
-pub type Entry = issued(Receipt) | decided(Decision)
+// A clerk sent a part back for correction. `line` is that part as the latest receipt had it.
+pub data Return { line: ReceiptLine, clerk: u32, at: Moment, reason: Label }
+
+pub type Entry = issued(Receipt) | decided(Decision) | returned(Return)
+
+pub fn Entry.returns_file(self, part: Label, sha256: Digest) -> Bool {
+  self is :returned(returned)
+    and returned.line.part == part
+    and returned.line.arrival.sha256 == sha256
+}
 
 pub type Filing {
   pub readonly cover: Cover,
   pub readonly uploads: Map<Text, Upload> = Map(),
-  stored: Set<Digest> = Set(),  // The documents that are durable.
-  findings: Map<(Label, Digest), Finding> = Map(),
+  stored: Set<(Round, Digest)> = Set(),  // The documents that are durable.
+  findings: Map<(Slot, Digest), Finding> = Map(),
   pub readonly docket: List<Entry> = [],  // In the order that they were saved.
 }
   // There's no receipt unless every listed part is stored and has passed its checks.
-  claim every entry in @docket {
+  claim every place, entry in @docket {
     if entry is :issued(issued) {
-      issued.lines.size == @cover.parts.size and every i in 0..issued.lines.size {
-        issued.lines[i].part == @cover.parts[i]
-          and @stored.has(issued.lines[i].arrival.sha256)
-          and @findings.get((@cover.parts[i], issued.lines[i].arrival.sha256)) is some(finding)
+      issued.lines.size == @cover.parts.size and every i, line in issued.lines {
+        line.part == @cover.parts[i]
+          and line.round <= place
+          and @stored.has((line.round, line.arrival.sha256))
+          and @findings.get((line.slot(), line.arrival.sha256)) is some(finding)
           and finding.defect is none
       }
     }
   }
-  // Each of its times is the first saved arrival of those bytes for that part.
+  // Each of its times is the first saved arrival of those bytes for that part, in that round.
   // allow(slow-guard): it's read once at each start, and a filing's parts and uploads are limited.
   claim every entry in @docket {
     if entry is :issued(issued) {
-      every line in issued.lines { is_first_arrival(@uploads, line.part, line.arrival) }
+      every line in issued.lines { is_first_arrival(@uploads, line.slot(), line.arrival) }
     }
   }
-  // The beginning of an upload, an arrival, a finding, a receipt or a decision is never changed or
-  // removed.
+  // The beginning of an upload, an arrival, a finding, a receipt, a decision or a return is never
+  // changed or removed.
   claim every method { keeps_evidence(old self, self) }
 
 pub Filing is store.Row {
@@ -123,16 +152,17 @@ fn continues(begun: Upload, later: Upload) -> Bool {
   begun.progress is :under_way and later == Upload { ..begun, progress: later.progress }
 }
 
-pub spec fn is_first_arrival(uploads: Map<Text, Upload>, part: Label, arrival: Arrival) -> Bool {
-  any _, upload in uploads { arrival_of(upload, part) == arrival } and every _, upload in uploads {
-    arrival_of(upload, part) is not some(other)
+pub spec fn is_first_arrival(uploads: Map<Text, Upload>, slot: Slot, arrival: Arrival) -> Bool {
+  any _, upload in uploads { arrival_of(upload, slot) == arrival } and every _, upload in uploads {
+    arrival_of(upload, slot) is not some(other)
       or other.sha256 != arrival.sha256
       or arrival.at <= other.at
   }
 }
 
-spec fn arrival_of(upload: Upload, part: Label) -> Arrival? {
-  if upload.part == part and upload.progress is :arrived(arrival) { arrival } else { none }
+spec fn arrival_of(upload: Upload, slot: Slot) -> Arrival? {
+  if upload.round != slot.round or upload.part != slot.part { return none }
+  if upload.progress is :arrived(arrival) { arrival } else { none }
 }
 
 pub fn Filing.new(take cover: Cover) -> Filing { Filing { cover } }
@@ -144,21 +174,21 @@ pub fn Filing.record(edit self, id: Str, upload: Upload) {
   require @uploads.get(id) is not some(begun) or @has_ended(id) or continues(begun, upload)
   claim if succeeds and not (old self).has_ended(id) { @uploads.get(id) == upload }
 
-  // Until there's a receipt, bytes that the intake has lost can always be sent again.
+  // Until they're on a receipt, bytes that the intake has lost can always be sent again.
   spec was = old self
-  claim if was.docket.is_empty()
+  claim if was.open_slot(upload.part) == upload.slot()
       and was.cover.parts.has(upload.part)
       and upload.progress is :arrived(again)
-      and not was.stored.has(again.sha256)
+      and not was.stored.has((upload.round, again.sha256))
       and any _, earlier in was.uploads {
-        arrival_of(earlier, upload.part)?.sha256 == again.sha256
+        was.counted_arrival(earlier, upload.slot())?.sha256 == again.sha256
       } {
     succeeds
   }
 
   if not @cover.parts.has(upload.part) { fail Refusal.unlisted_part }
   if @has_ended(id) { return }
-  if not @docket.is_empty() { fail Refusal.has_receipt }
+  if @open_slot(upload.part) != upload.slot() { fail Refusal.has_receipt }
   if @uploads.size >= max_uploads and not @uploads.has(id) and not @makes_good_a_loss(upload) {
     fail Refusal.too_many_uploads
   }
@@ -166,21 +196,21 @@ pub fn Filing.record(edit self, id: Str, upload: Upload) {
   @uploads[id] = upload
 }
 
-pub fn Filing.note_stored(edit self, sha256: Digest) { @stored.add(sha256) }
+pub fn Filing.note_stored(edit self, sha256: Digest, round: Round = 0) {
+  @stored.add((round, sha256))
+}
 
-// Only the checks call this, and they're over once there's a receipt.
-pub fn Filing.note_lost(edit self, sha256: Digest) {
-  require @docket.is_empty()
-
-  @stored.swap_remove(sha256)
+// A decision may have ended the round while the checks were running.
+pub fn Filing.note_lost(edit self, sha256: Digest, round: Round = 0) {
+  if @is_open(round) { @stored.swap_remove((round, sha256)) }
 }
 
 // The first finding stands, since a correction period runs from it.
-pub fn Filing.note_finding(edit self, part: Label, sha256: Digest, finding: Finding) {
-  if not @findings.has((part, sha256)) { @findings[(part, sha256)] = finding }
+pub fn Filing.note_finding(edit self, slot: Slot, sha256: Digest, finding: Finding) {
+  if not @findings.has((slot, sha256)) { @findings[(slot, sha256)] = finding }
 }
 
-// Returns false if a part hasn't been accepted, or there's already a receipt.
+// Returns false if a part hasn't been accepted, or there's a receipt and no part is out.
 pub fn Filing.issue_receipt(edit self, number: Int, now: Moment, assessment: Assessment) -> Bool {
   claim result == (old self).awaits_receipt()
   claim if result {
@@ -191,28 +221,33 @@ pub fn Filing.issue_receipt(edit self, number: Int, now: Moment, assessment: Ass
     identical(self, old self)
   }
 
-  // Nothing is said to correct a document that came after it.
-  claim if result and @receipt() is some(issued) {
+  // Nothing on a first receipt is said to correct a document that came after it. A replacement
+  // gives the returned file's time, even if the clock has been set back since.
+  claim if result and (old @docket).is_empty() and @receipt() is some(issued) {
     every line in issued.lines {
       line.original_arrived is not some(original) or original <= line.arrival.at
     }
   }
 
-  if not @docket.is_empty() { return false }
+  if not @lacks_receipt() { return false }
 
   var lines = List<ReceiptLine>()
-  for part in @cover.parts {
-    :accepted(arrival) = @standing(part) else return false
-    lines.push(ReceiptLine { part, arrival, original_arrived: @original_of(part, arrival) })
-  }
-
+  for part in @cover.parts { lines.push(@next_line(part) else return false) }
   @docket.push(:issued(Receipt { number, issued: now, lines, assessment }))
   true
 }
 
+// This also ends any returns.
 pub fn Filing.decide(edit self, decision: Decision) {
   if @docket.is_empty() { fail Refusal.no_receipt }
   @docket.push(:decided(decision))
+}
+
+pub fn Filing.return_part(edit self, part: Label, clerk: u32, at: Moment, reason: Label) {
+  if not @cover.parts.has(part) { fail Refusal.unlisted_part }
+  line = @latest_line(part) else fail Refusal.nothing_to_return
+  if @open_slot(part) is not none { fail Refusal.already_returned }
+  @docket.push(:returned(Return { line, clerk, at, reason }))
 }
 
 // The receipt has the same times that a mark is made from.
@@ -220,106 +255,41 @@ pub spec fn Filing.is_stated_by(self, receipt: Receipt) -> Bool {
   receipt.lines.size == @cover.parts.size and every i, line in receipt.lines {
     line.part == @cover.parts[i]
       and @standing(line.part) == :accepted(line.arrival)
-      and line.original_arrived == @original_of(line.part, line.arrival)
+      and if @open_slot(line.part) is some(slot) {
+        line.slot() == slot and line.original_arrived == @original_of(slot, line.arrival)
+      } else {
+        @latest_line(line.part) == line
+      }
   }
 }
 
-// Returns when the defective document that this one corrects arrived. One that came later, while
-// this one was lost, needed no correcting.
-fn Filing.original_of(self, part: Label, arrival: Arrival) -> Moment? {
-  (original, _) = try @first_defective(part)
+// Returns the part's line on the next receipt, or none if it isn't ready for one.
+fn Filing.next_line(self, part: Label) -> ReceiptLine? {
+  slot = @open_slot(part) else return @latest_line(part)
+  :accepted(arrival) = @standing_in(slot) else return none
+  ReceiptLine { part, arrival, original_arrived: @original_of(slot, arrival), round: slot.round }
+}
+
+// Returns when the returned or defective document that this one corrects arrived. A defective one
+// that came later, while this one was lost, needed no correcting.
+fn Filing.original_of(self, slot: Slot, arrival: Arrival) -> Moment? {
+  if @return_for(slot) is some(returned) { return returned.line.arrival.at }
+  (original, _) = try @first_defective(slot)
   if original <= arrival.at { original } else { none }
 }
 
-// The same bytes have arrived for this part before, and the intake doesn't have them.
+// The same bytes have arrived for this slot before, and the intake doesn't have them.
 fn Filing.makes_good_a_loss(self, upload: Upload) -> Bool {
   upload.progress is :arrived(again)
-    and not @stored.has(again.sha256)
-    and @arrivals(upload.part).any(earlier => earlier.sha256 == again.sha256)
+    and not @stored.has((upload.round, again.sha256))
+    and @arrivals(upload.slot()).any(earlier => earlier.sha256 == again.sha256)
 }
 
 fn Filing.has_ended(self, id: Str) -> Bool {
   @uploads.get(id) is some(upload) and upload.progress is not :under_way
 }
 
-// ## Reading
-
-// The earliest stored document with no known defect counts as the part. So a later upload can
-// correct it but can't displace it, however long the checks take.
-pub fn Filing.standing(self, part: Label) -> Standing {
-  claim if result is :accepted(arrival) { @is_sound(part, arrival.sha256) }
-  claim if result is :not_stored(arrival)
-      | :checking(arrival)
-      | :defective(arrival, _)
-      | :accepted(arrival) {
-    is_first_arrival(@uploads, part, arrival)
-  }
-
-  claim if @docket.is_empty() {
-    every _, upload in @uploads {
-      if arrival_of(upload, part) is some(other)
-          and @stored.has(other.sha256)
-          and not @is_defective(upload) {
-        result is :checking(arrival) | :accepted(arrival) and arrival.at <= other.at
-      }
-    }
-  }
-
-  // An earlier document may still be stored after the receipt, and that's too late for it.
-  if @receipt() is some(issued)
-      and issued.lines.first_where(line => line.part == part) is some(line) {
-    return :accepted(line.arrival)
-  }
-
-  arrivals = @arrivals(part)
-  for arrival in arrivals {
-    if @is_sound(part, arrival.sha256) { return :accepted(arrival) }
-    if @stored.has(arrival.sha256) and @finding(part, arrival) is none { return :checking(arrival) }
-  }
-
-  latest = first_of_same(arrivals, arrivals.last() else return :missing)
-  defect = @finding(part, latest)?.defect else return :not_stored(latest)
-  :defective(latest, defect)
-}
-
-// Returns when the part's first defective document arrived, and when its defect was found.
-pub fn Filing.first_defective(self, part: Label) -> (Moment, Moment)? {
-  claim every _, upload in @uploads {
-    if arrival_of(upload, part) is some(other) and @is_defective(upload) {
-      result is some((original, _)) and original <= other.at
-    }
-  }
-
-  claim if result is some((original, found)) {
-    any _, upload in @uploads {
-      arrival_of(upload, part) is some(arrival)
-        and arrival.at == original
-        and @is_defective(upload)
-        and @finding(part, arrival)?.at == found
-    }
-  }
-
-  for arrival in @arrivals(part) {
-    if @finding(part, arrival) is some(finding) and finding.defect is not none {
-      return (arrival.at, finding.at)
-    }
-  }
-
-  none
-}
-
-// Whether one began strictly inside the span.
-pub fn Filing.has_upload_from(self, span: Span) -> Bool {
-  any _, upload in @uploads { span.start < upload.began < span.end }
-}
-
-pub fn Filing.is_defective(self, upload: Upload) -> Bool {
-  upload.progress is :arrived(arrival) and @finding(upload.part, arrival)?.defect is not none
-}
-
-fn Filing.finding(self, part: Label, arrival: Arrival) -> Finding? {
-  @findings.get((part, arrival.sha256))
-}
+// ## The docket
 
 // Returns the latest receipt.
 pub fn Filing.receipt(self) -> read Receipt? {
@@ -346,34 +316,180 @@ pub fn Filing.receipted_document(self, sha256: Digest) -> Arrival? {
   none
 }
 
-// The latest decision stands. Returns none until there's a receipt.
+// The latest receipt or decision stands. Returns none until there's one, and while parts are out.
 pub fn Filing.mark(self) -> Mark? {
   match try @docket.last() {
     :issued(receipt) => receipt.assessment.ground.mark
     :decided(decision) => if decision.ruling is :timely { :timely } else { :late }
+    :returned(_) => none
   }
 }
 
+pub fn Filing.has_parts_out(self) -> Bool { @docket.last() is some(:returned(_)) }
+
+// It has had no receipt yet, or needs a new one.
+pub fn Filing.lacks_receipt(self) -> Bool { @docket.is_empty() or @has_parts_out() }
+
+// A round lasts until the next receipt or decision.
+fn Filing.is_open(self, round: Round) -> Bool {
+  every i in round..@docket.size { @docket[i] is :returned(_) }
+}
+
+// Returns the slot that a file for this part would go to now, or none if it can't be replaced.
+pub fn Filing.open_slot(self, part: Label) -> Slot? {
+  if @docket.is_empty() { return Slot { part } }
+  for round, entry in reverse @docket {
+    :returned(returned) = entry else break
+    if returned.line.part == part { return Slot { part, round } }
+  }
+
+  none
+}
+
+pub fn Filing.current_slot(self, part: Label) -> Slot {
+  @open_slot(part) else @latest_line(part)?.slot() else Slot { part }
+}
+
+// Returns none for a part as it was first sent.
+pub fn Filing.return_for(self, slot: Slot) -> read Return? {
+  :returned(returned) = try @docket.get(slot.round) else return none
+  returned
+}
+
+fn Filing.latest_line(self, part: Label) -> ReceiptLine? {
+  (try @receipt()).lines.first_where(line => line.part == part)
+}
+
+// Returns the document that a receipt gives for this slot.
+fn Filing.settled_arrival(self, slot: Slot) -> Arrival? {
+  for i in reverse slot.round..@docket.size {
+    :issued(receipt) = @docket[i] else continue
+    line = receipt.lines.first_where(each => each.part == slot.part) else continue
+    if line.round == slot.round { return line.arrival }
+  }
+
+  none
+}
+
+// Whether these bytes had been returned for the part by the time that this slot opened.
+fn Filing.was_returned(self, slot: Slot, sha256: Digest) -> Bool {
+  @docket.first_items(slot.round + 1).any(entry => entry.returns_file(slot.part, sha256))
+}
+
+// ## Reading
+
+pub fn Filing.standing(self, part: Label) -> Standing { @standing_in(@current_slot(part)) }
+
+// The earliest stored document with no known defect fills the slot. So a later upload can correct
+// it but can't displace it, however long the checks take.
+pub fn Filing.standing_in(self, slot: Slot) -> Standing {
+  claim if result is :accepted(arrival) { @is_sound(slot, arrival.sha256) }
+  claim if result is :not_stored(arrival)
+      | :checking(arrival)
+      | :defective(arrival, _)
+      | :accepted(arrival) {
+    is_first_arrival(@uploads, slot, arrival)
+  }
+
+  claim if @is_open(slot.round) {
+    every _, upload in @uploads {
+      if @counted_arrival(upload, slot) is some(other)
+          and @stored.has((slot.round, other.sha256))
+          and not @is_defective(upload) {
+        result is :checking(arrival) | :accepted(arrival) and arrival.at <= other.at
+      }
+    }
+  }
+
+  // An earlier document may still be stored after the receipt, and that's too late for it.
+  if @settled_arrival(slot) is some(arrival) { return :accepted(arrival) }
+
+  arrivals = @arrivals(slot)
+  for arrival in arrivals {
+    if @is_sound(slot, arrival.sha256) { return :accepted(arrival) }
+    if @stored.has((slot.round, arrival.sha256)) and @finding(slot, arrival) is none {
+      return :checking(arrival)
+    }
+  }
+
+  last = arrivals.last() else return :returned(@return_for(slot)?.line.arrival else return :missing)
+  latest = first_of_same(arrivals, last)
+  defect = @finding(slot, latest)?.defect else return :not_stored(latest)
+  :defective(latest, defect)
+}
+
+// Returns when the slot's first defective document arrived, and when its defect was found.
+pub fn Filing.first_defective(self, slot: Slot) -> (Moment, Moment)? {
+  claim every _, upload in @uploads {
+    if @counted_arrival(upload, slot) is some(other) and @is_defective(upload) {
+      result is some((original, _)) and original <= other.at
+    }
+  }
+
+  claim if result is some((original, found)) {
+    any _, upload in @uploads {
+      @counted_arrival(upload, slot) is some(arrival)
+        and arrival.at == original
+        and @is_defective(upload)
+        and @finding(slot, arrival)?.at == found
+    }
+  }
+
+  for arrival in @arrivals(slot) {
+    if @finding(slot, arrival) is some(finding) and finding.defect is not none {
+      return (arrival.at, finding.at)
+    }
+  }
+
+  none
+}
+
+// Whether one began strictly inside the span.
+pub fn Filing.has_upload_from(self, span: Span) -> Bool {
+  any _, upload in @uploads { span.start < upload.began < span.end }
+}
+
+// A file that was returned counts for nothing if it's sent again.
+pub fn Filing.counts_for(self, upload: Upload, slot: Slot) -> Bool {
+  upload.round == slot.round
+    and upload.part == slot.part
+    and not (upload.progress is :arrived(arrival) and @was_returned(slot, arrival.sha256))
+}
+
+spec fn Filing.counted_arrival(self, upload: Upload, slot: Slot) -> Arrival? {
+  if @counts_for(upload, slot) { arrival_of(upload, slot) } else { none }
+}
+
+pub fn Filing.is_defective(self, upload: Upload) -> Bool {
+  upload.progress is :arrived(arrival) and @finding(upload.slot(), arrival)?.defect is not none
+}
+
+fn Filing.finding(self, slot: Slot, arrival: Arrival) -> Finding? {
+  @findings.get((slot, arrival.sha256))
+}
+
 pub fn Filing.awaits_receipt(self) -> Bool {
-  @docket.is_empty() and @cover.parts.all(part => @standing(part) is :accepted(_))
+  @lacks_receipt() and @cover.parts.all(part => @standing(part) is :accepted(_))
 }
 
 pub fn Filing.has_work(self) -> Bool {
   @awaits_receipt() or @cover.parts.any(part => @standing(part) is :checking(_))
 }
 
-fn Filing.is_sound(self, part: Label, sha256: Digest) -> Bool {
-  @stored.has(sha256) and @findings.get((part, sha256)) is some(finding) and finding.defect is none
+fn Filing.is_sound(self, slot: Slot, sha256: Digest) -> Bool {
+  @stored.has((slot.round, sha256))
+    and @findings.get((slot, sha256)) is some(finding)
+    and finding.defect is none
 }
 
-// Returns the part's arrivals, earliest first.
-fn Filing.arrivals(self, part: Label) -> List<Arrival> {
+// Returns the arrivals that count for the slot, earliest first.
+fn Filing.arrivals(self, slot: Slot) -> List<Arrival> {
   claim every arrival in result {
-    any _, upload in @uploads { arrival_of(upload, part) == arrival }
+    any _, upload in @uploads { @counted_arrival(upload, slot) == arrival }
   }
 
   claim every _, upload in @uploads {
-    if arrival_of(upload, part) is some(arrival) { result.has(arrival) }
+    if @counted_arrival(upload, slot) is some(arrival) { result.has(arrival) }
   }
 
   claim every i in 0..result.size {
@@ -382,7 +498,7 @@ fn Filing.arrivals(self, part: Label) -> List<Arrival> {
 
   var arrivals = List<Arrival>()
   for _, upload in @uploads {
-    if upload.part == part and upload.progress is :arrived(arrival) { arrivals.push(arrival) }
+    if @counts_for(upload, slot) and upload.progress is :arrived(arrival) { arrivals.push(arrival) }
   }
 
   arrivals.sort_by(arrival => arrival.at)
@@ -412,18 +528,42 @@ type FilingV1 {
     }
   }
   claim if @receipt is some(issued) {
-    every line in issued.lines { is_first_arrival(@uploads, line.part, line.arrival) }
+    every line in issued.lines {
+      line.round == 0 and is_first_arrival(@uploads, line.slot(), line.arrival)
+    }
   }
 
 pub FilingV1 is store.Row
 
+// All that it holds is from round 0.
 fn with_docket(saved: FilingV1) -> Filing {
-  receipts: List<Entry> = if saved.receipt is some(receipt) { [:issued(receipt)] } else { [] }
+  var docket = saved.decisions.map(decision => Entry.decided(decision))
+  if saved.receipt is some(receipt) { docket.insert(0, :issued(receipt)) }
   Filing {
     cover: saved.cover,
     uploads: saved.uploads,
-    stored: saved.stored,
-    findings: saved.findings,
-    docket: receipts + saved.decisions.map(decision => Entry.decided(decision)),
+    stored: stored_at_first(saved.stored),
+    findings: found_at_first(saved.findings),
+    docket,
   }
+}
+
+fn stored_at_first(saved: Set<Digest>) -> Set<(Round, Digest)> {
+  claim every sha256: Digest { result.has((0, sha256)) == saved.has(sha256) }
+
+  var stored = Set<(Round, Digest)>()
+  for sha256 in saved { stored.add((0, sha256)) }
+  stored
+}
+
+fn found_at_first(saved: Map<(Label, Digest), Finding>) -> Map<(Slot, Digest), Finding> {
+  claim every part: Label {
+    every sha256: Digest {
+      result.get((Slot { part }, sha256)) == saved.get((part, sha256))
+    }
+  }
+
+  var findings = Map<(Slot, Digest), Finding>()
+  for (part, sha256), finding in saved { findings[(Slot { part }, sha256)] = finding }
+  findings
 }

@@ -1,5 +1,6 @@
 import ./samples {
-  add_upload, fail_checks, pass_checks, arrival, arrive, brief_with_exhibit, deliver,
+  add_upload, fail_checks, pass_checks, arrival, arrive, brief_with_exhibit, deliver, issue,
+  send_back, send_defective, send_sound,
 }
 
 fn at(seconds: Int) -> Moment { Moment.from_seconds(seconds) }
@@ -134,4 +135,106 @@ test "a receipt doesn't say that a document corrects one that came after it" {
   expect filing.issue_receipt(1, at(32), Assessment { due: at(100), ground: :in_time })
   expect (filing.receipt()?.lines else []).map(line => (line.arrival.at, line.original_arrived))
     == [(at(10), none), (at(30), some(at(20)))]
+}
+
+// ## Returns
+
+fn with_receipt() -> Filing {
+  var filing = brief_with_exhibit()
+  send_sound(edit filing, "brief", "draft", at(10))
+  send_sound(edit filing, "exhibit", "a photo", at(11))
+  expect issue(edit filing)
+  filing
+}
+
+fn times_on_receipt(filing: Filing) -> List<(Moment, Moment?)> {
+  (filing.receipt()?.lines else []).map(line => (line.arrival.at, line.original_arrived))
+}
+
+const ruled_late = Decision { clerk: 0, at: Moment.epoch(), ruling: :late, reason: "unanswered" }
+
+test "a part can be returned if it's on a receipt, and isn't out already" {
+  var open = brief_with_exhibit(), filing = with_receipt()
+  expect send_back(edit open, "brief", at(20)) fails :nothing_to_return
+  expect send_back(edit filing, "appendix", at(20)) fails :unlisted_part
+
+  send_back(edit filing, "brief", at(20))
+  expect filing.standing("brief") == :returned(arrival("draft", at(10))) and filing.mark() is none
+  expect send_back(edit filing, "brief", at(21)) fails :already_returned
+  expect arrive(edit filing, "exhibit", "another photo", at(22)) fails :has_receipt
+}
+
+test "a new receipt waits for every returned part, and the others keep their lines" {
+  var filing = with_receipt()
+  for part in ["brief", "exhibit"] { send_back(edit filing, part, at(20)) }
+  send_sound(edit filing, "brief", "signed", at(30))
+  expect not filing.has_work() and not issue(edit filing)
+  expect send_back(edit filing, "brief", at(31)) fails :already_returned
+
+  send_defective(edit filing, "exhibit", "broken", at(35))
+  send_sound(edit filing, "exhibit", "a clear photo", at(40))
+  expect issue(edit filing) and not issue(edit filing)
+  expect times_on_receipt(filing) == [(at(30), some(at(10))), (at(40), some(at(11)))]
+
+  send_back(edit filing, "brief", at(50))
+  send_sound(edit filing, "brief", "signed and dated", at(60))
+  expect issue(edit filing)
+  expect times_on_receipt(filing) == [(at(60), some(at(30))), (at(40), some(at(11)))]
+}
+
+test "a file that was ever returned for a part doesn't replace it, but can replace another" {
+  var filing = with_receipt()
+  send_back(edit filing, "brief", at(20))
+  send_sound(edit filing, "brief", "signed", at(30))
+  expect issue(edit filing)
+
+  for part in ["brief", "exhibit"] { send_back(edit filing, part, at(40)) }
+  for contents in ["draft", "signed"] { send_sound(edit filing, "brief", contents, at(50)) }
+  expect filing.standing("brief") == :returned(arrival("signed", at(30)))
+  send_sound(edit filing, "exhibit", "draft", at(50))
+  expect filing.standing("exhibit") == :accepted(arrival("draft", at(50)))
+}
+
+test "a file from before a return has to be sent and checked again, and has its new time" {
+  var filing = brief_with_exhibit()
+  send_sound(edit filing, "brief", "first", at(10))
+  send_sound(edit filing, "brief", "second", at(11))
+  send_sound(edit filing, "exhibit", "a photo", at(12))
+  expect issue(edit filing)
+
+  // The clock has been set back.
+  send_back(edit filing, "brief", at(5))
+  expect filing.standing("brief") is :returned(_) and not filing.has_work()
+  arrive(edit filing, "brief", "second", at(30))
+  expect filing.standing("brief") == :not_stored(arrival("second", at(30)))
+  deliver(edit filing, "brief", "second", at(40))
+  expect filing.standing("brief") == :checking(arrival("second", at(30)))
+}
+
+test "a replacement that the disk loses takes nothing from the receipt" {
+  var filing = with_receipt()
+  send_back(edit filing, "brief", at(20))
+  deliver(edit filing, "brief", "a photo", at(30))
+  filing.note_lost("a photo", filing.current_slot("brief").round)
+  expect filing.standing("brief") == :not_stored(arrival("a photo", at(30)))
+  expect filing.standing("exhibit") == :accepted(arrival("a photo", at(11)))
+}
+
+test "a decision ends the returns, and what was sent for them answers no later one" {
+  var filing = with_receipt()
+  for part in ["brief", "exhibit"] { send_back(edit filing, part, at(20)) }
+  send_sound(edit filing, "brief", "signed", at(30))
+  round = filing.current_slot("exhibit").round
+  begun = Upload { part: "exhibit", began: at(31), progress: :under_way, round }
+  filing.record("slow", begun)
+
+  filing.decide(ruled_late)
+  expect filing.mark() == :late and not filing.has_work() and not issue(edit filing)
+  expect filing.standing("brief") == :accepted(arrival("draft", at(10)))
+  expect arrive(edit filing, "brief", "signed", at(40)) fails :has_receipt
+
+  for part in ["brief", "exhibit"] { send_back(edit filing, part, at(50)) }
+  expect filing.standing("brief") == :returned(arrival("draft", at(10)))
+  ended = Upload { ..begun, progress: :arrived(arrival("a clear photo", at(60))) }
+  expect filing.record("slow", ended) fails :has_receipt
 }

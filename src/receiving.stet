@@ -8,7 +8,7 @@ import server/rules
 import server/saved_state { Database }
 import ./checker
 import ./documents { Folder, Incoming }
-import ./filing { Arrival, Cover, Digest, Filing, FilingId, Progress, Upload }
+import ./filing { Arrival, Cover, Digest, Filing, FilingId, Progress, Round, Upload }
 import ./protocol { PartHeader }
 import ./refusal { Refusal }
 import ./running { Running }
@@ -31,7 +31,7 @@ pub fn receive(
   }
 
   // A document only counts as stored once it's durable.
-  claim before save_stored(_, noted) { last Folder.keep(_, _) returned kept and kept == noted }
+  claim before save_stored(_, noted, _) { last Folder.keep(_, _) returned kept and kept == noted }
 
   // The filer is only told of an arrival that's saved, for a document that's stored.
   claim if succeeds {
@@ -47,6 +47,7 @@ pub fn receive(
     began: Clock.now(),
     progress: :under_way,
     vouches_before: database.state().vouch_count(),
+    round: database.state().open_round(id, header.part),
   }
 
   var incoming = folder.begin(upload_id)
@@ -75,7 +76,7 @@ pub fn receive(
     fail Refusal.not_stored
   }
 
-  save_stored(id, digest)
+  save_stored(id, digest, begun.round)
   checker.wake()
   arrival
 }
@@ -120,13 +121,16 @@ fn save_upload(id: FilingId, cover: Cover, upload_id: Str, upload: Upload) {
   }
 }
 
-fn save_stored(id: FilingId, digest: Digest) {
-  claim before Filing.note_stored(_, noted) { noted == digest }
+fn save_stored(id: FilingId, digest: Digest, round: Round) {
+  claim before Filing.note_stored(_, noted, noted_round) {
+    noted == digest and noted_round == round
+  }
+
   claim if succeeds { Database.change returned _ and Filing.note_stored returned _ }
 
   database.change(rules.no_caller(), (state, tx) => {
     tx.allow_when_full()
-    state.edit_filing(id, (edit filing) => filing.note_stored(digest))
+    state.edit_filing(id, (edit filing) => filing.note_stored(digest, round))
   }) catch error.Error(e) {
     Log.line("a stored document wasn't recorded: {e}")
     fail Refusal.not_stored

@@ -61,7 +61,7 @@ fn answer(
 
   // Only its filer can add to it.
   claim before State.record_upload(_, id, _, _, _) { id.0 == caller }
-  claim before receiving.save_stored(id, _) { id.0 == caller }
+  claim before receiving.save_stored(id, _, _) { id.0 == caller }
 
   // Only a clerk can decide it, and only in their own name.
   claim before Filing.decide(_, made) { court.is_clerk(caller) and made.clerk == caller }
@@ -142,7 +142,7 @@ fn vouch(heart: Heart, court: Court, caller: u32, reason: Label) -> Vouched {
 fn status(court: Court, id: FilingId) -> Status {
   state = database.state()
   filing = state.filing(id)
-  stage: Stage = if filing.receipt() is some(receipt) {
+  stage: Stage = if not filing.lacks_receipt() and filing.receipt() is some(receipt) {
     :receipted(receipt)
   } else if filing.has_work() {
     :processing

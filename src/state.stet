@@ -3,7 +3,7 @@ import server/saved_state
 import server/store
 import ./assessment
 import ./court { Court }
-import ./filing { Cover, Decision, Filing, FilingId, Label, Upload }
+import ./filing { Cover, Decision, Filing, FilingId, Label, Round, Upload }
 import ./protocol { Listing, Query, Summary }
 import ./refusal { Refusal }
 import ./span { Span }
@@ -63,6 +63,12 @@ pub fn State.filings_with_work(self) -> List<FilingId> { @filings.all_by(it => i
 
 pub fn State.awaits_receipt(self, id: FilingId) -> Bool {
   @filings.get(id) is some(found) and found.awaits_receipt()
+}
+
+// Returns the round of an upload that begins now. With none open it's 0, which will be refused even
+// if the part is returned before that upload ends.
+pub fn State.open_round(self, id: FilingId, part: Label) -> Round {
+  @filings.get(id)?.open_slot(part)?.round else 0
 }
 
 pub fn State.edit_filing(edit self, id: FilingId, change: fn(edit Filing) fails Refusal) {
