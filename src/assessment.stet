@@ -4,7 +4,7 @@ import ./court { Court }
 import ./evidence { Evidence }
 import ./filing { Filing, Label, Slot, Upload }
 import ./span { Span }
-import ./timeliness { Assessment, Correction, Ground, History, Part }
+import ./timeliness { Assessment, Correction, Deadline, Ground, History, Part, Version }
 import ./uptime { ClockStep, Gap, Vouch }
 
 // A clock that had to be set may have been wrong before, or be wrong after. So a step puts in doubt
@@ -23,8 +23,12 @@ data Bounds { best: History, worst: History }
 pub fn assess(filing: Filing, court: Court, record: uptime.Record, now: Moment) -> Assessment {
   claim evidence.bears_out(result.ground.mark, filing, court, record, now)
 
+  // Once a clerk has decided a filing, only a clerk marks it.
+  claim (result.ground is :decided_earlier) == filing.was_decided()
+
   // A wait is the reason just when the filing is surely late without one, and not with one.
-  claim if court.last_day_for_main(filing.cover.deadline) is some(main_day) {
+  claim if not filing.was_decided()
+      and court.last_day_for_main(filing.cover.deadline) is some(main_day) {
     known = evidence.of(filing, court, main_day, record, now)
     not known.is_coherent()
       or (result.ground is :unsure_wait)
@@ -32,13 +36,19 @@ pub fn assess(filing: Filing, court: Court, record: uptime.Record, now: Moment) 
   }
 
   // Whoever beat every cutoff is told so, and nobody else is.
-  claim if court.last_day_for_main(filing.cover.deadline) is some(main_day) {
+  claim if not filing.was_decided()
+      and court.last_day_for_main(filing.cover.deadline) is some(main_day) {
     known = evidence.of(filing, court, main_day, record, now)
-    (result.ground is :in_time) == every name in filing.cover.parts { known.is_punctual(name) }
+    (result.ground is :in_time)
+      == every name in filing.cover.parts { known.is_punctual(filing.current_slot(name)) }
   }
 
-  last_day = court.last_day_for_main(filing.cover.deadline)
-    else return Assessment { due: none, ground: :unlisted_deadline }
+  listed_day = court.last_day_for_main(filing.cover.deadline)
+  if filing.was_decided() {
+    return Assessment { due: listed_day.map(day => court.cutoff(day)), ground: :decided_earlier }
+  }
+
+  last_day = listed_day else return Assessment { due: none, ground: :unlisted_deadline }
   due = court.cutoff(last_day)
   counted = what_counts(filing, due, record)
   Bounds { best, worst } = bounds(filing, court, last_day, counted, now)
@@ -64,12 +74,26 @@ pub fn assess(filing: Filing, court: Court, record: uptime.Record, now: Moment) 
   Assessment { due, ground }
 }
 
-// Returns when a part is due, or when its correction period ends if that's later.
+// Returns when a part is due, or when a correction period ends if that's later.
 pub fn send_by(filing: Filing, part: Label, court: Court) -> Moment? {
   main_day = try court.last_day_for_main(filing.cover.deadline)
   due = court.cutoff(last_day_for(filing, part, court, main_day))
-  (_, found) = filing.first_defective(Slot { part }) else return due
-  max(due, court.cutoff(court.last_day_to_correct(found) else return due))
+  slot = filing.current_slot(part)
+  returned = filing.return_for(slot)
+  var last = due
+  if returned is some(made) { last = max(last, end_of_period(court, made.at) else due) }
+
+  // A defective replacement only holds the part's place if it came by the deadline.
+  if filing.first_defective(slot) is some((arrived, found))
+      and (returned is none or arrived <= due) {
+    last = max(last, end_of_period(court, found) else due)
+  }
+
+  last
+}
+
+fn end_of_period(court: Court, start: Moment) -> Moment? {
+  court.cutoff(try court.last_day_to_correct(start))
 }
 
 fn last_day_for(filing: Filing, part: Label, court: Court, main_day: Date) -> Date {
@@ -129,39 +153,86 @@ fn part_bounds(
   spec known = Evidence { filing, court, main_day, gaps, error: doubt, now }
   claim is_range(known, name, result.0, result.1)
 
-  arrived = filing.standing(name).usable_arrival()?.at else now
+  var best: Part = [], worst: Part = []
+  for slot in filing.slots(name) {
+    (at_best, at_worst) = version_bounds(filing, slot, court, main_day, gaps, doubt, now)
+    best.push(at_best)
+    worst.push(at_worst)
+  }
+
+  (best, worst)
+}
+
+fn version_bounds(
+  filing: Filing,
+  slot: Slot,
+  court: Court,
+  main_day: Date,
+  gaps: [Gap],
+  doubt: Duration,
+  now: Moment,
+) -> (Version, Version) {
+  proved require doubt >= 0s
+  spec known = Evidence { filing, court, main_day, gaps, error: doubt, now }
+  claim is_version_range(known, slot, result.0, result.1)
+
+  arrived = filing.standing_in(slot).usable_arrival()?.at else now
   latest = arrived + doubt
-  deadline = court.deadline(last_day_for(filing, name, court, main_day), latest)
-  earliest = earliest_chance(filing, name, gaps, arrived, of_defective: false) - doubt
-  var at_best = Part { arrived: earliest, deadline }
-  var at_worst = Part { arrived: latest, deadline }
+  deadline = court.deadline(last_day_for(filing, slot.part, court, main_day), latest)
+  earliest = earliest_chance(filing, slot, gaps, arrived, of_defective: false) - doubt
+  var at_best = Version { arrived: earliest, deadline }
+  var at_worst = Version { arrived: latest, deadline }
 
-  if filing.first_defective(Slot { part: name }) is some((original, found))
-      and court.last_day_to_correct(found - doubt) is some(last_day_at_worst)
-      and court.last_day_to_correct(found + doubt) is some(last_day_at_best) {
-    period = court.deadline(last_day_at_worst, latest)
-    ends_at_best = court.cutoff(last_day_at_best)
-    first_chance = earliest_chance(filing, name, gaps, original, of_defective: true)
-    at_best.correction = Correction {
-      original_arrived: first_chance - doubt,
-      deadline: period.filter(cutoff => cutoff >= ends_at_best),
-    }
+  if filing.first_defective(slot) is some((original, found))
+      and period_bounds(court, found, doubt, latest) is some((longer, shorter)) {
+    first_chance = earliest_chance(filing, slot, gaps, original, of_defective: true)
+    at_best.correction = Correction { original_arrived: first_chance - doubt, deadline: longer }
+    at_worst.correction = Correction { original_arrived: original + doubt, deadline: shorter }
+  }
 
-    at_worst.correction = Correction { original_arrived: original + doubt, deadline: period }
+  if filing.return_for(slot) is some(returned)
+      and period_bounds(court, returned.at, doubt, latest) is some((longer, shorter)) {
+    at_best.period = longer
+    at_worst.period = shorter
   }
 
   (at_best, at_worst)
+}
+
+// Returns a correction period at its longest and at its shortest, or none if the court grants none.
+fn period_bounds(
+  court: Court,
+  start: Moment,
+  doubt: Duration,
+  latest: Moment,
+) -> (Deadline, Deadline)? {
+  cutoffs = court.deadline(try court.last_day_to_correct(start - doubt), latest)
+  ends_at_best = court.cutoff(try court.last_day_to_correct(start + doubt))
+  (cutoffs.filter(cutoff => cutoff >= ends_at_best), cutoffs)
 }
 
 // The evidence allows both, and nothing outside them. The worst doesn't depend on any gap.
 spec fn is_range(known: Evidence, name: Label, best: Part, worst: Part) -> Bool {
   known.allows_part(name, best)
     and known.allows_part(name, worst)
-    and timeliness.beats_every_cutoff(worst) == known.is_punctual(name)
+    and timeliness.beats_every_cutoff(worst) == known.is_punctual(known.filing.current_slot(name))
     and Evidence { ..known, gaps: [] }.allows_part(name, worst)
     and every part: Part {
       if known.allows_part(name, part) {
         timeliness.is_no_later(best, part) and timeliness.is_no_later(part, worst)
+      }
+    }
+}
+
+spec fn is_version_range(known: Evidence, slot: Slot, best: Version, worst: Version) -> Bool {
+  known.allows_version(slot, best)
+    and known.allows_version(slot, worst)
+    and (every cutoff in worst.deadline { worst.arrived <= cutoff }) == known.is_punctual(slot)
+    and Evidence { ..known, gaps: [] }.allows_version(slot, worst)
+    and every version: Version {
+      if known.allows_version(slot, version) {
+        timeliness.is_version_no_later(best, version)
+          and timeliness.is_version_no_later(version, worst)
       }
     }
 }
@@ -178,7 +249,7 @@ spec fn are_extremes(known: Evidence, names: [Label], best: [Part], worst: [Part
 // either at the uploads that proved defective, or at all the others.
 fn earliest_chance(
   filing: Filing,
-  part: Label,
+  slot: Slot,
   gaps: [Gap],
   arrived: Moment,
   of_defective: Bool,
@@ -186,12 +257,15 @@ fn earliest_chance(
   claim result <= arrived
   claim every moment: Moment {
     (result <= moment)
-      == (arrived <= moment or evidence.had_chance(filing, part, of_defective, gaps, moment))
+      == (arrived <= moment or evidence.had_chance(filing, slot, of_defective, gaps, moment))
   }
 
   var earliest = arrived
   for _, upload in filing.uploads {
-    if upload.part != part or filing.is_defective(upload) != of_defective { continue }
+    if not filing.counts_for(upload, slot) or filing.is_defective(upload) != of_defective {
+      continue
+    }
+
     if chance(upload, gaps) is some(moment) { earliest = min(earliest, moment) }
   }
 

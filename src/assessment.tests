@@ -1,4 +1,8 @@
-import ./samples { add_upload, arrive, brief_with_exhibit, deliver, fail_checks, pass_checks }
+import ./filing { Decision }
+import ./samples {
+  add_upload, arrive, brief_with_exhibit, deliver, fail_checks, issue, pass_checks, send_back,
+  send_defective, send_sound,
+}
 import ./uptime { Record }
 
 const example: [u8] = embed "../examples/court.json"
@@ -294,6 +298,116 @@ test "one vouch that covers a filing is enough, among others that don't" {
   expect ground(begun_after(2, 2), vouched_at([-100h, -2h])) == :in_time
   expect ground(begun_after(2, 2), vouched_at([8760h, -100h])) == :in_time
   expect ground(begun_after(1, 2), vouched_at([-100h, -50h])) == :in_time
+}
+
+// ## Returns
+
+// Returns the filing's brief, and replaces it. The third day after the deadline is a Friday.
+fn replacing(take filing: Filing, returned: Duration, replaced: Duration) -> Filing {
+  expect issue(edit filing)
+  send_back(edit filing, "brief", due() + returned)
+  send_sound(edit filing, "brief", "replacement {filing.docket.size}", due() + replaced)
+  filing
+}
+
+// The brief was in good time, and is returned on Wednesday. So it's due on Friday, at 72h.
+fn with_brief_out() -> Filing {
+  var filing = with_brief_at(-12h)
+  expect issue(edit filing)
+  send_back(edit filing, "brief", due() + 10h)
+  filing
+}
+
+test "a replacement keeps the returned file's time within the return's period" {
+  (replaced, expected) = each(
+    (11h, Ground.corrected),
+    (72h, Ground.corrected),
+    (72h + 30s, Ground.unsure_wait),
+    (72h + 61s, Ground.missed),
+  )
+  filing = replacing(with_brief_at(-12h), 10h, replaced)
+  expect ground(filing, rules: example) == expected
+  expect ground(filing, rules: example.replace(`"correction_days": 2`, `"correction_days": 0`))
+    == :missed
+}
+
+test "a replacement can't improve on a late or a doubtful file, however often it's replaced" {
+  (first, expected) = each((30s, Ground.unsure_wait), (61s, Ground.missed))
+  once = replacing(with_brief_at(first), 10h, 11h)
+  expect ground(once, rules: example) == expected
+  expect ground(replacing(once, 12h, 13h), rules: example) == expected
+  expect ground(replacing(replacing(with_brief_at(-12h), 10h, 73h), 74h, 75h)) == :missed
+}
+
+test "a part that's returned early can be replaced or corrected as if it were new" {
+  expect ground(replacing(with_brief_at(-500h), -499h, 0s)) == :in_time
+
+  // The same defective bytes came long before, and their period is over.
+  (arrived, expected) = each((0s, Ground.corrected), (1s, Ground.missed))
+  var filing = brief_with_exhibit()
+  send_defective(edit filing, "brief", "broken", due() - 501h)
+  for part in ["brief", "exhibit"] { accept(edit filing, part, -500h) }
+  expect issue(edit filing)
+  send_back(edit filing, "brief", due() - 499h)
+  expect send_by(filing, "brief", court.parse(example)) == due()
+  send_defective(edit filing, "brief", "broken", due() + arrived)
+  expect send_by(filing, "brief", court.parse(example))
+    == due() + if arrived > 0s { 0s } else { 72h }
+  send_sound(edit filing, "brief", "signed", due() + 60h)
+  expect ground(filing) == expected
+}
+
+test "neither a defective file nor the returned one holds a place beyond the return's period" {
+  var filing = with_brief_out()
+  send_defective(edit filing, "brief", "broken", due() + 60h)
+  deliver(edit filing, "brief", "sound brief", due() + 61h)
+  expect send_by(filing, "brief", court.parse(example)) == due() + 72h
+  expect ground(filing) == :missed
+  send_sound(edit filing, "brief", "signed", due() + 73h)
+  expect ground(filing) == :missed
+}
+
+test "an outage or a fault bears on a return's period" {
+  late = replacing(with_brief_at(-12h), 10h, 80h)
+  expect ground(late, crash(71h, 71h + 603s)) == :extended
+  expect ground(late, crash(71h, 71h + 601s)) == :unsure_outage
+  expect ground(late, crash(71h, 71h + 599s)) == :missed
+
+  var interrupted = with_brief_out()
+  round = interrupted.current_slot("brief").round
+  add_upload(edit interrupted, Upload {
+    part: "brief",
+    began: due() + 71h,
+    progress: :under_way,
+    round,
+  })
+
+  send_sound(edit interrupted, "brief", "signed", due() + 80h)
+  expect ground(interrupted) == :unsure_arrival
+}
+
+test "an upload that was lost before a return is no chance to have answered it" {
+  var filing = with_brief_at(-12h)
+  add_upload(edit filing, Upload { part: "brief", began: due() - 13h, progress: :under_way })
+  expect ground(replacing(filing, 10h, 80h)) == :missed
+}
+
+test "a clock that was set can put in doubt which day a part was returned on" {
+  (returned, expected) =
+    each((-6m, Ground.missed), (-4m, Ground.unsure_arrival), (5m, Ground.corrected))
+  expect ground(replacing(with_brief_at(-12h), returned, 60h), clock_set_by(5m)) == expected
+}
+
+test "once a clerk has decided a filing, each later receipt is for a clerk" {
+  var filing = with_brief_at(-12h)
+  expect issue(edit filing)
+  filing.decide(Decision { clerk: 0, at: due(), ruling: each(:timely, :late), reason: "so" })
+  send_back(edit filing, "brief", due() + 10h)
+  send_sound(edit filing, "brief", "signed", due() + 11h)
+  expect assess(filing, court.parse(example), Record {}, due() + 11h)
+    == Assessment { due: due(), ground: :decided_earlier }
+  expect ground(replacing(filing, 12h, 13h), rules: example.replace("answer", "motion"))
+    == :decided_earlier
 }
 
 // ## Any evidence

@@ -4,7 +4,7 @@ import time { Date }
 import ./court { Court }
 import ./filing { Filing, Label, Slot, Upload }
 import ./span { Span }
-import ./timeliness { Correction, History, Mark, Part }
+import ./timeliness { Correction, Deadline, History, Mark, Part, Version }
 import ./uptime { ClockStep, Gap, Record, Vouch }
 
 // A sure mark is right whatever really happened, and a clerk is asked only if that could matter.
@@ -15,6 +15,7 @@ pub spec fn bears_out(
   record: Record,
   now: Moment,
 ) -> Bool {
+  if filing.was_decided() { return mark is :needs_clerk }
   main_day = court.last_day_for_main(filing.cover.deadline) else return mark is :needs_clerk
   known = of(filing, court, main_day, record, now)
   could_be_timely = known.could_be(true, court.longest_wait())
@@ -88,7 +89,13 @@ pub spec fn is_before_wait(truth: History, seen: History, wait: Duration) -> Boo
 }
 
 spec fn is_part_before_wait(truth: Part, seen: Part, wait: Duration) -> Bool {
+  truth.size == seen.size
+    and every i in 0..seen.size { is_version_before_wait(truth[i], seen[i], wait) }
+}
+
+spec fn is_version_before_wait(truth: Version, seen: Version, wait: Duration) -> Bool {
   truth.deadline == seen.deadline
+    and truth.period == seen.period
     and seen.arrived - wait <= truth.arrived <= seen.arrived
     and match (truth.correction, seen.correction) {
       (some(made), some(noted)) => made.deadline == noted.deadline
@@ -161,68 +168,81 @@ spec fn is_inside(start: Moment, end: Moment, outer_start: Moment, outer_end: Mo
 
 // ## Arrivals
 
-// This is the time that a receipt gives the part.
-spec fn Evidence.saved_time(self, name: Label) -> Moment {
-  @filing.standing(name).usable_arrival()?.at else @now
+// This is the time that a receipt gives the file.
+spec fn Evidence.saved_time(self, slot: Slot) -> Moment {
+  @filing.standing_in(slot).usable_arrival()?.at else @now
 }
 
 spec fn Evidence.last_day(self, name: Label) -> Date {
   if name == @filing.cover.parts[0] { @main_day } else { @court.last_day_for_exhibits(@main_day) }
 }
 
-pub spec fn Evidence.is_punctual(self, name: Label) -> Bool {
-  @saved_time(name) + @error <= @court.cutoff(@last_day(name))
+pub spec fn Evidence.is_punctual(self, slot: Slot) -> Bool {
+  @saved_time(slot) + @error <= @court.cutoff(@last_day(slot.part))
 }
 
 pub spec fn Evidence.allows_part(self, name: Label, part: Part) -> Bool {
-  saved = @saved_time(name)
-  part.deadline == @court.deadline(@last_day(name), saved + @error)
-    and @allows_arrival(name, saved, part.arrived, is_defective: false)
-    and @allows_correction(name, part.correction, saved + @error)
+  slots = @filing.slots(name)
+  part.size == slots.size and every i in 0..slots.size { @allows_version(slots[i], part[i]) }
 }
 
-// The period ends no sooner and no later than the clock's error could make it.
+pub spec fn Evidence.allows_version(self, slot: Slot, version: Version) -> Bool {
+  saved = @saved_time(slot)
+  version.deadline == @court.deadline(@last_day(slot.part), saved + @error)
+    and @allows_arrival(slot, saved, version.arrived, is_defective: false)
+    and @allows_correction(slot, version.correction, saved + @error)
+    and if @filing.return_for(slot) is some(returned) {
+      @allows_period(returned.at, version.period, saved + @error)
+    } else {
+      version.period is none
+    }
+}
+
 spec fn Evidence.allows_correction(
   self,
-  name: Label,
+  slot: Slot,
   correction: Correction?,
   latest: Moment,
 ) -> Bool {
-  (original, found) = @filing.first_defective(Slot { part: name }) else return correction is none
-  first_day = @court.last_day_to_correct(found - @error) else return correction is none
-  last_day = @court.last_day_to_correct(found + @error) else return correction is none
-  made = correction else return false
+  (original, found) = @filing.first_defective(slot) else return correction is none
+  made = correction else return @allows_period(found, none, latest)
+  @allows_arrival(slot, original, made.original_arrived, is_defective: true)
+    and @allows_period(found, made.deadline, latest)
+}
+
+// The period ends no sooner and no later than the clock's error could make it.
+spec fn Evidence.allows_period(self, start: Moment, period: Deadline?, latest: Moment) -> Bool {
+  first_day = @court.last_day_to_correct(start - @error) else return period is none
+  last_day = @court.last_day_to_correct(start + @error) else return period is none
+  granted = period else return false
   cutoffs = @court.deadline(first_day, latest)
-  @allows_arrival(name, original, made.original_arrived, is_defective: true)
-    and every cutoff in made.deadline { cutoffs.has(cutoff) }
-    and every cutoff in cutoffs {
-      cutoff < @court.cutoff(last_day) or made.deadline.has(cutoff)
-    }
+  every cutoff in granted { cutoffs.has(cutoff) }
+    and every cutoff in cutoffs { cutoff < @court.cutoff(last_day) or granted.has(cutoff) }
 }
 
 // A document came no later than its saved time, and no earlier than that or an upload's chance.
 spec fn Evidence.allows_arrival(
   self,
-  name: Label,
+  slot: Slot,
   saved: Moment,
   arrived: Moment,
   is_defective: Bool,
 ) -> Bool {
   arrived <= saved + @error and any chance: Moment {
     chance - @error <= arrived
-      and (saved <= chance or had_chance(@filing, name, is_defective, @gaps, chance))
+      and (saved <= chance or had_chance(@filing, slot, is_defective, @gaps, chance))
   }
 }
 
 pub spec fn had_chance(
   filing: Filing,
-  name: Label,
+  slot: Slot,
   is_defective: Bool,
   gaps: [Gap],
   moment: Moment,
 ) -> Bool {
   any _, upload in filing.uploads {
-    upload.part == name
+    filing.counts_for(upload, slot)
       and filing.is_defective(upload) == is_defective
       and could_have_come_by(moment, upload, gaps)
   }

@@ -304,6 +304,8 @@ pub fn Filing.decisions(self) -> List<Decision> {
   @docket.filter_map(entry => if entry is :decided(made) { some(made) } else { none })
 }
 
+pub fn Filing.was_decided(self) -> Bool { @docket.any(entry => entry is :decided(_)) }
+
 // Returns none unless a receipt names this document.
 pub fn Filing.receipted_document(self, sha256: Digest) -> Arrival? {
   for entry in @docket {
@@ -348,6 +350,20 @@ pub fn Filing.open_slot(self, part: Label) -> Slot? {
 
 pub fn Filing.current_slot(self, part: Label) -> Slot {
   @open_slot(part) else @latest_line(part)?.slot() else Slot { part }
+}
+
+// Returns the slot of each file that was returned for the part, and then its current one.
+pub fn Filing.slots(self, part: Label) -> List<Slot> {
+  claim result.last() == @current_slot(part)
+
+  var slots = List<Slot>()
+  for entry in @docket {
+    if entry is :returned(returned) and returned.line.part == part {
+      slots.push(returned.line.slot())
+    }
+  }
+
+  slots + [@current_slot(part)]
 }
 
 // Returns none for a part as it was first sent.

@@ -12,7 +12,17 @@ pub type Deadline = List<Moment>
 // A part that replaces a defective one keeps the original's time, if it meets this deadline.
 pub data Correction { original_arrived: Moment, deadline: Deadline }
 
-pub data Part { arrived: Moment, deadline: Deadline, correction: Correction? = none }
+// One of the files that a part has had. If it replaces one that a clerk returned, it keeps that
+// one's time by meeting `period`.
+pub data Version {
+  arrived: Moment,
+  deadline: Deadline,
+  correction: Correction? = none,
+  period: Deadline? = none,
+}
+
+// A part's first file, and then each replacement.
+pub type Part = List<Version>
 
 // One exact account of what happened.
 pub data History { parts: List<Part>, outages: List<Span> }
@@ -32,6 +42,7 @@ pub table Ground    | mark: Mark   | text: Str {
   unsure_arrival    | :needs_clerk | "it depends on when a part would have arrived, but for a fault"
   unsure_wait       | :needs_clerk | "it depends on how long a busy intake kept the filer waiting"
   unlisted_deadline | :needs_clerk | "the court's rules don't list this deadline"
+  decided_earlier   | :needs_clerk | "a clerk decided an earlier receipt"
 }
 
 // `due` is the main document's cutoff, before any outage has moved it.
@@ -46,11 +57,23 @@ pub fn is_timely(history: History, rule: OutageRule) -> Bool {
   history.parts.all(part => is_part_timely(part, history.outages, rule))
 }
 
+// One file was in time by itself, and each one since came within its return's period.
 fn is_part_timely(part: Part, outages: [Span], rule: OutageRule) -> Bool {
-  if meets(part.arrived, part.deadline, outages, rule) { return true }
-  correction = part.correction else return false
-  meets(correction.original_arrived, part.deadline, outages, rule)
-    and meets(part.arrived, correction.deadline, outages, rule)
+  any i in 0..part.size {
+    is_timely_alone(part[i], outages, rule)
+      and every later in i + 1..part.size { meets_period(part[later], outages, rule) }
+  }
+}
+
+fn is_timely_alone(version: Version, outages: [Span], rule: OutageRule) -> Bool {
+  if meets(version.arrived, version.deadline, outages, rule) { return true }
+  correction = version.correction else return false
+  meets(correction.original_arrived, version.deadline, outages, rule)
+    and meets(version.arrived, correction.deadline, outages, rule)
+}
+
+fn meets_period(version: Version, outages: [Span], rule: OutageRule) -> Bool {
+  version.period is some(period) and meets(version.arrived, period, outages, rule)
 }
 
 fn meets(arrived: Moment, deadline: Deadline, outages: [Span], rule: OutageRule) -> Bool {
@@ -80,7 +103,7 @@ pub fn judge(best: History, worst: History, rule: OutageRule, wait: Duration) ->
   }
 
   if is_timely(worst, rule) {
-    if worst.parts.all(part => meets(part.arrived, part.deadline, [], rule)) { return :in_time }
+    if worst.parts.all(part => needs_no_excuse(part, rule)) { return :in_time }
     return if is_timely(History { ..worst, outages: [] }, rule) { :corrected } else { :extended }
   }
 
@@ -92,18 +115,23 @@ pub fn judge(best: History, worst: History, rule: OutageRule, wait: Duration) ->
   if is_timely(with_earliest_arrivals, rule) { :unsure_arrival } else { :unsure_outage }
 }
 
-pub fn History.earlier_by(self, wait: Duration) -> History {
-  History { parts: @parts.map(part => part.earlier_by(wait)), outages: @outages }
+fn needs_no_excuse(part: Part, rule: OutageRule) -> Bool {
+  part.last() is some(latest) and meets(latest.arrived, latest.deadline, [], rule)
 }
 
-fn Part.earlier_by(self, wait: Duration) -> Part {
+pub fn History.earlier_by(self, wait: Duration) -> History {
+  parts = @parts.map(part => part.map(version => version.earlier_by(wait)))
+  History { parts, outages: @outages }
+}
+
+fn Version.earlier_by(self, wait: Duration) -> Version {
   correction =
     @correction.map(made => Correction { ..made, original_arrived: made.original_arrived - wait })
-  Part { arrived: @arrived - wait, deadline: @deadline, correction }
+  Version { ..self, arrived: @arrived - wait, correction }
 }
 
 pub spec fn beats_every_cutoff(part: Part) -> Bool {
-  every cutoff in part.deadline { part.arrived <= cutoff }
+  part.last() is some(latest) and every cutoff in latest.deadline { latest.arrived <= cutoff }
 }
 
 // The parts are due at the same times in both. But in `a` no part came later, no correction period
@@ -115,12 +143,22 @@ pub fn is_no_worse(a: History, b: History) -> Bool {
 }
 
 pub fn is_no_later(a: Part, b: Part) -> Bool {
+  a.size == b.size and every i in 0..a.size { is_version_no_later(a[i], b[i]) }
+}
+
+pub fn is_version_no_later(a: Version, b: Version) -> Bool {
   if a.deadline != b.deadline or a.arrived > b.arrived { return false }
+  if b.period is some(period) and not (a.period is some(own) and ends_no_sooner(own, period)) {
+    return false
+  }
+
   theirs = b.correction else return true
   a.correction is some(ours)
-    and ours.deadline.all(cutoff => theirs.deadline.has(cutoff))
+    and ends_no_sooner(ours.deadline, theirs.deadline)
     and ours.original_arrived <= theirs.original_arrived
 }
+
+fn ends_no_sooner(a: Deadline, b: Deadline) -> Bool { a.all(cutoff => b.has(cutoff)) }
 
 fn covers(longer: [Span], shorter: [Span]) -> Bool {
   longer.size == shorter.size and every i in 0..longer.size { longer[i].covers(shorter[i]) }
