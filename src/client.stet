@@ -6,8 +6,8 @@ import json
 import net
 import ./filing { Arrival, Label }
 import ./protocol {
-  DocumentName, FilingName, Order, Outages, PartHeader, Query, Reply, Request, Status, Summary,
-  Vouched,
+  DocumentName, FilingName, Order, Outages, PartHeader, Query, Reply, Request, ReturnOrder, Status,
+  Summary, Vouched,
 }
 import ./refusal { Refusal }
 
@@ -59,13 +59,18 @@ pub fn decide(socket: Path, order: Order) -> Status {
   status
 }
 
+pub fn return_part(socket: Path, order: ReturnOrder) -> Status {
+  :status(status) = ask(socket, :return_part(order)) else fail unexpected_reply()
+  status
+}
+
 pub fn vouch(socket: Path, reason: Label) -> Vouched {
   :vouched(saved) = ask(socket, :vouch(reason)) else fail unexpected_reply()
   saved
 }
 
-pub fn list(socket: Path, only_undecided: Bool) -> List<Summary> {
-  var query = Query { only_undecided }, filings = List<Summary>()
+pub fn list(socket: Path, only_undecided: Bool, only_returned: Bool) -> List<Summary> {
+  var query = Query { only_undecided, only_returned }, filings = List<Summary>()
   loop {
     :listing(page) = ask(socket, :list(query)) else fail unexpected_reply()
     filings.extend(page.filings)

@@ -11,13 +11,14 @@ pub fn status(found: Status) -> Text {
   (filer, reference) = found.id
   var lines: List<Text> = ["Filing {filer}/{reference}, for {found.deadline}"]
   lines.append(docket_lines(found.docket, clock))
+  no_receipt = if found.docket.is_empty() { "No receipt yet" } else { "No new receipt yet" }
   match found.stage {
     :receipted(_) => {}
     :processing => lines.append(
-      ["No receipt yet: the checks are under way, or an upload is"] + progress_lines(found, clock)
+      ["{no_receipt}: the checks are under way, or an upload is"] + progress_lines(found, clock)
     )
     :incomplete(outlook) => {
-      lines.push("No receipt yet: the package is incomplete")
+      lines.push("{no_receipt}: the package is incomplete")
       lines.append(progress_lines(found, clock))
       lines.append(assessment_lines("If completed now", outlook, clock))
     }
@@ -29,9 +30,13 @@ pub fn status(found: Status) -> Text {
 
 fn docket_lines(docket: [Entry], clock: Zone) -> List<Text> {
   var lines = List<Text>()
+  var previous: Int? = none
   for entry in docket {
     match entry {
-      :issued(receipt) => lines.append(receipt_lines(receipt, clock))
+      :issued(receipt) => {
+        lines.append(receipt_lines(receipt, previous, clock))
+        previous = receipt.number
+      }
       :decided(decision) => lines.push(decision_line(decision, clock))
       :returned(returned) => lines.push(return_line(returned, clock))
     }
@@ -40,8 +45,11 @@ fn docket_lines(docket: [Entry], clock: Zone) -> List<Text> {
   lines
 }
 
-fn receipt_lines(receipt: Receipt, clock: Zone) -> List<Text> {
-  var lines: List<Text> = ["Receipt {receipt.number}, issued {when(receipt.issued, clock)}"]
+fn receipt_lines(receipt: Receipt, previous: Int?, clock: Zone) -> List<Text> {
+  replacing: Text = if previous is some(number) { ", replacing receipt {number}" } else { "" }
+  var lines: List<Text> = [
+    "Receipt {receipt.number}, issued {when(receipt.issued, clock)}{replacing}",
+  ]
   for line in receipt.lines {
     lines.append(["  {line.part}"] + arrival_lines(line.arrival, clock))
     if line.original_arrived is some(original) {
@@ -102,8 +110,9 @@ fn unfinished_line(upload: Upload, clock: Zone) -> Text? {
 
 pub fn list(filings: [Summary]) -> Text {
   var text = ""
-  for Summary { id: (filer, reference), deadline, mark } in filings {
-    text.add("{filer}/{reference}\t{deadline}\t{mark?.text else "no receipt yet"}\n")
+  for Summary { id: (filer, reference), deadline, mark, is_returned } in filings {
+    unmarked = if is_returned { "returned for correction" } else { "no receipt yet" }
+    text.add("{filer}/{reference}\t{deadline}\t{mark?.text else unmarked}\n")
   }
 
   text

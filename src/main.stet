@@ -9,7 +9,7 @@ import ./display
 import ./fetch
 import ./filing { Label, Reference, Ruling }
 import ./heartbeat
-import ./protocol { FilingName, Order }
+import ./protocol { FilingName, Order, ReturnOrder }
 import ./receiving
 import ./session
 import ./state
@@ -27,6 +27,8 @@ claim never uses filing.Filing.record except [state.State.record_upload]
 claim never uses state.State.record_upload except [receiving.receive]
 claim never uses receiving.receive except [session.answer]
 claim never uses state.State.decide except [session.answer]
+claim never uses filing.Filing.return_part except [session.return_part]
+claim never uses session.return_part except [session.answer]
 claim never uses state.State.add_vouch except [session.vouch]
 claim never uses session.vouch except [session.answer]
 claim never uses state.State.list except [session.answer]
@@ -45,6 +47,7 @@ type Command =
   | fetch(filing: FilingName, Fetch)  // write a receipt's documents to a new folder
   | list(Filter)  // list your filings, or for a clerk, everyone's
   | decide(filing: FilingName, Decide)  // as a clerk, rule on a filing
+  | return_part(filing: FilingName, part: Label, Return)  // as a clerk, send a part back
   | vouch(Vouch)  // as a clerk, record that the clock is right now
   | outages  // list the downtime that the heartbeats show
 
@@ -65,11 +68,16 @@ data Fetch {
 
 data Filter {
   undecided: Bool,  // only those that need a clerk's decision
+  returned: Bool,   // only those that are returned for correction
 }
 
 data Decide {
   ruling: Ruling,  // the filing's mark from now on
   reason: Label,   // why, for the record
+}
+
+data Return {
+  reason: Label,  // what the filer has to correct
 }
 
 data Vouch {
@@ -80,6 +88,7 @@ type Connections = Int where it >= 8, "must be at least 8"
 type Files = List<cli.File> where 1 <= it.size <= filing.max_parts, "must be 1 to 100 files"
 
 Options is cli.Cli { socket as "-s --socket PATH", command as "COMMAND" }
+Command is cli.Cli { return_part as "return" }
 
 Serve is cli.Cli {
   data as "--data FOLDER", rules as "--rules FILE", max_connections as "--max-connections N"
@@ -89,6 +98,7 @@ File is cli.Cli { deadline as "--deadline NAME" }
 Fetch is cli.Cli { to as "--to FOLDER", receipt as "--receipt N" }
 Filter is cli.Cli
 Decide is cli.Cli { ruling as "--mark", reason as "--reason TEXT" }
+Return is cli.Cli { reason as "--reason TEXT" }
 Vouch is cli.Cli { reason as "--reason TEXT" }
 
 fn run(socket: Path, command: Command) -> u8 {
@@ -103,9 +113,15 @@ fn run(socket: Path, command: Command) -> u8 {
     :fetch(name, options) => {
       return report_fetched(fetch.fetch(socket, name, options.receipt, options.to.path()))
     }
-    :list(filter) => io.write_stdout(display.list(client.list(socket, filter.undecided)))
+    :list(filter) => {
+      io.write_stdout(display.list(client.list(socket, filter.undecided, filter.returned)))
+    }
     :decide(name, Decide { ruling, reason }) => {
       io.write_stdout(display.status(client.decide(socket, Order { filing: name, ruling, reason })))
+    }
+    :return_part(name, part, Return { reason }) => {
+      order = ReturnOrder { filing: name, part, reason }
+      io.write_stdout(display.status(client.return_part(socket, order)))
     }
     :vouch(vouch) => io.write_stdout(display.vouched(client.vouch(socket, vouch.reason)))
     :outages => io.write_stdout(display.outages(client.outages(socket)))

@@ -20,6 +20,7 @@ pub type Request =
   | fetch(DocumentName)
   | list(Query)
   | decide(Order)
+  | return_part(ReturnOrder)
   | vouch(reason: Label)
   | outages
   | ping
@@ -53,9 +54,15 @@ pub FilingName is FromText {
 pub data DocumentName { filing: FilingName, sha256: Digest }
 
 // `after` is the previous page's `next`.
-pub data Query { only_undecided: Bool = false, after: FilingId? = none }
+pub data Query {
+  only_undecided: Bool = false,
+  only_returned: Bool = false,
+  after: FilingId? = none,
+}
 
 pub data Order { filing: FilingName, ruling: Ruling, reason: Label }
+
+pub data ReturnOrder { filing: FilingName, part: Label, reason: Label }
 
 pub type Reply =
   | stored(Arrival)
@@ -78,7 +85,8 @@ pub data Status {
   docket: List<Entry>,
 }
 
-// An incomplete filing is assessed as if whatever it lacks had just arrived.
+// An incomplete filing is assessed as if whatever it lacks had just arrived. A return makes a
+// filing incomplete again.
 pub type Stage = incomplete(Assessment) | processing | receipted(Receipt)
 
 pub fn Status.cover(self) -> Cover {
@@ -89,8 +97,8 @@ pub data PartStatus { name: Label, standing: Standing, send_by: Moment? }
 
 pub data Listing { filings: List<Summary>, next: FilingId? }
 
-// A filing has no mark until it has its receipt.
-pub data Summary { id: FilingId, deadline: Label, mark: Mark? }
+// A filing has no mark until it has its receipt, or while it's returned for correction.
+pub data Summary { id: FilingId, deadline: Label, mark: Mark?, is_returned: Bool = false }
 
 pub data Vouched { time_zone: Text, vouch: uptime.Vouch }
 

@@ -7,6 +7,7 @@ pub table Refusal   | message: LogLine {
   other_cover       | "that reference is in use for another deadline or another list of parts"
   not_a_clerk       | "only a clerk can decide"
   may_not_vouch     | "only a clerk can vouch for the clock"
+  may_not_return    | "only a clerk can return a part"
   no_receipt        | "a filing can't be decided until it has its receipt"
   has_receipt       | "the filing already has its receipt"
   no_such_receipt   | "the filing has no such receipt"

@@ -13,7 +13,7 @@ import ./documents { Folder }
 import ./filing { Arrival, Decision, Filing, FilingId, Label }
 import ./heartbeat { Heart }
 import ./protocol {
-  DocumentName, Order, Outages, PartStatus, Reply, Request, Stage, Status, Vouched,
+  DocumentName, Order, Outages, PartStatus, Reply, Request, ReturnOrder, Stage, Status, Vouched,
 }
 import ./receiving
 import ./refusal { Refusal }
@@ -66,7 +66,8 @@ fn answer(
   // Only a clerk can decide it, and only in their own name.
   claim before Filing.decide(_, made) { court.is_clerk(caller) and made.clerk == caller }
 
-  // The same goes for a vouch.
+  // The same goes for a return and a vouch.
+  claim before Filing.return_part(_, _, clerk, _, _) { court.is_clerk(caller) and clerk == caller }
   claim before State.add_vouch(_, clerk, _) { court.is_clerk(caller) and clerk == caller }
 
   // allow(mass-assignment): the filer chooses all of a cover.
@@ -77,6 +78,7 @@ fn answer(
     :fetch(name) => :document(find_document(folder, court, caller, name))
     :list(query) => :listing(database.state().list(access.listed_filer(court, caller), query))
     :decide(order) => :status(decide(court, caller, order))
+    :return_part(order) => :status(return_part(court, caller, order))
     :vouch(reason) => :vouched(vouch(heart, court, caller, reason))
     :outages => :outages(outages(court))
     :ping => :pong
@@ -110,6 +112,23 @@ fn decide(court: Court, caller: u32, order: Order) -> Status {
     (state, _) => state.decide(id, court, decision),
   ) catch error.Error(e) {
     Log.line("a decision may not have been saved: {e}")
+    fail Refusal.not_saved
+  }
+
+  status(court, id)
+}
+
+fn return_part(court: Court, caller: u32, order: ReturnOrder) -> Status {
+  if not court.is_clerk(caller) { fail Refusal.may_not_return }
+  id: FilingId = (order.filing.filer else caller, order.filing.reference)
+  now = Clock.now()
+  database.change(rules.no_caller(), (state, _) => {
+    state.edit_filing(
+      id,
+      (edit filing) => filing.return_part(order.part, caller, now, order.reason),
+    )
+  }) catch error.Error(e) {
+    Log.line("a return may not have been saved: {e}")
     fail Refusal.not_saved
   }
 

@@ -86,6 +86,8 @@ test "nobody else can tell that a filing exists, or decide it" {
     "fetch 1000/mine --to out",
     "list",
     "list --undecided",
+    "list --returned",
+    "return 1000/mine brief --reason spite",
     "decide mine --mark late --reason spite",
     "decide 1000/mine --mark late --reason spite",
   ]
@@ -140,6 +142,28 @@ test "a decision is in the name of the clerk who made it, for as long as they ar
     expect run_as(clerk, "show 1000/mine").stderr == "error: there's no such filing\n"
     expect run_as(clerk, "list") == CommandResult { exit_code: 0 }
     expect run_as(ann, "show mine").stdout.count("Decided: ") == 1
+  })
+}
+
+test "only a clerk can return a part, and only its filer can replace it" {
+  send_back = "return 1000/mine brief --reason unsigned"
+  with_users(() => {
+    filed = run_as(ann, file_motion)
+    expect run_as(each(ann, bo, root), send_back)
+      == CommandResult { exit_code: 1, stderr: "error: only a clerk can return a part\n" }
+    expect run_as(ann, "show mine") == filed
+    expect run_as(clerk, send_back).stdout.contains("\nReturned: brief, by user 7 on ")
+
+    write_file("brief", "signed")
+    for other in [bo, clerk] { expect run_as(other, file_motion).exit_code == 0 }
+    for user in [ann, clerk] {
+      expect run_as(user, "list --returned").stdout
+        == "1000/mine\tmotion\treturned for correction\n"
+    }
+
+    expect run_as(bo, "list --returned").stdout == ""
+      and run_as(ann, "list --undecided").stdout == ""
+    expect run_as(ann, file_motion).stdout.contains(", replacing receipt 1\n")
   })
 }
 

@@ -138,11 +138,22 @@ pub fn State.list(self, filer: u32?, query: Query) -> Listing {
     @filings.all().after(query.after).limit(page_size).to_list()
   }
 
-  filings = rows.map(((id, row)) => Summary { id, deadline: row.cover.deadline, mark: row.mark() })
+  filings = rows.map(((id, row)) => Summary {
+    id,
+    deadline: row.cover.deadline,
+    mark: row.mark(),
+    is_returned: row.has_parts_out(),
+  })
+
   Listing {
-    filings: filings.filter(each => not query.only_undecided or each.mark is some(:needs_clerk)),
+    filings: filings.filter(each => is_wanted(each, query)),
     next: if rows.size == page_size { rows[page_size - 1].0 } else { none },
   }
+}
+
+fn is_wanted(summary: Summary, query: Query) -> Bool {
+  (not query.only_undecided or summary.mark is some(:needs_clerk))
+    and (not query.only_returned or summary.is_returned)
 }
 
 // ## Uptime

@@ -26,10 +26,7 @@ pub fn submit(socket: Path, reference: Reference, deadline: Label, files: [cli.F
 
   // The parts go side by side, so that none waits for the intake to store another.
   offers = tasks.map_index(files.size, i => {
-    standing = earlier?.parts[i].standing else Standing.missing
-    Offer.taken(
-      offer(socket, reference, cover, cover.parts[i], files[i].path(), standing)
-    ) catch e {
+    Offer.taken(offer(socket, reference, cover, cover.parts[i], files[i].path(), earlier)) catch e {
       Offer.failed("{e}")
     }
   })
@@ -42,6 +39,9 @@ pub fn submit(socket: Path, reference: Reference, deadline: Label, files: [cli.F
       :taken(digest) => if status?.parts[i].standing is some(:accepted(kept))
           and kept.sha256 != digest {
         problems.push("{part}: an earlier file was accepted for this part, and can't be replaced")
+      } else if status?.parts[i].standing is not some(:accepted(_))
+          and was_returned(status, part, digest) {
+        problems.push("{part}: a clerk returned this file, so its replacement has to differ")
       }
     }
   }
@@ -75,6 +75,10 @@ fn find(socket: Path, name: FilingName) -> Status? {
   some(client.show(socket, name)) catch Refusal.no_such_filing { none }
 }
 
+fn was_returned(status: Status?, part: Label, digest: Digest) -> Bool {
+  status is some(found) and found.docket.any(entry => entry.returns_file(part, digest))
+}
+
 // Sends the file unless that would change nothing, and returns its digest.
 fn offer(
   socket: Path,
@@ -82,13 +86,19 @@ fn offer(
   cover: Cover,
   part: Label,
   path: Path,
-  standing: Standing,
+  earlier: Status?,
 ) -> Digest {
   file = io.open(path)
   if file.stat().kind is not :file { fail file.error(:not_file) }
-  if standing is :checking(arrival) | :defective(arrival, _) | :accepted(arrival) {
+  standing = earlier?.parts.first_where(each => each.name == part)?.standing else Standing.missing
+  if standing is :returned(arrival)
+      | :checking(arrival)
+      | :defective(arrival, _)
+      | :accepted(arrival) {
     digest = documents.digest_of(file)
-    if digest == arrival.sha256 or standing is :accepted(_) { return digest }
+    if digest == arrival.sha256 or standing is :accepted(_) or was_returned(earlier, part, digest) {
+      return digest
+    }
   }
 
   size = PartSize.of(file.size()) else fail error.other("a part can be at most 1 GiB")

@@ -1,0 +1,176 @@
+// Stories in which a clerk returns a part.
+import net
+import time
+import server/scenarios { CommandResult, main_host, move_clock, set_disk_fault, wait, write_file }
+import ./scene { begin_upload, crash_for, digest, files_in, intake, pdf, receipt, reply_on }
+
+with scenarios
+
+// A scene's one user is this court's clerk. It closes at midnight.
+const rules: Str = """
+  \{
+    "time_zone": "UTC", "closed_weekdays": ["saturday", "sunday"], "holidays": [], "clerks": [0],
+    "correction_days": 2, "exhibit_days": 0,
+    "outage": \{ "down_seconds": 600, "within_last_seconds": 7200 },
+    "deadlines": \{ "answer": "2027-03-02", "reply": "2027-03-05" }
+  }
+  """
+
+const photo: Str = "%PDF-1.7\nA photo.\n%%EOF\n"
+const signed: Str = "%PDF-1.7\nSigned.\n%%EOF\n"
+
+// The story begins on Monday 2027-03-01 at 09:00:10.
+fn with_clerk(story: fn()) {
+  scene.with_intake(() => {
+    write_file("court.json", rules)
+    write_file("photo.pdf", photo)
+    wait(10s)
+    story()
+  })
+}
+
+fn time_until(day_and_time: Str) -> Duration {
+  (time.parse("2027-03-{day_and_time}:00Z") else panic("that's a time")) - Clock.now()
+}
+
+// Days of heartbeats take too long, so the intake is down until a minute before.
+fn skip_to(day_and_time: Str) {
+  crash_for(time_until(day_and_time) - 1m)
+  wait(time_until(day_and_time) + 10ms)  // A wait is in whole milliseconds, and may end just short.
+}
+
+fn file(brief: Str, deadline: Str = "answer") -> CommandResult {
+  write_file("brief.pdf", brief)
+  intake("file mine --deadline {deadline} brief.pdf photo.pdf")
+}
+
+fn send_back(part: Str = "brief.pdf") -> Text {
+  result = intake("return 0/mine {part} --reason unsigned")
+  expect result.exit_code == 0
+  result.stdout
+}
+
+fn refusal(message: Str) -> CommandResult {
+  CommandResult { exit_code: 1, stderr: "error: {message}\n" }
+}
+
+// The times' fractions depend on the simulation.
+fn without_milliseconds(text: Str) -> Text {
+  text.split_text(" UTC")
+    .map(piece => {
+      (before, after) = piece.cut_last('.')
+      if after?.size == 3 { before } else { piece }
+    })
+    .join(" UTC")
+}
+
+test "a returned part is shown as due, and its replacement brings a new receipt" {
+  with_clerk(() => {
+    skip_to("02T12:00")
+    first = file(pdf).stdout
+    skip_to("05T10:00")
+    returned = send_back()
+    expect returned.starts_with(first) and returned == intake("show mine").stdout
+    expect without_milliseconds(returned[first.size..]) == """
+      Returned: brief.pdf, by user 0 on 2027-03-05 10:00:00 UTC (unsigned)
+      No new receipt yet: the package is incomplete
+        brief.pdf: returned, due 2027-03-10 00:00:00 UTC
+          arrived 2027-03-02 12:00:00 UTC, 40 bytes
+          sha256 {digest(pdf)}
+        photo.pdf: accepted
+          arrived 2027-03-02 12:00:00 UTC, 24 bytes
+          sha256 {digest(photo)}
+      Due: 2027-03-03 00:00:00 UTC
+      If completed now: timely (a defect was corrected within the correction period)
+
+      """
+
+    for command in ["list", "list --returned"] {
+      expect intake(command).stdout == "0/mine\tanswer\treturned for correction\n"
+    }
+
+    expect file(pdf) == CommandResult {
+      ..refusal("brief.pdf: a clerk returned this file, so its replacement has to differ"),
+      stdout: returned,
+    }
+
+    skip_to("09T12:00")
+    replaced = file(signed)
+    history = returned.cut_text("No new receipt yet").0
+    expect replaced.exit_code == 0 and replaced.stdout.starts_with(history)
+    expect without_milliseconds(replaced.stdout[history.size..]) == """
+      Receipt 2, issued 2027-03-09 12:00:00 UTC, replacing receipt 1
+        brief.pdf
+          arrived 2027-03-09 12:00:00 UTC, 23 bytes
+          sha256 {digest(signed)}
+          corrects a file that arrived 2027-03-02 12:00:00 UTC
+        photo.pdf
+          arrived 2027-03-02 12:00:00 UTC, 24 bytes
+          sha256 {digest(photo)}
+      Due: 2027-03-03 00:00:00 UTC
+      Marked: timely (a defect was corrected within the correction period)
+
+      """
+
+    expect intake("list").stdout == "0/mine\tanswer\ttimely\n"
+    expect intake("list --returned").stdout == ""
+    expect intake("fetch mine --to new").exit_code == 0
+    expect intake("fetch mine --to old --receipt 1").exit_code == 0
+    expect files_in("new") == [("brief.pdf", signed), ("photo.pdf", photo)]
+    expect files_in("old") == [("brief.pdf", pdf), ("photo.pdf", photo)]
+  })
+}
+
+test "a return that's refused changes nothing" {
+  with_clerk(() => {
+    expect intake("return 0/mine brief.pdf --reason no") == refusal("there's no such filing")
+    expect file("").exit_code == 1
+    expect intake("return 0/mine photo.pdf --reason no")
+      == refusal("a part can't be returned until its filing has a receipt")
+
+    expect file(pdf).exit_code == 0
+    returned = send_back()
+    expect intake("return 0/mine brief.pdf --reason no")
+      == refusal("that part is already out for correction")
+    expect intake("return 0/mine map --reason no") == refusal("the filing doesn't list that part")
+    for reason in ["", "x".repeat(256), "two\nlines"] {
+      expect intake("return 0/mine photo.pdf --reason '{reason}'").exit_code == 2
+    }
+
+    set_disk_fault(:full)
+    expect intake("return 0/mine photo.pdf --reason no").exit_code == 1
+    set_disk_fault(:ok)
+    crash_for(1s)
+    expect intake("show mine").stdout == returned
+  })
+}
+
+fn send_brief(size: Int, start: Str) -> net.Conn {
+  begin_upload("brief.pdf", size, start, ["brief.pdf", "photo.pdf"])
+}
+
+test "an upload that began before a return doesn't answer it, whatever the clock read" {
+  with_clerk(() => {
+    expect file(pdf).exit_code == 0
+    early = send_brief(signed.size, signed[..4])
+    wait(1s)
+    move_clock(-1h)
+    _ = send_back()
+    early.add(signed[4..])
+    expect reply_on(early) == :refused(:has_receipt)
+    expect scene.status().parts[0].standing is :returned(_)
+
+    move_clock(-1h)
+    expect file(signed).exit_code == 0
+  })
+}
+
+test "another client can't answer a return with the returned file" {
+  with_clerk(() => {
+    expect file(pdf).exit_code == 0
+    returned = send_back()
+    expect reply_on(send_brief(pdf.size, pdf)) is :stored(_)
+    wait(2s)
+    expect intake("show mine").stdout == returned
+  })
+}
