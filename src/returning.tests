@@ -174,3 +174,229 @@ test "another client can't answer a return with the returned file" {
     expect intake("show mine").stdout == returned
   })
 }
+
+// ## The marks
+
+const in_time: Str = "timely (every part arrived by its deadline)"
+const corrected: Str = "timely (a defect was corrected within the correction period)"
+const late: Str = "late (a part arrived after its deadline)"
+
+// Files the package, and returns the mark on its latest receipt.
+fn mark_of(brief: Str, deadline: Str = "answer") -> Text {
+  result = file(brief, deadline)
+  expect result.exit_code == 0
+  result.stdout.split_text("Marked: ").last()?.trim() else panic("it has a receipt")
+}
+
+fn stay_up_until(day_and_time: Str) {
+  while time_until(day_and_time) > 1ms { wait(min(time_until(day_and_time), 10m)) }
+}
+
+// The intake is up for enough of the last two hours that this day's cutoff isn't excused.
+fn stay_up_late(day: Str) {
+  skip_to("{day}T22:06")
+  stay_up_until("{day}T23:59")
+}
+
+fn return_a_timely_brief() {
+  skip_to("02T12:00")
+  expect mark_of(pdf) == in_time
+  stay_up_late("02")
+  skip_to("05T10:00")
+  _ = send_back()
+}
+
+test "a replacement just after its period may have waited, and a later one is late" {
+  set_time_limit(120s)
+  (delay, expected) = each(
+    (-1s, corrected),
+    (30s, "needs a clerk's decision (it depends on how long a busy intake kept the filer waiting)"),
+    (61s, late),
+  )
+  with_clerk(() => {
+    return_a_timely_brief()
+    stay_up_late("09")
+    wait(1m + delay)
+    expect mark_of(signed) == expected
+  })
+}
+
+test "an empty file doesn't lengthen a return's period" {
+  set_time_limit(120s)
+  with_clerk(() => {
+    return_a_timely_brief()
+    skip_to("09T12:00")
+    expect file("").stdout
+      .contains("  brief.pdf: defective (the file is empty), due 2027-03-10 00:00:00.000 UTC\n")
+    stay_up_late("09")
+    skip_to("10T12:00")
+    expect mark_of(signed) == late
+  })
+}
+
+test "an outage on its last day does" {
+  set_time_limit(120s)
+  with_clerk(() => {
+    return_a_timely_brief()
+    skip_to("09T22:00")
+    stay_up_until("09T23:10")
+    crash_for(703s)
+    stay_up_until("10T00:01")
+    skip_to("10T12:00")
+    expect mark_of(signed) == "timely (an outage moved the deadline)"
+  })
+}
+
+test "a court that grants no correction period grants none for a return" {
+  set_time_limit(120s)
+  with_clerk(() => {
+    write_file("court.json", rules.replace(`"correction_days": 2`, `"correction_days": 0`))
+    skip_to("02T12:00")
+    expect mark_of(pdf) == in_time
+    stay_up_late("02")
+    skip_to("05T10:00")
+    expect send_back().contains("  brief.pdf: returned, due 2027-03-03 00:00:00.000 UTC\n")
+    skip_to("05T11:00")
+    expect mark_of(signed) == late
+  })
+}
+
+fn return_a_corrected_brief() {
+  skip_to("02T12:00")
+  expect file("").exit_code == 1
+  skip_to("04T12:00")
+  expect mark_of(pdf) == corrected
+  skip_to("08T10:00")
+  _ = send_back()
+}
+
+test "each return has its own period, and no returned file answers a later one" {
+  with_clerk(() => {
+    return_a_corrected_brief()
+    skip_to("10T12:00")
+    expect mark_of(signed) == corrected
+    skip_to("11T10:00")
+    returned = send_back()
+    for brief in [pdf, signed] {
+      result = file(brief)
+      expect result.exit_code == 1 and result.stdout == returned
+    }
+
+    skip_to("15T12:00")
+    expect mark_of(signed + "\n") == corrected
+    expect intake("show mine").stdout.contains(" UTC, replacing receipt 2\n")
+  })
+}
+
+test "a late replacement stays late when it's replaced in turn" {
+  set_time_limit(120s)
+  with_clerk(() => {
+    return_a_corrected_brief()
+    stay_up_late("10")
+    skip_to("11T12:00")
+    expect mark_of(signed) == late
+    _ = send_back()
+    expect mark_of(signed + "\n") == late
+  })
+}
+
+test "a part that's returned early still has its own deadline, and a period for a defect" {
+  with_clerk(() => {
+    expect mark_of(pdf, "reply") == in_time
+    expect send_back().contains("  brief.pdf: returned, due 2027-03-06 00:00:00.000 UTC\n")
+    skip_to("05T12:00")
+    if each(true, false) {
+      expect mark_of(signed, "reply") == in_time
+    } else {
+      expect file("", "reply").stdout.contains("is empty), due 2027-03-10 00:00:00.000 UTC\n")
+      skip_to("09T12:00")
+      expect mark_of(signed, "reply") == corrected
+    }
+  })
+}
+
+test "several parts can be out, each with its own period, and outlast a power cut" {
+  set_time_limit(120s)
+  with_clerk(() => {
+    return_a_timely_brief()
+    write_file("photo.pdf", photo + "\n")
+    expect file(pdf).stderr
+      .contains("photo.pdf: an earlier file was accepted for this part, and can't be replaced")
+
+    write_file("photo.pdf", photo)
+    skip_to("08T10:00")
+    returned = send_back("photo.pdf")
+    main_host().power_loss()
+    scene.restart_after(1s)
+    expect intake("show mine").stdout == returned and returned.count("\nReturned: ") == 2
+    expect returned.contains("  photo.pdf: returned, due 2027-03-11 00:00:00.000 UTC\n")
+
+    skip_to("09T12:00")
+    waiting = file(signed)
+    expect waiting.exit_code == 1 and not waiting.stdout.contains("Receipt 2")
+    skip_to("10T12:00")
+    write_file("photo.pdf", photo + "\n")
+    expect mark_of(signed) == corrected and receipt().number == 2
+  })
+}
+
+test "a second draft from before a return only replaces the first once it's sent again" {
+  with_clerk(() => {
+    for brief in [pdf, signed] { expect reply_on(send_brief(brief.size, brief)) is :stored(_) }
+    expect file(pdf).exit_code == 0
+    returned = send_back()
+    wait(1m)
+    expect intake("show mine").stdout == returned and returned.contains("brief.pdf: returned, due")
+    expect file(signed).exit_code == 0 and scene.second(receipt().lines[0].arrival.at) >= 70
+  })
+}
+
+// ## Decisions
+
+// The first word of each receipt, decision and return.
+fn docket_shown() -> List<Text> {
+  words = intake("show mine").stdout.lines().map(line => copy line.cut(' ').0)
+  words.filter(word => word is "Receipt" | "Decided:" | "Returned:")
+}
+
+test "a receipt that follows a decision needs another" {
+  set_time_limit(120s)
+  with_clerk(() => {
+    stay_up_late("02")
+    skip_to("03T12:00")
+    expect mark_of(pdf) == late
+    expect intake("decide mine --mark timely --reason excused").exit_code == 0
+    skip_to("05T10:00")
+    _ = send_back()
+    expect intake("list --undecided").stdout == ""
+
+    skip_to("08T12:00")
+    expect mark_of(signed) == "needs a clerk's decision (a clerk decided an earlier receipt)"
+    expect intake("list --undecided").stdout == "0/mine\tanswer\tneeds a clerk's decision\n"
+    expect intake("decide mine --mark timely --reason still").exit_code == 0
+    expect intake("list --undecided").stdout == ""
+    expect docket_shown() == ["Receipt", "Decided:", "Returned:", "Receipt", "Decided:"]
+  })
+}
+
+test "a decision closes a return that's never answered" {
+  set_time_limit(120s)
+  with_clerk(() => {
+    return_a_timely_brief()
+    stay_up_late("09")
+    skip_to("11T12:00")
+    expect intake("show mine").stdout.ends_with("If completed now: {late}\n")
+    decided = intake("decide mine --mark late --reason unanswered").stdout
+    expect decided.ends_with(" UTC (unanswered)\n") and receipt().number == 1
+    expect intake("list").stdout == "0/mine\tanswer\tlate\n"
+    expect intake("list --returned").stdout == ""
+
+    expect file(signed) == CommandResult {
+      ..refusal("brief.pdf: an earlier file was accepted for this part, and can't be replaced"),
+      stdout: decided,
+    }
+
+    expect reply_on(send_brief(signed.size, signed)) == :refused(:has_receipt)
+    expect file(pdf) == CommandResult { stdout: decided }
+  })
+}
