@@ -5,7 +5,9 @@ import random { Rng }
 import ./assessment
 import ./court
 import ./filing { Filing, Upload }
-import ./samples { add_upload, arrive, brief_with_exhibit, deliver, fail_checks, pass_checks }
+import ./samples {
+  add_upload, arrive, brief_with_exhibit, deliver, fail_checks, issue, pass_checks, send_back,
+}
 import ./span { Span }
 import ./timeliness { Mark }
 import ./uptime { ClockStep, Gap, Record, Vouch }
@@ -29,8 +31,10 @@ fn between(start: Int, end: Int) -> Span { Span { start: moment(start), end: mom
 
 // ## What happened
 
-// `sent` is when a working intake would have had the sound document.
-data TruePart { due: Int, sent: Int, original: Original? }
+// `sent` is when a working intake would have had the sound document. A replacement follows the
+// file that it replaces, and `returned` is when a clerk sent that one back.
+data TrueFile { sent: Int, original: Original?, returned: Int? = none }
+data TruePart { due: Int, files: List<TrueFile> }
 data Original { sent: Int, found: Int }
 data Truth { parts: List<TruePart> = [], down_minutes: Set<Int> = Set() }
 
@@ -42,16 +46,31 @@ fn Truth.extended(self, cutoff: Int) -> Int {
 
 fn Truth.mark(self) -> Mark {
   for part in @parts {
-    if part.sent <= @extended(part.due) { continue }
-    original = part.original else return :late
-    end_of_next_day = (original.found.floor_div(day) + 2) * day
-    if original.sent > @extended(part.due) or part.sent > @extended(end_of_next_day) {
-      return :late
+    var is_in_time = false
+    for file in part.files {
+      is_in_time = (is_in_time and file.returned is some(at) and file.sent <= @end_of_period(at))
+        or @is_in_time_alone(file, part.due)
     }
+
+    if not is_in_time { return :late }
   }
 
   :timely
 }
+
+fn Truth.is_in_time_alone(self, file: TrueFile, due: Int) -> Bool {
+  if file.sent <= @extended(due) { return true }
+  original = file.original else return false
+  original.sent <= @extended(due) and file.sent <= @end_of_period(original.found)
+}
+
+fn Truth.met_every_period(self) -> Bool {
+  @parts.all(part => {
+    part.files.all(file => file.returned is not some(at) or file.sent <= @end_of_period(at))
+  })
+}
+
+fn Truth.end_of_period(self, start: Int) -> Int { @extended((start.floor_div(day) + 2) * day) }
 
 // ## What the intake saw
 
@@ -103,7 +122,8 @@ fn World.send(edit self, part: Str, contents: Str, sent: Int) {
   }
 
   vouches_before = @record.vouches.size
-  lost = Upload { part, began: moment(seen), progress: :under_way, vouches_before }
+  round = @filing.current_slot(part).round
+  lost = Upload { part, began: moment(seen), progress: :under_way, vouches_before, round }
   match fault {
     2 => add_upload(edit @filing, Upload { ..lost, began: moment(seen + delay) })
     3 => add_upload(edit @filing, lost)
@@ -128,7 +148,45 @@ fn World.add_part(edit self, part: Str, due: Int) {
 
   @send(part, "sound {part}", sent)
   pass_checks(edit @filing, part, "sound {part}", moment(10 * day))
-  @truth.parts.push(TruePart { due, sent, original })
+  @truth.parts.push(TruePart { due, files: [TrueFile { sent, original }] })
+}
+
+// The replacement is sent near the end of a day, which is `days_taken` after the one that ends near
+// the return. The returned file or a defective one may come first.
+fn World.replace_part(edit self, index: Size, days_taken: Int) {
+  part = copy @filing.cover.parts[index]
+  returned = @near((@truth.parts[index].files.last()?.sent else 0).floor_div(day) * day + day)
+  send_back(edit @filing, part, moment(@misread(returned)))
+  if @pick(0, 2) == 0 {
+    deliver(edit @filing, part, "sound {part}", moment(returned + 10), @record.vouches.size)
+  }
+
+  var original: Original? = none
+  if @pick(0, 2) == 0 {
+    defective = Original { sent: returned + 20, found: @near(returned + day) }
+    @send(part, "broken {part}", defective.sent)
+    fail_checks(edit @filing, part, "broken {part}", moment(@misread(defective.found)))
+    original = defective
+  }
+
+  sent = max(@near(returned + days_taken * day), returned + 30)
+  contents = "replacement {@filing.docket.size}"
+  @send(part, contents, sent)
+  pass_checks(edit @filing, part, contents, moment(10 * day))
+  @truth.parts[index].files.push(TrueFile { sent, original, returned })
+}
+
+fn World.return_parts(edit self, most_days_taken: Int) {
+  for _ in 0..@pick(1, 3) {
+    expect issue(edit @filing)
+    indexes: List<Size> = match @pick(0, 2) {
+      0 => [0]
+      1 => [1]
+      else => [1, 0]
+    }
+
+    for index in indexes { @replace_part(index, @pick(0, most_days_taken)) }
+  }
 }
 
 // Days before the deadline, the clock slipped, and may have shown downtime that never happened.
@@ -179,23 +237,25 @@ fn World.mark(self, rulebook: court.Court) -> Mark {
 }
 
 // Returns the true mark and the intake's, in each of many worlds.
-fn marks(has_faults: Bool, longest_wait: Int) -> List<(Mark, Mark)> {
+fn marks(has_faults: Bool, longest_wait: Int, has_returns: Bool) -> List<(Mark, Mark)> {
   rulebook = court_allowing(longest_wait)
-  List.filled_by(4000, seed => {
-    world = make_world(seed, has_faults, longest_wait)
+  count = if has_returns { 10_000 } else { 4000 }  // Fewer stay timely through their returns.
+  List.filled_by(count, seed => {
+    var world = make_world(seed, has_faults, longest_wait)
+    if has_returns { world.return_parts(most_days_taken: 2) }
     (world.truth.mark(), world.mark(rulebook))
   })
 }
 
 test "exact evidence gets the true mark, and never needs a clerk" {
-  found = marks(has_faults: false, longest_wait: 0)
+  found = marks(has_faults: false, longest_wait: 0, has_returns: each(false, true))
   expect found.find_where(((truth, mark)) => mark != truth) is none
   for kind in [Mark.timely, :late] { expect found.count(((_, mark)) => mark == kind) > 400 }
 }
 
 test "whatever was hidden from the intake, a sure mark is the true one" {
   (has_faults, longest_wait) = each((true, 0), (false, 4), (true, 4))
-  found = marks(has_faults, longest_wait)
+  found = marks(has_faults, longest_wait, has_returns: each(false, true))
   expect found.find_where(((truth, mark)) => mark != truth and mark != :needs_clerk) is none
   for kind in Mark.all { expect found.count(((_, mark)) => mark == kind) > 400 }
 }
@@ -211,4 +271,21 @@ test "a restart during which the clock was set never makes a filing late" {
     world.set_clock()
     expect world.mark(rulebook) != :late or before == :late
   }
+}
+
+test "a timely filing whose returned parts are replaced within their periods is never late" {
+  longest_wait = each(0, 4)
+  rulebook = court_allowing(longest_wait)
+  var tried = 0
+  for seed in 0..4000 {
+    var world = make_world(seed, has_faults: true, longest_wait: longest_wait)
+    if world.mark(rulebook) != :timely { continue }
+    world.return_parts(most_days_taken: 1)
+    if world.pick(0, 1) == 0 { world.set_clock() }
+    if not world.truth.met_every_period() { continue }
+    expect world.mark(rulebook) != :late
+    tried += 1
+  }
+
+  expect tried > 400
 }
