@@ -100,3 +100,88 @@ test "filers who act at once get one receipt for each filing, each with its own 
     expect_documents_on_disk()
   })
 }
+
+// ## Returns
+
+const return_brief: Str = "return 0/mine brief.pdf --reason unsigned"
+const signed: Str = "%PDF-1.7\nSigned.\n%%EOF\n"
+
+// Makes the scene's user a clerk, files the package and returns what `file` printed.
+fn file_as_clerk() -> Text {
+  write_file("court.json", scene.rules.replace(`"clerks": []`, `"clerks": [0]`))
+  wait(10s)
+  write_package()
+  intake(file_both).stdout
+}
+
+test "whatever fails, a return that was confirmed is kept, and the receipt is as it was" {
+  set_time_limit(120s)
+  with_intake(() => {
+    first = file_as_clerk()
+    told = simulate(() => intake(return_brief))
+    cut_power()
+    shown = intake("show mine").stdout
+    expect shown.starts_with(first) and shown.count("\nReturned: ") <= 1
+    if told.exit_code == 0 {
+      expect shown == told.stdout and shown.contains("\nReturned: ")
+    }
+  })
+}
+
+test "whatever fails during a replacement, it keeps its time, and brings one new receipt" {
+  set_time_limit(120s)
+  with_intake(() => {
+    _ = file_as_clerk()
+    history = intake(return_brief).stdout.cut_text("No new receipt yet").0
+    scene.crash_for(10m)
+    write_file("brief.pdf", signed)
+    told = simulate(() => intake(file_both))
+    wait(2s)
+    arrivals = saved_arrivals()
+    cut_power()
+    if told.exit_code == 0 { expect intake("show mine").stdout == told.stdout }
+
+    finished = intake(file_both)
+    expect finished.exit_code == 0 and finished.stdout.starts_with(history)
+    expect receipt().number == 2 and receipt().assessment.ground.mark is not :late
+    if first_arrival(arrivals, scene.digest(signed)) is some(first) {
+      expect receipt().lines[0].arrival == first
+    }
+
+    cut_power()
+    expect intake("fetch mine --to out").exit_code == 0
+    expect scene.files_in("out") == [("brief.pdf", signed), ("photo", "hello")]
+  })
+}
+
+test "of two clerks who return a part at once, one is refused" {
+  set_time_limit(120s)
+  with_intake(() => {
+    _ = file_as_clerk()
+    commands = [return_brief, return_brief, "return 0/mine photo --reason blurred"]
+    results = simulate(only: [], () => tasks.map(commands, command => intake(command)))
+    expect results[0].exit_code + results[1].exit_code == 1 and results[2].exit_code == 0
+    expect intake("show mine").stdout.count("\nReturned: ") == 2
+  })
+}
+
+// At some delays, the decision comes during the upload, the checks or the making of the receipt.
+test "a decision that races a replacement either ends the return or follows the new receipt" {
+  set_time_limit(120s)
+  delay = each(0..40) * 2ms
+  with_intake(() => {
+    _ = file_as_clerk()
+    expect intake(return_brief).exit_code == 0
+    write_file("brief.pdf", signed)
+    filer = scenarios.start_command("-s socket {file_both}")
+    reader = scenarios.start_command("-s socket fetch mine --to out --receipt 1")
+    wait(delay)
+    expect intake("decide mine --mark late --reason closed").exit_code == 0
+    exit_codes = (filer.wait_for_exit(1m) else 2, reader.wait_for_exit(1m) else 2)
+    wait(2s)
+
+    expect status().docket.last() is some(:decided(_))
+    expect exit_codes == (if receipt().number == 2 { 0 } else { 1 }, 0)
+    expect scene.files_in("out") == [("brief.pdf", pdf), ("photo", "hello")]
+  })
+}

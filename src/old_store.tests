@@ -1,6 +1,6 @@
 // old_store/ has a store that was written in a scene, by the program as it was before busy_seconds
 // and vouches. shown.txt is what that program printed of it.
-import server/scenarios { main_host, wait, write_file }
+import server/scenarios { main_host, move_clock, wait, write_file }
 import ./main
 import ./scene { intake }
 
@@ -9,19 +9,46 @@ with scenarios
 const store_files = embed "old_store/store/"
 const shown: [u8] = embed "old_store/shown.txt"
 
-test "an old store opens, and its receipts read as they did" {
-  files: [(Str, [u8])] = [(scene.boot_id, "second boot\n"), ("court.json", scene.rules)]
+fn with_old_store(rules: Str, story: fn()) {
+  files: [(Str, [u8])] = [(scene.boot_id, "second boot\n"), ("court.json", rules)]
   scenarios.run(main.main, autostart: false, files: files, () => {
-    wait(1h)
+    move_clock(1h)  // So this machine booted after the store's last heartbeat.
     for (name, contents) in store_files { write_file("data/store/{name}", contents) }
     main_host().start_service("-s socket serve --data data --rules court.json")
     wait(500ms)
+    story()
+  })
+}
 
+test "an old store opens, and its receipts read as they did" {
+  with_old_store(scene.rules, () => {
     names = ["timely", "unlisted", "corrected", "late", "doubtful"]
     expect names.map(name => intake("show {name}").stdout).join("").bytes == shown
 
     write_file("brief", "hello")
     write_file("photo", "hello")
     expect intake("file open --deadline answer brief photo").stdout.contains("\nReceipt 6,")
+  })
+}
+
+test "an old filing can be fetched, returned and corrected" {
+  (name, deadline, mark) = each(
+    ("timely", "answer", "timely (a defect was corrected within the correction period)"),
+    ("unlisted", "motion", "needs a clerk's decision (a clerk decided an earlier receipt)"),
+  )
+  with_old_store(scene.rules.replace(`"clerks": []`, `"clerks": [0]`), () => {
+    write_file("data/documents/{scene.digest("hello")}", "hello")
+    expect intake("fetch {name} --to out").exit_code == 0
+    expect scene.files_in("out") == [("brief", "hello")]
+
+    before = intake("show {name}").stdout
+    expect intake("return 0/{name} brief --reason unsigned").exit_code == 0
+    write_file("brief", "signed")
+    corrected = intake("file {name} --deadline {deadline} brief")
+    expect corrected.exit_code == 0 and corrected.stdout.starts_with(before)
+    expect corrected.stdout.ends_with("Marked: {mark}\n")
+
+    scene.crash_for(1s)
+    expect intake("show {name}") == corrected
   })
 }

@@ -63,13 +63,20 @@ fn breaks_a_rule(before: State, change: fn(edit State)) -> Bool {
 fn at(seconds: Int) -> Moment { Moment.from_seconds(seconds) }
 
 // Each argument is the time of one piece of evidence.
-fn filing_with(began: Int = 1, found: Int = 3, issued: Int = 4, decided: Int = 5) -> Filing {
+fn filing_with(
+  began: Int = 1,
+  found: Int = 3,
+  issued: Int = 4,
+  decided: Int = 5,
+  returned: Int? = 6,
+) -> Filing {
   var made = Filing.new(Cover { deadline: "answer", parts: ["brief"] })
   samples.add_upload(edit made, Upload { part: "brief", began: at(began), progress: :under_way })
   samples.deliver(edit made, "brief", "draft", at(2))
   samples.pass_checks(edit made, "brief", "draft", at(found))
   _ = made.issue_receipt(1, at(issued), Assessment { due: none, ground: :unlisted_deadline })
   made.decide(Decision { clerk, at: at(decided), ruling: :timely, reason: "fine" })
+  if returned is some(seconds) { samples.send_back(edit made, "brief", at(seconds)) }
   made
 }
 
@@ -82,6 +89,8 @@ test "a change that alters or drops a filing's evidence isn't saved" {
     filing_with(found: 0),
     filing_with(issued: 0),
     filing_with(decided: 0),
+    filing_with(returned: 0),
+    filing_with(returned: none),
   )
   expect breaks_a_rule(state, (edit after) => after.filings.put(id, altered))
   expect breaks_a_rule(state, (edit after) => { _ = after.filings.remove(id) })

@@ -1,5 +1,6 @@
 #!/bin/sh
 # Sends the built program, $PROGRAM, the largest part, the longest list of parts, and a rush of filers.
+# It fetches the first two, and returns and replaces every part on that list.
 set -eu
 
 intake() { "$PROGRAM" -s socket "$@"; }
@@ -8,12 +9,12 @@ cat > court.json <<END
 {
   "time_zone": "UTC", "closed_weekdays": [], "holidays": [], "correction_days": 1, "exhibit_days": 0,
   "outage": { "down_seconds": 600, "within_last_seconds": 7200 },
-  "clerks": [], "deadlines": { "answer": "2999-01-01" }
+  "clerks": [$(id -u)], "deadlines": { "answer": "2999-01-01" }
 }
 END
 timeout 300 "$PROGRAM" -s socket serve --data data --rules court.json 2> log &
 daemon=$!
-trap 'kill $daemon; wait; rm -rf data video' EXIT
+trap 'kill $daemon; wait; rm -rf data video fetched' EXIT
 for _ in $(seq 200); do
   if intake outages > /dev/null 2>&1; then break; fi
   sleep 0.1
@@ -21,6 +22,19 @@ done
 
 truncate -s 1G video
 intake file video --deadline answer video | grep -q ' 1,\?073,\?741,\?824 bytes'
+
+# Another filer is served while it's fetched, and the heartbeats go on.
+echo hello > note
+stalls=$(intake outages | grep -c stalled || true)
+intake fetch video --to fetched > names &
+reader=$!
+intake file meanwhile --deadline answer note > /dev/null
+wait $reader
+test "$(cat names)" = video
+cmp video fetched/video
+test "$(intake outages | grep -c stalled || true)" = "$stalls"
+rm -r fetched
+
 truncate -s +1 video
 if intake file longer --deadline answer video 2> err; then exit 1; fi
 grep -q 'at most 1 GiB' err
@@ -32,11 +46,24 @@ for i in $(seq 100 199); do head -c 100000 /dev/urandom > "parts/$quotes$i"; don
 intake file many --deadline answer parts/* > out
 test "$(grep -c '^    sha256 ' out)" = 100
 
+cp -R parts sent
+for part in parts/*; do
+  intake return many "${part#parts/}" --reason "$quotes..." > /dev/null
+  echo signed >> "$part"
+done
+intake file many --deadline answer parts/* > out
+test "$(grep -c '^    corrects a file that arrived ' out)" = 100
+intake fetch many --to new > names
+test "$(wc -l < names)" = 100
+intake fetch many --to old --receipt 3 > /dev/null
+diff -r parts new
+diff -r sent old
+
 filers=
 for i in $(seq 200); do
   intake file "rush-$i" --deadline answer parts/*10[012] > /dev/null &
   filers="$filers $!"
 done
 for filer in $filers; do wait "$filer"; done
-test "$(intake list | grep -c 'timely$')" = 202
+test "$(intake list | grep -c 'timely$')" = 203
 test -z "$(ls data/incoming)"
