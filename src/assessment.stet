@@ -43,22 +43,34 @@ pub fn assess(filing: Filing, court: Court, record: uptime.Record, now: Moment) 
       == every name in filing.cover.parts { known.is_punctual(filing.current_slot(name)) }
   }
 
-  listed_day = court.last_day_for_main(filing.cover.deadline)
-  if filing.was_decided() {
-    return Assessment { due: listed_day.map(day => court.cutoff(day)), ground: :decided_earlier }
+  was_decided = filing.was_decided()
+  last_day = court.last_day_for_main(filing.cover.deadline) else return Assessment {
+    due: none,
+    ground: if was_decided { :decided_earlier } else { :unlisted_deadline },
   }
 
-  last_day = listed_day else return Assessment { due: none, ground: :unlisted_deadline }
   due = court.cutoff(last_day)
+  if was_decided { return Assessment { due, ground: :decided_earlier } }
+
   counted = what_counts(filing, due, record)
-  Bounds { best, worst } = bounds(filing, court, last_day, counted, now)
+  doubt = clock_doubt(filing, due, counted.clock_steps)
+  Bounds { best, worst } = bounds(filing, court, last_day, counted.gaps, doubt, now)
   ground = timeliness.judge(best, worst, court.outage_rule(), court.longest_wait())
   prove evidence.bears_out(ground.mark, filing, court, record, now) by {
     if court.last_day_for_main(filing.cover.deadline) is some(day) {
       prove identical(day, last_day)
+      known = evidence.of(filing, court, day, record, now)
+      given = Evidence { filing, court, main_day: last_day, gaps: counted.gaps, error: doubt, now }
+      prove identical(known, given)
       prove every seen: History {
-        evidence.of(filing, court, day, record, now).allows(seen)
-          == evidence.of(filing, court, last_day, counted, now).allows(seen)
+        if known.allows(seen) { given.allows(seen) }
+      } by {
+        evidence.equal_evidence_allows_the_same(known, last_day, given.gaps, doubt, seen)
+      }
+
+      if given.is_coherent() {
+        evidence.equal_evidence_allows_the_same(given, day, known.gaps, known.error, best)
+        evidence.equal_evidence_allows_the_same(given, day, known.gaps, known.error, worst)
       }
 
       judgment_is_borne_out(
@@ -100,16 +112,18 @@ fn last_day_for(filing: Filing, part: Label, court: Court, main_day: Date) -> Da
   if part == filing.cover.parts[0] { main_day } else { court.last_day_for_exhibits(main_day) }
 }
 
+// `doubt` is how far off any time may be.
 fn bounds(
   filing: Filing,
   court: Court,
   main_day: Date,
-  record: uptime.Record,
+  gaps: [Gap],
+  doubt: Duration,
   now: Moment,
 ) -> Bounds {
-  spec known = evidence.of(filing, court, main_day, record, now)
+  spec known = Evidence { filing, court, main_day, gaps, error: doubt, now }
   spec names = filing.cover.parts
-  proved require record.vouches.is_empty()
+  proved require doubt >= 0s
 
   // The truth lies between the two, and may be either of them.
   claim every truth: History {
@@ -119,21 +133,45 @@ fn bounds(
   }
 
   claim if known.is_coherent() { known.allows(result.best) and known.allows(result.worst) }
+  claim result.best.parts.size == names.size and result.worst.parts.size == names.size
+  claim every i, name in names {
+    timeliness.beats_every_cutoff(result.worst.parts[i])
+      == known.is_punctual(filing.current_slot(name))
+  }
 
   // These let a proof compare two records.
-  claim result.best.outages == record.gaps.map(gap => longest(gap, known.error))
-  claim result.worst.outages == record.gaps.map(gap => shortest(gap, known.error))
-  claim are_extremes(known, names, result.best.parts, result.worst.parts)
+  claim result.best.outages == gaps.map(gap => longest(gap, doubt))
+  claim result.worst.outages == gaps.map(gap => shortest(gap, doubt))
+  claim every i, name in names { known.allows_part(name, result.best.parts[i]) }
+  claim every i, name in names {
+    Evidence { ..known, gaps: [] }.allows_part(name, result.worst.parts[i])
+  }
 
-  doubt = clock_doubt(filing, court.cutoff(main_day), record.clock_steps)
-  var best = History { parts: [], outages: record.gaps.map(gap => longest(gap, doubt)) }
-  var worst = History { parts: [], outages: record.gaps.map(gap => shortest(gap, doubt)) }
-  for i, name in filing.cover.parts {
-    invariant are_extremes(known, names[..i], best.parts, worst.parts)
+  claim every i, name in names {
+    every part: Part {
+      if known.allows_part(name, part) {
+        timeliness.is_no_later(result.best.parts[i], part)
+          and timeliness.is_no_later(part, result.worst.parts[i])
+      }
+    }
+  }
 
-    (at_best, at_worst) = part_bounds(filing, name, court, main_day, record.gaps, doubt, now)
-    best.parts.push(at_best)
-    worst.parts.push(at_worst)
+  parts =
+    filing.cover.parts.map(name => part_bounds(filing, name, court, main_day, gaps, doubt, now))
+  best = History { parts: parts.map(both => both.0), outages: gaps.map(gap => longest(gap, doubt)) }
+  worst = History {
+    parts: parts.map(both => both.1),
+    outages: gaps.map(gap => shortest(gap, doubt)),
+  }
+
+  prove every i, name in names { known.allows_part(name, best.parts[i]) }
+  prove every i, name in names { known.allows_part(name, worst.parts[i]) }
+  prove every i, name in names {
+    every part: Part {
+      if known.allows_part(name, part) {
+        timeliness.is_no_later(best.parts[i], part) and timeliness.is_no_later(part, worst.parts[i])
+      }
+    }
   }
 
   Bounds { best, worst }
@@ -151,15 +189,20 @@ fn part_bounds(
 ) -> (Part, Part) {
   proved require doubt >= 0s
   spec known = Evidence { filing, court, main_day, gaps, error: doubt, now }
-  claim is_range(known, name, result.0, result.1)
-
-  var best: Part = [], worst: Part = []
-  for slot in filing.slots(name) {
-    (at_best, at_worst) = version_bounds(filing, slot, court, main_day, gaps, doubt, now)
-    best.push(at_best)
-    worst.push(at_worst)
+  claim known.allows_part(name, result.0) and known.allows_part(name, result.1)
+  claim Evidence { ..known, gaps: [] }.allows_part(name, result.1)
+  claim timeliness.beats_every_cutoff(result.1) == known.is_punctual(filing.current_slot(name))
+  claim every part: Part {
+    if known.allows_part(name, part) {
+      timeliness.is_no_later(result.0, part) and timeliness.is_no_later(part, result.1)
+    }
   }
 
+  slots = filing.slots(name)
+  versions = slots.map(slot => version_bounds(filing, slot, court, main_day, gaps, doubt, now))
+  best = Part { versions: versions.map(both => both.0) }
+  worst = Part { versions: versions.map(both => both.1) }
+  proof versions_bound_the_part(known, name, best, worst)
   (best, worst)
 }
 
@@ -174,7 +217,18 @@ fn version_bounds(
 ) -> (Version, Version) {
   proved require doubt >= 0s
   spec known = Evidence { filing, court, main_day, gaps, error: doubt, now }
-  claim is_version_range(known, slot, result.0, result.1)
+
+  // The evidence allows both, and nothing outside them. The worst doesn't depend on any gap.
+  claim known.allows_version(slot, result.0) and known.allows_version(slot, result.1)
+  claim Evidence { ..known, gaps: [] }.allows_version(slot, result.1)
+  claim (every cutoff in result.1.deadline { result.1.arrived <= cutoff })
+    == known.is_punctual(slot)
+  claim every version: Version {
+    if known.allows_version(slot, version) {
+      timeliness.is_version_no_later(result.0, version)
+        and timeliness.is_version_no_later(version, result.1)
+    }
+  }
 
   arrived = filing.standing_in(slot).usable_arrival()?.at else now
   latest = arrived + doubt
@@ -211,36 +265,24 @@ fn period_bounds(
   (cutoffs.filter(cutoff => cutoff >= ends_at_best), cutoffs)
 }
 
-// The evidence allows both, and nothing outside them. The worst doesn't depend on any gap.
-spec fn is_range(known: Evidence, name: Label, best: Part, worst: Part) -> Bool {
-  known.allows_part(name, best)
-    and known.allows_part(name, worst)
-    and timeliness.beats_every_cutoff(worst) == known.is_punctual(known.filing.current_slot(name))
-    and Evidence { ..known, gaps: [] }.allows_part(name, worst)
-    and every part: Part {
-      if known.allows_part(name, part) {
-        timeliness.is_no_later(best, part) and timeliness.is_no_later(part, worst)
-      }
-    }
-}
+proof fn versions_bound_the_part(known: Evidence, name: Label, best: Part, worst: Part) {
+  spec slots = known.filing.slots(name)
 
-spec fn is_version_range(known: Evidence, slot: Slot, best: Version, worst: Version) -> Bool {
-  known.allows_version(slot, best)
-    and known.allows_version(slot, worst)
-    and (every cutoff in worst.deadline { worst.arrived <= cutoff }) == known.is_punctual(slot)
-    and Evidence { ..known, gaps: [] }.allows_version(slot, worst)
-    and every version: Version {
+  require best.versions.size == slots.size, worst.versions.size == slots.size
+  require every i, slot in slots {
+    every version: Version {
       if known.allows_version(slot, version) {
-        timeliness.is_version_no_later(best, version)
-          and timeliness.is_version_no_later(version, worst)
+        timeliness.is_version_no_later(best.versions[i], version)
+          and timeliness.is_version_no_later(version, worst.versions[i])
       }
     }
-}
+  }
 
-spec fn are_extremes(known: Evidence, names: [Label], best: [Part], worst: [Part]) -> Bool {
-  best.size == names.size
-    and worst.size == names.size
-    and every i in 0..names.size { is_range(known, names[i], best[i], worst[i]) }
+  claim every part: Part {
+    if known.allows_part(name, part) {
+      timeliness.is_no_later(best, part) and timeliness.is_no_later(part, worst)
+    }
+  }
 }
 
 // ## Doubt about arrivals
@@ -484,53 +526,85 @@ pub proof fn more_gaps_never_hurt(
       and court.cutoff(day) returns due
       and what_counts(filing, due, record) returns counted
       and what_counts(filing, due, more) returns more_counted
-      and bounds(filing, court, day, counted, now) returns was
-      and bounds(filing, court, day, more_counted, now) returns wider {
-    more_gaps_widen_bounds(filing, court, day, counted, more_counted, now)
+      and clock_doubt(filing, due, counted.clock_steps) returns doubt
+      and clock_doubt(filing, due, more_counted.clock_steps) returns same_doubt
+      and bounds(filing, court, day, counted.gaps, doubt, now) returns was
+      and bounds(filing, court, day, more_counted.gaps, same_doubt, now) returns wider {
+    prove more_counted.clock_steps == counted.clock_steps
+    prove same_doubt == doubt
+    more_gaps_widen_bounds(filing, court, day, counted.gaps, more_counted.gaps, doubt, now)
     timeliness.more_downtime_stays_timely(wider.worst, was.worst, court.outage_rule())
     timeliness.more_downtime_stays_timely(wider.best, was.best, court.outage_rule())
+    timeliness.wait_keeps_more_downtime(wider.best, was.best, court.longest_wait())
     timeliness.more_downtime_stays_timely(
       wider.best.earlier_by(court.longest_wait()),
       was.best.earlier_by(court.longest_wait()),
       court.outage_rule(),
     )
+
+    prove if not filing.was_decided() and assess(filing, court, record, now) returns before {
+      before.ground
+        == timeliness.judge(was.best, was.worst, court.outage_rule(), court.longest_wait())
+    }
+
+    prove if not filing.was_decided() and assess(filing, court, more, now) returns after {
+      after.ground
+        == timeliness.judge(wider.best, wider.worst, court.outage_rule(), court.longest_wait())
+    }
+
+    prove if assess(filing, court, record, now) returns before
+        and assess(filing, court, more, now) returns after {
+      (before.ground.mark is not :timely or after.ground.mark is :timely)
+        and (after.ground.mark is not :late or before.ground.mark is :late)
+    }
   }
 }
 
 proof fn more_gaps_widen_bounds(
   filing: Filing,
   court: Court,
-  day: Date,
-  record: uptime.Record,
-  more: uptime.Record,
+  main_day: Date,
+  gaps: [Gap],
+  more: [Gap],
+  doubt: Duration,
   now: Moment,
 ) {
-  require record.gaps.is_prefix_of(more.gaps), more.clock_steps == record.clock_steps
-  require record.vouches.is_empty(), more.vouches.is_empty()
-  claim if bounds(filing, court, day, record, now) returns was
-      and bounds(filing, court, day, more, now) returns wider {
+  require gaps.is_prefix_of(more), doubt >= 0s
+  claim if bounds(filing, court, main_day, gaps, doubt, now) returns was
+      and bounds(filing, court, main_day, more, doubt, now) returns wider {
     timeliness.has_more_downtime(wider.worst, was.worst)
       and timeliness.has_more_downtime(wider.best, was.best)
   }
 
-  if bounds(filing, court, day, record, now) returns was
-      and bounds(filing, court, day, more, now) returns wider {
-    known = evidence.of(filing, court, day, record, now)
+  if bounds(filing, court, main_day, gaps, doubt, now) returns was
+      and bounds(filing, court, main_day, more, doubt, now) returns wider {
+    known = Evidence { filing, court, main_day, gaps, error: doubt, now }
 
     // The old outages are still there, and no part came later.
     prove was.worst.outages.is_prefix_of(wider.worst.outages)
     prove was.best.outages.is_prefix_of(wider.best.outages)
-    prove every i, name in filing.cover.parts {
-      timeliness.is_no_later(wider.worst.parts[i], was.worst.parts[i])
-        and timeliness.is_no_later(wider.best.parts[i], was.best.parts[i])
-    } by {
+    prove every i, name in filing.cover.parts { known.allows_part(name, wider.worst.parts[i]) } by {
       evidence.more_gaps_allow_more(
         Evidence { ..known, gaps: [] },
-        record.gaps,
+        known,
         name,
         wider.worst.parts[i],
       )
-      evidence.more_gaps_allow_more(known, more.gaps, name, was.best.parts[i])
+    }
+
+    prove every i, _ in filing.cover.parts {
+      timeliness.is_no_later(wider.worst.parts[i], was.worst.parts[i])
+    }
+
+    known_more = Evidence { filing, court, main_day, gaps: more, error: doubt, now }
+    prove every i, name in filing.cover.parts {
+      known_more.allows_part(name, was.best.parts[i])
+    } by {
+      evidence.more_gaps_allow_more(known, known_more, name, was.best.parts[i])
+    }
+
+    prove every i, name in filing.cover.parts {
+      timeliness.is_no_later(wider.best.parts[i], was.best.parts[i])
     }
   }
 }

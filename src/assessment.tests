@@ -454,6 +454,8 @@ test "the best history is never worse than the worst" (events: List<Event>) {
   }
 
   tuesday = Date { year: 2027, month: 1, day: 19 }
-  Bounds { best, worst } = bounds(filing, court.parse(example), tuesday, record, due() + 200h)
+  doubt = clock_doubt(filing, due(), record.clock_steps)
+  Bounds { best, worst } =
+    bounds(filing, court.parse(example), tuesday, record.gaps, doubt, due() + 200h)
   expect timeliness.is_no_worse(best, worst)
 }

@@ -89,8 +89,9 @@ pub spec fn is_before_wait(truth: History, seen: History, wait: Duration) -> Boo
 }
 
 spec fn is_part_before_wait(truth: Part, seen: Part, wait: Duration) -> Bool {
-  truth.size == seen.size
-    and every i in 0..seen.size { is_version_before_wait(truth[i], seen[i], wait) }
+  truth.versions.size == seen.versions.size and every i in 0..seen.versions.size {
+    is_version_before_wait(truth.versions[i], seen.versions[i], wait)
+  }
 }
 
 spec fn is_version_before_wait(truth: Version, seen: Version, wait: Duration) -> Bool {
@@ -182,11 +183,14 @@ pub spec fn Evidence.is_punctual(self, slot: Slot) -> Bool {
 }
 
 pub spec fn Evidence.allows_part(self, name: Label, part: Part) -> Bool {
+  opaque
   slots = @filing.slots(name)
-  part.size == slots.size and every i in 0..slots.size { @allows_version(slots[i], part[i]) }
+  part.versions.size == slots.size
+    and every i in 0..slots.size { @allows_version(slots[i], part.versions[i]) }
 }
 
 pub spec fn Evidence.allows_version(self, slot: Slot, version: Version) -> Bool {
+  opaque
   saved = @saved_time(slot)
   version.deadline == @court.deadline(@last_day(slot.part), saved + @error)
     and @allows_arrival(slot, saved, version.arrived, is_defective: false)
@@ -273,7 +277,28 @@ spec fn overlaps(upload: Upload, gap: Gap) -> Bool {
 }
 
 // A new gap rules out no arrival that was possible without it.
-pub proof fn more_gaps_allow_more(known: Evidence, gaps: List<Gap>, name: Label, part: Part) {
-  require known.gaps.is_prefix_of(gaps)
-  claim if known.allows_part(name, part) { Evidence { ..known, gaps }.allows_part(name, part) }
+pub proof fn more_gaps_allow_more(known: Evidence, more: Evidence, name: Label, part: Part) {
+  require identical(more, Evidence { ..known, gaps: more.gaps }), known.gaps.is_prefix_of(more.gaps)
+  require known.allows_part(name, part)
+  claim more.allows_part(name, part)
+}
+
+// It doesn't matter how the day, the gaps and the error were worked out.
+pub proof fn equal_evidence_allows_the_same(
+  known: Evidence,
+  main_day: Date,
+  gaps: List<Gap>,
+  error: Duration,
+  seen: History,
+) {
+  spec same = Evidence { ..known, main_day, gaps, error }
+  spec names = known.filing.cover.parts
+
+  require identical(known, same), known.allows(seen)
+
+  claim same.allows(seen)
+
+  prove every i in 0..names.size { same.allows_part(names[i], seen.parts[i]) } by {
+    more_gaps_allow_more(known, same, names[i], seen.parts[i])
+  }
 }

@@ -64,3 +64,9 @@ fn save(socket: Path, document: DocumentName, folder: io.Folder, name: Str) {
     }
   })
 }
+
+// Two different documents are never given one name.
+pub proof fn names_never_clash(lines: [ReceiptLine], a: ReceiptLine, b: ReceiptLine) {
+  require lines.has(a), lines.has(b), a.part != b.part
+  claim if file_name(a, lines) == file_name(b, lines) { a.arrival.sha256 == b.arrival.sha256 }
+}

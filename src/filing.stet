@@ -81,6 +81,10 @@ pub fn ReceiptLine.slot(self) -> Slot { Slot { part: @part, round: @round } }
 
 pub data Receipt { number: Int, issued: Moment, lines: List<ReceiptLine>, assessment: Assessment }
 
+fn Receipt.line_for(self, part: Label) -> read ReceiptLine? {
+  @lines.first_where(line => line.part == part)
+}
+
 pub type Ruling = timely | late
 
 pub data Decision { clerk: u32, at: Moment, ruling: Ruling, reason: Label }
@@ -103,6 +107,8 @@ pub type Filing {
   findings: Map<(Slot, Digest), Finding> = Map(),
   pub readonly docket: List<Entry> = [],  // In the order that they were saved.
 }
+  // Nothing is decided or returned until there's a receipt.
+  claim @docket.is_empty() or @docket[0] is :issued(_)
   // There's no receipt unless every listed part is stored and has passed its checks.
   claim every place, entry in @docket {
     if entry is :issued(issued) {
@@ -239,11 +245,29 @@ pub fn Filing.issue_receipt(edit self, number: Int, now: Moment, assessment: Ass
 
 // This also ends any returns.
 pub fn Filing.decide(edit self, decision: Decision) {
+  claim if succeeds {
+    not @lacks_receipt() and every part: Label { @open_slot(part) is none }
+  }
+
   if @docket.is_empty() { fail Refusal.no_receipt }
   @docket.push(:decided(decision))
 }
 
 pub fn Filing.return_part(edit self, part: Label, clerk: u32, at: Moment, reason: Label) {
+  // It adds the return of the part as the latest receipt has it, and changes nothing else.
+  spec was = old self
+  claim succeeds
+    == (was.cover.parts.has(part) and was.receipt() is not none and was.open_slot(part) is none)
+  claim if succeeds {
+    was.latest_line(part) is some(line)
+      and @docket == was.docket + [:returned(Return { line, clerk, at, reason })]
+      and @open_slot(part) == Slot { part, round: was.docket.size }
+  } else {
+    @docket == was.docket
+  }
+
+  claim @uploads == was.uploads and @stored == was.stored and @findings == was.findings
+
   if not @cover.parts.has(part) { fail Refusal.unlisted_part }
   line = @latest_line(part) else fail Refusal.nothing_to_return
   if @open_slot(part) is not none { fail Refusal.already_returned }
@@ -252,19 +276,34 @@ pub fn Filing.return_part(edit self, part: Label, clerk: u32, at: Moment, reason
 
 // The receipt has the same times that a mark is made from.
 pub spec fn Filing.is_stated_by(self, receipt: Receipt) -> Bool {
-  receipt.lines.size == @cover.parts.size and every i, line in receipt.lines {
-    line.part == @cover.parts[i]
-      and @standing(line.part) == :accepted(line.arrival)
-      and if @open_slot(line.part) is some(slot) {
-        line.slot() == slot and line.original_arrived == @original_of(slot, line.arrival)
-      } else {
-        @latest_line(line.part) == line
-      }
-  }
+  receipt.lines.size == @cover.parts.size
+    and every i, line in receipt.lines { line.part == @cover.parts[i] and @is_next_line(line) }
+}
+
+// A part that isn't out keeps its line. One that is gets a file that was sent in answer to its
+// return, and was never returned for it.
+spec fn Filing.is_next_line(self, line: ReceiptLine) -> Bool {
+  @standing(line.part) == :accepted(line.arrival)
+    and if @open_slot(line.part) is some(slot) {
+      line.slot() == slot
+        and not @was_returned(slot, line.arrival.sha256)
+        and line.original_arrived == @original_of(slot, line.arrival)
+    } else {
+      @latest_line(line.part) == line
+    }
 }
 
 // Returns the part's line on the next receipt, or none if it isn't ready for one.
 fn Filing.next_line(self, part: Label) -> ReceiptLine? {
+  claim if @cover.parts.has(part) { (result is not none) == (@standing(part) is :accepted(_)) }
+  claim if result is some(line) { line.part == part and @is_next_line(line) }
+
+  prove if @open_slot(part) is none and @latest_line(part) is some(kept) {
+    @current_slot(part) == kept.slot()
+      and @settled_arrival(kept.slot()) == kept.arrival
+      and @standing(part) == :accepted(kept.arrival)
+  }
+
   slot = @open_slot(part) else return @latest_line(part)
   :accepted(arrival) = @standing_in(slot) else return none
   ReceiptLine { part, arrival, original_arrived: @original_of(slot, arrival), round: slot.round }
@@ -306,8 +345,16 @@ pub fn Filing.decisions(self) -> List<Decision> {
 
 pub fn Filing.was_decided(self) -> Bool { @docket.any(entry => entry is :decided(_)) }
 
+pub spec fn Filing.has_on_a_receipt(self, document: Arrival) -> Bool {
+  any entry in @docket {
+    entry is :issued(receipt) and any line in receipt.lines { line.arrival == document }
+  }
+}
+
 // Returns none unless a receipt names this document.
 pub fn Filing.receipted_document(self, sha256: Digest) -> Arrival? {
+  claim if result is some(document) { document.sha256 == sha256 and @has_on_a_receipt(document) }
+
   for entry in @docket {
     :issued(receipt) = entry else continue
     if receipt.lines.first_where(line => line.arrival.sha256 == sha256) is some(line) {
@@ -339,6 +386,18 @@ fn Filing.is_open(self, round: Round) -> Bool {
 
 // Returns the slot that a file for this part would go to now, or none if it can't be replaced.
 pub fn Filing.open_slot(self, part: Label) -> Slot? {
+  claim if result is some(slot) {
+    slot.part == part and @is_open(slot.round) and slot.round <= @docket.size
+  }
+
+  // Once there's a receipt, it's that of the part's latest return, unless that has ended.
+  claim if result is some(slot) and not @docket.is_empty() { @return_for(slot)?.line.part == part }
+  claim every round, entry in @docket {
+    if entry is :returned(returned) and returned.line.part == part and @is_open(round) {
+      result is some(slot) and slot.round >= round
+    }
+  }
+
   if @docket.is_empty() { return Slot { part } }
   for round, entry in reverse @docket {
     :returned(returned) = entry else break
@@ -373,14 +432,22 @@ pub fn Filing.return_for(self, slot: Slot) -> read Return? {
 }
 
 fn Filing.latest_line(self, part: Label) -> ReceiptLine? {
-  (try @receipt()).lines.first_where(line => line.part == part)
+  claim if result is some(line) { line.part == part }
+  claim if @cover.parts.has(part) and not @docket.is_empty() { result is not none }
+
+  (try @receipt()).line_for(part)
 }
 
 // Returns the document that a receipt gives for this slot.
 fn Filing.settled_arrival(self, slot: Slot) -> Arrival? {
+  claim if @is_open(slot.round) { result is none }
+  claim if @latest_line(slot.part) is some(line) and line.round == slot.round {
+    result == line.arrival
+  }
+
   for i in reverse slot.round..@docket.size {
     :issued(receipt) = @docket[i] else continue
-    line = receipt.lines.first_where(each => each.part == slot.part) else continue
+    line = receipt.line_for(slot.part) else continue
     if line.round == slot.round { return line.arrival }
   }
 
@@ -405,6 +472,11 @@ pub fn Filing.standing_in(self, slot: Slot) -> Standing {
       | :defective(arrival, _)
       | :accepted(arrival) {
     is_first_arrival(@uploads, slot, arrival)
+  }
+
+  claim if @settled_arrival(slot) is some(arrival) { result == :accepted(arrival) }
+  claim if @is_open(slot.round) and result is :accepted(arrival) {
+    not @was_returned(slot, arrival.sha256)
   }
 
   claim if @is_open(slot.round) {
@@ -535,6 +607,7 @@ type FilingV1 {
   receipt: Receipt? = none,
   decisions: List<Decision> = [],
 }
+  claim @receipt is not none or @decisions.is_empty()
   claim if @receipt is some(issued) {
     issued.lines.size == @cover.parts.size and every i in 0..issued.lines.size {
       issued.lines[i].part == @cover.parts[i]

@@ -14,6 +14,7 @@ import ./receiving
 import ./session
 import ./state
 import ./submit
+import ./documents
 
 // There's no way around the claims in these functions.
 claim never uses filing.Filing.note_stored except [receiving.save_stored]
@@ -31,6 +32,7 @@ claim never uses filing.Filing.return_part except [session.return_part]
 claim never uses session.return_part except [session.answer]
 claim never uses state.State.add_vouch except [session.vouch]
 claim never uses session.vouch except [session.answer]
+claim never uses documents.Folder.read except [session.handle]
 claim never uses state.State.list except [session.answer]
 claim never uses session.answer except [session.handle]
 

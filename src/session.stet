@@ -5,6 +5,7 @@ import json
 import sockets { Sockets }
 import server/listener
 import server/rules
+import server/saved_state { Database }
 import server/slots
 import ./access
 import ./assessment
@@ -28,6 +29,11 @@ pub fn handle(edit connection: listener.Connection, folder: Folder, heart: Heart
       and peer.user == caller
       and last Rulebook.court returned current
       and identical(current.value, court)
+  }
+
+  // The only document that it sends is the one in that answer.
+  claim before Folder.read(_, digest, _) {
+    last answer returned :document(named) and named.sha256 == digest
   }
 
   // The kernel says who is calling, so there are no passwords.
@@ -58,6 +64,11 @@ fn answer(
   // Only its filer and the clerks can see a filing.
   claim if succeeds { access.may_be_told(court, caller, result) }
   claim before State.filing(_, id) { access.may_see(court, caller, id) }
+
+  // So a document is only given to them, and only if one of its receipts names it.
+  claim if succeeds and result is :document(document) {
+    any State.filing(_, _) returned found { found.has_on_a_receipt(document) }
+  }
 
   // Only its filer can add to it.
   claim before State.record_upload(_, id, _, _, _) { id.0 == caller }
@@ -119,6 +130,9 @@ fn decide(court: Court, caller: u32, order: Order) -> Status {
 }
 
 fn return_part(court: Court, caller: u32, order: ReturnOrder) -> Status {
+  // The clerk only sees the filing once the return is saved.
+  claim if succeeds { Database.change returned _ and Filing.return_part returned _ }
+
   if not court.is_clerk(caller) { fail Refusal.may_not_return }
   id: FilingId = (order.filing.filer else caller, order.filing.reference)
   now = Clock.now()

@@ -22,7 +22,7 @@ pub data Version {
 }
 
 // A part's first file, and then each replacement.
-pub type Part = List<Version>
+pub data Part { versions: List<Version> }
 
 // One exact account of what happened.
 pub data History { parts: List<Part>, outages: List<Span> }
@@ -59,9 +59,10 @@ pub fn is_timely(history: History, rule: OutageRule) -> Bool {
 
 // One file was in time by itself, and each one since came within its return's period.
 fn is_part_timely(part: Part, outages: [Span], rule: OutageRule) -> Bool {
-  any i in 0..part.size {
-    is_timely_alone(part[i], outages, rule)
-      and every later in i + 1..part.size { meets_period(part[later], outages, rule) }
+  versions = part.versions
+  any i in 0..versions.size {
+    is_timely_alone(versions[i], outages, rule)
+      and every later in i + 1..versions.size { meets_period(versions[later], outages, rule) }
   }
 }
 
@@ -116,12 +117,15 @@ pub fn judge(best: History, worst: History, rule: OutageRule, wait: Duration) ->
 }
 
 fn needs_no_excuse(part: Part, rule: OutageRule) -> Bool {
-  part.last() is some(latest) and meets(latest.arrived, latest.deadline, [], rule)
+  part.versions.last() is some(latest) and meets(latest.arrived, latest.deadline, [], rule)
 }
 
 pub fn History.earlier_by(self, wait: Duration) -> History {
-  parts = @parts.map(part => part.map(version => version.earlier_by(wait)))
-  History { parts, outages: @outages }
+  History { parts: @parts.map(part => part.earlier_by(wait)), outages: @outages }
+}
+
+fn Part.earlier_by(self, wait: Duration) -> Part {
+  Part { versions: @versions.map(version => version.earlier_by(wait)) }
 }
 
 fn Version.earlier_by(self, wait: Duration) -> Version {
@@ -131,7 +135,8 @@ fn Version.earlier_by(self, wait: Duration) -> Version {
 }
 
 pub spec fn beats_every_cutoff(part: Part) -> Bool {
-  part.last() is some(latest) and every cutoff in latest.deadline { latest.arrived <= cutoff }
+  part.versions.last() is some(latest)
+    and every cutoff in latest.deadline { latest.arrived <= cutoff }
 }
 
 // The parts are due at the same times in both. But in `a` no part came later, no correction period
@@ -143,7 +148,8 @@ pub fn is_no_worse(a: History, b: History) -> Bool {
 }
 
 pub fn is_no_later(a: Part, b: Part) -> Bool {
-  a.size == b.size and every i in 0..a.size { is_version_no_later(a[i], b[i]) }
+  a.versions.size == b.versions.size
+    and every i in 0..a.versions.size { is_version_no_later(a.versions[i], b.versions[i]) }
 }
 
 pub fn is_version_no_later(a: Version, b: Version) -> Bool {
@@ -198,6 +204,45 @@ pub proof fn wait_changes_only_late(
 pub proof fn better_stays_timely(better: History, worse: History, rule: OutageRule) {
   require is_no_worse(better, worse)
   claim if is_timely(worse, rule) { is_timely(better, rule) }
+
+  prove every i in 0..worse.parts.size {
+    not is_part_timely(worse.parts[i], worse.outages, rule)
+      or is_part_timely(better.parts[i], better.outages, rule)
+  } by {
+    better_part_stays_timely(better.parts[i], worse.parts[i], better.outages, worse.outages, rule)
+  }
+}
+
+proof fn better_part_stays_timely(
+  better: Part,
+  worse: Part,
+  longer: [Span],
+  shorter: [Span],
+  rule: OutageRule,
+) {
+  require is_no_later(better, worse), covers(longer, shorter)
+  claim if is_part_timely(worse, shorter, rule) { is_part_timely(better, longer, rule) }
+
+  prove every i in 0..worse.versions.size {
+    (not is_timely_alone(worse.versions[i], shorter, rule)
+        or is_timely_alone(better.versions[i], longer, rule))
+      and (not meets_period(worse.versions[i], shorter, rule)
+        or meets_period(better.versions[i], longer, rule))
+  } by {
+    better_version_stays_timely(better.versions[i], worse.versions[i], longer, shorter, rule)
+  }
+}
+
+proof fn better_version_stays_timely(
+  better: Version,
+  worse: Version,
+  longer: [Span],
+  shorter: [Span],
+  rule: OutageRule,
+) {
+  require is_version_no_later(better, worse), covers(longer, shorter)
+  claim if is_timely_alone(worse, shorter, rule) { is_timely_alone(better, longer, rule) }
+  claim if meets_period(worse, shorter, rule) { meets_period(better, longer, rule) }
 }
 
 // In `a` no part came later, and `b`'s outages were followed by others.
@@ -215,8 +260,39 @@ pub proof fn more_downtime_stays_timely(more: History, less: History, rule: Outa
   better_stays_timely(History { ..more, outages: less.outages }, less, rule)
 }
 
+// That's still so if the files in both may have come earlier by the same wait.
+pub proof fn wait_keeps_more_downtime(more: History, less: History, wait: Duration) {
+  require has_more_downtime(more, less)
+  claim has_more_downtime(more.earlier_by(wait), less.earlier_by(wait))
+
+  prove every i in 0..more.parts.size {
+    is_no_later(more.parts[i].earlier_by(wait), less.parts[i].earlier_by(wait))
+  } by {
+    wait_keeps_the_order(more.parts[i], less.parts[i], wait)
+  }
+}
+
+proof fn wait_keeps_the_order(a: Part, b: Part, wait: Duration) {
+  require is_no_later(a, b)
+  claim is_no_later(a.earlier_by(wait), b.earlier_by(wait))
+}
+
 // Whoever gets every part in by its cutoff is timely, whatever else happened.
 pub proof fn punctual_is_timely(history: History, rule: OutageRule) {
   require every part in history.parts { beats_every_cutoff(part) }
   claim is_timely(history, rule)
+}
+
+// Nobody who was timely is made late by returns that they answer within their periods.
+pub proof fn prompt_replacements_stay_timely(before: History, after: History, rule: OutageRule) {
+  require after.outages == before.outages and after.parts.size == before.parts.size
+  require every i, part in after.parts {
+    before.parts[i].versions.is_prefix_of(part.versions)
+      and every later in before.parts[i].versions.size..part.versions.size {
+        part.versions[later].period is some(period)
+          and every cutoff in period { part.versions[later].arrived <= cutoff }
+      }
+  }
+
+  claim if is_timely(before, rule) { is_timely(after, rule) }
 }

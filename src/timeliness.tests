@@ -5,13 +5,13 @@ fn down(start: Int, end: Int) -> Span { Span { start: at(start), end: at(end) } 
 
 // The court days end at 1000, 2000 and 3000, and the part is due on the first.
 fn arriving(seconds: Int) -> Part {
-  [Version { arrived: at(seconds), deadline: [at(1000), at(2000), at(3000)] }]
+  Part { versions: [Version { arrived: at(seconds), deadline: [at(1000), at(2000), at(3000)] }] }
 }
 
 // A defective original can be corrected until the end of the second day.
 fn correcting(original: Int, seconds: Int) -> Part {
   correction = Correction { original_arrived: at(original), deadline: [at(2000), at(3000)] }
-  [Version { ..arriving(seconds)[0], correction }]
+  Part { versions: [Version { ..arriving(seconds).versions[0], correction }] }
 }
 
 fn judge_exactly(parts: List<Part>, outages: List<Span> = []) -> Ground {
