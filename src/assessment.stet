@@ -58,7 +58,6 @@ pub fn assess(filing: Filing, court: Court, record: uptime.Record, now: Moment) 
   ground = timeliness.judge(best, worst, court.outage_rule(), court.longest_wait())
   prove evidence.bears_out(ground.mark, filing, court, record, now) by {
     if court.last_day_for_main(filing.cover.deadline) is some(day) {
-      prove identical(day, last_day)
       known = evidence.of(filing, court, day, record, now)
       given = Evidence { filing, court, main_day: last_day, gaps: counted.gaps, error: doubt, now }
       prove identical(known, given)
@@ -389,10 +388,7 @@ fn clock_doubt(filing: Filing, due: Moment, steps: [ClockStep]) -> Duration {
   }
 
   var doubt = 0s
-  for i, step in steps {
-    invariant doubt.micros()
-      == min(steps[..i].sum(each => evidence.error_from(each, filing, due)), 1 << 60)
-
+  for step in steps {
     if max(step.before, step.after) + clock_doubt_lasts >= start { doubt += step.size().abs() }
   }
 
@@ -438,7 +434,6 @@ proof fn judgment_is_borne_out(
 
   extremes_decide(known, best, worst, wait)
   extremes_decide(known, best, worst, 0s)
-  timeliness.better_stays_timely(best.earlier_by(wait), best, rule)
   if known.is_coherent() { timeliness.better_stays_timely(best, worst, rule) }
 }
 
@@ -472,12 +467,26 @@ proof fn extremes_decide(known: Evidence, best: History, worst: History, wait: D
       }
     }
   } by {
+    wait_stays_in_bounds(best, seen, worst, truth, wait)
     timeliness.better_stays_timely(best.earlier_by(wait), truth, rule)
     timeliness.better_stays_timely(truth, worst, rule)
   }
 
   prove evidence.is_before_wait(best.earlier_by(wait), best, wait)
   prove evidence.is_before_wait(worst, worst, wait)
+}
+
+proof fn wait_stays_in_bounds(
+  best: History,
+  seen: History,
+  worst: History,
+  truth: History,
+  wait: Duration,
+) {
+  require timeliness.is_no_worse(best, seen), timeliness.is_no_worse(seen, worst)
+  require evidence.is_before_wait(truth, seen, wait)
+  claim timeliness.is_no_worse(best.earlier_by(wait), truth)
+  claim timeliness.is_no_worse(truth, worst)
 }
 
 // ## More vouches
@@ -530,7 +539,6 @@ pub proof fn more_gaps_never_hurt(
       and clock_doubt(filing, due, more_counted.clock_steps) returns same_doubt
       and bounds(filing, court, day, counted.gaps, doubt, now) returns was
       and bounds(filing, court, day, more_counted.gaps, same_doubt, now) returns wider {
-    prove more_counted.clock_steps == counted.clock_steps
     prove same_doubt == doubt
     more_gaps_widen_bounds(filing, court, day, counted.gaps, more_counted.gaps, doubt, now)
     timeliness.more_downtime_stays_timely(wider.worst, was.worst, court.outage_rule())
@@ -580,9 +588,10 @@ proof fn more_gaps_widen_bounds(
       and bounds(filing, court, main_day, more, doubt, now) returns wider {
     known = Evidence { filing, court, main_day, gaps, error: doubt, now }
 
-    // The old outages are still there, and no part came later.
+    // The old outages are still there.
     prove was.worst.outages.is_prefix_of(wider.worst.outages)
-    prove was.best.outages.is_prefix_of(wider.best.outages)
+
+    // The new worst doesn't depend on any gap, so the old evidence allowed it too.
     prove every i, name in filing.cover.parts { known.allows_part(name, wider.worst.parts[i]) } by {
       evidence.more_gaps_allow_more(
         Evidence { ..known, gaps: [] },
@@ -596,15 +605,12 @@ proof fn more_gaps_widen_bounds(
       timeliness.is_no_later(wider.worst.parts[i], was.worst.parts[i])
     }
 
+    // The new evidence still allows the old best.
     known_more = Evidence { filing, court, main_day, gaps: more, error: doubt, now }
     prove every i, name in filing.cover.parts {
       known_more.allows_part(name, was.best.parts[i])
     } by {
       evidence.more_gaps_allow_more(known, known_more, name, was.best.parts[i])
-    }
-
-    prove every i, name in filing.cover.parts {
-      timeliness.is_no_later(wider.best.parts[i], was.best.parts[i])
     }
   }
 }

@@ -298,12 +298,6 @@ fn Filing.next_line(self, part: Label) -> ReceiptLine? {
   claim if @cover.parts.has(part) { (result is not none) == (@standing(part) is :accepted(_)) }
   claim if result is some(line) { line.part == part and @is_next_line(line) }
 
-  prove if @open_slot(part) is none and @latest_line(part) is some(kept) {
-    @current_slot(part) == kept.slot()
-      and @settled_arrival(kept.slot()) == kept.arrival
-      and @standing(part) == :accepted(kept.arrival)
-  }
-
   slot = @open_slot(part) else return @latest_line(part)
   :accepted(arrival) = @standing_in(slot) else return none
   ReceiptLine { part, arrival, original_arrived: @original_of(slot, arrival), round: slot.round }

@@ -264,17 +264,6 @@ pub proof fn more_downtime_stays_timely(more: History, less: History, rule: Outa
 pub proof fn wait_keeps_more_downtime(more: History, less: History, wait: Duration) {
   require has_more_downtime(more, less)
   claim has_more_downtime(more.earlier_by(wait), less.earlier_by(wait))
-
-  prove every i in 0..more.parts.size {
-    is_no_later(more.parts[i].earlier_by(wait), less.parts[i].earlier_by(wait))
-  } by {
-    wait_keeps_the_order(more.parts[i], less.parts[i], wait)
-  }
-}
-
-proof fn wait_keeps_the_order(a: Part, b: Part, wait: Duration) {
-  require is_no_later(a, b)
-  claim is_no_later(a.earlier_by(wait), b.earlier_by(wait))
 }
 
 // Whoever gets every part in by its cutoff is timely, whatever else happened.
