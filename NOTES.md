@@ -2,10 +2,10 @@
 
 ## Open questions
 
-- Should a return give a filing more uploads? Replacements count toward its 1,000, so a filing that
-  has used them all can't be corrected, and only a decision closes its returns.
-- Should a filer be able to restore a document that the disk damaged after its receipt? `fetch`
-  reports it, but a returned file is never taken again, so the replacement has to differ from it.
+- Should a receipt's `Due:` line follow an outage that's recorded after the receipt? It doesn't, since
+  a receipt never changes. Receipts from earlier versions keep their unmoved line too.
+- Should a part whose first defective file came late be shown as due when its correction period ends?
+  It is, and an outage moves that time, though no correction can make the part timely.
 
 ## Rules that must always hold
 
@@ -29,6 +29,8 @@
     late under the same rules.
 11. A return never alters an earlier receipt or arrival time, and is never lost.
 12. What I fetch is exactly what the receipt names, and nothing is written outside the folder.
+13. I'm only told that my time has moved if it has, however any doubt about the outage is resolved.
+14. Showing a moved time changes no mark.
 
 ## Other rules
 
@@ -102,6 +104,20 @@
 - Any local user may connect. To narrow that, put the socket in a folder that only filers can enter.
   Heartbeats connect as the intake's own user, so they don't notice a mode that keeps filers out.
 
+### Due times
+
+- A due time that an outage has moved reads `NEW (moved by an outage from OLD)`. OLD is the time that
+  would be shown with no outage, however many days it has moved.
+- Only sure downtime moves it, and as soon as that's on record. The threshold, the window, vouches and
+  doubt about the clock count as they do for a timely mark, so new doubt can take a shown move away.
+- A part is due at the latest of its deadline, the end of a return's period and the end of the period
+  for a defect. Each is moved first. For a returned part, the period for a defect only counts if the
+  defective file came since the return, and by the moved deadline.
+- If the clock leaves a period's last day in doubt, it's moved from the earliest day that it could be.
+  A defective replacement that may have missed the moved deadline brings no move. No time is shown as
+  earlier than OLD.
+- A receipt's `Due:` line allows for the outages that were on record when it was issued.
+
 ### Returns
 
 - A returned part is out until the next receipt or decision, even once its replacement is accepted.
@@ -114,9 +130,9 @@
 - Each return opens its own period, of `correction_days` court days. A replacement is in time if the
   returned file was and it arrived within that period. It's also in time if the files sent since the
   return would be, had they been the part's only ones. So a defective one doesn't lengthen the period.
-- A returned part is shown as due at the latest of its deadline, the end of the return's period, and
-  the end of the period for a defective file that came since and by the deadline. Once a file has
-  come since the return, the part's line is about that file, as in an incomplete filing.
+- Once a file has come since the return, the part's line is about that file, as in an incomplete filing.
+- Replacements count toward a filing's 1,000 uploads. So one that has used them all can't be corrected,
+  and only a decision closes its returns.
 - A new receipt's mark is made afresh for every part, under the rules and the record at that time.
 - Once a clerk has decided a filing, each later receipt needs a decision, and "If completed now" says
   so. A decision ends the returns that are out, and drops any replacement that isn't on a receipt.
