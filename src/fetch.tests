@@ -94,6 +94,21 @@ test "a document that's missing or damaged is reported and left out, and the oth
   })
 }
 
+test "a document can be restored from a backup while the intake runs" {
+  with_intake(() => {
+    file_package()
+    shown = intake("show mine")
+    path = "data/documents/{digest(pdf)}"
+    if each(true, false) { write_file(path, pdf.upper_ascii()) } else { remove_file(path) }
+    expect intake("fetch mine --to damaged").exit_code == 1
+
+    write_file(path, pdf)
+    expect intake("fetch mine --to out").exit_code == 0
+    expect files_in("out") == [("brief.pdf", pdf), ("photo", "hello")]
+    expect intake("show mine") == shown
+  })
+}
+
 test "whatever fails, a fetched file is whole, and the exit code says whether all of them came" {
   set_time_limit(120s)
   with_intake(() => {
