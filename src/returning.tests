@@ -1,54 +1,12 @@
 // Stories in which a clerk returns a part.
 import net
-import time
 import server/scenarios { CommandResult, main_host, move_clock, set_disk_fault, wait, write_file }
+import ./march {
+  file, photo, rules, send_back, signed, skip_to, stay_up_late, stay_up_until, with_clerk,
+}
 import ./scene { begin_upload, crash_for, digest, files_in, intake, pdf, receipt, reply_on }
 
 with scenarios
-
-// A scene's one user is this court's clerk. It closes at midnight.
-const rules: Str = """
-  \{
-    "time_zone": "UTC", "closed_weekdays": ["saturday", "sunday"], "holidays": [], "clerks": [0],
-    "correction_days": 2, "exhibit_days": 0,
-    "outage": \{ "down_seconds": 600, "within_last_seconds": 7200 },
-    "deadlines": \{ "answer": "2027-03-02", "reply": "2027-03-05" }
-  }
-  """
-
-const photo: Str = "%PDF-1.7\nA photo.\n%%EOF\n"
-const signed: Str = "%PDF-1.7\nSigned.\n%%EOF\n"
-
-// The story begins on Monday 2027-03-01 at 09:00:10.
-fn with_clerk(story: fn()) {
-  scene.with_intake(() => {
-    write_file("court.json", rules)
-    write_file("photo.pdf", photo)
-    wait(10s)
-    story()
-  })
-}
-
-fn time_until(day_and_time: Str) -> Duration {
-  (time.parse("2027-03-{day_and_time}:00Z") else panic("that's a time")) - Clock.now()
-}
-
-// Days of heartbeats take too long, so the intake is down until a minute before.
-fn skip_to(day_and_time: Str) {
-  crash_for(time_until(day_and_time) - 1m)
-  wait(time_until(day_and_time) + 10ms)  // A wait is in whole milliseconds, and may end just short.
-}
-
-fn file(brief: Str, deadline: Str = "answer") -> CommandResult {
-  write_file("brief.pdf", brief)
-  intake("file mine --deadline {deadline} brief.pdf photo.pdf")
-}
-
-fn send_back(part: Str = "brief.pdf") -> Text {
-  result = intake("return 0/mine {part} --reason unsigned")
-  expect result.exit_code == 0
-  result.stdout
-}
 
 fn refusal(message: Str) -> CommandResult {
   CommandResult { exit_code: 1, stderr: "error: {message}\n" }
@@ -186,16 +144,6 @@ fn mark_of(brief: Str, deadline: Str = "answer") -> Text {
   result = file(brief, deadline)
   expect result.exit_code == 0
   result.stdout.split_text("Marked: ").last()?.trim() else panic("it has a receipt")
-}
-
-fn stay_up_until(day_and_time: Str) {
-  while time_until(day_and_time) > 1ms { wait(min(time_until(day_and_time), 10m)) }
-}
-
-// The intake is up for enough of the last two hours that this day's cutoff isn't excused.
-fn stay_up_late(day: Str) {
-  skip_to("{day}T22:06")
-  stay_up_until("{day}T23:59")
 }
 
 fn return_a_timely_brief() {
