@@ -50,7 +50,10 @@ pub fn assess(filing: Filing, court: Court, record: uptime.Record, now: Moment) 
   }
 
   due = court.cutoff(last_day)
-  if was_decided { return Assessment { due, ground: :decided_earlier } }
+  moved_to = moved_due(filing, court, last_day, record)
+  if was_decided {
+    return Assessment { due, ground: :decided_earlier, moved_to }
+  }
 
   counted = what_counts(filing, due, record)
   doubt = clock_doubt(filing, due, counted.clock_steps)
@@ -82,7 +85,26 @@ pub fn assess(filing: Filing, court: Court, record: uptime.Record, now: Moment) 
     }
   }
 
-  Assessment { due, ground }
+  Assessment { due, ground, moved_to }
+}
+
+// ## Due times
+
+// The downtime that a timely mark can rely on, and how far off any time may be.
+data SureDowntime { outages: List<Span>, doubt: Duration }
+
+fn sure_downtime(filing: Filing, due: Moment, record: uptime.Record) -> SureDowntime {
+  counted = what_counts(filing, due, record)
+  doubt = clock_doubt(filing, due, counted.clock_steps)
+  SureDowntime { outages: counted.gaps.map(gap => shortest(gap, doubt)), doubt }
+}
+
+// Returns none unless an outage has surely moved the main document's cutoff.
+fn moved_due(filing: Filing, court: Court, main_day: Date, record: uptime.Record) -> Moment? {
+  due = court.cutoff(main_day)
+  sure = sure_downtime(filing, due, record)
+  moved = court.cutoff(court.last_day_after_outages(main_day, sure.outages))
+  if moved > due { moved } else { none }
 }
 
 // Returns when a part is due, or when a correction period ends if that's later.
@@ -110,6 +132,8 @@ fn end_of_period(court: Court, start: Moment) -> Moment? {
 fn last_day_for(filing: Filing, part: Label, court: Court, main_day: Date) -> Date {
   if part == filing.cover.parts[0] { main_day } else { court.last_day_for_exhibits(main_day) }
 }
+
+// ## The best and the worst history
 
 // `doubt` is how far off any time may be.
 fn bounds(

@@ -410,6 +410,54 @@ test "once a clerk has decided a filing, each later receipt is for a clerk" {
     == :decided_earlier
 }
 
+// ## Due times
+
+// Returns how far an outage is shown to have moved the deadline.
+fn moved_by(record: Record, filing: Filing = with_brief_at(-12h)) -> Duration? {
+  (try assess(filing, court.parse(example), record, due() - 11h).moved_to) - due()
+}
+
+// The intake is surely down for just the threshold, in the last hour before each cutoff.
+fn outages_before(cutoffs: [Duration]) -> Record {
+  Record { gaps: cutoffs.flat_map(cutoff => crash(cutoff - 1h, cutoff - 1h + 603s).gaps) }
+}
+
+test "only enough sure downtime in the window moves a due time" {
+  expect moved_by(crash(-603s, 8h)) == 24h and moved_by(crash(-603s + 1us, 8h)) is none
+  expect moved_by(crash(-9h, -110m)) == 24h and moved_by(crash(-9h, -110m - 1us)) is none
+  expect moved_by(Record { gaps: crash(-1h, -1h + 303s).gaps + crash(-303s, 0s).gaps }) == 24h
+  expect moved_by(stall(-9h, 8h)) is none
+}
+
+test "a due time moves again only for an outage on its new day, and skips the weekend" {
+  expect moved_by(outages_before([24h, 0s])) == 48h
+  expect moved_by(outages_before([0s, 48h])) == 24h and moved_by(outages_before([24h])) is none
+  expect moved_by(outages_before([0s, 24h, 48h, 72h])) == 144h
+}
+
+test "a move that a change of the clock puts in doubt isn't shown" {
+  (length, expected) = each<(Duration, Duration?)>((12m + 3s - 1us, none), (12m + 3s, 24h))
+  expect moved_by(Record { ..clock_set_by(each(-1m, 1m)), gaps: crash(-1h, -1h + length).gaps })
+    == expected
+}
+
+test "a vouch that covers a filing takes away earlier doubt, and earlier downtime" {
+  record = Record { ..vouched_at([-100h]), gaps: outages_before([0s]).gaps }
+  expect moved_by(record, begun_after(1, 1)) == 24h and moved_by(record, begun_after(0, 1)) is none
+
+  after_gap = Record { ..record, vouches: [Vouch { ..record.vouches[0], gaps_before: 1 }] }
+  expect moved_by(after_gap, begun_after(1, 1)) is none
+}
+
+test "a filing that a clerk has decided is shown its moved time too" {
+  var filing = with_brief_at(-12h)
+  expect issue(edit filing)
+  filing.decide(Decision { clerk: 0, at: due(), ruling: :late, reason: "so" })
+  send_back(edit filing, "brief", due() + 10h)
+  expect assess(filing, court.parse(example), outages_before([0s]), due() + 11h)
+    == Assessment { due: due(), ground: :decided_earlier, moved_to: due() + 24h }
+}
+
 // ## Any evidence
 
 type Minutes = Int where -3000 <= it <= 6000

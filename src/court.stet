@@ -3,6 +3,7 @@ import json { Json }
 import time { Date, TimeOfDay }
 import tzdata
 import zone { LocalTime, Zone }
+import ./span { Span }
 import ./timeliness { Deadline, OutageRule }
 
 // The ranges catch slips, such as a mistyped year, before any filing is judged by them.
@@ -79,6 +80,16 @@ pub fn Court.last_day_for_exhibits(self, last_day_for_main: Date) -> Date {
 pub fn Court.last_day_to_correct(self, found: Moment) -> Date? {
   if @rules.correction_days == 0 { return none }
   @court_days_after(@clock.to_local(found).date, @rules.correction_days)
+}
+
+// Returns `last_day` itself unless these outages excuse its cutoff.
+pub fn Court.last_day_after_outages(self, last_day: Date, outages: [Span]) -> Date {
+  var day = last_day
+  while timeliness.is_excused(@cutoff(day), outages, @outage_rule()) {
+    day = @court_days_after(day, 1)
+  }
+
+  day
 }
 
 // ## The calendar

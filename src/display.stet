@@ -62,7 +62,13 @@ fn receipt_lines(receipt: Receipt, previous: Int?, clock: Zone) -> List<Text> {
 
 fn assessment_lines(label: Str, assessment: Assessment, clock: Zone) -> List<Text> {
   mark: Text = "{label}: {assessment.ground.mark.text} ({assessment.ground.text})"
-  if assessment.due is some(due) { ["Due: {when(due, clock)}", mark] } else { [mark] }
+  due = assessment.due else return [mark]
+  ["Due: {due_time(due, assessment.moved_to, clock)}", mark]
+}
+
+fn due_time(due: Moment, moved_to: Moment?, clock: Zone) -> Text {
+  moved = moved_to else return when(due, clock)
+  "{when(moved, clock)} (moved by an outage from {when(due, clock)})"
 }
 
 fn decision_line(decision: Decision, clock: Zone) -> Text {

@@ -1,5 +1,6 @@
 // old_store/ has a store that was written in a scene, by the program as it was before busy_seconds
-// and vouches. shown.txt is what that program printed of it.
+// and vouches. shown.txt is what that program printed of it. excused/ and excused.txt are the same,
+// from just before moved due times were shown.
 import server/scenarios { main_host, move_clock, wait, write_file }
 import ./main
 import ./scene { intake }
@@ -8,12 +9,16 @@ with scenarios
 
 const store_files = embed "old_store/store/"
 const shown: [u8] = embed "old_store/shown.txt"
+const excused_files = embed "old_store/excused/"
+const excused: [u8] = embed "old_store/excused.txt"
 
-fn with_old_store(rules: Str, story: fn()) {
+fn with_old_store(rules: Str, story: fn()) { with_store(store_files, rules, story) }
+
+fn with_store(store: [(Str, [u8])], rules: Str, story: fn()) {
   files: [(Str, [u8])] = [(scene.boot_id, "second boot\n"), ("court.json", rules)]
   scenarios.run(main.main, autostart: false, files: files, () => {
     move_clock(1h)  // So this machine booted after the store's last heartbeat.
-    for (name, contents) in store_files { write_file("data/store/{name}", contents) }
+    for (name, contents) in store { write_file("data/store/{name}", contents) }
     main_host().start_service("-s socket serve --data data --rules court.json")
     wait(500ms)
     story()
@@ -28,6 +33,16 @@ test "an old store opens, and its receipts read as they did" {
     write_file("brief", "hello")
     write_file("photo", "hello")
     expect intake("file open --deadline answer brief photo").stdout.contains("\nReceipt 6,")
+  })
+}
+
+test "an old receipt keeps its due time, though an outage had moved it" {
+  with_store(excused_files, scene.rules, () => {
+    expect intake("show excused").stdout.bytes == excused
+
+    write_file("brief", "hello")
+    expect intake("file new --deadline answer brief").stdout
+      .contains("Due: 2027-03-03 09:02:00.000 GMT (moved by an outage from 2027-03-01 09:02:00.000")
   })
 }
 

@@ -22,6 +22,7 @@ fn without_milliseconds(text: Str) -> Text {
     .join(" UTC")
 }
 
+// The intake is down for the days that are skipped, and that moves the deadline.
 test "a returned part is shown as due, and its replacement brings a new receipt" {
   with_clerk(() => {
     skip_to("02T12:00")
@@ -38,7 +39,7 @@ test "a returned part is shown as due, and its replacement brings a new receipt"
         photo.pdf: accepted
           arrived 2027-03-02 12:00:00 UTC, 24 bytes
           sha256 {digest(photo)}
-      Due: 2027-03-03 00:00:00 UTC
+      Due: 2027-03-06 00:00:00 UTC (moved by an outage from 2027-03-03 00:00:00 UTC)
       If completed now: timely (a defect was corrected within the correction period)
 
       """
@@ -65,7 +66,7 @@ test "a returned part is shown as due, and its replacement brings a new receipt"
         photo.pdf
           arrived 2027-03-02 12:00:00 UTC, 24 bytes
           sha256 {digest(photo)}
-      Due: 2027-03-03 00:00:00 UTC
+      Due: 2027-03-10 00:00:00 UTC (moved by an outage from 2027-03-03 00:00:00 UTC)
       Marked: timely (a defect was corrected within the correction period)
 
       """

@@ -45,8 +45,8 @@ pub table Ground    | mark: Mark   | text: Str {
   decided_earlier   | :needs_clerk | "a clerk decided an earlier receipt"
 }
 
-// `due` is the main document's cutoff, before any outage has moved it.
-pub data Assessment { due: Moment?, ground: Ground }
+// `due` is the main document's cutoff, and `moved_to` is a later one if an outage surely moved it.
+pub data Assessment { due: Moment?, ground: Ground, moved_to: Moment? = none }
 
 pub Assessment is Json
 pub Mark is Json
@@ -81,7 +81,7 @@ fn meets(arrived: Moment, deadline: Deadline, outages: [Span], rule: OutageRule)
   deadline.all(cutoff => arrived <= cutoff or is_excused(cutoff, outages, rule))
 }
 
-fn is_excused(cutoff: Moment, outages: [Span], rule: OutageRule) -> Bool {
+pub fn is_excused(cutoff: Moment, outages: [Span], rule: OutageRule) -> Bool {
   window = Span { start: cutoff - rule.window, end: cutoff }
   outages.sum(outage => i128(outage.overlap(window).length().micros())) >= rule.threshold.micros()
 }

@@ -54,6 +54,7 @@ start
 intake show early | diff receipt -
 intake file after --deadline answer brief.pdf > out
 expect_text out "Marked: timely (an outage moved the deadline)"
+expect_text out "(moved by an outage from $(sed -n 's/^Due: //p' receipt))"
 echo '%%EOF' >> exhibit.pdf
 intake file mended --deadline answer brief.pdf exhibit.pdf > out
 expect_text out "Marked: timely (a defect was corrected"

@@ -1,0 +1,2 @@
+
+4087957803 5171 11 3 3272
