@@ -99,34 +99,58 @@ fn sure_downtime(filing: Filing, due: Moment, record: uptime.Record) -> SureDown
   SureDowntime { outages: counted.gaps.map(gap => shortest(gap, doubt)), doubt }
 }
 
+fn SureDowntime.cutoff(self, court: Court, last_day: Date) -> Moment {
+  court.cutoff(court.last_day_after_outages(last_day, @outages))
+}
+
 // Returns none unless an outage has surely moved the main document's cutoff.
 fn moved_due(filing: Filing, court: Court, main_day: Date, record: uptime.Record) -> Moment? {
   due = court.cutoff(main_day)
-  sure = sure_downtime(filing, due, record)
-  moved = court.cutoff(court.last_day_after_outages(main_day, sure.outages))
+  moved = sure_downtime(filing, due, record).cutoff(court, main_day)
   if moved > due { moved } else { none }
 }
 
-// Returns when a part is due, or when a correction period ends if that's later.
+// Returns when a part is due, before any outage has moved that.
 pub fn send_by(filing: Filing, part: Label, court: Court) -> Moment? {
   main_day = try court.last_day_for_main(filing.cover.deadline)
-  due = court.cutoff(last_day_for(filing, part, court, main_day))
+  part_due(filing, part, court, main_day, SureDowntime { outages: [], doubt: 0s })
+}
+
+// Returns none unless an outage has surely moved that time.
+pub fn moved_send_by(filing: Filing, part: Label, court: Court, record: uptime.Record) -> Moment? {
+  main_day = try court.last_day_for_main(filing.cover.deadline)
+  sure = sure_downtime(filing, court.cutoff(main_day), record)
+  moved = part_due(filing, part, court, main_day, sure)
+  if moved > try send_by(filing, part, court) { moved } else { none }
+}
+
+// Returns the part's deadline, or the end of a correction period if that's later.
+fn part_due(
+  filing: Filing,
+  part: Label,
+  court: Court,
+  main_day: Date,
+  sure: SureDowntime,
+) -> Moment {
+  due = sure.cutoff(court, last_day_for(filing, part, court, main_day))
   slot = filing.current_slot(part)
   returned = filing.return_for(slot)
   var last = due
-  if returned is some(made) { last = max(last, end_of_period(court, made.at) else due) }
+  if returned is some(made) {
+    last = max(last, end_of_period(court, made.at, sure) else due)
+  }
 
   // A defective replacement only holds the part's place if it came by the deadline.
   if filing.first_defective(slot) is some((arrived, found))
-      and (returned is none or arrived <= due) {
-    last = max(last, end_of_period(court, found) else due)
+      and (returned is none or arrived + sure.doubt <= due) {
+    last = max(last, end_of_period(court, found, sure) else due)
   }
 
   last
 }
 
-fn end_of_period(court: Court, start: Moment) -> Moment? {
-  court.cutoff(try court.last_day_to_correct(start))
+fn end_of_period(court: Court, start: Moment, sure: SureDowntime) -> Moment? {
+  sure.cutoff(court, try court.last_day_to_correct(start - sure.doubt))
 }
 
 fn last_day_for(filing: Filing, part: Label, court: Court, main_day: Date) -> Date {

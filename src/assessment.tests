@@ -458,6 +458,56 @@ test "a filing that a clerk has decided is shown its moved time too" {
     == Assessment { due: due(), ground: :decided_earlier, moved_to: due() + 24h }
 }
 
+// Returns when the brief is shown as due after an outage, or none if that hasn't moved.
+fn brief_moved_to(filing: Filing, record: Record) -> Duration? {
+  (try moved_send_by(filing, "brief", court.parse(example), record)) - due()
+}
+
+test "a part's deadline and its period are each moved, and the later one is shown" {
+  var filing = brief_with_exhibit()
+  send_defective(edit filing, "brief", "broken", due() - 12h)
+  expect brief_moved_to(filing, outages_before([0s, 24h])) is none
+  expect brief_moved_to(filing, outages_before([48h])) == 72h
+  expect brief_moved_to(filing, outages_before([48h, 72h])) == 144h
+
+  var early = brief_with_exhibit()
+  send_defective(edit early, "brief", "broken", due() - 500h)
+  expect brief_moved_to(early, outages_before([0s])) == 24h
+}
+
+test "a defective replacement holds a place if it surely came by the moved deadline" {
+  (arrived, clock_error, expected) =
+    each((24h, 0s, 144h), (24h + 1us, 0s, 24h), (24h - 1m, 1m, 144h), (24h - 59s, 1m, 24h))
+  var filing = with_brief_at(-500h)
+  expect issue(edit filing)
+  send_back(edit filing, "brief", due() - 499h)
+  deliver(edit filing, "brief", "broken", due() + arrived)
+  fail_checks(edit filing, "brief", "broken", due() + 30h)
+  record = Record { ..clock_set_by(clock_error), gaps: crash(-1h, 0s).gaps }
+  expect send_by(filing, "brief", court.parse(example)) == due()
+  expect brief_moved_to(filing, record) == expected
+}
+
+// It may have been returned on Tuesday, and so be due on Thursday and not on Friday.
+test "a period whose last day is in doubt is moved from the earliest that it could be" {
+  var filing = with_brief_at(-12h)
+  expect issue(edit filing)
+  send_back(edit filing, "brief", due() + 1m)
+  thursday = crash(47h, 48h).gaps
+  friday = crash(71h, 72h).gaps
+  expect brief_moved_to(filing, Record { gaps: friday }) == 144h
+
+  doubt = clock_set_by(each(-5m, 5m))
+  expect brief_moved_to(filing, doubt) is none
+  expect brief_moved_to(filing, Record { ..doubt, gaps: each(thursday, friday) }) is none
+  expect brief_moved_to(filing, Record { ..doubt, gaps: thursday + friday }) == 144h
+}
+
+test "a clock that was off by thousands of years moves nothing" {
+  record = Record { ..clock_set_by(5000 * 8760h), gaps: crash(-1h, 100h).gaps }
+  expect brief_moved_to(with_brief_out(), record) is none
+}
+
 // ## Any evidence
 
 type Minutes = Int where -3000 <= it <= 6000

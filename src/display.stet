@@ -85,7 +85,12 @@ fn progress_lines(found: Status, clock: Zone) -> List<Text> {
 }
 
 fn part_lines(part: PartStatus, clock: Zone) -> List<Text> {
-  due: Text = if part.send_by is some(moment) { ", due {when(moment, clock)}" } else { "" }
+  due: Text = if part.send_by is some(moment) {
+    ", due {due_time(moment, part.moved_to, clock)}"
+  } else {
+    ""
+  }
+
   (state, arrival): (Text, Arrival) = match part.standing {
     :missing => return ["  {part.name}: missing{due}"]
     :returned(arrival) => ("returned{due}", arrival)

@@ -93,7 +93,9 @@ pub fn Status.cover(self) -> Cover {
   Cover { deadline: @deadline, parts: @parts.map(part => part.name) }
 }
 
-pub data PartStatus { name: Label, standing: Standing, send_by: Moment? }
+// `moved_to` is a later time than `send_by`, if the part is missing, defective or returned and an
+// outage has surely moved it.
+pub data PartStatus { name: Label, standing: Standing, send_by: Moment?, moved_to: Moment? = none }
 
 pub data Listing { filings: List<Summary>, next: FilingId? }
 

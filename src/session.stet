@@ -20,6 +20,7 @@ import ./receiving
 import ./refusal { Refusal }
 import ./rulebook { Rulebook }
 import ./state { State, database }
+import ./uptime
 
 // `share` is how many connections one user may have at once.
 pub fn handle(edit connection: listener.Connection, folder: Folder, heart: Heart, share: Int) {
@@ -175,29 +176,35 @@ fn vouch(heart: Heart, court: Court, caller: u32, reason: Label) -> Vouched {
 fn status(court: Court, id: FilingId) -> Status {
   state = database.state()
   filing = state.filing(id)
+  record = state.uptime_record()
   stage: Stage = if not filing.lacks_receipt() and filing.receipt() is some(receipt) {
     :receipted(receipt)
   } else if filing.has_work() {
     :processing
   } else {
-    :incomplete(assessment.assess(filing, court, state.uptime_record(), Clock.now()))
+    :incomplete(assessment.assess(filing, court, record, Clock.now()))
   }
-
-  parts = filing.cover.parts.map(name => PartStatus {
-    name,
-    standing: filing.standing(name),
-    send_by: assessment.send_by(filing, name, court),
-  })
 
   Status {
     id,
     time_zone: court.time_zone(),
     deadline: filing.cover.deadline,
-    parts,
+    parts: filing.cover.parts.map(name => part_status(filing, name, court, record)),
     uploads: filing.uploads.values(),
     stage,
     decisions: filing.decisions(),
     docket: filing.docket,
+  }
+}
+
+fn part_status(filing: Filing, name: Label, court: Court, record: uptime.Record) -> PartStatus {
+  standing = filing.standing(name)
+  is_due = standing.usable_arrival() is none
+  PartStatus {
+    name,
+    standing,
+    send_by: assessment.send_by(filing, name, court),
+    moved_to: if is_due { assessment.moved_send_by(filing, name, court, record) } else { none },
   }
 }
 
