@@ -1,6 +1,6 @@
 // Makes up what really happened, leaves the intake only the evidence that it would have, and
-// compares its mark with a plain model of the court's rules. Times are in minutes after the
-// deadline.
+// compares its mark and its due times with a plain model of the court's rules. Times are in minutes
+// after the deadline.
 import random { Rng }
 import ./assessment
 import ./court
@@ -71,6 +71,24 @@ fn Truth.met_every_period(self) -> Bool {
 }
 
 fn Truth.end_of_period(self, start: Int) -> Int { @extended((start.floor_div(day) + 2) * day) }
+
+// Returns the filing's due time, and then each part's.
+fn Truth.due_times(self) -> List<Moment> {
+  var times: List<Moment> = [moment(@extended(0))]
+  for part in @parts {
+    file = part.files.last() else panic("each part has a file")
+    deadline = @extended(part.due)
+    var ends: List<Int> = [deadline]
+    if file.returned is some(at) { ends.push(@end_of_period(at)) }
+    if file.original is some(original) and (file.returned is none or original.sent <= deadline) {
+      ends.push(@end_of_period(original.found))
+    }
+
+    times.push(moment(ends.max() else deadline))
+  }
+
+  times
+}
 
 // ## What the intake saw
 
@@ -288,4 +306,54 @@ test "a timely filing whose returned parts are replaced within their periods is 
   }
 
   expect tried > 400
+}
+
+// ## Due times
+
+// `unmoved` is the true time had there been no outage. The last two are what the intake shows.
+data DueTime { truth: Moment, unmoved: Moment, shown: Moment?, moved_to: Moment? }
+
+fn World.due_times(self, rulebook: court.Court) -> List<DueTime> {
+  outlook = assessment.assess(@filing, rulebook, @record, moment(10 * day))
+  var shown: List<(Moment?, Moment?)> = [(outlook.due, outlook.moved_to)]
+  for part in @filing.cover.parts {
+    moved = assessment.moved_send_by(@filing, part, rulebook, @record)
+    shown.push((assessment.send_by(@filing, part, rulebook), moved))
+  }
+
+  truth = @truth.due_times()
+  unmoved = Truth { parts: @truth.parts }.due_times()
+  List.filled_by(shown.size, i => {
+    DueTime { truth: truth[i], unmoved: unmoved[i], shown: shown[i].0, moved_to: shown[i].1 }
+  })
+}
+
+fn due_times(has_faults: Bool, longest_wait: Int, has_returns: Bool) -> List<DueTime> {
+  rulebook = court_allowing(longest_wait)
+  var found = List<DueTime>()
+  for seed in 0..4000 {
+    var world = make_world(seed, has_faults, longest_wait)
+    if has_returns { world.return_parts(most_days_taken: 2) }
+    found.append(world.due_times(rulebook))
+  }
+
+  expect found.count(due => due.moved_to is none) > 400
+    and found.count(due => due.moved_to is not none) > 400
+  found
+}
+
+test "with exact evidence, a due time is shown as moved just when it has, and by as much" {
+  for due in due_times(has_faults: false, longest_wait: 0, has_returns: each(false, true)) {
+    expect due.shown == due.unmoved
+    expect due.moved_to == if due.truth == due.unmoved { none } else { some(due.truth) }
+  }
+}
+
+test "whatever was hidden from the intake, the filer really has until a moved time" {
+  (has_faults, longest_wait) = each((true, 0), (false, 4), (true, 4))
+  for due in due_times(has_faults, longest_wait, has_returns: each(false, true)) {
+    if due.moved_to is some(moved) {
+      expect due.shown is some(shown) and shown < moved <= due.truth
+    }
+  }
 }
