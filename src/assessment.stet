@@ -43,6 +43,16 @@ pub fn assess(filing: Filing, court: Court, record: uptime.Record, now: Moment) 
       == every name in filing.cover.parts { known.is_punctual(filing.current_slot(name)) }
   }
 
+  // The deadline is moved as far as is sure, however any doubt about the downtime is resolved.
+  claim if court.last_day_for_main(filing.cover.deadline) is some(main_day) {
+    result.due == court.cutoff(main_day)
+      and result.moved_to != result.due
+      and evidence.for_due_times(filing, court, main_day, record)
+        .is_sure_cutoff(main_day, result.moved_to else court.cutoff(main_day))
+  } else {
+    result.due is none and result.moved_to is none
+  }
+
   was_decided = filing.was_decided()
   last_day = court.last_day_for_main(filing.cover.deadline) else return Assessment {
     due: none,
@@ -93,21 +103,47 @@ pub fn assess(filing: Filing, court: Court, record: uptime.Record, now: Moment) 
 // The downtime that a timely mark can rely on, and how far off any time may be.
 data SureDowntime { outages: List<Span>, doubt: Duration }
 
-fn sure_downtime(filing: Filing, due: Moment, record: uptime.Record) -> SureDowntime {
+fn sure_downtime(
+  filing: Filing,
+  court: Court,
+  main_day: Date,
+  record: uptime.Record,
+) -> SureDowntime {
+  claim result.is_least_in(evidence.for_due_times(filing, court, main_day, record))
+
+  due = court.cutoff(main_day)
   counted = what_counts(filing, due, record)
   doubt = clock_doubt(filing, due, counted.clock_steps)
   SureDowntime { outages: counted.gaps.map(gap => shortest(gap, doubt)), doubt }
 }
 
+// The intake was down for at least these outages, and perhaps for no longer.
+spec fn SureDowntime.is_least_in(self, known: Evidence) -> Bool {
+  @doubt == known.error
+    and (not known.is_coherent() or known.allows_outages(@outages))
+    and every truth: List<Span> {
+      if known.allows_outages(truth) { timeliness.covers(truth, @outages) }
+    }
+}
+
 fn SureDowntime.cutoff(self, court: Court, last_day: Date) -> Moment {
+  claim every known: Evidence {
+    if @is_least_in(known) and identical(known.court, court) {
+      known.is_sure_cutoff(last_day, result)
+    }
+  }
+
   court.cutoff(court.last_day_after_outages(last_day, @outages))
 }
 
 // Returns none unless an outage has surely moved the main document's cutoff.
 fn moved_due(filing: Filing, court: Court, main_day: Date, record: uptime.Record) -> Moment? {
-  due = court.cutoff(main_day)
-  moved = sure_downtime(filing, due, record).cutoff(court, main_day)
-  if moved > due { moved } else { none }
+  claim evidence.for_due_times(filing, court, main_day, record)
+    .is_sure_cutoff(main_day, result else court.cutoff(main_day))
+  claim result != court.cutoff(main_day)
+
+  moved = sure_downtime(filing, court, main_day, record).cutoff(court, main_day)
+  if moved != court.cutoff(main_day) { moved } else { none }
 }
 
 // Returns when a part is due, before any outage has moved that.
@@ -118,8 +154,16 @@ pub fn send_by(filing: Filing, part: Label, court: Court) -> Moment? {
 
 // Returns none unless an outage has surely moved that time.
 pub fn moved_send_by(filing: Filing, part: Label, court: Court, record: uptime.Record) -> Moment? {
+  // A moved time is later than the old one, and the filer has until then whatever the downtime was.
+  claim if result is some(moved) {
+    send_by(filing, part, court) is some(unmoved)
+      and unmoved < moved
+      and court.last_day_for_main(filing.cover.deadline) is some(main_day)
+      and evidence.for_due_times(filing, court, main_day, record).is_sure_end(part, moved)
+  }
+
   main_day = try court.last_day_for_main(filing.cover.deadline)
-  sure = sure_downtime(filing, court.cutoff(main_day), record)
+  sure = sure_downtime(filing, court, main_day, record)
   moved = part_due(filing, part, court, main_day, sure)
   if moved > try send_by(filing, part, court) { moved } else { none }
 }
@@ -132,6 +176,12 @@ fn part_due(
   main_day: Date,
   sure: SureDowntime,
 ) -> Moment {
+  claim every known: Evidence {
+    if sure.is_least_in(known) and identical(known, Evidence { ..known, filing, court, main_day }) {
+      known.is_sure_end(part, result)
+    }
+  }
+
   due = sure.cutoff(court, last_day_for(filing, part, court, main_day))
   slot = filing.current_slot(part)
   returned = filing.return_for(slot)

@@ -84,12 +84,28 @@ pub fn Court.last_day_to_correct(self, found: Moment) -> Date? {
 
 // Returns `last_day` itself unless these outages excuse its cutoff.
 pub fn Court.last_day_after_outages(self, last_day: Date, outages: [Span]) -> Date {
+  claim @is_excused_until(last_day, result, outages)
+  claim not timeliness.is_excused(@cutoff(result), outages, @outage_rule())
+
   var day = last_day
   while timeliness.is_excused(@cutoff(day), outages, @outage_rule()) {
-    day = @court_days_after(day, 1)
+    invariant @is_excused_until(last_day, day, outages)
+
+    day = @first_court_day_from(next_day(day))
   }
 
   day
+}
+
+// `last` is `first`, or else a later court day, with no cutoff before it that still stands.
+pub spec fn Court.is_excused_until(self, first: Date, last: Date, outages: [Span]) -> Bool {
+  (last == first or (@is_open(last) and first.day_number() < last.day_number()))
+    and every day: Date {
+      if first.day_number() <= day.day_number() < last.day_number()
+          and (day == first or @is_open(day)) {
+        timeliness.is_excused(@cutoff(day), outages, @outage_rule())
+      }
+    }
 }
 
 // ## The calendar
@@ -124,6 +140,11 @@ fn Court.is_open(self, day: Date) -> Bool {
 fn Court.first_court_day_from(self, start: Date) -> Date {
   // No deadline falls on a day when the court is closed, and a closure never brings one forward.
   claim @is_open(result) and result.day_number() >= start.day_number()
+
+  // No court day is passed over.
+  claim every day: Date {
+    if start.day_number() <= day.day_number() < result.day_number() { not @is_open(day) }
+  }
 
   var day = start
   while not @is_open(day) { day = next_day(day) }

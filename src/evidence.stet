@@ -61,8 +61,7 @@ pub spec fn of(
 // A history has one outage for each gap, which may be empty.
 pub spec fn Evidence.allows(self, truth: History) -> Bool {
   names = @filing.cover.parts
-  truth.outages.size == @gaps.size
-    and every i in 0..@gaps.size { @allows_outage(@gaps[i], truth.outages[i]) }
+  @allows_outages(truth.outages)
     and truth.parts.size == names.size
     and every i in 0..names.size { @allows_part(names[i], truth.parts[i]) }
 }
@@ -148,6 +147,10 @@ pub spec fn error_from(step: ClockStep, filing: Filing, due: Moment) -> Int {
 
 // ## Outages
 
+pub spec fn Evidence.allows_outages(self, outages: [Span]) -> Bool {
+  outages.size == @gaps.size and every i in 0..@gaps.size { @allows_outage(@gaps[i], outages[i]) }
+}
+
 // The intake was down for all of the gap's sure part, and at no time outside the gap.
 spec fn Evidence.allows_outage(self, gap: Gap, down: Span) -> Bool {
   is_inside(down.start, down.end, gap.possibly.start - @error, gap.possibly.end + @error)
@@ -165,6 +168,49 @@ pub spec fn Evidence.is_coherent(self) -> Bool {
 
 spec fn is_inside(start: Moment, end: Moment, outer_start: Moment, outer_end: Moment) -> Bool {
   end <= start or (outer_start <= start and end <= outer_end)
+}
+
+// ## Due times
+
+// A due time doesn't depend on when it's asked for.
+pub spec fn for_due_times(
+  filing: Filing,
+  court: Court,
+  main_day: Date,
+  record: Record,
+) -> Evidence {
+  of(filing, court, main_day, record, Moment.epoch())
+}
+
+// Whatever the downtime really was, what's due on `day` may come until `time`. That isn't sure of
+// any later time.
+pub spec fn Evidence.is_sure_cutoff(self, day: Date, time: Moment) -> Bool {
+  opaque
+  any last: Date {
+    @court.cutoff(last) == time and every outages: List<Span> {
+      if @allows_outages(outages) { @court.is_excused_until(day, last, outages) }
+    }
+  }
+    and (not @is_coherent() or any outages: List<Span> {
+      @allows_outages(outages) and not timeliness.is_excused(time, outages, @court.outage_rule())
+    })
+}
+
+// It's the sure cutoff of the part's deadline, or of one of its correction periods.
+pub spec fn Evidence.is_sure_end(self, part: Label, time: Moment) -> Bool {
+  slot = @filing.current_slot(part)
+  returned = @filing.return_for(slot)
+  if @is_sure_cutoff(@last_day(part), time) { return true }
+  if returned is some(made) and @is_sure_end_of_period(made.at, time) { return true }
+  (arrived, found) = @filing.first_defective(slot) else return false
+  @is_sure_end_of_period(found, time)
+    and (returned is none or any deadline: Moment {
+      @is_sure_cutoff(@last_day(part), deadline) and arrived + @error <= deadline
+    })
+}
+
+pub spec fn Evidence.is_sure_end_of_period(self, start: Moment, time: Moment) -> Bool {
+  @court.last_day_to_correct(start - @error) is some(day) and @is_sure_cutoff(day, time)
 }
 
 // ## Arrivals

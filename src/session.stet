@@ -174,6 +174,9 @@ fn vouch(heart: Heart, court: Court, caller: u32, reason: Label) -> Vouched {
 }
 
 fn status(court: Court, id: FilingId) -> Status {
+  // Showing a filing saves nothing, so it can't change a mark.
+  claim Database.change never called
+
   state = database.state()
   filing = state.filing(id)
   record = state.uptime_record()

@@ -166,7 +166,7 @@ pub fn is_version_no_later(a: Version, b: Version) -> Bool {
 
 fn ends_no_sooner(a: Deadline, b: Deadline) -> Bool { a.all(cutoff => b.has(cutoff)) }
 
-fn covers(longer: [Span], shorter: [Span]) -> Bool {
+pub fn covers(longer: [Span], shorter: [Span]) -> Bool {
   longer.size == shorter.size and every i in 0..longer.size { longer[i].covers(shorter[i]) }
 }
 
