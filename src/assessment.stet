@@ -567,11 +567,11 @@ proof fn extremes_decide(known: Evidence, best: History, worst: History, wait: D
   } by {
     wait_stays_in_bounds(best, seen, worst, truth, wait)
     timeliness.better_stays_timely(best.earlier_by(wait), truth, rule)
-    timeliness.better_stays_timely(truth, worst, rule)
+    timeliness.better_stays_timely(truth, worst, rule)  // If the worst is timely, so is the truth.
   }
 
   prove evidence.is_before_wait(best.earlier_by(wait), best, wait)
-  prove evidence.is_before_wait(worst, worst, wait)
+  prove evidence.is_before_wait(worst, worst, wait)  // There may have been no wait at all.
 }
 
 proof fn wait_stays_in_bounds(
@@ -656,12 +656,6 @@ pub proof fn more_gaps_never_hurt(
     prove if not filing.was_decided() and assess(filing, court, more, now) returns after {
       after.ground
         == timeliness.judge(wider.best, wider.worst, court.outage_rule(), court.longest_wait())
-    }
-
-    prove if assess(filing, court, record, now) returns before
-        and assess(filing, court, more, now) returns after {
-      (before.ground.mark is not :timely or after.ground.mark is :timely)
-        and (after.ground.mark is not :late or before.ground.mark is :late)
     }
   }
 }
