@@ -97,6 +97,13 @@ pub fn files_in(folder: Str) -> List<(Text, Text)> {
   })
 }
 
+// Returns how many bytes the intake has of each upload that it hasn't stored yet.
+pub fn incoming_sizes() -> List<Int> {
+  main_host().edit_disk(disk => disk.files.filter_map((path, contents) => {
+    if path.starts_with("data/incoming/") { some(contents.size) } else { none }
+  }))
+}
+
 // A time on the scene's first day, in seconds after 09:00.
 pub fn second(moment: Moment) -> Int { moment.seconds() - 1_803_891_600 }
 
