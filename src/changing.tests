@@ -1,5 +1,6 @@
 // Stories in which a file changes while it's being sent.
-import server/scenarios { CommandResult, start_command, wait, write_file }
+import io
+import server/scenarios { CommandResult, main_host, start_command, wait, write_file }
 import ./scene { digest, intake, pdf, receipt, status, with_intake }
 
 with scenarios
@@ -39,5 +40,42 @@ test "a file that grows, is overwritten or shrinks doesn't count, and can be sen
     expect receipt().lines is [kept, whole]
       and kept.arrival == brief
       and (whole.arrival.size, whole.arrival.sha256) == (second.size, digest(second))
+  })
+}
+
+type Percent = Int where 0 <= it <= 100
+type Edit = append | overwrite(at: Percent) | cut(to: Percent) | touch
+
+fn apply(change: Edit, size: Size) {
+  main_host().run_function(() => {
+    file = io.open_to_write("exhibit.pdf", durable: false)
+    match change {
+      :append => file.write_at(size, "more")
+      :overwrite(at) => file.write_at((size - 1) * at / 100, "x")
+      :cut(to) => file.resize((size - 1) * to / 100)
+      :touch => file.write_at(0, "%")
+    }
+  })
+}
+
+type Lines = Int where 0 <= it <= 400_000
+
+// The test can't tell just when the last byte leaves, so a change near the end may be too late.
+test "however and whenever a file changes, only the whole of one version arrives" (
+  change: Edit,
+  lines: Lines,
+  progress: Percent,
+) {
+  set_time_limit(120s)
+  exhibit = long_pdf("page\n", lines)
+  received = max(exhibit.size * progress / 100, 1)
+  with_intake(() => {
+    result = file_changing(exhibit, received, () => apply(change, exhibit.size))
+    if status().parts[1].standing is :missing {
+      expect result.exit_code == 1 and result.stderr == changed
+    } else {
+      expect result.exit_code == 0 and receipt().lines[1].arrival.sha256 == digest(exhibit)
+      expect exhibit.size - received < 500_000
+    }
   })
 }
