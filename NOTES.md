@@ -43,6 +43,9 @@
   corrections and `show`'s "If completed now". It's only given as the reason for a filing that would
   otherwise be late, and it changes no saved time.
 - A listed file that can't be read is reported, and the others are still sent.
+- A file is watched for changes until its last byte is sent, including any wait to be let in. Its time
+  of last change is its modification time. If another file is renamed over it meanwhile, the one that
+  was opened is still sent whole.
 - An upload that breaks off doesn't count, and has to be sent from its start. It's noted on the filing.
 - If the intake saved a part's arrival but lost its bytes, the same bytes keep that time whenever
   they're sent again, even past the limit on uploads. Other bytes don't, but they go to a clerk if the

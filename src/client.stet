@@ -14,22 +14,37 @@ import ./refusal { Refusal }
 // With up to a second between them, these take about a minute.
 const max_attempts = 80
 
-pub fn send_part(socket: Path, header: PartHeader, file: io.File) -> Arrival {
-  until_let_in(() => send_part_once(socket, header, file))
+const chunk_bytes = 64 << 10
+
+// Breaks off unless the file stays as `measured` has it.
+pub fn send_part(socket: Path, header: PartHeader, file: io.File, measured: io.Stat) -> Arrival {
+  until_let_in(() => send_part_once(socket, header, file, measured))
 }
 
-fn send_part_once(socket: Path, header: PartHeader, file: io.File) -> Arrival {
+// An upload counts once it's whole, so the file is looked at just before its last byte goes. For an
+// empty one, that's the header's.
+fn send_part_once(socket: Path, header: PartHeader, file: io.File, measured: io.Stat) -> Arrival {
+  fail_if_changed(file, measured)
   connection = send(socket, :send(header))
   var sent = 0
-  file.read_with(max_bytes: header.size, chunk => {
+  while sent < header.size {
+    all_but_last = header.size - sent - 1
+    chunk = file.read_exact(sent, all_but_last.clamp(1, chunk_bytes)) else fail file_changed()
+    fail_if_changed(file, measured)
     connection.add(chunk)
     sent += chunk.size
-  })
+  }
 
-  if sent < header.size { fail file.error(:changed) }
   (:stored(arrival), _) = read_reply(connection) else fail unexpected_reply()
   arrival
 }
+
+fn fail_if_changed(file: io.File, measured: io.Stat) {
+  now = file.stat()
+  if now.size != measured.size or now.modified != measured.modified { fail file_changed() }
+}
+
+fn file_changed() -> error.Error { error.other("it changed while it was being sent") }
 
 pub fn show(socket: Path, name: FilingName) -> Status {
   :status(status) = until_let_in(() => ask(socket, :show(name))) else fail unexpected_reply()

@@ -101,11 +101,13 @@ fn offer(
     }
   }
 
-  size = PartSize.of(file.size()) else fail error.other("a part can be at most 1 GiB")
+  measured = file.stat()
+  size = PartSize.of(measured.size) else fail error.other("a part can be at most 1 GiB")
   client.send_part(
     socket,
     PartHeader { reference, cover, part, size },
     file,
+    measured,
   ).sha256 catch Refusal.has_receipt {
     documents.digest_of(file)  // Another run got there first, perhaps with the same file.
   }

@@ -14,7 +14,7 @@ cat > court.json <<END
 END
 timeout 300 "$PROGRAM" -s socket serve --data data --rules court.json 2> log &
 daemon=$!
-trap 'kill $daemon; wait; rm -rf data video fetched' EXIT
+trap 'kill $daemon; wait; rm -rf data video copy fetched' EXIT
 for _ in $(seq 200); do
   if intake outages > /dev/null 2>&1; then break; fi
   sleep 0.1
@@ -34,6 +34,20 @@ test "$(cat names)" = video
 cmp video fetched/video
 test "$(intake outages | grep -c stalled || true)" = "$stalls"
 rm -r fetched
+
+# A copy that's still being written doesn't count.
+truncate -s 1G copy
+intake file copying --deadline answer note copy > out 2> err &
+filer=$!
+for _ in $(seq 2000); do
+  if [ "$(du -sm data/incoming | cut -f1)" -gt 2 ]; then break; fi
+  sleep 0.01
+done
+echo frame | dd of=copy conv=notrunc status=none
+if wait $filer; then exit 1; fi
+test "$(cat err)" = "error: copy: it changed while it was being sent"
+grep -q '^  note: accepted' out
+grep -q '^  copy: missing' out
 
 truncate -s +1 video
 if intake file longer --deadline answer video 2> err; then exit 1; fi
