@@ -1,5 +1,7 @@
 // Stories in which the data folder has files that the intake didn't make.
-import server/scenarios { main_host, wait, write_file }
+import file_details
+import io
+import server/scenarios { main_host, read_file, wait, write_file }
 import ./main
 import ./scene { begin_upload, crash_for, files_in, intake }
 
@@ -38,6 +40,87 @@ test "a start leaves the court's files in incoming, and clears its own away" {
       expect files_in("data/incoming") == theirs
       crash_during_an_upload()
       expect files_in("data/incoming") == theirs
+    },
+  )
+}
+
+const upload_name: Str = "0123456789abcdef0123456789abcdef"
+
+test "an earlier version's unfinished upload is cleared away" {
+  with_used_folder(
+    () => write_file("data/incoming/{upload_name}", "half of a brief"),
+    () => { expect files_in("data/incoming").is_empty() },
+  )
+}
+
+table Place      | path: Str {
+  top            | "data"
+  incoming       | "data/incoming"
+  below_incoming | "data/incoming/2026"
+  lookalike      | "data/incoming/ffffffffffffffffffffffffffffffff"
+  documents      | "data/documents"
+  store          | "data/store"
+}
+
+table Name | text: Str {
+  plain    | "motion.pdf"
+  hidden   | ".motion"
+  upload   | "0123456789abcdef0123456789abcdef"
+  shorter  | "0123456789abcdef0123456789abcde"
+  longer   | "0123456789abcdef0123456789abcdef0"
+  capitals | "0123456789ABCDEF0123456789ABCDEF"
+  not_hex  | "0123456789abcdef0123456789abcdeg"
+  suffixed | "0123456789abcdef0123456789abcdef.pdf"
+}
+
+test "whatever else is in the data folder, it's left as it was" (drawn: List<(Place, Name)>) {
+  set_time_limit(120s)
+
+  // README.md gives that name in that place to the intake.
+  paths: List<Text> = drawn
+    .filter(file => file != (:incoming, :upload))
+    .map(((place, name)) => "{place.path}/{name.text}")
+  with_used_folder(
+    () => for path in paths { write_file(path, path) },
+    () => {
+      take_a_filing()
+      crash_during_an_upload()
+      for path in paths { expect read_file(path) == path }
+    },
+  )
+}
+
+type Obstacle = file | link_out | broken_link | locked_folder
+
+fn put_at_incoming(obstacle: Obstacle) {
+  write_file("elsewhere/{upload_name}", "theirs")
+  io.make_folders("data")
+  match obstacle {
+    :file => write_file("data/incoming", "theirs")
+    :link_out => file_details.make_symlink("/here/elsewhere", "data/incoming")
+    :broken_link => file_details.make_symlink("nowhere", "data/incoming")
+    :locked_folder => file_details.make_folder("data/incoming", 0o555)
+  }
+}
+
+fn is_at_incoming(obstacle: Obstacle) -> Bool {
+  match obstacle {
+    :file => io.read_text("data/incoming") == "theirs"
+    :link_out => file_details.link_target("data/incoming") == "/here/elsewhere".bytes
+    :broken_link => file_details.link_target("data/incoming") == "nowhere".bytes
+    :locked_folder => io.list_names("data/incoming").is_empty()
+  }
+}
+
+test "an incoming that the intake can't use is left as it was too" {
+  obstacle = each(Obstacle.all)
+  with_used_folder(
+    () => main_host().run_function(() => put_at_incoming(obstacle)),
+    () => {
+      take_a_filing()
+      crash_during_an_upload()
+      expect read_file("elsewhere/{upload_name}") == "theirs"
+      expect main_host().run_function(() => is_at_incoming(obstacle))
     },
   )
 }
