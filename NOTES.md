@@ -6,6 +6,9 @@
   a receipt never changes. Receipts from earlier versions keep their unmoved line too.
 - Should a part whose first defective file came late be shown as due when its correction period ends?
   It is, and an outage moves that time, though no correction can make the part timely.
+- Is it enough to know the intake's unfinished uploads by their names? An earlier version's may not be
+  on record, so a plain file in incoming/ that's named with just 32 lower-case hex digits is taken for
+  one, whoever made it. README.md reserves those names.
 
 ## Rules that must always hold
 
@@ -31,6 +34,7 @@
 12. What I fetch is exactly what the receipt names, and nothing is written outside the folder.
 13. I'm only told that my time has moved if it has, however any doubt about the outage is resolved.
 14. Showing a moved time changes no mark.
+15. Starting the intake never removes a file that it didn't make.
 
 ## Other rules
 

@@ -1,5 +1,5 @@
 // The documents on disk. An upload is written to incoming/, and then moved to documents/, where
-// its name is its digest.
+// its name is its digest. The court may have files of its own in both.
 import codec
 import io
 import sha256 { Sha256 }
@@ -7,14 +7,41 @@ import tasks
 import ./defects { Defect }
 import ./filing { Arrival, Digest, Label }
 
-pub type Folder { data: Path }
+pub type Folder { data: Path, incoming: Path }
+
+// This names an upload's file, as it has in every version.
+pub type UploadId = Text where it.size == 32 and it.bytes.all(c => c is '0'..='9' | 'a'..='f')
+
+pub fn new_upload_id() -> UploadId { codec.hex(Random.bytes(16)) }
 
 // Call this while no upload is under way.
 pub fn open(data: Path) -> Folder {
-  io.remove_tree("{data}/incoming")
-  io.make_folders("{data}/incoming")
   io.make_folders("{data}/documents")
-  Folder { data }
+  usual: Path = "{data}/incoming"
+  spare: Path = "{data}/intake-incoming"
+  if io.stat_no_follow(spare)?.kind is some(:folder) { clear_uploads(spare) }
+  prepare(usual) catch io.Error { reason: :exists | :missing | :not_folder | :denied, .. } {
+    Log.line("uploads go to {spare.display()}, since {usual.display()} can't take them")
+    io.make_folders(spare)
+    return Folder { data, incoming: spare }
+  }
+
+  Folder { data, incoming: usual }
+}
+
+// Fails unless it's a folder that the intake may write in. A full disk doesn't stop a start.
+fn prepare(incoming: Path) {
+  io.make_folders(incoming)
+  clear_uploads(incoming)
+  trial = new_upload_id()
+  _ = io.create_new("{incoming}/{trial}", none) catch io.Error { reason: :full, .. } { return }
+  discard(incoming, trial)
+}
+
+fn clear_uploads(incoming: Path) {
+  for entry in io.list(incoming) {
+    if entry.stat.kind is :file and UploadId.of(entry.name) is some(id) { discard(incoming, id) }
+  }
 }
 
 fn Folder.path_of(self, digest: Digest) -> Path { "{@data}/documents/{digest}" }
@@ -22,18 +49,18 @@ fn Folder.path_of(self, digest: Digest) -> Path { "{@data}/documents/{digest}" }
 // A document that's being received. If the disk fails, it goes on counting and hashing, since the
 // evidence of its arrival can be saved without it.
 pub unique type Incoming {
-  path: Path,
+  folder: Path,
+  id: UploadId,
   spool: Spool,
   hash: Sha256 = Sha256.new(),
   pub readonly size: Size = 0,
-} cleanup discard(path)
+} cleanup discard(folder, id)
 
 type Spool = writing(io.File) | failed(io.Error)
 
-pub fn Folder.begin(self, upload_id: Str) -> Incoming {
-  path: Path = "{@data}/incoming/{upload_id}"
-  spool = Spool.writing(io.create_new(path, none)) catch e { Spool.failed(e) }
-  Incoming { path, spool }
+pub fn Folder.begin(self, id: UploadId) -> Incoming {
+  spool = Spool.writing(io.create_new("{@incoming}/{id}", none)) catch e { Spool.failed(e) }
+  Incoming { folder: @incoming, id, spool }
 }
 
 pub fn Incoming.add(edit self, chunk: [u8]) {
@@ -42,7 +69,7 @@ pub fn Incoming.add(edit self, chunk: [u8]) {
   :writing(file) = @spool else return
   file.add(chunk) catch e {
     @spool = :failed(e)
-    discard(@path)  // On a full disk, the evidence needs the room.
+    discard(@folder, @id)  // On a full disk, the evidence needs the room.
   }
 }
 
@@ -59,7 +86,7 @@ pub fn Folder.keep(self, incoming: Incoming) -> Digest {
   }
 
   digest = incoming.digest()
-  io.rename(incoming.path, @path_of(digest))
+  io.rename("{incoming.folder}/{incoming.id}", @path_of(digest))
   digest
 }
 
@@ -101,6 +128,8 @@ fn read_in_turns<E>(file: io.File, add: fn([u8]) fails E | io.Error) {
   })
 }
 
-fn discard(path: Path) {
-  io.remove(path, durable: false) catch e { Log.line("left for the next start to remove: {e}") }
+fn discard(incoming: Path, id: UploadId) {
+  io.remove("{incoming}/{id}", durable: false) catch e {
+    Log.line("left for the next start to remove: {e}")
+  }
 }

@@ -1,6 +1,5 @@
 // Receives one part. The order is what keeps its time: read the clock at the last byte, save that
 // evidence, and only then wait for the document to reach the disk.
-import codec
 import error
 import tasks
 import server/listener
@@ -40,7 +39,7 @@ pub fn receive(
   }
 
   id: FilingId = (filer, header.reference)
-  upload_id = codec.hex(Random.bytes(16))
+  upload_id = documents.new_upload_id()
   _running = Running.add(id, upload_id)
   begun = Upload {
     part: header.part,
