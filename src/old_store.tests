@@ -1,6 +1,7 @@
 // old_store/ has a store that was written in a scene, by the program as it was before busy_seconds
 // and vouches. shown.txt is what that program printed of it. excused/ and excused.txt are the same,
-// from just before moved due times were shown.
+// from just before moved due times were shown. So are set_back/ and set_back.txt, from when a clock
+// that was set back could reorder a part's files.
 import server/scenarios { main_host, move_clock, wait, write_file }
 import ./main
 import ./scene { intake }
@@ -11,6 +12,8 @@ const store_files = embed "old_store/store/"
 const shown: [u8] = embed "old_store/shown.txt"
 const excused_files = embed "old_store/excused/"
 const excused: [u8] = embed "old_store/excused.txt"
+const set_back_files = embed "old_store/set_back/"
+const set_back: [u8] = embed "old_store/set_back.txt"
 
 fn with_old_store(rules: Str, story: fn()) { with_store(store_files, rules, story) }
 
@@ -43,6 +46,25 @@ test "an old receipt keeps its due time, though an outage had moved it" {
     write_file("brief", "hello")
     expect intake("file new --deadline answer brief").stdout
       .contains("Due: 2027-03-03 09:02:00.000 GMT (moved by an outage from 2027-03-01 09:02:00.000")
+  })
+}
+
+test "old receipts stay as they are, though a change of the clock had reordered their files" {
+  with_store(set_back_files, scene.rules, () => {
+    names = ["retimed", "displaced", "corrected"]
+    expect names.map(name => intake("show {name}").stdout).join("").bytes == set_back
+  })
+}
+
+test "a file in an old store is earlier than any that's sent now, whatever the clock reads" {
+  with_store(set_back_files, scene.rules, () => {
+    arrived = copy intake("show open").stdout.lines()[3]
+    expect arrived.starts_with("    arrived 2027-03-01 09:00:")
+
+    move_clock(-2h)
+    write_file("brief", "hello")
+    write_file("photo", "hello")
+    expect intake("file open --deadline answer brief photo").stdout.lines()[3] == arrived
   })
 }
 
