@@ -13,7 +13,7 @@
 ## Rules that must always hold
 
 1. Once my part's arrival time is saved, nothing changes it: not a slow check, a restart, a second
-   upload or a correction.
+   upload or a correction, whatever the clock does.
 2. I get no receipt until every part that I listed is safely on disk and has passed its checks.
    A receipt never changes.
 3. Whatever the intake has told me it has, it still has after a crash or a power cut.
@@ -54,6 +54,9 @@
 - If the intake saved a part's arrival but lost its bytes, the same bytes keep that time whenever
   they're sent again, even past the limit on uploads. Other bytes don't, but they go to a clerk if the
   difference matters.
+- A part's files are in the order that their last bytes were read, whatever the clock read then. So a
+  receipt can say that a file corrects one whose time reads later. Files that an earlier version saved
+  come first, and among themselves they still go by the clock.
 - The earliest stored file with no defect is the part. A later one can't replace it, and nor
   can any file once there's a receipt, unless a clerk returns the part.
 - A part is defective if it's empty, or if it's named .pdf and lacks a PDF's marker in its first or

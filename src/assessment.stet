@@ -191,8 +191,8 @@ fn part_due(
   }
 
   // A defective replacement only holds the part's place if it came by the deadline.
-  if filing.first_defective(slot) is some((arrived, found))
-      and (returned is none or arrived + sure.doubt <= due) {
+  if filing.first_defective(slot) is some((original, found))
+      and (returned is none or original.at + sure.doubt <= due) {
     last = max(last, end_of_period(court, found, sure) else due)
   }
 
@@ -336,9 +336,9 @@ fn version_bounds(
 
   if filing.first_defective(slot) is some((original, found))
       and period_bounds(court, found, doubt, latest) is some((longer, shorter)) {
-    first_chance = earliest_chance(filing, slot, gaps, original, of_defective: true)
+    first_chance = earliest_chance(filing, slot, gaps, original.at, of_defective: true)
     at_best.correction = Correction { original_arrived: first_chance - doubt, deadline: longer }
-    at_worst.correction = Correction { original_arrived: original + doubt, deadline: shorter }
+    at_worst.correction = Correction { original_arrived: original.at + doubt, deadline: shorter }
   }
 
   if filing.return_for(slot) is some(returned)

@@ -202,10 +202,10 @@ pub spec fn Evidence.is_sure_end(self, part: Label, time: Moment) -> Bool {
   returned = @filing.return_for(slot)
   if @is_sure_cutoff(@last_day(part), time) { return true }
   if returned is some(made) and @is_sure_end_of_period(made.at, time) { return true }
-  (arrived, found) = @filing.first_defective(slot) else return false
+  (original, found) = @filing.first_defective(slot) else return false
   @is_sure_end_of_period(found, time)
     and (returned is none or any deadline: Moment {
-      @is_sure_cutoff(@last_day(part), deadline) and arrived + @error <= deadline
+      @is_sure_cutoff(@last_day(part), deadline) and original.at + @error <= deadline
     })
 }
 
@@ -256,7 +256,7 @@ spec fn Evidence.allows_correction(
 ) -> Bool {
   (original, found) = @filing.first_defective(slot) else return correction is none
   made = correction else return @allows_period(found, none, latest)
-  @allows_arrival(slot, original, made.original_arrived, is_defective: true)
+  @allows_arrival(slot, original.at, made.original_arrived, is_defective: true)
     and @allows_period(found, made.deadline, latest)
 }
 

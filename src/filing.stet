@@ -30,7 +30,15 @@ pub type Digest = Text
 
 // `at` is when the last byte was read. The digest says which bytes those were, so the time holds
 // even if they're lost and have to be sent again.
-pub data Arrival { at: Moment, size: Size, sha256: Digest }
+pub data Arrival { at: Moment, size: Size, sha256: Digest, turn: Turn = Turn {} }
+
+// This orders a filing's arrivals, which a clock that's set can't. `number` is above that of each
+// one that had been saved by then. So two only share it within one run, where the steady clock
+// tells them apart.
+pub data Turn { number: Int = 0, steady_micros: Int = 0 }
+
+// The lower came first. Those that an earlier version saved have no turns, and go by the clock.
+fn Arrival.rank(self) -> (Int, Int, Moment) { (@turn.number, @turn.steady_micros, @at) }
 
 // An upload stays under way for good if the intake fails before it has saved the ending.
 pub type Progress = under_way | broke_off(at: Moment, size: Size) | arrived(Arrival)
@@ -139,7 +147,8 @@ pub Filing is store.Row {
 
 pub Cover is Json
 pub Upload is Json
-pub Arrival is Json
+pub Arrival is Json { skip turn }
+pub Arrival is store.Row
 pub Receipt is Json
 pub Decision is Json
 pub Entry is Json
@@ -162,7 +171,7 @@ pub spec fn is_first_arrival(uploads: Map<Text, Upload>, slot: Slot, arrival: Ar
   any _, upload in uploads { arrival_of(upload, slot) == arrival } and every _, upload in uploads {
     arrival_of(upload, slot) is not some(other)
       or other.sha256 != arrival.sha256
-      or arrival.at <= other.at
+      or arrival.rank() <= other.rank()
   }
 }
 
@@ -174,6 +183,20 @@ spec fn arrival_of(upload: Upload, slot: Slot) -> Arrival? {
 pub fn Filing.new(take cover: Cover) -> Filing { Filing { cover } }
 
 // ## Recording
+
+// Returns the turn number for an upload whose last byte has just been read.
+pub fn Filing.next_turn(self) -> Int {
+  claim result > 0 and every _, upload in @uploads {
+    if upload.progress is :arrived(saved) { saved.turn.number < result }
+  }
+
+  var latest = 0
+  for _, upload in @uploads {
+    if upload.progress is :arrived(saved) { latest = max(latest, saved.turn.number) }
+  }
+
+  latest + 1
+}
 
 // It's safe to repeat this, as after a save whose outcome isn't known.
 pub fn Filing.record(edit self, id: Str, upload: Upload) {
@@ -227,11 +250,14 @@ pub fn Filing.issue_receipt(edit self, number: Int, now: Moment, assessment: Ass
     identical(self, old self)
   }
 
-  // Nothing on a first receipt is said to correct a document that came after it. A replacement
-  // gives the returned file's time, even if the clock has been set back since.
+  // Nothing on a first receipt is said to correct a document that came after it.
   claim if result and (old @docket).is_empty() and @receipt() is some(issued) {
     every line in issued.lines {
-      line.original_arrived is not some(original) or original <= line.arrival.at
+      line.original_arrived is not some(at) or any _, upload in @uploads {
+        arrival_of(upload, line.slot()) is some(original)
+          and original.at == at
+          and original.rank() <= line.arrival.rank()
+      }
     }
   }
 
@@ -308,7 +334,7 @@ fn Filing.next_line(self, part: Label) -> ReceiptLine? {
 fn Filing.original_of(self, slot: Slot, arrival: Arrival) -> Moment? {
   if @return_for(slot) is some(returned) { return returned.line.arrival.at }
   (original, _) = try @first_defective(slot)
-  if original <= arrival.at { original } else { none }
+  if original.rank() <= arrival.rank() { original.at } else { none }
 }
 
 // The same bytes have arrived for this slot before, and the intake doesn't have them.
@@ -478,7 +504,7 @@ pub fn Filing.standing_in(self, slot: Slot) -> Standing {
       if @counted_arrival(upload, slot) is some(other)
           and @stored.has((slot.round, other.sha256))
           and not @is_defective(upload) {
-        result is :checking(arrival) | :accepted(arrival) and arrival.at <= other.at
+        result is :checking(arrival) | :accepted(arrival) and arrival.rank() <= other.rank()
       }
     }
   }
@@ -500,26 +526,25 @@ pub fn Filing.standing_in(self, slot: Slot) -> Standing {
   :defective(latest, defect)
 }
 
-// Returns when the slot's first defective document arrived, and when its defect was found.
-pub fn Filing.first_defective(self, slot: Slot) -> (Moment, Moment)? {
+// Returns the arrival of the slot's first defective document, and when its defect was found.
+pub fn Filing.first_defective(self, slot: Slot) -> (Arrival, Moment)? {
   claim every _, upload in @uploads {
     if @counted_arrival(upload, slot) is some(other) and @is_defective(upload) {
-      result is some((original, _)) and original <= other.at
+      result is some((original, _)) and original.rank() <= other.rank()
     }
   }
 
   claim if result is some((original, found)) {
     any _, upload in @uploads {
-      @counted_arrival(upload, slot) is some(arrival)
-        and arrival.at == original
+      @counted_arrival(upload, slot) == original
         and @is_defective(upload)
-        and @finding(slot, arrival)?.at == found
+        and @finding(slot, original)?.at == found
     }
   }
 
   for arrival in @arrivals(slot) {
     if @finding(slot, arrival) is some(finding) and finding.defect is not none {
-      return (arrival.at, finding.at)
+      return (arrival, finding.at)
     }
   }
 
@@ -575,7 +600,7 @@ fn Filing.arrivals(self, slot: Slot) -> List<Arrival> {
   }
 
   claim every i in 0..result.size {
-    every j in i..result.size { result[i].at <= result[j].at }
+    every j in i..result.size { result[i].rank() <= result[j].rank() }
   }
 
   var arrivals = List<Arrival>()
@@ -583,7 +608,7 @@ fn Filing.arrivals(self, slot: Slot) -> List<Arrival> {
     if @counts_for(upload, slot) and upload.progress is :arrived(arrival) { arrivals.push(arrival) }
   }
 
-  arrivals.sort_by(arrival => arrival.at)
+  arrivals.sort_by(arrival => arrival.rank())
   arrivals
 }
 

@@ -7,7 +7,7 @@ import server/rules
 import server/saved_state { Database }
 import ./checker
 import ./documents { Folder, Incoming }
-import ./filing { Arrival, Cover, Digest, Filing, FilingId, Progress, Round, Upload }
+import ./filing { Arrival, Cover, Digest, Filing, FilingId, Progress, Round, Turn, Upload }
 import ./protocol { PartHeader }
 import ./refusal { Refusal }
 import ./running { Running }
@@ -53,7 +53,7 @@ pub fn receive(
 
   // The beginning is saved on the side, so that a slow disk doesn't hold up the last byte.
   progress = tasks.cancel_when(
-    () => read_body(edit connection, edit incoming, header.size),
+    () => read_body(edit connection, edit incoming, id, header.size),
     () => {
       // The next save reports any failure.
       save_upload(id, header.cover, upload_id, begun) catch _ {}
@@ -83,6 +83,7 @@ pub fn receive(
 fn read_body(
   edit connection: listener.Connection,
   edit incoming: Incoming,
+  id: FilingId,
   size: Size,
 ) -> Progress {
   var last_read = Clock.now()
@@ -96,7 +97,9 @@ fn read_body(
     incoming.add(chunk)
   }
 
-  :arrived(Arrival { at: last_read, size, sha256: incoming.digest() })
+  // Nothing has waited since the last byte, so no other upload has come between.
+  turn = Turn { number: database.state().next_turn(id), steady_micros: Clock.monotonic_micros() }
+  :arrived(Arrival { at: last_read, size, sha256: incoming.digest(), turn })
 }
 
 // Tries until the task is canceled or runs out of time.

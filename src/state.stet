@@ -71,6 +71,8 @@ pub fn State.open_round(self, id: FilingId, part: Label) -> Round {
   @filings.get(id)?.open_slot(part)?.round else 0
 }
 
+pub fn State.next_turn(self, id: FilingId) -> Int { @filings.get(id)?.next_turn() else 1 }
+
 pub fn State.edit_filing(edit self, id: FilingId, change: fn(edit Filing) fails Refusal) {
   if not @filings.update(id, change) { fail Refusal.no_such_filing }
 }
