@@ -86,6 +86,17 @@ test "uploads keep the order of their last bytes, in whatever order they're save
   })
 }
 
+test "a lost brief that's sent again doesn't displace one that was accepted meanwhile" {
+  with_clerk(() => {
+    expect send_brief_to_full_disk(signed) == :refused(:not_stored)
+    :stored(accepted) = send_brief(pdf) else panic("it was refused")
+    wait(1s)
+    expect send_brief(signed) is :stored(_)
+    wait(1s)
+    expect file(pdf).exit_code == 0 and receipt().lines[0].arrival == accepted
+  })
+}
+
 // ## Any story
 
 table Draft | contents: Str {
