@@ -1,4 +1,4 @@
-// Stories in which the clock is set between two uploads of a part.
+// Stories about which of a part's files counts, mostly with the clock set between two uploads.
 import net
 import random
 import server/scenarios { main_host, move_clock, set_disk_fault, wait, write_file }
@@ -131,19 +131,19 @@ fn draw_step(edit rng: random.Rng) -> Step {
 }
 
 // The brief's files in the order that they really came. It never compares two times.
-type Model { came: List<(Draft, Arrival)> = [], stored: Set<Draft> = Set() }
+type Model {
+  came: List<(Draft, Arrival)> = [],
+  stored: Set<Draft> = Set(),
+  accepted: Draft? = none,
+}
 
 fn Model.first_of(self, draft: Draft) -> Arrival {
   @came.first_where(((each, _)) => each == draft)?.1 else panic("it came")
 }
 
-fn Model.accepted(self) -> Draft? {
-  @came.first_where(((draft, _)) => draft.is_sound() and @stored.has(draft))?.0
-}
-
 fn Model.corrected(self) -> Moment? {
   for (draft, arrival) in @came {
-    if draft == @accepted() { return none }
+    if draft == @accepted { return none }
     if not draft.is_sound() and @stored.has(draft) { return arrival.at }
   }
 
@@ -160,11 +160,12 @@ fn saved_arrivals() -> List<Arrival> {
 fn Model.note(edit self, draft: Draft, reply: Reply) {
   wait(1s)
   if reply is :stored(_) { @stored.add(draft) } else { expect reply == :refused(:not_stored) }
+  if @accepted is none and draft.is_sound() and @stored.has(draft) { @accepted = draft }
   arrival = saved_arrivals().first_where(saved => not @came.any(((_, known)) => known == saved))
   @came.push((draft, arrival else panic("its arrival is saved")))
 
   standing = status().parts[0].standing
-  if @accepted() is some(accepted) {
+  if @accepted is some(accepted) {
     expect standing == :accepted(@first_of(accepted))
   } else {
     expect standing is :defective(shown, _) | :not_stored(shown) and shown == @first_of(draft)
@@ -199,7 +200,7 @@ test "whatever the clock does, a part's files count in the order that they came"
 
     slow.clear()
     model.note(:signed, send_brief(signed))
-    accepted = model.accepted() else panic("a sound brief is stored")
+    accepted = model.accepted else panic("a sound brief is stored")
     expect file(accepted.contents).exit_code == 0
     expect receipt().lines[0].arrival == model.first_of(accepted)
     expect receipt().lines[0].original_arrived == model.corrected()
