@@ -35,6 +35,7 @@
 13. I'm only told that my time has moved if it has, however any doubt about the outage is resolved.
 14. Showing a moved time changes no mark.
 15. Starting the intake never removes a file that it didn't make.
+16. No later upload displaces an accepted file that no clerk returned, whatever the clock does.
 
 ## Other rules
 
@@ -58,7 +59,8 @@
   receipt can say that a file corrects one whose time reads later. Files that an earlier version saved
   come first, and among themselves they still go by the clock.
 - The earliest stored file with no defect is the part. A later one can't replace it, and nor
-  can any file once there's a receipt, unless a clerk returns the part.
+  can any file once there's a receipt, unless a clerk returns the part. Once a file is accepted, a
+  lost one that's sent again isn't checked, so it can neither replace it nor count as its original.
 - A part is defective if it's empty, or if it's named .pdf and lacks a PDF's marker in its first or
   last 1,024 bytes.
 - Any defective file, even an empty one, holds a part's place if the court grants a correction period.

@@ -133,7 +133,7 @@ fn draw_step(edit rng: random.Rng) -> Step {
 // The brief's files in the order that they really came. It never compares two times.
 type Model {
   came: List<(Draft, Arrival)> = [],
-  stored: Set<Draft> = Set(),
+  checked: Set<Draft> = Set(),
   accepted: Draft? = none,
 }
 
@@ -144,7 +144,7 @@ fn Model.first_of(self, draft: Draft) -> Arrival {
 fn Model.corrected(self) -> Moment? {
   for (draft, arrival) in @came {
     if draft == @accepted { return none }
-    if not draft.is_sound() and @stored.has(draft) { return arrival.at }
+    if not draft.is_sound() and @checked.has(draft) { return arrival.at }
   }
 
   none
@@ -159,8 +159,12 @@ fn saved_arrivals() -> List<Arrival> {
 
 fn Model.note(edit self, draft: Draft, reply: Reply) {
   wait(1s)
-  if reply is :stored(_) { @stored.add(draft) } else { expect reply == :refused(:not_stored) }
-  if @accepted is none and draft.is_sound() and @stored.has(draft) { @accepted = draft }
+  expect reply is :stored(_) | :refused(:not_stored)
+  if reply is :stored(_) and @accepted is none {
+    @checked.add(draft)
+    if draft.is_sound() { @accepted = draft }
+  }
+
   arrival = saved_arrivals().first_where(saved => not @came.any(((_, known)) => known == saved))
   @came.push((draft, arrival else panic("its arrival is saved")))
 

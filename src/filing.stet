@@ -484,7 +484,8 @@ fn Filing.was_returned(self, slot: Slot, sha256: Digest) -> Bool {
 pub fn Filing.standing(self, part: Label) -> Standing { @standing_in(@current_slot(part)) }
 
 // The earliest stored document with no known defect fills the slot. So a later upload can correct
-// it but can't displace it, however long the checks take.
+// it but can't displace it, however long the checks take. Nor can a lost one that's sent again
+// displace one that was accepted meanwhile.
 pub fn Filing.standing_in(self, slot: Slot) -> Standing {
   claim if result is :accepted(arrival) { @is_sound(slot, arrival.sha256) }
   claim if result is :not_stored(arrival)
@@ -504,18 +505,25 @@ pub fn Filing.standing_in(self, slot: Slot) -> Standing {
       if @counted_arrival(upload, slot) is some(other)
           and @stored.has((slot.round, other.sha256))
           and not @is_defective(upload) {
-        result is :checking(arrival) | :accepted(arrival) and arrival.rank() <= other.rank()
+        result is :checking(arrival) | :accepted(arrival)
+          and (arrival.rank() <= other.rank() or @came_after_accepted(slot, other.sha256))
       }
     }
   }
+
+  // Once a document is accepted, bytes that came after it aren't even checked.
+  claim if result is :checking(arrival) { not @came_after_accepted(slot, arrival.sha256) }
 
   // An earlier document may still be stored after the receipt, and that's too late for it.
   if @settled_arrival(slot) is some(arrival) { return :accepted(arrival) }
 
   arrivals = @arrivals(slot)
+  accepted = arrivals.first_where(arrival => @is_sound(slot, arrival.sha256))
   for arrival in arrivals {
     if @is_sound(slot, arrival.sha256) { return :accepted(arrival) }
-    if @stored.has((slot.round, arrival.sha256)) and @finding(slot, arrival) is none {
+    if @stored.has((slot.round, arrival.sha256))
+        and @finding(slot, arrival) is none
+        and not (accepted is some(kept) and @came_after(kept, slot.round, arrival.sha256)) {
       return :checking(arrival)
     }
   }
@@ -524,6 +532,24 @@ pub fn Filing.standing_in(self, slot: Slot) -> Standing {
   latest = first_of_same(arrivals, last)
   defect = @finding(slot, latest)?.defect else return :not_stored(latest)
   :defective(latest, defect)
+}
+
+spec fn Filing.came_after_accepted(self, slot: Slot, sha256: Digest) -> Bool {
+  any _, upload in @uploads {
+    @counted_arrival(upload, slot) is some(kept)
+      and @is_sound(slot, kept.sha256)
+      and @came_after(kept, slot.round, sha256)
+  }
+}
+
+// Whether these bytes were sent after that arrival. Sending them for any part stores them.
+fn Filing.came_after(self, earlier: Arrival, round: Round, sha256: Digest) -> Bool {
+  any _, upload in @uploads {
+    upload.round == round
+      and upload.progress is :arrived(later)
+      and later.sha256 == sha256
+      and earlier.rank() < later.rank()
+  }
 }
 
 // Returns the arrival of the slot's first defective document, and when its defect was found.

@@ -37,6 +37,21 @@ test "the earliest document counts, in whatever order they were saved" {
   expect filing.standing("brief") == :checking(arrival("first", at(10)))
 }
 
+test "an accepted document gives way to an earlier upload, but not to its bytes sent again" {
+  resent_as = each<Str?>(none, "brief", "exhibit")
+  var filing = brief_with_exhibit()
+  arrive(edit filing, "brief", "first", at(10))
+  send_sound(edit filing, "brief", "second", at(20))
+  if resent_as is some(part) { arrive(edit filing, part, "first", at(30)) }
+  filing.note_stored("first")
+  expect filing.standing("brief")
+    == if resent_as is none {
+      :checking(arrival("first", at(10)))
+    } else {
+      :accepted(arrival("second", at(20)))
+    }
+}
+
 test "a record that's saved late doesn't undo an arrival" {
   var filing = brief_with_exhibit()
   began = Upload { part: "brief", began: at(1), progress: :under_way }
