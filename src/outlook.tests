@@ -1,7 +1,9 @@
 // Stories about the mark that `show` gives for "If completed now".
-import server/scenarios { main_host, set_disk_fault, start_command, wait, write_file }
+import net
+import random
+import server/scenarios { main_host, move_clock, set_disk_fault, start_command, wait, write_file }
 import ./march { skip_to, stay_up_until, with_clerk }
-import ./scene { intake, pdf, receipt }
+import ./scene { intake, pdf, receipt, with_intake }
 
 with scenarios
 
@@ -67,5 +69,60 @@ test "a show that waits out a freeze allows for it" {
     wait(30s)
     reader = start_command("-s socket show mine")
     expect reader.wait_for_exit(1m) == 0 and mark_in(reader.stdout()) == clerk
+  })
+}
+
+// ## Any trouble
+
+// Each takes one step of 13 s, so that no mark hangs on a fraction of a second.
+type Trouble = quiet | fill_disk | free_disk | freeze | crash | set_clock | begin | send
+
+fn begin_brief(start: Str) -> net.Conn { scene.begin_upload("brief", 5, start, ["brief", "photo"]) }
+
+type Troubled { is_full: Bool = false, open: List<net.Conn> = [] }
+
+fn Troubled.set_full(edit self, is_full: Bool) {
+  set_disk_fault(if is_full { :full } else { :ok }, optional: true)
+  @is_full = is_full
+}
+
+fn Troubled.meet(edit self, trouble: Trouble, edit rng: random.Rng) {
+  match trouble {
+    :quiet => {}
+    :fill_disk => @set_full(true)
+    :free_disk => @set_full(false)
+    :freeze => main_host().pause(13s)
+    :crash => return scene.crash_for(12500ms)
+    :set_clock => move_clock(if rng.below(2) == 0 { -23s } else { 23s })
+    :begin => @open.push(begin_brief("he"))
+    :send => @open.push(
+      if @is_full {
+        begin_brief("hello")
+      } else {
+        scene.begin_upload("brief", 0, "", ["brief", "photo"])
+      }
+    )
+  }
+
+  wait(13s)
+}
+
+test "whatever has gone wrong, show gives the mark that the receipt then gets" {
+  set_time_limit(120s)
+  var rng = random.new(each(0..300))
+  with_intake(() => {
+    write_file("court.json", scene.with_busy_seconds(rng.below(2) * 60))
+    expect scene.reply_on(scene.begin_upload("photo", 1, "x", ["brief", "photo"])) is :stored(_)
+    wait(83s + rng.below(4) * 13s)
+
+    var troubled = Troubled {}
+    for _ in 0..1 + rng.below(9) { troubled.meet(Trouble.all[rng.below(8)], edit rng) }
+    :incomplete(told) = scene.status().stage else panic("the brief isn't stored")
+
+    troubled.set_full(false)
+    troubled.open.clear()
+    expect scene.reply_on(begin_brief("hello")) is :stored(_)
+    wait(2s)
+    expect told.ground.mark == receipt().assessment.ground.mark
   })
 }
