@@ -36,6 +36,7 @@
 14. Showing a moved time changes no mark.
 15. Starting the intake never removes a file that it didn't make.
 16. No later upload displaces an accepted file that no clerk returned, whatever the clock does.
+17. `show` never calls me late when files arriving at that moment wouldn't be marked late.
 
 ## Other rules
 
@@ -80,7 +81,10 @@
 - A receipt waits for any upload to its filing that's still running. One that's silent for a minute
   has broken off.
 - The mark is made with the receipt, under the rules in force then. An incomplete filing stays open
-  and unmarked, and `show` gives the mark that it would get if it were completed now.
+  and unmarked.
+- "If completed now" is the mark that the receipt would have if any stall ended now, any running upload
+  ended too, and the missing files came at once. All that `show` prints allows for a gap or a change of
+  the clock that the next heartbeat would put on record.
 - Receipts have one series of numbers, so a filer can tell how many came before theirs.
 - A clerk may overrule a sure mark, as for a closure that's declared afterward. Clerks file for people
   at the counter, so they may decide their own filings. The receipt and every decision stay on record,
@@ -120,7 +124,7 @@
 
 - A due time that an outage has moved reads `NEW (moved by an outage from OLD)`. OLD is the time that
   would be shown with no outage, however many days it has moved.
-- Only sure downtime moves it, and as soon as that's on record. The threshold, the window, vouches and
+- Only sure downtime moves it, and as soon as the intake is back. The threshold, the window, vouches and
   doubt about the clock count as they do for a timely mark, so new doubt can take a shown move away.
 - A part is due at the latest of its deadline, the end of a return's period and the end of the period
   for a defect. Each is moved first. For a returned part, the period for a defect only counts if the

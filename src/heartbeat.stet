@@ -19,6 +19,14 @@ pub fn start(socket: Path) -> Heart {
   Heart { run, socket }
 }
 
+pub fn Heart.read_clocks(self) -> Heartbeat {
+  Heartbeat {
+    run: @run,
+    wall: Clock.now(),
+    since_boot_micros: Process.read_clock(:since_boot) / 1000,
+  }
+}
+
 // A heartbeat takes a filer's own path, through the socket and into the store. So it's missed
 // when the intake takes no callers or can't save, even if the process is still running.
 pub fn Heart.beat(self) {
@@ -27,12 +35,7 @@ pub fn Heart.beat(self) {
     Database.change returned _ and State.add_heartbeat returned _
   }
 
-  beat = Heartbeat {
-    run: @run,
-    wall: Clock.now(),
-    since_boot_micros: Process.read_clock(:since_boot) / 1000,
-  }
-
+  beat = @read_clocks()
   tasks.limit_waits(uptime.longest_silence, () => client.ping(@socket))
   database.change(rules.no_caller(), (state, tx) => {
     tx.allow_when_full()

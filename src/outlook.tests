@@ -72,6 +72,23 @@ test "a show that waits out a freeze allows for it" {
   })
 }
 
+test "a restart on a full disk counts before it's on record" {
+  with_intake(() => {
+    write_file("photo", "hello")
+    expect intake("file mine --deadline answer brief photo").exit_code == 1
+    wait(1m)
+    set_disk_fault(:full)
+    scene.crash_for(5m)
+    expect outlook() == "timely"
+
+    set_disk_fault(:ok)
+    wait(10m)
+    expect scene.reply_on(begin_brief("hello")) is :stored(_)
+    wait(2s)
+    expect receipt().assessment.ground == :extended
+  })
+}
+
 // ## Any trouble
 
 // Each takes one step of 13 s, so that no mark hangs on a fraction of a second.
@@ -92,7 +109,10 @@ fn Troubled.meet(edit self, trouble: Trouble, edit rng: random.Rng) {
     :fill_disk => @set_full(true)
     :free_disk => @set_full(false)
     :freeze => main_host().pause(13s)
-    :crash => return scene.crash_for(12500ms)
+    :crash => {
+      @set_full(false)  // A store that's opened on a full disk can't be made to recover at once.
+      return scene.crash_for(12500ms)
+    }
     :set_clock => move_clock(if rng.below(2) == 0 { -23s } else { 23s })
     :begin => @open.push(begin_brief("he"))
     :send => @open.push(

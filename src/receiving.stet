@@ -40,7 +40,6 @@ pub fn receive(
 
   id: FilingId = (filer, header.reference)
   upload_id = documents.new_upload_id()
-  _running = Running.add(id, upload_id)
   begun = Upload {
     part: header.part,
     began: Clock.now(),
@@ -49,6 +48,7 @@ pub fn receive(
     round: database.state().open_round(id, header.part),
   }
 
+  _running = Running.add(id, upload_id, begun)
   var incoming = folder.begin(upload_id)
 
   // The beginning is saved on the side, so that a slow disk doesn't hold up the last byte.
@@ -60,6 +60,8 @@ pub fn receive(
       _ = tasks.sleep(forever)
     },
   )
+
+  Running.note_ending(id, upload_id, progress)
 
   // This has already happened, so a shutdown doesn't cancel saving it.
   tasks.uncanceled(patience, () => {

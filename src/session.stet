@@ -19,6 +19,7 @@ import ./protocol {
 import ./receiving
 import ./refusal { Refusal }
 import ./rulebook { Rulebook }
+import ./running { Running }
 import ./state { State, database }
 import ./uptime
 
@@ -86,11 +87,11 @@ fn answer(
   request = json.decode<Request>(line) catch _ { fail Refusal.bad_request }
   match request {
     :send(header) => :stored(receiving.receive(edit connection, folder, caller, header))
-    :show(name) => :status(status(court, access.visible_id(court, caller, name)))
+    :show(name) => :status(status(heart, court, access.visible_id(court, caller, name)))
     :fetch(name) => :document(find_document(folder, court, caller, name))
     :list(query) => :listing(database.state().list(access.listed_filer(court, caller), query))
-    :decide(order) => :status(decide(court, caller, order))
-    :return_part(order) => :status(return_part(court, caller, order))
+    :decide(order) => :status(decide(heart, court, caller, order))
+    :return_part(order) => :status(return_part(heart, court, caller, order))
     :vouch(reason) => :vouched(vouch(heart, court, caller, reason))
     :outages => :outages(outages(court))
     :ping => :pong
@@ -116,7 +117,7 @@ fn send_document(edit connection: listener.Connection, folder: Folder, document:
   }
 }
 
-fn decide(court: Court, caller: u32, order: Order) -> Status {
+fn decide(heart: Heart, court: Court, caller: u32, order: Order) -> Status {
   id: FilingId = (order.filing.filer else caller, order.filing.reference)
   decision = Decision { clerk: caller, at: Clock.now(), ruling: order.ruling, reason: order.reason }
   database.change(
@@ -127,10 +128,10 @@ fn decide(court: Court, caller: u32, order: Order) -> Status {
     fail Refusal.not_saved
   }
 
-  status(court, id)
+  status(heart, court, id)
 }
 
-fn return_part(court: Court, caller: u32, order: ReturnOrder) -> Status {
+fn return_part(heart: Heart, court: Court, caller: u32, order: ReturnOrder) -> Status {
   // The clerk only sees the filing once the return is saved.
   claim if succeeds { Database.change returned _ and Filing.return_part returned _ }
 
@@ -147,7 +148,7 @@ fn return_part(court: Court, caller: u32, order: ReturnOrder) -> Status {
     fail Refusal.not_saved
   }
 
-  status(court, id)
+  status(heart, court, id)
 }
 
 fn vouch(heart: Heart, court: Court, caller: u32, reason: Label) -> Vouched {
@@ -173,19 +174,24 @@ fn vouch(heart: Heart, court: Court, caller: u32, reason: Label) -> Vouched {
   Vouched { time_zone: court.time_zone(), vouch: saved }
 }
 
-fn status(court: Court, id: FilingId) -> Status {
+fn status(heart: Heart, court: Court, id: FilingId) -> Status {
   // Showing a filing saves nothing, so it can't change a mark.
   claim Database.change never called
 
   state = database.state()
   filing = state.filing(id)
-  record = state.uptime_record()
+
+  // A receipt follows a heartbeat, which ends any stall. This one isn't saved, as the disk may be
+  // full.
+  beat = heart.read_clocks()
+  record = state.uptime_record_after(beat)
   stage: Stage = if not filing.lacks_receipt() and filing.receipt() is some(receipt) {
     :receipted(receipt)
   } else if filing.has_work() {
     :processing
   } else {
-    :incomplete(assessment.assess(filing, court, record, Clock.now()))
+    supposed = filing.if_sent_now(Running.uploads_to(id), state.vouch_count(), beat.wall)
+    :incomplete(assessment.assess(supposed, court, record, beat.wall))
   }
 
   Status {

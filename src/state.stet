@@ -185,20 +185,20 @@ pub fn State.add_heartbeat(edit self, next: Heartbeat) {
     not was.has_upload_from(down)
   }
 
-  if @last_heartbeat is some(last) {
-    if next.is_older_than(last) { return }
-    if uptime.gap_between(last, next) is some(gap) {
-      @gaps.insert(@gaps.size(), @doubt_if_busy(gap))
-    }
-
-    if uptime.clock_step_between(last, next) is some(step) {
-      @clock_steps.insert(@clock_steps.size(), step)
-    }
-  } else {
-    @gaps.insert(@gaps.size(), uptime.gap_before(next))
-  }
-
+  if @last_heartbeat is some(last) and next.is_older_than(last) { return }
+  (new_gap, new_step) = @revealed_by(next)
+  if new_gap is some(gap) { @gaps.insert(@gaps.size(), gap) }
+  if new_step is some(step) { @clock_steps.insert(@clock_steps.size(), step) }
   @last_heartbeat = next
+}
+
+// Returns what a heartbeat shows to have happened since the last one that was saved.
+fn State.revealed_by(self, next: Heartbeat) -> (Gap?, ClockStep?) {
+  last = @last_heartbeat else return (uptime.gap_before(next), none)
+  (
+    uptime.gap_between(last, next).map(gap => @doubt_if_busy(gap)),
+    uptime.clock_step_between(last, next),
+  )
 }
 
 // An intake that took an upload after its heartbeats had stopped was only stalled, and nobody knows
@@ -211,7 +211,7 @@ fn State.doubt_if_busy(self, gap: Gap) -> Gap {
   }
 }
 
-// This reads every filing, so it's only for a start.
+// This reads every filing, so it's only for a run that hasn't saved a heartbeat yet.
 fn State.has_upload_from(self, span: Span) -> Bool {
   claim result == any (_, row) in @filings.entries() { row.has_upload_from(span) }
 
@@ -252,4 +252,13 @@ pub fn State.uptime_record(self) -> uptime.Record {
     clock_steps: @clock_steps.all().values(),
     vouches: @vouches.all().values(),
   }
+}
+
+// Returns the record as it would be if this heartbeat were saved.
+pub fn State.uptime_record_after(self, next: Heartbeat) -> uptime.Record {
+  var record = @uptime_record()
+  (new_gap, new_step) = @revealed_by(next)
+  if new_gap is some(gap) { record.gaps.push(gap) }
+  if new_step is some(step) { record.clock_steps.push(step) }
+  record
 }
