@@ -81,6 +81,16 @@ test "no fetched file takes another's place" {
   })
 }
 
+test "a part that's named like a hidden draft of another is fetched too" {
+  parts: List<(Label, Text)> = [(".v.af63eb4c86020609.saving~", "one"), ("v", "two")]
+  filed = if each(true, false) { copy parts } else { parts.reversed() }
+  with_intake(() => {
+    file_parts(filed)
+    expect intake("fetch mine --to out") == CommandResult { stdout: "{filed[0].0}\n{filed[1].0}\n" }
+    expect files_in("out") == [(".v.af63eb4c86020609.saving~", "one"), ("v", "two")]
+  })
+}
+
 test "a document that's missing or damaged is reported and left out, and the others are written" {
   damage: Text? = each(none, some(""), some(pdf + "x"), some(pdf.replace("denies", "admits")))
   with_intake(() => {
