@@ -14,6 +14,14 @@ pub data Outcome { written: List<Text> = [], problems: List<Text> = [] }
 
 // With no number, it fetches the latest receipt.
 pub fn fetch(socket: Path, filing: FilingName, number: Int?, to: Path) -> Outcome {
+  // It replaces no file, and only removes a draft that it has just made.
+  claim never uses files except [
+    files.read, file_details.make_folder, io.Folder.open_to_edit, io.Folder.stage_with,
+    io.Folder.rename_new, io.Folder.remove,
+  ]
+
+  claim before io.Folder.remove(_, removed, _) { last io.Folder.stage_with(at: removed) returned _ }
+
   receipt = find_receipt(client.show(socket, filing), number) else fail Refusal.no_such_receipt
   file_details.make_folder(to, 0o700)
   folder = io.Folder.open_to_edit(to)

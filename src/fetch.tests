@@ -1,4 +1,4 @@
-import server/scenarios { CommandResult, main_host, remove_file, wait, write_file }
+import server/scenarios { CommandResult, main_host, remove_file, set_disk_fault, wait, write_file }
 import ./filing { Label }
 import ./scene { begin_upload, digest, files_in, intake, pdf, reply_on, with_intake }
 
@@ -88,6 +88,41 @@ test "a part that's named like a hidden draft of another is fetched too" {
     file_parts(filed)
     expect intake("fetch mine --to out") == CommandResult { stdout: "{filed[0].0}\n{filed[1].0}\n" }
     expect files_in("out") == [(".v.af63eb4c86020609.saving~", "one"), ("v", "two")]
+  })
+}
+
+// Returns the names that a fetch has in its folder while it waits for a document.
+fn names_on_the_way() -> List<Text> {
+  set_disk_fault(:stalled("data/documents"))
+  reader = scenarios.start_command("-s socket fetch first --to spied")
+  wait(1s)
+  names = files_in("spied").map(file => copy file.0)
+  set_disk_fault(:ok)
+  expect reader.wait_for_exit(1m) == 0 and not names.is_empty()
+  names
+}
+
+test "whatever a filer learns of fetch's own names, each file that it prints is there" {
+  (name, is_first) = (each("v", ".v", "brief.pdf", "x".repeat(255)), each(true, false))
+  with_intake(() => {
+    write_file(name, "hello")
+    expect intake("file first --deadline answer {name}").exit_code == 0
+    var names = names_on_the_way()
+    names.insert(if is_first { 0 } else { names.size }, name)
+
+    file_parts(names.map(part => (Label.of(part) else panic("it's a name"), digest(part))))
+    expect intake("fetch mine --to out") == CommandResult { stdout: names.join("\n") + "\n" }
+    expect files_in("out") == names.map(part => (copy part, digest(part))).sorted()
+  })
+}
+
+test "on a disk that takes two names for one, the second is reported and left out" {
+  with_intake(() => {
+    file_parts([("brief", "one"), ("BRIEF", "two")])
+    main_host().edit_disk(disk => { disk.ignores_case = true })
+    result = intake("fetch mine --to out")
+    expect result.exit_code == 1 and result.stdout == "brief\n"
+    expect result.stderr.starts_with("error: BRIEF: ") and files_in("out") == [("brief", "one")]
   })
 }
 
