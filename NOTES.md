@@ -31,7 +31,8 @@
 10. If my filing was timely, and I replace each returned part within its period, I'm never marked
     late under the same rules.
 11. A return never alters an earlier receipt or arrival time, and is never lost.
-12. What I fetch is exactly what the receipt names, and nothing is written outside the folder.
+12. What I fetch is exactly what the receipt names, and nothing is written outside the folder. Each
+    file that `fetch` prints is there when it ends.
 13. I'm only told that my time has moved if it has, however any doubt about the outage is resolved.
 14. Showing a moved time changes no mark.
 15. Starting the intake never removes a file that it didn't make.
@@ -159,4 +160,5 @@
 - `fetch` makes only FOLDER itself, so the folder above has to exist. Only its user can read it.
 - A name can't be a file's if it has a slash, or is `.` or `..`. On a receipt that has such a name,
   neither can the SHA-256 of one of its documents, so that no file takes another's place.
-- A document that can't be fetched or written for any other reason is reported and left out too.
+- A document that can't be fetched or written for any other reason is reported and left out too. So is
+  one whose name the disk takes for an earlier file's, as where it ignores case.

@@ -16,8 +16,12 @@ pub data Outcome { written: List<Text> = [], problems: List<Text> = [] }
 pub fn fetch(socket: Path, filing: FilingName, number: Int?, to: Path) -> Outcome {
   // It replaces no file, and only removes a draft that it has just made.
   claim never uses files except [
-    files.read, file_details.make_folder, io.Folder.open_to_edit, io.Folder.stage_with,
-    io.Folder.rename_new, io.Folder.remove,
+    files.read,
+    file_details.make_folder,
+    io.Folder.open_to_edit,
+    io.Folder.stage_with,
+    io.Folder.rename_new,
+    io.Folder.remove,
   ]
 
   claim before io.Folder.remove(_, removed, _) { last io.Folder.stage_with(at: removed) returned _ }
@@ -58,9 +62,11 @@ fn file_name(line: ReceiptLine, lines: [ReceiptLine]) -> Text {
 
 fn can_name_a_file(name: Str) -> Bool { not name.contains("/") and name != "." and name != ".." }
 
-// The file only appears once all of it has come, and has matched its digest.
+// The file only appears once all of it has come, and has matched its digest. A filer chooses the
+// other names in the folder, so its draft has one that they can't guess.
 fn save(socket: Path, document: DocumentName, folder: io.Folder, name: Str) {
-  folder.save_with(name, add => {
+  draft: Text = ".{codec.hex(Random.bytes(16))}.draft"
+  folder.stage_with(name, at: draft, fill: add => {
     var hash = Sha256.new()
     client.fetch(socket, document, chunk => {
       hash.add(chunk)
@@ -71,6 +77,11 @@ fn save(socket: Path, document: DocumentName, folder: io.Folder, name: Str) {
       fail error.other("the intake's copy is damaged, and doesn't match its SHA-256")
     }
   })
+
+  folder.rename_new(draft, name) catch e {
+    folder.remove(draft)
+    fail e
+  }
 }
 
 // Two different documents are never given one name.

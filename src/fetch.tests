@@ -105,14 +105,14 @@ fn names_on_the_way() -> List<Text> {
 test "whatever a filer learns of fetch's own names, each file that it prints is there" {
   (name, is_first) = (each("v", ".v", "brief.pdf", "x".repeat(255)), each(true, false))
   with_intake(() => {
-    write_file(name, "hello")
+    write_file(name, pdf)
     expect intake("file first --deadline answer {name}").exit_code == 0
     var names = names_on_the_way()
     names.insert(if is_first { 0 } else { names.size }, name)
 
-    file_parts(names.map(part => (Label.of(part) else panic("it's a name"), digest(part))))
+    file_parts(names.map(part => (Label.of(part) else panic("it's a name"), pdf + part)))
     expect intake("fetch mine --to out") == CommandResult { stdout: names.join("\n") + "\n" }
-    expect files_in("out") == names.map(part => (copy part, digest(part))).sorted()
+    expect files_in("out") == names.map(part => (copy part, pdf + part)).sorted()
   })
 }
 
