@@ -145,6 +145,26 @@ test "so is a returned part" {
   })
 }
 
+test "a defective file that surely came late brings no later due time" {
+  set_time_limit(120s)
+  (has_outage, sent, brief_due, outlook) = each(
+    (false, "03T12:00", unmoved("03"), "late"),
+    (false, "03T00:00", unmoved("06"), "needs a clerk's decision"),
+    (true, "03T12:00", unmoved("06"), "timely"),
+    (true, "04T12:00", moved("04", from: "03"), "late"),
+  )
+  with_clerk(() => {
+    skip_to("02T12:00")
+    expect intake("file mine --deadline answer lacking/brief.pdf photo.pdf").exit_code == 1
+    if has_outage { outage_on("02") } else { stay_up_late("02") }
+    if sent == "04T12:00" { stay_up_late("03") }
+    if sent == "03T00:00" { stay_up_until(sent) } else { skip_to(sent) }
+    wait(30s)
+    expect file("").stdout.contains("\nIf completed now: {outlook} (")
+    expect due_lines()[0] == "  brief.pdf: defective (the file is empty), due {brief_due}"
+  })
+}
+
 test "a receipt keeps the due time that it was issued with" {
   (filed, due) = each(("02T12:00", unmoved("03")), ("03T12:00", moved("04", from: "03")))
   with_clerk(() => {
