@@ -203,10 +203,23 @@ pub spec fn Evidence.is_sure_end(self, part: Label, time: Moment) -> Bool {
   if @is_sure_cutoff(@last_day(part), time) { return true }
   if returned is some(made) and @is_sure_end_of_period(made.at, time) { return true }
   (original, found) = @filing.first_defective(slot) else return false
-  @is_sure_end_of_period(found, time)
-    and (returned is none or any deadline: Moment {
-      @is_sure_cutoff(@last_day(part), deadline) and original.at + @error <= deadline
-    })
+  if not @is_sure_end_of_period(found, time) { return false }
+  if returned is none { return @may_hold_place(slot) or not @is_coherent() }
+  any deadline: Moment {
+    @is_sure_cutoff(@last_day(part), deadline) and original.at + @error <= deadline
+  }
+}
+
+// The slot's first defective file may have been in time, after any fault, wait or outage.
+pub spec fn Evidence.may_hold_place(self, slot: Slot) -> Bool {
+  (original, _) = @filing.first_defective(slot) else return false
+  deadline = @court.deadline(@last_day(slot.part), original.at)
+  any arrived: Moment {
+    @allows_arrival(slot, original.at, arrived, is_defective: true) and any outages: List<Span> {
+      @allows_outages(outages)
+        and timeliness.meets(arrived - @court.longest_wait(), deadline, outages, @court.outage_rule())
+    }
+  }
 }
 
 pub spec fn Evidence.is_sure_end_of_period(self, start: Moment, time: Moment) -> Bool {

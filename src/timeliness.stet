@@ -77,7 +77,7 @@ fn meets_period(version: Version, outages: [Span], rule: OutageRule) -> Bool {
   version.period is some(period) and meets(version.arrived, period, outages, rule)
 }
 
-fn meets(arrived: Moment, deadline: Deadline, outages: [Span], rule: OutageRule) -> Bool {
+pub fn meets(arrived: Moment, deadline: Deadline, outages: [Span], rule: OutageRule) -> Bool {
   deadline.all(cutoff => arrived <= cutoff or is_excused(cutoff, outages, rule))
 }
 

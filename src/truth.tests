@@ -72,15 +72,24 @@ fn Truth.met_every_period(self) -> Bool {
 
 fn Truth.end_of_period(self, start: Int) -> Int { @extended((start.floor_div(day) + 2) * day) }
 
-// Returns the filing's due time, and then each part's.
-fn Truth.due_times(self) -> List<Moment> {
+// For each part, whether it's still on a first defective file that came late.
+fn Truth.late_originals(self) -> List<Bool> {
+  @parts.map(part => {
+    part.files is [file] and file.original is some(original) and original.sent > @extended(part.due)
+  })
+}
+
+// Returns the filing's due time, and then each part's. A late original brings no period.
+fn Truth.due_times(self, late_originals: [Bool]) -> List<Moment> {
   var times: List<Moment> = [moment(@extended(0))]
-  for part in @parts {
+  for i, part in @parts {
     file = part.files.last() else panic("each part has a file")
     deadline = @extended(part.due)
     var ends: List<Int> = [deadline]
     if file.returned is some(at) { ends.push(@end_of_period(at)) }
-    if file.original is some(original) and (file.returned is none or original.sent <= deadline) {
+    if file.original is some(original)
+        and not late_originals[i]
+        and (file.returned is none or original.sent <= deadline) {
       ends.push(@end_of_period(original.found))
     }
 
@@ -310,8 +319,9 @@ test "a timely filing whose returned parts are replaced within their periods is 
 
 // ## Due times
 
-// `unmoved` is the true time had there been no outage. The last two are what the intake shows.
-data DueTime { truth: Moment, unmoved: Moment, shown: Moment?, moved_to: Moment? }
+// `unmoved` is the true time before any outage has moved it. `granted` is the one that there would
+// be if a late original still brought a period. The last two are what the intake shows.
+data DueTime { truth: Moment, unmoved: Moment, granted: Moment, shown: Moment?, moved_to: Moment? }
 
 fn World.due_times(self, rulebook: court.Court) -> List<DueTime> {
   outlook = assessment.assess(@filing, rulebook, @record, moment(10 * day))
@@ -321,10 +331,17 @@ fn World.due_times(self, rulebook: court.Court) -> List<DueTime> {
     shown.push((assessment.send_by(@filing, part, rulebook), moved))
   }
 
-  truth = @truth.due_times()
-  unmoved = Truth { parts: @truth.parts }.due_times()
+  truth = @truth.due_times(@truth.late_originals())
+  unmoved = Truth { parts: @truth.parts }.due_times(@truth.late_originals())
+  granted = @truth.due_times([false, false])
   List.filled_by(shown.size, i => {
-    DueTime { truth: truth[i], unmoved: unmoved[i], shown: shown[i].0, moved_to: shown[i].1 }
+    DueTime {
+      truth: truth[i],
+      unmoved: unmoved[i],
+      granted: granted[i],
+      shown: shown[i].0,
+      moved_to: shown[i].1,
+    }
   })
 }
 
@@ -353,7 +370,26 @@ test "whatever was hidden from the intake, the filer really has until a moved ti
   (has_faults, longest_wait) = each((true, 0), (false, 4), (true, 4))
   for due in due_times(has_faults, longest_wait, has_returns: each(false, true)) {
     if due.moved_to is some(moved) {
-      expect due.shown is some(shown) and shown < moved <= due.truth
+      expect due.shown is some(shown) and shown < moved <= due.granted
     }
   }
+}
+
+test "whatever was hidden from the intake, a period is only left out if it can't help" {
+  (has_faults, longest_wait) = each((true, 0), (false, 4), (true, 4))
+  rulebook = court_allowing(longest_wait)
+  var left_out = 0
+  for seed in 0..4000 {
+    world = make_world(seed, has_faults, longest_wait)
+    for i, due in world.due_times(rulebook)[1..] {
+      part = world.truth.parts[i]
+      if part.files[0].original is not none and due.shown == moment(part.due) {
+        expect world.truth.late_originals()[i]
+        expect (due.moved_to else moment(part.due)) <= due.truth
+        left_out += 1
+      }
+    }
+  }
+
+  expect left_out > 100
 }
