@@ -4,8 +4,6 @@
 
 - Should a receipt's `Due:` line follow an outage that's recorded after the receipt? It doesn't, since
   a receipt never changes. Receipts from earlier versions keep their unmoved line too.
-- Should a part whose first defective file came late be shown as due when its correction period ends?
-  It is, and an outage moves that time, though no correction can make the part timely.
 - Is it enough to know the intake's unfinished uploads by their names? An earlier version's may not be
   on record, so a plain file in incoming/ that's named with just 32 lower-case hex digits is taken for
   one, whoever made it. README.md reserves those names.
@@ -123,13 +121,15 @@
 
 ### Due times
 
-- A due time that an outage has moved reads `NEW (moved by an outage from OLD)`. OLD is the time that
-  would be shown with no outage, however many days it has moved.
+- A due time that an outage has moved reads `NEW (moved by an outage from OLD)`. OLD is that time
+  before any outage moved it, however many days it has moved.
 - Only sure downtime moves it, and as soon as the intake is back. The threshold, the window, vouches and
   doubt about the clock count as they do for a timely mark, so new doubt can take a shown move away.
 - A part is due at the latest of its deadline, the end of a return's period and the end of the period
   for a defect. Each is moved first. For a returned part, the period for a defect only counts if the
-  defective file came since the return, and by the moved deadline.
+  defective file came since the return, and by the moved deadline. For any other, it counts unless the
+  first defective file surely came late, allowing for waits, faults, the clock and any possible outage.
+  An upload that the intake lost may have been of that file.
 - If the clock leaves a period's last day in doubt, it's moved from the earliest day that it could be.
   A defective replacement that may have missed the moved deadline brings no move. No time is shown as
   earlier than OLD.

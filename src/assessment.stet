@@ -147,16 +147,17 @@ fn moved_due(filing: Filing, court: Court, main_day: Date, record: uptime.Record
 }
 
 // Returns when a part is due, before any outage has moved that.
-pub fn send_by(filing: Filing, part: Label, court: Court) -> Moment? {
+pub fn send_by(filing: Filing, part: Label, court: Court, record: uptime.Record) -> Moment? {
   main_day = try court.last_day_for_main(filing.cover.deadline)
-  part_due(filing, part, court, main_day, SureDowntime { outages: [], doubt: 0s })
+  holds_place = may_hold_place(filing, filing.current_slot(part), court, main_day, record)
+  part_due(filing, part, court, main_day, SureDowntime { outages: [], doubt: 0s }, holds_place)
 }
 
 // Returns none unless an outage has surely moved that time.
 pub fn moved_send_by(filing: Filing, part: Label, court: Court, record: uptime.Record) -> Moment? {
   // A moved time is later than the old one, and the filer has until then whatever the downtime was.
   claim if result is some(moved) {
-    send_by(filing, part, court) is some(unmoved)
+    send_by(filing, part, court, record) is some(unmoved)
       and unmoved < moved
       and court.last_day_for_main(filing.cover.deadline) is some(main_day)
       and evidence.for_due_times(filing, court, main_day, record).is_sure_end(part, moved)
@@ -164,8 +165,55 @@ pub fn moved_send_by(filing: Filing, part: Label, court: Court, record: uptime.R
 
   main_day = try court.last_day_for_main(filing.cover.deadline)
   sure = sure_downtime(filing, court, main_day, record)
-  moved = part_due(filing, part, court, main_day, sure)
-  if moved > try send_by(filing, part, court) { moved } else { none }
+  holds_place = may_hold_place(filing, filing.current_slot(part), court, main_day, record)
+  moved = part_due(filing, part, court, main_day, sure, holds_place)
+  if moved > try send_by(filing, part, court, record) { moved } else { none }
+}
+
+// Whether the slot has a first defective file that may have been in time.
+fn may_hold_place(
+  filing: Filing,
+  slot: Slot,
+  court: Court,
+  main_day: Date,
+  record: uptime.Record,
+) -> Bool {
+  spec known = evidence.for_due_times(filing, court, main_day, record)
+  claim if known.may_hold_place(slot) { result }
+  claim if result and known.is_coherent() { known.may_hold_place(slot) }
+
+  (original, _) = filing.first_defective(slot) else return false
+  due = court.cutoff(main_day)
+  counted = what_counts(filing, due, record)
+  doubt = clock_doubt(filing, due, counted.clock_steps)
+  deadline = court.deadline(last_day_for(filing, slot.part, court, main_day), original.at)
+
+  // An upload that was lost may have been of the same file.
+  chance = min(
+    earliest_chance(filing, slot, counted.gaps, original.at, of_defective: true),
+    earliest_chance(filing, slot, counted.gaps, original.at, of_defective: false),
+  )
+
+  earliest = chance - doubt - court.longest_wait()
+  outages = counted.gaps.map(gap => longest(gap, doubt))
+  prove known.gaps == counted.gaps and known.error == doubt
+  prove if known.is_coherent() { known.allows_outages(outages) }
+  prove every truth: List<Span> {
+    if known.allows_outages(truth) { timeliness.covers(outages, truth) }
+  }
+
+  prove every moment: Moment {
+    (chance <= moment) == known.may_have_come_by(slot, original.at, moment)
+  }
+
+  is_met = timeliness.meets(earliest, deadline, outages, court.outage_rule())
+  prove every arrived: Moment {
+    if earliest <= arrived and known.may_meet(arrived, deadline) { is_met }
+  }
+
+  prove if is_met and known.is_coherent() { known.may_meet(earliest, deadline) }
+  prove known.may_have_come_by(slot, original.at, chance)
+  is_met
 }
 
 // Returns the part's deadline, or the end of a correction period if that's later.
@@ -175,9 +223,14 @@ fn part_due(
   court: Court,
   main_day: Date,
   sure: SureDowntime,
+  holds_place: Bool,
 ) -> Moment {
   claim every known: Evidence {
-    if sure.is_least_in(known) and identical(known, Evidence { ..known, filing, court, main_day }) {
+    if sure.is_least_in(known)
+        and identical(known, Evidence { ..known, filing, court, main_day })
+        and (not holds_place
+          or not known.is_coherent()
+          or known.may_hold_place(filing.current_slot(part))) {
       known.is_sure_end(part, result)
     }
   }
@@ -190,9 +243,9 @@ fn part_due(
     last = max(last, end_of_period(court, made.at, sure) else due)
   }
 
-  // A defective replacement only holds the part's place if it came by the deadline.
+  // A defective replacement only brings a period if it surely came by the deadline.
   if filing.first_defective(slot) is some((original, found))
-      and (returned is none or original.at + sure.doubt <= due) {
+      and if returned is none { holds_place } else { original.at + sure.doubt <= due } {
     last = max(last, end_of_period(court, found, sure) else due)
   }
 

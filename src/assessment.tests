@@ -80,7 +80,7 @@ test "the correction period runs from the first defect's finding, and only once"
   deliver(edit filing, "brief", "still broken", due() + 40h)
   fail_checks(edit filing, "brief", "still broken", due() + 40h)
   expect ground(filing) == expected
-  expect send_by(filing, "brief", court.parse(example))
+  expect send_by(filing, "brief", court.parse(example), Record {})
     == due() + if found < 0s { 48h } else { 72h }
   expect ground(filing, rules: example.replace(`"correction_days": 2`, `"correction_days": 0`))
     == :missed
@@ -349,9 +349,9 @@ test "a part that's returned early can be replaced or corrected as if it were ne
   for part in ["brief", "exhibit"] { accept(edit filing, part, -500h) }
   expect issue(edit filing)
   send_back(edit filing, "brief", due() - 499h)
-  expect send_by(filing, "brief", court.parse(example)) == due()
+  expect send_by(filing, "brief", court.parse(example), Record {}) == due()
   send_defective(edit filing, "brief", "broken", due() + arrived)
-  expect send_by(filing, "brief", court.parse(example))
+  expect send_by(filing, "brief", court.parse(example), Record {})
     == due() + if arrived > 0s { 0s } else { 72h }
   send_sound(edit filing, "brief", "signed", due() + 60h)
   expect ground(filing) == expected
@@ -361,7 +361,7 @@ test "neither a defective file nor the returned one holds a place beyond the ret
   var filing = with_brief_out()
   send_defective(edit filing, "brief", "broken", due() + 60h)
   deliver(edit filing, "brief", "sound brief", due() + 61h)
-  expect send_by(filing, "brief", court.parse(example)) == due() + 72h
+  expect send_by(filing, "brief", court.parse(example), Record {}) == due() + 72h
   expect ground(filing) == :missed
   send_sound(edit filing, "brief", "signed", due() + 73h)
   expect ground(filing) == :missed
@@ -475,6 +475,28 @@ test "a part's deadline and its period are each moved, and the later one is show
   expect brief_moved_to(early, outages_before([0s])) == 24h
 }
 
+test "a first defective file brings a period unless it surely came late" {
+  (latest, record) = each(
+    (60s, Record {}),
+    (6m, clock_set_by(5m)),
+    (90s, stall(-2s, 20s)),
+    (24h + 60s, stall(-1h, -50m)),
+  )
+  for (arrived, has_period) in [(latest, true), (latest + 1s, false)] {
+    var filing = brief_with_exhibit()
+    send_defective(edit filing, "brief", "broken", due() + arrived)
+    expect (send_by(filing, "brief", court.parse(example), record) != due()) == has_period
+    expect brief_moved_to(filing, record) is none
+  }
+}
+
+test "so does a late one that may have been sent in time, and lost" {
+  var filing = brief_with_exhibit()
+  add_upload(edit filing, Upload { part: "brief", began: due() - 5s, progress: :under_way })
+  send_defective(edit filing, "brief", "broken", due() + 12h)
+  expect send_by(filing, "brief", court.parse(example), Record {}) == due() + 72h
+}
+
 test "a defective replacement holds a place if it surely came by the moved deadline" {
   (arrived, clock_error, expected) =
     each((24h, 0s, 144h), (24h + 1us, 0s, 24h), (24h - 1m, 1m, 144h), (24h - 59s, 1m, 24h))
@@ -484,7 +506,7 @@ test "a defective replacement holds a place if it surely came by the moved deadl
   deliver(edit filing, "brief", "broken", due() + arrived)
   fail_checks(edit filing, "brief", "broken", due() + 30h)
   record = Record { ..clock_set_by(clock_error), gaps: crash(-1h, 0s).gaps }
-  expect send_by(filing, "brief", court.parse(example)) == due()
+  expect send_by(filing, "brief", court.parse(example), Record {}) == due()
   expect brief_moved_to(filing, record) == expected
 }
 

@@ -214,11 +214,24 @@ pub spec fn Evidence.is_sure_end(self, part: Label, time: Moment) -> Bool {
 pub spec fn Evidence.may_hold_place(self, slot: Slot) -> Bool {
   (original, _) = @filing.first_defective(slot) else return false
   deadline = @court.deadline(@last_day(slot.part), original.at)
-  any arrived: Moment {
-    @allows_arrival(slot, original.at, arrived, is_defective: true) and any outages: List<Span> {
-      @allows_outages(outages)
-        and timeliness.meets(arrived - @court.longest_wait(), deadline, outages, @court.outage_rule())
-    }
+  any chance: Moment {
+    @may_have_come_by(slot, original.at, chance)
+      and @may_meet(chance - @error - @court.longest_wait(), deadline)
+  }
+}
+
+// An upload that was lost may have been of the file that came at `saved`.
+pub spec fn Evidence.may_have_come_by(self, slot: Slot, saved: Moment, moment: Moment) -> Bool {
+  opaque
+  saved <= moment
+    or had_chance(@filing, slot, true, @gaps, moment)
+    or had_chance(@filing, slot, false, @gaps, moment)
+}
+
+pub spec fn Evidence.may_meet(self, arrived: Moment, deadline: Deadline) -> Bool {
+  opaque
+  any outages: List<Span> {
+    @allows_outages(outages) and timeliness.meets(arrived, deadline, outages, @court.outage_rule())
   }
 }
 

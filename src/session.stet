@@ -212,7 +212,7 @@ fn part_status(filing: Filing, name: Label, court: Court, record: uptime.Record)
   PartStatus {
     name,
     standing,
-    send_by: assessment.send_by(filing, name, court),
+    send_by: assessment.send_by(filing, name, court, record),
     moved_to: if is_due { assessment.moved_send_by(filing, name, court, record) } else { none },
   }
 }

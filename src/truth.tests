@@ -328,7 +328,7 @@ fn World.due_times(self, rulebook: court.Court) -> List<DueTime> {
   var shown: List<(Moment?, Moment?)> = [(outlook.due, outlook.moved_to)]
   for part in @filing.cover.parts {
     moved = assessment.moved_send_by(@filing, part, rulebook, @record)
-    shown.push((assessment.send_by(@filing, part, rulebook), moved))
+    shown.push((assessment.send_by(@filing, part, rulebook, @record), moved))
   }
 
   truth = @truth.due_times(@truth.late_originals())
