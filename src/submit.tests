@@ -22,6 +22,15 @@ test "a package is sent a part at a time, as the files become ready" {
   })
 }
 
+test "a folder is reported as one, and the other parts are sent" {
+  with_intake(() => {
+    for path in ["brief", "drafts/old", "photo"] { write_file(path, "hello") }
+    result = intake("file mine --deadline answer brief drafts photo")
+    expect result.exit_code == 1 and result.stderr == "error: drafts: it's a folder\n"
+    expect status().parts.map(part => part.standing) is [:accepted(_), :missing, :accepted(_)]
+  })
+}
+
 test "a part that's accepted isn't replaced, and a reference isn't reused" {
   with_intake(() => {
     write_file("brief", "hello")
