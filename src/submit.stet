@@ -89,7 +89,9 @@ fn offer(
   earlier: Status?,
 ) -> Digest {
   file = io.open(path)
-  if file.stat().kind is not :file { fail file.error(:not_file) }
+  kind = file.stat().kind
+  if kind is :folder { fail error.other("it's a folder") }
+  if kind is not :file { fail file.error(:not_file) }
   standing = earlier?.parts.first_where(each => each.name == part)?.standing else Standing.missing
   if standing is :returned(arrival)
       | :checking(arrival)
