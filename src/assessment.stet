@@ -196,6 +196,8 @@ fn may_hold_place(
 
   earliest = chance - doubt - court.longest_wait()
   outages = counted.gaps.map(gap => longest(gap, doubt))
+
+  // No history has the file come earlier or an outage last longer, and one has it just so.
   prove known.gaps == counted.gaps and known.error == doubt
   prove if known.is_coherent() { known.allows_outages(outages) }
   prove every truth: List<Span> {
