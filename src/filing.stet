@@ -550,7 +550,7 @@ pub fn Filing.standing_in(self, slot: Slot) -> Standing {
   arrivals = @arrivals(slot)
   accepted = arrivals.first_where(arrival => @is_sound(slot, arrival.sha256))
   for arrival in arrivals {
-    if @is_sound(slot, arrival.sha256) { return :accepted(arrival) }
+    if accepted == arrival { return :accepted(arrival) }
     if @stored.has((slot.round, arrival.sha256))
         and @finding(slot, arrival) is none
         and not (accepted is some(kept) and @came_after(kept, slot.round, arrival.sha256)) {
