@@ -15,6 +15,7 @@ fn long_pdf(line: Str, count: Size = 400_000) -> Text { "%PDF-1.7\n{line.repeat(
 fn file_changing(exhibit: Str, received: Size, change: fn()) -> CommandResult {
   write_file("brief.pdf", pdf)
   write_file("exhibit.pdf", exhibit)
+  wait(1s)  // A second write within one tick of the disk's clock wouldn't alter the file's time.
   filer = start_command("-s socket {file_both}")
   while scene.incoming_sizes().all(size => size < received) and filer.exit_code() is none {
     wait(1ms)
