@@ -11,15 +11,16 @@ const changed: Str = "error: exhibit.pdf: it changed while it was being sent\n"
 // With the usual count, that's much more than a socket holds.
 fn long_pdf(line: Str, count: Size = 400_000) -> Text { "%PDF-1.7\n{line.repeat(count)}%%EOF\n" }
 
-// Files both parts, and calls `change` once the intake has this much of the exhibit.
+// Returns none unless the intake is receiving it.
+fn exhibit_so_far() -> Int? { scene.incoming_sizes().first_where(size => size != pdf.size) }
+
+// Files both parts, and calls `change` once the intake has at least this much of the exhibit.
 fn file_changing(exhibit: Str, received: Size, change: fn()) -> CommandResult {
   write_file("brief.pdf", pdf)
   write_file("exhibit.pdf", exhibit)
   wait(1s)  // A second write within one tick of the disk's clock wouldn't alter the file's time.
   filer = start_command("-s socket {file_both}")
-  while scene.incoming_sizes().all(size => size < received) and filer.exit_code() is none {
-    wait(1ms)
-  }
+  while (exhibit_so_far() else 0) < received and filer.exit_code() is none { wait(1ms) }
 
   change()
   exit_code = filer.wait_for_exit(1m) else panic("it ends")
@@ -71,12 +72,17 @@ test "however and whenever a file changes, only the whole of one version arrives
   exhibit = long_pdf("page\n", lines)
   received = max(exhibit.size * progress / 100, 1)
   with_intake(() => {
-    result = file_changing(exhibit, received, () => apply(change, exhibit.size))
+    var still_to_come = 0
+    result = file_changing(exhibit, received, () => {
+      still_to_come = exhibit.size - (exhibit_so_far() else exhibit.size)
+      apply(change, exhibit.size)
+    })
+
     if status().parts[1].standing is :missing {
       expect result.exit_code == 1 and result.stderr == changed
     } else {
       expect result.exit_code == 0 and receipt().lines[1].arrival.sha256 == digest(exhibit)
-      expect exhibit.size - received < 500_000
+      expect still_to_come <= 128 << 10  // The socket and the intake's buffer hold that much.
     }
   })
 }
