@@ -4,7 +4,7 @@
 
 1. Once my part's arrival time is saved, nothing changes it: not a slow check, a restart, a second
    upload, a correction or a return, whatever the clock does. No later upload displaces an accepted
-   file that no clerk returned.
+   file that no clerk returned, except after the damage to a shared file that README.md describes.
 2. I get no receipt until every part that I listed is safely on disk and has passed its checks.
 3. Whatever the intake has confirmed, it still has after a crash or a power cut. A receipt, a return
    or a vouch is never lost or altered, even by an upgrade. Stores and rules files that an earlier
@@ -28,8 +28,8 @@
 
 ### Uploads
 
-- A filing's deadline and list of parts are fixed by its first upload. A part is named after its file.
-  A listed file that can't be read is reported, and the others are still sent.
+- A part is named after its file. A listed file that can't be read is reported, and the others are
+  still sent.
 - A part has arrived when the intake has read its last byte. An upload that breaks off, or is silent
   for a minute, doesn't count and has to be sent from its start. It's noted on the filing.
 - A file is watched for changes until its last byte is sent, including any wait to be let in. If
@@ -59,8 +59,6 @@
   with, and not from the machine's.
 - A deadline that an outage has moved moves again if the new day has such an outage too. Outages move
   the end of a correction period in the same way. Extra days for exhibits count from the original day.
-- A part has one correction period for its defects, which runs from when its first defective file was
-  found to be so.
 - `busy_seconds` applies to each time at which any file arrived, or might have but for a fault, on top
   of any doubt about the clock. It changes no saved time.
 - "If completed now" is the mark that the receipt would have if any stall ended now, any running upload
@@ -82,14 +80,12 @@
   overlaps a gap, or that began within a minute after a stall, and also as early as any such gap
   began. That can send a late filing to a clerk, and never makes it timely. So a filer who begins an
   upload in time, and keeps it open until the next stall or restart, gets a clerk and not a late mark.
-- A filer who couldn't connect during a short crash may be late. So may one whose upload the intake
-  couldn't put on record for 30 s, as on a full disk. A court that excuses any downtime can set
-  `down_seconds` to 1.
+- A filer may be late if the intake couldn't put their upload on record for 30 s, as on a full disk. A
+  court that excuses any downtime can set `down_seconds` to 1.
 - If the clock is set by more than 1 s, times may be off by that much either way. That applies to
   each receipt that's still to come, unless its filing both began and fell due more than a day after
   the later of the clock's two readings. It includes when a defect was found or a part was returned,
-  so the last day of a correction period can be in doubt too. A clock that jumps forward across a
-  reboot is believed.
+  so the last day of a correction period can be in doubt too.
 - A vouch covers a filing by whether it was saved before the first upload began, whatever the clock
   read, and by when the main document falls due. It sets aside sure downtime as well as doubt, and it
   still counts once its author has stopped being a clerk.
