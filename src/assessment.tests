@@ -1,5 +1,5 @@
 import ./filing { Decision }
-import ./samples {
+import ./helpers/samples {
   add_upload, arrive, brief_with_exhibit, deliver, fail_checks, issue, pass_checks, send_back,
   send_defective, send_sound,
 }

@@ -1,7 +1,7 @@
 // Stories in which a file changes while it's being sent.
 import io
 import server/scenarios { CommandResult, main_host, start_command, wait, write_file }
-import ./scene { digest, intake, pdf, receipt, status, with_intake }
+import ./helpers/scene { digest, intake, pdf, receipt, status, with_intake }
 
 with scenarios
 

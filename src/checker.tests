@@ -1,7 +1,7 @@
 import codec
 import sha256
 import server/scenarios { main_host, remove_file, set_disk_fault, wait, write_file }
-import ./scene {
+import ./helpers/scene {
   begin_upload, intake, pdf, reply_on, restart_after, second, status, truncated_pdf, with_intake,
 }
 

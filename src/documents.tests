@@ -3,7 +3,7 @@ import file_details
 import io
 import server/scenarios { main_host, read_file, wait, write_file }
 import ./main
-import ./scene { begin_upload, crash_for, files_in, intake }
+import ./helpers/scene { begin_upload, crash_for, files_in, intake }
 
 with scenarios
 

@@ -3,7 +3,7 @@
 import tasks
 import server/scenarios { main_host, read_file, wait, write_file }
 import ./filing { Arrival, Upload }
-import ./scene { intake, pdf, receipt, restart_after, status, truncated_pdf, with_intake }
+import ./helpers/scene { intake, pdf, receipt, restart_after, status, truncated_pdf, with_intake }
 
 with scenarios
 

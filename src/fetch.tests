@@ -1,6 +1,6 @@
 import server/scenarios { CommandResult, main_host, remove_file, set_disk_fault, wait, write_file }
 import ./filing { Label }
-import ./scene { begin_upload, digest, files_in, intake, pdf, reply_on, with_intake }
+import ./helpers/scene { begin_upload, digest, files_in, intake, pdf, reply_on, with_intake }
 
 with scenarios
 

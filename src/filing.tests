@@ -1,4 +1,4 @@
-import ./samples {
+import ./helpers/samples {
   add_upload, fail_checks, pass_checks, arrival, arrive, brief_with_exhibit, deliver, issue,
   send_back, send_defective, send_sound,
 }

@@ -1,6 +1,6 @@
 import io
 import server/scenarios { main_host, move_clock, set_disk_fault, wait, write_file }
-import ./scene { begin_upload, crash_for, intake, restart_after, with_intake }
+import ./helpers/scene { begin_upload, crash_for, intake, restart_after, with_intake }
 
 with scenarios
 

@@ -1,7 +1,7 @@
 // Whole stories, from the first upload to the mark.
 import tasks
 import server/scenarios { main_host, move_clock, wait, write_file }
-import ./scene {
+import ./helpers/scene {
   begin_upload, crash_for, intake, pdf, receipt, restart_after, second, truncated_pdf, with_intake,
 }
 import ./timeliness { Ground }

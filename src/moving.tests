@@ -1,7 +1,7 @@
 // Stories in which an outage moves a due time.
 import server/scenarios { main_host, wait, write_file }
-import ./march { file, rules, send_back, skip_to, stay_up_late, stay_up_until, with_clerk }
-import ./scene { crash_for, intake, pdf }
+import ./helpers/days { file, rules, send_back, skip_to, stay_up_late, stay_up_until, with_clerk }
+import ./helpers/scene { crash_for, intake, pdf }
 
 with scenarios
 

@@ -4,7 +4,7 @@
 // that was set back could reorder a part's files.
 import server/scenarios { main_host, move_clock, wait, write_file }
 import ./main
-import ./scene { intake }
+import ./helpers/scene { intake }
 
 with scenarios
 

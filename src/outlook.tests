@@ -2,8 +2,8 @@
 import net
 import random
 import server/scenarios { main_host, move_clock, set_disk_fault, start_command, wait, write_file }
-import ./march { skip_to, stay_up_until, with_clerk }
-import ./scene { intake, pdf, receipt, with_intake }
+import ./helpers/days { skip_to, stay_up_until, with_clerk }
+import ./helpers/scene { intake, pdf, receipt, with_intake }
 
 with scenarios
 
@@ -48,7 +48,7 @@ test "a short stall over the cutoff may hold a file up for a minute after it" {
     set_disk_fault(:ok)
     wait(5s)
     expect outlook() == clerk
-    expect march.file(pdf).exit_code == 0 and receipt().assessment.ground.mark == :needs_clerk
+    expect days.file(pdf).exit_code == 0 and receipt().assessment.ground.mark == :needs_clerk
   })
 }
 

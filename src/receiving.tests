@@ -1,5 +1,5 @@
 import server/scenarios { main_host, read_file, set_disk_fault, wait }
-import ./scene {
+import ./helpers/scene {
   begin_upload, connect_and_send, crash_for, reply_on, restart_after, second, status, with_intake,
 }
 

@@ -1,10 +1,10 @@
 // Stories in which a clerk returns a part.
 import net
 import server/scenarios { CommandResult, main_host, move_clock, set_disk_fault, wait, write_file }
-import ./march {
+import ./helpers/days {
   file, photo, rules, send_back, signed, skip_to, stay_up_late, stay_up_until, with_clerk,
 }
-import ./scene { begin_upload, crash_for, digest, files_in, intake, pdf, receipt, reply_on }
+import ./helpers/scene { begin_upload, crash_for, digest, files_in, intake, pdf, receipt, reply_on }
 
 with scenarios
 

@@ -1,5 +1,5 @@
 import server/scenarios { wait, write_file }
-import ./scene { intake, rules, with_intake }
+import ./helpers/scene { intake, rules, with_intake }
 
 with scenarios
 

@@ -5,7 +5,7 @@ import sockets { Credentials, Sockets }
 import tasks
 import server/scenarios { CommandResult, start_command, wait, write_file }
 import ./main
-import ./scene { begin_upload, intake, receipt, reply_on }
+import ./helpers/scene { begin_upload, intake, receipt, reply_on }
 
 shared port Login = Seat { user, switch_to }
 

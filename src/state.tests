@@ -1,6 +1,6 @@
 import ./access
 import ./court
-import ./samples
+import ./helpers/samples
 import ./timeliness { Assessment }
 import ./uptime { Run }
 

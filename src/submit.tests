@@ -1,5 +1,5 @@
 import server/scenarios { CommandResult, main_host, wait, write_file }
-import ./scene { intake, second, status, with_intake }
+import ./helpers/scene { intake, second, status, with_intake }
 
 with scenarios
 

@@ -5,7 +5,7 @@ import random { Rng }
 import ./assessment
 import ./court
 import ./filing { Filing, Upload }
-import ./samples {
+import ./helpers/samples {
   add_upload, arrive, brief_with_exhibit, deliver, fail_checks, issue, pass_checks, send_back,
 }
 import ./span { Span }

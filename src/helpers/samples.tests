@@ -1,6 +1,6 @@
 // Helpers that build filings for tests. A document's contents stand in for its digest.
-import ./filing { Arrival, Cover, Filing, Finding, Upload }
-import ./timeliness { Assessment }
+import ../filing { Arrival, Cover, Filing, Finding, Upload }
+import ../timeliness { Assessment }
 
 pub fn brief_with_exhibit() -> Filing {
   Filing.new(Cover { deadline: "26-cv-0417/answer", parts: ["brief", "exhibit"] })

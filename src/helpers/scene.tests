@@ -4,9 +4,9 @@ import json
 import net
 import sha256
 import server/scenarios { CommandResult, main_host, run_command, wait, write_file }
-import ./filing { Cover, Label, Receipt }
-import ./main
-import ./protocol { PartHeader, Reply, Request, Status }
+import ../filing { Cover, Label, Receipt }
+import ../main
+import ../protocol { PartHeader, Reply, Request, Status }
 
 pub const boot_id = "/proc/sys/kernel/random/boot_id"
 
