@@ -2,21 +2,9 @@
 import file_details
 import io
 import server/scenarios { main_host, read_file, wait, write_file }
-import ./main
-import ./helpers/scene { begin_upload, crash_for, files_in, intake }
+import ./helpers/scene { begin_upload, crash_for, files_in, intake, start_intake, with_machine }
 
 with scenarios
-
-// `prepare` fills the data folder before the intake has ever used it.
-fn with_used_folder(prepare: fn(), story: fn()) {
-  files: [(Str, [u8])] = [(scene.boot_id, "first boot\n"), ("court.json", scene.rules)]
-  scenarios.run(main.main, autostart: false, files: files, () => {
-    prepare()
-    main_host().start_service("-s socket serve --data data --rules court.json")
-    wait(500ms)
-    story()
-  })
-}
 
 fn take_a_filing() {
   write_file("brief", "hello")
@@ -33,24 +21,24 @@ fn crash_during_an_upload() {
 
 test "a start leaves the court's files in incoming, and clears its own away" {
   theirs: List<(Text, Text)> = [("2026/scan.pdf", "a scan"), ("motion.pdf", "a motion")]
-  with_used_folder(
-    () => for (name, contents) in theirs { write_file("data/incoming/{name}", contents) },
-    () => {
-      take_a_filing()
-      expect files_in("data/incoming") == theirs
-      crash_during_an_upload()
-      expect files_in("data/incoming") == theirs
-    },
-  )
+  with_machine(() => {
+    for (name, contents) in theirs { write_file("data/incoming/{name}", contents) }
+    start_intake()
+    take_a_filing()
+    expect files_in("data/incoming") == theirs
+    crash_during_an_upload()
+    expect files_in("data/incoming") == theirs
+  })
 }
 
 const upload_name: Str = "0123456789abcdef0123456789abcdef"
 
 test "an earlier version's unfinished upload is cleared away" {
-  with_used_folder(
-    () => write_file("data/incoming/{upload_name}", "half of a brief"),
-    () => { expect files_in("data/incoming").is_empty() },
-  )
+  with_machine(() => {
+    write_file("data/incoming/{upload_name}", "half of a brief")
+    start_intake()
+    expect files_in("data/incoming").is_empty()
+  })
 }
 
 table Place      | path: Str {
@@ -80,14 +68,13 @@ test "whatever else is in the data folder, it's left as it was" (drawn: List<(Pl
   paths: List<Text> = drawn
     .filter(file => file != (:incoming, :upload))
     .map(((place, name)) => "{place.path}/{name.text}")
-  with_used_folder(
-    () => for path in paths { write_file(path, path) },
-    () => {
-      take_a_filing()
-      crash_during_an_upload()
-      for path in paths { expect read_file(path) == path }
-    },
-  )
+  with_machine(() => {
+    for path in paths { write_file(path, path) }
+    start_intake()
+    take_a_filing()
+    crash_during_an_upload()
+    for path in paths { expect read_file(path) == path }
+  })
 }
 
 type Obstacle = file | link_out | broken_link | locked_folder
@@ -114,13 +101,12 @@ fn is_at_incoming(obstacle: Obstacle) -> Bool {
 
 test "an incoming that the intake can't use is left as it was too" {
   obstacle = each(Obstacle.all)
-  with_used_folder(
-    () => main_host().run_function(() => put_at_incoming(obstacle)),
-    () => {
-      take_a_filing()
-      crash_during_an_upload()
-      expect read_file("elsewhere/{upload_name}") == "theirs"
-      expect main_host().run_function(() => is_at_incoming(obstacle))
-    },
-  )
+  with_machine(() => {
+    main_host().run_function(() => put_at_incoming(obstacle))
+    start_intake()
+    take_a_filing()
+    crash_during_an_upload()
+    expect read_file("elsewhere/{upload_name}") == "theirs"
+    expect main_host().run_function(() => is_at_incoming(obstacle))
+  })
 }

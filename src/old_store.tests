@@ -2,9 +2,8 @@
 // and vouches. shown.txt is what that program printed of it. excused/ and excused.txt are the same,
 // from just before moved due times were shown. So are set_back/ and set_back.txt, from when a clock
 // that was set back could reorder a part's files.
-import server/scenarios { main_host, move_clock, wait, write_file }
-import ./main
-import ./helpers/scene { intake }
+import server/scenarios { move_clock, wait, write_file }
+import ./helpers/scene { intake, start_intake, with_machine }
 
 with scenarios
 
@@ -15,21 +14,19 @@ const excused: [u8] = embed "old_store/excused.txt"
 const set_back_files = embed "old_store/set_back/"
 const set_back: [u8] = embed "old_store/set_back.txt"
 
-fn with_old_store(rules: Str, story: fn()) { with_store(store_files, rules, story) }
-
-fn with_store(store: [(Str, [u8])], rules: Str, story: fn()) {
-  files: [(Str, [u8])] = [(scene.boot_id, "second boot\n"), ("court.json", rules)]
-  scenarios.run(main.main, autostart: false, files: files, () => {
-    move_clock(1h)  // So this machine booted after the store's last heartbeat.
+// Starts the intake on that store, on a machine that booted after the store's last heartbeat.
+fn with_store(store: [(Str, [u8])], story: fn()) {
+  with_machine(() => {
+    write_file(scene.boot_id, "second boot\n")
+    move_clock(1h)
     for (name, contents) in store { write_file("data/store/{name}", contents) }
-    main_host().start_service("-s socket serve --data data --rules court.json")
-    wait(500ms)
+    start_intake()
     story()
   })
 }
 
 test "an old store opens, and its receipts read as they did" {
-  with_old_store(scene.rules, () => {
+  with_store(store_files, () => {
     names = ["timely", "unlisted", "corrected", "late", "doubtful"]
     expect names.map(name => intake("show {name}").stdout).join("").bytes == shown
 
@@ -40,7 +37,7 @@ test "an old store opens, and its receipts read as they did" {
 }
 
 test "an old receipt keeps its due time, though an outage had moved it" {
-  with_store(excused_files, scene.rules, () => {
+  with_store(excused_files, () => {
     expect intake("show excused").stdout.bytes == excused
 
     write_file("brief", "hello")
@@ -50,14 +47,14 @@ test "an old receipt keeps its due time, though an outage had moved it" {
 }
 
 test "old receipts stay as they are, though a change of the clock had reordered their files" {
-  with_store(set_back_files, scene.rules, () => {
+  with_store(set_back_files, () => {
     names = ["retimed", "displaced", "corrected"]
     expect names.map(name => intake("show {name}").stdout).join("").bytes == set_back
   })
 }
 
 test "a file in an old store is earlier than any that's sent now, whatever the clock reads" {
-  with_store(set_back_files, scene.rules, () => {
+  with_store(set_back_files, () => {
     arrived = copy intake("show open").stdout.lines()[3]
     expect arrived.starts_with("    arrived 2027-03-01 09:00:")
 
@@ -73,7 +70,9 @@ test "an old filing can be fetched, returned and corrected" {
     ("timely", "answer", "timely (a defect was corrected within the correction period)"),
     ("unlisted", "motion", "needs a clerk's decision (a clerk decided an earlier receipt)"),
   )
-  with_old_store(scene.rules.replace(`"clerks": []`, `"clerks": [0]`), () => {
+  with_store(store_files, () => {
+    write_file("court.json", scene.rules.replace(`"clerks": []`, `"clerks": [0]`))
+    wait(10s)
     write_file("data/documents/{scene.digest("hello")}", "hello")
     expect intake("fetch {name} --to out").exit_code == 0
     expect scene.files_in("out") == [("brief", "hello")]

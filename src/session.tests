@@ -5,7 +5,9 @@ import sockets { Credentials, Sockets }
 import tasks
 import server/scenarios { CommandResult, start_command, wait, write_file }
 import ./main
-import ./helpers/scene { begin_upload, intake, receipt, reply_on }
+import ./helpers/scene {
+  begin_upload, intake, receipt, reply_on, start_intake, with_machine_running,
+}
 
 shared port Login = Seat { user, switch_to }
 
@@ -38,10 +40,10 @@ const root: u32 = 0
 const max_connections = 16
 
 fn with_users(story: fn()) {
-  scene.with_program(
+  with_machine_running(
     () => with Sockets = Kernel {} { main.main() },
-    "--max-connections {max_connections}",
     () => {
+      start_intake("--max-connections {max_connections}")
       appoint("[{clerk}]")
       write_file("brief", "hello")
       story()

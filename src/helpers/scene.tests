@@ -30,16 +30,25 @@ pub fn with_busy_seconds(seconds: Int) -> Text {
 }
 
 // Runs a scene beside an intake that has just started.
-pub fn with_intake(scene: fn()) { with_program(main.main, "", scene) }
-
-// The same, for a test that wraps main or gives `serve` more flags.
-pub fn with_program(program: concurrent fn() -> u8, flags: Str, scene: fn()) {
-  files: [(Str, [u8])] = [(boot_id, "first boot\n"), ("court.json", rules)]
-  scenarios.run(program, autostart: false, files: files, () => {
-    main_host().start_service("-s socket serve --data data --rules court.json {flags}")
-    wait(500ms)
+pub fn with_intake(scene: fn()) {
+  with_machine(() => {
+    start_intake()
     scene()
   })
+}
+
+// Runs a scene that starts the intake itself.
+pub fn with_machine(scene: fn()) { with_machine_running(main.main, scene) }
+
+// The same, for a test that wraps main to stand in for the kernel.
+pub fn with_machine_running(program: concurrent fn() -> u8, scene: fn()) {
+  files: [(Str, [u8])] = [(boot_id, "first boot\n"), ("court.json", rules)]
+  scenarios.run(program, autostart: false, files: files, scene)
+}
+
+pub fn start_intake(flags: Str = "") {
+  main_host().start_service("-s socket serve --data data --rules court.json {flags}")
+  wait(500ms)
 }
 
 pub fn intake(arguments: Str) -> CommandResult { run_command("-s socket {arguments}") }
