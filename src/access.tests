@@ -1,4 +1,4 @@
-const example: [u8] = embed "../examples/court.json"
+import ./helpers/courts { example }
 
 // The example's only clerk is user 0.
 const clerk: u32 = 0

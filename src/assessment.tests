@@ -1,22 +1,18 @@
 import ./filing { Decision }
+import ./helpers/courts { example, with_busy_seconds }
 import ./helpers/samples {
   add_upload, arrive, brief_with_exhibit, deliver, fail_checks, issue, pass_checks, send_back,
   send_defective, send_sound,
 }
 import ./uptime { Record }
 
-const example: [u8] = embed "../examples/court.json"
-const never_busy: List<u8> = with_busy_seconds(0)
-
-fn with_busy_seconds(seconds: Int) -> List<u8> {
-  example.replace(`"clerks"`, "\"busy_seconds\": {seconds}, \"clerks\"")
-}
+const never_busy: Text = with_busy_seconds(example, 0)
 
 // The samples are due at midnight on Tuesday 2027-01-19, in New York. Ten minutes of downtime in
 // the last two hours move that by a day, and there are two days for corrections.
 fn due() -> Moment { Moment.from_seconds(1_800_421_200) }
 
-fn ground(filing: Filing, record: Record = Record {}, rules: [u8] = never_busy) -> Ground {
+fn ground(filing: Filing, record: Record = Record {}, rules: Str = never_busy) -> Ground {
   assess(filing, court.parse(rules), record, due() + 1000h).ground
 }
 
@@ -219,7 +215,7 @@ test "an exhibit may have waited too, and no longer than the main document" {
 test "the court says how long a wait may have been" {
   (seconds, arrived, expected) =
     each((0, 1s, Ground.missed), (300, 300s, Ground.unsure_wait), (300, 301s, Ground.missed))
-  expect ground(with_brief_at(arrived), rules: with_busy_seconds(seconds)) == expected
+  expect ground(with_brief_at(arrived), rules: with_busy_seconds(example, seconds)) == expected
 }
 
 test "a defective file may have waited, and so may its correction" {

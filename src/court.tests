@@ -1,4 +1,4 @@
-const example: [u8] = embed "../examples/court.json"
+import ./helpers/courts { example, with_busy_seconds }
 
 fn example_with(was: Str, now: Str) -> Court { parse(example.replace(was, now)) }
 fn date(text: Str) -> Date { Date.parse(text) else panic("that's a date") }
@@ -54,17 +54,14 @@ test "rules with a slip in them are refused" {
   expect example_with(was, now) fails e and "{e.reason}".contains(reason)
 }
 
-fn with_busy_seconds(value: Str) -> Court {
-  example_with(`"clerks"`, "\"busy_seconds\": {value}, \"clerks\"")
-}
-
 test "busy_seconds is a whole number up to an hour, and a minute if it's left out" {
   expect parse(example).longest_wait() == 1m
   for seconds in [0, 300, 3600] {
-    expect with_busy_seconds("{seconds}").longest_wait() == seconds * 1s
+    expect parse(with_busy_seconds(example, seconds)).longest_wait() == seconds * 1s
   }
 
-  expect with_busy_seconds(each("-1", "3601", "1.5", `"60"`, "null", "true", "[]")) fails e
+  mistake = each("-1", "3601", "1.5", `"60"`, "null", "true", "[]")
+  expect parse(with_busy_seconds(example, mistake)) fails e
     and "{e.reason}".contains("busy_seconds")
 }
 

@@ -108,8 +108,7 @@ const signed: Str = "%PDF-1.7\nSigned.\n%%EOF\n"
 
 // Makes the scene's user a clerk, files the package and returns what `file` printed.
 fn file_as_clerk() -> Text {
-  write_file("court.json", scene.rules.replace(`"clerks": []`, `"clerks": [0]`))
-  wait(10s)
+  scene.appoint_clerks([0])
   write_package()
   intake(file_both).stdout
 }

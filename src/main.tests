@@ -1,8 +1,10 @@
 // Whole stories, from the first upload to the mark.
 import tasks
 import server/scenarios { main_host, move_clock, wait, write_file }
+import ./helpers/courts { closing_soon, with_busy_seconds }
 import ./helpers/scene {
-  begin_upload, crash_for, intake, pdf, receipt, restart_after, second, truncated_pdf, with_intake,
+  begin_upload, crash_for, intake, pdf, receipt, restart_after, second, set_rules, truncated_pdf,
+  with_intake,
 }
 import ./timeliness { Ground }
 
@@ -20,7 +22,7 @@ fn file_now() -> Ground {
 // Runs a scene in which the court allows for no wait, from a few seconds after the start.
 fn with_no_allowance(story: fn()) {
   with_intake(() => {
-    write_file("court.json", scene.with_busy_seconds(0))
+    write_file("court.json", with_busy_seconds(closing_soon, 0))
     story()
   })
 }
@@ -49,7 +51,7 @@ test "a package that's filed in time gets its receipt, and the same one ever aft
       """
 
     main_host().power_loss()
-    write_file("court.json", scene.rules.replace("2027-03-01", "2027-02-01"))
+    write_file("court.json", closing_soon.replace("2027-03-01", "2027-02-01"))
     restart_after(100h)
     expect intake(file_both).stdout == first
   })
@@ -84,9 +86,8 @@ test "a new busy_seconds leaves a receipt as it is, and a mistaken one is ignore
     expect file_now() == :missed
     late = intake("show mine")
 
-    write_file("court.json", scene.with_busy_seconds(300))
-    wait(10s)
-    write_file("court.json", scene.with_busy_seconds(each(-1, 3601)))
+    set_rules(with_busy_seconds(closing_soon, 300))
+    write_file("court.json", with_busy_seconds(closing_soon, each(-1, 3601)))
     wait(287s)
     expect intake("file second --deadline answer photo").stdout.contains("a busy intake")
     wait(2s)
@@ -227,8 +228,7 @@ test "a clock that's set back doesn't make a late filing timely" {
 
 test "a deadline from before the first heartbeat goes to a clerk" {
   with_intake(() => {
-    write_file("court.json", scene.rules.replace("2027-03-01", "2027-02-26"))
-    wait(10s)
+    set_rules(closing_soon.replace("2027-03-01", "2027-02-26"))
     expect file_now() == :unsure_outage
   })
 }
@@ -242,8 +242,7 @@ test "a clerk, and nobody else, settles a doubtful filing" {
     expect intake("list --undecided").stdout == "0/mine\tmotion\tneeds a clerk's decision\n"
     expect intake("decide mine --mark timely --reason please").stderr.contains("only a clerk")
 
-    write_file("court.json", scene.rules.replace(`"clerks": []`, `"clerks": [0]`))
-    wait(10s)
+    scene.appoint_clerks([0])
     issued = receipt()
     expect intake("decide unfinished --mark late --reason no").stderr
       .contains("until it has its receipt")

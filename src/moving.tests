@@ -1,6 +1,7 @@
 // Stories in which an outage moves a due time.
 import server/scenarios { main_host, wait, write_file }
-import ./helpers/days { file, rules, send_back, skip_to, stay_up_late, stay_up_until, with_clerk }
+import ./helpers/courts { closing_at_midnight }
+import ./helpers/days { file, send_back, skip_to, stay_up_late, stay_up_until, with_clerk }
 import ./helpers/scene { crash_for, intake, pdf }
 
 with scenarios
@@ -107,7 +108,7 @@ test "an exhibit with an extra day is only moved by an outage on that day" {
     ("03", moved("05", from: "04"), unmoved("03")),
   )
   with_clerk(() => {
-    write_file("court.json", rules.replace(`"exhibit_days": 0`, `"exhibit_days": 1`))
+    write_file("court.json", closing_at_midnight.replace(`"exhibit_days": 0`, `"exhibit_days": 1`))
     skip_to("02T12:00")
     file_only_brief()
     only_outage_on(day)
@@ -176,7 +177,7 @@ test "a receipt keeps the due time that it was issued with" {
     expect intake("show mine") == issued
 
     main_host().power_loss()
-    write_file("court.json", rules.replace("2027-03-02", "2027-03-22"))
+    write_file("court.json", closing_at_midnight.replace("2027-03-02", "2027-03-22"))
     scene.restart_after(1s)
     expect intake("show mine") == issued
   })

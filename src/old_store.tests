@@ -71,8 +71,7 @@ test "an old filing can be fetched, returned and corrected" {
     ("unlisted", "motion", "needs a clerk's decision (a clerk decided an earlier receipt)"),
   )
   with_store(store_files, () => {
-    write_file("court.json", scene.rules.replace(`"clerks": []`, `"clerks": [0]`))
-    wait(10s)
+    scene.appoint_clerks([0])
     write_file("data/documents/{scene.digest("hello")}", "hello")
     expect intake("fetch {name} --to out").exit_code == 0
     expect scene.files_in("out") == [("brief", "hello")]

@@ -2,6 +2,7 @@
 import net
 import random
 import server/scenarios { main_host, move_clock, set_disk_fault, start_command, wait, write_file }
+import ./helpers/courts { closing_soon, with_busy_seconds }
 import ./helpers/days { skip_to, stay_up_until, with_clerk }
 import ./helpers/scene { intake, pdf, receipt, with_intake }
 
@@ -131,7 +132,7 @@ test "whatever has gone wrong, show gives the mark that the receipt then gets" {
   set_time_limit(120s)
   var rng = random.new(each(0..300))
   with_intake(() => {
-    write_file("court.json", scene.with_busy_seconds(rng.below(2) * 60))
+    write_file("court.json", with_busy_seconds(closing_soon, rng.below(2) * 60))
     expect scene.reply_on(scene.begin_upload("photo", 1, "x", ["brief", "photo"])) is :stored(_)
     wait(83s + rng.below(4) * 13s)
 

@@ -1,8 +1,9 @@
 // Stories in which a clerk returns a part.
 import net
 import server/scenarios { CommandResult, main_host, move_clock, set_disk_fault, wait, write_file }
+import ./helpers/courts { closing_at_midnight }
 import ./helpers/days {
-  file, photo, rules, send_back, signed, skip_to, stay_up_late, stay_up_until, with_clerk,
+  file, photo, send_back, signed, skip_to, stay_up_late, stay_up_until, with_clerk,
 }
 import ./helpers/scene { begin_upload, crash_for, digest, files_in, intake, pdf, receipt, reply_on }
 
@@ -199,7 +200,10 @@ test "an outage on its last day does" {
 test "a court that grants no correction period grants none for a return" {
   set_time_limit(120s)
   with_clerk(() => {
-    write_file("court.json", rules.replace(`"correction_days": 2`, `"correction_days": 0`))
+    write_file(
+      "court.json",
+      closing_at_midnight.replace(`"correction_days": 2`, `"correction_days": 0`),
+    )
     skip_to("02T12:00")
     expect mark_of(pdf) == in_time
     stay_up_late("02")

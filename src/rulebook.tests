@@ -1,23 +1,22 @@
-import server/scenarios { wait, write_file }
-import ./helpers/scene { intake, rules, with_intake }
+import server/scenarios { write_file }
+import ./helpers/courts { closing_soon, with_busy_seconds }
+import ./helpers/scene { intake, set_rules, with_intake }
 
 with scenarios
 
 test "new rules take effect with no outage, and broken ones don't" {
   with_intake(() => {
-    write_file("court.json", rules.replace("Europe/London", "Asia/Tokyo"))
-    wait(10s)
-    write_file("court.json", "[")
-    wait(10s)
+    set_rules(closing_soon.replace("Europe/London", "Asia/Tokyo"))
+    set_rules("[")
     expect intake("outages").stdout.lines() is [line] and line.contains(" JST ")
   })
 }
 
 test "the intake doesn't start with broken rules" {
   (broken, reason): (Text, Str) = each(
-    (rules.replace("London", "Londres"), "there's no time zone named Europe/Londres"),
-    (scene.with_busy_seconds(-1), "busy_seconds"),
-    (scene.with_busy_seconds(3601), "busy_seconds"),
+    (closing_soon.replace("London", "Londres"), "there's no time zone named Europe/Londres"),
+    (with_busy_seconds(closing_soon, -1), "busy_seconds"),
+    (with_busy_seconds(closing_soon, 3601), "busy_seconds"),
   )
   with_intake(() => {
     write_file("bad.json", broken)

@@ -6,7 +6,7 @@ import tasks
 import server/scenarios { CommandResult, start_command, wait, write_file }
 import ./main
 import ./helpers/scene {
-  begin_upload, intake, receipt, reply_on, start_intake, with_machine_running,
+  appoint_clerks, begin_upload, intake, receipt, reply_on, start_intake, with_machine_running,
 }
 
 shared port Login = Seat { user, switch_to }
@@ -44,16 +44,11 @@ fn with_users(story: fn()) {
     () => with Sockets = Kernel {} { main.main() },
     () => {
       start_intake("--max-connections {max_connections}")
-      appoint("[{clerk}]")
+      appoint_clerks([clerk])
       write_file("brief", "hello")
       story()
     },
   )
-}
-
-fn appoint(clerks: Str) {
-  write_file("court.json", scene.rules.replace(`"clerks": []`, "\"clerks\": {clerks}"))
-  wait(10s)
 }
 
 fn run_as(user: u32?, arguments: Str) -> CommandResult {
@@ -139,7 +134,7 @@ test "a decision is in the name of the clerk who made it, for as long as they ar
     expect run_as(ann, decide).stderr == "error: only a clerk can decide\n"
     expect run_as(clerk, decide).stdout.contains("Decided: timely, by user 7 ")
 
-    appoint("[]")
+    appoint_clerks([])
     expect run_as(clerk, decide).stderr == "error: only a clerk can decide\n"
     expect run_as(clerk, "show 1000/mine").stderr == "error: there's no such filing\n"
     expect run_as(clerk, "list") == CommandResult { exit_code: 0 }
@@ -181,7 +176,7 @@ test "only a clerk can vouch for the clock, and everyone sees who did" {
     line = run_as(clerk, "vouch --reason fine").stdout
     expect line.ends_with(" GMT  user 7 vouched for the clock (fine)\n")
 
-    appoint("[]")
+    appoint_clerks([])
     expect run_as(clerk, "vouch --reason again").exit_code == 1
     expect run_as(ann, "outages").stdout == before + line
   })
@@ -211,7 +206,7 @@ test "users who upload at once under one reference each add only to their own fi
 
 test "a caller whom the kernel can't name gets no answer" {
   with_users(() => {
-    appoint("[{root}]")
+    appoint_clerks([root])
     expect run_as(ann, file_motion).exit_code == 0
     result = run_as(none, "list")
     expect result.exit_code == 1 and result.stdout == ""

@@ -1,10 +1,9 @@
 import ./access
 import ./court
+import ./helpers/courts { example }
 import ./helpers/samples
 import ./timeliness { Assessment }
 import ./uptime { Run }
-
-const example: [u8] = embed "../examples/court.json"
 
 // The example's only clerk is user 0.
 const clerk: u32 = 0

@@ -1,17 +1,8 @@
 // Helpers for the stories that take several days, in March 2027.
 import time
 import server/scenarios { CommandResult, wait, write_file }
+import ./courts
 import ./scene { crash_for, intake }
-
-// A scene's one user is this court's clerk. It closes at midnight.
-pub const rules: Str = """
-  \{
-    "time_zone": "UTC", "closed_weekdays": ["saturday", "sunday"], "holidays": [], "clerks": [0],
-    "correction_days": 2, "exhibit_days": 0,
-    "outage": \{ "down_seconds": 600, "within_last_seconds": 7200 },
-    "deadlines": \{ "answer": "2027-03-02", "reply": "2027-03-05" }
-  }
-  """
 
 pub const photo: Str = "%PDF-1.7\nA photo.\n%%EOF\n"
 pub const signed: Str = "%PDF-1.7\nSigned.\n%%EOF\n"
@@ -19,9 +10,8 @@ pub const signed: Str = "%PDF-1.7\nSigned.\n%%EOF\n"
 // The story begins on Monday 2027-03-01 at 09:00:10.
 pub fn with_clerk(story: fn()) {
   scene.with_intake(() => {
-    write_file("court.json", rules)
     write_file("photo.pdf", photo)
-    wait(10s)
+    scene.set_rules(courts.closing_at_midnight)
     story()
   })
 }

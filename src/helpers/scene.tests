@@ -6,28 +6,10 @@ import sha256
 import server/scenarios { CommandResult, main_host, run_command, wait, write_file }
 import ../filing { Cover, Label, Receipt }
 import ../main
+import ./courts
 import ../protocol { PartHeader, Reply, Request, Status }
 
 pub const boot_id = "/proc/sys/kernel/random/boot_id"
-
-// A scene begins on Monday 2027-03-01 at 09:00 UTC, and this court closes two minutes later.
-pub const rules: Str = """
-  \{
-    "time_zone": "Europe/London",
-    "closing_time": "09:02",
-    "closed_weekdays": ["saturday", "sunday"],
-    "holidays": ["2027-03-02"],
-    "correction_days": 2,
-    "exhibit_days": 0,
-    "outage": \{ "down_seconds": 30, "within_last_seconds": 100 },
-    "clerks": [],
-    "deadlines": \{ "answer": "2027-03-01" }
-  }
-  """
-
-pub fn with_busy_seconds(seconds: Int) -> Text {
-  rules.replace(`"clerks"`, "\"busy_seconds\": {seconds}, \"clerks\"")
-}
 
 // Runs a scene beside an intake that has just started.
 pub fn with_intake(scene: fn()) {
@@ -42,13 +24,24 @@ pub fn with_machine(scene: fn()) { with_machine_running(main.main, scene) }
 
 // The same, for a test that wraps main to stand in for the kernel.
 pub fn with_machine_running(program: concurrent fn() -> u8, scene: fn()) {
-  files: [(Str, [u8])] = [(boot_id, "first boot\n"), ("court.json", rules)]
+  files: [(Str, [u8])] = [(boot_id, "first boot\n"), ("court.json", courts.closing_soon)]
   scenarios.run(program, autostart: false, files: files, scene)
 }
 
 pub fn start_intake(flags: Str = "") {
   main_host().start_service("-s socket serve --data data --rules court.json {flags}")
   wait(500ms)
+}
+
+// Waits until the running intake has taken these up.
+pub fn set_rules(rules: Str) {
+  write_file("court.json", rules)
+  wait(10s)
+}
+
+// A scene's own user is 0.
+pub fn appoint_clerks(users: [u32]) {
+  set_rules(courts.closing_soon.replace(`"clerks": []`, "\"clerks\": {json.encode(copy users)}"))
 }
 
 pub fn intake(arguments: Str) -> CommandResult { run_command("-s socket {arguments}") }
