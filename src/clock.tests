@@ -3,9 +3,11 @@ import net
 import random
 import server/scenarios { main_host, move_clock, set_disk_fault, wait, write_file }
 import ./filing { Arrival }
-import ./helpers/days { file, photo, signed, with_clerk }
+import ./helpers/days { file, photo, with_clerk }
 import ./protocol { Reply }
-import ./helpers/scene { begin_upload, digest, pdf, receipt, reply_on, status, truncated_pdf }
+import ./helpers/scene {
+  begin_upload, digest, pdf, receipt, reply_on, signed, status, truncated_pdf,
+}
 
 with scenarios
 

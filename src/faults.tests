@@ -3,7 +3,9 @@
 import tasks
 import server/scenarios { main_host, read_file, wait, write_file }
 import ./filing { Arrival, Upload }
-import ./helpers/scene { intake, pdf, receipt, restart_after, status, truncated_pdf, with_intake }
+import ./helpers/scene {
+  intake, pdf, receipt, restart_after, signed, status, truncated_pdf, with_intake,
+}
 
 with scenarios
 
@@ -104,7 +106,6 @@ test "filers who act at once get one receipt for each filing, each with its own 
 // ## Returns
 
 const return_brief: Str = "return 0/mine brief.pdf --reason unsigned"
-const signed: Str = "%PDF-1.7\nSigned.\n%%EOF\n"
 
 // Makes the scene's user a clerk, files the package and returns what `file` printed.
 fn file_as_clerk() -> Text {

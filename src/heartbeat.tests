@@ -1,13 +1,8 @@
 import io
 import server/scenarios { main_host, move_clock, set_disk_fault, wait, write_file }
-import ./helpers/scene { begin_upload, crash_for, intake, restart_after, with_intake }
+import ./helpers/scene { begin_upload, crash_for, intake, outages, restart_after, with_intake }
 
 with scenarios
-
-// The lines that follow the first start, without their times.
-fn outages() -> List<Text> {
-  intake("outages").stdout.lines()[1..].map(line => copy line[29..])
-}
 
 test "an intake that keeps running has no outages" {
   with_intake(() => {

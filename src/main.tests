@@ -4,7 +4,7 @@ import server/scenarios { main_host, move_clock, wait, write_file }
 import ./helpers/courts { closing_soon, with_busy_seconds }
 import ./helpers/scene {
   begin_upload, crash_for, intake, pdf, receipt, restart_after, second, set_rules, truncated_pdf,
-  with_intake,
+  with_intake, without_milliseconds,
 }
 import ./timeliness { Ground }
 
@@ -25,11 +25,6 @@ fn with_no_allowance(story: fn()) {
     write_file("court.json", with_busy_seconds(closing_soon, 0))
     story()
   })
-}
-
-// The times' fractions depend on the simulation.
-fn without_milliseconds(text: Str) -> Text {
-  text.split_text(" GMT").map(piece => piece.cut_last('.').0).join(" GMT")
 }
 
 test "a package that's filed in time gets its receipt, and the same one ever after" {

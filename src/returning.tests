@@ -2,25 +2,16 @@
 import net
 import server/scenarios { CommandResult, main_host, move_clock, set_disk_fault, wait, write_file }
 import ./helpers/courts { closing_at_midnight }
-import ./helpers/days {
-  file, photo, send_back, signed, skip_to, stay_up_late, stay_up_until, with_clerk,
+import ./helpers/days { file, photo, send_back, skip_to, stay_up_late, stay_up_until, with_clerk }
+import ./helpers/scene {
+  begin_upload, crash_for, digest, files_in, intake, pdf, receipt, reply_on, signed,
+  without_milliseconds,
 }
-import ./helpers/scene { begin_upload, crash_for, digest, files_in, intake, pdf, receipt, reply_on }
 
 with scenarios
 
 fn refusal(message: Str) -> CommandResult {
   CommandResult { exit_code: 1, stderr: "error: {message}\n" }
-}
-
-// The times' fractions depend on the simulation.
-fn without_milliseconds(text: Str) -> Text {
-  text.split_text(" UTC")
-    .map(piece => {
-      (before, after) = piece.cut_last('.')
-      if after?.size == 3 { before } else { piece }
-    })
-    .join(" UTC")
 }
 
 // The intake is down for the days that are skipped, and that moves the deadline.

@@ -1,39 +1,15 @@
 // Stories in which a clerk vouches for the clock.
 import tasks
-import time
 import server/scenarios { main_host, move_clock, set_disk_fault, wait, write_file }
-import ./helpers/scene { begin_upload, crash_for, intake, restart_after, with_intake }
+import ./helpers/days { skip_to, stay_up_until, with_clerk }
+import ./helpers/scene { begin_upload, crash_for, intake, outages, restart_after }
 
 with scenarios
-
-// A scene's one user is this court's clerk. It closes at midnight.
-const rules: Str = """
-  \{
-    "time_zone": "UTC", "closed_weekdays": ["saturday", "sunday"], "holidays": [], "clerks": [0],
-    "correction_days": 2, "exhibit_days": 0,
-    "outage": \{ "down_seconds": 600, "within_last_seconds": 7200 },
-    "deadlines": \{ "answer": "2027-03-10", "today": "2027-03-01" }
-  }
-  """
-
-// The story begins on Monday 2027-03-01 at 09:00:10.
-fn with_clerk(story: fn()) {
-  with_intake(() => {
-    write_file("court.json", rules)
-    wait(10s)
-    story()
-  })
-}
 
 fn vouch(reason: Str = "checked") -> Text {
   result = intake("vouch --reason {reason}")
   expect result.exit_code == 0
   result.stdout
-}
-
-// The lines that follow the first start, without their times.
-fn outages() -> List<Text> {
-  intake("outages").stdout.lines()[1..].map(line => copy line[29..])
 }
 
 test "vouches are listed last, in the order that they were made, and outlast a power cut" {
@@ -117,7 +93,7 @@ const doubtful: Str =
 const late: Str = "late (a part arrived after its deadline)"
 
 // Files a package whole, and returns its mark.
-fn file(reference: Str, deadline: Str = "answer", parts: Str = "brief") -> Text {
+fn file(reference: Str, deadline: Str = "appeal", parts: Str = "brief") -> Text {
   for name in parts.words() { write_file(name, name) }
   result = intake("file {reference} --deadline {deadline} {parts}")
   result.stdout.cut_text("Marked: ").1?.trim() else panic("it has a receipt")
@@ -129,21 +105,10 @@ fn slip_and_mend_the_clock() {
   move_clock(-year)
 }
 
-fn time_until(day_and_time: Str) -> Duration {
-  (time.parse("2027-{day_and_time}:00Z") else panic("that's a time")) - Clock.now()
-}
-
-// Days of heartbeats take too long, so the intake is only up around the cutoff.
-fn stay_down_until(day_and_time: Str) { crash_for(time_until(day_and_time)) }
-
-fn stay_up_until(day_and_time: Str) {
-  while time_until(day_and_time) > 0s { wait(min(time_until(day_and_time), 10m)) }
-}
-
 fn skip_to_noon_after_the_deadline() {
-  stay_down_until("03-10T21:55")
-  stay_up_until("03-11T00:05")
-  stay_down_until("03-11T12:00")
+  skip_to("10T21:55")
+  stay_up_until("11T00:05")
+  skip_to("11T12:00")
 }
 
 test "a vouch ends the doubt about the clock, for filings that begin after it" {
@@ -151,7 +116,7 @@ test "a vouch ends the doubt about the clock, for filings that begin after it" {
   with_clerk(() => {
     move_clock(year)
     write_file("brief", "brief")
-    expect intake("file a --deadline answer brief photo").exit_code == 1
+    expect intake("file a --deadline appeal brief photo").exit_code == 1
     wait(3s)
     move_clock(-year)
     expect file("b") == doubtful
@@ -177,17 +142,17 @@ test "a vouch doesn't cover that day's deadline, or a later change of the clock"
   set_time_limit(120s)
   with_clerk(() => {
     slip_and_mend_the_clock()
-    stay_down_until("03-01T12:00")
+    skip_to("01T12:00")
     _ = vouch()
     expect file("today", deadline: "today") == doubtful
 
-    stay_down_until("03-10T12:00")
+    skip_to("10T12:00")
     move_clock(-5m)
     wait(2s)
-    stay_down_until("03-10T21:45")
-    stay_up_until("03-10T23:54")
+    skip_to("10T21:45")
+    stay_up_until("10T23:54")
     expect file("sooner") == timely
-    stay_up_until("03-10T23:56")
+    stay_up_until("10T23:56")
     expect file("later") == doubtful
   })
 }

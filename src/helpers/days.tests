@@ -5,7 +5,6 @@ import ./courts
 import ./scene { crash_for, intake }
 
 pub const photo: Str = "%PDF-1.7\nA photo.\n%%EOF\n"
-pub const signed: Str = "%PDF-1.7\nSigned.\n%%EOF\n"
 
 // The story begins on Monday 2027-03-01 at 09:00:10.
 pub fn with_clerk(story: fn()) {

@@ -88,6 +88,26 @@ pub fn receipt() -> Receipt {
   issued
 }
 
+// Returns the lines that `outages` prints after the first start, without their times.
+pub fn outages() -> List<Text> {
+  intake("outages").stdout.lines()[1..].map(line => copy line[29..])
+}
+
+// The times' fractions depend on the simulation.
+pub fn without_milliseconds(printed: Str) -> Text {
+  var text: Text = printed
+  for zone in [" GMT", " UTC"] {
+    text = text.split_text(zone)
+      .map(piece => {
+        (before, after) = piece.cut_last('.')
+        if after?.size == 3 { before } else { piece }
+      })
+      .join(zone)
+  }
+
+  text
+}
+
 pub fn digest(contents: Str) -> Text { codec.hex(sha256.sha256(contents)) }
 
 // Returns the name and the contents of each file in a folder, in the order of their names.
@@ -110,4 +130,5 @@ pub fn incoming_sizes() -> List<Int> {
 pub fn second(moment: Moment) -> Int { moment.seconds() - 1_803_891_600 }
 
 pub const pdf: Str = "%PDF-1.7\nThe defendant denies it.\n%%EOF\n"
+pub const signed: Str = "%PDF-1.7\nSigned.\n%%EOF\n"
 pub const truncated_pdf: Str = "%PDF-1.7\nThe defendant den"
