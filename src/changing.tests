@@ -5,7 +5,7 @@ import ./helpers/scene { digest, intake, pdf, receipt, status, with_intake }
 
 with scenarios
 
-const file_both: Str = "file mine --deadline answer brief.pdf exhibit.pdf"
+const file_with_exhibit: Str = "file mine --deadline answer brief.pdf exhibit.pdf"
 const changed: Str = "error: exhibit.pdf: it changed while it was being sent\n"
 
 // With the usual count, that's much more than a socket holds.
@@ -19,7 +19,7 @@ fn file_changing(exhibit: Str, received: Size, change: fn()) -> CommandResult {
   write_file("brief.pdf", pdf)
   write_file("exhibit.pdf", exhibit)
   wait(1s)  // A second write within one tick of the disk's clock wouldn't alter the file's time.
-  filer = start_command("-s socket {file_both}")
+  filer = start_command("-s socket {file_with_exhibit}")
   while (exhibit_so_far() else 0) < received and filer.exit_code() is none { wait(1ms) }
 
   change()
@@ -38,7 +38,7 @@ test "a file that grows, is overwritten or shrinks doesn't count, and can be sen
     :accepted(brief) = status().parts[0].standing else panic("the brief was still sent")
 
     wait(10s)
-    expect intake(file_both).exit_code == 0
+    expect intake(file_with_exhibit).exit_code == 0
     expect receipt().lines is [kept, whole]
       and kept.arrival == brief
       and (whole.arrival.size, whole.arrival.sha256) == (second.size, digest(second))

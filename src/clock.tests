@@ -3,19 +3,11 @@ import net
 import random
 import server/scenarios { main_host, move_clock, set_disk_fault, wait, write_file }
 import ./filing { Arrival }
-import ./helpers/days { file, photo, with_clerk }
+import ./helpers/days { begin_brief, file, photo, send_brief, with_clerk }
 import ./protocol { Reply }
-import ./helpers/scene {
-  begin_upload, digest, pdf, receipt, reply_on, signed, status, truncated_pdf,
-}
+import ./helpers/scene { digest, pdf, receipt, reply_on, signed, status, truncated_pdf }
 
 with scenarios
-
-fn begin_brief(contents: Str, start: Str) -> net.Conn {
-  begin_upload("brief.pdf", contents.size, start, ["brief.pdf", "photo.pdf"])
-}
-
-fn send_brief(contents: Str) -> Reply { reply_on(begin_brief(contents, contents)) }
 
 // The intake saves its arrival, and loses any bytes that it has.
 fn send_brief_to_full_disk(contents: Str) -> Reply {
@@ -152,8 +144,7 @@ fn Model.corrected(self) -> Moment? {
   none
 }
 
-// Returns the arrivals that are on record for the brief.
-fn saved_arrivals() -> List<Arrival> {
+fn arrivals_of_brief() -> List<Arrival> {
   status().uploads.filter_map(upload => {
     if upload.part == "brief.pdf" and upload.progress is :arrived(at) { some(at) } else { none }
   })
@@ -167,7 +158,7 @@ fn Model.note(edit self, draft: Draft, reply: Reply) {
     if draft.is_sound() { @accepted = draft }
   }
 
-  arrival = saved_arrivals().first_where(saved => not @came.any(((_, known)) => known == saved))
+  arrival = arrivals_of_brief().first_where(saved => not @came.any(((_, known)) => known == saved))
   @came.push((draft, arrival else panic("its arrival is saved")))
 
   standing = status().parts[0].standing

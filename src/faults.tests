@@ -4,17 +4,11 @@ import tasks
 import server/scenarios { main_host, read_file, wait, write_file }
 import ./filing { Arrival, Upload }
 import ./helpers/scene {
-  intake, pdf, receipt, restart_after, signed, status, truncated_pdf, with_intake,
+  file_both, intake, pdf, receipt, restart_after, signed, status, truncated_pdf, with_intake,
+  write_package,
 }
 
 with scenarios
-
-const file_both: Str = "file mine --deadline answer brief.pdf photo"
-
-fn write_package() {
-  write_file("brief.pdf", pdf)
-  write_file("photo", "hello")
-}
 
 fn cut_power() {
   main_host().power_loss()

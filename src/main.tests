@@ -3,18 +3,15 @@ import tasks
 import server/scenarios { main_host, move_clock, wait, write_file }
 import ./helpers/courts { closing_soon, with_busy_seconds }
 import ./helpers/scene {
-  begin_upload, crash_for, intake, pdf, receipt, restart_after, second, set_rules, truncated_pdf,
-  with_intake, without_milliseconds,
+  begin_upload, crash_for, file_both, intake, pdf, receipt, restart_after, second, set_rules,
+  truncated_pdf, with_intake, without_milliseconds,
 }
 import ./timeliness { Ground }
 
 with scenarios
 
-const file_both: Str = "file mine --deadline answer brief.pdf photo"
-
 fn file_now() -> Ground {
-  write_file("brief.pdf", pdf)
-  write_file("photo", "hello")
+  scene.write_package()
   expect intake(file_both).exit_code == 0
   receipt().assessment.ground
 }

@@ -73,6 +73,11 @@ test "a show that waits out a freeze allows for it" {
   })
 }
 
+// Unlike a PDF, these parts are sound unless they're empty.
+fn begin_part(part: Str, size: Int, start: Str) -> net.Conn {
+  scene.begin_upload(part, size, start, ["brief", "photo"])
+}
+
 test "a restart on a full disk counts before it's on record" {
   with_intake(() => {
     write_file("photo", "hello")
@@ -84,7 +89,7 @@ test "a restart on a full disk counts before it's on record" {
 
     set_disk_fault(:ok)
     wait(10m)
-    expect scene.reply_on(begin_brief("hello")) is :stored(_)
+    expect scene.reply_on(begin_part("brief", 5, "hello")) is :stored(_)
     wait(2s)
     expect receipt().assessment.ground == :extended
   })
@@ -94,8 +99,6 @@ test "a restart on a full disk counts before it's on record" {
 
 // Each takes one step of 13 s, so that no mark hangs on a fraction of a second.
 type Trouble = quiet | fill_disk | free_disk | freeze | crash | set_clock | begin | send
-
-fn begin_brief(start: Str) -> net.Conn { scene.begin_upload("brief", 5, start, ["brief", "photo"]) }
 
 type Troubled { is_full: Bool = false, open: List<net.Conn> = [] }
 
@@ -115,13 +118,9 @@ fn Troubled.meet(edit self, trouble: Trouble, edit rng: random.Rng) {
       return scene.crash_for(12500ms)
     }
     :set_clock => move_clock(if rng.below(2) == 0 { -23s } else { 23s })
-    :begin => @open.push(begin_brief("he"))
+    :begin => @open.push(begin_part("brief", 5, "he"))
     :send => @open.push(
-      if @is_full {
-        begin_brief("hello")
-      } else {
-        scene.begin_upload("brief", 0, "", ["brief", "photo"])
-      }
+      if @is_full { begin_part("brief", 5, "hello") } else { begin_part("brief", 0, "") }
     )
   }
 
@@ -133,7 +132,7 @@ test "whatever has gone wrong, show gives the mark that the receipt then gets" {
   var rng = random.new(each(0..300))
   with_intake(() => {
     write_file("court.json", with_busy_seconds(closing_soon, rng.below(2) * 60))
-    expect scene.reply_on(scene.begin_upload("photo", 1, "x", ["brief", "photo"])) is :stored(_)
+    expect scene.reply_on(begin_part("photo", 1, "x")) is :stored(_)
     wait(83s + rng.below(4) * 13s)
 
     var troubled = Troubled {}
@@ -142,7 +141,7 @@ test "whatever has gone wrong, show gives the mark that the receipt then gets" {
 
     troubled.set_full(false)
     troubled.open.clear()
-    expect scene.reply_on(begin_brief("hello")) is :stored(_)
+    expect scene.reply_on(begin_part("brief", 5, "hello")) is :stored(_)
     wait(2s)
     expect told.ground.mark == receipt().assessment.ground.mark
   })

@@ -1,11 +1,11 @@
 // Stories in which a clerk returns a part.
-import net
 import server/scenarios { CommandResult, main_host, move_clock, set_disk_fault, wait, write_file }
 import ./helpers/courts { closing_at_midnight }
-import ./helpers/days { file, photo, send_back, skip_to, stay_up_late, stay_up_until, with_clerk }
+import ./helpers/days {
+  begin_brief, file, photo, send_back, send_brief, skip_to, stay_up_late, stay_up_until, with_clerk,
+}
 import ./helpers/scene {
-  begin_upload, crash_for, digest, files_in, intake, pdf, receipt, reply_on, signed,
-  without_milliseconds,
+  crash_for, digest, files_in, intake, pdf, receipt, reply_on, signed, without_milliseconds,
 }
 
 with scenarios
@@ -96,14 +96,10 @@ test "a return that's refused changes nothing" {
   })
 }
 
-fn send_brief(size: Int, start: Str) -> net.Conn {
-  begin_upload("brief.pdf", size, start, ["brief.pdf", "photo.pdf"])
-}
-
 test "an upload that began before a return doesn't answer it, whatever the clock read" {
   with_clerk(() => {
     expect file(pdf).exit_code == 0
-    early = send_brief(signed.size, signed[..4])
+    early = begin_brief(signed, signed[..4])
     wait(1s)
     move_clock(-1h)
     _ = send_back()
@@ -120,7 +116,7 @@ test "another client can't answer a return with the returned file" {
   with_clerk(() => {
     expect file(pdf).exit_code == 0
     returned = send_back()
-    expect reply_on(send_brief(pdf.size, pdf)) is :stored(_)
+    expect send_brief(pdf) is :stored(_)
     wait(2s)
     expect intake("show mine").stdout == returned
   })
@@ -286,7 +282,7 @@ test "several parts can be out, each with its own period, and outlast a power cu
 
 test "a second draft from before a return only replaces the first once it's sent again" {
   with_clerk(() => {
-    for brief in [pdf, signed] { expect reply_on(send_brief(brief.size, brief)) is :stored(_) }
+    for brief in [pdf, signed] { expect send_brief(brief) is :stored(_) }
     expect file(pdf).exit_code == 0
     returned = send_back()
     wait(1m)
@@ -340,7 +336,7 @@ test "a decision closes a return that's never answered" {
       stdout: decided,
     }
 
-    expect reply_on(send_brief(signed.size, signed)) == :refused(:has_receipt)
+    expect send_brief(signed) == :refused(:has_receipt)
     expect file(pdf) == CommandResult { stdout: decided }
   })
 }

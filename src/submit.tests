@@ -3,12 +3,11 @@ import ./helpers/scene { intake, second, status, with_intake }
 
 with scenarios
 
-const file_both: Str = "file mine --deadline answer drafts/brief photo"
-
 test "a package is sent a part at a time, as the files become ready" {
+  command = "file mine --deadline answer drafts/brief photo"
   with_intake(() => {
     write_file("drafts/brief", "hello")
-    first = intake(file_both)
+    first = intake(command)
     expect first.exit_code == 1
     expect first.stderr == "error: photo: \"photo\": no such file or folder\n"
     expect first.stdout.contains("  brief: accepted\n")
@@ -16,7 +15,7 @@ test "a package is sent a part at a time, as the files become ready" {
 
     wait(10s)
     write_file("photo", "a photo")
-    expect intake(file_both).exit_code == 0
+    expect intake(command).exit_code == 0
     expect status().uploads.map(upload => (upload.part, second(upload.began)))
       == [("brief", 0), ("photo", 10)]
   })

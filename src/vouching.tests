@@ -93,7 +93,7 @@ const doubtful: Str =
 const late: Str = "late (a part arrived after its deadline)"
 
 // Files a package whole, and returns its mark.
-fn file(reference: Str, deadline: Str = "appeal", parts: Str = "brief") -> Text {
+fn mark_on_filing(reference: Str, deadline: Str = "appeal", parts: Str = "brief") -> Text {
   for name in parts.words() { write_file(name, name) }
   result = intake("file {reference} --deadline {deadline} {parts}")
   result.stdout.cut_text("Marked: ").1?.trim() else panic("it has a receipt")
@@ -119,7 +119,7 @@ test "a vouch ends the doubt about the clock, for filings that begin after it" {
     expect intake("file a --deadline appeal brief photo").exit_code == 1
     wait(3s)
     move_clock(-year)
-    expect file("b") == doubtful
+    expect mark_on_filing("b") == doubtful
     receipt_of_b = intake("show b")
 
     _ = vouch()
@@ -129,11 +129,11 @@ test "a vouch ends the doubt about the clock, for filings that begin after it" {
       "the clock was set back by 31536000.0 s",
       "user 0 vouched for the clock (checked)",
     ]
-    expect file("c") == timely
-    expect file("a", parts: "brief photo") == doubtful
+    expect mark_on_filing("c") == timely
+    expect mark_on_filing("a", parts: "brief photo") == doubtful
 
     skip_to_noon_after_the_deadline()
-    expect file("d") == late
+    expect mark_on_filing("d") == late
     expect intake("show b") == receipt_of_b
   })
 }
@@ -144,16 +144,16 @@ test "a vouch doesn't cover that day's deadline, or a later change of the clock"
     slip_and_mend_the_clock()
     skip_to("01T12:00")
     _ = vouch()
-    expect file("today", deadline: "today") == doubtful
+    expect mark_on_filing("today", deadline: "today") == doubtful
 
     skip_to("10T12:00")
     move_clock(-5m)
     wait(2s)
     skip_to("10T21:45")
     stay_up_until("10T23:54")
-    expect file("sooner") == timely
+    expect mark_on_filing("sooner") == timely
     stay_up_until("10T23:56")
-    expect file("later") == doubtful
+    expect mark_on_filing("later") == doubtful
   })
 }
 
@@ -169,7 +169,7 @@ test "a vouch sets aside the year of downtime that a reboot with a wrong clock s
     _ = vouch()
 
     skip_to_noon_after_the_deadline()
-    expect file("mine") == late
+    expect mark_on_filing("mine") == late
   })
 }
 
@@ -177,12 +177,12 @@ test "a vouch takes in a change of the clock just before it, and not one just af
   with_clerk(() => {
     slip_and_mend_the_clock()
     _ = vouch()
-    expect file("covered") == timely
+    expect mark_on_filing("covered") == timely
     _ = vouch()
     move_clock(-year)
     wait(3s)
     move_clock(year)
-    expect file("not-covered") == doubtful
+    expect mark_on_filing("not-covered") == doubtful
   })
 }
 

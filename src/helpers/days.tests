@@ -1,6 +1,8 @@
 // Helpers for the stories that take several days, in March 2027.
+import net
 import time
 import server/scenarios { CommandResult, wait, write_file }
+import ../protocol { Reply }
 import ./courts
 import ./scene { crash_for, intake }
 
@@ -29,6 +31,13 @@ pub fn file(brief: Str, deadline: Str = "answer") -> CommandResult {
   write_file("brief.pdf", brief)
   intake("file mine --deadline {deadline} brief.pdf photo.pdf")
 }
+
+// Acts as another client of the same filing, and sends just the `start` of the brief.
+pub fn begin_brief(contents: Str, start: Str) -> net.Conn {
+  scene.begin_upload("brief.pdf", contents.size, start, ["brief.pdf", "photo.pdf"])
+}
+
+pub fn send_brief(contents: Str) -> Reply { scene.reply_on(begin_brief(contents, contents)) }
 
 pub fn send_back(part: Str = "brief.pdf") -> Text {
   result = intake("return 0/mine {part} --reason unsigned")

@@ -46,6 +46,14 @@ pub fn appoint_clerks(users: [u32]) {
 
 pub fn intake(arguments: Str) -> CommandResult { run_command("-s socket {arguments}") }
 
+// This command files the package that `write_package` writes.
+pub const file_both: Str = "file mine --deadline answer brief.pdf photo"
+
+pub fn write_package() {
+  write_file("brief.pdf", pdf)
+  write_file("photo", "hello")
+}
+
 pub fn crash_for(time: Duration) {
   main_host().kill()
   restart_after(time)
