@@ -112,12 +112,12 @@ test "bytes that may have waited out a stall go to a clerk" {
   expect ground(with_brief_at(30s), stall(1s, 20s)) == :missed
 }
 
-test "so do bytes that were read after a run's last heartbeat" {
+test "bytes that were read after a run's last heartbeat go to a clerk" {
   expect ground(with_brief_at(30s), crash(-2s, 1m)) == :unsure_arrival
   expect ground(with_brief_at(71s), crash(-2s, 1m)) == :missed
 }
 
-test "so does an upload that may have waited out a stall, and then was lost" {
+test "an upload that may have waited out a stall, and then was lost, goes to a clerk" {
   (began, expected) = each((80s, Ground.unsure_arrival), (81s, Ground.missed))
   var filing = with_brief_at(5m)
   add_upload(edit filing, Upload { part: "brief", began: due() + began, progress: :under_way })
@@ -204,7 +204,7 @@ test "a filing that's late by no more than a minute goes to a clerk" {
   expect ground(with_brief_at(arrived), rules: example) == expected
 }
 
-test "an exhibit may have waited too, and no longer than the main document" {
+test "an exhibit may have waited for a busy intake, and no longer than the main document" {
   (arrived, expected) = each((60s, Ground.unsure_wait), (120s, Ground.missed))
   var filing = brief_with_exhibit()
   accept(edit filing, "brief", 30s)
@@ -486,7 +486,7 @@ test "a first defective file brings a period unless it surely came late" {
   }
 }
 
-test "so does a late one that may have been sent in time, and lost" {
+test "a late defective file brings a period if it may have been sent in time, and lost" {
   var filing = brief_with_exhibit()
   add_upload(edit filing, Upload { part: "brief", began: due() - 5s, progress: :under_way })
   send_defective(edit filing, "brief", "broken", due() + 12h)

@@ -99,7 +99,7 @@ fn is_at_incoming(obstacle: Obstacle) -> Bool {
   }
 }
 
-test "an incoming that the intake can't use is left as it was too" {
+test "an incoming that the intake can't use is left as it was" {
   obstacle = each(Obstacle.all)
   with_machine(() => {
     main_host().run_function(() => put_at_incoming(obstacle))

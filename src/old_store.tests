@@ -1,14 +1,15 @@
-// old_store/ has a store that was written in a scene, by the program as it was before busy_seconds
-// and vouches. shown.txt is what that program printed of it. excused/ and excused.txt are the same,
-// from just before moved due times were shown. So are set_back/ and set_back.txt, from when a clock
-// that was set back could reorder a part's files.
+// Each folder in old_store/ is a store that an earlier version wrote in a scene, and the text file
+// of the same name is what that version printed of it.
+// - marks has each kind of mark, from before busy_seconds and vouches.
+// - excused is from just before moved due times were shown.
+// - set_back is from when a clock that was set back could reorder a part's files.
 import server/scenarios { move_clock, wait, write_file }
 import ./helpers/scene { intake, start_intake, with_machine }
 
 with scenarios
 
-const store_files = embed "old_store/store/"
-const shown: [u8] = embed "old_store/shown.txt"
+const marks_files = embed "old_store/marks/"
+const marks: [u8] = embed "old_store/marks.txt"
 const excused_files = embed "old_store/excused/"
 const excused: [u8] = embed "old_store/excused.txt"
 const set_back_files = embed "old_store/set_back/"
@@ -26,9 +27,9 @@ fn with_store(store: [(Str, [u8])], story: fn()) {
 }
 
 test "an old store opens, and its receipts read as they did" {
-  with_store(store_files, () => {
+  with_store(marks_files, () => {
     names = ["timely", "unlisted", "corrected", "late", "doubtful"]
-    expect names.map(name => intake("show {name}").stdout).join("").bytes == shown
+    expect names.map(name => intake("show {name}").stdout).join("").bytes == marks
 
     write_file("brief", "hello")
     write_file("photo", "hello")
@@ -70,7 +71,7 @@ test "an old filing can be fetched, returned and corrected" {
     ("timely", "answer", "timely (a defect was corrected within the correction period)"),
     ("unlisted", "motion", "needs a clerk's decision (a clerk decided an earlier receipt)"),
   )
-  with_store(store_files, () => {
+  with_store(marks_files, () => {
     scene.appoint_clerks([0])
     write_file("data/documents/{scene.digest("hello")}", "hello")
     expect intake("fetch {name} --to out").exit_code == 0

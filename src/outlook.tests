@@ -98,13 +98,20 @@ test "a restart on a full disk counts before it's on record" {
 // ## Any trouble
 
 // Each takes one step of 13 s, so that no mark hangs on a fraction of a second.
-type Trouble = quiet | fill_disk | free_disk | freeze | crash | set_clock | begin | send
+type Trouble = quiet | fill_disk | free_disk | freeze | crash | set_clock | begin | send_in_vain
 
 type Troubled { is_full: Bool = false, open: List<net.Conn> = [] }
 
 fn Troubled.set_full(edit self, is_full: Bool) {
   set_disk_fault(if is_full { :full } else { :ok }, optional: true)
   @is_full = is_full
+}
+
+// A brief arrives, and the filing has to stay incomplete. A full disk loses a sound one, and
+// otherwise only a defective one will do.
+fn Troubled.send_in_vain(edit self) {
+  contents = if @is_full { "hello" } else { "" }
+  @open.push(begin_part("brief", contents.size, contents))
 }
 
 fn Troubled.meet(edit self, trouble: Trouble, edit rng: random.Rng) {
@@ -119,9 +126,7 @@ fn Troubled.meet(edit self, trouble: Trouble, edit rng: random.Rng) {
     }
     :set_clock => move_clock(if rng.below(2) == 0 { -23s } else { 23s })
     :begin => @open.push(begin_part("brief", 5, "he"))
-    :send => @open.push(
-      if @is_full { begin_part("brief", 5, "hello") } else { begin_part("brief", 0, "") }
-    )
+    :send_in_vain => @send_in_vain()
   }
 
   wait(13s)

@@ -171,7 +171,7 @@ test "an empty file doesn't lengthen a return's period" {
   })
 }
 
-test "an outage on its last day does" {
+test "an outage on the last day of a return's period lengthens it" {
   set_time_limit(120s)
   with_clerk(() => {
     return_a_timely_brief()

@@ -96,7 +96,7 @@ test "a change that alters or drops a filing's evidence isn't saved" {
   expect not breaks_a_rule(state, (edit after) => after.filings.put((bo, "mine"), altered))
 }
 
-test "nor is one that alters an arrival before there's a receipt" {
+test "a change that alters an arrival isn't saved, even before there's a receipt" {
   id: FilingId = (ann, "mine")
   var state = State {}, first = samples.brief_with_exhibit(), moved = samples.brief_with_exhibit()
   begun = Upload { part: "brief", began: at(1), progress: :under_way }
@@ -106,7 +106,7 @@ test "nor is one that alters an arrival before there's a receipt" {
   expect breaks_a_rule(state, (edit after) => after.filings.put(id, moved))
 }
 
-test "nor is one that moves an upload's beginning to after a vouch" {
+test "a change that moves an upload's beginning to after a vouch isn't saved" {
   id: FilingId = (ann, "mine")
   var state = State {}, first = samples.brief_with_exhibit(), moved = samples.brief_with_exhibit()
   begun = Upload { part: "brief", began: at(1), progress: :under_way }
@@ -116,7 +116,7 @@ test "nor is one that moves an upload's beginning to after a vouch" {
   expect breaks_a_rule(state, (edit after) => after.filings.put(id, moved))
 }
 
-test "nor is one that drops a gap or a clock step, or drops or alters a vouch" {
+test "a change that drops a gap or a clock step, or drops or alters a vouch, isn't saved" {
   var state = State {}
   for wall in [0, 60] { state.add_heartbeat(beat("run", wall, 0)) }
   expect breaks_a_rule(state, (edit after) => { _ = after.gaps.remove(0) })

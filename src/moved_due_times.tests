@@ -46,7 +46,7 @@ test "an outage moves the due times, and the receipt has the same one" {
   })
 }
 
-test "a second outage moves them again, and one on a Friday moves them to Monday" {
+test "a second outage moves the due times again, and one on a Friday moves them to Monday" {
   set_time_limit(120s)
   with_clerk(() => {
     skip_to("02T12:00")
@@ -131,7 +131,7 @@ test "a defective part is only moved by an outage on the last day of its period"
   })
 }
 
-test "so is a returned part" {
+test "a returned part is moved by an outage on the last day of its period" {
   set_time_limit(120s)
   with_clerk(() => {
     skip_to("02T12:00")
