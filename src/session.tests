@@ -3,7 +3,9 @@
 import net
 import sockets { Credentials, Sockets }
 import tasks
-import server/scenarios { CommandResult, start_command, wait, write_file }
+import server/scenarios {
+  CommandResult, DiskFault, set_disk_fault, start_command, wait, write_file,
+}
 import ./main
 import ./helpers/scene {
   appoint_clerks, begin_upload, intake, receipt, reply_on, start_intake, with_machine_running,
@@ -179,6 +181,24 @@ test "only a clerk can vouch for the clock, and everyone sees who did" {
     appoint_clerks([])
     expect run_as(clerk, "vouch --reason again").exit_code == 1
     expect run_as(ann, "outages").stdout == before + line
+  })
+}
+
+test "someone who isn't a clerk is told so on a bad disk, unless a decision can't reach the store" {
+  not_saved = "the intake couldn't confirm that it was saved, so send it again"
+  (fault, action, message) = each<(DiskFault, Str, Str)>(
+    (:full, "decide mine --mark timely", "only a clerk can decide"),
+    (:error, "decide mine --mark timely", not_saved),
+    (:full, "return mine brief", "only a clerk can return a part"),
+    (:error, "return mine brief", "only a clerk can return a part"),
+    (:full, "vouch", "only a clerk can vouch for the clock"),
+    (:error, "vouch", "only a clerk can vouch for the clock"),
+  )
+  with_users(() => {
+    expect run_as(ann, file_motion).exit_code == 0
+    set_disk_fault(fault)
+    wait(5s)
+    expect run_as(ann, "{action} --reason fine").stderr == "error: {message}\n"
   })
 }
 
