@@ -45,6 +45,21 @@ test "a file that grows, is overwritten or shrinks doesn't count, and can be sen
   })
 }
 
+test "a file that another is renamed over is still sent whole, as it was opened" {
+  opened = long_pdf("page\n")
+  with_intake(() => {
+    write_file("newer.pdf", long_pdf("another page\n"))
+    result = file_changing(opened, 100_000, () => {
+      expect exhibit_so_far() is some(size) and size < opened.size / 2
+      main_host().run_function(() => io.rename("newer.pdf", "exhibit.pdf"))
+    })
+
+    expect result.exit_code == 0 and result.stderr == ""
+    kept = receipt().lines[1].arrival
+    expect (kept.size, kept.sha256) == (opened.size, digest(opened))
+  })
+}
+
 type Percent = Int where 0 <= it <= 100
 type Edit = append | overwrite(at: Percent) | cut(to: Percent) | touch
 

@@ -1,7 +1,7 @@
 // Stories in which the data folder has files that the intake didn't make.
 import file_details
 import io
-import server/scenarios { main_host, read_file, wait, write_file }
+import server/scenarios { checkpoint, main_host, read_file, remove_file, wait, write_file }
 import ./helpers/scene { begin_upload, crash_for, files_in, intake, start_intake, with_machine }
 
 with scenarios
@@ -108,5 +108,23 @@ test "an incoming that the intake can't use is left as it was" {
     crash_during_an_upload()
     expect read_file("elsewhere/{upload_name}") == "theirs"
     expect main_host().run_function(() => is_at_incoming(obstacle))
+  })
+}
+
+test "uploads go to intake-incoming while incoming is a file, and it's cleared even afterward" {
+  with_machine(() => {
+    write_file("data/incoming", "theirs")
+    since = checkpoint()
+    start_intake()
+    expect since.was_logged("uploads go to data/intake-incoming")
+
+    _connection = begin_upload("brief", 100, "half of a brief")
+    wait(1s)
+    expect files_in("data/intake-incoming") is [(_, contents)] and contents == "half of a brief"
+
+    main_host().kill()
+    remove_file("data/incoming")
+    scene.restart_after(1s)
+    expect files_in("data/intake-incoming").is_empty()
   })
 }

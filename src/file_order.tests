@@ -4,6 +4,7 @@ import random
 import server/scenarios { main_host, move_clock, set_disk_fault, wait, write_file }
 import ./filing { Arrival }
 import ./helpers/days { begin_brief, file, photo, send_brief, with_clerk }
+import ./main
 import ./protocol { Reply }
 import ./helpers/scene { digest, pdf, receipt, reply_on, signed, status, truncated_pdf }
 
@@ -88,6 +89,47 @@ test "a lost brief that's sent again doesn't displace one that was accepted mean
     expect send_brief(signed) is :stored(_)
     wait(1s)
     expect file(pdf).exit_code == 0 and receipt().lines[0].arrival == accepted
+  })
+}
+
+// A scene's steady clock runs on through a reboot, so this one counts from the program's start.
+type SinceBoot { booted_micros: Int }
+
+SinceBoot is Clock {
+  fn monotonic_micros(self) -> Int { Clock.monotonic_micros() - @booted_micros }
+  forward now, monotonic
+}
+
+fn main_at_boot() -> u8 {
+  with Clock = SinceBoot { booted_micros: Clock.monotonic_micros() } { main.main() }
+}
+
+test "a brief that's sent after a reboot doesn't displace the accepted one" {
+  scene.with_machine_running(main_at_boot, () => {
+    scene.start_intake()
+    wait(1m)
+    :stored(first) = send_brief(pdf) else panic("it was refused")
+    wait(1s)
+
+    main_host().power_loss()
+    write_file(scene.boot_id, "second boot\n")
+    scene.restart_after(1s)
+    expect send_brief(signed) is :stored(_)
+    wait(1s)
+    expect status().parts.map(part => part.standing) == [:accepted(first), :missing]
+  })
+}
+
+test "a brief that the disk had no room for is shown with its arrival, and no due time" {
+  with_clerk(() => {
+    expect send_brief_to_full_disk(pdf) == :refused(:not_stored)
+    expect scene.without_milliseconds(scene.intake("show mine").stdout).contains("""
+      No receipt yet: the package is incomplete
+        brief.pdf: not stored, so send the same file again
+          arrived 2027-03-01 09:00:10 UTC, 40 bytes
+          sha256 {digest(pdf)}
+        photo.pdf: missing, due
+      """)
   })
 }
 

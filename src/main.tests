@@ -1,6 +1,6 @@
 // Whole stories, from the first upload to the mark.
 import tasks
-import server/scenarios { main_host, move_clock, wait, write_file }
+import server/scenarios { CommandResult, main_host, move_clock, wait, write_file }
 import ./helpers/courts { closing_soon, with_busy_seconds }
 import ./helpers/scene {
   begin_upload, crash_for, file_both, intake, pdf, receipt, restart_after, second, set_rules,
@@ -248,5 +248,35 @@ test "a clerk, and nobody else, settles a doubtful filing" {
     expect intake("list").stdout
       == "0/mine\tmotion\ttimely\n0/sure\tanswer\ttimely\n0/unfinished\tanswer\tno receipt yet\n"
     expect intake("show mine").stdout.count("Decided: ") == 2 and receipt() == issued
+  })
+}
+
+test "a filing for an unlisted deadline is shown with no due times" {
+  with_intake(() => {
+    set_rules(closing_soon.replace(`"answer"`, `"reply"`))
+    _ = begin_upload("photo.pdf", 24, "%PD", ["brief.pdf", "photo.pdf"])
+    wait(1s)
+    write_file("brief.pdf", "hello")
+    expect without_milliseconds(intake("file mine --deadline answer brief.pdf photo.pdf").stdout)
+      == """
+        Filing 0/mine, for answer
+        No receipt yet: the package is incomplete
+          brief.pdf: defective (it isn't a PDF)
+            arrived 2027-03-01 09:00:11 GMT, 5 bytes
+            sha256 {scene.digest("hello")}
+          photo.pdf: missing
+        If completed now: needs a clerk's decision (the court's rules don't list this deadline)
+        Note: an upload of photo.pdf began 2027-03-01 09:00:10 GMT, and broke off after 3 bytes
+
+        """
+  })
+}
+
+test "serve needs room for at least eight connections" {
+  scene.with_machine(() => {
+    expect intake("serve --data data --rules court.json --max-connections 7") == CommandResult {
+      exit_code: 2,
+      stderr: "intake: --max-connections: must be at least 8 (see --help)\n",
+    }
   })
 }

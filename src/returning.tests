@@ -340,3 +340,35 @@ test "a decision closes a return that's never answered" {
     expect file(pdf) == CommandResult { stdout: decided }
   })
 }
+
+// Both need a clerk, since the court hasn't listed their deadline.
+fn file_a_and_b() {
+  write_file("brief.pdf", pdf)
+  for reference in ["a", "b"] {
+    expect intake("file {reference} --deadline motion brief.pdf photo.pdf").exit_code == 0
+  }
+}
+
+test "a filing is listed as returned or as undecided, and never as both" {
+  with_clerk(() => {
+    file_a_and_b()
+    expect intake("return a brief.pdf --reason unsigned").exit_code == 0
+    expect intake("list --returned").stdout == "0/a\tmotion\treturned for correction\n"
+    expect intake("list --undecided").stdout == "0/b\tmotion\tneeds a clerk's decision\n"
+    expect intake("list --returned --undecided") == CommandResult {}
+  })
+}
+
+test "another client is given a filing's decisions in the order that they were made" {
+  with_clerk(() => {
+    file_a_and_b()
+    for mark in ["late", "timely"] {
+      expect intake("decide b --mark {mark} --reason 'it was {mark}'").exit_code == 0
+    }
+
+    :status(shown) =
+      reply_on(scene.connect_and_send(`{"show":"b"}` + "\n")) else panic("the filing exists")
+    expect shown.decisions.map(made => (made.ruling, copy made.reason))
+      == [(:late, "it was late"), (:timely, "it was timely")]
+  })
+}

@@ -80,3 +80,12 @@ test "of two drafts that are sent at once, only the one on the receipt is report
     expect status().parts[0].standing == :accepted(kept)
   })
 }
+
+test "a path that ends in a slash names no part, and nothing is filed" {
+  with_intake(() => {
+    for path in ["brief", "drafts/old"] { write_file(path, "hello") }
+    expect intake("file mine --deadline answer brief drafts/")
+      == CommandResult { exit_code: 1, stderr: "error: drafts/ can't name a part\n" }
+    expect intake("list") == CommandResult {}
+  })
+}
