@@ -6,8 +6,8 @@ import json
 import net
 import ./filing { Arrival, Label }
 import ./protocol {
-  DocumentName, FilingName, Order, Outages, PartHeader, Query, Reply, Request, ReturnOrder, Status,
-  Summary, Vouched,
+  DocumentName, FilingName, DecisionOrder, Outages, PartHeader, Query, Reply, Request, ReturnOrder,
+  Status, Summary, Vouched,
 }
 import ./refusal { Refusal }
 
@@ -69,7 +69,7 @@ pub fn fetch(socket: Path, name: DocumentName, add: fn([u8]) fails io.Error) {
   }
 }
 
-pub fn decide(socket: Path, order: Order) -> Status {
+pub fn decide(socket: Path, order: DecisionOrder) -> Status {
   :status(status) = ask(socket, :decide(order)) else fail unexpected_reply()
   status
 }

@@ -9,7 +9,7 @@ import ./display
 import ./fetch
 import ./filing { Label, Reference, Ruling }
 import ./heartbeat
-import ./protocol { FilingName, Order, ReturnOrder }
+import ./protocol { FilingName, DecisionOrder, ReturnOrder }
 import ./receiving
 import ./session
 import ./state
@@ -119,7 +119,11 @@ fn run(socket: Path, command: Command) -> u8 {
       io.write_stdout(display.list(client.list(socket, filter.undecided, filter.returned)))
     }
     :decide(name, Decide { ruling, reason }) => {
-      io.write_stdout(display.status(client.decide(socket, Order { filing: name, ruling, reason })))
+      io.write_stdout(display.status(client.decide(socket, DecisionOrder {
+        filing: name,
+        ruling,
+        reason,
+      })))
     }
     :return_part(name, part, Return { reason }) => {
       order = ReturnOrder { filing: name, part, reason }

@@ -19,7 +19,7 @@ pub type Request =
   | show(FilingName)
   | fetch(DocumentName)
   | list(Query)
-  | decide(Order)
+  | decide(DecisionOrder)
   | return_part(ReturnOrder)
   | vouch(reason: Label)
   | outages
@@ -60,7 +60,7 @@ pub data Query {
   after: FilingId? = none,
 }
 
-pub data Order { filing: FilingName, ruling: Ruling, reason: Label }
+pub data DecisionOrder { filing: FilingName, ruling: Ruling, reason: Label }
 
 pub data ReturnOrder { filing: FilingName, part: Label, reason: Label }
 
@@ -74,6 +74,8 @@ pub type Reply =
   | pong
   | refused(Refusal)
 
+// `decisions` and a `receipted` stage repeat what's on the docket. They're older than it, and other
+// clients may still read them, so they stay.
 pub data Status {
   id: FilingId,
   time_zone: Text,
@@ -81,7 +83,7 @@ pub data Status {
   parts: List<PartStatus>,
   uploads: List<Upload>,
   stage: Stage,
-  decisions: List<Decision>,  // These are on the docket too.
+  decisions: List<Decision>,
   docket: List<Entry>,
 }
 

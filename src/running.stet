@@ -9,11 +9,12 @@ pub type Uploads { by_filing: Map<FilingId, Map<Text, Upload>> = Map() }
 pub fn none_yet() -> Uploads { Uploads {} }
 
 // An upload is running until this is dropped.
-pub unique type Entry { id: FilingId, upload_id: Text } cleanup Running.remove(id, upload_id)
+pub unique type RunningUpload { id: FilingId, upload_id: Text }
+  cleanup Running.remove(id, upload_id)
 
-pub fn Uploads.add(edit self, id: FilingId, upload_id: Str, begun: Upload) -> Entry {
+pub fn Uploads.add(edit self, id: FilingId, upload_id: Str, begun: Upload) -> RunningUpload {
   @by_filing.get_or_insert(id, Map()).put(upload_id, begun)
-  Entry { id, upload_id }
+  RunningUpload { id, upload_id }
 }
 
 pub fn Uploads.note_ending(edit self, id: FilingId, upload_id: Str, progress: Progress) {

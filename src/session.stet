@@ -14,7 +14,8 @@ import ./documents { Folder }
 import ./filing { Arrival, Decision, Filing, FilingId, Label }
 import ./heartbeat { Heart }
 import ./protocol {
-  DocumentName, Order, Outages, PartStatus, Reply, Request, ReturnOrder, Stage, Status, Vouched,
+  DocumentName, DecisionOrder, Outages, PartStatus, Reply, Request, ReturnOrder, Stage, Status,
+  Vouched,
 }
 import ./receiving
 import ./refusal { Refusal }
@@ -117,7 +118,7 @@ fn send_document(edit connection: listener.Connection, folder: Folder, document:
   }
 }
 
-fn decide(heart: Heart, court: Court, caller: u32, order: Order) -> Status {
+fn decide(heart: Heart, court: Court, caller: u32, order: DecisionOrder) -> Status {
   id: FilingId = (order.filing.filer else caller, order.filing.reference)
   decision = Decision { clerk: caller, at: Clock.now(), ruling: order.ruling, reason: order.reason }
   database.change(
