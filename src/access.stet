@@ -28,9 +28,9 @@ pub fn visible_id(court: Court, caller: u32, name: FilingName) -> FilingId {
     fails :no_such_filing
   }
 
-  filer = name.filer else caller
-  if filer != caller and not court.is_clerk(caller) { fail Refusal.no_such_filing }
-  (filer, name.reference)
+  id = name.id(caller)
+  if id.0 != caller and not court.is_clerk(caller) { fail Refusal.no_such_filing }
+  id
 }
 
 // Returns whose filings the caller may list, or none for everyone's.

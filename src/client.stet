@@ -6,7 +6,7 @@ import json
 import net
 import ./filing { Arrival, Label }
 import ./protocol {
-  DocumentName, FilingName, DecisionOrder, Outages, PartHeader, Query, Reply, Request, ReturnOrder,
+  DecisionOrder, DocumentName, FilingName, Outages, PartHeader, Query, Reply, Request, ReturnOrder,
   Status, Summary, Vouched,
 }
 import ./refusal { Refusal }

@@ -3,13 +3,14 @@ import cli
 import io
 import system
 import ./checker
+import ./clerks
 import ./client
 import ./daemon
 import ./display
 import ./fetch
 import ./filing { Label, Reference, Ruling }
 import ./heartbeat
-import ./protocol { FilingName, DecisionOrder, ReturnOrder }
+import ./protocol { DecisionOrder, FilingName, ReturnOrder }
 import ./receiving
 import ./session
 import ./state
@@ -23,15 +24,15 @@ claim never uses filing.Filing.note_finding except [checker.check]
 claim never uses state.State.add_heartbeat except [heartbeat.Heart.beat]
 claim never uses filing.Filing.issue_receipt except [state.State.issue_receipt]
 claim never uses state.State.issue_receipt except [checker.issue_receipt]
-claim never uses filing.Filing.decide except [state.State.decide]
 claim never uses filing.Filing.record except [state.State.record_upload]
 claim never uses state.State.record_upload except [receiving.receive]
 claim never uses receiving.receive except [session.answer]
-claim never uses state.State.decide except [session.answer]
-claim never uses filing.Filing.return_part except [session.return_part]
-claim never uses session.return_part except [session.answer]
-claim never uses state.State.add_vouch except [session.vouch]
-claim never uses session.vouch except [session.answer]
+claim never uses filing.Filing.decide except [clerks.decide]
+claim never uses clerks.decide except [session.answer]
+claim never uses filing.Filing.return_part except [clerks.return_part]
+claim never uses clerks.return_part except [session.answer]
+claim never uses state.State.add_vouch except [clerks.vouch]
+claim never uses clerks.vouch except [session.answer]
 claim never uses documents.Folder.read except [session.handle]
 claim never uses state.State.list except [session.answer]
 claim never uses session.answer except [session.handle]
@@ -119,11 +120,8 @@ fn run(socket: Path, command: Command) -> u8 {
       io.write_stdout(display.list(client.list(socket, filter.undecided, filter.returned)))
     }
     :decide(name, Decide { ruling, reason }) => {
-      io.write_stdout(display.status(client.decide(socket, DecisionOrder {
-        filing: name,
-        ruling,
-        reason,
-      })))
+      order = DecisionOrder { filing: name, ruling, reason }
+      io.write_stdout(display.status(client.decide(socket, order)))
     }
     :return_part(name, part, Return { reason }) => {
       order = ReturnOrder { filing: name, part, reason }

@@ -31,6 +31,8 @@ pub data PartHeader { reference: Reference, cover: Cover, part: Label, size: Par
 // With no filer, it names one of the caller's own filings.
 pub data FilingName { filer: u32? = none, reference: Reference }
 
+pub fn FilingName.id(self, caller: u32) -> FilingId { (@filer else caller, @reference) }
+
 pub FilingName is Shown {
   fn text(self) -> Text {
     if @filer is some(filer) { "{filer}/{@reference}" } else { @reference }

@@ -1,22 +1,18 @@
 // Serves one connection.
-import error
 import io
 import json
 import sockets { Sockets }
 import server/listener
-import server/rules
 import server/saved_state { Database }
 import server/slots
 import ./access
 import ./assessment
+import ./clerks
 import ./court { Court }
 import ./documents { Folder }
-import ./filing { Arrival, Decision, Filing, FilingId, Label }
+import ./filing { Arrival, Filing, FilingId, Label }
 import ./heartbeat { Heart }
-import ./protocol {
-  DocumentName, DecisionOrder, Outages, PartStatus, Reply, Request, ReturnOrder, Stage, Status,
-  Vouched,
-}
+import ./protocol { DocumentName, Outages, PartStatus, Reply, Request, Stage, Status, Vouched }
 import ./receiving
 import ./refusal { Refusal }
 import ./rulebook { Rulebook }
@@ -84,6 +80,11 @@ fn answer(
   claim before Filing.return_part(_, _, clerk, _, _) { court.is_clerk(caller) and clerk == caller }
   claim before State.add_vouch(_, clerk, _) { court.is_clerk(caller) and clerk == caller }
 
+  // A clerk is told of the very vouch that was added.
+  claim if succeeds and result is :vouched(told) {
+    any clerks.vouch(_, _, _, _) returned added { added == told.vouch }
+  }
+
   // allow(mass-assignment): the filer chooses all of a cover.
   request = json.decode<Request>(line) catch _ { fail Refusal.bad_request }
   match request {
@@ -91,9 +92,20 @@ fn answer(
     :show(name) => :status(status(heart, court, access.visible_id(court, caller, name)))
     :fetch(name) => :document(find_document(folder, court, caller, name))
     :list(query) => :listing(database.state().list(access.listed_filer(court, caller), query))
-    :decide(order) => :status(decide(heart, court, caller, order))
-    :return_part(order) => :status(return_part(heart, court, caller, order))
-    :vouch(reason) => :vouched(vouch(heart, court, caller, reason))
+    :decide(order) => {
+      id = order.filing.id(caller)
+      clerks.decide(court, caller, id, order.ruling, order.reason)
+      :status(status(heart, court, id))
+    }
+    :return_part(order) => {
+      id = order.filing.id(caller)
+      clerks.return_part(court, caller, id, order.part, order.reason)
+      :status(status(heart, court, id))
+    }
+    :vouch(reason) => {
+      vouch = clerks.vouch(court, caller, heart, reason)
+      :vouched(Vouched { time_zone: court.time_zone(), vouch })
+    }
     :outages => :outages(outages(court))
     :ping => :pong
   }
@@ -116,63 +128,6 @@ fn send_document(edit connection: listener.Connection, folder: Folder, document:
   folder.read(document.sha256, chunk => connection.send(chunk)) catch io.Error(e) {
     Log.line("a document wasn't sent: {e}")
   }
-}
-
-fn decide(heart: Heart, court: Court, caller: u32, order: DecisionOrder) -> Status {
-  id: FilingId = (order.filing.filer else caller, order.filing.reference)
-  decision = Decision { clerk: caller, at: Clock.now(), ruling: order.ruling, reason: order.reason }
-  database.change(
-    rules.no_caller(),
-    (state, _) => state.decide(id, court, decision),
-  ) catch error.Error(e) {
-    Log.line("a decision may not have been saved: {e}")
-    fail Refusal.not_saved
-  }
-
-  status(heart, court, id)
-}
-
-fn return_part(heart: Heart, court: Court, caller: u32, order: ReturnOrder) -> Status {
-  // The clerk only sees the filing once the return is saved.
-  claim if succeeds { Database.change returned _ and Filing.return_part returned _ }
-
-  if not court.is_clerk(caller) { fail Refusal.may_not_return }
-  id: FilingId = (order.filing.filer else caller, order.filing.reference)
-  now = Clock.now()
-  database.change(rules.no_caller(), (state, _) => {
-    state.edit_filing(
-      id,
-      (edit filing) => filing.return_part(order.part, caller, now, order.reason),
-    )
-  }) catch error.Error(e) {
-    Log.line("a return may not have been saved: {e}")
-    fail Refusal.not_saved
-  }
-
-  status(heart, court, id)
-}
-
-fn vouch(heart: Heart, court: Court, caller: u32, reason: Label) -> Vouched {
-  claim before State.add_vouch(_, clerk, _) { court.is_clerk(caller) and clerk == caller }
-
-  // A change of the clock is only on record once a heartbeat has noticed it.
-  claim before State.add_vouch(_, _, _) { Heart.beat returned _ }
-
-  // The clerk is told of the very vouch that was added.
-  claim if succeeds {
-    any State.add_vouch(_, _, _) returned added { added == result.vouch }
-  }
-
-  if not court.is_clerk(caller) { fail Refusal.may_not_vouch }
-  saved = {
-    heart.beat()
-    database.change(rules.no_caller(), (state, _) => state.add_vouch(caller, reason))
-  } catch e {
-    Log.line("a vouch may not have been saved: {e}")
-    fail Refusal.not_saved
-  }
-
-  Vouched { time_zone: court.time_zone(), vouch: saved }
 }
 
 fn status(heart: Heart, court: Court, id: FilingId) -> Status {

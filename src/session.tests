@@ -99,6 +99,14 @@ test "nobody else can tell that a filing exists, or decide it" {
   })
 }
 
+test "a filer can't find out by deciding whether another's filing exists" {
+  with_users(() => {
+    expect run_as(ann, file_motion).exit_code == 0
+    expect run_as(bo, "decide 1000/{each("mine", "other")} --mark late --reason spite")
+      == CommandResult { exit_code: 1, stderr: "error: only a clerk can decide\n" }
+  })
+}
+
 test "a filing is fetched by its filer and by a clerk, and by nobody else" {
   with_users(() => {
     expect run_as(ann, file_motion).exit_code == 0

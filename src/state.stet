@@ -3,7 +3,7 @@ import server/saved_state
 import server/store
 import ./assessment
 import ./court { Court }
-import ./filing { Cover, Decision, Filing, FilingId, Label, Round, Upload }
+import ./filing { Cover, Filing, FilingId, Label, Round, Upload }
 import ./protocol { Listing, Query, Summary }
 import ./refusal { Refusal }
 import ./span { Span }
@@ -117,14 +117,6 @@ pub fn State.issue_receipt(edit self, id: FilingId, court: Court, now: Moment) {
     @receipts_issued += 1
     @filings.put(id, ready)
   }
-}
-
-pub fn State.decide(edit self, id: FilingId, court: Court, decision: Decision) {
-  claim before Filing.decide(_, made) { court.is_clerk(made.clerk) }
-  claim if succeeds { court.is_clerk(decision.clerk) }
-
-  if not court.is_clerk(decision.clerk) { fail Refusal.not_a_clerk }
-  @edit_filing(id, (edit decided) => decided.decide(decision))
 }
 
 // Looks through one page of a filer's filings, or of everyone's.

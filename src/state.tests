@@ -1,5 +1,6 @@
 import ./access
 import ./court
+import ./filing { Decision }
 import ./helpers/courts { example }
 import ./helpers/samples
 import ./timeliness { Assessment }
@@ -39,17 +40,6 @@ test "a filer lists only their own filings, over any number of pages" {
   // A made-up place in the list doesn't lead to another filer's pages.
   expect state.list(bo, Query { after: (clerk, "a") }).filings.map(summary => summary.id)
     == [(bo, "filing 0")]
-}
-
-test "a filer can't find out by deciding whether another's filing exists" {
-  var state = State {}
-  add_filing(edit state, ann, "mine")
-  decision = Decision { clerk: bo, at: Moment.epoch(), ruling: :late, reason: "spite" }
-  expect state.decide(
-    (ann, each("mine", "other")),
-    court.parse(example),
-    decision,
-  ) fails :not_a_clerk
 }
 
 fn breaks_a_rule(before: State, change: fn(edit State)) -> Bool {
