@@ -5,7 +5,7 @@ import io
 import tasks
 import ./client
 import ./documents
-import ./filing { Cover, Digest, Label, Reference, Standing }
+import ./filing { Cover, Digest, Label, Reference }
 import ./protocol { FilingName, PartHeader, PartSize, Status }
 import ./refusal { Refusal }
 
@@ -88,29 +88,37 @@ fn offer(
   path: Path,
   earlier: Status?,
 ) -> Digest {
+  file = open_plain_file(path)
+  if digest_if_needless(file, part, earlier) is some(digest) { return digest }
+  send(socket, reference, cover, part, file) catch Refusal.has_receipt {
+    documents.digest_of(file)  // Another run got there first, perhaps with the same file.
+  }
+}
+
+fn open_plain_file(path: Path) -> io.File {
   file = io.open(path)
   kind = file.stat().kind
   if kind is :folder { fail error.other("it's a folder") }
   if kind is not :file { fail file.error(:not_file) }
-  standing = earlier?.parts.first_where(each => each.name == part)?.standing else Standing.missing
-  if standing is :returned(arrival)
-      | :checking(arrival)
-      | :defective(arrival, _)
-      | :accepted(arrival) {
-    digest = documents.digest_of(file)
-    if digest == arrival.sha256 or standing is :accepted(_) or was_returned(earlier, part, digest) {
-      return digest
-    }
+  file
+}
+
+// Returns none if the file has to be sent. It's only read if the intake holds one for this part.
+fn digest_if_needless(file: io.File, part: Label, earlier: Status?) -> Digest? {
+  standing = try earlier?.parts.first_where(each => each.name == part)?.standing
+  held = match standing {
+    :missing | :not_stored(_) => return none
+    :returned(arrival) | :checking(arrival) | :defective(arrival, _) | :accepted(arrival) => arrival
   }
 
+  digest = documents.digest_of(file)
+  is_needless =
+    digest == held.sha256 or standing is :accepted(_) or was_returned(earlier, part, digest)
+  if is_needless { digest } else { none }
+}
+
+fn send(socket: Path, reference: Reference, cover: Cover, part: Label, file: io.File) -> Digest {
   measured = file.stat()
   size = PartSize.of(measured.size) else fail error.other("a part can be at most 1 GiB")
-  client.send_part(
-    socket,
-    PartHeader { reference, cover, part, size },
-    file,
-    measured,
-  ).sha256 catch Refusal.has_receipt {
-    documents.digest_of(file)  // Another run got there first, perhaps with the same file.
-  }
+  client.send_part(socket, PartHeader { reference, cover, part, size }, file, measured).sha256
 }
