@@ -47,11 +47,13 @@ pub type Progress = under_way | broke_off(at: Moment, size: Size) | arrived(Arri
 // return's place on the docket. That orders uploads and returns, which a clock that's set can't.
 pub type Round = Size
 
+pub const first_round: Round = 0
+
 // One part in one round. Its files are stored, checked and timed as if they were its only ones.
 pub data Slot { part: Label, round: Round = 0 }
 
 // `vouches_before` is how many vouches for the clock had been saved when it began, and `round` is
-// the one that was open for its part then.
+// the one that its part was in then.
 pub data Upload {
   part: Label,
   began: Moment,

@@ -45,7 +45,7 @@ pub fn receive(
     began: Clock.now(),
     progress: :under_way,
     vouches_before: database.state().vouch_count(),
-    round: database.state().open_round(id, header.part),
+    round: database.state().current_round(id, header.part),
   }
 
   _running = Running.add(id, upload_id, begun)

@@ -97,7 +97,13 @@ test "a return that's refused changes nothing" {
 }
 
 test "an upload that began before a return doesn't answer it, whatever the clock read" {
+  was_replaced = each(false, true)
   with_clerk(() => {
+    if was_replaced {
+      expect file(pdf + "\n").exit_code == 0
+      _ = send_back()
+    }
+
     expect file(pdf).exit_code == 0
     early = begin_brief(signed, signed[..4])
     wait(1s)

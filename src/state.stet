@@ -65,10 +65,11 @@ pub fn State.awaits_receipt(self, id: FilingId) -> Bool {
   @filings.get(id) is some(found) and found.awaits_receipt()
 }
 
-// Returns the round of an upload that begins now. With none open it's 0, which will be refused even
-// if the part is returned before that upload ends.
-pub fn State.open_round(self, id: FilingId, part: Label) -> Round {
-  @filings.get(id)?.open_slot(part)?.round else 0
+// Returns the round of an upload that begins now. If a receipt has closed that round, the upload
+// will be refused, even if the part is returned before it ends.
+pub fn State.current_round(self, id: FilingId, part: Label) -> Round {
+  opened = @filings.get(id) else return filing.first_round
+  opened.current_slot(part).round
 }
 
 pub fn State.next_turn(self, id: FilingId) -> Int { @filings.get(id)?.next_turn() else 1 }
