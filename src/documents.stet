@@ -1,5 +1,6 @@
-// The documents on disk. An upload is written to incoming/, and then moved to documents/, where
-// its name is its digest. The court may have files of its own in both.
+// The documents on disk. An upload is written to incoming/, or to intake-incoming/ if that can't be
+// used. It's then moved to documents/, where its name is its digest. The court may have files of
+// its own in all three.
 import codec
 import io
 import sha256 { Sha256 }
@@ -20,7 +21,12 @@ pub fn open(data: Path) -> Folder {
   usual: Path = "{data}/incoming"
   spare: Path = "{data}/intake-incoming"
   if io.stat_no_follow(spare)?.kind is some(:folder) { clear_uploads(spare) }
-  prepare(usual) catch io.Error { reason: :exists | :missing | :not_folder | :denied, .. } {
+
+  {
+    io.make_folders(usual)
+    clear_uploads(usual)
+    write_trial_file(usual)
+  } catch io.Error { reason: :exists | :missing | :not_folder | :denied, .. } {
     Log.line("uploads go to {spare.display()}, since {usual.display()} can't take them")
     io.make_folders(spare)
     return Folder { data, incoming: spare }
@@ -29,10 +35,8 @@ pub fn open(data: Path) -> Folder {
   Folder { data, incoming: usual }
 }
 
-// Fails unless it's a folder that the intake may write in. A full disk doesn't stop a start.
-fn prepare(incoming: Path) {
-  io.make_folders(incoming)
-  clear_uploads(incoming)
+// Fails unless the intake may write in the folder. A full disk doesn't stop a start.
+fn write_trial_file(incoming: Path) {
   trial = new_upload_id()
   _ = io.create_new("{incoming}/{trial}", none) catch io.Error { reason: :full, .. } { return }
   discard(incoming, trial)
