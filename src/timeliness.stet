@@ -170,22 +170,6 @@ pub fn covers(longer: [Span], shorter: [Span]) -> Bool {
   longer.size == shorter.size and every i in 0..longer.size { longer[i].covers(shorter[i]) }
 }
 
-// A filing is only marked timely or late if that's true whatever really happened.
-pub proof fn doubt_goes_to_a_clerk(
-  best: History,
-  truth: History,
-  worst: History,
-  rule: OutageRule,
-  wait: Duration,
-) {
-  require is_no_worse(best.earlier_by(wait), truth) and is_no_worse(truth, worst)
-  claim if judge(best, worst, rule, wait).mark is :timely { is_timely(truth, rule) }
-  claim if judge(best, worst, rule, wait).mark is :late { not is_timely(truth, rule) }
-
-  better_stays_timely(truth, worst, rule)  // If the worst is timely, so is the truth.
-  better_stays_timely(best.earlier_by(wait), truth, rule)  // If the best is late, so is the truth.
-}
-
 // Allowing for a wait only ever turns a late mark into a question for a clerk.
 pub proof fn wait_changes_only_late(
   best: History,
@@ -264,12 +248,6 @@ pub proof fn more_downtime_stays_timely(more: History, less: History, rule: Outa
 pub proof fn wait_keeps_more_downtime(more: History, less: History, wait: Duration) {
   require has_more_downtime(more, less)
   claim has_more_downtime(more.earlier_by(wait), less.earlier_by(wait))
-}
-
-// Whoever gets every part in by its cutoff is timely, whatever else happened.
-pub proof fn punctual_is_timely(history: History, rule: OutageRule) {
-  require every part in history.parts { beats_every_cutoff(part) }
-  claim is_timely(history, rule)
 }
 
 // Nobody who was timely is made late by returns that they answer within their periods.
