@@ -182,16 +182,16 @@ fn may_hold_place(
   claim if known.may_hold_place(slot) { result }
   claim if result and known.is_coherent() { known.may_hold_place(slot) }
 
-  (original, _) = filing.first_defective(slot) else return false
+  original = filing.first_defective(slot) else return false
   due = court.cutoff(main_day)
   counted = what_counts(filing, due, record)
   doubt = clock_doubt(filing, due, counted.clock_steps)
-  deadline = court.deadline(last_day_for(filing, slot.part, court, main_day), original.at)
+  deadline = court.deadline(last_day_for(filing, slot.part, court, main_day), original.arrival.at)
 
   // An upload that was lost may have been of the same file.
   chance = min(
-    earliest_chance(filing, slot, counted.gaps, original.at, of_defective: true),
-    earliest_chance(filing, slot, counted.gaps, original.at, of_defective: false),
+    earliest_chance(filing, slot, counted.gaps, original.arrival.at, of_defective: true),
+    earliest_chance(filing, slot, counted.gaps, original.arrival.at, of_defective: false),
   )
 
   earliest = chance - doubt - court.longest_wait()
@@ -205,7 +205,7 @@ fn may_hold_place(
   }
 
   prove every moment: Moment {
-    (chance <= moment) == known.may_have_come_by(slot, original.at, moment)
+    (chance <= moment) == known.may_have_come_by(slot, original.arrival.at, moment)
   }
 
   is_met = timeliness.meets(earliest, deadline, outages, court.outage_rule())
@@ -214,7 +214,7 @@ fn may_hold_place(
   }
 
   prove if is_met and known.is_coherent() { known.may_meet(earliest, deadline) }
-  prove known.may_have_come_by(slot, original.at, chance)
+  prove known.may_have_come_by(slot, original.arrival.at, chance)
   is_met
 }
 
@@ -246,9 +246,9 @@ fn part_due(
   }
 
   // A defective replacement only brings a period if it surely came by the deadline.
-  if filing.first_defective(slot) is some((original, found))
-      and if returned is none { holds_place } else { original.at + sure.doubt <= due } {
-    last = max(last, end_of_period(court, found, sure) else due)
+  if filing.first_defective(slot) is some(original)
+      and if returned is none { holds_place } else { original.arrival.at + sure.doubt <= due } {
+    last = max(last, end_of_period(court, original.found, sure) else due)
   }
 
   last
@@ -389,11 +389,14 @@ fn version_bounds(
   var at_best = Version { arrived: earliest, deadline }
   var at_worst = Version { arrived: latest, deadline }
 
-  if filing.first_defective(slot) is some((original, found))
-      and period_bounds(court, found, doubt, latest) is some((longer, shorter)) {
-    first_chance = earliest_chance(filing, slot, gaps, original.at, of_defective: true)
+  if filing.first_defective(slot) is some(original)
+      and period_bounds(court, original.found, doubt, latest) is some((longer, shorter)) {
+    first_chance = earliest_chance(filing, slot, gaps, original.arrival.at, of_defective: true)
     at_best.correction = Correction { original_arrived: first_chance - doubt, deadline: longer }
-    at_worst.correction = Correction { original_arrived: original.at + doubt, deadline: shorter }
+    at_worst.correction = Correction {
+      original_arrived: original.arrival.at + doubt,
+      deadline: shorter,
+    }
   }
 
   if filing.return_for(slot) is some(returned)

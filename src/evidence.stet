@@ -202,20 +202,20 @@ pub spec fn Evidence.is_sure_end(self, part: Label, time: Moment) -> Bool {
   returned = @filing.return_for(slot)
   if @is_sure_cutoff(@last_day(part), time) { return true }
   if returned is some(made) and @is_sure_end_of_period(made.at, time) { return true }
-  (original, found) = @filing.first_defective(slot) else return false
-  if not @is_sure_end_of_period(found, time) { return false }
+  original = @filing.first_defective(slot) else return false
+  if not @is_sure_end_of_period(original.found, time) { return false }
   if returned is none { return @may_hold_place(slot) or not @is_coherent() }
   any deadline: Moment {
-    @is_sure_cutoff(@last_day(part), deadline) and original.at + @error <= deadline
+    @is_sure_cutoff(@last_day(part), deadline) and original.arrival.at + @error <= deadline
   }
 }
 
 // The slot's first defective file may have been in time, after any fault, wait or outage.
 pub spec fn Evidence.may_hold_place(self, slot: Slot) -> Bool {
-  (original, _) = @filing.first_defective(slot) else return false
-  deadline = @court.deadline(@last_day(slot.part), original.at)
+  original = @filing.first_defective(slot) else return false
+  deadline = @court.deadline(@last_day(slot.part), original.arrival.at)
   any chance: Moment {
-    @may_have_come_by(slot, original.at, chance)
+    @may_have_come_by(slot, original.arrival.at, chance)
       and @may_meet(chance - @error - @court.longest_wait(), deadline)
   }
 }
@@ -280,10 +280,10 @@ spec fn Evidence.allows_correction(
   correction: Correction?,
   latest: Moment,
 ) -> Bool {
-  (original, found) = @filing.first_defective(slot) else return correction is none
-  made = correction else return @allows_period(found, none, latest)
-  @allows_arrival(slot, original.at, made.original_arrived, is_defective: true)
-    and @allows_period(found, made.deadline, latest)
+  original = @filing.first_defective(slot) else return correction is none
+  made = correction else return @allows_period(original.found, none, latest)
+  @allows_arrival(slot, original.arrival.at, made.original_arrived, is_defective: true)
+    and @allows_period(original.found, made.deadline, latest)
 }
 
 // The period ends no sooner and no later than the clock's error could make it.

@@ -67,6 +67,9 @@ pub fn Upload.slot(self) -> Slot { Slot { part: @part, round: @round } }
 // What the checks made of a document, and when.
 pub data Finding { at: Moment, defect: Defect? }
 
+// A document that failed its checks, and when that was found.
+pub data DefectiveFile { arrival: Arrival, found: Moment }
+
 // How far a part has got. Each case has the first arrival of the document that it's about.
 pub type Standing =
   | missing
@@ -227,12 +230,10 @@ pub fn Filing.record(edit self, id: Str, upload: Upload) {
   @uploads[id] = upload
 }
 
-pub fn Filing.note_stored(edit self, sha256: Digest, round: Round = 0) {
-  @stored.add((round, sha256))
-}
+pub fn Filing.note_stored(edit self, sha256: Digest, round: Round) { @stored.add((round, sha256)) }
 
 // A decision may have ended the round while the checks were running.
-pub fn Filing.note_lost(edit self, sha256: Digest, round: Round = 0) {
+pub fn Filing.note_lost(edit self, sha256: Digest, round: Round) {
   if @is_open(round) { @stored.swap_remove((round, sha256)) }
 }
 
@@ -335,7 +336,7 @@ fn Filing.next_line(self, part: Label) -> ReceiptLine? {
 // that came later, while this one was lost, needed no correcting.
 fn Filing.original_of(self, slot: Slot, arrival: Arrival) -> Moment? {
   if @return_for(slot) is some(returned) { return returned.line.arrival.at }
-  (original, _) = try @first_defective(slot)
+  original = (try @first_defective(slot)).arrival
   if original.rank() <= arrival.rank() { original.at } else { none }
 }
 
@@ -584,25 +585,24 @@ fn Filing.came_after(self, earlier: Arrival, round: Round, sha256: Digest) -> Bo
   }
 }
 
-// Returns the arrival of the slot's first defective document, and when its defect was found.
-pub fn Filing.first_defective(self, slot: Slot) -> (Arrival, Moment)? {
+pub fn Filing.first_defective(self, slot: Slot) -> DefectiveFile? {
   claim every _, upload in @uploads {
     if @counted_arrival(upload, slot) is some(other) and @is_defective(upload) {
-      result is some((original, _)) and original.rank() <= other.rank()
+      result is some(first) and first.arrival.rank() <= other.rank()
     }
   }
 
-  claim if result is some((original, found)) {
+  claim if result is some(first) {
     any _, upload in @uploads {
-      @counted_arrival(upload, slot) == original
+      @counted_arrival(upload, slot) == first.arrival
         and @is_defective(upload)
-        and @finding(slot, original)?.at == found
+        and @finding(slot, first.arrival)?.at == first.found
     }
   }
 
   for arrival in @arrivals(slot) {
     if @finding(slot, arrival) is some(finding) and finding.defect is not none {
-      return (arrival, finding.at)
+      return DefectiveFile { arrival, found: finding.at }
     }
   }
 

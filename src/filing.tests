@@ -43,7 +43,7 @@ test "an accepted document gives way to an earlier upload, but not to its bytes 
   arrive(edit filing, "brief", "first", at(10))
   send_sound(edit filing, "brief", "second", at(20))
   if resent_as is some(part) { arrive(edit filing, part, "first", at(30)) }
-  filing.note_stored("first")
+  filing.note_stored("first", first_round)
   expect filing.standing("brief")
     == if resent_as is none {
       :checking(arrival("first", at(10)))
@@ -104,7 +104,7 @@ test "the same bytes are checked under each name, and lost under both" {
   for part in ["brief", "exhibit"] { deliver(edit filing, part, "same", at(10)) }
   pass_checks(edit filing, "brief", "same", at(11))
   expect filing.standing("exhibit") is :checking(_)
-  filing.note_lost("same")
+  filing.note_lost("same", first_round)
   expect filing.standing("brief") == :not_stored(arrival("same", at(10)))
 }
 
@@ -117,7 +117,7 @@ test "a receipt needs every part, and then closes the filing" {
   pass_checks(edit filing, "exhibit", "a photo", at(13))
   expect not filing.issue_receipt(1, at(14), timely)
 
-  filing.note_stored("a photo")
+  filing.note_stored("a photo", first_round)
   expect filing.has_work() and filing.issue_receipt(1, at(15), timely)
   expect not filing.has_work() and not filing.issue_receipt(2, at(16), timely)
   expect arrive(edit filing, "brief", "second thoughts", at(17)) fails :has_receipt
@@ -132,7 +132,7 @@ test "a document that's stored after the receipt doesn't displace the one on it"
   }
 
   expect filing.issue_receipt(1, at(22), Assessment { due: at(100), ground: :in_time })
-  filing.note_stored("slow")
+  filing.note_stored("slow", first_round)
   expect filing.standing("brief") == :accepted(arrival("quick", at(20)))
   expect not filing.has_work()
 }
