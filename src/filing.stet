@@ -517,8 +517,7 @@ fn Filing.suppose(edit self, id: Str, upload: Upload) {
 pub fn Filing.standing(self, part: Label) -> Standing { @standing_in(@current_slot(part)) }
 
 // The earliest stored document with no known defect fills the slot. So a later upload can correct
-// it but can't displace it, however long the checks take. Nor can a lost one that's sent again
-// displace one that was accepted meanwhile.
+// it but can't displace it, however long the checks take.
 pub fn Filing.standing_in(self, slot: Slot) -> Standing {
   claim if result is :accepted(arrival) { @is_sound(slot, arrival.sha256) }
   claim if result is :not_stored(arrival)
@@ -551,20 +550,34 @@ pub fn Filing.standing_in(self, slot: Slot) -> Standing {
   if @settled_arrival(slot) is some(arrival) { return :accepted(arrival) }
 
   arrivals = @arrivals(slot)
-  accepted = arrivals.first_where(arrival => @is_sound(slot, arrival.sha256))
-  for arrival in arrivals {
-    if accepted == arrival { return :accepted(arrival) }
-    if @stored.has((slot.round, arrival.sha256))
-        and @finding(slot, arrival) is none
-        and not (accepted is some(kept) and @came_after(kept, slot.round, arrival.sha256)) {
-      return :checking(arrival)
-    }
+  if arrivals.find_where(arrival => @is_sound(slot, arrival.sha256)) is some(place) {
+    sound = arrivals[place]
+    rival = arrivals[..place].first_where(earlier => @may_displace(slot, earlier, sound))
+    return if rival is some(earlier) { :checking(earlier) } else { :accepted(sound) }
   }
 
-  last = arrivals.last() else return :returned(@return_for(slot)?.line.arrival else return :missing)
-  latest = first_of_same(arrivals, last)
-  defect = @finding(slot, latest)?.defect else return :not_stored(latest)
-  :defective(latest, defect)
+  if arrivals.first_where(arrival => @awaits_check(slot, arrival)) is some(next) {
+    return :checking(next)
+  }
+
+  // No file can fill the slot, so the latest one says why.
+  if arrivals.last() is some(last) {
+    latest = first_of_same(arrivals, last)
+    defect = @finding(slot, latest)?.defect
+    return if defect is some(found) { :defective(latest, found) } else { :not_stored(latest) }
+  }
+
+  if @return_for(slot) is some(returned) { :returned(returned.line.arrival) } else { :missing }
+}
+
+fn Filing.awaits_check(self, slot: Slot, arrival: Arrival) -> Bool {
+  @stored.has((slot.round, arrival.sha256)) and @finding(slot, arrival) is none
+}
+
+// An earlier document is still checked, unless its bytes came again after the sound one. So a lost
+// one that's sent again can't displace one that was accepted meanwhile.
+fn Filing.may_displace(self, slot: Slot, earlier: Arrival, sound: Arrival) -> Bool {
+  @awaits_check(slot, earlier) and not @came_after(sound, slot.round, earlier.sha256)
 }
 
 spec fn Filing.came_after_accepted(self, slot: Slot, sha256: Digest) -> Bool {
