@@ -1,21 +1,12 @@
 // Turns a filing's evidence into the best and the worst history that it allows, and judges them.
 import time { Date }
+import ./basis { Basis }
 import ./court { Court }
 import ./evidence { Evidence }
-import ./filing { Filing, Label, Slot, Upload }
+import ./filing { Filing, Label, Slot }
 import ./span { Span }
 import ./timeliness { Assessment, Correction, Deadline, Ground, History, Part, Version }
-import ./uptime { ClockStep, Gap, Vouch }
-
-// A clock that had to be set may have been wrong before, or be wrong after. So a step puts in doubt
-// every filing that was still open, or that began or fell due within this time.
-const clock_doubt_lasts = 24h
-
-// How long the intake may take to get to all the filers who waited out a stall.
-const longest_backlog = 1m
-
-// A vouch only covers a filing that falls due more than this long after it.
-const vouch_margin = 24h
+import ./uptime { Gap }
 
 data Bounds { best: History, worst: History }
 
@@ -54,35 +45,33 @@ pub fn assess(filing: Filing, court: Court, record: uptime.Record, now: Moment) 
   }
 
   was_decided = filing.was_decided()
-  last_day = court.last_day_for_main(filing.cover.deadline) else return Assessment {
+  basis = Basis.of(filing, court, record) else return Assessment {
     due: none,
     ground: if was_decided { :decided_earlier } else { :unlisted_deadline },
   }
 
-  due = court.cutoff(last_day)
-  moved_to = moved_due(filing, court, last_day, record)
+  due = court.cutoff(basis.main_day)
+  moved_to = moved_due(basis)
   if was_decided {
     return Assessment { due, ground: :decided_earlier, moved_to }
   }
 
-  counted = what_counts(filing, due, record)
-  doubt = clock_doubt(filing, due, counted.clock_steps)
-  Bounds { best, worst } = bounds(filing, court, last_day, counted.gaps, doubt, now)
+  Bounds { best, worst } = bounds(basis, now)
   ground = timeliness.judge(best, worst, court.outage_rule(), court.longest_wait())
   prove evidence.bears_out(ground.mark, filing, court, record, now) by {
     if court.last_day_for_main(filing.cover.deadline) is some(day) {
       known = evidence.of(filing, court, day, record, now)
-      given = Evidence { filing, court, main_day: last_day, gaps: counted.gaps, error: doubt, now }
+      given = basis.evidence(now)
       prove identical(known, given)
       prove every seen: History {
         if known.allows(seen) { given.allows(seen) }
       } by {
-        evidence.equal_evidence_allows_the_same(known, last_day, given.gaps, doubt, seen)
+        evidence.equal_evidence_allows_the_same(known, given, seen)
       }
 
       if given.is_coherent() {
-        evidence.equal_evidence_allows_the_same(given, day, known.gaps, known.error, best)
-        evidence.equal_evidence_allows_the_same(given, day, known.gaps, known.error, worst)
+        evidence.equal_evidence_allows_the_same(given, known, best)
+        evidence.equal_evidence_allows_the_same(given, known, worst)
       }
 
       judgment_is_borne_out(
@@ -103,18 +92,13 @@ pub fn assess(filing: Filing, court: Court, record: uptime.Record, now: Moment) 
 // The downtime that a timely mark can rely on, and how far off any time may be.
 data SureDowntime { outages: List<Span>, doubt: Duration }
 
-fn sure_downtime(
-  filing: Filing,
-  court: Court,
-  main_day: Date,
-  record: uptime.Record,
-) -> SureDowntime {
-  claim result.is_least_in(evidence.for_due_times(filing, court, main_day, record))
+// A due time doesn't depend on when it's asked for.
+inline spec fn known_from(basis: Basis) -> Evidence { basis.evidence(Moment.epoch()) }
 
-  due = court.cutoff(main_day)
-  counted = what_counts(filing, due, record)
-  doubt = clock_doubt(filing, due, counted.clock_steps)
-  SureDowntime { outages: counted.gaps.map(gap => shortest(gap, doubt)), doubt }
+fn sure_downtime(basis: Basis) -> SureDowntime {
+  claim result.is_least_in(known_from(basis))
+
+  SureDowntime { outages: basis.shortest_outages(), doubt: basis.doubt }
 }
 
 // The intake was down for at least these outages, and perhaps for no longer.
@@ -137,75 +121,61 @@ fn SureDowntime.cutoff(self, court: Court, last_day: Date) -> Moment {
 }
 
 // Returns none unless an outage has surely moved the main document's cutoff.
-fn moved_due(filing: Filing, court: Court, main_day: Date, record: uptime.Record) -> Moment? {
-  claim evidence.for_due_times(filing, court, main_day, record)
-    .is_sure_cutoff(main_day, result else court.cutoff(main_day))
-  claim result != court.cutoff(main_day)
+fn moved_due(basis: Basis) -> Moment? {
+  spec unmoved = basis.court.cutoff(basis.main_day)
+  claim known_from(basis).is_sure_cutoff(basis.main_day, result else unmoved)
+  claim result != unmoved
 
-  moved = sure_downtime(filing, court, main_day, record).cutoff(court, main_day)
-  if moved != court.cutoff(main_day) { moved } else { none }
+  moved = sure_downtime(basis).cutoff(basis.court, basis.main_day)
+  if moved != basis.court.cutoff(basis.main_day) { moved } else { none }
 }
 
 // Returns when a part is due, before any outage has moved that.
-pub fn send_by(filing: Filing, part: Label, court: Court, record: uptime.Record) -> Moment? {
-  main_day = try court.last_day_for_main(filing.cover.deadline)
-  holds_place = may_hold_place(filing, filing.current_slot(part), court, main_day, record)
-  part_due(filing, part, court, main_day, SureDowntime { outages: [], doubt: 0s }, holds_place)
+pub fn send_by(basis: Basis, part: Label) -> Moment {
+  holds_place = may_hold_place(basis, basis.filing.current_slot(part))
+  part_due(basis, part, SureDowntime { outages: [], doubt: 0s }, holds_place)
 }
 
 // Returns none unless an outage has surely moved that time.
-pub fn moved_send_by(filing: Filing, part: Label, court: Court, record: uptime.Record) -> Moment? {
+pub fn moved_send_by(basis: Basis, part: Label) -> Moment? {
   // A moved time is later than the old one, and the filer has until then whatever the downtime was.
   claim if result is some(moved) {
-    send_by(filing, part, court, record) is some(unmoved)
-      and unmoved < moved
-      and court.last_day_for_main(filing.cover.deadline) is some(main_day)
-      and evidence.for_due_times(filing, court, main_day, record).is_sure_end(part, moved)
+    send_by(basis, part) < moved and known_from(basis).is_sure_end(part, moved)
   }
 
-  main_day = try court.last_day_for_main(filing.cover.deadline)
-  sure = sure_downtime(filing, court, main_day, record)
-  holds_place = may_hold_place(filing, filing.current_slot(part), court, main_day, record)
-  moved = part_due(filing, part, court, main_day, sure, holds_place)
-  if moved > try send_by(filing, part, court, record) { moved } else { none }
+  holds_place = may_hold_place(basis, basis.filing.current_slot(part))
+  moved = part_due(basis, part, sure_downtime(basis), holds_place)
+  if moved > send_by(basis, part) { moved } else { none }
 }
 
 // Whether the slot has a first defective file that may have been in time.
-fn may_hold_place(
-  filing: Filing,
-  slot: Slot,
-  court: Court,
-  main_day: Date,
-  record: uptime.Record,
-) -> Bool {
-  spec known = evidence.for_due_times(filing, court, main_day, record)
+fn may_hold_place(basis: Basis, slot: Slot) -> Bool {
+  spec known = known_from(basis)
   claim if known.may_hold_place(slot) { result }
   claim if result and known.is_coherent() { known.may_hold_place(slot) }
 
-  original = filing.first_defective(slot) else return false
-  due = court.cutoff(main_day)
-  counted = what_counts(filing, due, record)
-  doubt = clock_doubt(filing, due, counted.clock_steps)
-  deadline = court.deadline(last_day_for(filing, slot.part, court, main_day), original.arrival.at)
+  court = basis.court
+  original = basis.filing.first_defective(slot) else return false
+  saved = original.arrival.at
+  deadline = court.deadline(basis.last_day_for(slot.part), saved)
 
   // An upload that was lost may have been of the same file.
   chance = min(
-    earliest_chance(filing, slot, counted.gaps, original.arrival.at, of_defective: true),
-    earliest_chance(filing, slot, counted.gaps, original.arrival.at, of_defective: false),
+    basis.earliest_chance(slot, saved, of_defective: true),
+    basis.earliest_chance(slot, saved, of_defective: false),
   )
 
-  earliest = chance - doubt - court.longest_wait()
-  outages = counted.gaps.map(gap => longest(gap, doubt))
+  earliest = chance - basis.doubt - court.longest_wait()
+  outages = basis.longest_outages()
 
   // No history has the file come earlier or an outage last longer, and one has it just so.
-  prove known.gaps == counted.gaps and known.error == doubt
   prove if known.is_coherent() { known.allows_outages(outages) }
   prove every truth: List<Span> {
     if known.allows_outages(truth) { timeliness.covers(outages, truth) }
   }
 
   prove every moment: Moment {
-    (chance <= moment) == known.may_have_come_by(slot, original.arrival.at, moment)
+    (chance <= moment) == known.may_have_come_by(slot, saved, moment)
   }
 
   is_met = timeliness.meets(earliest, deadline, outages, court.outage_rule())
@@ -214,30 +184,25 @@ fn may_hold_place(
   }
 
   prove if is_met and known.is_coherent() { known.may_meet(earliest, deadline) }
-  prove known.may_have_come_by(slot, original.arrival.at, chance)
+  prove known.may_have_come_by(slot, saved, chance)
   is_met
 }
 
 // Returns the part's deadline, or the end of a correction period if that's later.
-fn part_due(
-  filing: Filing,
-  part: Label,
-  court: Court,
-  main_day: Date,
-  sure: SureDowntime,
-  holds_place: Bool,
-) -> Moment {
+fn part_due(basis: Basis, part: Label, sure: SureDowntime, holds_place: Bool) -> Moment {
   claim every known: Evidence {
     if sure.is_least_in(known)
-        and identical(known, Evidence { ..known, filing, court, main_day })
+        and identical(known, known_from(basis))
         and (not holds_place
           or not known.is_coherent()
-          or known.may_hold_place(filing.current_slot(part))) {
+          or known.may_hold_place(basis.filing.current_slot(part))) {
       known.is_sure_end(part, result)
     }
   }
 
-  due = sure.cutoff(court, last_day_for(filing, part, court, main_day))
+  filing = basis.filing
+  court = basis.court
+  due = sure.cutoff(court, basis.last_day_for(part))
   slot = filing.current_slot(part)
   returned = filing.return_for(slot)
   var last = due
@@ -258,24 +223,11 @@ fn end_of_period(court: Court, start: Moment, sure: SureDowntime) -> Moment? {
   sure.cutoff(court, try court.last_day_to_correct(start - sure.doubt))
 }
 
-fn last_day_for(filing: Filing, part: Label, court: Court, main_day: Date) -> Date {
-  if part == filing.cover.parts[0] { main_day } else { court.last_day_for_exhibits(main_day) }
-}
-
 // ## The best and the worst history
 
-// `doubt` is how far off any time may be.
-fn bounds(
-  filing: Filing,
-  court: Court,
-  main_day: Date,
-  gaps: [Gap],
-  doubt: Duration,
-  now: Moment,
-) -> Bounds {
-  spec known = Evidence { filing, court, main_day, gaps, error: doubt, now }
-  spec names = filing.cover.parts
-  proved require doubt >= 0s
+fn bounds(basis: Basis, now: Moment) -> Bounds {
+  spec known = basis.evidence(now)
+  spec names = basis.filing.cover.parts
 
   // The truth lies between the two, and may be either of them.
   claim every truth: History {
@@ -288,12 +240,12 @@ fn bounds(
   claim result.best.parts.size == names.size and result.worst.parts.size == names.size
   claim every i, name in names {
     timeliness.beats_every_cutoff(result.worst.parts[i])
-      == known.is_punctual(filing.current_slot(name))
+      == known.is_punctual(basis.filing.current_slot(name))
   }
 
   // These let a proof compare two records.
-  claim result.best.outages == gaps.map(gap => longest(gap, doubt))
-  claim result.worst.outages == gaps.map(gap => shortest(gap, doubt))
+  claim result.best.outages == basis.longest_outages()
+  claim result.worst.outages == basis.shortest_outages()
   claim every i, name in names { known.allows_part(name, result.best.parts[i]) }
   claim every i, name in names {
     Evidence { ..known, gaps: [] }.allows_part(name, result.worst.parts[i])
@@ -308,13 +260,9 @@ fn bounds(
     }
   }
 
-  parts =
-    filing.cover.parts.map(name => part_bounds(filing, name, court, main_day, gaps, doubt, now))
-  best = History { parts: parts.map(both => both.0), outages: gaps.map(gap => longest(gap, doubt)) }
-  worst = History {
-    parts: parts.map(both => both.1),
-    outages: gaps.map(gap => shortest(gap, doubt)),
-  }
+  parts = basis.filing.cover.parts.map(name => part_bounds(basis, name, now))
+  best = History { parts: parts.map(both => both.0), outages: basis.longest_outages() }
+  worst = History { parts: parts.map(both => both.1), outages: basis.shortest_outages() }
 
   prove every i, name in names { known.allows_part(name, best.parts[i]) }
   prove every i, name in names { known.allows_part(name, worst.parts[i]) }
@@ -330,45 +278,27 @@ fn bounds(
 }
 
 // Returns one part at its best, and at its worst.
-fn part_bounds(
-  filing: Filing,
-  name: Label,
-  court: Court,
-  main_day: Date,
-  gaps: [Gap],
-  doubt: Duration,
-  now: Moment,
-) -> (Part, Part) {
-  proved require doubt >= 0s
-  spec known = Evidence { filing, court, main_day, gaps, error: doubt, now }
+fn part_bounds(basis: Basis, name: Label, now: Moment) -> (Part, Part) {
+  spec known = basis.evidence(now)
   claim known.allows_part(name, result.0) and known.allows_part(name, result.1)
   claim Evidence { ..known, gaps: [] }.allows_part(name, result.1)
-  claim timeliness.beats_every_cutoff(result.1) == known.is_punctual(filing.current_slot(name))
+  claim timeliness.beats_every_cutoff(result.1)
+    == known.is_punctual(basis.filing.current_slot(name))
   claim every part: Part {
     if known.allows_part(name, part) {
       timeliness.is_no_later(result.0, part) and timeliness.is_no_later(part, result.1)
     }
   }
 
-  slots = filing.slots(name)
-  versions = slots.map(slot => version_bounds(filing, slot, court, main_day, gaps, doubt, now))
+  versions = basis.filing.slots(name).map(slot => version_bounds(basis, slot, now))
   best = Part { versions: versions.map(both => both.0) }
   worst = Part { versions: versions.map(both => both.1) }
   proof versions_bound_the_part(known, name, best, worst)
   (best, worst)
 }
 
-fn version_bounds(
-  filing: Filing,
-  slot: Slot,
-  court: Court,
-  main_day: Date,
-  gaps: [Gap],
-  doubt: Duration,
-  now: Moment,
-) -> (Version, Version) {
-  proved require doubt >= 0s
-  spec known = Evidence { filing, court, main_day, gaps, error: doubt, now }
+fn version_bounds(basis: Basis, slot: Slot, now: Moment) -> (Version, Version) {
+  spec known = basis.evidence(now)
 
   // The evidence allows both, and nothing outside them. The worst doesn't depend on any gap.
   claim known.allows_version(slot, result.0) and known.allows_version(slot, result.1)
@@ -382,25 +312,25 @@ fn version_bounds(
     }
   }
 
+  filing = basis.filing
+  doubt = basis.doubt
   arrived = filing.standing_in(slot).usable_arrival()?.at else now
   latest = arrived + doubt
-  deadline = court.deadline(last_day_for(filing, slot.part, court, main_day), latest)
-  earliest = earliest_chance(filing, slot, gaps, arrived, of_defective: false) - doubt
+  deadline = basis.court.deadline(basis.last_day_for(slot.part), latest)
+  earliest = basis.earliest_chance(slot, arrived, of_defective: false) - doubt
   var at_best = Version { arrived: earliest, deadline }
   var at_worst = Version { arrived: latest, deadline }
 
   if filing.first_defective(slot) is some(original)
-      and period_bounds(court, original.found, doubt, latest) is some((longer, shorter)) {
-    first_chance = earliest_chance(filing, slot, gaps, original.arrival.at, of_defective: true)
+      and period_bounds(basis, original.found, latest) is some((longer, shorter)) {
+    saved = original.arrival.at
+    first_chance = basis.earliest_chance(slot, saved, of_defective: true)
     at_best.correction = Correction { original_arrived: first_chance - doubt, deadline: longer }
-    at_worst.correction = Correction {
-      original_arrived: original.arrival.at + doubt,
-      deadline: shorter,
-    }
+    at_worst.correction = Correction { original_arrived: saved + doubt, deadline: shorter }
   }
 
   if filing.return_for(slot) is some(returned)
-      and period_bounds(court, returned.at, doubt, latest) is some((longer, shorter)) {
+      and period_bounds(basis, returned.at, latest) is some((longer, shorter)) {
     at_best.period = longer
     at_worst.period = shorter
   }
@@ -409,14 +339,10 @@ fn version_bounds(
 }
 
 // Returns a correction period at its longest and at its shortest, or none if the court grants none.
-fn period_bounds(
-  court: Court,
-  start: Moment,
-  doubt: Duration,
-  latest: Moment,
-) -> (Deadline, Deadline)? {
-  cutoffs = court.deadline(try court.last_day_to_correct(start - doubt), latest)
-  ends_at_best = court.cutoff(try court.last_day_to_correct(start + doubt))
+fn period_bounds(basis: Basis, start: Moment, latest: Moment) -> (Deadline, Deadline)? {
+  court = basis.court
+  cutoffs = court.deadline(try court.last_day_to_correct(start - basis.doubt), latest)
+  ends_at_best = court.cutoff(try court.last_day_to_correct(start + basis.doubt))
   (cutoffs.filter(cutoff => cutoff >= ends_at_best), cutoffs)
 }
 
@@ -438,123 +364,6 @@ proof fn versions_bound_the_part(known: Evidence, name: Label, best: Part, worst
       timeliness.is_no_later(best, part) and timeliness.is_no_later(part, worst)
     }
   }
-}
-
-// ## Doubt about arrivals
-
-// Returns the earliest that a part would have arrived if the intake had never failed. It looks
-// either at the uploads that proved defective, or at all the others.
-fn earliest_chance(
-  filing: Filing,
-  slot: Slot,
-  gaps: [Gap],
-  arrived: Moment,
-  of_defective: Bool,
-) -> Moment {
-  claim result <= arrived
-  claim every moment: Moment {
-    (result <= moment)
-      == (arrived <= moment or evidence.had_chance(filing, slot, of_defective, gaps, moment))
-  }
-
-  var earliest = arrived
-  for _, upload in filing.uploads {
-    if not filing.counts_for(upload, slot) or filing.is_defective(upload) != of_defective {
-      continue
-    }
-
-    if chance(upload, gaps) is some(moment) { earliest = min(earliest, moment) }
-  }
-
-  earliest
-}
-
-// Returns none if the filer dropped the upload while the intake was working.
-fn chance(upload: Upload, gaps: [Gap]) -> Moment? {
-  claim every moment: Moment {
-    (result is some(earliest) and earliest <= moment)
-      == evidence.could_have_come_by(moment, upload, gaps)
-  }
-
-  var (ended, earliest): (Moment, Moment?) = match upload.progress {
-    :under_way => (upload.began, upload.began)
-    :broke_off(at, _) => (at, none)
-    :arrived(arrival) => (arrival.at, arrival.at)
-  }
-
-  for gap in gaps {
-    if may_have_held_up(gap, upload.began, ended) {
-      earliest = min(earliest else ended, min(upload.began, gap.possibly.start))
-    }
-  }
-
-  earliest
-}
-
-// The kernel goes on taking connections and bytes for a stalled intake, which reads them when it
-// wakes. That may be well after its next heartbeat, or it may exit without saving one.
-fn may_have_held_up(gap: Gap, began: Moment, ended: Moment) -> Bool {
-  backlog = if gap.cause is :stall { longest_backlog } else { 0s }
-  gap.possibly.start <= ended and began <= gap.possibly.end + backlog
-}
-
-// ## Doubt about outages and the clock
-
-// Returns the gaps and the steps that bear on a filing, which are those since the latest vouch that
-// covers it.
-fn what_counts(filing: Filing, due: Moment, record: uptime.Record) -> uptime.Record {
-  vouch = covering_vouch(filing, due, record.vouches)
-  uptime.Record {
-    gaps: record.gaps[(vouch?.gaps_before else 0)..],
-    clock_steps: record.clock_steps[(vouch?.clock_steps_before else 0)..],
-  }
-}
-
-fn covering_vouch(filing: Filing, due: Moment, vouches: [Vouch]) -> Vouch? {
-  claim result == evidence.latest_to_cover(filing, due, vouches)
-
-  var before_filing = vouches.size
-  for _, upload in filing.uploads { before_filing = min(before_filing, upload.vouches_before) }
-  prove before_filing == vouches.size
-    or any _, upload in filing.uploads { upload.vouches_before == before_filing }
-
-  for i, vouch in reverse vouches {
-    invariant evidence.latest_to_cover(filing, due, vouches)
-      == evidence.latest_to_cover(filing, due, vouches[..i])
-
-    if i < before_filing and vouch.at + vouch_margin < due {
-      prove every _, upload in filing.uploads { upload.vouches_before > i }
-
-      return vouch
-    }
-  }
-
-  none
-}
-
-// Returns how far off any time that bears on the filing may be.
-fn clock_doubt(filing: Filing, due: Moment, steps: [ClockStep]) -> Duration {
-  claim result == evidence.clock_error(filing, due, steps) and result >= 0s
-
-  var start = due
-  for _, upload in filing.uploads { start = min(start, upload.began) }
-  prove every moment: Moment {
-    (start <= moment)
-      == (due <= moment or any _, upload in filing.uploads { upload.began <= moment })
-  }
-
-  var doubt = 0s
-  for step in steps {
-    if max(step.before, step.after) + clock_doubt_lasts >= start { doubt += step.size().abs() }
-  }
-
-  doubt
-}
-
-fn longest(gap: Gap, doubt: Duration) -> Span { gap.possibly.widened(doubt) }
-
-fn shortest(gap: Gap, doubt: Duration) -> Span {
-  gap.surely?.widened(-doubt) else Span { start: gap.possibly.end, end: gap.possibly.end }
 }
 
 // ## Why two histories are enough
@@ -687,16 +496,12 @@ pub proof fn more_gaps_never_hurt(
       and (after.ground.mark is not :late or before.ground.mark is :late)
   }
 
-  if court.last_day_for_main(filing.cover.deadline) returns some(day)
-      and court.cutoff(day) returns due
-      and what_counts(filing, due, record) returns counted
-      and what_counts(filing, due, more) returns more_counted
-      and clock_doubt(filing, due, counted.clock_steps) returns doubt
-      and clock_doubt(filing, due, more_counted.clock_steps) returns same_doubt
-      and bounds(filing, court, day, counted.gaps, doubt, now) returns was
-      and bounds(filing, court, day, more_counted.gaps, same_doubt, now) returns wider {
-    prove same_doubt == doubt
-    more_gaps_widen_bounds(filing, court, day, counted.gaps, more_counted.gaps, doubt, now)
+  if Basis.of(filing, court, record) returns some(basis)
+      and Basis.of(filing, court, more) returns some(more_basis)
+      and bounds(basis, now) returns was
+      and bounds(more_basis, now) returns wider {
+    prove identical(more_basis, basis.with_gaps(more_basis.gaps))
+    more_gaps_widen_bounds(basis, more_basis.gaps, now)
     timeliness.more_downtime_stays_timely(wider.worst, was.worst, court.outage_rule())
     timeliness.more_downtime_stays_timely(wider.best, was.best, court.outage_rule())
     timeliness.wait_keeps_more_downtime(wider.best, was.best, court.longest_wait())
@@ -718,31 +523,25 @@ pub proof fn more_gaps_never_hurt(
   }
 }
 
-proof fn more_gaps_widen_bounds(
-  filing: Filing,
-  court: Court,
-  main_day: Date,
-  gaps: [Gap],
-  more: [Gap],
-  doubt: Duration,
-  now: Moment,
-) {
-  require gaps.is_prefix_of(more), doubt >= 0s
-  claim if bounds(filing, court, main_day, gaps, doubt, now) returns was
-      and bounds(filing, court, main_day, more, doubt, now) returns wider {
+proof fn more_gaps_widen_bounds(basis: Basis, gaps: [Gap], now: Moment) {
+  spec more = basis.with_gaps(gaps)
+  spec known = basis.evidence(now)
+  spec known_more = more.evidence(now)
+  spec names = basis.filing.cover.parts
+
+  require basis.gaps.is_prefix_of(gaps)
+
+  claim if bounds(basis, now) returns was and bounds(more, now) returns wider {
     timeliness.has_more_downtime(wider.worst, was.worst)
       and timeliness.has_more_downtime(wider.best, was.best)
   }
 
-  if bounds(filing, court, main_day, gaps, doubt, now) returns was
-      and bounds(filing, court, main_day, more, doubt, now) returns wider {
-    known = Evidence { filing, court, main_day, gaps, error: doubt, now }
-
+  if bounds(basis, now) returns was and bounds(more, now) returns wider {
     // The old outages are still there.
     prove was.worst.outages.is_prefix_of(wider.worst.outages)
 
     // The new worst doesn't depend on any gap, so the old evidence allowed it too.
-    prove every i, name in filing.cover.parts { known.allows_part(name, wider.worst.parts[i]) } by {
+    prove every i, name in names { known.allows_part(name, wider.worst.parts[i]) } by {
       evidence.more_gaps_allow_more(
         Evidence { ..known, gaps: [] },
         known,
@@ -751,15 +550,12 @@ proof fn more_gaps_widen_bounds(
       )
     }
 
-    prove every i, _ in filing.cover.parts {
+    prove every i, _ in names {
       timeliness.is_no_later(wider.worst.parts[i], was.worst.parts[i])
     }
 
     // The new evidence still allows the old best.
-    known_more = Evidence { filing, court, main_day, gaps: more, error: doubt, now }
-    prove every i, name in filing.cover.parts {
-      known_more.allows_part(name, was.best.parts[i])
-    } by {
+    prove every i, name in names { known_more.allows_part(name, was.best.parts[i]) } by {
       evidence.more_gaps_allow_more(known, known_more, name, was.best.parts[i])
     }
   }

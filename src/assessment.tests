@@ -1,10 +1,10 @@
-import ./filing { Decision }
+import ./filing { Decision, Upload }
 import ./helpers/courts { example, with_busy_seconds }
 import ./helpers/samples {
   add_upload, arrive, brief_with_exhibit, deliver, fail_checks, issue, pass_checks, send_back,
   send_defective, send_sound,
 }
-import ./uptime { Record }
+import ./uptime { ClockStep, Gap, Record, Vouch }
 
 const never_busy: Text = with_busy_seconds(example, 0)
 
@@ -14,6 +14,11 @@ fn due() -> Moment { Moment.from_seconds(1_800_421_200) }
 
 fn ground(filing: Filing, record: Record = Record {}, rules: Str = never_busy) -> Ground {
   assess(filing, court.parse(rules), record, due() + 1000h).ground
+}
+
+fn brief_due(filing: Filing, record: Record = Record {}) -> Moment? {
+  rules = court.parse(example)
+  send_by(try Basis.of(filing, rules, record), "brief")
 }
 
 fn accept(edit filing: Filing, part: Str, after_due: Duration) {
@@ -76,8 +81,7 @@ test "the correction period runs from the first defect's finding, and only once"
   deliver(edit filing, "brief", "still broken", due() + 40h)
   fail_checks(edit filing, "brief", "still broken", due() + 40h)
   expect ground(filing) == expected
-  expect send_by(filing, "brief", court.parse(example), Record {})
-    == due() + if found < 0s { 48h } else { 72h }
+  expect brief_due(filing) == due() + if found < 0s { 48h } else { 72h }
   expect ground(filing, rules: example.replace(`"correction_days": 2`, `"correction_days": 0`))
     == :missed
 }
@@ -345,10 +349,9 @@ test "a part that's returned early can be replaced or corrected as if it were ne
   for part in ["brief", "exhibit"] { accept(edit filing, part, -500h) }
   expect issue(edit filing)
   send_back(edit filing, "brief", due() - 499h)
-  expect send_by(filing, "brief", court.parse(example), Record {}) == due()
+  expect brief_due(filing) == due()
   send_defective(edit filing, "brief", "broken", due() + arrived)
-  expect send_by(filing, "brief", court.parse(example), Record {})
-    == due() + if arrived > 0s { 0s } else { 72h }
+  expect brief_due(filing) == due() + if arrived > 0s { 0s } else { 72h }
   send_sound(edit filing, "brief", "signed", due() + 60h)
   expect ground(filing) == expected
 }
@@ -357,7 +360,7 @@ test "neither a defective file nor the returned one holds a place beyond the ret
   var filing = with_brief_out()
   send_defective(edit filing, "brief", "broken", due() + 60h)
   deliver(edit filing, "brief", "sound brief", due() + 61h)
-  expect send_by(filing, "brief", court.parse(example), Record {}) == due() + 72h
+  expect brief_due(filing) == due() + 72h
   expect ground(filing) == :missed
   send_sound(edit filing, "brief", "signed", due() + 73h)
   expect ground(filing) == :missed
@@ -456,7 +459,9 @@ test "a filing that a clerk has decided is shown its moved time too" {
 
 // Returns when the brief is shown as due after an outage, or none if that hasn't moved.
 fn brief_moved_to(filing: Filing, record: Record) -> Duration? {
-  (try moved_send_by(filing, "brief", court.parse(example), record)) - due()
+  rules = court.parse(example)
+  basis = Basis.of(filing, rules, record) else panic("the deadline is listed")
+  (try moved_send_by(basis, "brief")) - due()
 }
 
 test "a part's deadline and its period are each moved, and the later one is shown" {
@@ -481,7 +486,7 @@ test "a first defective file brings a period unless it surely came late" {
   for (arrived, has_period) in [(latest, true), (latest + 1s, false)] {
     var filing = brief_with_exhibit()
     send_defective(edit filing, "brief", "broken", due() + arrived)
-    expect (send_by(filing, "brief", court.parse(example), record) != due()) == has_period
+    expect (brief_due(filing, record) != due()) == has_period
     expect brief_moved_to(filing, record) is none
   }
 }
@@ -490,7 +495,7 @@ test "a late defective file brings a period if it may have been sent in time, an
   var filing = brief_with_exhibit()
   add_upload(edit filing, Upload { part: "brief", began: due() - 5s, progress: :under_way })
   send_defective(edit filing, "brief", "broken", due() + 12h)
-  expect send_by(filing, "brief", court.parse(example), Record {}) == due() + 72h
+  expect brief_due(filing) == due() + 72h
 }
 
 test "a defective replacement holds a place if it surely came by the moved deadline" {
@@ -502,7 +507,7 @@ test "a defective replacement holds a place if it surely came by the moved deadl
   deliver(edit filing, "brief", "broken", due() + arrived)
   fail_checks(edit filing, "brief", "broken", due() + 30h)
   record = Record { ..clock_set_by(clock_error), gaps: crash(-1h, 0s).gaps }
-  expect send_by(filing, "brief", court.parse(example), Record {}) == due()
+  expect brief_due(filing) == due()
   expect brief_moved_to(filing, record) == expected
 }
 
@@ -569,9 +574,8 @@ test "the best history is never worse than the worst" (events: List<Event>) {
     }
   }
 
-  tuesday = Date { year: 2027, month: 1, day: 19 }
-  doubt = clock_doubt(filing, due(), record.clock_steps)
-  Bounds { best, worst } =
-    bounds(filing, court.parse(example), tuesday, record.gaps, doubt, due() + 200h)
+  rules = court.parse(example)
+  basis = Basis.of(filing, rules, record) else panic("the deadline is listed")
+  Bounds { best, worst } = bounds(basis, due() + 200h)
   expect timeliness.is_no_worse(best, worst)
 }

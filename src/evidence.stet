@@ -355,22 +355,27 @@ pub proof fn more_gaps_allow_more(known: Evidence, more: Evidence, name: Label, 
   claim more.allows_part(name, part)
 }
 
-// It doesn't matter how the day, the gaps and the error were worked out.
-pub proof fn equal_evidence_allows_the_same(
-  known: Evidence,
-  main_day: Date,
-  gaps: List<Gap>,
-  error: Duration,
-  seen: History,
-) {
-  spec same = Evidence { ..known, main_day, gaps, error }
+// It doesn't matter how the evidence was worked out.
+pub proof fn equal_evidence_allows_the_same(known: Evidence, same: Evidence, seen: History) {
   spec names = known.filing.cover.parts
+  spec same_names = same.filing.cover.parts
 
   require identical(known, same), known.allows(seen)
 
   claim same.allows(seen)
 
-  prove every i in 0..names.size { same.allows_part(names[i], seen.parts[i]) } by {
-    more_gaps_allow_more(known, same, names[i], seen.parts[i])
+  prove every i in 0..same_names.size { same.allows_part(same_names[i], seen.parts[i]) } by {
+    equal_evidence_allows_the_part(known, same, names[i], same_names[i], seen.parts[i])
   }
+}
+
+proof fn equal_evidence_allows_the_part(
+  known: Evidence,
+  same: Evidence,
+  name: Label,
+  same_name: Label,
+  part: Part,
+) {
+  require identical(known, same), name == same_name, known.allows_part(name, part)
+  claim same.allows_part(same_name, part)
 }

@@ -7,6 +7,7 @@ import server/saved_state { Database }
 import server/slots
 import ./access
 import ./assessment
+import ./basis { Basis }
 import ./clerks
 import ./court { Court }
 import ./documents { Folder }
@@ -150,11 +151,12 @@ fn status(heart: Heart, court: Court, id: FilingId) -> Status {
     :incomplete(assessment.assess(supposed, court, record, beat.wall))
   }
 
+  basis = Basis.of(filing, court, record)
   Status {
     id,
     time_zone: court.time_zone(),
     deadline: filing.cover.deadline,
-    parts: filing.cover.parts.map(name => part_status(filing, name, court, record)),
+    parts: filing.cover.parts.map(name => part_status(filing, name, basis)),
     uploads: filing.uploads.values(),
     stage,
     decisions: filing.decisions(),
@@ -162,14 +164,16 @@ fn status(heart: Heart, court: Court, id: FilingId) -> Status {
   }
 }
 
-fn part_status(filing: Filing, name: Label, court: Court, record: uptime.Record) -> PartStatus {
+// There's no basis for a due time if the court hasn't listed the deadline.
+fn part_status(filing: Filing, name: Label, listed: Basis?) -> PartStatus {
   standing = filing.standing(name)
+  basis = listed else return PartStatus { name, standing, send_by: none }
   is_due = standing.usable_arrival() is none
   PartStatus {
     name,
     standing,
-    send_by: assessment.send_by(filing, name, court, record),
-    moved_to: if is_due { assessment.moved_send_by(filing, name, court, record) } else { none },
+    send_by: assessment.send_by(basis, name),
+    moved_to: if is_due { assessment.moved_send_by(basis, name) } else { none },
   }
 }
 

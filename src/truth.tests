@@ -3,6 +3,7 @@
 // after the deadline.
 import random { Rng }
 import ./assessment
+import ./basis { Basis }
 import ./court
 import ./filing { Filing, Upload }
 import ./helpers/samples {
@@ -326,9 +327,9 @@ data DueTime { truth: Moment, unmoved: Moment, granted: Moment, shown: Moment?, 
 fn World.due_times(self, rulebook: court.Court) -> List<DueTime> {
   outlook = assessment.assess(@filing, rulebook, @record, moment(10 * day))
   var shown: List<(Moment?, Moment?)> = [(outlook.due, outlook.moved_to)]
+  basis = Basis.of(@filing, rulebook, @record) else panic("the deadline is listed")
   for part in @filing.cover.parts {
-    moved = assessment.moved_send_by(@filing, part, rulebook, @record)
-    shown.push((assessment.send_by(@filing, part, rulebook, @record), moved))
+    shown.push((assessment.send_by(basis, part), assessment.moved_send_by(basis, part)))
   }
 
   truth = @truth.due_times(@truth.late_originals())
