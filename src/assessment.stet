@@ -3,7 +3,7 @@ import time { Date }
 import ./basis { Basis }
 import ./court { Court }
 import ./evidence { Evidence }
-import ./filing { Filing, Label, Slot }
+import ./filing { DefectiveFile, Filing, Label, Slot }
 import ./span { Span }
 import ./timeliness { Assessment, Correction, Deadline, Ground, History, Part, Version }
 import ./uptime { Gap }
@@ -95,6 +95,8 @@ data SureDowntime { outages: List<Span>, doubt: Duration }
 // A due time doesn't depend on when it's asked for.
 inline spec fn known_from(basis: Basis) -> Evidence { basis.evidence(Moment.epoch()) }
 
+fn no_downtime() -> SureDowntime { SureDowntime { outages: [], doubt: 0s } }
+
 fn sure_downtime(basis: Basis) -> SureDowntime {
   claim result.is_least_in(known_from(basis))
 
@@ -132,8 +134,7 @@ fn moved_due(basis: Basis) -> Moment? {
 
 // Returns when a part is due, before any outage has moved that.
 pub fn send_by(basis: Basis, part: Label) -> Moment {
-  holds_place = may_hold_place(basis, basis.filing.current_slot(part))
-  part_due(basis, part, SureDowntime { outages: [], doubt: 0s }, holds_place)
+  part_due(basis, part, periods_for(basis, part), no_downtime())
 }
 
 // Returns none unless an outage has surely moved that time.
@@ -143,19 +144,70 @@ pub fn moved_send_by(basis: Basis, part: Label) -> Moment? {
     send_by(basis, part) < moved and known_from(basis).is_sure_end(part, moved)
   }
 
-  holds_place = may_hold_place(basis, basis.filing.current_slot(part))
-  moved = part_due(basis, part, sure_downtime(basis), holds_place)
-  if moved > send_by(basis, part) { moved } else { none }
+  periods = periods_for(basis, part)
+  moved = part_due(basis, part, periods, sure_downtime(basis))
+  if moved > part_due(basis, part, periods, no_downtime()) { moved } else { none }
 }
 
-// Whether the slot has a first defective file that may have been in time.
-fn may_hold_place(basis: Basis, slot: Slot) -> Bool {
+// What opened a part's correction periods. This doesn't depend on how far an outage moves them.
+type Periods =
+  | no_period
+  | after_defect(found: Moment)
+  | after_return(at: Moment, replacement: DefectiveFile?)
+
+fn periods_for(basis: Basis, part: Label) -> Periods {
+  slot = basis.filing.current_slot(part)
+  defective = basis.filing.first_defective(slot)
+  if basis.filing.return_for(slot) is some(returned) {
+    return :after_return(returned.at, defective)
+  }
+
+  original = defective else return :no_period
+  if may_hold_place(basis, slot, original) { :after_defect(original.found) } else { :no_period }
+}
+
+// Returns the part's deadline, or the end of a correction period if that's later.
+fn part_due(basis: Basis, part: Label, periods: Periods, sure: SureDowntime) -> Moment {
+  claim every known: Evidence {
+    if sure.is_least_in(known)
+        and identical(known, known_from(basis))
+        and periods == periods_for(basis, part) {
+      known.is_sure_end(part, result)
+    }
+  }
+
+  court = basis.court
+  due = sure.cutoff(court, basis.last_day_for(part))
+  match periods {
+    :no_period => due
+    :after_defect(found) => with_period(court, due, found, sure)
+    :after_return(at, replacement) => {
+      last = with_period(court, due, at, sure)
+
+      // A defective replacement only brings a period if it surely came by the deadline.
+      if replacement is some(defective) and defective.arrival.at + sure.doubt <= due {
+        with_period(court, last, defective.found, sure)
+      } else {
+        last
+      }
+    }
+  }
+}
+
+// Returns `due`, or the end of a period that runs from `start` if that's later.
+fn with_period(court: Court, due: Moment, start: Moment, sure: SureDowntime) -> Moment {
+  last_day = court.last_day_to_correct(start - sure.doubt) else return due
+  max(due, sure.cutoff(court, last_day))
+}
+
+// Whether the slot's first defective file may have been in time.
+fn may_hold_place(basis: Basis, slot: Slot, original: DefectiveFile) -> Bool {
   spec known = known_from(basis)
+  proved require basis.filing.first_defective(slot) == original
   claim if known.may_hold_place(slot) { result }
   claim if result and known.is_coherent() { known.may_hold_place(slot) }
 
   court = basis.court
-  original = basis.filing.first_defective(slot) else return false
   saved = original.arrival.at
   deadline = court.deadline(basis.last_day_for(slot.part), saved)
 
@@ -186,41 +238,6 @@ fn may_hold_place(basis: Basis, slot: Slot) -> Bool {
   prove if is_met and known.is_coherent() { known.may_meet(earliest, deadline) }
   prove known.may_have_come_by(slot, saved, chance)
   is_met
-}
-
-// Returns the part's deadline, or the end of a correction period if that's later.
-fn part_due(basis: Basis, part: Label, sure: SureDowntime, holds_place: Bool) -> Moment {
-  claim every known: Evidence {
-    if sure.is_least_in(known)
-        and identical(known, known_from(basis))
-        and (not holds_place
-          or not known.is_coherent()
-          or known.may_hold_place(basis.filing.current_slot(part))) {
-      known.is_sure_end(part, result)
-    }
-  }
-
-  filing = basis.filing
-  court = basis.court
-  due = sure.cutoff(court, basis.last_day_for(part))
-  slot = filing.current_slot(part)
-  returned = filing.return_for(slot)
-  var last = due
-  if returned is some(made) {
-    last = max(last, end_of_period(court, made.at, sure) else due)
-  }
-
-  // A defective replacement only brings a period if it surely came by the deadline.
-  if filing.first_defective(slot) is some(original)
-      and if returned is none { holds_place } else { original.arrival.at + sure.doubt <= due } {
-    last = max(last, end_of_period(court, original.found, sure) else due)
-  }
-
-  last
-}
-
-fn end_of_period(court: Court, start: Moment, sure: SureDowntime) -> Moment? {
-  sure.cutoff(court, try court.last_day_to_correct(start - sure.doubt))
 }
 
 // ## The best and the worst history
