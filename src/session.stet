@@ -11,6 +11,7 @@ import ./basis { Basis }
 import ./clerks
 import ./court { Court }
 import ./documents { Folder }
+import ./due_times
 import ./filing { Arrival, Filing, FilingId, Label }
 import ./heartbeat { Heart }
 import ./protocol { DocumentName, Outages, PartStatus, Reply, Request, Stage, Status, Vouched }
@@ -172,8 +173,8 @@ fn part_status(filing: Filing, name: Label, listed: Basis?) -> PartStatus {
   PartStatus {
     name,
     standing,
-    send_by: assessment.send_by(basis, name),
-    moved_to: if is_due { assessment.moved_send_by(basis, name) } else { none },
+    send_by: due_times.send_by(basis, name),
+    moved_to: if is_due { due_times.moved_send_by(basis, name) } else { none },
   }
 }
 

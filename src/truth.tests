@@ -5,6 +5,7 @@ import random { Rng }
 import ./assessment
 import ./basis { Basis }
 import ./court
+import ./due_times { moved_send_by, send_by }
 import ./filing { Filing, Upload }
 import ./helpers/samples {
   add_upload, arrive, brief_with_exhibit, deliver, fail_checks, issue, pass_checks, send_back,
@@ -329,7 +330,7 @@ fn World.due_times(self, rulebook: court.Court) -> List<DueTime> {
   var shown: List<(Moment?, Moment?)> = [(outlook.due, outlook.moved_to)]
   basis = Basis.of(@filing, rulebook, @record) else panic("the deadline is listed")
   for part in @filing.cover.parts {
-    shown.push((assessment.send_by(basis, part), assessment.moved_send_by(basis, part)))
+    shown.push((send_by(basis, part), moved_send_by(basis, part)))
   }
 
   truth = @truth.due_times(@truth.late_originals())
@@ -346,7 +347,7 @@ fn World.due_times(self, rulebook: court.Court) -> List<DueTime> {
   })
 }
 
-fn due_times(has_faults: Bool, longest_wait: Int, has_returns: Bool) -> List<DueTime> {
+fn all_due_times(has_faults: Bool, longest_wait: Int, has_returns: Bool) -> List<DueTime> {
   rulebook = court_allowing(longest_wait)
   var found = List<DueTime>()
   for seed in 0..4000 {
@@ -361,7 +362,7 @@ fn due_times(has_faults: Bool, longest_wait: Int, has_returns: Bool) -> List<Due
 }
 
 test "with exact evidence, a due time is shown as moved just when it has, and by as much" {
-  for due in due_times(has_faults: false, longest_wait: 0, has_returns: each(false, true)) {
+  for due in all_due_times(has_faults: false, longest_wait: 0, has_returns: each(false, true)) {
     expect due.shown == due.unmoved
     expect due.moved_to == if due.truth == due.unmoved { none } else { some(due.truth) }
   }
@@ -369,7 +370,7 @@ test "with exact evidence, a due time is shown as moved just when it has, and by
 
 test "whatever was hidden from the intake, the filer really has until a moved time" {
   (has_faults, longest_wait) = each((true, 0), (false, 4), (true, 4))
-  for due in due_times(has_faults, longest_wait, has_returns: each(false, true)) {
+  for due in all_due_times(has_faults, longest_wait, has_returns: each(false, true)) {
     if due.moved_to is some(moved) {
       expect due.shown is some(shown) and shown < moved <= due.granted
     }
