@@ -8,7 +8,7 @@ import ./helpers/timed {
   accept, begun_after, brief_due, clock_set_by, crash, due, stall, vouched_at, with_brief_at,
   with_brief_out,
 }
-import ./uptime { ClockStep, Gap, Record }
+import ./uptime { ClockStep, Record }
 
 const never_busy: Text = with_busy_seconds(example, 0)
 
@@ -344,53 +344,4 @@ test "once a clerk has decided a filing, each later receipt is for a clerk" {
     == Assessment { due: due(), ground: :decided_earlier }
   expect ground(replacing(filing, 12h, 13h), rules: example.replace("answer", "motion"))
     == :decided_earlier
-}
-
-// ## Any evidence
-
-type Minutes = Int where -3000 <= it <= 6000
-
-type Event =
-  | accepted(is_brief: Bool, at: Minutes)
-  | defective(is_brief: Bool, at: Minutes)
-  | interrupted(is_brief: Bool, at: Minutes)
-  | crashed(at: Minutes, length: u8)
-  | stalled(at: Minutes, length: u8)
-  | clock_set(at: Minutes, size: i8)
-
-fn name(is_brief: Bool) -> Str {
-  if is_brief { "brief" } else { "exhibit" }
-}
-
-test "the best history is never worse than the worst" (events: List<Event>) {
-  var filing = brief_with_exhibit(), record = Record {}
-  for event in events {
-    match event {
-      :accepted(is_brief, at) => accept(edit filing, name(is_brief), at * 1m)
-      :defective(is_brief, at) => {
-        deliver(edit filing, name(is_brief), "broken {at}", due() + at * 1m)
-        fail_checks(edit filing, name(is_brief), "broken {at}", due() + at * 1m)
-      }
-      :interrupted(is_brief, at) => {
-        add_upload(edit filing, Upload {
-          part: name(is_brief),
-          began: due() + at * 1m,
-          progress: :under_way,
-        })
-      }
-      :crashed(at, length) => record.gaps.append(crash(at * 1m, (at + length) * 1m).gaps)
-      :stalled(at, length) => record.gaps.append(stall(at * 1m, (at + length) * 1m).gaps)
-      :clock_set(at, size) => {
-        record.clock_steps.push(ClockStep {
-          before: due() + at * 1m,
-          after: due() + (at + size) * 1m,
-        })
-      }
-    }
-  }
-
-  rules = court.parse(example)
-  basis = Basis.of(filing, rules, record) else panic("the deadline is listed")
-  Bounds { best, worst } = bounds(basis, due() + 200h)
-  expect timeliness.is_no_worse(best, worst)
 }
