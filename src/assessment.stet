@@ -61,26 +61,8 @@ pub fn assess(filing: Filing, court: Court, record: uptime.Record, now: Moment) 
   prove evidence.bears_out(ground.mark, filing, court, record, now) by {
     if court.last_day_for_main(filing.cover.deadline) is some(day) {
       known = evidence.of(filing, court, day, record, now)
-      given = basis.evidence(now)
-      prove identical(known, given)
-      prove every seen: History {
-        if known.allows(seen) { given.allows(seen) }
-      } by {
-        evidence.equal_evidence_allows_the_same(known, given, seen)
-      }
-
-      if given.is_coherent() {
-        evidence.equal_evidence_allows_the_same(given, known, best)
-        evidence.equal_evidence_allows_the_same(given, known, worst)
-      }
-
-      judgment_is_borne_out(
-        evidence.of(filing, court, day, record, now),
-        best,
-        worst,
-        court.longest_wait(),
-        ground,
-      )
+      same_evidence_has_same_bounds(basis.evidence(now), known, best, worst)
+      judgment_is_borne_out(known, best, worst, court.longest_wait(), ground)
     }
   }
 

@@ -1,5 +1,5 @@
 // What a filing's evidence leaves open, as NOTES.md words it. Only claims use this. It judges the
-// code in assessment.stet, so it shares none of it.
+// code that works out marks and due times, so it shares none of it.
 import time { Date }
 import ./court { Court }
 import ./filing { Filing, Label, Slot, Upload }

@@ -3,6 +3,42 @@ part of assessment
 
 // ## Why two histories are enough
 
+// The bounds are found from `given`, and the claims are about `known`.
+proof fn same_evidence_has_same_bounds(
+  given: Evidence,
+  known: Evidence,
+  best: History,
+  worst: History,
+) {
+  require identical(known, given)
+  require every seen: History {
+    if given.allows(seen) {
+      timeliness.is_no_worse(best, seen) and timeliness.is_no_worse(seen, worst)
+    }
+  }
+
+  require if given.is_coherent() { given.allows(best) and given.allows(worst) }
+
+  claim every seen: History {
+    if known.allows(seen) {
+      timeliness.is_no_worse(best, seen) and timeliness.is_no_worse(seen, worst)
+    }
+  }
+
+  claim if known.is_coherent() { known.allows(best) and known.allows(worst) }
+
+  prove every seen: History {
+    if known.allows(seen) { given.allows(seen) }
+  } by {
+    evidence.equal_evidence_allows_the_same(known, given, seen)
+  }
+
+  if given.is_coherent() {
+    evidence.equal_evidence_allows_the_same(given, known, best)
+    evidence.equal_evidence_allows_the_same(given, known, worst)
+  }
+}
+
 proof fn judgment_is_borne_out(
   known: Evidence,
   best: History,
