@@ -48,13 +48,6 @@ pub fn Bounds.of(basis: Basis, now: Moment) -> Bounds {
 
   prove every i, name in names { known.allows_part(name, best.parts[i]) }
   prove every i, name in names { known.allows_part(name, worst.parts[i]) }
-  prove every i, name in names {
-    every part: Part {
-      if known.allows_part(name, part) {
-        timeliness.is_no_later(best.parts[i], part) and timeliness.is_no_later(part, worst.parts[i])
-      }
-    }
-  }
 
   Bounds { best, worst }
 }

@@ -27,7 +27,9 @@ pub fn return_part(court: Court, caller: u32, id: FilingId, part: Label, reason:
   claim before Filing.return_part(_, _, clerk, _, _) { court.is_clerk(caller) and clerk == caller }
 
   // The clerk is only answered once the return is saved.
-  claim if succeeds { Database.change returned _ and Filing.return_part returned _ }
+  claim if succeeds {
+    court.is_clerk(caller) and Database.change returned _ and Filing.return_part returned _
+  }
 
   require_clerk(court, caller, :may_not_return)
   now = Clock.now()

@@ -135,6 +135,7 @@ fn send_document(edit connection: listener.Connection, folder: Folder, document:
 fn status(heart: Heart, court: Court, id: FilingId) -> Status {
   // Showing a filing saves nothing, so it can't change a mark.
   claim Database.change never called
+  claim if succeeds { result.id == id }
 
   state = database.state()
   filing = state.filing(id)

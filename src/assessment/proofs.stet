@@ -27,6 +27,7 @@ proof fn same_evidence_has_same_bounds(
 
   claim if known.is_coherent() { known.allows(best) and known.allows(worst) }
 
+  // Each allows all that the other does.
   prove every seen: History {
     if known.allows(seen) { given.allows(seen) }
   } by {
@@ -35,7 +36,7 @@ proof fn same_evidence_has_same_bounds(
 
   if given.is_coherent() {
     evidence.equal_evidence_allows_the_same(given, known, best)
-    evidence.equal_evidence_allows_the_same(given, known, worst)
+    evidence.equal_evidence_allows_the_same(given, known, worst)  // And likewise the worst.
   }
 }
 
@@ -227,6 +228,7 @@ proof fn more_gaps_widen_bounds(basis: Basis, gaps: [Gap], now: Moment) {
 
     // The new evidence still allows the old best.
     prove every i, name in names { known_more.allows_part(name, was.best.parts[i]) } by {
+      // A new gap rules out no arrival.
       evidence.more_gaps_allow_more(known, known_more, name, was.best.parts[i])
     }
   }
