@@ -32,8 +32,8 @@
   still sent.
 - A part has arrived when the intake has read its last byte. An upload that breaks off, or is silent
   for a minute, doesn't count and has to be sent from its start. It's noted on the filing.
-- A file is watched for changes until its last byte is sent, including any wait to be let in. If
-  another file is renamed over it meanwhile, the one that was opened is still sent whole.
+- A file's size and modification time are watched until its last byte is sent, including any wait to
+  be let in. If another file is renamed over it meanwhile, the one that was opened is still sent whole.
 - If the intake saved a part's arrival but lost its bytes, the same bytes keep that time whenever
   they're sent again, even past the limit on uploads. Other bytes don't, but they go to a clerk if the
   difference matters.
